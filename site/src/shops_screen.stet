@@ -1,0 +1,46 @@
+// The coordinator's list of stores.
+import icons { Icon }
+import router
+import extra/data_table { DataTable }
+import ../../src/shops { Details }
+import ./layout { Field, Shell }
+import ./parts { FormButtons, FormDialog }
+
+view ShopsScreen() at "/stores" in Shell {
+  live listed = await Server.shops.list()
+  live columns = [data_table.column("name", "Store"), data_table.column("town", "Town")]
+  live table = data_table.table(@listed, shop => shop.id, @columns)
+  var is_adding = false
+
+  <title>"Stores"</title>
+  <header>
+    <hgroup><h1>"Stores"</h1><p>"Everyone in the purchasing group."</p></hgroup>
+    <button class="primary" on.click={@is_adding = true}>
+      <Icon name={icons.plus}/>"Add a store"
+    </button>
+  </header>
+  <DataTable table={@table} label="Stores" empty="No stores yet. Add the first one.">
+    view cell(shop, field) {
+      match field {
+        "name" => <a class="row-link" href="/stores/{shop.id}">{shop.name}</a>
+        else => "{@table.cell_text(shop, field)}"
+      }
+    }
+  </DataTable>
+  if @is_adding { <NewShopDialog on.close={@is_adding = false}/> }
+}
+
+view NewShopDialog(on.close) {
+  <FormDialog title="Add a store" on.close={on.close()}>
+    <form
+      on.submit={
+        id = await Server.shops.add(form)
+        router.push("/stores/{id}")
+      }
+    >
+      <Field label="Store name" name="name" required autocomplete="off" autofocus/>
+      <Field label="Town" name="town" required autocomplete="off"/>
+      <FormButtons accept="Add store" on.cancel={on.close()}/>
+    </form>
+  </FormDialog>
+}

@@ -1,0 +1,10 @@
+// What `State.rules` asks of each change. Each function compares the State before and after it.
+part of state
+
+fn has_same_directory(before: State, after: State) -> Bool {
+  after.shops.all_changes(before.shops, (_, _, _) => false)
+}
+
+fn only_own_name_changes(before: State, after: State, user_id: Str) -> Bool {
+  after.names.all_changes(before.names, (id, _, _) => id == user_id)
+}

@@ -1,0 +1,41 @@
+import test_tabs { css }
+import server/scenarios
+import ./account { signed_in }
+import ./main { play }
+
+with scenarios
+
+test "the coordinator adds stores, which are listed by name, and corrects one" with test_tabs {
+  play(() => {
+    tab = signed_in("admin").open_tab("/stores")
+    expect tab.is_visible("No stores yet. Add the first one.")
+    for name in ["Birch Tools", "alder Hardware"] {
+      tab.click("Add a store")
+      tab.type("Store name", name)
+      tab.type("Town", "Millbrook")
+      tab.click("Add store")
+      expect tab.texts(css("h1")) == [name]
+      tab.click("All stores")
+    }
+
+    expect tab.texts(css("tbody a")) == ["alder Hardware", "Birch Tools"]
+    tab.click("alder Hardware")
+    tab.click("Edit details")
+    tab.type("Store name", "Alder Hardware")
+    tab.click("Save")
+    expect tab.texts(css("h1")) == ["Alder Hardware"]
+  })
+}
+
+test "a store can't be listed twice, but two towns can have stores of one name" {
+  play(() => {
+    office = signed_in("admin")
+    (first, second) = (Details { name: "Ace", town: "Lee" }, Details { name: "Ace", town: "Ware" })
+    _ = office.send(Server.shops.add(first))
+    id = office.send(Server.shops.add(second))
+    expect office.send(Server.shops.add(Details { name: " ACE", town: "lee" })) fails e
+      and e.message == "Ace in Lee is already listed."
+    expect office.send(Server.shops.update(id, Edit.of(second, first))) fails e
+      and e.message == "Ace in Lee is already listed."
+  })
+}
