@@ -1,55 +1,50 @@
 import server/access_test { Customer }
 import server/scenarios { anonymous }
 import server/two_worlds
-import ./account { joined, signed_in }
+import ./account { signed_in }
 import ./main { play }
-import ./people { invited }
+import ./people { id_of, invited, new_owner }
+import ./shops { add_shop }
 
-// This fails if a user can see or change what's another's, or use what's only for staff. It finds
-// each export by itself, so keep it when you replace the example. If the app is meant to share
-// something, list that here.
-test "each route keeps users apart" with scenarios {
+with scenarios
+
+// This fails if one store can see or change what's another's, or use what's only for coordinators.
+// It finds each export by itself, so whatever is meant to be shared has to be listed here.
+test "each route keeps stores apart" {
   set_time_limit(5m)
-  access_test.run(play, set_up_users, [
-    :shared("/_calls/account/join"),
-    :shared("/_calls/reset/*"),
-  ])
+  access_test.run(play, set_up_store, [:shared("/_calls/reset/*")])
 }
 
-// The test above lets a `:shared` route send anything. This one plays a scene twice, changing only
-// a secret, and fails if any route then sends an outsider something different. Copy it for each
-// thing that your app hides, such as a private title or a bid.
-test "only staff can tell what a member's email address is" with scenarios {
+// This is called for each of two stores, on one server.
+fn set_up_store(name: Str) -> Customer {
+  office = signed_in("admin")
+  shop_id = add_shop(office, "Shop of {name}")
+  (owner, signed_out) = (invited(office, name, shop_id), signed_in(name))
+  expect signed_out.post("/_calls/sign_out", "").status() == 204
+  leaver = invited(office, "left-{name}", shop_id)
+  Customer {
+    people: [owner],
+    staff: [copy office],
+    staff_only: ["/_calls/people/*", "/_calls/shops/*"],
+    refused: [(signed_out, "/_calls/account/me")],
+    leavers: [
+      (leaver, office.new_call(Server.people.set_disabled(id_of(office, "left-{name}"), true))),
+    ],
+  }
+}
+
+// The test above lets a `:shared` route send anything. Those below play a scene twice, changing
+// only a secret, and fail if any route then sends an outsider something different.
+test "only a coordinator can tell what an owner's email address is" {
   set_time_limit(5m)
   two_worlds.run(play, worlds => {
-    (admin, (bo, _)) = (signed_in("admin"), invited("bo"))
+    (office, bo) = (signed_in("admin"), new_owner("bo"))
+    alder = add_shop(office, "Alder")
     _ = worlds.secretly_either(
-      owner: admin,
+      owner: office,
       outsiders: [bo, anonymous()],
-      () => admin.post_call(Server.people.invite("Ann", "ann@example.com", :member)),
-      () => admin.post_call(Server.people.invite("Ann", "amy@example.com", :member)),
+      () => office.post_call(Server.people.invite_owner(alder, "Ann", "ann@example.com")),
+      () => office.post_call(Server.people.invite_owner(alder, "Ann", "amy@example.com")),
     )
   })
-}
-
-// List what a lower role may use after `except`, so that a route that's added later is refused too.
-const only_for_admins = """
-  /_calls/people/* except /_calls/people/list /_calls/people/invite /_calls/people/withdraw
-  /_calls/people/set_disabled
-  """
-
-// This is called for each of two users, on one server. If the test can't make an export work, it
-// prints a line to add here, and a release waits for that.
-fn set_up_users(name: Str) -> Customer {
-  (user, signed_out, admin) = (joined(name), joined("old-{name}"), signed_in("admin"))
-  expect signed_out.post("/_calls/sign_out", "").status() == 204
-  ((clerk, _), (leaver, leaver_id)) =
-    (invited("clerk-{name}", :staff), invited("left-{name}", :staff))
-  Customer {
-    people: [user],
-    staff: [copy admin, copy clerk],  // They may see every user's data.
-    staff_only: ["/_calls/people/*", "/_calls/shops/*"],
-    refused: [(signed_out, "/_calls/account/my_name"), (clerk, only_for_admins)],
-    leavers: [(leaver, admin.new_call(Server.people.set_disabled(leaver_id, true)))],
-  }
 }

@@ -3,6 +3,13 @@ part of state
 
 fn has_same_directory(before: State, after: State) -> Bool {
   after.shops.all_changes(before.shops, (_, _, _) => false)
+    and after.owners.all_changes(before.owners, (_, _, _) => false)
+}
+
+fn nobody_moves(before: State, after: State) -> Bool {
+  after.owners.all_changes(before.owners, (_, old_shop, new_shop) => {
+    old_shop is none or new_shop is none
+  })
 }
 
 fn only_own_name_changes(before: State, after: State, user_id: Str) -> Bool {

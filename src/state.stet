@@ -5,6 +5,7 @@ part rules
 import server/members
 import server/saved_state
 import server/store
+import ./roles
 import ./roles { Role }
 
 // A form shows the message that follows each `where`.
@@ -20,10 +21,13 @@ pub type Town = Text
 // A hardware store. The code says "shop", because Stet's database is already called the store.
 pub data Shop { name: ShopName, town: Town }
 
+pub fn Shop.label(self) -> Text { "{@name}, {@town}" }
+
 pub type State {
   // By user id. Show these to others, and not email addresses.
   pub names: store.Table<Text, UserName> = store.Table(),
-  pub shops: store.Table<Text, Shop> = store.Table(),  // by id
+  pub shops: store.Table<Text, Shop> = store.Table(),   // by id
+  pub owners: store.Table<Text, Text> = store.Table(),  // each owner's shop id, by user id
 }
 
 pub State is store.Tables
@@ -31,26 +35,34 @@ pub State is store.Tables
 pub State is saved_state.Stored {
   keeps_members = true
   keeps_jobs = true
-  staff_role = Role.staff.rank()  // The lowest rank for an export that takes `Staff`.
+  staff_role = Role.coordinator.rank()  // The lowest rank for an export that takes `Staff`.
 
   // This runs after every change, whichever mutation made it. If a rule is broken, nothing is
   // saved.
   fn rules(before: State, after: State, edit tx: saved_state.Tx) {
     // A new table won't compile until it's listed here, as a reminder to give it a rule.
-    State { names: _, shops: _ } = after
+    State { names: _, shops: _, owners: _ } = after
+    is_coordinator = roles.is_coordinator(tx.role)
 
     kept_directory = tx.keeps_rule(
-      "only a coordinator changes the stores",
-      tx.role >= Role.staff.rank() or has_same_directory(before, after),
+      "only a coordinator changes the stores or their owners",
+      is_coordinator or has_same_directory(before, after),
     )
     proved require kept_directory
 
+    kept_owners =
+      tx.keeps_rule("an account never moves to another store", nobody_moves(before, after))
+    proved require kept_owners
+
     tx.guard_rule(
       "only a coordinator can set someone else's name",
-      tx.role >= Role.staff.rank() or only_own_name_changes(before, after, tx.user_id),
+      is_coordinator or only_own_name_changes(before, after, tx.user_id),
     )
   }
 }
+
+// For an id that came from a saved row.
+pub fn State.shop(self, id: Str) -> Shop { @shops.get(id) else panic("a store is never removed") }
 
 pub const database = saved_state.Database<State>.new()
 
@@ -59,7 +71,7 @@ pub const store_options: saved_state.Options = saved_state.Options {
   members: members.Options {
     token_transport: :cookie,
     names: :confirmed_emails,
-    // So that an admin who leaves can be removed by another.
-    top_role: Role.admin.rank(),
+    // So that a coordinator who leaves can be removed by another.
+    top_role: Role.coordinator.rank(),
   },
 }

@@ -4,13 +4,16 @@
 fn sample_state() -> State {
   var sample = State {}
   for id in ["alder", "birch", "cedar"] { sample.shops.insert(id, Shop { name: "A", town: "B" }) }
+  sample.owners.insert("ann", "alder")
+  sample.owners.insert("bo", "birch")
+  sample.owners.insert("cy", "cedar")
   sample
 }
 
 // Returns whether the rules let `user_id` make this edit to the sample.
 fn is_allowed(user_id: Str, make_edit: fn(edit State)) -> Bool {
   before = sample_state()
-  role = if user_id == "coordinator" { Role.staff } else { Role.member }
+  role = if user_id == "coordinator" { Role.coordinator } else { Role.owner }
   var after = copy before, tx = saved_state.fake_tx(user_id, Moment.epoch(), role.rank())
   make_edit(edit after)
   saved_state.run_rules(before, after, edit tx)
@@ -26,4 +29,10 @@ test "only a coordinator changes the stores" {
   (id, shop) = (each("alder", "elm"), Shop { name: "New", town: "Town" })
   expect is_allowed("coordinator", db => db.shops.put(id, shop))
   expect not is_allowed("ann", db => db.shops.put(id, shop))
+}
+
+test "only a coordinator gives a store an owner, and never one that another store has" {
+  expect is_allowed("coordinator", db => db.owners.put("di", "alder"))
+  expect not is_allowed("di", db => db.owners.put("di", "alder"))
+  expect not is_allowed(each("ann", "coordinator"), db => db.owners.put("ann", "birch"))
 }

@@ -25,8 +25,7 @@ pub view Plain(children: view()) in Layout { <main class="flow narrow">children(
 
 // Goes around the screens that need an account.
 pub view Shell(children: view()) in Layout {
-  live name = await Server.account.my_name()
-  live is_staff = await Server.account.is_staff()
+  live me = await Server.account.me()
 
   task live { await Server.follow_changes() }
 
@@ -37,13 +36,16 @@ pub view Shell(children: view()) in Layout {
         <a href="/" aria-current={current("threads")}>
           <Icon name={icons.messages_square}/>"Threads"
         </a>
-        if @is_staff {
+        if @me.is_coordinator {
           <a href="/stores" aria-current={current("stores")}><Icon name={icons.store}/>"Stores"</a>
           <a href="/people" aria-current={current("people")}><Icon name={icons.users}/>"People"</a>
         }
       </nav>
       <div class="row">
-        <a class="whoami" href="/account">{@name}</a>
+        <a class="whoami" href="/account">
+          {@me.name}
+          if @me.shop_name is some(shop_name) { <span class="wide-only">" · {shop_name}"</span> }
+        </a>
         <button class="ghost small" on.click={Server.sign_out("/")}>"Sign out"</button>
       </div>
     </header>

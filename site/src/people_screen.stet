@@ -1,76 +1,104 @@
-// The staff's list of accounts. For anyone else the query is refused, and they get the error page.
-import ../../src/account
-import ../../src/people { Person }
-import ../../src/roles { Role }
+// The coordinator's list of accounts, and the parts of it that a store's screen uses too.
+import icons { Icon }
+import extra/data_table { DataTable }
+import widgets/toasts
+import ../../src/account { UserName }
+import ../../src/people { Person, Status }
 import ./layout { Field, Shell }
+import ./parts { FormButtons, FormDialog }
 
 view PeopleScreen() at "/people" in Shell {
   live everyone = await Server.people.list()
-  live is_admin = await Server.account.is_admin()
+  live columns = [
+    data_table.column("name", "Name"),
+    data_table.column("email", "Email"),
+    data_table.column("works_for", "Store"),
+    data_table.column("status", "Status", filter: true),
+    data_table.actions_column("Actions", width: 120),
+  ]
+  live table = data_table.table(@everyone, person => person.id, @columns, default_sort: "name")
+  var is_inviting = false
 
   <title>"People"</title>
-  <h1>"People"</h1>
-  <ul class="list">
-    for person in @everyone { <PersonRow person={person} is_admin={@is_admin}/> }
-  </ul>
-  <h2>"Invite someone"</h2>
-  <form
-    class="card"
-    on.submit={
-      await Server.people.invite(form)
-      form.reset()
+  <header>
+    <hgroup><h1>"People"</h1><p>"To invite an owner, open their store."</p></hgroup>
+    <button on.click={@is_inviting = true}>
+      <Icon name={icons.user_plus}/>"Invite a coordinator"
+    </button>
+  </header>
+  <DataTable table={@table} label="People">
+    view cell(person, field) {
+      match field {
+        "status" => <StatusBadge status={person.status}/>
+        "actions" => <AccountButton person={person}/>
+        "works_for" if person.shop_id is some(id) => <a href="/stores/{id}">{person.works_for}</a>
+        else => "{@table.cell_text(person, field)}"
+      }
     }
-  >
-    <Field label="Their name" name="name" required autocomplete="off"/>
-    <Field label="Their email" name="email" type="email" required autocomplete="off"/>
-    <label>
-      "Their role"
-      <select name="role">
-        for role in Role.all.filter(it => @is_admin or it is :member) key role {
-          <option value={role}>{role.name}</option>
-        }
-      </select>
-    </label>
-    if @is_admin {
-      <p class="muted">"An admin can demote or disable any other admin, including you."</p>
-    }
-    <button class="primary">"Invite"</button>
-  </form>
+  </DataTable>
+  if @is_inviting {
+    <InviteDialog shop_id={none} on.close={@is_inviting = false}/>
+  }
 }
 
-view PersonRow(person: Person, is_admin: Bool) {
-  <li tabindex="-1">
-    <div>
-      "{person.name} ({person.email})"
-      <small>
-        {person.role.name}
-        if person.is_invited { ", invited" }
-      </small>
-    </div>
-    if person.may_change {
-      for role in Role.all.filter(it => is_admin and it != person.role) key role {
-        <button
-          aria-label="Make {person.email} {role.name}"
-          on.click={await Server.people.set_role(person.id, role)}
-        >
-          "Make {role.name}"
-        </button>
-      }
-      verb = if person.is_disabled { "Enable" } else { "Disable" }
-      <button
-        aria-label="{verb} {person.email}"
-        on.click={await Server.people.set_disabled(person.id, not person.is_disabled)}
-      >
-        {verb}
-      </button>
-      if person.is_invited {
-        <button
-          aria-label="Delete {person.email}"
-          on.click={await Server.people.withdraw(person.id)}
-        >
-          "Delete"
-        </button>
+pub view StatusBadge(status: Status) {
+  match status {
+    :active => <span class="badge success">"Active"</span>
+    :invited => <span class="badge warning">"Invited"</span>
+    :disabled => <span class="badge">"Disabled"</span>
+  }
+}
+
+pub view AccountButton(person: Person) {
+  if person.is_me { return }
+
+  verb = match person.status {
+    :active => "Disable"
+    :invited => "Withdraw"
+    :disabled => "Enable"
+  }
+
+  <button
+    class="small"
+    aria-label="{verb} {person.email}"
+    on.click={
+      if person.status is :invited {
+        await Server.people.withdraw(person.id)
+      } else {
+        await Server.people.set_disabled(person.id, person.status is :active)
       }
     }
-  </li>
+  >
+    {verb}
+  </button>
+}
+
+// With no store, this invites a coordinator.
+pub view InviteDialog(shop_id: Text?, on.close) {
+  fn invite(name: UserName, email: Text) {
+    match shop_id {
+      some(id) => await Server.people.invite_owner(id, name, email)
+      none => await Server.people.invite_coordinator(name, email)
+    }
+
+    toasts.show("An invitation is on its way to {email}.", kind: :success)
+    await on.close()
+  }
+
+  title = if shop_id is none { "Invite a coordinator" } else { "Invite an owner" }
+
+  <FormDialog title={title} on.close={on.close()}>
+    <form on.submit={await invite(form)}>
+      <p class="muted">
+        if shop_id is none {
+          "A coordinator can change rivalries and disable anyone, including you. They can't read threads."
+        } else {
+          "They'll be able to read every thread that this store is in. Their account can't move to another store."
+        }
+      </p>
+      <Field label="Their name" name="name" required autocomplete="off" autofocus/>
+      <Field label="Their email" name="email" type="email" required autocomplete="off"/>
+      <FormButtons accept="Send invitation" on.cancel={on.close()}/>
+    </form>
+  </FormDialog>
 }

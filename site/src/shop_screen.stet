@@ -1,11 +1,15 @@
 // One store, as the coordinator sees it.
 import editing { Draft }
+import icons { Icon }
+import ../../src/people { Person }
 import ../../src/shops { Details }
 import ./layout { Field, Shell }
 import ./parts { BackLink, FormButtons, FormDialog }
+import ./people_screen { AccountButton, InviteDialog, StatusBadge }
 
 view ShopScreen(id: Text) at "/stores/{id}" in Shell {
   live details = await Server.shops.details(id)
+  live everyone = await Server.people.list()
   var is_editing = false
 
   <title>{@details.name}</title>
@@ -14,9 +18,38 @@ view ShopScreen(id: Text) at "/stores/{id}" in Shell {
     <hgroup><h1>{@details.name}</h1><p>{@details.town}</p></hgroup>
     <button on.click={@is_editing = true}>"Edit details"</button>
   </header>
+  <Owners shop_id={id} owners={@everyone.filter(person => person.shop_id == id)}/>
   if @is_editing {
     <DetailsDialog id={id} details={@details} on.close={@is_editing = false}/>
   }
+}
+
+view Owners(shop_id: Text, owners: List<Person>) {
+  var is_inviting = false
+
+  <section class="owners">
+    <header>
+      <h2>"Owners"</h2>
+      <button on.click={@is_inviting = true}>
+        <Icon name={icons.user_plus}/>"Invite an owner"
+      </button>
+    </header>
+    if owners.is_empty() {
+      <p class="empty">"Nobody can sign in for this store yet."</p>
+    }
+    <ul class="list">
+      for person in owners {
+        <li>
+          <div><strong>{person.name}</strong><small>{person.email}</small></div>
+          <StatusBadge status={person.status}/>
+          <AccountButton person={person}/>
+        </li>
+      }
+    </ul>
+    if @is_inviting {
+      <InviteDialog shop_id={shop_id} on.close={@is_inviting = false}/>
+    }
+  </section>
 }
 
 view DetailsDialog(id: Text, details: Details, on.close) {
