@@ -19,6 +19,7 @@
 .whoami { text-decoration: none; font-weight: 500 }
 .back { display: inline-flex; align-items: center; gap: 0.35rem; text-decoration: none }
 .form-dialog { width: 32rem }
+.picker { display: grid; gap: 0.35rem }
 
 /* Signing in */
 .welcome { display: grid; grid-template-columns: repeat(auto-fit, minmax(min(24rem, 100%), 1fr)); min-height: 100dvh }

@@ -8,13 +8,16 @@ import ./state { Shop, ShopName, State, Town }
 
 pub data Details { name: ShopName, town: Town }
 
-pub data ListedShop { key id: Text, name: Text, town: Text }
+pub data ListedShop { key id: Text, name: Text, town: Text, rival_count: Int }
 pub ListedShop is fields.Fields
 
 export query list(_: Staff, db: State) -> List<ListedShop> {
-  shops = db.shops.all()
-    .to_list()
-    .map(((id, shop)) => { ListedShop { id, name: shop.name, town: shop.town } })
+  shops = db.shops.all().to_list().map(((id, shop)) => ListedShop {
+    id,
+    name: shop.name,
+    town: shop.town,
+    rival_count: db.rivalries.count_by(it => it.shop, id),
+  })
 
   shops.sorted_by(shop => unicode.name_key(shop.name))
 }
@@ -24,9 +27,21 @@ export query details(coordinator: Staff, db: State, id: Text) -> Details {
   Details { name, town }
 }
 
-export mutation add(_: Staff, edit db: State, edit tx: Tx, details: Details) -> Text {
+// A store's rivals are saved along with it, so there's no moment at which it has none.
+export mutation add(
+  coordinator: Staff,
+  edit db: State,
+  edit tx: Tx,
+  details: Details,
+  rival_ids: List<Text>,
+) -> Text {
   id = tx.new_id()
   check_is_distinct(db, id, details)
+  for rival_id in rival_ids {
+    _ = access.shop(db, coordinator, rival_id)
+    db.record_rivalry(id, rival_id, "", tx.now)
+  }
+
   db.shops.insert(id, Shop { name: details.name, town: details.town })
   id
 }

@@ -8,7 +8,7 @@ with scenarios
 
 // Adds a store in the town of Lee, and returns its id.
 pub fn add_shop(office: TestClient, name: Str) -> Text {
-  office.send(Server.shops.add(Details { name, town: "Lee" }))
+  office.send(Server.shops.add(Details { name, town: "Lee" }, []))
 }
 
 test "the coordinator adds stores, which are listed by name, and corrects one" with test_tabs {
@@ -37,9 +37,9 @@ test "a store can't be listed twice, but two towns can have stores of one name" 
   play(() => {
     office = signed_in("admin")
     (first, second) = (Details { name: "Ace", town: "Lee" }, Details { name: "Ace", town: "Ware" })
-    _ = office.send(Server.shops.add(first))
-    id = office.send(Server.shops.add(second))
-    expect office.send(Server.shops.add(Details { name: " ACE", town: "lee" })) fails e
+    _ = office.send(Server.shops.add(first, []))
+    id = office.send(Server.shops.add(second, []))
+    expect office.send(Server.shops.add(Details { name: " ACE", town: "lee" }, [])) fails e
       and e.message == "Ace in Lee is already listed."
     expect office.send(Server.shops.update(id, Edit.of(second, first))) fails e
       and e.message == "Ace in Lee is already listed."

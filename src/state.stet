@@ -1,6 +1,6 @@
 // What the server saves. Rows are held in memory, and each change is synced to a log on disk before
 // the reply is sent. rules.stet has the rules that every change has to follow.
-part rules
+part rules, seating
 
 import server/members
 import server/saved_state
@@ -18,16 +18,32 @@ pub type ShopName = Text
 pub type Town = Text
   where not it.is_blank() and it.char_count() <= 80, "Enter a town of up to 80 characters."
 
+pub type Note = Text where it.char_count() <= 200, "Keep the note to 200 characters."
+
 // A hardware store. The code says "shop", because Stet's database is already called the store.
 pub data Shop { name: ShopName, town: Town }
 
 pub fn Shop.label(self) -> Text { "{@name}, {@town}" }
+
+pub data Rivalry { note: Note, since: Moment }
+
+pub data RivalryIndexes { shop: store.Index<Text> }
+
+pub RivalryIndexes is store.Indexes<(Text, Text), Rivalry> {
+  fn add_keys(edit self, key: (Text, Text), _rivalry: Rivalry) {
+    @shop.add(key.0)
+    @shop.add(key.1)
+  }
+}
 
 pub type State {
   // By user id. Show these to others, and not email addresses.
   pub names: store.Table<Text, UserName> = store.Table(),
   pub shops: store.Table<Text, Shop> = store.Table(),   // by id
   pub owners: store.Table<Text, Text> = store.Table(),  // each owner's shop id, by user id
+
+  // By the `pair` of the two shop ids.
+  pub rivalries: store.Table<(Text, Text), Rivalry, store.InMemory, RivalryIndexes> = store.Table(),
 }
 
 pub State is store.Tables
@@ -41,11 +57,11 @@ pub State is saved_state.Stored {
   // saved.
   fn rules(before: State, after: State, edit tx: saved_state.Tx) {
     // A new table won't compile until it's listed here, as a reminder to give it a rule.
-    State { names: _, shops: _, owners: _ } = after
+    State { names: _, shops: _, owners: _, rivalries: _ } = after
     is_coordinator = roles.is_coordinator(tx.role)
 
     kept_directory = tx.keeps_rule(
-      "only a coordinator changes the stores or their owners",
+      "only a coordinator changes the stores, their owners or the rivalries",
       is_coordinator or has_same_directory(before, after),
     )
     proved require kept_directory
@@ -58,6 +74,11 @@ pub State is saved_state.Stored {
       "only a coordinator can set someone else's name",
       is_coordinator or only_own_name_changes(before, after, tx.user_id),
     )
+  }
+
+  // These run after every change too, and a new release tests them on all the rows that it finds.
+  fn invariants(before: State, after: State, edit checks: saved_state.Checks) {
+    checks.guard_rule("a rivalry is between two different stores", are_pairs(before, after))
   }
 }
 

@@ -1,12 +1,16 @@
 // These tests break each rule on purpose. The mutations never do, so nothing else would notice if a
 // rule were weakened or removed.
 
+const a_rivalry = Rivalry { note: "", since: Moment.epoch() }
+
+// Ann's store and Bo's are rivals, and Cy's has none.
 fn sample_state() -> State {
   var sample = State {}
   for id in ["alder", "birch", "cedar"] { sample.shops.insert(id, Shop { name: "A", town: "B" }) }
   sample.owners.insert("ann", "alder")
   sample.owners.insert("bo", "birch")
   sample.owners.insert("cy", "cedar")
+  sample.rivalries.insert(("alder", "birch"), a_rivalry)
   sample
 }
 
@@ -35,4 +39,16 @@ test "only a coordinator gives a store an owner, and never one that another stor
   expect is_allowed("coordinator", db => db.owners.put("di", "alder"))
   expect not is_allowed("di", db => db.owners.put("di", "alder"))
   expect not is_allowed(each("ann", "coordinator"), db => db.owners.put("ann", "birch"))
+}
+
+test "only a coordinator records or erases a rivalry" {
+  user = each("coordinator", "ann")
+  expect is_allowed(user, db => db.rivalries.remove(("alder", "birch"))) == (user == "coordinator")
+  expect is_allowed(user, db => db.rivalries.put(("birch", "cedar"), a_rivalry))
+    == (user == "coordinator")
+}
+
+test "a rivalry is between two different stores, under the key that's looked up" {
+  (one, other) = each(("cedar", "cedar"), ("cedar", "birch"), ("cedar", "nowhere"))
+  expect not is_allowed("coordinator", db => db.rivalries.put((one, other), a_rivalry))
 }

@@ -7,6 +7,7 @@ import ./account_screen
 import ./board_screen
 import ./people_screen
 import ./reset_screens
+import ./rivalries_screen
 import ./shop_screen
 import ./shops_screen
 import ./sign_in { Welcome }

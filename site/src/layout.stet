@@ -38,6 +38,9 @@ pub view Shell(children: view()) in Layout {
         </a>
         if @me.is_coordinator {
           <a href="/stores" aria-current={current("stores")}><Icon name={icons.store}/>"Stores"</a>
+          <a href="/rivalries" aria-current={current("rivalries")}>
+            <Icon name={icons.fence}/>"Rivalries"
+          </a>
           <a href="/people" aria-current={current("people")}><Icon name={icons.users}/>"People"</a>
         }
       </nav>

@@ -1,14 +1,20 @@
 // The coordinator's list of stores.
 import icons { Icon }
 import router
+import text_search
 import extra/data_table { DataTable }
-import ../../src/shops { Details }
+import widgets/combobox { MultiSelect, Option }
+import ../../src/shops { ListedShop }
 import ./layout { Field, Shell }
 import ./parts { FormButtons, FormDialog }
 
 view ShopsScreen() at "/stores" in Shell {
   live listed = await Server.shops.list()
-  live columns = [data_table.column("name", "Store"), data_table.column("town", "Town")]
+  live columns = [
+    data_table.column("name", "Store"),
+    data_table.column("town", "Town"),
+    data_table.column("rival_count", "Rivals", cell_class: "rival-count"),
+  ]
   live table = data_table.table(@listed, shop => shop.id, @columns)
   var is_adding = false
 
@@ -27,10 +33,18 @@ view ShopsScreen() at "/stores" in Shell {
       }
     }
   </DataTable>
-  if @is_adding { <NewShopDialog on.close={@is_adding = false}/> }
+  if @is_adding {
+    <NewShopDialog others={@listed} on.close={@is_adding = false}/>
+  }
 }
 
-view NewShopDialog(on.close) {
+view NewShopDialog(others: List<ListedShop>, on.close) {
+  var rivals = List<Option>()
+  var typed = ""
+  live options = others
+    .map(shop => Option { value: shop.id, label: "{shop.name}, {shop.town}" })
+    .filter(option => text_search.contains(option.label, @typed))
+
   <FormDialog title="Add a store" on.close={on.close()}>
     <form
       on.submit={
@@ -40,6 +54,18 @@ view NewShopDialog(on.close) {
     >
       <Field label="Store name" name="name" required autocomplete="off" autofocus/>
       <Field label="Town" name="town" required autocomplete="off"/>
+      <div class="picker">
+        <label for="rivals">"Rivals"</label>
+        <MultiSelect
+          id="rivals"
+          name="rival_ids"
+          chosen={@rivals}
+          options={@options}
+          on.search={@typed = value}
+          on.change={@rivals = value}
+        />
+        <small class="muted">"Name them now, before its owners can join a thread."</small>
+      </div>
       <FormButtons accept="Add store" on.cancel={on.close()}/>
     </form>
   </FormDialog>

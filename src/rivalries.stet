@@ -1,0 +1,58 @@
+// Which stores compete, as the coordinator records it.
+import calls { Seen }
+import fields
+import unicode
+import server/backend { Now, Staff }
+import ./access
+import ./state { Note, State }
+
+pub data Side { id: Text, label: Text }
+pub Side is fields.Fields
+
+// The two sides are in the order of their names.
+pub data ListedRivalry { first: Side, second: Side, note: Text, since: Moment }
+pub ListedRivalry is fields.Fields
+
+export query list(_: Staff, db: State) -> List<ListedRivalry> {
+  listed = db.rivalries.all().to_list().map(((key, rivalry)) => describe(db, key, rivalry))
+  listed.sorted_by(it => (unicode.name_key(it.first.label), unicode.name_key(it.second.label)))
+}
+
+fn describe(db: State, key: (Text, Text), rivalry: state.Rivalry) -> ListedRivalry {
+  var sides = [key.0, key.1].map(id => Side { id, label: db.shop(id).label() })
+  sides.sort_by(side => unicode.name_key(side.label))
+  ListedRivalry { first: sides[0], second: sides[1], note: rivalry.note, since: rivalry.since }
+}
+
+export mutation record(
+  coordinator: Staff,
+  edit db: State,
+  now: Now,
+  shop_id: Text,
+  rival_id: Text,
+  note: Note,
+) {
+  (shop, rival) = (access.shop(db, coordinator, shop_id), access.shop(db, coordinator, rival_id))
+  if shop_id == rival_id {
+    fail calls.invalid("A store can't be its own rival.", field: "rival_id")
+  }
+
+  if db.rivalries.has(state.pair(shop_id, rival_id)) {
+    fail calls.invalid("{shop.name} and {rival.name} are already recorded as rivals.")
+  }
+
+  db.record_rivalry(shop_id, rival_id, note, now)
+}
+
+// For a rivalry that was recorded by mistake.
+export mutation erase(_: Staff, edit db: State, seen: Seen<ListedRivalry>) {
+  db.rivalries.remove(unchanged_key(db, seen))
+}
+
+// Returns the key of a rivalry, so long as it's still as the coordinator saw it.
+fn unchanged_key(db: State, seen: Seen<ListedRivalry>) -> (Text, Text) {
+  key = state.pair(seen.value.first.id, seen.value.second.id)
+  saved = db.rivalries.get(key) else fail calls.not_found("That rivalry has been erased.")
+  seen.check_unchanged(describe(db, key, saved))
+  key
+}

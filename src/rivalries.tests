@@ -1,0 +1,79 @@
+import test_tabs { css }
+import server/scenarios { TestClient }
+import ./account { signed_in }
+import ./main { play }
+import ./shops { add_shop }
+
+with scenarios
+
+pub fn shop_named(office: TestClient, name: Str) -> Text {
+  copy (office.send(Server.shops.list()).first_where(it => it.name == name) else panic("{name}")).id
+}
+
+test "a rivalry is recorded, shows on both stores, and can be erased" with test_tabs {
+  play(() => {
+    office = signed_in("admin")
+    ids = ["Cedar", "Birch", "Alder"].map(name => add_shop(office, name))
+    tab = office.open_tab("/rivalries")
+    expect tab.is_visible("None yet, so any store can join any thread.")
+    tab.click("Record a rivalry")
+    tab.type("This store", "Cedar, Lee")
+    tab.type("Competes with", "Alder, Lee")
+    tab.click("Record rivalry")
+    expect tab.texts(css("tbody a")) == ["Alder, Lee", "Cedar, Lee"]
+
+    rivals = ids.map(id => {
+      tab.visit("/stores/{id}")
+      tab.texts(css(".rivals li a")).join(" ")
+    })
+
+    expect rivals == ["Alder, Lee", "", "Cedar, Lee"]
+
+    tab.click("Erase the rivalry of Alder, Lee and Cedar, Lee")
+    tab.click(css("dialog button", text: "Erase"))
+    expect office.send(Server.rivalries.list()).is_empty()
+  })
+}
+
+test "a new store's rivals are recorded along with it" with test_tabs {
+  play(() => {
+    office = signed_in("admin")
+    for name in ["Alder", "Birch"] { _ = add_shop(office, name) }
+    tab = office.open_tab("/stores")
+    tab.click("Add a store")
+    tab.type("Store name", "Cedar")
+    tab.type("Town", "Ware")
+    tab.type("Rivals", "bir")
+    tab.click(css("[role=option]", text: "Birch, Lee"))
+    tab.click("Add store")
+    tab.click("All stores")
+    expect tab.texts(css("tbody .rival-count")) == ["0", "1", "1"]
+  })
+}
+
+test "a rivalry needs two different stores that exist, and is recorded once" {
+  play(() => {
+    office = signed_in("admin")
+    (alder, birch) = (add_shop(office, "Alder"), add_shop(office, "Birch"))
+    office.send(Server.rivalries.record(alder, birch, ""))
+    expect office.send(Server.rivalries.record(birch, alder, "")) fails e
+      and e.message == "Birch and Alder are already recorded as rivals."
+    expect office.send(Server.rivalries.record(alder, alder, "")) fails e
+      and e.message == "A store can't be its own rival."
+    expect office.send(Server.rivalries.record(alder, "nowhere", "")) fails e
+      and e.message == "There's no such store."
+  })
+}
+
+test "a rivalry that has been recorded afresh isn't erased from a screen that's behind" {
+  play(() => {
+    office = signed_in("admin")
+    (alder, birch) = (add_shop(office, "Alder"), add_shop(office, "Birch"))
+    office.send(Server.rivalries.record(alder, birch, "A slip"))
+    erasing = Server.rivalries.erase(Seen.of(office.send(Server.rivalries.list())[0]))
+    office.send(erasing)
+    expect office.send(erasing) fails e and e.message == "That rivalry has been erased."
+    office.send(Server.rivalries.record(alder, birch, "They do compete"))
+    expect office.send(erasing) fails e and e.code == "changed_elsewhere"
+  })
+}
