@@ -4,6 +4,7 @@ import server/two_worlds
 import ./account { signed_in }
 import ./main { play }
 import ./people { id_of, invited, new_owner }
+import ./rivalries { shop_named }
 import ./shops { add_shop }
 
 with scenarios
@@ -12,13 +13,25 @@ with scenarios
 // It finds each export by itself, so whatever is meant to be shared has to be listed here.
 test "each route keeps stores apart" {
   set_time_limit(5m)
-  access_test.run(play, set_up_store, [:shared("/_calls/reset/*")])
+  access_test.run(play_with_rivals, set_up_store, [
+    :shared("/_calls/reset/*"),
+    :shared_input("/_calls/threads/join", "id"),
+  ])
 }
 
-// This is called for each of two stores, on one server.
+fn play_with_rivals(scene: fn()) {
+  play(() => {
+    office = signed_in("admin")
+    ids = access_test.names.map(name => add_shop(office, "Shop of {name}"))
+    office.send(Server.rivalries.record(ids[0], ids[1], ""))
+    scene()
+  })
+}
+
+// This is called for each of the two rivals.
 fn set_up_store(name: Str) -> Customer {
   office = signed_in("admin")
-  shop_id = add_shop(office, "Shop of {name}")
+  shop_id = shop_named(office, "Shop of {name}")
   (owner, signed_out) = (invited(office, name, shop_id), signed_in(name))
   expect signed_out.post("/_calls/sign_out", "").status() == 204
   leaver = invited(office, "left-{name}", shop_id)

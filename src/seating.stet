@@ -1,4 +1,5 @@
-// Which stores are rivals, and so who may sit in which thread.
+// Which stores are rivals, and so who may sit in which thread. A store gets a seat when it's first
+// admitted, and keeps that seat for good, even after it has left.
 part of state
 
 // Two stores have one key whichever is named first, so a rivalry always goes both ways.
@@ -6,6 +7,86 @@ pub fn pair(one: Str, other: Str) -> (Text, Text) {
   if one < other { (one, other) } else { (other, one) }
 }
 
+pub fn State.are_rivals(self, one: Str, other: Str) -> Bool {
+  one != other and @rivalries.has(pair(one, other))
+}
+
+pub fn State.has_seat(self, thread_id: Int, shop_id: Str) -> Bool {
+  @seats.has((thread_id, shop_id))
+}
+
+pub fn State.is_inside(self, thread_id: Int, shop_id: Str) -> Bool {
+  @seats.get((thread_id, shop_id)) == some(:inside)
+}
+
+// Whether one of the store's rivals is in the thread, or ever has been.
+pub fn State.is_blocked(self, thread_id: Int, shop_id: Str) -> Bool {
+  claim result == any other: Text { @has_seat(thread_id, other) and @are_rivals(shop_id, other) }
+
+  @seats.all().under(thread_id).keys().any(key => @are_rivals(shop_id, key.1))
+}
+
+// This is the only way into a thread. It returns whether the store was let in, and records a
+// refusal for the coordinator.
+pub fn State.admit(edit self, thread_id: Int, shop_id: Str, now: Moment) -> Bool {
+  // The rules would all hold if everyone were refused, so this says exactly who is let in.
+  claim result == not (old self).is_blocked(thread_id, shop_id)
+  claim if result { @is_inside(thread_id, shop_id) } else { @exclusions.has((shop_id, thread_id)) }
+  claim if (old self).keeps_rivals_apart() { @keeps_rivals_apart() }
+
+  if @is_blocked(thread_id, shop_id) {
+    @record_exclusion(thread_id, shop_id, now)
+    return false
+  }
+
+  @seats.put((thread_id, shop_id), :inside)
+  true
+}
+
+pub fn State.leave(edit self, thread_id: Int, shop_id: Str) {
+  if @is_inside(thread_id, shop_id) { @seats.put((thread_id, shop_id), :left) }
+}
+
+// If the two have shared a thread, then each one's words are there, so neither may stay.
 pub fn State.record_rivalry(edit self, one: Str, other: Str, note: Note, now: Moment) {
+  claim one == other or (@are_rivals(one, other) and @are_rivals(other, one))
+  claim if (old self).keeps_rivals_apart() { @keeps_rivals_apart() }
+
+  shared = @shared_threads(one, other)
+  for done, thread_id in shared {
+    invariant identical(@rivalries, old @rivalries)
+    invariant every id: Int, shop_id: Text {
+      @has_seat(id, shop_id) == (old self).has_seat(id, shop_id)
+        and (if @is_inside(id, shop_id) { (old self).is_inside(id, shop_id) })
+    }
+
+    invariant every id in shared[..done] { not @is_inside(id, one) and not @is_inside(id, other) }
+
+    @take_out(thread_id, one, now)
+    @take_out(thread_id, other, now)
+  }
+
   @rivalries.put(pair(one, other), Rivalry { note, since: now })
+}
+
+// The threads that both stores have been in.
+fn State.shared_threads(self, one: Str, other: Str) -> List<Int> {
+  claim every id: Int {
+    result.has(id) == (@has_seat(id, one) and @has_seat(id, other))
+  }
+
+  seat_keys = @seats.all_with_key(it => it.shop, one).keys()
+  seat_keys.map(key => key.0).filter(id => @has_seat(id, one) and @has_seat(id, other))
+}
+
+fn State.take_out(edit self, thread_id: Int, shop_id: Str, now: Moment) {
+  if not @is_inside(thread_id, shop_id) { return }
+  @seats.put((thread_id, shop_id), :left)
+  @record_exclusion(thread_id, shop_id, now)
+}
+
+// Only the first time counts, so that nobody climbs the coordinator's list by pressing again.
+fn State.record_exclusion(edit self, thread_id: Int, shop_id: Str, now: Moment) {
+  key = (Text(shop_id), thread_id)
+  if not @exclusions.has(key) { @exclusions.insert(key, now) }
 }

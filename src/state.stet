@@ -5,6 +5,7 @@ part rules, seating
 import server/members
 import server/saved_state
 import server/store
+import ../share/topics { Topic }
 import ./roles
 import ./roles { Role }
 
@@ -19,6 +20,9 @@ pub type Town = Text
   where not it.is_blank() and it.char_count() <= 80, "Enter a town of up to 80 characters."
 
 pub type Note = Text where it.char_count() <= 200, "Keep the note to 200 characters."
+
+pub type Title = Text
+  where not it.is_blank() and it.char_count() <= 120, "Enter a title of up to 120 characters."
 
 // A hardware store. The code says "shop", because Stet's database is already called the store.
 pub data Shop { name: ShopName, town: Town }
@@ -36,6 +40,18 @@ pub RivalryIndexes is store.Indexes<(Text, Text), Rivalry> {
   }
 }
 
+// Everyone may see a subject and its threads, so neither says who started it.
+pub data Subject { title: Title, topic: Topic }
+pub data Thread { subject_id: Int, started: Moment }
+
+pub type Seat = inside | left
+
+pub data SeatIndexes { shop: store.Index<Text> }
+
+pub SeatIndexes is store.Indexes<(Int, Text), Seat> {
+  fn add_keys(edit self, key: (Int, Text), _seat: Seat) { @shop.add(key.1) }
+}
+
 pub type State {
   // By user id. Show these to others, and not email addresses.
   pub names: store.Table<Text, UserName> = store.Table(),
@@ -44,6 +60,14 @@ pub type State {
 
   // By the `pair` of the two shop ids.
   pub rivalries: store.Table<(Text, Text), Rivalry, store.InMemory, RivalryIndexes> = store.Table(),
+  pub subjects: store.Table<Int, Subject> = store.Table(),  // by the id of its first thread
+  pub threads: store.Table<Int, Thread> = store.Table(),    // by id
+
+  // By thread id and shop id. Only seating.stet changes these.
+  pub readonly seats: store.Table<(Int, Text), Seat, store.InMemory, SeatIndexes> = store.Table(),
+
+  // When a store was first shut out of a thread, by shop id and thread id.
+  pub readonly exclusions: store.Table<(Text, Int), Moment> = store.Table(),
 }
 
 pub State is store.Tables
@@ -57,7 +81,17 @@ pub State is saved_state.Stored {
   // saved.
   fn rules(before: State, after: State, edit tx: saved_state.Tx) {
     // A new table won't compile until it's listed here, as a reminder to give it a rule.
-    State { names: _, shops: _, owners: _, rivalries: _ } = after
+    State {
+      names: _,
+      shops: _,
+      owners: _,
+      rivalries: _,
+      subjects: _,
+      threads: _,
+      seats: _,
+      exclusions: _,
+    } = after
+
     is_coordinator = roles.is_coordinator(tx.role)
 
     kept_directory = tx.keeps_rule(
@@ -70,6 +104,15 @@ pub State is saved_state.Stored {
       tx.keeps_rule("an account never moves to another store", nobody_moves(before, after))
     proved require kept_owners
 
+    kept_history =
+      tx.keeps_rule("no seat or exclusion is ever erased", history_is_kept(before, after))
+    proved require kept_history
+
+    tx.guard_rule(
+      "only its own owners take a store into a thread",
+      only_own_shop_enters(before, after, tx.user_id),
+    )
+
     tx.guard_rule(
       "only a coordinator can set someone else's name",
       is_coordinator or only_own_name_changes(before, after, tx.user_id),
@@ -79,6 +122,17 @@ pub State is saved_state.Stored {
   // These run after every change too, and a new release tests them on all the rows that it finds.
   fn invariants(before: State, after: State, edit checks: saved_state.Checks) {
     checks.guard_rule("a rivalry is between two different stores", are_pairs(before, after))
+    are_apart = rivals_stay_apart(before, after)
+    checks.guard_rule("no store is inside a thread that its rival has been in", are_apart)
+
+    // At a start, `before` is empty.
+    is_safe_start = before.seats.size() > 0 or after.has_only_safe_seats()
+    checks.guard_rule("the saved seats keep rivals apart", is_safe_start)
+
+    // So rivals are apart whenever the server starts, and every mutation is proved to keep them so.
+    proved require if before.keeps_rivals_apart() and is_safe_start and checks.have_passed() {
+      after.keeps_rivals_apart()
+    }
   }
 }
 

@@ -3,7 +3,8 @@
 
 const a_rivalry = Rivalry { note: "", since: Moment.epoch() }
 
-// Ann's store and Bo's are rivals, and Cy's has none.
+// Ann's store and Bo's are rivals, and Cy's has none. Ann is in thread 1, has left
+// thread 2, and shares thread 3 with Cy.
 fn sample_state() -> State {
   var sample = State {}
   for id in ["alder", "birch", "cedar"] { sample.shops.insert(id, Shop { name: "A", town: "B" }) }
@@ -11,6 +12,11 @@ fn sample_state() -> State {
   sample.owners.insert("bo", "birch")
   sample.owners.insert("cy", "cedar")
   sample.rivalries.insert(("alder", "birch"), a_rivalry)
+  sample.seats.insert((1, "alder"), :inside)
+  sample.seats.insert((2, "alder"), :left)
+  sample.seats.insert((3, "alder"), :inside)
+  sample.seats.insert((3, "cedar"), :inside)
+  sample.exclusions.insert(("birch", 1), Moment.epoch())
   sample
 }
 
@@ -51,4 +57,32 @@ test "only a coordinator records or erases a rivalry" {
 test "a rivalry is between two different stores, under the key that's looked up" {
   (one, other) = each(("cedar", "cedar"), ("cedar", "birch"), ("cedar", "nowhere"))
   expect not is_allowed("coordinator", db => db.rivalries.put((one, other), a_rivalry))
+}
+
+test "no store gets into a thread that its rival is in, or has left" {
+  thread_id = each(1, 2)
+  expect is_allowed("cy", db => db.seats.put((thread_id, "cedar"), :inside))
+  expect not is_allowed("bo", db => db.seats.put((thread_id, "birch"), :inside))
+}
+
+test "a new rivalry can't leave either store in a thread that they've shared" {
+  (alder, cedar) = (each(Seat.inside, Seat.left), each(Seat.inside, Seat.left))
+  is_kept = is_allowed("coordinator", db => {
+    db.rivalries.put(("alder", "cedar"), a_rivalry)
+    db.seats.put((3, "alder"), alder)
+    db.seats.put((3, "cedar"), cedar)
+  })
+
+  expect is_kept == (alder is :left and cedar is :left)
+}
+
+test "only its own owners take a store into a thread" {
+  user = each("ann", "coordinator")
+  expect not is_allowed(user, db => db.seats.put((1, "cedar"), each(Seat.inside, Seat.left)))
+}
+
+test "no seat or exclusion is ever erased" {
+  user = each("ann", "bo", "coordinator")
+  expect not is_allowed(user, db => db.seats.remove((2, "alder")))
+  expect not is_allowed(user, db => db.exclusions.remove(("birch", 1)))
 }

@@ -69,6 +69,7 @@ pub view RivalryButtons(rivalry: ListedRivalry) {
 
 pub view RivalryDialog(choices: List<ListedShop>, shop_id: Text = "", on.close) {
   <FormDialog title="Record a rivalry" on.close={on.close()}>
+    // allow(unchecked-edit): this only adds a rivalry, and the server refuses one that exists.
     <form
       on.submit={
         await Server.rivalries.record(form)

@@ -46,6 +46,7 @@ view NewShopDialog(others: List<ListedShop>, on.close) {
     .filter(option => text_search.contains(option.label, @typed))
 
   <FormDialog title="Add a store" on.close={on.close()}>
+    // allow(unchecked-edit): this only adds a store, and the saved ones are just offered as rivals.
     <form
       on.submit={
         id = await Server.shops.add(form)

@@ -1,0 +1,90 @@
+import calls { ExportCall }
+import tasks
+import server/scenarios { TestClient, kill, power_loss }
+import ./account { signed_in }
+import ./main { play }
+import ./people { invited }
+import ./rivalries { shop_named }
+import ./shops { add_shop }
+import ./threads
+
+with scenarios
+
+// Ann owns Alder, Bo owns Birch and Cy owns Cedar. Alder and Birch are rivals.
+pub data Group { office: TestClient, ann: TestClient, bo: TestClient, cy: TestClient }
+
+pub fn small_group() -> Group {
+  office = signed_in("admin")
+  group = Group {
+    ann: invited(office, "Ann", add_shop(office, "Alder")),
+    bo: invited(office, "Bo", add_shop(office, "Birch")),
+    cy: invited(office, "Cy", add_shop(office, "Cedar")),
+    office,
+  }
+
+  group.office.send(making_rivals(group.office, "Alder", "Birch"))
+  group
+}
+
+pub fn making_rivals(office: TestClient, one: Str, other: Str) -> ExportCall<()> {
+  Server.rivalries.record(shop_named(office, one), shop_named(office, other), "")
+}
+
+pub fn start_thread(owner: TestClient, title: Str = "Weekend pay") -> Int {
+  owner.send(Server.threads.start(title, :staffing))
+}
+
+pub fn gets_in(owner: TestClient, id: Int) -> Bool {
+  owner.send(Server.threads.join(id)) is :admitted
+}
+
+test "a rival is shut out, whichever of the two came first, and anyone else gets in" {
+  play(() => {
+    Group { ann, bo, cy, .. } = small_group()
+    (anns, bos) = (start_thread(ann), start_thread(bo))
+    expect not gets_in(bo, anns) and not gets_in(ann, bos)
+    expect gets_in(cy, anns) and gets_in(cy, bos)
+  })
+}
+
+test "a store that has left still blocks its rival, even after a restart, and can come back" {
+  play(() => {
+    Group { ann, bo, cy, .. } = small_group()
+    id = start_thread(cy)
+    expect gets_in(ann, id)
+    ann.send(Server.threads.leave(id))
+    if each(true, false) { kill() } else { power_loss() }
+    scenarios.start([])
+    expect not gets_in(bo, id) and gets_in(ann, id)
+  })
+}
+
+test "leaving a thread that you were never in doesn't block anyone" {
+  play(() => {
+    Group { ann, bo, cy, .. } = small_group()
+    id = start_thread(cy)
+    expect ann.send(Server.threads.leave(id)) fails e and e.kind is :forbidden
+    expect gets_in(bo, id)
+  })
+}
+
+test "of two rivals who press Join together, exactly one gets in" {
+  play(() => {
+    Group { ann, bo, cy, .. } = small_group()
+    (id, owners) = (start_thread(cy), [ann, bo, ann, bo])
+    simulate(only: [], () => {
+      results = tasks.map_index(owners.size, i => gets_in(owners[i], id))
+      expect results == [true, false, true, false] or results == [false, true, false, true]
+    })
+  })
+}
+
+test "a coordinator can't start or join a thread, and nobody can join one that isn't there" {
+  play(() => {
+    Group { office, ann, .. } = small_group()
+    id = start_thread(ann)
+    expect start_thread(office) fails e and e.kind is :forbidden
+    expect gets_in(office, id) fails e and e.kind is :forbidden
+    expect gets_in(ann, id + 1) fails e and e.message == "There's no such thread."
+  })
+}
