@@ -21,6 +21,37 @@
 .form-dialog { width: 32rem }
 .picker { display: grid; gap: 0.35rem }
 
+.with-aside { display: grid; grid-template-columns: minmax(0, 1fr) 18rem; gap: 2rem; align-items: start }
+.with-aside > aside h2 { font-size: 1.05rem }
+.reading-width { max-width: 46rem }
+.plain-list { display: grid; gap: 0.6rem; padding: 0; list-style: none }
+.plain-list:empty { display: none }
+.plain-list li { display: flex; gap: 0.6rem; margin: 0 }
+.plain-list svg { flex: none; margin-top: 0.2em; color: var(--muted-foreground) }
+
+@media (width < 56rem) {
+  .with-aside { grid-template-columns: minmax(0, 1fr) }
+}
+
+/* Each topic has a color, like the signs over a store's aisles. */
+.tile {
+  display: grid;
+  flex: none;
+  place-items: center;
+  width: 2.6rem;
+  height: 2.6rem;
+  border-radius: var(--radius);
+  background: color-mix(in oklab, oklch(65% 0.16 var(--hue)) 20%, var(--card));
+  color: color-mix(in oklab, oklch(65% 0.16 var(--hue)) 65%, var(--foreground));
+}
+.tile svg { width: 1.3rem; height: 1.3rem }
+.tile-staffing { --hue: 250 }
+.tile-displays { --hue: 85 }
+.tile-slow_stock { --hue: 45 }
+.tile-suppliers { --hue: 160 }
+.tile-marketing { --hue: 350 }
+.tile-back_office { --hue: 300 }
+
 /* Signing in */
 .welcome { display: grid; grid-template-columns: repeat(auto-fit, minmax(min(24rem, 100%), 1fr)); min-height: 100dvh }
 .welcome > section { display: grid; align-content: center; gap: 1.5rem; padding: clamp(1.5rem, 5vw, 5rem) }

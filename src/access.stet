@@ -3,7 +3,7 @@
 import calls
 import server/backend { Staff, User }
 import ./roles
-import ./state { Shop, State, Thread }
+import ./state { Seat, Shop, State, Thread }
 
 pub fn shop(db: State, _coordinator: Staff, id: Str) -> Shop {
   db.shops.get(id) else fail calls.not_found("There's no such store.")
@@ -21,4 +21,32 @@ pub fn own_shop(db: State, user: User) -> Text {
 // Anyone who is signed in may know this much of any thread.
 pub fn thread(db: State, id: Int) -> Thread {
   db.threads.get(id) else fail calls.not_found("There's no such thread.")
+}
+
+// How the user's own store stands with a thread. A coordinator is an onlooker. A store is separated
+// if it shared the thread with one that has since been recorded as its rival.
+pub type Standing = onlooker | outside | inside | left | shut_out | separated
+
+// A store isn't told that it's blocked until it has asked to join. Otherwise one with a single
+// rival could read that rival's threads off the board, and the coordinator would never hear of it.
+pub fn standing(db: State, user: User, thread_id: Int) -> Standing {
+  shop_id = shop_of(db, user) else return :onlooker
+  was_refused = db.exclusions.has((shop_id, thread_id))
+  is_barred = was_refused and db.is_blocked(thread_id, shop_id)
+  standing_for(db.seats.get((thread_id, shop_id)), is_barred)
+}
+
+table standing_for(seat: Seat?, is_barred: Bool) -> Standing {
+  some(:inside) | _     => :inside
+  some(:left)   | true  => :separated
+  some(:left)   | false => :left
+  none          | true  => :shut_out
+  none          | false => :outside
+}
+
+// An owner may know their own store's rivals, and no other store's.
+pub fn own_rivals(db: State, user: User) -> List<Shop> {
+  shop_id = shop_of(db, user) else return []
+  keys = db.rivalries.all_with_key(it => it.shop, shop_id).keys()
+  keys.map(((one, other)) => db.shop(if one == shop_id { other } else { one }))
 }

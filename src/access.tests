@@ -15,6 +15,8 @@ test "each route keeps stores apart" {
   set_time_limit(5m)
   access_test.run(play_with_rivals, set_up_store, [
     :shared("/_calls/reset/*"),
+    :shared_reply("/_calls/board/list"),
+    :shared_reply("/_calls/account/my_rivals"),  // Each of the two is the other's rival.
     :shared_input("/_calls/threads/join", "id"),
   ])
 }

@@ -1,5 +1,6 @@
 // Signing in, and a user's own account.
 import server/backend { Password, Session, User }
+import ./access
 import ./roles
 import ./state { database, State }
 
@@ -16,6 +17,10 @@ export query me(user: User, db: State) -> Me {
     shop_name: db.owners.get(user.id).map(id => Text(db.shop(id).name)),
     is_coordinator: roles.is_coordinator(user.role),
   }
+}
+
+export query my_rivals(user: User, db: State) -> List<Text> {
+  access.own_rivals(db, user).map(shop => shop.label()).sorted()
 }
 
 export mutation sign_in(edit session: Session, email: Text, password: Password) by anyone {

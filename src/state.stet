@@ -44,6 +44,12 @@ pub RivalryIndexes is store.Indexes<(Text, Text), Rivalry> {
 pub data Subject { title: Title, topic: Topic }
 pub data Thread { subject_id: Int, started: Moment }
 
+pub data ThreadIndexes { subject: store.Index<Int> }
+
+pub ThreadIndexes is store.Indexes<Int, Thread> {
+  fn add_keys(edit self, _id: Int, thread: Thread) { @subject.add(thread.subject_id) }
+}
+
 pub type Seat = inside | left
 
 pub data SeatIndexes { shop: store.Index<Text> }
@@ -61,7 +67,7 @@ pub type State {
   // By the `pair` of the two shop ids.
   pub rivalries: store.Table<(Text, Text), Rivalry, store.InMemory, RivalryIndexes> = store.Table(),
   pub subjects: store.Table<Int, Subject> = store.Table(),  // by the id of its first thread
-  pub threads: store.Table<Int, Thread> = store.Table(),    // by id
+  pub threads: store.Table<Int, Thread, store.InMemory, ThreadIndexes> = store.Table(),  // by id
 
   // By thread id and shop id. Only seating.stet changes these.
   pub readonly seats: store.Table<(Int, Text), Seat, store.InMemory, SeatIndexes> = store.Table(),

@@ -1,7 +1,143 @@
-// The first screen, which lists every thread's title.
+// The first screen, which lists every subject without its authors.
+import icons { Icon }
+import locale
+import extra/data_table/pagination { Pagination }
+import ../../share/topics { Topic }
+import ../../src/board { Filter, ListedSubject }
+import ./labels { StandingBadge, TopicIcon, TopicTile }
 import ./layout { Shell }
+import ../../src/account
 
-view BoardScreen() at "/" in Shell {
-  <h1>"Threads"</h1>
-  <p class="empty">"Nobody has started a thread yet."</p>
+view BoardScreen(
+  edit search: Text = "",
+  edit topic: Topic? = none,
+  edit only_mine: Bool = false,
+  edit page: Int = 1,
+) at "/" in Shell {
+  live me = await Server.account.me()
+  live found =
+    await Server.board.list(Filter { search: @search, topic: @topic, only_mine: @only_mine }, @page)
+  live is_filtered = not @search.is_blank() or @topic is not none or @only_mine
+
+  <header>
+    <hgroup>
+      <h1>"Threads"</h1>
+      <p>"Titles never show who wrote them. Only the stores inside a thread can read it."</p>
+    </hgroup>
+    if not @me.is_coordinator {
+      <a class="button primary" href="/threads/new"><Icon name={icons.plus}/>"Start a thread"</a>
+    }
+  </header>
+  <div class="with-aside">
+    <div class="stack">
+      <div class="row board-search">
+        <input
+          type="search"
+          aria-label="Search"
+          placeholder="Search"
+          value={edit @search}
+          on.input={@page = 1}
+        />
+        if not @me.is_coordinator {
+          <div class="segmented" role="group" aria-label="Which threads">
+            <button
+              aria-pressed={not @only_mine}
+              on.click={
+                @only_mine = false
+                @page = 1
+              }
+            >
+              "All"
+            </button>
+            <button
+              aria-pressed={@only_mine}
+              on.click={
+                @only_mine = true
+                @page = 1
+              }
+            >
+              "Joined"
+            </button>
+          </div>
+        }
+      </div>
+      <TopicFilter
+        chosen={@topic}
+        on.choose={
+          @topic = value
+          @page = 1
+        }
+      />
+      if @found.total == 0 {
+        <p class="empty">
+          if @is_filtered { "No threads match." } else { "Nobody has started a thread yet." }
+        </p>
+      } else {
+        <ul class="subjects">
+          for subject in @found.subjects { <SubjectRow subject={subject}/> }
+        </ul>
+      }
+      if @found.page_count > 1 {
+        <Pagination page={@found.page} page_count={@found.page_count} on.change={@page = value}/>
+      }
+    </div>
+    <aside class="stack">
+      if @me.is_coordinator { <CoordinatorHelp/> } else { <OwnRivals/> }
+    </aside>
+  </div>
+}
+
+// Pressing the chosen topic again shows them all.
+view TopicFilter(chosen: Topic?, on.choose: Topic?) {
+  <div class="topics" role="group" aria-label="Topic">
+    for topic in Topic.all {
+      <button
+        class="small"
+        aria-pressed={chosen == topic}
+        on.click={on.choose(if chosen == topic { none } else { topic })}
+      >
+        <TopicIcon topic={topic}/>{topic.label}
+      </button>
+    }
+  </div>
+}
+
+view SubjectRow(subject: ListedSubject) {
+  <li>
+    <TopicTile topic={subject.topic}/>
+    <div class="about">
+      <a class="title" href="/threads/{subject.id}">{subject.title}</a>
+      <small class="muted">"{subject.topic.label} · {locale.moment_date(subject.started)}"</small>
+    </div>
+    <StandingBadge standing={subject.threads[0].standing}/>
+  </li>
+}
+
+view OwnRivals() {
+  live rivals = Server.account.my_rivals()
+
+  <section class="card stack own-rivals">
+    <h2>"You'll never meet"</h2>
+    if @rivals is some(labels) {
+      if labels.is_empty() {
+        <p>"No rivals are recorded for your store, so any store may join your threads."</p>
+      }
+      <ul class="plain-list">
+        for i, label in labels key i { <li><Icon name={icons.fence}/>{label}</li> }
+      </ul>
+    }
+    <small class="muted">"Is a competitor missing? Tell your coordinator before you write."</small>
+  </section>
+}
+
+view CoordinatorHelp() {
+  <section class="card stack">
+    <h2>"You keep the door"</h2>
+    <ol>
+      <li><a href="/stores">"Add each store"</a>" in the group."</li>
+      <li><a href="/rivalries">"Record the pairs"</a>" that compete."</li>
+      <li>"Invite the owners, from their store's page."</li>
+    </ol>
+    <small class="muted">"You can see titles, but you can't read any thread."</small>
+  </section>
 }

@@ -1,0 +1,36 @@
+// Where an owner starts a thread on a new subject.
+import router
+import ../../share/topics { Topic }
+import ../../src/threads
+import ./layout { Shell }
+import ./parts { BackLink, FormButtons }
+
+view NewThreadScreen() at "/threads/new" in Shell {
+  <title>"Start a thread"</title>
+  <BackLink href="/">"All threads"</BackLink>
+  <h1>"Start a thread"</h1>
+  <form
+    class="card reading-width"
+    on.submit={
+      id = await Server.threads.start(form)
+      router.replace("/threads/{id}")
+    }
+  >
+    <div>
+      <label>
+        "Title"
+        <input name="title" aria-label="Title" required autocomplete="off" autofocus/>
+        <small>
+          "Everyone sees this, including your rivals. Leave out anything that would give you away."
+        </small>
+      </label>
+    </div>
+    <label>
+      "Topic"
+      <select name="topic">
+        for topic in Topic.all { <option value={topic}>{topic.label}</option> }
+      </select>
+    </label>
+    <FormButtons accept="Start thread" on.cancel={router.push("/")}/>
+  </form>
+}

@@ -1,0 +1,68 @@
+import test_tabs { css }
+import server/scenarios
+import ./main { play }
+import ./threads { gets_in, small_group, start_thread }
+import ./account
+
+with scenarios
+
+test "the board lists titles newest first, with the reader's own standing and no names"
+    with test_tabs {
+  play(() => {
+    group = small_group()
+    tab = group.bo.open_tab("/")
+    expect tab.is_visible("Nobody has started a thread yet.")
+    ids = ["Untried", "Tried"].map(title => start_thread(group.ann, title))
+    expect not gets_in(group.bo, ids[1])
+    group.bo.send(Server.threads.leave(start_thread(group.bo, "Left")))
+    tab.click("Start a thread")
+    tab.type("Title", "Joined one")
+    tab.click("Start thread")
+
+    tab.visit("/")
+    expect tab.texts(css(".subjects .title")) == ["Joined one", "Left", "Tried", "Untried"]
+    expect tab.texts(css(".subjects .badge")) == ["You're in", "You left", "Shut out", "Not joined"]
+    expect not tab.has_text(css(".subjects"), "Alder") and not tab.has_text(css(".subjects"), "Ann")
+  })
+}
+
+test "the board can be searched, and narrowed by topic or to the threads you're in" with test_tabs {
+  play(() => {
+    group = small_group()
+    _ = group.ann.send(Server.threads.start("Paint that won't sell", :slow_stock))
+    _ = group.cy.send(Server.threads.start("Paint aisle lighting", :displays))
+    _ = group.cy.send(Server.threads.start("Window ideas", :displays))
+    (tab, titles) = (group.ann.open_tab("/"), css(".subjects .title"))
+    tab.type("Search", "sell PAINT")
+    expect tab.texts(titles) == ["Paint that won't sell"]
+    tab.type("Search", "paint")
+    tab.click("Displays")
+    expect tab.texts(titles) == ["Paint aisle lighting"]
+    tab.click("Joined")
+    expect tab.is_visible("No threads match.")
+    tab.click("Displays")
+    expect tab.texts(titles) == ["Paint that won't sell"]
+  })
+}
+
+test "the second page starts where the first one ends" with test_tabs {
+  play(() => {
+    ann = small_group().ann
+    for number in 1..=27 { _ = start_thread(ann, "No. {number}") }
+    tab = ann.open_tab("/")
+    expect tab.texts(css(".subjects .title")).last() == "No. 3"
+    tab.click("Next page")
+    expect tab.texts(css(".subjects .title")) == ["No. 2", "No. 1"]
+    expect ann.send(Server.board.list(Filter {}, Int.max_value())).page == 2
+    expect ann.send(Server.board.list(Filter {}, -1)).page == 1
+  })
+}
+
+test "an owner sees their own store's rivals, and nobody else's" with test_tabs {
+  play(() => {
+    group = small_group()
+    expect group.ann.open_tab("/").texts(css(".own-rivals li")) == ["Birch, Lee"]
+    expect group.bo.send(Server.account.my_rivals()) == ["Alder, Lee"]
+    expect group.cy.send(Server.account.my_rivals()).is_empty()
+  })
+}
