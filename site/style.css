@@ -23,6 +23,7 @@
 
 .with-aside { display: grid; grid-template-columns: minmax(0, 1fr) 18rem; gap: 2rem; align-items: start }
 .with-aside > aside h2 { font-size: 1.05rem }
+.thread-heading { display: flex; align-items: start; gap: 1rem; overflow-wrap: anywhere }
 .reading-width { max-width: 46rem }
 .plain-list { display: grid; gap: 0.6rem; padding: 0; list-style: none }
 .plain-list:empty { display: none }

@@ -2,8 +2,10 @@
 // test the user themselves. An export that takes `Staff` is only for coordinators.
 import calls
 import server/backend { Staff, User }
+import server/private_rows
+import server/private_rows { Reader }
 import ./roles
-import ./state { Seat, Shop, State, Thread }
+import ./state { Post, Seat, Shop, State, Thread }
 
 pub fn shop(db: State, _coordinator: Staff, id: Str) -> Shop {
   db.shops.get(id) else fail calls.not_found("There's no such store.")
@@ -49,4 +51,50 @@ pub fn own_rivals(db: State, user: User) -> List<Shop> {
   shop_id = shop_of(db, user) else return []
   keys = db.rivalries.all_with_key(it => it.shop, shop_id).keys()
   keys.map(((one, other)) => db.shop(if one == shop_id { other } else { one }))
+}
+
+// ## Inside a thread
+
+// An owner whose store is inside a thread. Only `insider` can make one, and nothing else can open a
+// post.
+pub check Insider {
+  pub readonly thread_id: Int,
+  pub readonly shop_id: Text,
+  pub readonly user_id: Text,
+  reader: Reader,
+}
+
+pub fn insider(db: State, user: User, thread_id: Int) -> Insider? {
+  claim (result is not none)
+    == (user.role < roles.Role.coordinator.rank()
+      and db.owners.row(user.id) is some(own)
+      and db.seats.row((thread_id, own)) == some(:inside))
+  claim if result is some(found) {
+    found.reader.owner == "{thread_id}"
+      and found.thread_id == thread_id
+      and found.user_id == user.id
+      and db.owners.row(user.id) == found.shop_id
+  }
+
+  // The harm: nobody is given the key to a thread in which their rival could have spoken.
+  claim if db.keeps_rivals_apart() and result is some(found) {
+    every other: Text {
+      not (db.are_rivals(found.shop_id, other) and db.has_seat(thread_id, other))
+    }
+  }
+
+  shop_id = try shop_of(db, user)
+  if not db.is_inside(thread_id, shop_id) { return none }
+  Insider { thread_id, shop_id, user_id: user.id, reader: private_rows.read_as("{thread_id}") }
+}
+
+pub fn require_insider(db: State, user: User, thread_id: Int) -> Insider {
+  insider(db, user, thread_id) else fail calls.forbidden("Your store isn't in this thread.")
+}
+
+// The thread's posts in order, each with its number.
+pub fn posts(db: State, viewer: Insider) -> List<(Int, Post)> {
+  db.posts.all().under(viewer.thread_id).to_list().map(((key, stored)) => {
+    (key.1, copy (stored.read(viewer.reader) else panic("a post belongs to its thread")))
+  })
 }

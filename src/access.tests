@@ -17,6 +17,7 @@ test "each route keeps stores apart" {
     :shared("/_calls/reset/*"),
     :shared_reply("/_calls/board/list"),
     :shared_reply("/_calls/account/my_rivals"),  // Each of the two is the other's rival.
+    :shared_input("/_calls/threads/page", "id"),
     :shared_input("/_calls/threads/join", "id"),
   ])
 }

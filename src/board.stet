@@ -5,7 +5,7 @@ import server/backend { User }
 import ../share/topics { Topic }
 import ./access
 import ./access { Standing }
-import ./state { State, Subject }
+import ./state { State }
 
 // `number` is the thread's place among those on its subject, from 1.
 pub data ListedThread { key id: Int, number: Int, standing: Standing }
@@ -28,8 +28,8 @@ const page_size = 25
 // Gives the newest first. A page that's out of range is taken as the nearest one.
 export query list(user: User, db: State, filter: Filter, page: Int) -> Board {
   var found = List<ListedSubject>()
-  for (id, subject) in db.subjects.all().reversed().to_list() {
-    listed = describe(db, user, id, subject)
+  for id in db.subjects.all().reversed().keys() {
+    listed = describe(db, user, id)
     if matches(listed, filter) { found.push(listed) }
   }
 
@@ -40,13 +40,14 @@ export query list(user: User, db: State, filter: Filter, page: Int) -> Board {
   Board { subjects, total: found.size, page: shown_page, page_count }
 }
 
-pub fn describe(db: State, user: User, id: Int, subject: Subject) -> ListedSubject {
+pub fn describe(db: State, user: User, id: Int) -> ListedSubject {
   var threads = List<ListedThread>()
   for i, thread_id in db.threads.all_with_key(it => it.subject, id).keys() {
     standing = access.standing(db, user, thread_id)
     threads.push(ListedThread { id: thread_id, number: i + 1, standing })
   }
 
+  subject = db.subjects.get(id) else panic("a subject is never removed")
   started = (db.threads.get(id) else panic("a subject has its first thread's id")).started
   ListedSubject { id, title: subject.title, topic: subject.topic, started, threads }
 }

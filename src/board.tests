@@ -17,7 +17,9 @@ test "the board lists titles newest first, with the reader's own standing and no
     group.bo.send(Server.threads.leave(start_thread(group.bo, "Left")))
     tab.click("Start a thread")
     tab.type("Title", "Joined one")
+    tab.type("First post", "Hello")
     tab.click("Start thread")
+    expect tab.address() == "/threads/4" and tab.is_visible("Hello")
 
     tab.visit("/")
     expect tab.texts(css(".subjects .title")) == ["Joined one", "Left", "Tried", "Untried"]
@@ -29,9 +31,9 @@ test "the board lists titles newest first, with the reader's own standing and no
 test "the board can be searched, and narrowed by topic or to the threads you're in" with test_tabs {
   play(() => {
     group = small_group()
-    _ = group.ann.send(Server.threads.start("Paint that won't sell", :slow_stock))
-    _ = group.cy.send(Server.threads.start("Paint aisle lighting", :displays))
-    _ = group.cy.send(Server.threads.start("Window ideas", :displays))
+    _ = group.ann.send(Server.threads.start("Paint that won't sell", :slow_stock, "Any ideas?"))
+    _ = group.cy.send(Server.threads.start("Paint aisle lighting", :displays, "Any ideas?"))
+    _ = group.cy.send(Server.threads.start("Window ideas", :displays, "Any ideas?"))
     (tab, titles) = (group.ann.open_tab("/"), css(".subjects .title"))
     tab.type("Search", "sell PAINT")
     expect tab.texts(titles) == ["Paint that won't sell"]

@@ -5,6 +5,7 @@ import ./account
 import ./account_mail
 import ./board
 import ./people
+import ./posts
 import ./reset
 import ./rivalries
 import ./shops
@@ -23,6 +24,7 @@ pub fn add(edit router: backend.Router) {
   account.add_routes(edit router)
   board.add_routes(edit router)
   people.add_routes(edit router)
+  posts.add_routes(edit router)
   reset.add_routes(edit router)
   rivalries.add_routes(edit router)
   shops.add_routes(edit router)

@@ -36,11 +36,17 @@ fn only_own_shop_enters(before: State, after: State, user_id: Str) -> Bool {
   })
 }
 
+fn only_insiders_write(before: State, after: State, user_id: Str) -> Bool {
+  after.posts.all_changes(before.posts, (key, _, _) => {
+    after.owners.get(user_id) is some(shop_id) and after.is_inside(key.0, shop_id)
+  })
+}
+
 // ## Keeping rivals apart
 
 // The forum's promise, said of the saved rows themselves so that it shares no helper with the code.
 // Any seat counts as having been in the thread.
-spec fn State.keeps_rivals_apart(self) -> Bool {
+pub spec fn State.keeps_rivals_apart(self) -> Bool {
   every thread_id: Int, one: Text, other: Text {
     if one < other
         and @rivalries.row((one, other)) is not none

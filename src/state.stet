@@ -3,6 +3,8 @@
 part rules, seating
 
 import server/members
+import server/private_rows
+import server/private_rows { Private }
 import server/saved_state
 import server/store
 import ../share/topics { Topic }
@@ -24,10 +26,20 @@ pub type Note = Text where it.char_count() <= 200, "Keep the note to 200 charact
 pub type Title = Text
   where not it.is_blank() and it.char_count() <= 120, "Enter a title of up to 120 characters."
 
+pub type PostText = Text
+  where not it.is_blank() and it.char_count() <= 5_000,
+    "Write something, in up to 5,000 characters."
+
 // A hardware store. The code says "shop", because Stet's database is already called the store.
 pub data Shop { name: ShopName, town: Town }
 
 pub fn Shop.label(self) -> Text { "{@name}, {@town}" }
+
+pub data OwnerIndexes { shop: store.Index<Text> }
+
+pub OwnerIndexes is store.Indexes<Text, Text> {
+  fn add_keys(edit self, _user_id: Text, shop_id: Text) { @shop.add(shop_id) }
+}
 
 pub data Rivalry { note: Note, since: Moment }
 
@@ -58,11 +70,15 @@ pub SeatIndexes is store.Indexes<(Int, Text), Seat> {
   fn add_keys(edit self, key: (Int, Text), _seat: Seat) { @shop.add(key.1) }
 }
 
+pub data Post { author_id: Text, text: PostText, at: Moment }
+
 pub type State {
   // By user id. Show these to others, and not email addresses.
   pub names: store.Table<Text, UserName> = store.Table(),
-  pub shops: store.Table<Text, Shop> = store.Table(),   // by id
-  pub owners: store.Table<Text, Text> = store.Table(),  // each owner's shop id, by user id
+  pub shops: store.Table<Text, Shop> = store.Table(),  // by id
+
+  // Each owner's shop id, by user id.
+  pub owners: store.Table<Text, Text, store.InMemory, OwnerIndexes> = store.Table(),
 
   // By the `pair` of the two shop ids.
   pub rivalries: store.Table<(Text, Text), Rivalry, store.InMemory, RivalryIndexes> = store.Table(),
@@ -74,6 +90,9 @@ pub type State {
 
   // When a store was first shut out of a thread, by shop id and thread id.
   pub readonly exclusions: store.Table<(Text, Int), Moment> = store.Table(),
+
+  // By thread id and number. Each is private to its thread.
+  pub posts: store.Table<(Int, Int), Private<Post>> = store.Table(),
 }
 
 pub State is store.Tables
@@ -96,6 +115,7 @@ pub State is saved_state.Stored {
       threads: _,
       seats: _,
       exclusions: _,
+      posts,
     } = after
 
     is_coordinator = roles.is_coordinator(tx.role)
@@ -113,6 +133,21 @@ pub State is saved_state.Stored {
     kept_history =
       tx.keeps_rule("no seat or exclusion is ever erased", history_is_kept(before, after))
     proved require kept_history
+
+    // This is the one rule that has to look inside a post.
+    is_own_post = posts.all_changes(before.posts, (key, old_row, new_row) => {
+      reader = private_rows.read_as("{key.0}")
+      if old_row is some(row) and row.read(reader)?.author_id != tx.user_id { return false }
+      new_row is some(row) and row.read(reader)?.author_id == tx.user_id
+    })
+
+    tx.guard_rule("a post stays in its thread, and only its author writes it", is_own_post)
+
+    kept_writers = tx.keeps_rule(
+      "only those inside a thread write in it",
+      only_insiders_write(before, after, tx.user_id),
+    )
+    proved require kept_writers
 
     tx.guard_rule(
       "only its own owners take a store into a thread",

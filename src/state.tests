@@ -17,7 +17,12 @@ fn sample_state() -> State {
   sample.seats.insert((3, "alder"), :inside)
   sample.seats.insert((3, "cedar"), :inside)
   sample.exclusions.insert(("birch", 1), Moment.epoch())
+  sample.posts.insert((3, 1), post_by("ann", 3))
   sample
+}
+
+fn post_by(author_id: Str, thread_id: Int, text: PostText = "Hello") -> Private<Post> {
+  Private("{thread_id}", Post { author_id, text, at: Moment.epoch() })
 }
 
 // Returns whether the rules let `user_id` make this edit to the sample.
@@ -85,4 +90,19 @@ test "no seat or exclusion is ever erased" {
   user = each("ann", "bo", "coordinator")
   expect not is_allowed(user, db => db.seats.remove((2, "alder")))
   expect not is_allowed(user, db => db.exclusions.remove(("birch", 1)))
+}
+
+test "only those inside a thread write in it" {
+  expect is_allowed("ann", db => db.posts.put((1, 1), post_by("ann", 1)))
+  expect not is_allowed("ann", db => db.posts.put((2, 1), post_by("ann", 2)))
+  user = each("bo", "cy", "coordinator")
+  expect not is_allowed(user, db => db.posts.put((1, 1), post_by(user, 1)))
+}
+
+test "a post stays in its thread, and only its author writes it" {
+  expect is_allowed("ann", db => db.posts.put((3, 1), post_by("ann", 3, "Changed")))
+  expect not is_allowed("cy", db => db.posts.put((3, 1), post_by(each("ann", "cy"), 3, "Changed")))
+  expect not is_allowed("cy", db => db.posts.put((3, 2), post_by("ann", 3)))
+  expect not is_allowed("ann", db => db.posts.put((3, 2), post_by("ann", 1)))
+  expect not is_allowed("ann", db => db.posts.remove((3, 1)))
 }

@@ -31,7 +31,7 @@ pub fn making_rivals(office: TestClient, one: Str, other: Str) -> ExportCall<()>
 }
 
 pub fn start_thread(owner: TestClient, title: Str = "Weekend pay") -> Int {
-  owner.send(Server.threads.start(title, :staffing))
+  owner.send(Server.threads.start(title, :staffing, "What do you pay?"))
 }
 
 pub fn gets_in(owner: TestClient, id: Int) -> Bool {

@@ -12,6 +12,7 @@ import ./rivalries_screen
 import ./shop_screen
 import ./shops_screen
 import ./sign_in { Welcome }
+import ./thread_screen
 
 // The page's settings, which an ordinary app leaves as they are.
 const config = site.Config {}

@@ -31,6 +31,13 @@ view NewThreadScreen() at "/threads/new" in Shell {
         for topic in Topic.all { <option value={topic}>{topic.label}</option> }
       </select>
     </label>
+    <div>
+      <label>
+        "First post"
+        <textarea name="text" aria-label="First post" rows="6" required></textarea>
+        <small>"Only the stores that are let in can read this, and see that it's yours."</small>
+      </label>
+    </div>
     <FormButtons accept="Start thread" on.cancel={router.push("/")}/>
   </form>
 }

@@ -1,0 +1,86 @@
+// The inside of a thread: its posts, a form to reply, and who else is there.
+import avatar { Avatar }
+import icons { Icon }
+import locale
+import widgets/dialog
+import widgets/relative_time { RelativeTime }
+import ../../src/posts { Conversation, Participant, ShownPost }
+import ../../src/threads
+
+pub view ConversationView(thread_id: Int, conversation: Conversation) {
+  <div class="with-aside">
+    <div class="stack">
+      for post in conversation.posts { <PostView post={post}/> }
+      <ReplyForm thread_id={thread_id}/>
+    </div>
+    <aside class="stack">
+      <Participants participants={conversation.participants}/>
+      <LeaveButton thread_id={thread_id}/>
+    </aside>
+  </div>
+}
+
+view PostView(post: ShownPost) {
+  <article class="card post" class.mine={post.is_mine}>
+    <Avatar name={post.author}/>
+    <div class="body">
+      <p class="byline">
+        <strong>{post.author}</strong>
+        <span class="muted">{post.shop}</span>
+        <RelativeTime class="muted end" at={post.at} is_past={true}/>
+      </p>
+      <p class="words">{post.text}</p>
+    </div>
+  </article>
+}
+
+view ReplyForm(thread_id: Int) {
+  <form
+    class="card"
+    key={thread_id}
+    on.submit={
+      await Server.posts.reply(thread_id, form)
+      form.reset()
+    }
+  >
+    <div><label>"Your reply" <textarea name="text" rows="3" required></textarea></label></div>
+    <footer>
+      <button class="primary">"Post reply"</button>
+      <small class="muted">
+        "Stores that join later will see this too, but never your rivals."
+      </small>
+    </footer>
+  </form>
+}
+
+view Participants(participants: List<Participant>) {
+  live inside_count = participants.count(it => not it.has_left)
+
+  <section class="card stack participants">
+    <h2>"{@inside_count.with_noun("store", "stores")} inside"</h2>
+    <ul class="plain-list">
+      for it in participants key (it.shop, it.town) {
+        <li class.muted={it.has_left}>
+          <Icon name={if it.has_left { icons.log_out } else { icons.store }}/>
+          <div>
+            <strong>"{it.shop}, {it.town}"</strong>
+            <small class="muted">
+              if it.has_left { "No longer here" } else { {locale.list(it.owners)} }
+            </small>
+          </div>
+        </li>
+      }
+    </ul>
+  </section>
+}
+
+view LeaveButton(thread_id: Int) {
+  fn leave() {
+    detail = "Nobody at your store will be able to read it. Your posts stay, so your rivals are still kept out."
+    if await dialog.confirm("Leave this thread?", detail: detail, accept: "Leave") {
+      await Server.threads.leave(thread_id)
+    }
+  }
+
+  <button class="ghost" on.click={await leave()}><Icon name={icons.log_out}/>"Leave thread"</button>
+}

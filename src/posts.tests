@@ -1,0 +1,126 @@
+import test_tabs { css }
+import server/scenarios { TestClient, becomes_true }
+import ./main { play }
+import ./people { invited }
+import ./rivalries { shop_named }
+import ./threads { Group, gets_in, making_rivals, small_group, start_thread }
+
+with scenarios
+
+// Returns the texts that this person can read in a thread, or none if they can't read it.
+pub fn words_in(reader: TestClient, id: Int) -> List<Text>? {
+  conversation = try reader.send(Server.threads.page(id)).conversation
+  conversation.posts.map(post => Text(post.text))
+}
+
+test "an owner joins, reads and replies, and the others see it without reloading" with test_tabs {
+  play(() => {
+    Group { ann, cy, .. } = small_group()
+    anns = ann.open_tab("/threads/{start_thread(ann)}")
+    expect anns.is_visible("1 store inside")
+
+    cys = cy.open_tab("/", browser: "cy")
+    cys.click("Weekend pay")
+    expect not cys.has_text(css("main"), "What do you pay?")
+    cys.click("Join")
+    cys.type("Your reply", "Time and a half.")
+    cys.click("Post reply")
+    expect cys.value("Your reply") == ""
+    expect becomes_true(
+      5s,
+      () => anns.texts(css(".words")) == ["What do you pay?", "Time and a half."],
+    )
+    expect anns.texts(css(".byline strong")) == ["Ann", "Cy"]
+    expect anns.texts(css(".byline span")) == ["Alder", "Cedar"]
+    expect anns.is_visible("2 stores inside")
+
+    cys.click("Leave thread")
+    cys.click("Leave")
+    expect cys.is_visible("Your store has left this thread") and cys.count(css(".words")) == 0
+    expect becomes_true(5s, () => anns.is_visible("1 store inside"))
+    expect anns.texts(css(".participants small")) == ["Ann", "No longer here"]
+    expect anns.count(css(".words")) == 2
+    cys.click("Join again")
+    expect cys.count(css(".words")) == 2
+  })
+}
+
+test "a rival whose Join arrives a moment late is told why they're shut out" with test_tabs {
+  play(() => {
+    Group { ann, bo, cy, .. } = small_group()
+    address = "/threads/{start_thread(cy)}"
+    (anns, bos) = (ann.open_tab(address), bo.open_tab(address, browser: "bo"))
+    bos.set_network(:late_request(2s))
+    bos.click("Join")
+    anns.click("Join")
+    expect anns.is_visible("What do you pay?")
+    expect becomes_true(10s, () => bos.is_visible("A rival got here first"))
+    expect not bos.has_text(css("main"), "Alder") and bos.count(css(".words")) == 0
+  })
+}
+
+test "nobody outside can read, write or leave: a stranger, a rival, a leaver or a coordinator" {
+  play(() => {
+    Group { office, ann, bo, cy } = small_group()
+    id = start_thread(ann)
+    expect words_in(cy, id) is none
+    expect gets_in(cy, id) and not gets_in(bo, id)
+    cy.send(Server.threads.leave(id))
+    for outsider in [bo, cy, office] {
+      expect words_in(outsider, id) is none
+      expect outsider.send(Server.posts.reply(id, "Hello")) fails e and e.kind is :forbidden
+      expect outsider.send(Server.threads.leave(id)) fails e and e.kind is :forbidden
+    }
+
+    expect words_in(ann, id) == some(["What do you pay?"])
+  })
+}
+
+test "a store's owners share its seat, and its rival's partner is shut out too" {
+  play(() => {
+    Group { office, ann, .. } = small_group()
+    id = start_thread(ann)
+    expect words_in(invited(office, "Al", shop_named(office, "Alder")), id) is not none
+    expect not gets_in(invited(office, "Bea", shop_named(office, "Birch")), id)
+  })
+}
+
+test "a new rivalry takes both stores out of a thread that they share, and no other"
+    with test_tabs {
+  play(() => {
+    Group { office, ann, bo, cy } = small_group()
+    (shared, other) = (start_thread(bo), start_thread(ann))
+    expect gets_in(cy, shared) and gets_in(cy, other)
+    tab = cy.open_tab("/threads/{shared}")
+    office.send(making_rivals(office, "Cedar", "Birch"))
+
+    expect becomes_true(5s, () => tab.is_visible("This thread is now closed to your store"))
+    expect words_in(bo, shared) is none and words_in(cy, shared) is none
+    expect not gets_in(bo, shared) and not gets_in(cy, shared)
+    expect words_in(cy, other) is not none
+  })
+}
+
+test "a reply is posted once, whatever the network does" with test_tabs {
+  play(() => {
+    ann = small_group().ann
+    id = start_thread(ann)
+    tab = ann.open_tab("/threads/{id}")
+    tab.type("Your reply", "Anyone?")
+    tab.set_network(each(:lost_request(1), :lost_reply(1), :repeat(5s)))
+    tab.click("Post reply")
+    scenarios.wait(45s)
+    expect words_in(ann, id) == some(["What do you pay?", "Anyone?"])
+  })
+}
+
+test "a post that's too long is explained, and what was typed stays" with test_tabs {
+  play(() => {
+    ann = small_group().ann
+    (tab, essay) = (ann.open_tab("/threads/{start_thread(ann)}"), "x".repeat(5_001))
+    tab.paste("Your reply", essay)
+    tab.click("Post reply")
+    expect tab.is_visible("Write something, in up to 5,000 characters.")
+    expect tab.value("Your reply") == essay
+  })
+}
