@@ -5,7 +5,8 @@ import ./account { signed_in }
 import ./main { play }
 import ./people { id_of, invited, new_owner }
 import ./rivalries { shop_named }
-import ./shops { add_shop }
+import ./shops { Details, add_shop }
+import ./threads { gets_in, start_thread }
 
 with scenarios
 
@@ -17,16 +18,19 @@ test "each route keeps stores apart" {
     :shared("/_calls/reset/*"),
     :shared_reply("/_calls/board/list"),
     :shared_reply("/_calls/account/my_rivals"),  // Each of the two is the other's rival.
-    :shared_input("/_calls/threads/page", "id"),
+    :shared("/_calls/threads/page"),
     :shared_input("/_calls/threads/join", "id"),
   ])
 }
 
+// Both of the test's stores are rivals of each other, and of a third that has started thread 1.
 fn play_with_rivals(scene: fn()) {
   play(() => {
     office = signed_in("admin")
     ids = access_test.names.map(name => add_shop(office, "Shop of {name}"))
     office.send(Server.rivalries.record(ids[0], ids[1], ""))
+    third = office.send(Server.shops.add(Details { name: "Third", town: "Lee" }, ids))
+    _ = start_thread(invited(office, "third", third))
     scene()
   })
 }
@@ -38,6 +42,10 @@ fn set_up_store(name: Str) -> Customer {
   (owner, signed_out) = (invited(office, name, shop_id), signed_in(name))
   expect signed_out.post("/_calls/sign_out", "").status() == 204
   leaver = invited(office, "left-{name}", shop_id)
+  rival_ids = [shop_id, shop_named(office, "Third")]
+  _ = office.send(Server.shops.add(Details { name: "Next to {name}", town: "Lee" }, rival_ids))
+  expect not gets_in(owner, 1)
+  _ = owner.send(Server.threads.start_parallel(1, "A secret of {name}"))
   Customer {
     people: [owner],
     staff: [copy office],

@@ -20,7 +20,9 @@ pub data Participant { shop: Text, town: Text, owners: List<Text>, has_left: Boo
 
 pub data Conversation { posts: List<ShownPost>, participants: List<Participant> }
 
-pub fn conversation(db: State, insider: Insider) -> Conversation {
+// Gives none to anyone who isn't inside.
+export query conversation(user: User, db: State, thread_id: Int) -> Conversation? {
+  insider = try access.insider(db, user, thread_id)
   posts = access.posts(db, insider).map(((number, post)) => ShownPost {
     number,
     author: account.name_of(db, post.author_id),

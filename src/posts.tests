@@ -9,7 +9,7 @@ with scenarios
 
 // Returns the texts that this person can read in a thread, or none if they can't read it.
 pub fn words_in(reader: TestClient, id: Int) -> List<Text>? {
-  conversation = try reader.send(Server.threads.page(id)).conversation
+  conversation = try reader.send(Server.posts.conversation(id))
   conversation.posts.map(post => Text(post.text))
 }
 

@@ -1,29 +1,29 @@
 // Opening, starting, joining and leaving a thread.
+import calls
 import server/backend { Now, User }
 import ../share/topics { Topic }
 import ./access
 import ./board
 import ./board { ListedSubject, ListedThread }
 import ./posts
-import ./posts { Conversation }
 import ./state { PostText, State, Subject, Thread, Title }
 
 pub type Admission = admitted | shut_out
 
-// Only someone inside gets the `conversation`.
+// What anyone may know of a thread. posts.stet has what's inside it.
 pub data ThreadPage {
   subject: ListedSubject,
   thread: ListedThread,
   started: Moment,
-  conversation: Conversation?,
+  may_start_parallel: Bool,
 }
 
 export query page(user: User, db: State, id: Int) -> ThreadPage {
   Thread { subject_id, started } = access.thread(db, id)
   subject = board.describe(db, user, subject_id)
   thread = copy (subject.threads.first_where(it => it.id == id) else panic("it's on that subject"))
-  conversation = access.insider(db, user, id).map(insider => posts.conversation(db, insider))
-  ThreadPage { subject, thread, started, conversation }
+  may_start_parallel = parallel_refusal(subject, id) is none
+  ThreadPage { subject, thread, started, may_start_parallel }
 }
 
 export mutation start(
@@ -34,12 +34,43 @@ export mutation start(
   topic: Topic,
   text: PostText,
 ) -> Int {
-  shop_id = access.own_shop(db, user)
-  id = next_id(db)
-  db.subjects.insert(id, Subject { title, topic })
-  db.threads.insert(id, Thread { subject_id: id, started: now })
-  if not db.admit(id, shop_id, now) { panic("a new thread has nobody in it") }
-  posts.add(edit db, access.require_insider(db, user, id), text, now)
+  subject_id = next_id(db)
+  db.subjects.insert(subject_id, Subject { title, topic })
+  open(edit db, user, Thread { subject_id, started: now }, text)
+}
+
+// `beside` is the thread that the store is shut out of.
+export mutation start_parallel(
+  user: User,
+  edit db: State,
+  now: Now,
+  beside: Int,
+  text: PostText,
+) -> Int {
+  subject_id = access.thread(db, beside).subject_id
+  if parallel_refusal(board.describe(db, user, subject_id), beside) is some(reason) {
+    fail calls.forbidden(reason)
+  }
+
+  open(edit db, user, Thread { subject_id, started: now }, text)
+}
+
+// The page asks this too, so that it offers only what the server would allow.
+fn parallel_refusal(subject: ListedSubject, beside: Int) -> Text? {
+  if not subject.threads.any(it => it.id == beside and it.standing is :shut_out | :separated) {
+    return "Only a store that's shut out of this thread can start a parallel one."
+  }
+
+  joined = try subject.threads.first_where(it => it.standing is :inside)
+  "Your store is already in thread {joined.number} on this subject."
+}
+
+// Adds a thread with the user's store inside it, and returns its id.
+fn open(edit db: State, user: User, thread: Thread, text: PostText) -> Int {
+  (id, shop_id) = (next_id(db), access.own_shop(db, user))
+  db.threads.insert(id, thread)
+  if not db.admit(id, shop_id, thread.started) { panic("a new thread has nobody in it") }
+  posts.add(edit db, access.require_insider(db, user, id), text, thread.started)
   id
 }
 

@@ -1,5 +1,6 @@
 import calls { ExportCall }
 import tasks
+import test_tabs { css }
 import server/scenarios { TestClient, kill, power_loss }
 import ./account { signed_in }
 import ./main { play }
@@ -86,5 +87,55 @@ test "a coordinator can't start or join a thread, and nobody can join one that i
     expect start_thread(office) fails e and e.kind is :forbidden
     expect gets_in(office, id) fails e and e.kind is :forbidden
     expect gets_in(ann, id + 1) fails e and e.message == "There's no such thread."
+  })
+}
+
+// ## Parallel threads
+
+test "a store that's shut out starts a parallel thread, which keeps its rival out in turn"
+    with test_tabs {
+  play(() => {
+    Group { ann, bo, cy, .. } = small_group()
+    first = start_thread(ann)
+    _ = start_thread(cy, "Something else")
+    tab = bo.open_tab("/threads/{first}")
+    expect not tab.is_visible("Start parallel thread")
+    tab.click("Join")
+    tab.type("First post", "Same question here.")
+    tab.click("Start parallel thread")
+    expect tab.address() == "/threads/3" and tab.texts(css(".words")) == ["Same question here."]
+    expect tab.has_text(css("hgroup"), "Thread 2 of 2") and tab.texts(css("h1")) == ["Weekend pay"]
+    expect not gets_in(ann, 3) and gets_in(cy, 3) and gets_in(cy, first)
+
+    tab.visit("/threads/{first}")
+    expect not tab.is_visible("Start parallel thread")
+    tab.visit("/")
+    expect tab.texts(css(".thread-links a")) == ["Thread 1 Shut out", "Thread 2 You're in"]
+    tab.click("Weekend pay")
+    expect tab.address() == "/threads/3"
+  })
+}
+
+test "only a store that's shut out can start a parallel thread" {
+  play(() => {
+    Group { office, ann, bo, cy } = small_group()
+    starting = Server.threads.start_parallel(start_thread(ann), "Hello")
+    for caller in [office, ann, bo, cy] {
+      expect caller.send(starting) fails e and e.message.starts_with("Only a store that's shut out")
+    }
+  })
+}
+
+test "two owners of one store who start a parallel thread together get just one" {
+  play(() => {
+    Group { office, ann, bo, .. } = small_group()
+    (id, bea) = (start_thread(ann), invited(office, "Bea", shop_named(office, "Birch")))
+    expect not gets_in(bo, id)
+    (owners, starting) = ([bo, bea], Server.threads.start_parallel(id, "Hello"))
+    simulate(only: [], () => {
+      replies = tasks.map_index(2, i => owners[i].post_call(starting))
+      expect replies.count(reply => reply.status() == 200) == 1
+      expect replies.count(reply => reply.contains("already in thread 2 on this subject")) == 1
+    })
   })
 }

@@ -11,3 +11,4 @@
 .about { display: grid; flex: 1; gap: 0.1rem; min-width: 0 }
 .title { color: inherit; font-size: 1.05rem; font-weight: 600; text-decoration: none; overflow-wrap: anywhere }
 .title::after { content: ""; position: absolute; inset: 0 }
+.about > :global(.thread-links) { margin-top: 0.4rem }

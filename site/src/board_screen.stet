@@ -3,9 +3,11 @@ import icons { Icon }
 import locale
 import extra/data_table/pagination { Pagination }
 import ../../share/topics { Topic }
+import ../../src/access { Standing }
 import ../../src/board { Filter, ListedSubject }
 import ./labels { StandingBadge, TopicIcon, TopicTile }
 import ./layout { Shell }
+import ./parallel { ThreadLinks }
 import ../../src/account
 
 view BoardScreen(
@@ -103,14 +105,24 @@ view TopicFilter(chosen: Topic?, on.choose: Topic?) {
 }
 
 view SubjectRow(subject: ListedSubject) {
+  // The title leads to the thread that the reader is most likely to want.
+  live best = subject.threads.min_by(thread => preference(thread.standing))?.id else subject.id
+
   <li>
     <TopicTile topic={subject.topic}/>
     <div class="about">
-      <a class="title" href="/threads/{subject.id}">{subject.title}</a>
+      <a class="title" href="/threads/{@best}">{subject.title}</a>
       <small class="muted">"{subject.topic.label} · {locale.moment_date(subject.started)}"</small>
+      if subject.threads.size > 1 { <ThreadLinks listed={subject.threads}/> }
     </div>
-    <StandingBadge standing={subject.threads[0].standing}/>
+    if subject.threads is [only] { <StandingBadge standing={only.standing}/> }
   </li>
+}
+
+table preference(standing: Standing) -> Int {
+  :inside                 => 0
+  :shut_out or :separated => 2
+  else                    => 1
 }
 
 view OwnRivals() {

@@ -7,7 +7,8 @@ import widgets/relative_time { RelativeTime }
 import ../../src/posts { Conversation, Participant, ShownPost }
 import ../../src/threads
 
-pub view ConversationView(thread_id: Int, conversation: Conversation) {
+// `children` goes beside the posts.
+pub view ConversationView(thread_id: Int, conversation: Conversation, children: view()) {
   <div class="with-aside">
     <div class="stack">
       for post in conversation.posts { <PostView post={post}/> }
@@ -15,6 +16,7 @@ pub view ConversationView(thread_id: Int, conversation: Conversation) {
     </div>
     <aside class="stack">
       <Participants participants={conversation.participants}/>
+      children()
       <LeaveButton thread_id={thread_id}/>
     </aside>
   </div>

@@ -5,11 +5,15 @@ import ./conversation { ConversationView }
 import ./door { Door }
 import ./labels { TopicTile }
 import ./layout { Shell }
+import ./parallel { ParallelForm, ParallelThreads }
 import ./parts { BackLink }
+import ../../src/posts
 
 view ThreadScreen(id: Int) at "/threads/{id}" in Shell {
   live page = await Server.threads.page(id)
+  live inside = await Server.posts.conversation(id)
   live subject = @page.subject
+  live others = @subject.threads.filter(thread => thread.id != id)
 
   <title>{@subject.title}</title>
   <BackLink href="/">"All threads"</BackLink>
@@ -17,12 +21,22 @@ view ThreadScreen(id: Int) at "/threads/{id}" in Shell {
     <TopicTile topic={@subject.topic}/>
     <hgroup>
       <h1>{@subject.title}</h1>
-      <p>"{@subject.topic.label} · Started {locale.moment_date(@page.started)}"</p>
+      <p>
+        "{@subject.topic.label} · "
+        if not @others.is_empty() { "Thread {@page.thread.number} of {@subject.threads.size} · " }
+        "Started {locale.moment_date(@page.started)}"
+      </p>
     </hgroup>
   </div>
-  if @page.conversation is some(conversation) {
-    <ConversationView thread_id={id} conversation={conversation}/>
+  if @inside is some(conversation) {
+    <ConversationView thread_id={id} conversation={conversation}>
+      <ParallelThreads others={@others}/>
+    </ConversationView>
   } else {
-    <Door thread={@page.thread}/>
+    <div class="stack reading-width">
+      <Door thread={@page.thread}/>
+      <ParallelThreads others={@others}/>
+      if @page.may_start_parallel { <ParallelForm thread_id={id}/> }
+    </div>
   }
 }
