@@ -79,7 +79,7 @@ pub fn insider(db: State, user: User, thread_id: Int) -> Insider? {
   // The harm: nobody is given the key to a thread in which their rival could have spoken.
   claim if db.keeps_rivals_apart() and result is some(found) {
     every other: Text {
-      not (db.are_rivals(found.shop_id, other) and db.has_seat(thread_id, other))
+      not (db.are_rivals_in(thread_id, found.shop_id, other) and db.has_seat(thread_id, other))
     }
   }
 

@@ -10,7 +10,7 @@ pub data Side { id: Text, label: Text }
 pub Side is fields.Fields
 
 // The two sides are in the order of their names.
-pub data ListedRivalry { first: Side, second: Side, note: Text, since: Moment }
+pub data ListedRivalry { first: Side, second: Side, note: Text, since: Moment, has_ended: Bool }
 pub ListedRivalry is fields.Fields
 
 export query list(_: Staff, db: State) -> List<ListedRivalry> {
@@ -21,7 +21,13 @@ export query list(_: Staff, db: State) -> List<ListedRivalry> {
 fn describe(db: State, key: (Text, Text), rivalry: state.Rivalry) -> ListedRivalry {
   var sides = [key.0, key.1].map(id => Side { id, label: db.shop(id).label() })
   sides.sort_by(side => unicode.name_key(side.label))
-  ListedRivalry { first: sides[0], second: sides[1], note: rivalry.note, since: rivalry.since }
+  ListedRivalry {
+    first: sides[0],
+    second: sides[1],
+    note: rivalry.note,
+    since: rivalry.since,
+    has_ended: rivalry.has_ended(),
+  }
 }
 
 export mutation record(
@@ -37,11 +43,16 @@ export mutation record(
     fail calls.invalid("A store can't be its own rival.", field: "rival_id")
   }
 
-  if db.rivalries.has(state.pair(shop_id, rival_id)) {
+  if db.rivalries.get(state.pair(shop_id, rival_id)) is some(saved) and not saved.has_ended() {
     fail calls.invalid("{shop.name} and {rival.name} are already recorded as rivals.")
   }
 
   db.record_rivalry(shop_id, rival_id, note, now)
+}
+
+// For stores that no longer compete.
+export mutation end(_: Staff, edit db: State, seen: Seen<ListedRivalry>) {
+  db.end_rivalry(unchanged_key(db, seen))
 }
 
 // For a rivalry that was recorded by mistake.

@@ -2,7 +2,9 @@ import test_tabs { css }
 import server/scenarios { TestClient }
 import ./account { signed_in }
 import ./main { play }
+import ./posts { words_in }
 import ./shops { add_shop }
+import ./threads { Group, gets_in, making_rivals, small_group, start_thread }
 
 with scenarios
 
@@ -75,5 +77,38 @@ test "a rivalry that has been recorded afresh isn't erased from a screen that's 
     expect office.send(erasing) fails e and e.message == "That rivalry has been erased."
     office.send(Server.rivalries.record(alder, birch, "They do compete"))
     expect office.send(erasing) fails e and e.code == "changed_elsewhere"
+  })
+}
+
+test "ending a rivalry opens new threads only, and erasing it opens the old ones too"
+    with test_tabs {
+  play(() => {
+    Group { office, ann, bo, .. } = small_group()
+    before = start_thread(ann)
+    tab = office.open_tab("/rivalries")
+    tab.click("End the rivalry of Alder, Lee and Birch, Lee")
+    tab.click("End rivalry")
+    expect tab.is_visible("Ended") and ann.send(Server.account.my_rivals()).is_empty()
+    after = start_thread(ann)
+    expect not gets_in(bo, before) and gets_in(bo, after)
+
+    // Ending it again mustn't move the line past the thread that they now share.
+    seen = Seen.of(office.send(Server.rivalries.list())[0])
+    office.send(Server.rivalries.end(seen))
+    expect gets_in(bo, after)
+    office.send(Server.rivalries.erase(seen))
+    expect bo.send(Server.threads.page(before)).thread.standing is :outside
+    expect gets_in(bo, before)
+  })
+}
+
+test "stores that compete again are taken out of the threads that they shared meanwhile" {
+  play(() => {
+    Group { office, ann, bo, .. } = small_group()
+    office.send(Server.rivalries.end(Seen.of(office.send(Server.rivalries.list())[0])))
+    id = start_thread(ann)
+    expect gets_in(bo, id)
+    office.send(making_rivals(office, "Birch", "Alder"))
+    expect words_in(ann, id) is none and words_in(bo, id) is none
   })
 }

@@ -49,7 +49,8 @@ fn only_insiders_write(before: State, after: State, user_id: Str) -> Bool {
 pub spec fn State.keeps_rivals_apart(self) -> Bool {
   every thread_id: Int, one: Text, other: Text {
     if one < other
-        and @rivalries.row((one, other)) is not none
+        and @rivalries.row((one, other)) is some(rivalry)
+        and not (rivalry.last_thread is some(last) and thread_id > last)
         and @seats.row((thread_id, one)) is some(ones_seat)
         and @seats.row((thread_id, other)) is some(others_seat) {
       ones_seat is :left and others_seat is :left
@@ -81,7 +82,7 @@ fn State.is_safe_seat(self, thread_id: Int, shop_id: Str) -> Bool {
 }
 
 fn State.clashes(self, thread_id: Int, one: Str, other: Str) -> Bool {
-  @are_rivals(one, other)
+  @are_rivals_in(thread_id, one, other)
     and @has_seat(thread_id, one)
     and @has_seat(thread_id, other)
     and (@is_inside(thread_id, one) or @is_inside(thread_id, other))

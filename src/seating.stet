@@ -7,8 +7,9 @@ pub fn pair(one: Str, other: Str) -> (Text, Text) {
   if one < other { (one, other) } else { (other, one) }
 }
 
-pub fn State.are_rivals(self, one: Str, other: Str) -> Bool {
-  one != other and @rivalries.has(pair(one, other))
+pub fn State.are_rivals_in(self, thread_id: Int, one: Str, other: Str) -> Bool {
+  rivalry = @rivalries.get(pair(one, other)) else return false
+  one != other and thread_id <= (rivalry.last_thread else thread_id)
 }
 
 pub fn State.has_seat(self, thread_id: Int, shop_id: Str) -> Bool {
@@ -21,9 +22,11 @@ pub fn State.is_inside(self, thread_id: Int, shop_id: Str) -> Bool {
 
 // Whether one of the store's rivals is in the thread, or ever has been.
 pub fn State.is_blocked(self, thread_id: Int, shop_id: Str) -> Bool {
-  claim result == any other: Text { @has_seat(thread_id, other) and @are_rivals(shop_id, other) }
+  claim result == any other: Text {
+    @has_seat(thread_id, other) and @are_rivals_in(thread_id, shop_id, other)
+  }
 
-  @seats.all().under(thread_id).keys().any(key => @are_rivals(shop_id, key.1))
+  @seats.all().under(thread_id).keys().any(key => @are_rivals_in(thread_id, shop_id, key.1))
 }
 
 // This is the only way into a thread. It returns whether the store was let in, and records a
@@ -49,7 +52,10 @@ pub fn State.leave(edit self, thread_id: Int, shop_id: Str) {
 
 // If the two have shared a thread, then each one's words are there, so neither may stay.
 pub fn State.record_rivalry(edit self, one: Str, other: Str, note: Note, now: Moment) {
-  claim one == other or (@are_rivals(one, other) and @are_rivals(other, one))
+  claim every id: Int {
+    one == other or (@are_rivals_in(id, one, other) and @are_rivals_in(id, other, one))
+  }
+
   claim if (old self).keeps_rivals_apart() { @keeps_rivals_apart() }
 
   shared = @shared_threads(one, other)
@@ -67,6 +73,15 @@ pub fn State.record_rivalry(edit self, one: Str, other: Str, note: Note, now: Mo
   }
 
   @rivalries.put(pair(one, other), Rivalry { note, since: now })
+}
+
+// Threads are numbered in order, so those that exist now stay divided, and later ones don't.
+pub fn State.end_rivalry(edit self, key: (Text, Text)) {
+  claim if (old self).keeps_rivals_apart() { @keeps_rivals_apart() }
+
+  rivalry = @rivalries.get(key) else return
+  if rivalry.has_ended() { return }
+  @rivalries.put(key, Rivalry { ..rivalry, last_thread: @threads.size() })
 }
 
 // The threads that both stores have been in.

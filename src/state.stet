@@ -41,12 +41,18 @@ pub OwnerIndexes is store.Indexes<Text, Text> {
   fn add_keys(edit self, _user_id: Text, shop_id: Text) { @shop.add(shop_id) }
 }
 
-pub data Rivalry { note: Note, since: Moment }
+// Once a rivalry has ended, it still covers the threads up to `last_thread`, which is the newest
+// that there was by then.
+pub data Rivalry { note: Note, since: Moment, last_thread: Int? = none }
 
+pub fn Rivalry.has_ended(self) -> Bool { @last_thread is not none }
+
+// This finds only the rivalries that haven't ended.
 pub data RivalryIndexes { shop: store.Index<Text> }
 
 pub RivalryIndexes is store.Indexes<(Text, Text), Rivalry> {
-  fn add_keys(edit self, key: (Text, Text), _rivalry: Rivalry) {
+  fn add_keys(edit self, key: (Text, Text), rivalry: Rivalry) {
+    if rivalry.has_ended() { return }
     @shop.add(key.0)
     @shop.add(key.1)
   }

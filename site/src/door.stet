@@ -33,7 +33,7 @@ pub view Door(thread: ListedThread) {
         <Icon name={icons.lock}/>
         <h2>"A rival got here first"</h2>
         <p>
-          "One of your rivals is in this thread, or has been. Nobody inside is told that you asked."
+          "A store that competes with you, or did when this began, has been in this thread. Nobody inside is told that you asked."
         </p>
       }
       :separated => {

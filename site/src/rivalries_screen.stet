@@ -50,6 +50,13 @@ pub view RivalryButtons(rivalry: ListedRivalry) {
   live decision = calls.deciding_on(rivalry)
   live both = "{rivalry.first.label} and {rivalry.second.label}"
 
+  fn end() {
+    detail = "{@both} will be able to share new threads. Those that exist now will stay divided."
+    if await dialog.confirm("Have they stopped competing?", detail: detail, accept: "End rivalry") {
+      await Server.rivalries.end(@decision.seen)
+    }
+  }
+
   fn erase() {
     detail = "Do this only if it was a mistake. {@both} will be able to join each other's threads, and read all that's been said there."
     if await dialog.confirm(
@@ -62,7 +69,14 @@ pub view RivalryButtons(rivalry: ListedRivalry) {
     }
   }
 
-  <button class="small" aria-label="Erase the rivalry of {@both}" on.click={await erase()}>
+  if rivalry.has_ended {
+    <span class="badge">"Ended"</span>
+  } else {
+    <button class="small" aria-label="End the rivalry of {@both}" on.click={await end()}>
+      "End"
+    </button>
+  }
+  <button class="small ghost" aria-label="Erase the rivalry of {@both}" on.click={await erase()}>
     "Erase"
   </button>
 }
