@@ -49,7 +49,9 @@ fn set_up_store(name: Str) -> Customer {
   Customer {
     people: [owner],
     staff: [copy office],
-    staff_only: ["/_calls/people/*", "/_calls/rivalries/*", "/_calls/shops/*"],
+    staff_only: [
+      "/_calls/exclusions/*", "/_calls/people/*", "/_calls/rivalries/*", "/_calls/shops/*",
+    ],
     refused: [(signed_out, "/_calls/account/me")],
     leavers: [
       (leaver, office.new_call(Server.people.set_disabled(id_of(office, "left-{name}"), true))),

@@ -42,13 +42,12 @@ export query list(user: User, db: State, filter: Filter, page: Int) -> Board {
 
 pub fn describe(db: State, user: User, id: Int) -> ListedSubject {
   var threads = List<ListedThread>()
-  for i, thread_id in db.threads.all_with_key(it => it.subject, id).keys() {
+  for i, thread_id in db.threads_on(id) {
     standing = access.standing(db, user, thread_id)
     threads.push(ListedThread { id: thread_id, number: i + 1, standing })
   }
 
-  subject = db.subjects.get(id) else panic("a subject is never removed")
-  started = (db.threads.get(id) else panic("a subject has its first thread's id")).started
+  (subject, started) = (db.subject(id), db.thread(id).started)
   ListedSubject { id, title: subject.title, topic: subject.topic, started, threads }
 }
 

@@ -183,8 +183,21 @@ pub State is saved_state.Stored {
   }
 }
 
-// For an id that came from a saved row.
+// These three are for an id that came from a saved row.
 pub fn State.shop(self, id: Str) -> Shop { @shops.get(id) else panic("a store is never removed") }
+
+pub fn State.subject(self, id: Int) -> Subject {
+  @subjects.get(id) else panic("a subject is never removed")
+}
+
+pub fn State.thread(self, id: Int) -> Thread {
+  @threads.get(id) else panic("a thread is never removed")
+}
+
+// The ids of a subject's threads, oldest first.
+pub fn State.threads_on(self, subject_id: Int) -> List<Int> {
+  @threads.all_with_key(it => it.subject, subject_id).keys()
+}
 
 pub const database = saved_state.Database<State>.new()
 

@@ -149,6 +149,7 @@ view CoordinatorHelp() {
       <li><a href="/stores">"Add each store"</a>" in the group."</li>
       <li><a href="/rivalries">"Record the pairs"</a>" that compete."</li>
       <li>"Invite the owners, from their store's page."</li>
+      <li>"Watch "<a href="/exclusions">"who gets shut out"</a>"."</li>
     </ol>
     <small class="muted">"You can see titles, but you can't read any thread."</small>
   </section>

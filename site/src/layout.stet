@@ -37,6 +37,9 @@ pub view Shell(children: view()) in Layout {
           <Icon name={icons.messages_square}/>"Threads"
         </a>
         if @me.is_coordinator {
+          <a href="/exclusions" aria-current={current("exclusions")}>
+            <Icon name={icons.door_closed_locked}/>"Exclusions"
+          </a>
           <a href="/stores" aria-current={current("stores")}><Icon name={icons.store}/>"Stores"</a>
           <a href="/rivalries" aria-current={current("rivalries")}>
             <Icon name={icons.fence}/>"Rivalries"

@@ -1,0 +1,65 @@
+import test_tabs { BrowserTab, css }
+import server/scenarios { move_clock }
+import ./account { signed_in }
+import ./main { play }
+import ./threads { Group, gets_in, making_rivals, small_group, start_thread }
+
+with scenarios
+
+// Each store's name, and how often it has been shut out.
+fn ranking(tab: BrowserTab) -> List<Text> {
+  (names, counts) = (tab.texts(css("tbody a")), tab.texts(css(".bar strong")))
+  List.filled_by(names.size, i => "{names[i]}: {counts[i]}")
+}
+
+test "stores are ranked by the threads that they're shut out of, each counted once" with test_tabs {
+  play(() => {
+    Group { office, ann, bo, cy } = small_group()
+    (pay, hours) = (start_thread(ann, "Pay"), start_thread(ann, "Hours"))
+    for id in [pay, pay, pay, hours] { expect not gets_in(bo, id) }
+    expect not gets_in(ann, bo.send(Server.threads.start_parallel(pay, "Hello")))
+    expect gets_in(cy, pay)
+
+    tab = office.open_tab("/exclusions")
+    expect ranking(tab) == ["Birch, Lee: 2", "Alder, Lee: 1", "Cedar, Lee: 0"]
+    expect tab.texts(css(".stats dd")) == ["3", "2 of 3", "1"]
+    expect tab.texts(css(".contested a")) == ["Pay", "Hours"]
+    expect tab.texts(css(".contested small"))
+      == ["2 stores shut out · 2 threads", "1 store shut out · 1 thread"]
+    expect tab.attribute(css("tbody tr:nth-child(2) .fill"), "style")?.contains("50%") == true
+
+    // Being taken out by a new rivalry counts too.
+    office.send(making_rivals(office, "Alder", "Cedar"))
+    tab.reload()
+    expect ranking(tab) == ["Alder, Lee: 2", "Birch, Lee: 2", "Cedar, Lee: 1"]
+    expect tab.texts(css("tbody .rival-count")) == ["2", "1", "1"]
+  })
+}
+
+test "a period leaves out what came before it, even if the store has asked again since"
+    with test_tabs {
+  play(() => {
+    Group { ann, bo, .. } = small_group()
+    (old_one, new_one) = (start_thread(ann), start_thread(bo))
+    expect not gets_in(bo, old_one)
+    _ = bo.send(Server.threads.start_parallel(old_one, "Hello"))
+    move_clock(24h * 31)
+    expect not gets_in(signed_in("bo"), old_one) and not gets_in(signed_in("ann"), new_one)
+
+    tab = signed_in("admin").open_tab("/exclusions")
+    tab.click("30 days")
+    expect ranking(tab) == ["Alder, Lee: 1", "Birch, Lee: 0", "Cedar, Lee: 0"]
+    expect tab.texts(css(".stats dd")) == ["1", "1 of 3", "0"]
+    tab.click("90 days")
+    expect tab.texts(css(".stats dd")) == ["2", "2 of 3", "1"]
+  })
+}
+
+test "the report starts empty, and isn't for owners" with test_tabs {
+  play(() => {
+    tab = signed_in("admin").open_tab("/exclusions")
+    expect tab.texts(css(".stats dd")) == ["0", "0 of 0", "0"] and tab.is_visible("No stores yet.")
+    expect small_group().ann.send(Server.exclusions.report(:all_time)) fails e
+      and e.kind is :forbidden
+  })
+}
