@@ -5,25 +5,28 @@
 
 :root {
   --radius: 6px;
+  --font-size: 15px;
   --font-heading: Rockwell, "Roboto Slab", "Bitstream Charter", Charter, Georgia, serif;
   --shop-front: #173b2e;
   --brass: #e9b949;
 }
 
 /* The frame */
-.shell > header { background: var(--shop-front); color: #fff; border-block-end: 3px solid var(--brass) }
-.shell > header :is(.brand, .whoami, button) { color: #fff }
-.shell > header button:hover { background: #ffffff1f }
+.shell > header { border-block-end: 3px solid var(--brass) }
+.shell > header, .shell > header nav { background: var(--shop-front) }
+.shell > header nav a { color: #cfe0d7 }
+.shell > header nav a:is([aria-current], :hover) { background: #ffffff1f; color: #fff }
+.shell > header nav [aria-current] svg { color: var(--brass) }
 .brand { font-family: var(--font-heading); font-size: 1.15rem; font-weight: 700 }
 .brand svg { color: var(--brass) }
-.whoami { text-decoration: none; font-weight: 500 }
+.whoami { overflow: hidden; max-width: 36vw; color: inherit; text-decoration: none; text-overflow: ellipsis; white-space: nowrap }
 .back { display: inline-flex; align-items: center; gap: 0.35rem; text-decoration: none }
 .form-dialog { width: 32rem }
 .picker { display: grid; gap: 0.35rem }
 
-.with-aside { display: grid; grid-template-columns: minmax(0, 1fr) 18rem; gap: 2rem; align-items: start }
+.with-aside { display: grid; margin-top: 1.5rem; grid-template-columns: minmax(0, 1fr) 18rem; gap: 2rem; align-items: start }
 .with-aside > aside h2 { font-size: 1.05rem }
-.thread-heading { display: flex; align-items: start; gap: 1rem; overflow-wrap: anywhere }
+.thread-heading { display: flex; margin-bottom: 1.5rem; align-items: start; gap: 1rem; overflow-wrap: anywhere }
 .reading-width { max-width: 46rem }
 .plain-list { display: grid; gap: 0.6rem; padding: 0; list-style: none }
 .plain-list:empty { display: none }
@@ -62,7 +65,7 @@
   color: #fff;
 }
 .pitch .brand { display: flex; align-items: center; gap: 0.5rem; color: var(--brass) }
-.pitch h1 { font-size: clamp(1.8rem, 4vw, 3rem); line-height: 1.12 }
+.pitch h1 { margin: 0; font-size: clamp(1.8rem, 4vw, 3rem); line-height: 1.12 }
 .pitch ul { display: grid; gap: 0.9rem; padding: 0; list-style: none; font-size: 1.05rem }
 .pitch li { display: flex; gap: 0.75rem; margin: 0 }
 .pitch li svg { flex: none; margin-top: 0.2em; color: var(--brass) }

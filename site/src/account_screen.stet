@@ -3,12 +3,18 @@ import ../../src/account
 import ./layout { Field, Shell }
 
 view AccountScreen() at "/account" in Shell {
+  live me = await Server.account.me()
   var is_changed = false
 
   <title>"Your account"</title>
-  <h1>"Your account"</h1>
+  <hgroup>
+    <h1>"Your account"</h1>
+    <p>
+      if @me.shop_name is some(shop_name) { "{@me.name}, of {shop_name}" } else { {@me.name} }
+    </p>
+  </hgroup>
   <form
-    class="card"
+    class="card reading-width"
     on.submit={
       @is_changed = false
       await Server.account.change_password(form)

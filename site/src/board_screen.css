@@ -12,3 +12,9 @@
 .title { color: inherit; font-size: 1.05rem; font-weight: 600; text-decoration: none; overflow-wrap: anywhere }
 .title::after { content: ""; position: absolute; inset: 0 }
 .about > :global(.thread-links) { margin-top: 0.4rem }
+
+/* On a phone the badge goes under the title, which needs the whole width. */
+@media (width < 36rem) {
+  .subjects > li { display: grid; grid-template-columns: auto 1fr; align-items: start; gap: 0.4rem 0.8rem }
+  .subjects > li > :global(.badge) { grid-column: 2; justify-self: start }
+}

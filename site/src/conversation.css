@@ -1,8 +1,9 @@
 .post { display: flex; align-items: start; gap: 0.9rem }
-.post.mine { border-inline-start: 3px solid var(--primary) }
+.post.mine { background: color-mix(in oklab, var(--primary) 5%, var(--card)) }
 .body { display: grid; flex: 1; gap: 0.4rem; min-width: 0 }
-.byline { display: flex; flex-wrap: wrap; align-items: baseline; gap: 0 0.6rem }
+.byline { display: flex; max-width: none; flex-wrap: wrap; align-items: baseline; gap: 0 0.6rem }
 .byline > :not(strong) { font-size: 0.875em }
 .words { line-height: 1.6; white-space: pre-wrap; overflow-wrap: anywhere }
 .participants li div { display: grid; min-width: 0; overflow-wrap: anywhere }
 .participants strong { font-weight: 600 }
+.send { justify-content: space-between }

@@ -46,12 +46,12 @@ view ReplyForm(thread_id: Int) {
     }
   >
     <div><label>"Your reply" <textarea name="text" rows="3" required></textarea></label></div>
-    <footer>
-      <button class="primary">"Post reply"</button>
+    <div class="row send">
       <small class="muted">
         "Stores that join later will see this too, but never your rivals."
       </small>
-    </footer>
+      <button class="primary">"Post reply"</button>
+    </div>
   </form>
 }
 

@@ -1,4 +1,5 @@
-.door { display: grid; justify-items: center; gap: 1rem; padding: 3rem 1.5rem; text-align: center }
-.door > :global(svg) { box-sizing: content-box; width: 2rem; height: 2rem; padding: 1rem; border-radius: 50%; background: var(--muted); color: var(--primary-text) }
+.door { display: grid; justify-items: center; gap: 0.9rem; padding: 2.25rem 1.5rem; text-align: center }
+.door > :global(svg) { width: 2.75rem; height: 2.75rem; color: var(--primary-text) }
 .door.locked > :global(svg) { color: var(--destructive) }
+.door > h2 { margin: 0; font-family: var(--font-heading); font-size: 1.4rem }
 .door > p { max-width: 34rem; color: var(--muted-foreground) }

@@ -30,7 +30,7 @@ pub view Shell(children: view()) in Layout {
   task live { await Server.follow_changes() }
 
   <div class="shell">
-    <header>
+    <header class="dark">
       <a class="brand" href="/"><Icon name={icons.hammer}/>"No Rivals"</a>
       <nav>
         <a href="/" aria-current={current("threads")}>
@@ -45,6 +45,10 @@ pub view Shell(children: view()) in Layout {
             <Icon name={icons.fence}/>"Rivalries"
           </a>
           <a href="/people" aria-current={current("people")}><Icon name={icons.users}/>"People"</a>
+        } else {
+          <a href="/account" aria-current={current("account")}>
+            <Icon name={icons.user}/>"Account"
+          </a>
         }
       </nav>
       <div class="row">
