@@ -27,6 +27,7 @@
 .with-aside { display: grid; margin-top: 1.5rem; grid-template-columns: minmax(0, 1fr) 18rem; gap: 2rem; align-items: start }
 .with-aside > aside h2 { font-size: 1.05rem }
 .thread-heading { display: flex; margin-bottom: 1.5rem; align-items: start; gap: 1rem; overflow-wrap: anywhere }
+.badge.unread { background: var(--brass); color: #33260a; font-weight: 600 }
 .reading-width { max-width: 46rem }
 .plain-list { display: grid; gap: 0.6rem; padding: 0; list-style: none }
 .plain-list:empty { display: none }

@@ -3,7 +3,7 @@
 import calls
 import server/backend { Staff, User }
 import server/private_rows
-import server/private_rows { Reader }
+import server/private_rows { Private, Reader }
 import ./roles
 import ./state { Post, Seat, Shop, State, Thread }
 
@@ -92,9 +92,20 @@ pub fn require_insider(db: State, user: User, thread_id: Int) -> Insider {
   insider(db, user, thread_id) else fail calls.forbidden("Your store isn't in this thread.")
 }
 
-// The thread's posts in order, each with its number.
-pub fn posts(db: State, viewer: Insider) -> List<(Int, Post)> {
-  db.posts.all().under(viewer.thread_id).to_list().map(((key, stored)) => {
-    (key.1, copy (stored.read(viewer.reader) else panic("a post belongs to its thread")))
-  })
+pub fn post_count(db: State, viewer: Insider) -> Int { db.posts.count_under(viewer.thread_id) }
+
+pub fn post(db: State, viewer: Insider, number: Int) -> Post {
+  stored =
+    db.posts.get((viewer.thread_id, number)) else fail calls.not_found("There's no such post.")
+  open(viewer, stored)
+}
+
+// The thread's posts in order, each with its number. `after` leaves out that many from the start.
+pub fn posts(db: State, viewer: Insider, after: Int = 0) -> List<(Int, Post)> {
+  rows = db.posts.all().under(viewer.thread_id).after((viewer.thread_id, after))
+  rows.to_list().map(((key, stored)) => (key.1, open(viewer, stored)))
+}
+
+fn open(viewer: Insider, stored: Private<Post>) -> Post {
+  copy (stored.read(viewer.reader) else panic("a post belongs to its thread"))
 }

@@ -4,11 +4,15 @@ import text_search
 import server/backend { User }
 import ../share/topics { Topic }
 import ./access
-import ./access { Standing }
-import ./state { State }
+import ./access { Insider, Standing }
+import ./bookmarks
+import ./state { State, Subject }
 
 // `number` is the thread's place among those on its subject, from 1.
-pub data ListedThread { key id: Int, number: Int, standing: Standing }
+pub data ListedThread { key id: Int, number: Int, standing: Standing, unread: Int }
+
+// What has been said in those of a subject's threads that the reader is inside.
+pub data Activity { posts: Int, unread: Int, latest: Moment }
 
 pub data ListedSubject {
   key id: Int,
@@ -16,6 +20,7 @@ pub data ListedSubject {
   topic: Topic,
   started: Moment,
   threads: List<ListedThread>,
+  activity: Activity?,
 }
 
 pub data Filter { search: Text = "", topic: Topic? = none, only_mine: Bool = false }
@@ -25,7 +30,8 @@ pub data Board { subjects: List<ListedSubject>, total: Int, page: Int, page_coun
 
 const page_size = 25
 
-// Gives the newest first. A page that's out of range is taken as the nearest one.
+// Gives the newest first, going by the latest post where the reader can see one. A page that's out
+// of range is taken as the nearest one.
 export query list(user: User, db: State, filter: Filter, page: Int) -> Board {
   var found = List<ListedSubject>()
   for id in db.subjects.all().reversed().keys() {
@@ -33,6 +39,7 @@ export query list(user: User, db: State, filter: Filter, page: Int) -> Board {
     if matches(listed, filter) { found.push(listed) }
   }
 
+  found.sort_by(subject => -(subject.activity?.latest else subject.started).ms())
   page_count = max(1, found.size.ceil_div(page_size))
   shown_page = page.clamp(1, page_count)
   start = (shown_page - 1) * page_size
@@ -41,14 +48,46 @@ export query list(user: User, db: State, filter: Filter, page: Int) -> Board {
 }
 
 pub fn describe(db: State, user: User, id: Int) -> ListedSubject {
-  var threads = List<ListedThread>()
+  var threads = List<ListedThread>(), activities = List<Activity>()
   for i, thread_id in db.threads_on(id) {
+    activity = access.insider(db, user, thread_id).map(insider => activity_in(db, insider))
     standing = access.standing(db, user, thread_id)
-    threads.push(ListedThread { id: thread_id, number: i + 1, standing })
+    threads.push(ListedThread {
+      id: thread_id,
+      number: i + 1,
+      standing,
+      unread: activity?.unread else 0,
+    })
+
+    if activity is some(seen) { activities.push(seen) }
   }
 
-  (subject, started) = (db.subject(id), db.thread(id).started)
-  ListedSubject { id, title: subject.title, topic: subject.topic, started, threads }
+  Subject { title, topic } = db.subject(id)
+  ListedSubject {
+    id,
+    title,
+    topic,
+    started: db.thread(id).started,
+    threads,
+    activity: combine(activities),
+  }
+}
+
+fn activity_in(db: State, insider: Insider) -> Activity {
+  posts = access.post_count(db, insider)
+  Activity {
+    posts,
+    unread: bookmarks.unread(db, insider),
+    latest: access.post(db, insider, posts).at,
+  }
+}
+
+fn combine(activities: [Activity]) -> Activity? {
+  Activity {
+    posts: activities.sum(it => it.posts),
+    unread: activities.sum(it => it.unread),
+    latest: try activities.map(it => it.latest).max(),
+  }
 }
 
 fn matches(subject: ListedSubject, filter: Filter) -> Bool {

@@ -4,6 +4,7 @@ import server/private_rows { Private }
 import ./access
 import ./access { Insider }
 import ./account
+import ./bookmarks
 import ./state { Post, PostText, State }
 
 pub data ShownPost {
@@ -18,7 +19,7 @@ pub data ShownPost {
 // A store that's in the thread or has left it, and the people who can sign in for it.
 pub data Participant { shop: Text, town: Text, owners: List<Text>, has_left: Bool }
 
-pub data Conversation { posts: List<ShownPost>, participants: List<Participant> }
+pub data Conversation { posts: List<ShownPost>, participants: List<Participant>, posts_read: Int }
 
 // Gives none to anyone who isn't inside.
 export query conversation(user: User, db: State, thread_id: Int) -> Conversation? {
@@ -32,7 +33,11 @@ export query conversation(user: User, db: State, thread_id: Int) -> Conversation
     is_mine: post.author_id == insider.user_id,
   })
 
-  Conversation { posts, participants: participants(db, insider) }
+  Conversation {
+    posts,
+    participants: participants(db, insider),
+    posts_read: bookmarks.posts_read(db, insider),
+  }
 }
 
 fn participants(db: State, insider: Insider) -> List<Participant> {
@@ -51,7 +56,7 @@ export mutation reply(user: User, edit db: State, now: Now, thread_id: Int, text
 
 // A thread's posts are numbered from 1.
 pub fn add(edit db: State, insider: Insider, text: PostText, now: Moment) {
-  number = db.posts.count_under(insider.thread_id) + 1
+  number = access.post_count(db, insider) + 1
   post = Post { author_id: insider.user_id, text, at: now }
   db.posts.insert((insider.thread_id, number), Private("{insider.thread_id}", post))
 }

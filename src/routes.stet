@@ -4,6 +4,7 @@ import server/http
 import ./account
 import ./account_mail
 import ./board
+import ./bookmarks
 import ./exclusions
 import ./people
 import ./posts
@@ -24,6 +25,7 @@ pub fn config() -> http.Config {
 pub fn add(edit router: backend.Router) {
   account.add_routes(edit router)
   board.add_routes(edit router)
+  bookmarks.add_routes(edit router)
   exclusions.add_routes(edit router)
   people.add_routes(edit router)
   posts.add_routes(edit router)

@@ -99,6 +99,9 @@ pub type State {
 
   // By thread id and number. Each is private to its thread.
   pub posts: store.Table<(Int, Int), Private<Post>> = store.Table(),
+
+  // The number of the last post that someone has read, by user id and thread id.
+  pub bookmarks: store.Table<(Text, Int), Int> = store.Table(),
 }
 
 pub State is store.Tables
@@ -122,6 +125,7 @@ pub State is saved_state.Stored {
       seats: _,
       exclusions: _,
       posts,
+      bookmarks,
     } = after
 
     is_coordinator = roles.is_coordinator(tx.role)
@@ -159,6 +163,9 @@ pub State is saved_state.Stored {
       "only its own owners take a store into a thread",
       only_own_shop_enters(before, after, tx.user_id),
     )
+
+    is_own_bookmark = bookmarks.all_changes(before.bookmarks, (key, _, _) => key.0 == tx.user_id)
+    tx.guard_rule("a bookmark is moved only by its reader", is_own_bookmark)
 
     tx.guard_rule(
       "only a coordinator can set someone else's name",

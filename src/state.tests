@@ -106,3 +106,8 @@ test "a post stays in its thread, and only its author writes it" {
   expect not is_allowed("ann", db => db.posts.put((3, 2), post_by("ann", 1)))
   expect not is_allowed("ann", db => db.posts.remove((3, 1)))
 }
+
+test "a bookmark is moved only by its reader" {
+  user = each("ann", "cy")
+  expect is_allowed(user, db => db.bookmarks.put(("ann", 3), 1)) == (user == "ann")
+}

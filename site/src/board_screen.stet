@@ -2,6 +2,7 @@
 import icons { Icon }
 import locale
 import extra/data_table/pagination { Pagination }
+import widgets/relative_time { RelativeTime }
 import ../../share/topics { Topic }
 import ../../src/access { Standing }
 import ../../src/board { Filter, ListedSubject }
@@ -112,10 +113,19 @@ view SubjectRow(subject: ListedSubject) {
     <TopicTile topic={subject.topic}/>
     <div class="about">
       <a class="title" href="/threads/{@best}">{subject.title}</a>
-      <small class="muted">"{subject.topic.label} · {locale.moment_date(subject.started)}"</small>
+      <small class="muted">
+        "{subject.topic.label} · "
+        if subject.activity is some(activity) {
+          <span class="post-count">{activity.posts.with_noun("post", "posts")}</span>
+          " · Last post "
+          <RelativeTime at={activity.latest} is_past={true}/>
+        } else {
+          "Started {locale.moment_date(subject.started)}"
+        }
+      </small>
       if subject.threads.size > 1 { <ThreadLinks listed={subject.threads}/> }
     </div>
-    if subject.threads is [only] { <StandingBadge standing={only.standing}/> }
+    if subject.threads is [only] { <StandingBadge thread={only}/> }
   </li>
 }
 

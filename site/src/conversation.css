@@ -7,3 +7,4 @@
 .participants li div { display: grid; min-width: 0; overflow-wrap: anywhere }
 .participants strong { font-weight: 600 }
 .send { justify-content: space-between }
+.post.new { border-color: var(--brass) }

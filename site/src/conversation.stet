@@ -6,12 +6,28 @@ import widgets/dialog
 import widgets/relative_time { RelativeTime }
 import ../../src/posts { Conversation, Participant, ShownPost }
 import ../../src/threads
+import ../../src/bookmarks
 
 // `children` goes beside the posts.
 pub view ConversationView(thread_id: Int, conversation: Conversation, children: view()) {
+  // This stays as it was on arrival, so that posts don't stop looking new as soon as they're shown.
+  var read_on_arrival = conversation.posts_read
+  live post_count = conversation.posts.size
+
+  task keep_bookmark {
+    restart on @post_count
+
+    if @post_count > conversation.posts_read {
+      // If this fails, the posts just stay new, which isn't worth interrupting the reader for.
+      await Server.bookmarks.mark_read(thread_id, @post_count) catch _ {}
+    }
+  }
+
   <div class="with-aside">
     <div class="stack">
-      for post in conversation.posts { <PostView post={post}/> }
+      for post in conversation.posts {
+        <PostView post={post} is_new={post.number > @read_on_arrival and not post.is_mine}/>
+      }
       <ReplyForm thread_id={thread_id}/>
     </div>
     <aside class="stack">
@@ -22,13 +38,14 @@ pub view ConversationView(thread_id: Int, conversation: Conversation, children: 
   </div>
 }
 
-view PostView(post: ShownPost) {
-  <article class="card post" class.mine={post.is_mine}>
+view PostView(post: ShownPost, is_new: Bool) {
+  <article class="card post" class.mine={post.is_mine} class.new={is_new}>
     <Avatar name={post.author}/>
     <div class="body">
       <p class="byline">
         <strong>{post.author}</strong>
         <span class="muted">{post.shop}</span>
+        if is_new { <mark class="badge unread">"New"</mark> }
         <RelativeTime class="muted end" at={post.at} is_past={true}/>
       </p>
       <p class="words">{post.text}</p>

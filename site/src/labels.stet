@@ -1,7 +1,7 @@
 // How topics and standings are shown, wherever they appear.
 import icons { Icon }
 import ../../share/topics { Topic }
-import ../../src/access { Standing }
+import ../../src/board { ListedThread }
 
 pub view TopicIcon(topic: Topic) {
   match topic {
@@ -18,8 +18,9 @@ pub view TopicTile(topic: Topic) {
   <span class="tile tile-{topic.name}"><TopicIcon topic={topic}/></span>
 }
 
-pub view StandingBadge(standing: Standing) {
-  match standing {
+pub view StandingBadge(thread: ListedThread) {
+  match thread.standing {
+    :inside if thread.unread > 0 => <span class="badge unread">"{thread.unread} new"</span>
     :inside => <span class="badge success"><Icon name={icons.check}/>"You're in"</span>
     :left => <span class="badge">"You left"</span>
     :shut_out | :separated => <span class="badge danger"><Icon name={icons.lock}/>"Shut out"</span>

@@ -9,7 +9,7 @@ pub view ThreadLinks(listed: List<ListedThread>) {
     for thread in listed {
       <li>
         <a href="/threads/{thread.id}">
-          "Thread {thread.number} " <StandingBadge standing={thread.standing}/>
+          "Thread {thread.number} " <StandingBadge thread={thread}/>
         </a>
       </li>
     }
