@@ -100,6 +100,21 @@ pub fn post(db: State, viewer: Insider, number: Int) -> Post {
   open(viewer, stored)
 }
 
+pub fn own_post(db: State, viewer: Insider, number: Int) -> Post {
+  found = post(db, viewer, number)
+  if found.author_id != viewer.user_id { fail calls.forbidden("You can only edit your own posts.") }
+  found
+}
+
+pub fn others_post(db: State, viewer: Insider, number: Int) -> Post {
+  found = post(db, viewer, number)
+  if found.author_id == viewer.user_id {
+    fail calls.forbidden("You can't mark your own post as helpful.")
+  }
+
+  found
+}
+
 // The thread's posts in order, each with its number. `after` leaves out that many from the start.
 pub fn posts(db: State, viewer: Insider, after: Int = 0) -> List<(Int, Post)> {
   rows = db.posts.all().under(viewer.thread_id).after((viewer.thread_id, after))

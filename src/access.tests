@@ -7,6 +7,7 @@ import ./people { id_of, invited, new_owner }
 import ./rivalries { shop_named }
 import ./shops { Details, add_shop }
 import ./threads { gets_in, start_thread }
+import ./posts
 
 with scenarios
 
@@ -45,7 +46,12 @@ fn set_up_store(name: Str) -> Customer {
   rival_ids = [shop_id, shop_named(office, "Third")]
   _ = office.send(Server.shops.add(Details { name: "Next to {name}", town: "Lee" }, rival_ids))
   expect not gets_in(owner, 1)
-  _ = owner.send(Server.threads.start_parallel(1, "A secret of {name}"))
+  thread_id = owner.send(Server.threads.start_parallel(1, "A secret of {name}"))
+  leaver.send(Server.posts.reply(thread_id, "A reply to {name}"))
+  owner.send(Server.posts.set_helpful(thread_id, 2, true))
+  _ = owner.send(
+    Server.posts.correct(thread_id, 1, calls.Edit.of("A secret of {name}", "Only for {name}"))
+  )
   Customer {
     people: [owner],
     staff: [copy office],

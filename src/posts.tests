@@ -69,6 +69,7 @@ test "nobody outside can read, write or leave: a stranger, a rival, a leaver or 
     for outsider in [bo, cy, office] {
       expect words_in(outsider, id) is none
       expect outsider.send(Server.posts.reply(id, "Hello")) fails e and e.kind is :forbidden
+      expect outsider.send(Server.posts.set_helpful(id, 1, true)) fails e and e.kind is :forbidden
       expect outsider.send(Server.threads.leave(id)) fails e and e.kind is :forbidden
     }
 
@@ -122,5 +123,45 @@ test "a post that's too long is explained, and what was typed stays" with test_t
     tab.click("Post reply")
     expect tab.is_visible("Write something, in up to 5,000 characters.")
     expect tab.value("Your reply") == essay
+  })
+}
+
+test "an author corrects a post, and a colleague marks it as helpful" with test_tabs {
+  play(() => {
+    Group { ann, cy, .. } = small_group()
+    id = start_thread(ann)
+    expect gets_in(cy, id)
+    ann.send(Server.posts.reply(id, "We pay $51."))
+    anns = ann.open_tab("/threads/{id}")
+    anns.click("Edit post 2")
+    anns.type("Your post", "We pay $15.")
+    anns.click("Save")
+    expect anns.texts(css(".byline small")) == ["now", "now · edited"]
+
+    cys = cy.open_tab("/threads/{id}", browser: "cy")
+    expect cys.texts(css(".words")) == ["What do you pay?", "We pay $15."]
+    expect not cys.is_visible("Edit post 2") and not anns.is_visible("Post 2 was helpful")
+    cys.click("Post 2 was helpful")
+    expect becomes_true(5s, () => anns.texts(css(".post:nth-of-type(2) .helped")) == ["Helped Cy"])
+    expect anns.count(css(".helped")) == 1
+    cys.click("Post 2 was helpful")
+    expect cys.count(css(".helped")) == 0
+  })
+}
+
+test "a post can't be edited by another, from a screen that's behind, or after leaving" {
+  play(() => {
+    Group { ann, cy, .. } = small_group()
+    id = start_thread(ann)
+    expect gets_in(cy, id)
+    editing = Server.posts.correct(id, 1, Edit.of("What do you pay?", "Changed"))
+    expect cy.send(editing) fails e and e.message == "You can only edit your own posts."
+    expect ann.send(Server.posts.set_helpful(id, 1, true)) fails e and e.kind is :forbidden
+    expect ann.send(Server.posts.set_helpful(id, 2, true)) fails e and e.kind is :not_found
+    _ = ann.send(Server.posts.correct(id, 1, Edit.of("What do you pay?", "From my phone")))
+    expect ann.send(editing) fails e and e.code == "changed_elsewhere"
+    ann.send(Server.threads.leave(id))
+    expect ann.send(editing) fails e and e.message == "Your store isn't in this thread."
+    expect words_in(cy, id) == some(["From my phone"])
   })
 }

@@ -76,7 +76,7 @@ pub SeatIndexes is store.Indexes<(Int, Text), Seat> {
   fn add_keys(edit self, key: (Int, Text), _seat: Seat) { @shop.add(key.1) }
 }
 
-pub data Post { author_id: Text, text: PostText, at: Moment }
+pub data Post { author_id: Text, text: PostText, at: Moment, is_edited: Bool = false }
 
 pub type State {
   // By user id. Show these to others, and not email addresses.
@@ -99,6 +99,9 @@ pub type State {
 
   // By thread id and number. Each is private to its thread.
   pub posts: store.Table<(Int, Int), Private<Post>> = store.Table(),
+
+  // When someone marked a post as helpful, by thread id, the post's number and their user id.
+  pub thanks: store.Table<(Int, Int, Text), Moment> = store.Table(),
 
   // The number of the last post that someone has read, by user id and thread id.
   pub bookmarks: store.Table<(Text, Int), Int> = store.Table(),
@@ -125,6 +128,7 @@ pub State is saved_state.Stored {
       seats: _,
       exclusions: _,
       posts,
+      thanks,
       bookmarks,
     } = after
 
@@ -164,8 +168,9 @@ pub State is saved_state.Stored {
       only_own_shop_enters(before, after, tx.user_id),
     )
 
-    is_own_bookmark = bookmarks.all_changes(before.bookmarks, (key, _, _) => key.0 == tx.user_id)
-    tx.guard_rule("a bookmark is moved only by its reader", is_own_bookmark)
+    are_own_marks = thanks.all_changes(before.thanks, (key, _, _) => key.2 == tx.user_id)
+      and bookmarks.all_changes(before.bookmarks, (key, _, _) => key.0 == tx.user_id)
+    tx.guard_rule("nobody marks a post as read or helpful for someone else", are_own_marks)
 
     tx.guard_rule(
       "only a coordinator can set someone else's name",

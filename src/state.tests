@@ -107,7 +107,8 @@ test "a post stays in its thread, and only its author writes it" {
   expect not is_allowed("ann", db => db.posts.remove((3, 1)))
 }
 
-test "a bookmark is moved only by its reader" {
+test "nobody marks a post as read or helpful for someone else" {
   user = each("ann", "cy")
   expect is_allowed(user, db => db.bookmarks.put(("ann", 3), 1)) == (user == "ann")
+  expect is_allowed(user, db => db.thanks.put((3, 1, "cy"), Moment.epoch())) == (user == "cy")
 }

@@ -1,10 +1,3 @@
-.post { display: flex; align-items: start; gap: 0.9rem }
-.post.mine { background: color-mix(in oklab, var(--primary) 5%, var(--card)) }
-.body { display: grid; flex: 1; gap: 0.4rem; min-width: 0 }
-.byline { display: flex; max-width: none; flex-wrap: wrap; align-items: baseline; gap: 0 0.6rem }
-.byline > :not(strong) { font-size: 0.875em }
-.words { line-height: 1.6; white-space: pre-wrap; overflow-wrap: anywhere }
 .participants li div { display: grid; min-width: 0; overflow-wrap: anywhere }
 .participants strong { font-weight: 600 }
 .send { justify-content: space-between }
-.post.new { border-color: var(--brass) }

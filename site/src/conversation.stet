@@ -1,12 +1,11 @@
 // The inside of a thread: its posts, a form to reply, and who else is there.
-import avatar { Avatar }
 import icons { Icon }
 import locale
 import widgets/dialog
-import widgets/relative_time { RelativeTime }
-import ../../src/posts { Conversation, Participant, ShownPost }
+import ../../src/posts { Conversation, Participant }
 import ../../src/threads
 import ../../src/bookmarks
+import ./post_view { PostView }
 
 // `children` goes beside the posts.
 pub view ConversationView(thread_id: Int, conversation: Conversation, children: view()) {
@@ -26,7 +25,11 @@ pub view ConversationView(thread_id: Int, conversation: Conversation, children: 
   <div class="with-aside">
     <div class="stack">
       for post in conversation.posts {
-        <PostView post={post} is_new={post.number > @read_on_arrival and not post.is_mine}/>
+        <PostView
+          thread_id={thread_id}
+          post={post}
+          is_new={post.number > @read_on_arrival and not post.is_mine}
+        />
       }
       <ReplyForm thread_id={thread_id}/>
     </div>
@@ -36,21 +39,6 @@ pub view ConversationView(thread_id: Int, conversation: Conversation, children: 
       <LeaveButton thread_id={thread_id}/>
     </aside>
   </div>
-}
-
-view PostView(post: ShownPost, is_new: Bool) {
-  <article class="card post" class.mine={post.is_mine} class.new={is_new}>
-    <Avatar name={post.author}/>
-    <div class="body">
-      <p class="byline">
-        <strong>{post.author}</strong>
-        <span class="muted">{post.shop}</span>
-        if is_new { <mark class="badge unread">"New"</mark> }
-        <RelativeTime class="muted end" at={post.at} is_past={true}/>
-      </p>
-      <p class="words">{post.text}</p>
-    </div>
-  </article>
 }
 
 view ReplyForm(thread_id: Int) {

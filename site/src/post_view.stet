@@ -1,0 +1,75 @@
+// One post, which its author can correct and others can mark as helpful.
+import avatar { Avatar }
+import editing { Draft }
+import icons { Icon }
+import locale
+import widgets/relative_time { RelativeTime }
+import ../../src/posts { ShownPost }
+import ./parts { FormButtons }
+
+pub view PostView(thread_id: Int, post: ShownPost, is_new: Bool) {
+  var is_editing = false
+
+  <article class="card post" class.mine={post.is_mine} class.new={is_new}>
+    <Avatar name={post.author}/>
+    <div class="body">
+      <p class="byline">
+        <strong>{post.author}</strong>
+        <span class="muted">{post.shop}</span>
+        if is_new { <mark class="badge unread">"New"</mark> }
+        <small class="muted end">
+          <RelativeTime at={post.at} is_past={true}/>
+          if post.is_edited { " · edited" }
+        </small>
+      </p>
+      if @is_editing {
+        <PostEditor thread_id={thread_id} post={post} on.close={@is_editing = false}/>
+      } else {
+        <p class="words">{post.text}</p>
+        <div class="row actions">
+          if post.is_mine {
+            <button
+              class="ghost small"
+              aria-label="Edit post {post.number}"
+              on.click={@is_editing = true}
+            >
+              <Icon name={icons.pencil}/>"Edit"
+            </button>
+          } else {
+            <HelpfulButton thread_id={thread_id} post={post}/>
+          }
+          if not post.helped.is_empty() {
+            <small class="muted helped">"Helped {locale.list(post.helped)}"</small>
+          }
+        </div>
+      }
+    </div>
+  </article>
+}
+
+view HelpfulButton(thread_id: Int, post: ShownPost) {
+  <button
+    class="ghost small"
+    aria-label="Post {post.number} was helpful"
+    aria-pressed={post.helped_me}
+    on.click={await Server.posts.set_helpful(thread_id, post.number, not post.helped_me)}
+  >
+    <Icon name={icons.thumbs_up}/>"Helpful"
+  </button>
+}
+
+view PostEditor(thread_id: Int, post: ShownPost, on.close) {
+  var draft = Draft.of(post.text)
+
+  <form
+    edits={edit @draft}
+    key={(thread_id, post.number)}
+    on.submit={
+      await Server.posts.correct(thread_id, post.number, form)
+      await on.close()
+    }
+  >
+    <div><textarea aria-label="Your post" value={edit @draft} required autofocus></textarea></div>
+    <FormButtons accept="Save" on.cancel={on.close()}/>
+  </form>
+}
