@@ -36,7 +36,7 @@ export query list(user: User, db: State, filter: Filter, page: Int) -> Board {
   var found = List<ListedSubject>()
   for id in db.subjects.all().reversed().keys() {
     listed = describe(db, user, id)
-    if matches(listed, filter) { found.push(listed) }
+    if fits(listed, filter) and mentions(db, user, listed, filter.search) { found.push(listed) }
   }
 
   found.sort_by(subject => -(subject.activity?.latest else subject.started).ms())
@@ -90,8 +90,21 @@ fn combine(activities: [Activity]) -> Activity? {
   }
 }
 
-fn matches(subject: ListedSubject, filter: Filter) -> Bool {
+fn fits(subject: ListedSubject, filter: Filter) -> Bool {
   (filter.topic is none or filter.topic == subject.topic)
     and (not filter.only_mine or subject.threads.any(thread => thread.standing is :inside))
-    and filter.search.words().list().all(word => text_search.contains(subject.title, word))
+}
+
+// Whether each word is in the subject's title, or in a post that the user may read.
+fn mentions(db: State, user: User, subject: ListedSubject, search: Str) -> Bool {
+  var missing = search.words().list().filter(word => not text_search.contains(subject.title, word))
+  for thread in subject.threads {
+    if missing.is_empty() { break }
+    insider = access.insider(db, user, thread.id) else continue
+    for (_, post) in access.posts(db, insider) {
+      missing.retain(word => not text_search.contains(post.text, word))
+    }
+  }
+
+  missing.is_empty()
 }

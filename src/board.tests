@@ -68,3 +68,16 @@ test "an owner sees their own store's rivals, and nobody else's" with test_tabs 
     expect group.cy.send(Server.account.my_rivals()).is_empty()
   })
 }
+
+test "a search looks inside the threads that you're in, and no others" {
+  play(() => {
+    group = small_group()
+    id = group.ann.send(Server.threads.start("Mowers", :slow_stock, "Try a Café day."))
+    searching = Server.board.list(Filter { search: "cafe mowers" }, 1)
+    expect group.ann.send(searching).total == 1 and group.cy.send(searching).total == 0
+    expect group.ann.send(Server.board.list(Filter { search: "cafe rakes" }, 1)).total == 0
+    expect gets_in(group.cy, id) and group.cy.send(searching).total == 1
+    group.cy.send(Server.threads.leave(id))
+    expect group.cy.send(searching).total == 0 and group.office.send(searching).total == 0
+  })
+}
