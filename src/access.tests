@@ -57,6 +57,7 @@ fn set_up_store(name: Str) -> Customer {
     staff: [copy office],
     staff_only: [
       "/_calls/exclusions/*", "/_calls/people/*", "/_calls/rivalries/*", "/_calls/shops/*",
+      "/_calls/threads/reword",
     ],
     refused: [(signed_out, "/_calls/account/me")],
     leavers: [

@@ -6,7 +6,7 @@ import ../share/topics { Topic }
 import ./access
 import ./access { Insider, Standing }
 import ./bookmarks
-import ./state { State, Subject }
+import ./state { State, Subject, Title }
 
 // `number` is the thread's place among those on its subject, from 1.
 pub data ListedThread { key id: Int, number: Int, standing: Standing, unread: Int }
@@ -16,7 +16,7 @@ pub data Activity { posts: Int, unread: Int, latest: Moment }
 
 pub data ListedSubject {
   key id: Int,
-  title: Text,
+  title: Title,
   topic: Topic,
   started: Moment,
   threads: List<ListedThread>,

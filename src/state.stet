@@ -123,8 +123,8 @@ pub State is saved_state.Stored {
       shops: _,
       owners: _,
       rivalries: _,
-      subjects: _,
-      threads: _,
+      subjects,
+      threads,
       seats: _,
       exclusions: _,
       posts,
@@ -171,6 +171,15 @@ pub State is saved_state.Stored {
     are_own_marks = thanks.all_changes(before.thanks, (key, _, _) => key.2 == tx.user_id)
       and bookmarks.all_changes(before.bookmarks, (key, _, _) => key.0 == tx.user_id)
     tx.guard_rule("nobody marks a post as read or helpful for someone else", are_own_marks)
+
+    tx.guard_rule(
+      "a thread is never moved or removed",
+      threads.all_old_rows(before.threads, _ => false),
+    )
+    tx.guard_rule(
+      "only a coordinator rewords a title",
+      is_coordinator or subjects.all_old_rows(before.subjects, _ => false),
+    )
 
     tx.guard_rule(
       "only a coordinator can set someone else's name",

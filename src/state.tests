@@ -18,6 +18,8 @@ fn sample_state() -> State {
   sample.seats.insert((3, "cedar"), :inside)
   sample.exclusions.insert(("birch", 1), Moment.epoch())
   sample.posts.insert((3, 1), post_by("ann", 3))
+  sample.subjects.insert(1, Subject { title: "Pay", topic: :staffing })
+  sample.threads.insert(1, Thread { subject_id: 1, started: Moment.epoch() })
   sample
 }
 
@@ -111,4 +113,10 @@ test "nobody marks a post as read or helpful for someone else" {
   user = each("ann", "cy")
   expect is_allowed(user, db => db.bookmarks.put(("ann", 3), 1)) == (user == "ann")
   expect is_allowed(user, db => db.thanks.put((3, 1, "cy"), Moment.epoch())) == (user == "cy")
+}
+
+test "only a coordinator rewords a title, and nobody removes a thread" {
+  (user, reworded) = (each("ann", "coordinator"), Subject { title: "Wages", topic: :staffing })
+  expect is_allowed(user, db => db.subjects.put(1, reworded)) == (user == "coordinator")
+  expect not is_allowed(user, db => db.threads.remove(1))
 }

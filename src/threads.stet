@@ -1,6 +1,6 @@
 // Opening, starting, joining and leaving a thread.
-import calls
-import server/backend { Now, User }
+import calls { Edit }
+import server/backend { Now, Staff, User }
 import ../share/topics { Topic }
 import ./access
 import ./board
@@ -87,4 +87,13 @@ export mutation join(user: User, edit db: State, now: Now, id: Int) -> Admission
 
 export mutation leave(user: User, edit db: State, id: Int) {
   db.leave(id, access.require_insider(db, user, id).shop_id)
+}
+
+// For a title that gives its author away. It changes for all of the subject's threads.
+export mutation reword(_: Staff, edit db: State, id: Int, change: Edit<Title>) -> Title {
+  subject_id = access.thread(db, id).subject_id
+  saved = db.subject(subject_id)
+  title = change.over(saved.title)
+  db.subjects.put(subject_id, Subject { ..saved, title })
+  title
 }

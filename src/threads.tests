@@ -139,3 +139,20 @@ test "two owners of one store who start a parallel thread together get just one"
     })
   })
 }
+
+test "the coordinator can reword a title, but can't read the thread" with test_tabs {
+  play(() => {
+    Group { office, ann, .. } = small_group()
+    id = start_thread(ann, "Pay at Alder")
+    tab = office.open_tab("/threads/{id}")
+    expect tab.is_visible("Only the stores inside can read this") and not tab.is_visible("Join")
+    tab.click("Reword title")
+    tab.type("Title", "Pay")
+    tab.click("Save")
+
+    anns = ann.open_tab("/threads/{id}", browser: "ann")
+    expect anns.texts(css("h1")) == ["Pay"] and not anns.is_visible("Reword title")
+    expect ann.send(Server.threads.reword(id, Edit.of("Pay", "Mine"))) fails e
+      and e.kind is :forbidden
+  })
+}

@@ -37,7 +37,9 @@ view BoardScreen(
         <input
           type="search"
           aria-label="Search"
-          placeholder={if @me.is_coordinator { "Search titles" } else { "Search titles and your threads" }}
+          placeholder={
+            if @me.is_coordinator { "Search titles" } else { "Search titles and your threads" }
+          }
           value={edit @search}
           on.input={@page = 1}
         />

@@ -1,12 +1,14 @@
 // One thread. Those inside get its conversation, and everyone else gets its door.
+import editing { Draft }
 import locale
+import ../../src/board { ListedSubject }
 import ../../src/threads
 import ./conversation { ConversationView }
 import ./door { Door }
 import ./labels { TopicTile }
-import ./layout { Shell }
+import ./layout { Field, Shell }
 import ./parallel { ParallelForm, ParallelThreads }
-import ./parts { BackLink }
+import ./parts { BackLink, FormButtons, FormDialog }
 import ../../src/posts
 
 view ThreadScreen(id: Int) at "/threads/{id}" in Shell {
@@ -27,6 +29,7 @@ view ThreadScreen(id: Int) at "/threads/{id}" in Shell {
         "Started {locale.moment_date(@page.started)}"
       </p>
     </hgroup>
+    if @page.thread.standing is :onlooker { <RewordButton id={id} subject={@subject}/> }
   </div>
   if @inside is some(conversation) {
     <ConversationView thread_id={id} conversation={conversation}>
@@ -39,4 +42,32 @@ view ThreadScreen(id: Int) at "/threads/{id}" in Shell {
       if @page.may_start_parallel { <ParallelForm thread_id={id}/> }
     </div>
   }
+}
+
+view RewordButton(id: Int, subject: ListedSubject) {
+  var is_open = false
+
+  <button class="end" on.click={@is_open = true}>"Reword title"</button>
+  if @is_open {
+    <RewordDialog id={id} subject={subject} on.close={@is_open = false}/>
+  }
+}
+
+view RewordDialog(id: Int, subject: ListedSubject, on.close) {
+  var draft = Draft.of(subject.title)
+
+  <FormDialog title="Reword this title" on.close={on.close()}>
+    <form
+      edits={edit @draft}
+      key={id}
+      on.submit={
+        await Server.threads.reword(id, form)
+        await on.close()
+      }
+    >
+      <p class="muted">"Everyone sees titles, so take out anything that gives a store away."</p>
+      <Field label="Title" value={edit @draft} required autofocus/>
+      <FormButtons accept="Save" on.cancel={on.close()}/>
+    </form>
+  </FormDialog>
 }
