@@ -1,5 +1,82 @@
-// What `State.rules` asks of each change. Each function compares the State before and after it.
+// The rules that every change has to follow, whichever mutation made it. If one is broken, nothing
+// is saved. One that has a `proved require` is also proved never to be broken by any mutation.
 part of state
+
+pub State is saved_state.Stored {
+  keeps_members = true
+  keeps_jobs = true
+  staff_role = Role.coordinator.rank()  // The lowest rank for an export that takes `Staff`.
+
+  fn rules(before: State, after: State, edit tx: saved_state.Tx) {
+    // A new table won't compile until it's listed here, as a reminder to give it a rule.
+    State {
+      names: _,
+      shops: _,
+      owners: _,
+      rivalries: _,
+      subjects: _,
+      threads: _,
+      seats: _,
+      exclusions: _,
+      posts,
+      thanks: _,
+      bookmarks: _,
+    } = after
+
+    kept_directory = tx.keeps_rule(
+      "only a coordinator changes the stores, their owners or the rivalries",
+      roles.is_coordinator(tx.role) or has_same_directory(before, after),
+    )
+    proved require kept_directory
+
+    kept_owners =
+      tx.keeps_rule("an account never moves to another store", nobody_moves(before, after))
+    proved require kept_owners
+
+    kept_history =
+      tx.keeps_rule("no thread, seat or exclusion is ever erased", history_stays(before, after))
+    proved require kept_history
+
+    kept_seats = tx.keeps_rule(
+      "only its own owners take a store into a thread",
+      only_own_seat_changes(before, after, tx),
+    )
+    proved require kept_seats
+
+    kept_writers = tx.keeps_rule(
+      "only those inside a thread write in it",
+      only_insiders_write(before, after, tx.user_id),
+    )
+    proved require kept_writers
+
+    guard_names_and_marks(before, after, edit tx)
+
+    // This rule has to look inside a post, which main.stet doesn't let a helper do.
+    is_own_post = posts.all_changes(before.posts, (key, old_row, new_row) => {
+      reader = private_rows.read_as("{key.0}")
+      if old_row is some(row) and row.read(reader)?.author_id != tx.user_id { return false }
+      new_row is some(row) and row.read(reader)?.author_id == tx.user_id
+    })
+
+    tx.guard_rule("a post stays in its thread, and only its author writes it", is_own_post)
+  }
+
+  // These run after every change too, and a new release tests them on all the rows that it finds.
+  fn invariants(before: State, after: State, edit checks: saved_state.Checks) {
+    checks.guard_rule("a rivalry is between two different stores", are_pairs(before, after))
+    are_apart = rivals_stay_apart(before, after)
+    checks.guard_rule("no store is inside a thread that its rival has been in", are_apart)
+
+    // At a start, `before` is empty.
+    is_safe_start = before.seats.size() > 0 or after.has_only_safe_seats()
+    checks.guard_rule("the saved seats keep rivals apart", is_safe_start)
+
+    // So rivals are apart whenever the server starts, and every mutation is proved to keep them so.
+    proved require if before.keeps_rivals_apart() and is_safe_start and checks.have_passed() {
+      after.keeps_rivals_apart()
+    }
+  }
+}
 
 fn has_same_directory(before: State, after: State) -> Bool {
   after.shops.all_changes(before.shops, (_, _, _) => false)
@@ -8,31 +85,23 @@ fn has_same_directory(before: State, after: State) -> Bool {
 }
 
 fn nobody_moves(before: State, after: State) -> Bool {
-  after.owners.all_changes(before.owners, (_, old_shop, new_shop) => {
-    old_shop is none or new_shop is none
-  })
+  after.owners.all_changes(
+    before.owners,
+    (_, old_shop, new_shop) => old_shop is none or new_shop is none,
+  )
 }
 
-fn only_own_name_changes(before: State, after: State, user_id: Str) -> Bool {
-  after.names.all_changes(before.names, (id, _, _) => id == user_id)
-}
-
-// A rivalry whose key was the wrong way round would never be found.
-fn are_pairs(before: State, after: State) -> Bool {
-  after.rivalries.all_changes(before.rivalries, (key, _, _) => {
-    key.0 < key.1 and after.shops.has(key.0) and after.shops.has(key.1)
-  })
-}
-
-fn history_is_kept(before: State, after: State) -> Bool {
+fn history_stays(before: State, after: State) -> Bool {
   after.seats.all_changes(before.seats, (_, _, seat) => seat is not none)
     and after.exclusions.all_old_rows(before.exclusions, _ => false)
+    and after.threads.all_old_rows(before.threads, _ => false)
 }
 
-fn only_own_shop_enters(before: State, after: State, user_id: Str) -> Bool {
+// A coordinator can take a store out, by recording a rivalry.
+fn only_own_seat_changes(before: State, after: State, tx: saved_state.Tx) -> Bool {
   after.seats.all_changes(before.seats, (key, old_seat, seat) => {
     is_leaving = old_seat is not none and seat == some(:left)
-    is_leaving or before.owners.get(user_id) == key.1
+    before.owners.get(tx.user_id) == key.1 or (is_leaving and roles.is_coordinator(tx.role))
   })
 }
 
@@ -42,48 +111,22 @@ fn only_insiders_write(before: State, after: State, user_id: Str) -> Bool {
   })
 }
 
-// ## Keeping rivals apart
+fn guard_names_and_marks(before: State, after: State, edit tx: saved_state.Tx) {
+  is_coordinator = roles.is_coordinator(tx.role)
+  is_own_name = after.names.all_changes(before.names, (id, _, _) => id == tx.user_id)
+  tx.guard_rule("only a coordinator can set someone else's name", is_coordinator or is_own_name)
 
-// The forum's promise, said of the saved rows themselves so that it shares no helper with the code.
-// Any seat counts as having been in the thread.
-pub spec fn State.keeps_rivals_apart(self) -> Bool {
-  every thread_id: Int, one: Text, other: Text {
-    if one < other
-        and @rivalries.row((one, other)) is some(rivalry)
-        and not (rivalry.last_thread is some(last) and thread_id > last)
-        and @seats.row((thread_id, one)) is some(ones_seat)
-        and @seats.row((thread_id, other)) is some(others_seat) {
-      ones_seat is :left and others_seat is :left
-    }
-  }
+  titles_stay = after.subjects.all_old_rows(before.subjects, _ => false)
+  tx.guard_rule("only a coordinator rewords a title", is_coordinator or titles_stay)
+
+  are_own_marks = after.thanks.all_changes(before.thanks, (key, _, _) => key.2 == tx.user_id)
+    and after.bookmarks.all_changes(before.bookmarks, (key, _, _) => key.0 == tx.user_id)
+  tx.guard_rule("nobody marks a post as read or helpful for someone else", are_own_marks)
 }
 
-pub proof fn a_new_forum_keeps_rivals_apart() { claim State {}.keeps_rivals_apart() }
-
-// The promise can be broken by a seat or by a rivalry, so this tests those of both that changed.
-fn rivals_stay_apart(before: State, after: State) -> Bool {
-  after.seats.all_changes(before.seats, (key, _, _) => after.is_safe_seat(key.0, key.1))
-    and after.rivalries.all_changes(before.rivalries, (key, _, _) => {
-      after.shared_threads(key.0, key.1).all(id => not after.clashes(id, key.0, key.1))
-    })
-}
-
-// Tests every seat, for a release that starts on rows which it didn't save.
-fn State.has_only_safe_seats(self) -> Bool {
-  claim result == @keeps_rivals_apart()
-
-  @seats.all().keys().all(key => @is_safe_seat(key.0, key.1))
-}
-
-fn State.is_safe_seat(self, thread_id: Int, shop_id: Str) -> Bool {
-  claim result == every other: Text { not @clashes(thread_id, shop_id, other) }
-
-  @seats.all().under(thread_id).keys().all(key => not @clashes(thread_id, shop_id, key.1))
-}
-
-fn State.clashes(self, thread_id: Int, one: Str, other: Str) -> Bool {
-  @are_rivals_in(thread_id, one, other)
-    and @has_seat(thread_id, one)
-    and @has_seat(thread_id, other)
-    and (@is_inside(thread_id, one) or @is_inside(thread_id, other))
+// A rivalry whose key was the wrong way round would never be found.
+fn are_pairs(before: State, after: State) -> Bool {
+  after.rivalries.all_changes(before.rivalries, (key, _, _) => {
+    key.0 < key.1 and after.shops.has(key.0) and after.shops.has(key.1)
+  })
 }

@@ -77,6 +77,12 @@ pub fn State.record_rivalry(edit self, one: Str, other: Str, note: Note, now: Mo
 
 // Threads are numbered in order, so those that exist now stay divided, and later ones don't.
 pub fn State.end_rivalry(edit self, key: (Text, Text)) {
+  claim every id: Int, one: Text, other: Text {
+    if id <= @threads.size() {
+      @are_rivals_in(id, one, other) == (old self).are_rivals_in(id, one, other)
+    }
+  }
+
   claim if (old self).keeps_rivals_apart() { @keeps_rivals_apart() }
 
   rivalry = @rivalries.get(key) else return

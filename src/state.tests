@@ -88,6 +88,11 @@ test "only its own owners take a store into a thread" {
   expect not is_allowed(user, db => db.seats.put((1, "cedar"), each(Seat.inside, Seat.left)))
 }
 
+test "an owner can't take another store out of a thread" {
+  user = each("ann", "cy", "coordinator")
+  expect is_allowed(user, db => db.seats.put((3, "cedar"), :left)) == (user != "ann")
+}
+
 test "no seat or exclusion is ever erased" {
   user = each("ann", "bo", "coordinator")
   expect not is_allowed(user, db => db.seats.remove((2, "alder")))

@@ -1,0 +1,69 @@
+// The rows in State's tables, and the indexes that find them.
+part of state
+
+// A form shows the message that follows each `where`.
+pub type UserName = Text
+  where not it.is_blank() and it.char_count() <= 100, "Enter a name of up to 100 characters."
+
+pub type ShopName = Text
+  where not it.is_blank() and it.char_count() <= 80, "Enter a name of up to 80 characters."
+
+pub type Town = Text
+  where not it.is_blank() and it.char_count() <= 80, "Enter a town of up to 80 characters."
+
+pub type Note = Text where it.char_count() <= 200, "Keep the note to 200 characters."
+
+pub type Title = Text
+  where not it.is_blank() and it.char_count() <= 120, "Enter a title of up to 120 characters."
+
+pub type PostText = Text
+  where not it.is_blank() and it.char_count() <= 5_000,
+    "Write something, in up to 5,000 characters."
+
+// A hardware store. The code says "shop", because Stet's database is already called the store.
+pub data Shop { name: ShopName, town: Town }
+
+pub fn Shop.label(self) -> Text { "{@name}, {@town}" }
+
+pub data OwnerIndexes { shop: store.Index<Text> }
+
+pub OwnerIndexes is store.Indexes<Text, Text> {
+  fn add_keys(edit self, _user_id: Text, shop_id: Text) { @shop.add(shop_id) }
+}
+
+// Once a rivalry has ended, it still covers the threads up to `last_thread`, which is the newest
+// that there was by then.
+pub data Rivalry { note: Note, since: Moment, last_thread: Int? = none }
+
+pub fn Rivalry.has_ended(self) -> Bool { @last_thread is not none }
+
+// This finds only the rivalries that haven't ended.
+pub data RivalryIndexes { shop: store.Index<Text> }
+
+pub RivalryIndexes is store.Indexes<(Text, Text), Rivalry> {
+  fn add_keys(edit self, key: (Text, Text), rivalry: Rivalry) {
+    if rivalry.has_ended() { return }
+    @shop.add(key.0)
+    @shop.add(key.1)
+  }
+}
+
+// Everyone may see a subject and its threads, so neither says who started it.
+pub data Subject { title: Title, topic: Topic }
+pub data Thread { subject_id: Int, started: Moment }
+
+pub data ThreadIndexes { subject: store.Index<Int> }
+
+pub ThreadIndexes is store.Indexes<Int, Thread> {
+  fn add_keys(edit self, _id: Int, thread: Thread) { @subject.add(thread.subject_id) }
+}
+
+pub type Seat = inside | left
+
+pub data SeatIndexes { shop: store.Index<Text> }
+
+pub SeatIndexes is store.Indexes<(Int, Text), Seat> {
+  fn add_keys(edit self, key: (Int, Text), _seat: Seat) { @shop.add(key.1) }
+}
+
+pub data Post { author_id: Text, text: PostText, at: Moment, is_edited: Bool = false }
