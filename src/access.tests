@@ -1,12 +1,14 @@
 import server/access_test { Customer }
-import server/scenarios { anonymous }
+import server/request_search
+import server/scenarios { TestClient, anonymous }
 import server/two_worlds
 import ./account { signed_in }
+import ./board { Filter }
 import ./main { play }
 import ./people { id_of, invited, new_owner }
 import ./rivalries { shop_named }
 import ./shops { Details, add_shop }
-import ./threads { gets_in, start_thread }
+import ./threads { Group, gets_in, small_group, start_thread }
 import ./posts
 
 with scenarios
@@ -80,4 +82,83 @@ test "only a coordinator can tell what an owner's email address is" {
       () => office.post_call(Server.people.invite_owner(alder, "Ann", "amy@example.com")),
     )
   })
+}
+
+test "nobody outside a thread can tell that something was said in it" {
+  set_time_limit(5m)
+  two_worlds.run(play, worlds => {
+    Group { office, ann, bo, cy } = small_group()
+    id = start_thread(ann)
+    expect gets_in(cy, id) and not gets_in(bo, id)
+    cy.send(Server.threads.leave(id))
+
+    // Cy would be welcome back, so only Bo and the coordinator go on to try every call.
+    _ = worlds.secretly(owner: ann, outsiders: [bo, office], () => {
+      ann.post_call(Server.posts.reply(id, "Margins"))
+    })
+
+    _ = start_thread(bo)
+    for outsider in [bo, cy, office] { look_around(outsider, id) }
+  })
+}
+
+// Cy and Di have no rivals, so it makes no difference to who else gets in.
+test "nobody outside a thread can tell who started it, or who has joined" {
+  set_time_limit(5m)
+  two_worlds.run(
+    play,
+    worlds => {
+      (Group { office, ann, cy, .. }, di) = (small_group(), new_owner("di"))
+      starting = Server.threads.start("Pay", :staffing, "Hello")
+      _ = worlds.secretly_either(
+        owner: cy,
+        outsiders: [ann, office],
+        () => cy.post_call(starting),
+        () => {
+          reply = di.post_call(starting)
+          expect gets_in(cy, 1)
+          reply
+        },
+      )
+
+      for outsider in [ann, office] { look_around(outsider, 1) }
+    },
+    except: ["POST /_calls/threads/join"],
+  )
+}
+
+test "a store isn't told that its rival is inside until it asks to join" {
+  set_time_limit(5m)
+  two_worlds.run(
+    play,
+    worlds => {
+      Group { ann, bo, cy, .. } = small_group()
+      id = start_thread(cy)
+      _ = worlds.secretly(owner: ann, outsiders: [bo], () => ann.post_call(Server.threads.join(id)))
+      look_around(bo, id)
+    },
+    except: ["POST /_calls/threads/join"],
+  )
+}
+
+test "those inside aren't told who was turned away" {
+  set_time_limit(5m)
+  two_worlds.run(play, worlds => {
+    Group { ann, bo, .. } = small_group()
+    id = start_thread(ann)
+    _ = worlds.secretly(owner: bo, outsiders: [ann], () => bo.post_call(Server.threads.join(id)))
+    look_around(ann, id)
+  })
+}
+
+// The test makes up calls of its own too, but may not hit on this thread's number.
+fn look_around(outsider: TestClient, id: Int) {
+  _ = outsider.send(Server.threads.page(id))
+  _ = outsider.send(Server.posts.conversation(id))
+  for search in ["", "margins"] { _ = outsider.send(Server.board.list(Filter { search }, 1)) }
+}
+
+test "no request breaks a rule or panics" (seed: request_search.Seed) {
+  set_time_limit(10m)
+  request_search.run(play_with_rivals, seed, set_up_store)
 }

@@ -5,6 +5,7 @@ import server/scenarios { TestClient, kill, power_loss }
 import ./account { signed_in }
 import ./main { play }
 import ./people { invited }
+import ./posts { words_in }
 import ./rivalries { shop_named }
 import ./shops { add_shop }
 import ./threads
@@ -76,6 +77,28 @@ test "of two rivals who press Join together, exactly one gets in" {
     simulate(only: [], () => {
       results = tasks.map_index(owners.size, i => gets_in(owners[i], id))
       expect results == [true, false, true, false] or results == [false, true, false, true]
+    })
+  })
+}
+
+test "a Join that's cut short by a crash or a bad disk never lets both rivals in" {
+  play(() => {
+    Group { ann, bo, cy, .. } = small_group()
+    id = start_thread(cy)
+    reply = simulate(() => ann.post_call(Server.threads.join(id)))
+    is_ann_in = words_in(ann, id) is not none
+    if reply.body.contains("admitted") { expect is_ann_in }
+    expect gets_in(bo, id) != is_ann_in
+  })
+}
+
+test "a store that joins just as its rivalry is recorded doesn't end up inside" {
+  play(() => {
+    Group { office, ann, cy, .. } = small_group()
+    (id, recording) = (start_thread(ann), making_rivals(office, "Alder", "Cedar"))
+    simulate(only: [], () => {
+      _ = tasks.map_index(2, i => if i == 0 { office.send(recording) } else { _ = gets_in(cy, id) })
+      expect words_in(cy, id) is none
     })
   })
 }

@@ -1,0 +1,115 @@
+// Plays generated stories on the real server, and compares each answer with a plain model's.
+import calls { Seen }
+import server/scenarios { TestClient }
+import ./account { signed_in }
+import ./exclusions
+import ./main { play }
+import ./people { new_owner }
+import ./posts { words_in }
+import ./rivalries { ListedRivalry, shop_named }
+import ./threads { gets_in, start_thread }
+
+const shop_names = ["a", "b", "c"]
+type Who = Int where 0 <= it <= 2
+type Which = Int where 1 <= it <= 2
+
+type Step = start(Who) | join(Who, Which) | leave(Who, Which) | record(Who) | end(Who) | erase(Who)
+
+// With three stores, a pair can be named by the store that isn't in it.
+fn pair_without(who: Who) -> (Int, Int) { ((who + 1) % 3, (who + 2) % 3) }
+
+// Each thread has its own list of the pairs that it keeps apart.
+data Room { apart: List<Bool>, ever: List<Bool>, inside: List<Bool>, refused: List<Bool> }
+data Model { competing: List<Bool> = [false, false, false], rooms: List<Room> = [] }
+
+fn Room.join(edit self, who: Who) -> Bool {
+  for other in 0..3 {
+    if other != who and @ever[other] and @apart[3 - who - other] {
+      @refused[who] = true
+      return false
+    }
+  }
+
+  (@ever[who], @inside[who]) = (true, true)
+  true
+}
+
+fn Room.divide(edit self, pair: Who) {
+  (one, other) = pair_without(pair)
+  @apart[pair] = true
+  if not (@ever[one] and @ever[other]) { return }
+  for who in [one, other] {
+    if @inside[who] { (@inside[who], @refused[who]) = (false, true) }
+  }
+}
+
+test "the server admits, removes and counts just as a plain model does" (steps: [Step; 14])
+    with scenarios {
+  set_time_limit(5m)
+  play(() => {
+    (office, owners) = (signed_in("admin"), shop_names.map(name => new_owner(name)))
+    var model = Model {}
+    for who in 0..2 { take_step(edit model, office, owners, :start(who)) }
+    for step in steps {
+      take_step(edit model, office, owners, step)
+      for i, room in model.rooms {
+        expect owners.map(owner => words_in(owner, i + 1) is not none) == room.inside
+      }
+    }
+
+    tallies = office.send(Server.exclusions.report(:all_time)).shops.sorted_by(it => it.label[..])
+    for who in 0..3 {
+      expect tallies[who].shut_out == model.rooms.count(room => room.refused[who])
+    }
+  })
+}
+
+fn take_step(edit model: Model, office: TestClient, owners: [TestClient], step: Step) {
+  match step {
+    :start(who) => {
+      nobody: List<Bool> = [false, false, false]
+      var room = Room { apart: model.competing, ever: nobody, inside: nobody, refused: nobody }
+      _ = room.join(who)
+      model.rooms.push(room)
+      expect start_thread(owners[who]) == model.rooms.size
+    }
+    :join(who, which) => {
+      id = model.rooms.size + 1 - which
+      expect gets_in(owners[who], id) == model.rooms[id - 1].join(who)
+    }
+    :leave(who, which) => {
+      id = model.rooms.size + 1 - which
+      is_refused = owners[who].send(Server.threads.leave(id)) fails _
+      expect is_refused != model.rooms[id - 1].inside[who]
+      model.rooms[id - 1].inside[who] = false
+    }
+    :record(pair) => {
+      (one, other) = ids_of(office, pair)
+      expect (office.send(Server.rivalries.record(one, other, "")) fails _) == model.competing[pair]
+      model.competing[pair] = true
+      for edit room in model.rooms { room.divide(pair) }
+    }
+    :end(pair) => {
+      office.send(Server.rivalries.end(seen_rivalry(office, pair) else return))
+      model.competing[pair] = false
+    }
+    :erase(pair) => {
+      office.send(Server.rivalries.erase(seen_rivalry(office, pair) else return))
+      model.competing[pair] = false
+      for edit room in model.rooms { room.apart[pair] = false }
+    }
+  }
+}
+
+fn ids_of(office: TestClient, pair: Who) -> (Text, Text) {
+  (one, other) = pair_without(pair)
+  (shop_named(office, "{shop_names[one]}'s"), shop_named(office, "{shop_names[other]}'s"))
+}
+
+fn seen_rivalry(office: TestClient, pair: Who) -> Seen<ListedRivalry>? {
+  (one, other) = ids_of(office, pair)
+  listed = office.send(Server.rivalries.list())
+  Seen.of(
+    try listed.first_where(it => [it.first.id, it.second.id].all(id => id == one or id == other))
+  )
+}
