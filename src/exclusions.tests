@@ -52,6 +52,10 @@ test "a period leaves out what came before it, even if the store has asked again
     expect tab.texts(css(".stats dd")) == ["1", "1 of 3", "0"]
     tab.click("90 days")
     expect tab.texts(css(".stats dd")) == ["2", "2 of 3", "1"]
+
+    expect not gets_in(signed_in("bo"), start_thread(signed_in("ann")))
+    tab.reload()
+    expect tab.texts(css("tbody .latest")) == ["Apr 1, 2027", "Apr 1, 2027", "–"]
   })
 }
 

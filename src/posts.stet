@@ -21,7 +21,7 @@ pub data ShownPost {
   helped_me: Bool,
 }
 
-// A store that's in the thread or has left it, and the people who can sign in for it.
+// A store that's in the thread or has left it, and everyone who has been given an account for it.
 pub data Participant { shop: Text, town: Text, owners: List<Text>, has_left: Bool }
 
 pub data Conversation { posts: List<ShownPost>, participants: List<Participant>, posts_read: Int }

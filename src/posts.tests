@@ -1,7 +1,7 @@
 import test_tabs { css }
 import server/scenarios { TestClient, becomes_true }
 import ./main { play }
-import ./people { invited }
+import ./people { id_of, invited }
 import ./rivalries { shop_named }
 import ./threads { Group, gets_in, making_rivals, small_group, start_thread }
 
@@ -163,5 +163,16 @@ test "a post can't be edited by another, from a screen that's behind, or after l
     ann.send(Server.threads.leave(id))
     expect ann.send(editing) fails e and e.message == "Your store isn't in this thread."
     expect words_in(cy, id) == some(["From my phone"])
+  })
+}
+
+test "those inside see everyone who is invited for a store, until that's withdrawn" {
+  play(() => {
+    Group { office, ann, .. } = small_group()
+    reading = Server.posts.conversation(start_thread(ann))
+    office.send(Server.people.invite_owner(shop_named(office, "Alder"), "Al", "al@example.com"))
+    expect (ann.send(reading) else never).participants[0].owners == ["Ann", "Al"]
+    office.send(Server.people.withdraw(id_of(office, "al")))
+    expect (ann.send(reading) else never).participants[0].owners == ["Ann"]
   })
 }

@@ -8,6 +8,7 @@ import ../../src/access { Standing }
 import ../../src/board { Filter, ListedSubject }
 import ./labels { StandingBadge, TopicIcon, TopicTile }
 import ./layout { Shell }
+import ./own_rivals { OwnRivals }
 import ./parallel { ThreadLinks }
 import ../../src/account
 
@@ -119,7 +120,7 @@ view SubjectRow(subject: ListedSubject) {
         "{subject.topic.label} · "
         if subject.activity is some(activity) {
           <span class="post-count">{activity.posts.with_noun("post", "posts")}</span>
-          " · Last post "
+          " · Active "
           <RelativeTime at={activity.latest} is_past={true}/>
         } else {
           "Started {locale.moment_date(subject.started)}"
@@ -135,23 +136,6 @@ table preference(standing: Standing) -> Int {
   :inside                 => 0
   :shut_out or :separated => 2
   else                    => 1
-}
-
-view OwnRivals() {
-  live rivals = Server.account.my_rivals()
-
-  <section class="card stack own-rivals">
-    <h2>"You'll never meet"</h2>
-    if @rivals is some(labels) {
-      if labels.is_empty() {
-        <p>"No rivals are recorded for your store, so any store may join your threads."</p>
-      }
-      <ul class="plain-list">
-        for i, label in labels key i { <li><Icon name={icons.fence}/>{label}</li> }
-      </ul>
-    }
-    <small class="muted">"Is a competitor missing? Tell your coordinator before you write."</small>
-  </section>
 }
 
 view CoordinatorHelp() {

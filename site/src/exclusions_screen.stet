@@ -38,7 +38,7 @@ view Ranking(shops: List<ShopTally>) {
     data_table.column("label", "Store"),
     data_table.column("shut_out", "Times shut out"),
     data_table.column("rivals", "Rivals", cell_class: "rival-count"),
-    data_table.column("latest", "Most recently"),
+    data_table.column("latest", "Most recently", cell_class: "latest"),
   ]
   live table = data_table.table(shops, shop => shop.id, @columns)
 

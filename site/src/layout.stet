@@ -21,7 +21,12 @@ pub view Layout(children: view()) {
 }
 
 // Goes around the screens that a visitor can use.
-pub view Plain(children: view()) in Layout { <main class="flow narrow">children()</main> }
+pub view Plain(children: view()) in Layout {
+  <main class="flow narrow">
+    <p class="brand"><Icon name={icons.hammer}/>" No Rivals in the Thread"</p>
+    children()
+  </main>
+}
 
 // Goes around the screens that need an account.
 pub view Shell(children: view()) in Layout {

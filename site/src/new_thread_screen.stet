@@ -3,14 +3,22 @@ import router
 import ../../share/topics { Topic }
 import ../../src/threads
 import ./layout { Shell }
+import ./own_rivals { OwnRivals }
 import ./parts { BackLink, FormButtons }
 
 view NewThreadScreen() at "/threads/new" in Shell {
   <title>"Start a thread"</title>
   <BackLink href="/">"All threads"</BackLink>
-  <h1>"Start a thread"</h1>
+  <header><h1>"Start a thread"</h1></header>
+  <div class="with-aside">
+    <NewThreadForm/>
+    <aside><OwnRivals/></aside>
+  </div>
+}
+
+view NewThreadForm() {
   <form
-    class="card reading-width"
+    class="card"
     on.submit={
       id = await Server.threads.start(form)
       router.replace("/threads/{id}")
@@ -34,7 +42,7 @@ view NewThreadScreen() at "/threads/new" in Shell {
     <div>
       <label>
         "First post"
-        <textarea name="text" aria-label="First post" rows="6" required></textarea>
+        <textarea name="text" aria-label="First post" style.min-height="10rem" required></textarea>
         <small>"Only the stores that are let in can read this, and see that it's yours."</small>
       </label>
     </div>

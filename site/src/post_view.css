@@ -5,6 +5,5 @@
 .byline > :not(strong) { font-size: 0.875em }
 .words { line-height: 1.6; white-space: pre-wrap; overflow-wrap: anywhere }
 .post.new { border-color: var(--brass) }
-.actions { margin-inline-start: -0.6rem }
-.actions button { color: var(--muted-foreground) }
+.actions button { margin-inline-start: -0.6rem; color: var(--muted-foreground) }
 .actions [aria-pressed=true] { color: var(--primary-text) }

@@ -7,6 +7,7 @@ import ./conversation { ConversationView }
 import ./door { Door }
 import ./labels { TopicTile }
 import ./layout { Field, Shell }
+import ./own_rivals { OwnRivals }
 import ./parallel { ParallelForm, ParallelThreads }
 import ./parts { BackLink, FormButtons, FormDialog }
 import ../../src/posts
@@ -36,10 +37,16 @@ view ThreadScreen(id: Int) at "/threads/{id}" in Shell {
       <ParallelThreads others={@others}/>
     </ConversationView>
   } else {
-    <div class="stack reading-width">
-      <Door thread={@page.thread}/>
-      <ParallelThreads others={@others}/>
-      if @page.may_start_parallel { <ParallelForm thread_id={id}/> }
+    <div class="with-aside">
+      <div class="stack">
+        <Door thread={@page.thread}/>
+        if @page.may_start_parallel { <ParallelForm thread_id={id}/> }
+      </div>
+      <aside class="stack">
+        <ParallelThreads others={@others}/>
+        // Beside a refusal, this list would seem to point at someone.
+        if @page.thread.standing is :outside | :left { <OwnRivals/> }
+      </aside>
     </div>
   }
 }
