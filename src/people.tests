@@ -94,3 +94,18 @@ test "a coordinator can disable another, even the first, but not themselves" {
       and e.kind is :forbidden
   })
 }
+
+test "an invitation that has expired can be sent again" with test_tabs {
+  play(() => {
+    (office, at_first) = (signed_in("admin"), checkpoint())
+    office.send(Server.people.invite_owner(add_shop(office, "Alder"), "Ann", "ann@example.com"))
+    expired = mailed_code("ann", at_first)
+    scenarios.move_clock(24h * 8)
+    expect anonymous().send(Server.reset.set_password(expired, "a-password")) fails _
+
+    since = checkpoint()
+    signed_in("admin").open_tab("/people").click("Resend to ann@example.com")
+    anonymous().send(Server.reset.set_password(mailed_code("ann", since), "a-password"))
+    expect signed_in("ann").send(Server.account.me()).shop_name == "Alder"
+  })
+}

@@ -14,7 +14,7 @@ view PeopleScreen() at "/people" in Shell {
     data_table.column("email", "Email"),
     data_table.column("works_for", "Store"),
     data_table.column("status", "Status", filter: true),
-    data_table.actions_column("Actions", width: 120),
+    data_table.actions_column("Actions", width: 190),
   ]
   live table = data_table.table(@everyone, person => person.id, @columns, default_sort: "name")
   var is_inviting = false
@@ -30,7 +30,7 @@ view PeopleScreen() at "/people" in Shell {
     view cell(person, field) {
       match field {
         "status" => <StatusBadge status={person.status}/>
-        "actions" => <AccountButton person={person}/>
+        "actions" => <AccountButtons person={person}/>
         "works_for" if person.shop_id is some(id) => <a href="/stores/{id}">{person.works_for}</a>
         else => "{@table.cell_text(person, field)}"
       }
@@ -49,8 +49,11 @@ pub view StatusBadge(status: Status) {
   }
 }
 
-pub view AccountButton(person: Person) {
+pub view AccountButtons(person: Person) {
   if person.is_me { return }
+  if person.status is :invited and UserName.of(person.name) is some(name) {
+    <button class="small ghost" aria-label="Resend to {person.email}" on.click={await invite(person.shop_id, name, person.email)}>"Resend"</button>
+  }
 
   verb = match person.status {
     :active => "Disable"
@@ -74,21 +77,20 @@ pub view AccountButton(person: Person) {
 }
 
 // With no store, this invites a coordinator.
-pub view InviteDialog(shop_id: Text?, on.close) {
-  fn invite(name: UserName, email: Text) {
-    match shop_id {
-      some(id) => await Server.people.invite_owner(id, name, email)
-      none => await Server.people.invite_coordinator(name, email)
-    }
-
-    toasts.show("An invitation is on its way to {email}.", kind: :success)
-    await on.close()
+fn invite(shop_id: Text?, name: UserName, email: Text) {
+  match shop_id {
+    some(id) => await Server.people.invite_owner(id, name, email)
+    none => await Server.people.invite_coordinator(name, email)
   }
 
+  toasts.show("An invitation is on its way to {email}.", kind: :success)
+}
+
+pub view InviteDialog(shop_id: Text?, on.close) {
   title = if shop_id is none { "Invite a coordinator" } else { "Invite an owner" }
 
   <FormDialog title={title} on.close={on.close()}>
-    <form on.submit={await invite(form)}>
+    <form on.submit={await invite(shop_id, form); await on.close()}>
       <p class="muted">
         if shop_id is none {
           "A coordinator can change rivalries and disable anyone, including you. They can't read threads."

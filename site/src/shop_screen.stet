@@ -6,7 +6,7 @@ import ../../src/rivalries { ListedRivalry }
 import ../../src/shops { Details, ListedShop }
 import ./layout { Field, Shell }
 import ./parts { BackLink, FormButtons, FormDialog }
-import ./people_screen { AccountButton, InviteDialog, StatusBadge }
+import ./people_screen { AccountButtons, InviteDialog, StatusBadge }
 import ./rivalries_screen { RivalryButtons, RivalryDialog }
 
 view ShopScreen(id: Text) at "/stores/{id}" in Shell {
@@ -77,7 +77,7 @@ view Owners(shop_id: Text, owners: List<Person>) {
         <li>
           <div><strong>{person.name}</strong><small>{person.email}</small></div>
           <StatusBadge status={person.status}/>
-          <AccountButton person={person}/>
+          <AccountButtons person={person}/>
         </li>
       }
     </ul>
