@@ -1,0 +1,103 @@
+#!/usr/bin/env python3
+"""Runs the built server with a large group, whose rivals race to join every thread.
+
+The scenes run on a simulated clock. This shows the same race on real cores, and that the board
+stays quick once there are years of threads.
+"""
+import concurrent.futures
+import http.client
+import json
+import os
+import re
+import subprocess
+import tempfile
+import time
+
+OWNERS, THREADS, REPLIES = 8, 1000, 10
+PORT, PASSWORD = int(os.environ["PORT"]), "a-long-password"
+
+
+class Client:
+    def __init__(self, email=None):
+        self.headers = {"content-type": "application/json", "origin": f"http://127.0.0.1:{PORT}"}
+        self.connection = http.client.HTTPConnection("127.0.0.1", PORT, timeout=60)
+        if email:
+            self.call("account/sign_in", email=email, password=PASSWORD)
+
+    def call(self, export, **arguments):
+        self.connection.request("POST", f"/_calls/{export}", json.dumps(arguments), self.headers)
+        reply = self.connection.getresponse()
+        body = reply.read()
+        assert reply.status == 200, (export, reply.status, body)
+        if cookie := reply.getheader("set-cookie"):
+            self.headers["cookie"] = cookie.split(";")[0]
+        return json.loads(body)
+
+
+def wait_for(find):
+    for _ in range(300):
+        try:
+            if found := find():
+                return found
+        except ConnectionError:
+            pass
+        time.sleep(0.1)
+    raise TimeoutError
+
+
+def add_owner(office, log_path, number, rival_ids):
+    details = {"name": f"Store {number}", "town": "Lee"}
+    shop_id = office.call("shops/add", details=details, rival_ids=rival_ids)
+    email = f"owner{number}@example.com"
+    office.call("people/invite_owner", shop_id=shop_id, name=f"Owner {number}", email=email)
+    codes = wait_for(lambda: re.findall(r"/reset#([\w.-]+)", open(log_path).read())[number:])
+    Client().call("reset/set_password", code=codes[0], password=PASSWORD)
+    return shop_id, Client(email)
+
+
+def play(log_path):
+    office = wait_for(lambda: Client("admin@example.com"))
+
+    # Owner 0 has no rivals, and all the others compete with one another.
+    _, host = add_owner(office, log_path, 0, [])
+    rival_ids, rivals = [], []
+    for number in range(1, OWNERS):
+        shop_id, owner = add_owner(office, log_path, number, rival_ids)
+        rival_ids.append(shop_id)
+        rivals.append(owner)
+
+    with concurrent.futures.ThreadPoolExecutor(len(rivals)) as pool:
+        for number in range(THREADS):
+            id = host.call("threads/start", title=f"No. {number}", topic="staffing", text="Hello")
+            answers = list(pool.map(lambda owner: owner.call("threads/join", id=id), rivals))
+            assert answers.count("admitted") == 1, answers
+            winner = rivals[answers.index("admitted")]
+            for _ in range(REPLIES):
+                winner.call("posts/reply", thread_id=id, text="Mark them down in March. " * 20)
+
+    report = office.call("exclusions/report", period="all_time")
+    assert sum(shop["shut_out"] for shop in report["shops"]) == THREADS * (len(rivals) - 1)
+
+    for search, total in [("", THREADS), ("mowers", 0)]:
+        began = time.monotonic()
+        board = host.call("board/list", filter={"search": search}, page=1)
+        took = time.monotonic() - began
+        print(f"The board took {took * 1000:.0f} ms, searching for {search!r}.")
+        assert board["total"] == total and took < 5
+
+
+with tempfile.TemporaryDirectory() as folder:
+    log_path = f"{folder}/log"
+    settings = os.environ | {
+        "DATA": f"{folder}/data",
+        "SMTP": "log",
+        "ADMIN_EMAIL": "admin@example.com",
+        "ADMIN_PASSWORD": PASSWORD,
+    }
+    with open(log_path, "w") as log:
+        server = subprocess.Popen([os.environ["PROGRAM"]], env=settings, stdout=log, stderr=log)
+    try:
+        play(log_path)
+    finally:
+        server.terminate()
+        server.wait()
