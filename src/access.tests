@@ -50,6 +50,7 @@ fn set_up_store(name: Str) -> Customer {
   expect not gets_in(owner, 1)
   thread_id = owner.send(Server.threads.start_parallel(1, "A secret of {name}"))
   leaver.send(Server.posts.reply(thread_id, "A reply to {name}"))
+  owner.send(Server.posts.reply(thread_id, "Thanks from {name}"))
   owner.send(Server.posts.set_helpful(thread_id, 2, true))
   _ = owner.send(
     Server.posts.correct(thread_id, 1, calls.Edit.of("A secret of {name}", "Only for {name}"))

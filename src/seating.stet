@@ -8,6 +8,14 @@ pub fn pair(one: Str, other: Str) -> (Text, Text) {
 }
 
 pub fn State.are_rivals_in(self, thread_id: Int, one: Str, other: Str) -> Bool {
+  // Other claims call this, so only this one would notice if it kept friends apart.
+  claim if result {
+    any key in [(Text(one), Text(other)), (Text(other), Text(one))] {
+      @rivalries.row(key) is some(saved)
+        and not (saved.last_thread is some(last) and thread_id > last)
+    }
+  }
+
   rivalry = @rivalries.get(pair(one, other)) else return false
   one != other and thread_id <= (rivalry.last_thread else thread_id)
 }

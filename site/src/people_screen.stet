@@ -52,7 +52,13 @@ pub view StatusBadge(status: Status) {
 pub view AccountButtons(person: Person) {
   if person.is_me { return }
   if person.status is :invited and UserName.of(person.name) is some(name) {
-    <button class="small ghost" aria-label="Resend to {person.email}" on.click={await invite(person.shop_id, name, person.email)}>"Resend"</button>
+    <button
+      class="small ghost"
+      aria-label="Resend to {person.email}"
+      on.click={await invite(person.shop_id, name, person.email)}
+    >
+      "Resend"
+    </button>
   }
 
   verb = match person.status {
@@ -90,7 +96,12 @@ pub view InviteDialog(shop_id: Text?, on.close) {
   title = if shop_id is none { "Invite a coordinator" } else { "Invite an owner" }
 
   <FormDialog title={title} on.close={on.close()}>
-    <form on.submit={await invite(shop_id, form); await on.close()}>
+    <form
+      on.submit={
+        await invite(shop_id, form)
+        await on.close()
+      }
+    >
       <p class="muted">
         if shop_id is none {
           "A coordinator can change rivalries and disable anyone, including you. They can't read threads."
