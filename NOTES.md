@@ -5,8 +5,8 @@ The brief is silent on these. Each has the answer that the app gives today.
 
 1. **What if two stores are recorded as rivals after they've shared a thread?** Both are taken out of it at once, since each one's words are there, and the thread goes on for the others. What they had already read can't be taken back.
 2. **What if two stores stop competing?** They can share threads that are started from then on. Older threads stay divided, since people spoke there on that promise. A rivalry that was a mistake can be erased instead, which opens the older threads too.
-3. **Is it acceptable that being shut out tells you something?** It tells you that one of your rivals has been in the thread, so a store with just one rival knows which. A parallel thread hints at its starter in the same way. To keep that small, nobody is told before they press Join, a refusal never names a store, and the coordinator sees every refusal.
-4. **May the coordinator read threads?** No, since only those admitted can. So nobody moderates posts. The coordinator is still trusted, since they could invite an address of their own as an owner. That name would then be listed in each of the store's threads.
+3. **Is it acceptable that being shut out tells you something?** It tells you that one of your rivals has been in the thread, so a store with just one rival knows which. A parallel thread hints at its starter in the same way. To keep that small, nobody is told before they press Join, a refusal never names a store, and the coordinator sees every refusal. The coordinator, who knows all the rivalries, can work out the same things from the refusals.
+4. **May the coordinator read threads?** No, since only those admitted can. So nobody moderates posts, though the coordinator can reword a title. The coordinator is still trusted, since they could invite an address of their own as an owner. That name would then be listed in each of the store's threads.
 5. **Does a store that left without writing anything still block its rivals?** Yes. It has read the thread, and it may come back.
 
 ## Rules that must always hold
@@ -17,7 +17,7 @@ The brief is silent on these. Each has the answer that the app gives today.
 - **A coordinator** adds stores, invites and disables people, and records which stores are rivals. They see the titles, and which stores are shut out most often. They have no store, and can't join, read or write in a thread.
 
 ### Threads
-- Two rivals are never in the same thread, even if they press Join together.
+- No store is ever in a thread with its rival, even if they press Join together.
 - A store that has left a thread still keeps its rivals out of it.
 - A store is let into any thread that none of its rivals has been in.
 - Only the owners of a store that's inside a thread can read it or write in it.
@@ -31,3 +31,16 @@ The brief is silent on these. Each has the answer that the app gives today.
 - Only a coordinator can change the stores, their owners or the rivalries.
 - An account never moves to another store, since it would take along what it has read.
 - Each time that a store is shut out of a thread is counted, once for that thread, and is never erased.
+
+## Other rules that a user would notice
+- A store joins or leaves as a whole. All of its owners share its threads, but each has their own unread posts.
+- Those inside see each store that's there or has left. They also see the names of a present store's owners, including any who are only invited, or are now disabled.
+- A store that joins can read everything that was said before it came.
+- A parallel thread has the same title as the first. A store can't start one while it's inside another thread on that subject.
+- The board is newest first, going by the latest post in the threads that you're inside, and by the starting date for the rest.
+- A search covers all titles, and the posts of the threads that you're inside.
+- An edited post says so. Anyone inside can mark someone else's post as helpful, and the others see who did.
+- Being taken out of a thread by a new rivalry counts as being shut out. The report's periods go by the first refusal from each thread.
+- A store can't be listed twice under one name and town, and can't be removed. When one leaves the group, disable its owners.
+- Someone who owns two stores needs an address for each. If those stores have different rivals, record each one's rivals for both.
+- A title has up to 120 characters, and a post up to 5,000.
