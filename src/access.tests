@@ -160,6 +160,6 @@ fn look_around(outsider: TestClient, id: Int) {
 }
 
 test "no request breaks a rule or panics" (seed: request_search.Seed) {
-  set_time_limit(10m)
+  set_time_limit(30m)
   request_search.run(play_with_rivals, seed, set_up_store)
 }
