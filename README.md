@@ -28,7 +28,7 @@ These are proved of the functions that decide. That each export calls them with 
 - Ending a rivalry leaves the existing threads divided.
 
 ## What's only checked or tested
-Each change is checked, as it's saved, for these: a post is never removed, only its author edits it, and only a coordinator rewords a title.
+Each change is checked, as it's saved, for these: a post is locked to the thread that it's in, it's never removed, only its author edits it, and only a coordinator rewords a title.
 
 The rest is tested, and nothing about the page is proved.
 

@@ -71,6 +71,7 @@
 .pitch li { display: flex; gap: 0.75rem; margin: 0 }
 .pitch li svg { flex: none; margin-top: 0.2em; color: var(--brass) }
 .sign-in { width: 100%; max-width: 24rem; margin-inline: auto }
+.lone-form { max-width: 34rem; margin: 8vh auto 0 }
 .signed-out { visibility: hidden }
 .sign-in-again { width: 26rem; border: 0; background: none; box-shadow: none }
 .sign-in-again[open] { display: grid; gap: 1rem }

@@ -22,7 +22,7 @@ pub view Layout(children: view()) {
 
 // Goes around the screens that a visitor can use.
 pub view Plain(children: view()) in Layout {
-  <main class="flow narrow">
+  <main class="flow narrow lone-form">
     <p class="brand"><Icon name={icons.hammer}/>" No Rivals in the Thread"</p>
     children()
   </main>
