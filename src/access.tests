@@ -8,8 +8,9 @@ import ./main { play }
 import ./people { id_of, invited, new_owner }
 import ./rivalries { shop_named }
 import ./shops { Details, add_shop }
-import ./threads { Group, gets_in, small_group, start_thread }
+import ./threads { Group, gets_in, making_rivals, small_group, start_thread }
 import ./posts
+import ./bookmarks
 
 with scenarios
 
@@ -103,6 +104,82 @@ test "nobody outside a thread can tell that something was said in it" {
   })
 }
 
+// Each of these happens inside Ann's thread, which Eve has joined.
+type Doing = reply | correction | helpful_mark | guest_leaving | starter_leaving
+
+// Bo is Ann's rival, Cy has left the thread, and Di has never asked to join. Cy and Di would be let
+// in, so they try every call but Join.
+test "nobody outside a thread can tell of a reply, an edit, a helpful mark or a store's leaving" {
+  set_time_limit(10m)
+  (doing, are_welcome) = (each(Doing.all), each(false, true))
+  two_worlds.run(
+    play,
+    worlds => {
+      (Group { office, ann, bo, cy }, di, eve) = (small_group(), new_owner("di"), new_owner("eve"))
+      id = start_thread(ann)
+      expect gets_in(cy, id) and gets_in(eve, id) and not gets_in(bo, id)
+      cy.send(Server.threads.leave(id))
+
+      outsiders = if are_welcome { [cy, di] } else { [bo, office] }
+      _ = worlds.secretly(owner: ann, outsiders: outsiders, () => match doing {
+        :reply => eve.post_call(Server.posts.reply(id, "Margins"))
+        :correction =>
+          ann.post_call(Server.posts.correct(id, 1, calls.Edit.of("What do you pay?", "Margins")))
+        :helpful_mark => eve.post_call(Server.posts.set_helpful(id, 1, true))
+        :guest_leaving => eve.post_call(Server.threads.leave(id))
+        :starter_leaving => ann.post_call(Server.threads.leave(id))
+      })
+
+      // A later thread would show it if a reply had moved this one up the board.
+      _ = start_thread(bo)
+      for outsider in outsiders { look_around(outsider, id) }
+    },
+    except: if are_welcome { ["POST /_calls/threads/join"] } else { [] },
+  )
+}
+
+test "nobody else can tell how far someone has read, even inside the thread or at their store" {
+  set_time_limit(5m)
+  two_worlds.run(play, worlds => {
+    Group { office, ann, bo, cy } = small_group()
+    (id, cal) = (start_thread(ann), invited(office, "Cal", shop_named(office, "Cedar")))
+    expect gets_in(cy, id)
+    outsiders = [ann, cal, bo, office]
+    _ = worlds.secretly(owner: cy, outsiders: outsiders, () => {
+      cy.post_call(Server.bookmarks.mark_read(id, 1))
+    })
+
+    for outsider in outsiders { look_around(outsider, id) }
+  })
+}
+
+// Bo and Di are both Ann's rivals, and both are shut out of her thread, so even her Join gets the
+// same answer. Cy would be let in, and would then see who is there.
+test "nobody outside a parallel thread can tell who started it" {
+  set_time_limit(5m)
+  is_welcome = each(false, true)
+  two_worlds.run(
+    play,
+    worlds => {
+      (Group { office, ann, bo, cy }, di) = (small_group(), new_owner("di"))
+      office.send(making_rivals(office, "Alder", "di's"))
+      id = start_thread(ann)
+      expect gets_in(cy, id) and not gets_in(bo, id) and not gets_in(di, id)
+      starting = Server.threads.start_parallel(id, "Margins")
+      outsiders: List<TestClient> = if is_welcome { [cy] } else { [ann, office] }
+      _ = worlds.secretly_either(
+        owner: bo,
+        outsiders: outsiders,
+        () => bo.post_call(starting),
+        () => di.post_call(starting),
+      )
+
+      for outsider in outsiders { look_around(outsider, id + 1) }
+    },
+    except: if is_welcome { ["POST /_calls/threads/join"] } else { [] },
+  )
+}
+
 // Cy and Di have no rivals, so it makes no difference to who else gets in.
 test "nobody outside a thread can tell who started it, or who has joined" {
   set_time_limit(5m)
@@ -157,6 +234,12 @@ fn look_around(outsider: TestClient, id: Int) {
   _ = outsider.send(Server.threads.page(id))
   _ = outsider.send(Server.posts.conversation(id))
   for search in ["", "margins"] { _ = outsider.send(Server.board.list(Filter { search }, 1)) }
+
+  // A refusal could say whether there's a second post, or whether the first has this text.
+  for number in [1, 2] {
+    _ = outsider.post_call(Server.posts.correct(id, number, calls.Edit.of("Margins", "Margins")))
+    _ = outsider.post_call(Server.posts.set_helpful(id, number, false))
+  }
 }
 
 test "no request breaks a rule or panics" (seed: request_search.Seed) {
