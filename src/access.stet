@@ -33,9 +33,8 @@ pub type Standing = onlooker | outside | inside | left | shut_out | separated
 // rival could read that rival's threads off the board, and the coordinator would never hear of it.
 pub fn standing(db: State, user: User, thread_id: Int) -> Standing {
   shop_id = shop_of(db, user) else return :onlooker
-  was_refused = db.exclusions.has((shop_id, thread_id))
-  is_barred = was_refused and db.is_blocked(thread_id, shop_id)
-  standing_for(db.seats.get((thread_id, shop_id)), is_barred)
+  is_barred = db.was_refused(thread_id, shop_id) and db.is_blocked(thread_id, shop_id)
+  standing_for(db.seat(thread_id, shop_id), is_barred)
 }
 
 table standing_for(seat: Seat?, is_barred: Bool) -> Standing {
@@ -55,8 +54,8 @@ pub fn own_rivals(db: State, user: User) -> List<Shop> {
 
 // ## Inside a thread
 
-// An owner whose store is inside a thread. Only `insider` can make one, and nothing else can open a
-// post.
+// An owner whose store is inside a thread. Only `insider` can make one, and it takes one to reach
+// anything that's kept there (inside.stet).
 pub check Insider {
   pub readonly thread_id: Int,
   pub readonly shop_id: Text,
@@ -68,7 +67,7 @@ pub fn insider(db: State, user: User, thread_id: Int) -> Insider? {
   claim (result is not none)
     == (user.role < roles.Role.coordinator.rank()
       and db.owners.row(user.id) is some(own)
-      and db.seats.row((thread_id, own)) == some(:inside))
+      and db.seat(thread_id, own) == some(:inside))
   claim if result is some(found) {
     found.reader.owner == "{thread_id}"
       and found.thread_id == thread_id
@@ -79,12 +78,13 @@ pub fn insider(db: State, user: User, thread_id: Int) -> Insider? {
   // The harm: nobody is given the key to a thread in which their rival could have spoken.
   claim if db.keeps_rivals_apart() and result is some(found) {
     every other: Text {
-      not (db.are_rivals_in(thread_id, found.shop_id, other) and db.has_seat(thread_id, other))
+      not (db.are_rivals_in(thread_id, found.shop_id, other)
+        and db.seat(thread_id, other) is not none)
     }
   }
 
   shop_id = try shop_of(db, user)
-  if not db.is_inside(thread_id, shop_id) { return none }
+  if db.seat(thread_id, shop_id) != some(:inside) { return none }
   Insider { thread_id, shop_id, user_id: user.id, reader: private_rows.read_as("{thread_id}") }
 }
 
@@ -92,12 +92,12 @@ pub fn require_insider(db: State, user: User, thread_id: Int) -> Insider {
   insider(db, user, thread_id) else fail calls.forbidden("Your store isn't in this thread.")
 }
 
-pub fn post_count(db: State, viewer: Insider) -> Int { db.posts.count_under(viewer.thread_id) }
+pub fn Insider.open(self, stored: Private<Post>) -> Post {
+  copy (stored.read(@reader) else panic("a post belongs to its thread"))
+}
 
 pub fn post(db: State, viewer: Insider, number: Int) -> Post {
-  stored =
-    db.posts.get((viewer.thread_id, number)) else fail calls.not_found("There's no such post.")
-  open(viewer, stored)
+  db.post(viewer, number) else fail calls.not_found("There's no such post.")
 }
 
 pub fn own_post(db: State, viewer: Insider, number: Int) -> Post {
@@ -113,14 +113,4 @@ pub fn others_post(db: State, viewer: Insider, number: Int) -> Post {
   }
 
   found
-}
-
-// The thread's posts in order, each with its number. `after` leaves out that many from the start.
-pub fn posts(db: State, viewer: Insider, after: Int = 0) -> List<(Int, Post)> {
-  rows = db.posts.all().under(viewer.thread_id).after((viewer.thread_id, after))
-  rows.to_list().map(((key, stored)) => (key.1, open(viewer, stored)))
-}
-
-fn open(viewer: Insider, stored: Private<Post>) -> Post {
-  copy (stored.read(viewer.reader) else panic("a post belongs to its thread"))
 }

@@ -74,7 +74,7 @@ pub fn describe(db: State, user: User, id: Int) -> ListedSubject {
 }
 
 fn activity_in(db: State, insider: Insider) -> Activity {
-  posts = access.post_count(db, insider)
+  posts = db.post_count(insider)
   Activity {
     posts,
     unread: bookmarks.unread(db, insider),
@@ -101,7 +101,7 @@ fn mentions(db: State, user: User, subject: ListedSubject, search: Str) -> Bool 
   for thread in subject.threads {
     if missing.is_empty() { break }
     insider = access.insider(db, user, thread.id) else continue
-    for (_, post) in access.posts(db, insider) {
+    for (_, post) in db.posts_in(insider) {
       missing.retain(word => not text_search.contains(post.text, word))
     }
   }

@@ -19,10 +19,10 @@ const subjects_shown = 5
 
 data Exclusion { subject_id: Int, at: Moment }
 
-export query report(_: Staff, db: State, now: Now, period: Period) -> Report {
+export query report(coordinator: Staff, db: State, now: Now, period: Period) -> Report {
   var shops = List<ShopTally>(), shops_by_subject = Map<Int, Int>()
   for id in db.shops.all().keys() {
-    exclusions = exclusions_of(db, id).filter(it => period.covers(it.at, now))
+    exclusions = exclusions_of(db, coordinator, id).filter(it => period.covers(it.at, now))
     shops.push(tally_shop(db, id, exclusions))
     for subject_id in Set.of(exclusions.map(it => it.subject_id)) {
       shops_by_subject.get_or_insert(subject_id, 0) += 1
@@ -36,11 +36,9 @@ export query report(_: Staff, db: State, now: Now, period: Period) -> Report {
   Report { shops, subjects, parallel_threads: count_parallel(db, period, now) }
 }
 
-fn exclusions_of(db: State, shop_id: Str) -> List<Exclusion> {
-  db.exclusions.all()
-    .under(shop_id)
-    .to_list()
-    .map(((key, at)) => { Exclusion { subject_id: db.thread(key.1).subject_id, at } })
+fn exclusions_of(db: State, coordinator: Staff, shop_id: Str) -> List<Exclusion> {
+  refusals = db.exclusions_of(coordinator, shop_id)
+  refusals.map(((id, at)) => Exclusion { subject_id: db.thread(id).subject_id, at })
 }
 
 fn tally_shop(db: State, id: Str, exclusions: [Exclusion]) -> ShopTally {

@@ -1,11 +1,9 @@
 // What's said inside a thread. All of it takes an Insider.
 import calls { Edit }
 import server/backend { Now, User }
-import server/private_rows { Private }
 import ./access
 import ./access { Insider }
 import ./account
-import ./bookmarks
 import ./state { Post, PostText, State }
 
 // `helped` has the names of those who marked it as helpful.
@@ -30,14 +28,14 @@ pub data Conversation { posts: List<ShownPost>, participants: List<Participant>,
 export query conversation(user: User, db: State, thread_id: Int) -> Conversation? {
   insider = try access.insider(db, user, thread_id)
   Conversation {
-    posts: access.posts(db, insider).map(((number, post)) => show(db, insider, number, post)),
+    posts: db.posts_in(insider).map(((number, post)) => show(db, insider, number, post)),
     participants: participants(db, insider),
-    posts_read: bookmarks.posts_read(db, insider),
+    posts_read: db.posts_read(insider),
   }
 }
 
 fn show(db: State, insider: Insider, number: Int, post: Post) -> ShownPost {
-  helped_ids = db.thanks.all().under((insider.thread_id, number)).keys().map(key => copy key.2)
+  helped_ids = db.helped_by(insider, number)
   ShownPost {
     number,
     author: account.name_of(db, post.author_id),
@@ -52,9 +50,9 @@ fn show(db: State, insider: Insider, number: Int, post: Post) -> ShownPost {
 }
 
 fn participants(db: State, insider: Insider) -> List<Participant> {
-  everyone = db.seats.all().under(insider.thread_id).to_list().map(((key, seat)) => {
-    (shop, owner_ids) = (db.shop(key.1), db.owners.all_with_key(it => it.shop, key.1).keys())
-    owners = owner_ids.map(id => account.name_of(db, id))
+  everyone = db.seats_in(insider).map(((id, seat)) => {
+    (shop, owner_ids) = (db.shop(id), db.owners.all_with_key(it => it.shop, id).keys())
+    owners = owner_ids.map(owner_id => account.name_of(db, owner_id))
     Participant { shop: shop.name, town: shop.town, owners, has_left: seat is :left }
   })
 
@@ -62,14 +60,7 @@ fn participants(db: State, insider: Insider) -> List<Participant> {
 }
 
 export mutation reply(user: User, edit db: State, now: Now, thread_id: Int, text: PostText) {
-  add(edit db, access.require_insider(db, user, thread_id), text, now)
-}
-
-// A thread's posts are numbered from 1.
-pub fn add(edit db: State, insider: Insider, text: PostText, now: Moment) {
-  number = access.post_count(db, insider) + 1
-  post = Post { author_id: insider.user_id, text, at: now }
-  db.posts.insert((insider.thread_id, number), Private("{insider.thread_id}", post))
+  db.add_post(access.require_insider(db, user, thread_id), text, now)
 }
 
 export mutation correct(
@@ -79,14 +70,11 @@ export mutation correct(
   number: Int,
   change: Edit<PostText>,
 ) -> PostText {
-  saved = access.own_post(db, access.require_insider(db, user, thread_id), number)
+  insider = access.require_insider(db, user, thread_id)
+  saved = access.own_post(db, insider, number)
   text = change.over(saved.text)
   if text != saved.text {
-    db.posts.put((thread_id, number), Private("{thread_id}", Post {
-      ..saved,
-      text,
-      is_edited: true,
-    }))
+    db.replace_post(insider, number, Post { ..saved, text, is_edited: true })
   }
 
   text
@@ -100,7 +88,7 @@ export mutation set_helpful(
   number: Int,
   is_helpful: Bool,
 ) {
-  _ = access.others_post(db, access.require_insider(db, user, thread_id), number)
-  key = (thread_id, number, Text(user.id))
-  if is_helpful { db.thanks.put(key, now) } else { db.thanks.remove(key) }
+  insider = access.require_insider(db, user, thread_id)
+  _ = access.others_post(db, insider, number)
+  db.set_helpful(insider, number, is_helpful, now)
 }

@@ -20,12 +20,17 @@ pub fn State.are_rivals_in(self, thread_id: Int, one: Str, other: Str) -> Bool {
   one != other and thread_id <= (rivalry.last_thread else thread_id)
 }
 
-pub fn State.has_seat(self, thread_id: Int, shop_id: Str) -> Bool {
-  @seats.has((thread_id, shop_id))
+fn State.has_seat(self, thread_id: Int, shop_id: Str) -> Bool { @seats.has((thread_id, shop_id)) }
+
+fn State.is_inside(self, thread_id: Int, shop_id: Str) -> Bool {
+  @seats.get((thread_id, shop_id)) == some(:inside)
 }
 
-pub fn State.is_inside(self, thread_id: Int, shop_id: Str) -> Bool {
-  @seats.get((thread_id, shop_id)) == some(:inside)
+// These three can be asked about any store, so package.stet lets only access.stet call them.
+pub fn State.seat(self, thread_id: Int, shop_id: Str) -> Seat? { @seats.get((thread_id, shop_id)) }
+
+pub fn State.was_refused(self, thread_id: Int, shop_id: Str) -> Bool {
+  @exclusions.has((shop_id, thread_id))
 }
 
 // Whether one of the store's rivals is in the thread, or ever has been.
@@ -35,6 +40,11 @@ pub fn State.is_blocked(self, thread_id: Int, shop_id: Str) -> Bool {
   }
 
   @seats.all().under(thread_id).keys().any(key => @are_rivals_in(thread_id, shop_id, key.1))
+}
+
+// Each thread that a store has been shut out of, and when that first happened.
+pub fn State.exclusions_of(self, _coordinator: Staff, shop_id: Str) -> List<(Int, Moment)> {
+  @exclusions.all().under(shop_id).to_list().map(((key, at)) => (key.1, at))
 }
 
 // This is the only way into a thread. It returns whether the store was let in, and records a

@@ -1,14 +1,17 @@
 // What the server saves. Rows are held in memory, and each change is synced to a log on disk before
-// the reply is sent. seating.stet decides who gets into a thread, rules.stet has the rules that
-// every change has to follow, and apart.stet states the chief one of those.
-part rows, seating, rules, apart
+// the reply is sent. seating.stet decides who gets into a thread, inside.stet has what's kept
+// there, rules.stet has the rules that every change has to follow, and apart.stet states the chief
+// one of those.
+part rows, seating, inside, rules, apart
 
+import server/backend { Staff }
 import server/members
 import server/private_rows
 import server/private_rows { Private }
 import server/saved_state
 import server/store
 import ../share/topics { Topic }
+import ./access { Insider }
 import ./roles
 import ./roles { Role }
 
@@ -25,20 +28,23 @@ pub type State {
   pub subjects: store.Table<Int, Subject> = store.Table(),  // by the id of its first thread
   pub threads: store.Table<Int, Thread, store.InMemory, ThreadIndexes> = store.Table(),  // by id
 
+  // The rest are secrets, so keep them private. Even a key or a count would tell an outsider
+  // something.
+
   // By thread id and shop id. Only seating.stet changes these.
-  pub readonly seats: store.Table<(Int, Text), Seat, store.InMemory, SeatIndexes> = store.Table(),
+  seats: store.Table<(Int, Text), Seat, store.InMemory, SeatIndexes> = store.Table(),
 
   // When a store was first shut out of a thread, by shop id and thread id.
-  pub readonly exclusions: store.Table<(Text, Int), Moment> = store.Table(),
+  exclusions: store.Table<(Text, Int), Moment> = store.Table(),
 
   // By thread id and number. Each is private to its thread.
-  pub posts: store.Table<(Int, Int), Private<Post>> = store.Table(),
+  posts: store.Table<(Int, Int), Private<Post>> = store.Table(),
 
   // When someone marked a post as helpful, by thread id, the post's number and their user id.
-  pub thanks: store.Table<(Int, Int, Text), Moment> = store.Table(),
+  thanks: store.Table<(Int, Int, Text), Moment> = store.Table(),
 
   // The number of the last post that someone has read, by user id and thread id.
-  pub bookmarks: store.Table<(Text, Int), Int> = store.Table(),
+  bookmarks: store.Table<(Text, Int), Int> = store.Table(),
 }
 
 pub State is store.Tables

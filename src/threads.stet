@@ -5,7 +5,6 @@ import ../share/topics { Topic }
 import ./access
 import ./board
 import ./board { ListedSubject, ListedThread }
-import ./posts
 import ./state { PostText, State, Subject, Thread, Title }
 
 pub type Admission = admitted | shut_out
@@ -70,7 +69,7 @@ fn open(edit db: State, user: User, thread: Thread, text: PostText) -> Int {
   (id, shop_id) = (next_id(db), access.own_shop(db, user))
   db.threads.insert(id, thread)
   if not db.admit(id, shop_id, thread.started) { panic("a new thread has nobody in it") }
-  posts.add(edit db, access.require_insider(db, user, id), text, thread.started)
+  db.add_post(access.require_insider(db, user, id), text, thread.started)
   id
 }
 
