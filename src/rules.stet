@@ -37,6 +37,18 @@ pub State is saved_state.Stored {
       tx.keeps_rule("no thread, seat or exclusion is ever erased", history_stays(before, after))
     proved require kept_history
 
+    kept_line = tx.keeps_rule(
+      "a rivalry ends at the newest thread, and that line never moves",
+      ends_at_newest_thread(before, after),
+    )
+    proved require kept_line
+
+    if not tx.skips_proof {
+      proved require if before.numbers_threads_in_order() {
+        divided_threads_stay_divided(before, after)
+      }
+    }
+
     kept_seats = tx.keeps_rule(
       "only its own owners take a store into a thread",
       only_own_seat_changes(before, after, tx),
@@ -64,6 +76,18 @@ pub State is saved_state.Stored {
   // These run after every change too, and a new release tests them on all the rows that it finds.
   fn invariants(before: State, after: State, edit checks: saved_state.Checks) {
     checks.guard_rule("a rivalry is between two different stores", are_pairs(before, after))
+
+    kept_numbers = checks.keeps_rule(
+      "threads are numbered from 1, with no gaps",
+      are_numbered_in_order(before, after),
+    )
+    proved require kept_numbers
+    proved require if before.numbers_threads_in_order() and checks.have_passed() {
+      after.numbers_threads_in_order()
+    }
+
+    checks.guard_rule("a seat is in a thread that exists", seats_are_in_threads(before, after))
+
     are_apart = rivals_stay_apart(before, after)
     checks.guard_rule("no store is inside a thread that its rival has been in", are_apart)
 

@@ -2,6 +2,7 @@
 // rule were weakened or removed.
 
 const a_rivalry = Rivalry { note: "", since: Moment.epoch() }
+const a_thread = Thread { subject_id: 1, started: Moment.epoch() }
 
 // Ann's store and Bo's are rivals, and Cy's has none. Ann is in thread 1, has left
 // thread 2, and shares thread 3 with Cy.
@@ -19,7 +20,7 @@ fn sample_state() -> State {
   sample.exclusions.insert(("birch", 1), Moment.epoch())
   sample.posts.insert((3, 1), post_by("ann", 3))
   sample.subjects.insert(1, Subject { title: "Pay", topic: :staffing })
-  sample.threads.insert(1, Thread { subject_id: 1, started: Moment.epoch() })
+  for id in 1..=3 { sample.threads.insert(id, a_thread) }
   sample
 }
 
@@ -29,12 +30,15 @@ fn post_by(author_id: Str, thread_id: Int, text: PostText = "Hello") -> Private<
 
 // Returns whether the rules let `user_id` make this edit to the sample.
 fn is_allowed(user_id: Str, make_edit: fn(edit State)) -> Bool {
-  before = sample_state()
+  broken_rule(sample_state(), user_id, make_edit) is none
+}
+
+fn broken_rule(before: State, user_id: Str, make_edit: fn(edit State)) -> Text? {
   role = if user_id == "coordinator" { Role.coordinator } else { Role.owner }
   var after = copy before, tx = saved_state.fake_tx(user_id, Moment.epoch(), role.rank())
   make_edit(edit after)
   saved_state.run_rules(before, after, edit tx)
-  tx.broken_rule is none
+  tx.broken_rule.map(error => "{error.text()}")
 }
 
 test "only a coordinator can set someone else's name" {
@@ -124,4 +128,37 @@ test "only a coordinator rewords a title, and nobody removes a thread" {
   (user, reworded) = (each("ann", "coordinator"), Subject { title: "Wages", topic: :staffing })
   expect is_allowed(user, db => db.subjects.put(1, reworded)) == (user == "coordinator")
   expect not is_allowed(user, db => db.threads.remove(1))
+}
+
+// ## Ended rivalries
+
+test "a new thread takes the next number" {
+  id = each(-1, 0, 4, 5)
+  broken = broken_rule(sample_state(), "ann", db => {
+    db.threads.insert(id, a_thread)
+    db.seats.insert((id, "alder"), :inside)
+    db.posts.insert((id, 1), post_by("ann", id))
+  })
+
+  expect broken == if id == 4 { none } else { some("threads are numbered from 1, with no gaps") }
+}
+
+test "no store takes a seat in a thread that's yet to be started" {
+  expect broken_rule(sample_state(), "ann", db => db.seats.insert((4, "alder"), :inside))
+    == "a seat is in a thread that exists"
+}
+
+test "a rivalry ends at the newest thread, even one that's saved as ended from the start" {
+  (last, key) = (each(0, 2, 3, 4), each(("alder", "birch"), ("birch", "cedar")))
+  ended = Rivalry { ..a_rivalry, last_thread: last }
+  expect is_allowed("coordinator", db => db.rivalries.put(key, ended)) == (last == 3)
+}
+
+test "an ended rivalry's line doesn't move, though the rivalry can begin again" {
+  var before = sample_state()
+  before.rivalries.put(("alder", "birch"), Rivalry { ..a_rivalry, last_thread: 2 })
+  last: Int? = each(some(1), some(2), some(3), none)
+  edited = Rivalry { ..a_rivalry, note: "Edited", last_thread: last }
+  broken = broken_rule(before, "coordinator", db => db.rivalries.put(("alder", "birch"), edited))
+  expect (broken is none) == (last is none or last == 2)
 }
