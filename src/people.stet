@@ -103,7 +103,6 @@ Invitation is backend.Change {
 export mutation withdraw(coordinator: Staff, edit db: State, edit tx: Tx, id: Text) {
   members.withdraw_invitation(edit tx, id, members.as_staff(coordinator), database)
   db.names.remove(id)
-  db.owners.remove(id)
 }
 
 // For someone who has left. They're signed out and can't sign in, and their posts stay.

@@ -109,3 +109,26 @@ test "an invitation that has expired can be sent again" with test_tabs {
     expect signed_in("ann").send(Server.account.me()).shop_name == "Alder"
   })
 }
+
+test "an owner who has accepted can't be withdrawn, and then invited to a rival" {
+  play(() => {
+    (office, _) = (signed_in("admin"), new_owner("ann"))
+    id = id_of(office, "ann")
+    if each(true, false) { office.send(Server.people.set_disabled(id, true)) }
+    expect office.send(Server.people.withdraw(id)) fails e and e.code == "in_use"
+    expect office.send(Server.people.list()).map(it => copy it.name) == ["Coordinator", "ann"]
+  })
+}
+
+test "someone whose invitation was withdrawn gets a new account with the next one" {
+  play(() => {
+    office = signed_in("admin")
+    office.send(Server.people.invite_owner(add_shop(office, "Alder"), "Ann", "ann@example.com"))
+    withdrawn = id_of(office, "ann")
+    office.send(Server.people.withdraw(withdrawn))
+    is_owner = each(true, false)
+    ann = invited(office, "Ann", if is_owner { some(add_shop(office, "Birch")) } else { none })
+    expect id_of(office, "ann") != withdrawn
+    expect ann.send(Server.account.me()).shop_name == if is_owner { some("Birch") } else { none }
+  })
+}

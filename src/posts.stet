@@ -51,8 +51,7 @@ fn show(db: State, insider: Insider, number: Int, post: Post) -> ShownPost {
 
 fn participants(db: State, insider: Insider) -> List<Participant> {
   everyone = db.seats_in(insider).map(((id, seat)) => {
-    (shop, owner_ids) = (db.shop(id), db.owners.all_with_key(it => it.shop, id).keys())
-    owners = owner_ids.map(owner_id => account.name_of(db, owner_id))
+    (shop, owners) = (db.shop(id), db.owner_names(id))
     Participant { shop: shop.name, town: shop.town, owners, has_left: seat is :left }
   })
 

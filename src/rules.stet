@@ -29,8 +29,7 @@ pub State is saved_state.Stored {
     )
     proved require kept_directory
 
-    kept_owners =
-      tx.keeps_rule("an account never moves to another store", nobody_moves(before, after))
+    kept_owners = tx.keeps_rule("an account never leaves its store", nobody_moves(before, after))
     proved require kept_owners
 
     kept_history =
@@ -62,6 +61,7 @@ pub State is saved_state.Stored {
     proved require kept_writers
 
     guard_names_and_marks(before, after, edit tx)
+    guard_accounts(before, after, edit tx)
 
     // This rule has to look inside a post, which main.stet doesn't let a helper do.
     is_own_post = posts.all_changes(before.posts, (key, old_row, new_row) => {
@@ -108,11 +108,9 @@ fn has_same_directory(before: State, after: State) -> Bool {
     and after.rivalries.all_changes(before.rivalries, (_, _, _) => false)
 }
 
+// If a row could be removed, the next change could add it again under a rival store.
 fn nobody_moves(before: State, after: State) -> Bool {
-  after.owners.all_changes(
-    before.owners,
-    (_, old_shop, new_shop) => old_shop is none or new_shop is none,
-  )
+  after.owners.all_old_rows(before.owners, _ => false)
 }
 
 fn history_stays(before: State, after: State) -> Bool {
@@ -146,6 +144,24 @@ fn guard_names_and_marks(before: State, after: State, edit tx: saved_state.Tx) {
   are_own_marks = after.thanks.all_changes(before.thanks, (key, _, _) => key.2 == tx.user_id)
     and after.bookmarks.all_changes(before.bookmarks, (key, _, _) => key.0 == tx.user_id)
   tx.guard_rule("nobody marks a post as read or helpful for someone else", are_own_marks)
+}
+
+// These read the library's accounts, which a proof can't follow.
+fn guard_accounts(before: State, after: State, edit tx: saved_state.Tx) {
+  // Without a name, someone could read a thread and not be listed in it.
+  stay_named = after.names.all_changes(before.names, (id, _, name) => {
+    name is not none or tx.members.get(id) is none
+  })
+
+  tx.guard_rule("a name is only removed along with its account", stay_named)
+
+  // A coordinator knows every store's rivals, and an owner has read threads.
+  has_one_role = tx.members.new_roles().all(it => not after.owners.has(it.id))
+    and after.owners.all_changes(before.owners, (id, _, _) => {
+      not roles.is_coordinator(tx.members.get(id)?.role else 0)
+    })
+
+  tx.guard_rule("nobody is both an owner and a coordinator", has_one_role)
 }
 
 // A rivalry whose key was the wrong way round would never be found.

@@ -20,7 +20,8 @@ pub type State {
   pub names: store.Table<Text, UserName> = store.Table(),
   pub shops: store.Table<Text, Shop> = store.Table(),  // by id
 
-  // Each owner's shop id, by user id.
+  // Each owner's shop id, by user id. A row stays for good, even if its invitation is withdrawn, so
+  // that the id can never come back under another store.
   pub owners: store.Table<Text, Text, store.InMemory, OwnerIndexes> = store.Table(),
 
   // By the `pair` of the two shop ids.
@@ -58,6 +59,12 @@ pub fn State.subject(self, id: Int) -> Subject {
 
 pub fn State.thread(self, id: Int) -> Thread {
   @threads.get(id) else panic("a thread is never removed")
+}
+
+// Everyone who has an account for a store, or an invitation. A withdrawn one has no name.
+pub fn State.owner_names(self, shop_id: Str) -> List<Text> {
+  ids = @owners.all_with_key(it => it.shop, shop_id).keys()
+  ids.filter_map(id => @names.get(id).map(name => Text(name)))
 }
 
 // The ids of a subject's threads, oldest first.

@@ -162,3 +162,44 @@ test "an ended rivalry's line doesn't move, though the rivalry can begin again" 
   broken = broken_rule(before, "coordinator", db => db.rivalries.put(("alder", "birch"), edited))
   expect (broken is none) == (last is none or last == 2)
 }
+
+// ## Accounts
+
+test "an owner isn't removed from their store, which would let them be added to its rival" {
+  owner_id = each("ann", "cy")  // Ann has written a post, and Cy hasn't.
+  expect broken_rule(sample_state(), "coordinator", db => db.owners.remove(owner_id))
+    == "an account never leaves its store"
+}
+
+// Returns a coordinator's change that has just added an account, and that account's id.
+fn change_with_account() -> (saved_state.Tx, Text) {
+  var tx = saved_state.fake_tx("coordinator", Moment.epoch(), Role.coordinator.rank())
+  id = copy members.add_account(edit tx, "di@example.com", members.no_password(), database).id
+  (tx, id)
+}
+
+test "someone who has an account keeps a name" {
+  var (tx, id) = change_with_account()
+  var before = sample_state()
+  for named in [id, "withdrawn"] { before.names.insert(named, "Di") }
+  var after = copy before
+  has_account = each(true, false)
+  after.names.remove(if has_account { id } else { "withdrawn" })
+  saved_state.run_rules(before, after, edit tx)
+  expect (tx.broken_rule is not none) == has_account
+}
+
+test "nobody is both an owner and a coordinator" {
+  var (tx, id) = change_with_account()
+  var before = sample_state()
+  (was_owner, is_promoted) = (each(true, false), each(true, false))
+  if was_owner { before.owners.insert(id, "alder") }
+  var after = copy before
+  after.owners.put(id, "alder")
+  if is_promoted {
+    members.set_role(edit tx, id, Role.coordinator.rank(), members.allowed_by_app(), database)
+  }
+
+  saved_state.run_rules(before, after, edit tx)
+  expect (tx.broken_rule is not none) == is_promoted
+}
