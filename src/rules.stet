@@ -49,18 +49,30 @@ pub State is saved_state.Stored {
     }
 
     kept_seats = tx.keeps_rule(
-      "only its own owners take a store into a thread",
-      only_own_seat_changes(before, after, tx),
+      "only its own owners move a store, unless a rivalry takes it out",
+      seats_change_fairly(before, after, tx),
     )
     proved require kept_seats
 
+    kept_exclusions = tx.keeps_rule(
+      "an exclusion is only recorded as a store is shut out",
+      exclusions_are_real(before, after, tx),
+    )
+    proved require kept_exclusions
+
     kept_writers = tx.keeps_rule(
       "only those inside a thread write in it",
-      only_insiders_write(before, after, tx.user_id),
+      only_insiders_write(before, after, tx),
     )
     proved require kept_writers
 
-    guard_names_and_marks(before, after, edit tx)
+    kept_marks = tx.keeps_rule(
+      "only those inside a thread mark its posts, and only for themselves",
+      only_insiders_mark(before, after, tx),
+    )
+    proved require kept_marks
+
+    guard_names_and_titles(before, after, edit tx)
     guard_accounts(before, after, edit tx)
 
     // This rule has to look inside a post, which main.stet doesn't let a helper do.
@@ -119,31 +131,61 @@ fn history_stays(before: State, after: State) -> Bool {
     and after.threads.all_old_rows(before.threads, _ => false)
 }
 
-// A coordinator can take a store out, by recording a rivalry.
-fn only_own_seat_changes(before: State, after: State, tx: saved_state.Tx) -> Bool {
+// The rules have their own test of this, so that a slip in access.stet isn't in both.
+fn speaks_for(state: State, tx: saved_state.Tx, shop_id: Str) -> Bool {
+  not roles.is_coordinator(tx.role) and state.owners.get(tx.user_id) == shop_id
+}
+
+fn is_insider(state: State, tx: saved_state.Tx, thread_id: Int) -> Bool {
+  shop_id = state.owners.get(tx.user_id) else return false
+  speaks_for(state, tx, shop_id) and state.is_inside(thread_id, shop_id)
+}
+
+// A store's first seat is inside, so it can't block its rivals without being listed as there.
+fn seats_change_fairly(before: State, after: State, tx: saved_state.Tx) -> Bool {
   after.seats.all_changes(before.seats, (key, old_seat, seat) => {
-    is_leaving = old_seat is not none and seat == some(:left)
-    before.owners.get(tx.user_id) == key.1 or (is_leaving and roles.is_coordinator(tx.role))
+    if speaks_for(before, tx, key.1) { return old_seat is not none or seat == some(:inside) }
+    roles.is_coordinator(tx.role) and is_taken_out(before, after, key.0, key.1)
   })
 }
 
-fn only_insiders_write(before: State, after: State, user_id: Str) -> Bool {
-  after.posts.all_changes(before.posts, (key, _, _) => {
-    after.owners.get(user_id) is some(shop_id) and after.is_inside(key.0, shop_id)
+// That's what a new rivalry does to a store, and it counts as being shut out.
+fn is_taken_out(before: State, after: State, thread_id: Int, shop_id: Str) -> Bool {
+  before.is_inside(thread_id, shop_id)
+    and not after.is_inside(thread_id, shop_id)
+    and after.is_blocked(thread_id, shop_id)
+    and after.was_refused(thread_id, shop_id)
+}
+
+// Either the store asked to join, or a new rivalry took it out.
+fn exclusions_are_real(before: State, after: State, tx: saved_state.Tx) -> Bool {
+  after.exclusions.all_changes(before.exclusions, (key, _, at) => {
+    (shop_id, thread_id) = key
+    is_turned_away = speaks_for(before, tx, shop_id) and after.is_blocked(thread_id, shop_id)
+    at == some(tx.now) and (is_turned_away or is_taken_out(before, after, thread_id, shop_id))
   })
 }
 
-fn guard_names_and_marks(before: State, after: State, edit tx: saved_state.Tx) {
+fn only_insiders_write(before: State, after: State, tx: saved_state.Tx) -> Bool {
+  after.posts.all_changes(before.posts, (key, _, _) => is_insider(after, tx, key.0))
+}
+
+fn only_insiders_mark(before: State, after: State, tx: saved_state.Tx) -> Bool {
+  after.thanks.all_changes(before.thanks, (key, _, _) => {
+    key.2 == tx.user_id and is_insider(after, tx, key.0) and after.posts.has((key.0, key.1))
+  })
+    and after.bookmarks.all_changes(before.bookmarks, (key, _, _) => {
+      key.0 == tx.user_id and is_insider(after, tx, key.1)
+    })
+}
+
+fn guard_names_and_titles(before: State, after: State, edit tx: saved_state.Tx) {
   is_coordinator = roles.is_coordinator(tx.role)
   is_own_name = after.names.all_changes(before.names, (id, _, _) => id == tx.user_id)
   tx.guard_rule("only a coordinator can set someone else's name", is_coordinator or is_own_name)
 
   titles_stay = after.subjects.all_old_rows(before.subjects, _ => false)
   tx.guard_rule("only a coordinator rewords a title", is_coordinator or titles_stay)
-
-  are_own_marks = after.thanks.all_changes(before.thanks, (key, _, _) => key.2 == tx.user_id)
-    and after.bookmarks.all_changes(before.bookmarks, (key, _, _) => key.0 == tx.user_id)
-  tx.guard_rule("nobody marks a post as read or helpful for someone else", are_own_marks)
 }
 
 // These read the library's accounts, which a proof can't follow.

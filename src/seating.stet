@@ -70,27 +70,68 @@ pub fn State.leave(edit self, thread_id: Int, shop_id: Str) {
 
 // If the two have shared a thread, then each one's words are there, so neither may stay.
 pub fn State.record_rivalry(edit self, one: Str, other: Str, note: Note, now: Moment) {
+  require one != other
   claim every id: Int {
-    one == other or (@are_rivals_in(id, one, other) and @are_rivals_in(id, other, one))
+    @are_rivals_in(id, one, other) and @are_rivals_in(id, other, one)
   }
 
   claim if (old self).keeps_rivals_apart() { @keeps_rivals_apart() }
+  claim @has_taken_out(old self, one, other, (old self).shared_threads(one, other), now)
+  claim @has_only_separated_rivals(old self, now)
+  claim every id: Int, shop_id: Text {
+    if (old self).has_had_rival(id, shop_id) { @has_had_rival(id, shop_id) }
+  }
 
   shared = @shared_threads(one, other)
   for done, thread_id in shared {
     invariant identical(@rivalries, old @rivalries)
-    invariant every id: Int, shop_id: Text {
-      @has_seat(id, shop_id) == (old self).has_seat(id, shop_id)
-        and (if @is_inside(id, shop_id) { (old self).is_inside(id, shop_id) })
-    }
-
-    invariant every id in shared[..done] { not @is_inside(id, one) and not @is_inside(id, other) }
+    invariant @has_taken_out(old self, one, other, shared[..done], now)
 
     @take_out(thread_id, one, now)
     @take_out(thread_id, other, now)
   }
 
   @rivalries.put(pair(one, other), Rivalry { note, since: now })
+}
+
+// Since `was`, those two stores have been taken out of these threads, and each time was counted.
+// No other seat or exclusion has changed.
+spec fn State.has_taken_out(
+  self,
+  was: State,
+  one: Str,
+  other: Str,
+  ids: [Int],
+  now: Moment,
+) -> Bool {
+  every id: Int, shop_id: Text {
+    if ids.has(id) and (shop_id == one or shop_id == other) and was.is_inside(id, shop_id) {
+      @seats.row((id, shop_id)) == some(:left)
+        and @exclusions.row((shop_id, id)) == some(was.exclusions.row((shop_id, id)) else now)
+    } else {
+      @seats.row((id, shop_id)) == was.seats.row((id, shop_id))
+        and @exclusions.row((shop_id, id)) == was.exclusions.row((shop_id, id))
+    }
+  }
+}
+
+// Since `was`, any store that has moved or has a new exclusion was taken out by a rivalry.
+pub spec fn State.has_only_separated_rivals(self, was: State, now: Moment) -> Bool {
+  every id: Int, shop_id: Text {
+    is_same = @seats.row((id, shop_id)) == was.seats.row((id, shop_id))
+      and @exclusions.row((shop_id, id)) == was.exclusions.row((shop_id, id))
+    is_same
+      or (was.seats.row((id, shop_id)) == some(:inside)
+        and @seats.row((id, shop_id)) == some(:left)
+        and @exclusions.row((shop_id, id)) == some(was.exclusions.row((shop_id, id)) else now)
+        and @has_had_rival(id, shop_id))
+  }
+}
+
+spec fn State.has_had_rival(self, thread_id: Int, shop_id: Str) -> Bool {
+  any other: Text {
+    @has_seat(thread_id, other) and @are_rivals_in(thread_id, shop_id, other)
+  }
 }
 
 // Threads are numbered in order, so those that exist now stay divided, and later ones don't.

@@ -38,6 +38,8 @@ export mutation add(
   id = tx.new_id()
   check_is_distinct(db, id, details)
   for rival_id in rival_ids {
+    invariant db.has_only_separated_rivals(old db, tx.now)
+
     _ = access.shop(db, coordinator, rival_id)
     db.record_rivalry(id, rival_id, "", tx.now)
   }

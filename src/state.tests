@@ -82,6 +82,9 @@ test "a new rivalry can't leave either store in a thread that they've shared" {
     db.rivalries.put(("alder", "cedar"), a_rivalry)
     db.seats.put((3, "alder"), alder)
     db.seats.put((3, "cedar"), cedar)
+    for id in ["alder", "cedar"] {
+      if not db.is_inside(3, id) { db.exclusions.put((id, 3), Moment.epoch()) }
+    }
   })
 
   expect is_kept == (alder is :left and cedar is :left)
@@ -92,9 +95,34 @@ test "only its own owners take a store into a thread" {
   expect not is_allowed(user, db => db.seats.put((1, "cedar"), each(Seat.inside, Seat.left)))
 }
 
-test "an owner can't take another store out of a thread" {
+test "nobody takes another store out of a thread with no rivalry behind it, even a coordinator" {
   user = each("ann", "cy", "coordinator")
-  expect is_allowed(user, db => db.seats.put((3, "cedar"), :left)) == (user != "ann")
+  expect is_allowed(user, db => db.seats.put((3, "cedar"), :left)) == (user == "cy")
+}
+
+test "a store can't block its rivals by a seat that it never sat in" {
+  expect not is_allowed("cy", db => db.seats.put((1, "cedar"), :left))
+}
+
+test "a new rivalry takes a store out of only the threads that it divides, and that's counted" {
+  thread_id = each(1, 3)
+  is_kept = is_allowed("coordinator", db => {
+    db.record_rivalry("alder", "cedar", "", Moment.epoch())
+    db.take_out(thread_id, "alder", Moment.epoch())
+  })
+
+  expect is_kept == (thread_id == 3)
+  expect not is_allowed("coordinator", db => {
+    db.record_rivalry("alder", "cedar", "", Moment.epoch())
+    db.exclusions.remove(("cedar", 3))
+  })
+}
+
+test "an exclusion needs a rival in the thread, the store's own request and the true time" {
+  (user, now) = (each("ann", "bo", "cy", "coordinator"), Moment.epoch())
+  expect is_allowed(user, db => db.exclusions.put(("birch", 2), now)) == (user == "bo")
+  expect not is_allowed(user, db => db.exclusions.put(("birch", 2), now - 1h))
+  expect not is_allowed(user, db => db.exclusions.put(("cedar", each(1, 3, 4)), now))
 }
 
 test "no seat or exclusion is ever erased" {
@@ -122,6 +150,42 @@ test "nobody marks a post as read or helpful for someone else" {
   user = each("ann", "cy")
   expect is_allowed(user, db => db.bookmarks.put(("ann", 3), 1)) == (user == "ann")
   expect is_allowed(user, db => db.thanks.put((3, 1, "cy"), Moment.epoch())) == (user == "cy")
+}
+
+test "only those inside a thread mark its posts, and only one that's there" {
+  (user, now) = (each("bo", "cy", "coordinator"), Moment.epoch())
+  expect is_allowed(user, db => db.thanks.put((3, 1, user), now)) == (user == "cy")
+  expect is_allowed(user, db => db.bookmarks.put((user, 3), 1)) == (user == "cy")
+  expect not is_allowed(user, db => db.thanks.put((3, 2, user), now))
+}
+
+test "a store that has left can't mark a post, or take a mark back" {
+  var before = sample_state()
+  before.seats.put((3, "cedar"), :left)
+  had_marked = each(true, false)
+  if had_marked { before.thanks.put((3, 1, "cy"), Moment.epoch()) }
+  broken = broken_rule(before, "cy", db => {
+    if had_marked {
+      db.thanks.remove((3, 1, "cy"))
+    } else {
+      db.thanks.put((3, 1, "cy"), Moment.epoch())
+    }
+  })
+
+  expect broken == "only those inside a thread mark its posts, and only for themselves"
+}
+
+test "a coordinator can't join, write or mark, even if a row says that they own a store" {
+  var before = sample_state()
+  before.owners.put("coordinator", "cedar")
+  user = each("cy", "coordinator")
+  edits = [
+    broken_rule(before, user, db => db.seats.put((1, "cedar"), :inside)),
+    broken_rule(before, user, db => db.posts.put((3, 2), post_by(user, 3))),
+    broken_rule(before, user, db => db.thanks.put((3, 1, user), Moment.epoch())),
+  ]
+
+  expect edits.all(broken => (broken is none) == (user == "cy"))
 }
 
 test "only a coordinator rewords a title, and nobody removes a thread" {
