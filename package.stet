@@ -12,6 +12,9 @@ limits src/main.stet
   only src/access may use src/state.State.seat, src/state.State.was_refused, src/state.State.is_blocked
   only src/threads may use src/state.State.admit
 
+  // Either of these would be a way round the proofs.
+  nobody may use saved_state.Tx.skip_proof, private_rows.Private.read_for_index
+
   // Accounts come only by invitation, and only its holder chooses an account's password or address.
   nobody may use members.sign_up, members.sign_up_and_log_in, members.sign_up_by_name
   nobody may use members.set_password, members.set_name, members.remove_account

@@ -19,7 +19,7 @@ pub State is saved_state.Stored {
       seats: _,
       exclusions: _,
       posts,
-      thanks: _,
+      thanks,
       bookmarks: _,
     } = after
 
@@ -32,8 +32,10 @@ pub State is saved_state.Stored {
     kept_owners = tx.keeps_rule("an account never leaves its store", nobody_moves(before, after))
     proved require kept_owners
 
-    kept_history =
-      tx.keeps_rule("no thread, seat or exclusion is ever erased", history_stays(before, after))
+    kept_history = tx.keeps_rule(
+      "no store, thread, seat or exclusion is ever erased",
+      history_stays(before, after),
+    )
     proved require kept_history
 
     kept_line = tx.keeps_rule(
@@ -60,6 +62,12 @@ pub State is saved_state.Stored {
     )
     proved require kept_exclusions
 
+    kept_starters = tx.keeps_rule(
+      "a thread is started by a store that's inside it, and has a subject",
+      only_insiders_start(before, after, tx),
+    )
+    proved require kept_starters
+
     kept_writers = tx.keeps_rule(
       "only those inside a thread write in it",
       only_insiders_write(before, after, tx),
@@ -72,17 +80,34 @@ pub State is saved_state.Stored {
     )
     proved require kept_marks
 
-    guard_names_and_titles(before, after, edit tx)
+    kept_titles = tx.keeps_rule(
+      "only a coordinator rewords a title",
+      roles.is_coordinator(tx.role) or after.subjects.all_old_rows(before.subjects, _ => false),
+    )
+    proved require kept_titles
+
     guard_accounts(before, after, edit tx)
 
-    // This rule has to look inside a post, which main.stet doesn't let a helper do.
+    // These have to look inside a post, which main.stet doesn't let a helper do.
     is_own_post = posts.all_changes(before.posts, (key, old_row, new_row) => {
       reader = private_rows.read_as("{key.0}")
-      if old_row is some(row) and row.read(reader)?.author_id != tx.user_id { return false }
-      new_row is some(row) and row.read(reader)?.author_id == tx.user_id
+      some(row) = new_row else return false
+      post = row.read(reader) else return false
+      some(earlier) = old_row else return post.author_id == tx.user_id and post.at == tx.now
+      earlier.read(reader) is some(was) and is_correction(was, post, tx.user_id)
     })
 
-    tx.guard_rule("a post stays in its thread, and only its author writes it", is_own_post)
+    kept_posts =
+      tx.keeps_rule("a post stays in its thread, and only its author writes it", is_own_post)
+    proved require kept_posts
+
+    helps_another = thanks.all_changes(before.thanks, (key, _, _) => {
+      posts.get((key.0, key.1)) is some(row)
+        and row.read(private_rows.read_as("{key.0}"))?.author_id != key.2
+    })
+
+    kept_helpers = tx.keeps_rule("nobody marks their own post as helpful", helps_another)
+    proved require kept_helpers
   }
 
   // These run after every change too, and a new release tests them on all the rows that it finds.
@@ -129,6 +154,8 @@ fn history_stays(before: State, after: State) -> Bool {
   after.seats.all_changes(before.seats, (_, _, seat) => seat is not none)
     and after.exclusions.all_old_rows(before.exclusions, _ => false)
     and after.threads.all_old_rows(before.threads, _ => false)
+    and after.subjects.all_changes(before.subjects, (_, _, subject) => subject is not none)
+    and after.shops.all_changes(before.shops, (_, _, shop) => shop is not none)
 }
 
 // The rules have their own test of this, so that a slip in access.stet isn't in both.
@@ -166,6 +193,21 @@ fn exclusions_are_real(before: State, after: State, tx: saved_state.Tx) -> Bool 
   })
 }
 
+// A subject begins with its first thread, whose id it has.
+fn only_insiders_start(before: State, after: State, tx: saved_state.Tx) -> Bool {
+  after.threads.all_changes(before.threads, (id, _, thread) => {
+    is_insider(after, tx, id) and thread is some(started) and after.subjects.has(started.subject_id)
+  })
+    and after.subjects.all_changes(before.subjects, (id, old_subject, _) => {
+      old_subject is not none or after.threads.get(id)?.subject_id == id
+    })
+}
+
+// An edited post says so, and keeps its author and its time.
+fn is_correction(was: Post, post: Post, user_id: Str) -> Bool {
+  was.author_id == user_id and post.author_id == user_id and post.at == was.at and post.is_edited
+}
+
 fn only_insiders_write(before: State, after: State, tx: saved_state.Tx) -> Bool {
   after.posts.all_changes(before.posts, (key, _, _) => is_insider(after, tx, key.0))
 }
@@ -179,17 +221,12 @@ fn only_insiders_mark(before: State, after: State, tx: saved_state.Tx) -> Bool {
     })
 }
 
-fn guard_names_and_titles(before: State, after: State, edit tx: saved_state.Tx) {
-  is_coordinator = roles.is_coordinator(tx.role)
-  is_own_name = after.names.all_changes(before.names, (id, _, _) => id == tx.user_id)
-  tx.guard_rule("only a coordinator can set someone else's name", is_coordinator or is_own_name)
-
-  titles_stay = after.subjects.all_old_rows(before.subjects, _ => false)
-  tx.guard_rule("only a coordinator rewords a title", is_coordinator or titles_stay)
-}
-
-// These read the library's accounts, which a proof can't follow.
+// These are about the library's accounts, and are only checked as each change is saved.
 fn guard_accounts(before: State, after: State, edit tx: saved_state.Tx) {
+  is_own_name = after.names.all_changes(before.names, (id, _, _) => id == tx.user_id)
+  may_name = roles.is_coordinator(tx.role) or is_own_name
+  tx.guard_rule("only a coordinator can set someone else's name", may_name)
+
   // Without a name, someone could read a thread and not be listed in it.
   stay_named = after.names.all_changes(before.names, (id, _, name) => {
     name is not none or tx.members.get(id) is none

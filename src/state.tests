@@ -25,7 +25,7 @@ fn sample_state() -> State {
 }
 
 fn post_by(author_id: Str, thread_id: Int, text: PostText = "Hello") -> Private<Post> {
-  Private("{thread_id}", Post { author_id, text, at: Moment.epoch() })
+  Private("{thread_id}", Post { author_id, text, at: Moment.epoch(), is_edited: text != "Hello" })
 }
 
 // Returns whether the rules let `user_id` make this edit to the sample.
@@ -144,6 +144,36 @@ test "a post stays in its thread, and only its author writes it" {
   expect not is_allowed("cy", db => db.posts.put((3, 2), post_by("ann", 3)))
   expect not is_allowed("ann", db => db.posts.put((3, 2), post_by("ann", 1)))
   expect not is_allowed("ann", db => db.posts.remove((3, 1)))
+}
+
+test "a post has the time that it was written, and says if it was edited" {
+  (number, at) = (each(1, 2), each(Moment.epoch(), Moment.epoch() + 1h))
+  post = Post { author_id: "ann", text: "Changed", at, is_edited: each(true, false) }
+  expect is_allowed("ann", db => db.posts.put((3, number), Private("3", post)))
+    == (at == Moment.epoch() and (post.is_edited or number == 2))
+}
+
+test "nobody marks their own post as helpful" {
+  expect broken_rule(sample_state(), "ann", db => db.thanks.put((3, 1, "ann"), Moment.epoch()))
+    == "nobody marks their own post as helpful"
+}
+
+test "a thread needs a store inside it and a subject, and a subject needs its first thread" {
+  (has_seat, has_subject) = (each(true, false), each(true, false))
+  is_kept = is_allowed("ann", db => {
+    db.threads.insert(4, Thread { ..a_thread, subject_id: 4 })
+    if has_seat { db.seats.insert((4, "alder"), :inside) }
+    if has_subject { db.subjects.insert(4, db.subject(1)) }
+  })
+
+  expect is_kept == (has_seat and has_subject)
+  expect not is_allowed("coordinator", db => db.threads.insert(4, a_thread))
+  expect not is_allowed(each("ann", "coordinator"), db => db.subjects.insert(2, db.subject(1)))
+}
+
+test "not even a coordinator removes a store or a subject" {
+  expect not is_allowed("coordinator", db => db.shops.remove("cedar"))
+  expect not is_allowed("coordinator", db => db.subjects.remove(1))
 }
 
 test "nobody marks a post as read or helpful for someone else" {
