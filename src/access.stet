@@ -54,6 +54,15 @@ pub fn own_rivals(db: State, user: User) -> List<Shop> {
 
 // ## Inside a thread
 
+// Who may read a thread, said of the saved rows, for claims.
+pub spec fn may_read(db: State, user: User, thread_id: Int) -> Bool {
+  is_owner(db, user) and db.owners.row(user.id) is some(own) and db.seat(thread_id, own) == some(:inside)
+}
+
+pub spec fn is_owner(db: State, user: User) -> Bool {
+  user.role < roles.Role.coordinator.rank() and db.owners.row(user.id) is not none
+}
+
 // An owner whose store is inside a thread. Only `insider` can make one, and it takes one to reach
 // anything that's kept there (inside.stet).
 pub check Insider {
@@ -64,10 +73,7 @@ pub check Insider {
 }
 
 pub fn insider(db: State, user: User, thread_id: Int) -> Insider? {
-  claim (result is not none)
-    == (user.role < roles.Role.coordinator.rank()
-      and db.owners.row(user.id) is some(own)
-      and db.seat(thread_id, own) == some(:inside))
+  claim (result is not none) == may_read(db, user, thread_id)
   claim if result is some(found) {
     found.reader.owner == "{thread_id}"
       and found.thread_id == thread_id

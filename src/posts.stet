@@ -19,13 +19,16 @@ pub data ShownPost {
   helped_me: Bool,
 }
 
-// A store that's in the thread or has left it, and everyone who has been given an account for it.
+// A store that's in the thread or has left it, and while it's there, everyone who has an account
+// for it.
 pub data Participant { shop: Text, town: Text, owners: List<Text>, has_left: Bool }
 
 pub data Conversation { posts: List<ShownPost>, participants: List<Participant>, posts_read: Int }
 
 // Gives none to anyone who isn't inside.
 export query conversation(user: User, db: State, thread_id: Int) -> Conversation? {
+  claim succeeds and (result is not none) == access.may_read(db, user, thread_id)
+
   insider = try access.insider(db, user, thread_id)
   Conversation {
     posts: db.posts_in(insider).map(((number, post)) => show(db, insider, number, post)),
@@ -51,7 +54,8 @@ fn show(db: State, insider: Insider, number: Int, post: Post) -> ShownPost {
 
 fn participants(db: State, insider: Insider) -> List<Participant> {
   everyone = db.seats_in(insider).map(((id, seat)) => {
-    (shop, owners) = (db.shop(id), db.owner_names(id))
+    shop = db.shop(id)
+    owners = if seat is :left { [] } else { db.owner_names(id) }
     Participant { shop: shop.name, town: shop.town, owners, has_left: seat is :left }
   })
 
@@ -59,6 +63,8 @@ fn participants(db: State, insider: Insider) -> List<Participant> {
 }
 
 export mutation reply(user: User, edit db: State, now: Now, thread_id: Int, text: PostText) {
+  claim succeeds == access.may_read(old db, user, thread_id)
+
   db.add_post(access.require_insider(db, user, thread_id), text, now)
 }
 

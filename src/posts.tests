@@ -166,6 +166,17 @@ test "a post can't be edited by another, from a screen that's behind, or after l
   })
 }
 
+test "those inside aren't sent the owners of a store that has left" {
+  play(() => {
+    Group { ann, cy, .. } = small_group()
+    id = start_thread(ann)
+    expect gets_in(cy, id)
+    cy.send(Server.threads.leave(id))
+    participants = (ann.send(Server.posts.conversation(id)) else never).participants
+    expect participants.map(it => "{it.shop}: {it.owners.join(" ")}") == ["Alder: Ann", "Cedar: "]
+  })
+}
+
 test "those inside see everyone who is invited for a store, until that's withdrawn" {
   play(() => {
     Group { office, ann, .. } = small_group()

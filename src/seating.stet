@@ -35,9 +35,7 @@ pub fn State.was_refused(self, thread_id: Int, shop_id: Str) -> Bool {
 
 // Whether one of the store's rivals is in the thread, or ever has been.
 pub fn State.is_blocked(self, thread_id: Int, shop_id: Str) -> Bool {
-  claim result == any other: Text {
-    @has_seat(thread_id, other) and @are_rivals_in(thread_id, shop_id, other)
-  }
+  claim result == @has_had_rival(thread_id, shop_id)
 
   @seats.all().under(thread_id).keys().any(key => @are_rivals_in(thread_id, shop_id, key.1))
 }
@@ -128,10 +126,14 @@ pub spec fn State.has_only_separated_rivals(self, was: State, now: Moment) -> Bo
   }
 }
 
-spec fn State.has_had_rival(self, thread_id: Int, shop_id: Str) -> Bool {
+pub spec fn State.has_had_rival(self, thread_id: Int, shop_id: Str) -> Bool {
   any other: Text {
     @has_seat(thread_id, other) and @are_rivals_in(thread_id, shop_id, other)
   }
+}
+
+pub spec fn State.has_exclusion(self, thread_id: Int, shop_id: Str) -> Bool {
+  @exclusions.row((shop_id, thread_id)) is not none
 }
 
 // Threads are numbered in order, so those that exist now stay divided, and later ones don't.

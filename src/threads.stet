@@ -33,6 +33,9 @@ export mutation start(
   topic: Topic,
   text: PostText,
 ) -> Int {
+  claim succeeds == access.is_owner(old db, user)
+  claim if succeeds { access.may_read(db, user, result) }
+
   subject_id = next_id(db)
   db.subjects.insert(subject_id, Subject { title, topic })
   open(edit db, user, Thread { subject_id, started: now }, text)
@@ -79,12 +82,25 @@ fn next_id(db: State) -> Int { db.threads.size() + 1 }
 
 // Being shut out is a result and not a failure, since a failure would discard the record of it.
 export mutation join(user: User, edit db: State, now: Now, id: Int) -> Admission {
+  // The rules would all hold if everyone were refused, so this says exactly who is let in.
+  claim succeeds == (access.is_owner(old db, user) and (old db).threads.row(id) is not none)
+  claim if succeeds and db.owners.row(user.id) is some(own) {
+    if (old db).has_had_rival(id, own) {
+      result is :shut_out and db.has_exclusion(id, own)
+    } else {
+      result is :admitted and access.may_read(db, user, id)
+    }
+  }
+
   shop_id = access.own_shop(db, user)
   _ = access.thread(db, id)
   if db.admit(id, shop_id, now) { :admitted } else { :shut_out }
 }
 
 export mutation leave(user: User, edit db: State, id: Int) {
+  claim succeeds == access.may_read(old db, user, id)
+  claim not access.may_read(db, user, id)
+
   db.leave(id, access.require_insider(db, user, id).shop_id)
 }
 
