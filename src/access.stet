@@ -56,7 +56,9 @@ pub fn own_rivals(db: State, user: User) -> List<Shop> {
 
 // Who may read a thread, said of the saved rows, for claims.
 pub spec fn may_read(db: State, user: User, thread_id: Int) -> Bool {
-  is_owner(db, user) and db.owners.row(user.id) is some(own) and db.seat(thread_id, own) == some(:inside)
+  is_owner(db, user)
+    and db.owners.row(user.id) is some(own)
+    and db.seat(thread_id, own) == some(:inside)
 }
 
 pub spec fn is_owner(db: State, user: User) -> Bool {

@@ -1,12 +1,13 @@
 // The list of subjects, which everyone who is signed in may see. Nothing in it depends on what
-// happens inside a thread, unless the reader's own store is there.
+// happens inside a thread, unless the reader's own store is there. privacy.stet proves that, and
+// needs each `map` that reads the database to be a function, which claims what its items are.
 import text_search
 import server/backend { User }
 import ../share/topics { Topic }
 import ./access
 import ./access { Insider, Standing }
 import ./bookmarks
-import ./state { State, Subject, Title }
+import ./state { Post, State, Subject, Title }
 
 // `number` is the thread's place among those on its subject, from 1.
 pub data ListedThread { key id: Int, number: Int, standing: Standing, unread: Int }
@@ -33,11 +34,34 @@ const page_size = 25
 // Gives the newest first, going by the latest post where the reader can see one. A page that's out
 // of range is taken as the nearest one.
 export query list(user: User, db: State, filter: Filter, page: Int) -> Board {
-  var found = List<ListedSubject>()
-  for id in db.subjects.all().reversed().keys() {
-    listed = describe(db, user, id)
-    if fits(listed, filter) and mentions(db, user, listed, filter.search) { found.push(listed) }
+  paginate(all_matching(db, user, newest_first(db), filter), page)
+}
+
+internal fn newest_first(db: State) -> List<Int> { db.subjects.all().reversed().keys() }
+
+internal fn all_matching(
+  db: State,
+  user: User,
+  ids: [Int],
+  filter: Filter,
+) -> List<ListedSubject?> {
+  claim result.size == ids.size
+  claim every i in 0..ids.size {
+    matching(db, user, ids[i], filter) returns _
+      and identical(result[i], matching(db, user, ids[i], filter))
   }
+
+  ids.map(id => matching(db, user, id, filter))
+}
+
+internal fn matching(db: State, user: User, id: Int, filter: Filter) -> ListedSubject? {
+  listed = describe(db, user, id)
+  if fits(listed, filter) and mentions(db, user, listed, filter.search) { listed } else { none }
+}
+
+fn paginate(take matches: List<ListedSubject?>, page: Int) -> Board {
+  var found = List<ListedSubject>()
+  for subject in take matches { found.push(subject else continue) }
 
   found.sort_by(subject => -(subject.activity?.latest else subject.started).ms())
   page_count = max(1, found.size.ceil_div(page_size))
@@ -48,38 +72,41 @@ export query list(user: User, db: State, filter: Filter, page: Int) -> Board {
 }
 
 pub fn describe(db: State, user: User, id: Int) -> ListedSubject {
-  var threads = List<ListedThread>(), activities = List<Activity>()
-  for i, thread_id in db.threads_on(id) {
-    activity = access.insider(db, user, thread_id).map(insider => activity_in(db, insider))
-    standing = access.standing(db, user, thread_id)
-    threads.push(ListedThread {
-      id: thread_id,
-      number: i + 1,
-      standing,
-      unread: activity?.unread else 0,
-    })
+  summarize(id, db.subject(id), db.thread(id).started, glimpses(db, user, db.threads_on(id)))
+}
 
-    if activity is some(seen) { activities.push(seen) }
+internal fn glimpses(db: State, user: User, ids: [Int]) -> List<Glimpse> {
+  claim result.size == ids.size
+  claim every i in 0..ids.size {
+    glimpse(db, user, ids[i]) returns _ and identical(result[i], glimpse(db, user, ids[i]))
   }
 
-  Subject { title, topic } = db.subject(id)
-  ListedSubject {
-    id,
-    title,
-    topic,
-    started: db.thread(id).started,
-    threads,
-    activity: combine(activities),
+  ids.map(id => glimpse(db, user, id))
+}
+
+// All that the board knows of one thread.
+internal data Glimpse { id: Int, standing: Standing, activity: Activity? }
+
+internal fn glimpse(db: State, user: User, id: Int) -> Glimpse {
+  activity = access.insider(db, user, id).map(insider => activity_in(db, insider))
+  Glimpse { id, standing: access.standing(db, user, id), activity }
+}
+
+fn summarize(id: Int, subject: Subject, started: Moment, seen: [Glimpse]) -> ListedSubject {
+  var threads = List<ListedThread>()
+  for i, it in seen {
+    unread = it.activity?.unread else 0
+    threads.push(ListedThread { id: it.id, number: i + 1, standing: it.standing, unread })
   }
+
+  activity = combine(seen.filter_map(it => it.activity))
+  ListedSubject { id, title: subject.title, topic: subject.topic, started, threads, activity }
 }
 
 fn activity_in(db: State, insider: Insider) -> Activity {
   posts = db.post_count(insider)
-  Activity {
-    posts,
-    unread: bookmarks.unread(db, insider),
-    latest: access.post(db, insider, posts).at,
-  }
+  latest = db.post(insider, posts) else panic("a thread begins with a post")
+  Activity { posts, unread: bookmarks.unread(db, insider), latest: latest.at }
 }
 
 fn combine(activities: [Activity]) -> Activity? {
@@ -97,14 +124,34 @@ fn fits(subject: ListedSubject, filter: Filter) -> Bool {
 
 // Whether each word is in the subject's title, or in a post that the user may read.
 fn mentions(db: State, user: User, subject: ListedSubject, search: Str) -> Bool {
-  var missing = search.words().list().filter(word => not text_search.contains(subject.title, word))
-  for thread in subject.threads {
-    if missing.is_empty() { break }
-    insider = access.insider(db, user, thread.id) else continue
-    for (_, post) in db.posts_in(insider) {
-      missing.retain(word => not text_search.contains(post.text, word))
-    }
+  missing = words_not_in(subject.title, search)
+  missing.is_empty() or has_each(all_readable(db, user, subject.threads), missing)
+}
+
+internal fn all_readable(
+  db: State,
+  user: User,
+  threads: [ListedThread],
+) -> List<List<(Int, Post)>> {
+  claim result.size == threads.size
+  claim every i, it in threads {
+    readable_posts(db, user, it.id) returns _
+      and identical(result[i], readable_posts(db, user, it.id))
   }
 
-  missing.is_empty()
+  threads.map(it => readable_posts(db, user, it.id))
+}
+
+internal fn readable_posts(db: State, user: User, thread_id: Int) -> List<(Int, Post)> {
+  db.posts_in(access.insider(db, user, thread_id) else return [])
+}
+
+fn words_not_in(title: Str, search: Str) -> List<Text> {
+  search.words().map(word => Text(word)).filter(word => not text_search.contains(title, word))
+}
+
+fn has_each(threads: [List<(Int, Post)>], words: [Text]) -> Bool {
+  words.all(
+    word => threads.any(posts => posts.any(((_, post)) => text_search.contains(post.text, word)))
+  )
 }

@@ -5,6 +5,12 @@ part of state
 
 // Each store that's there or has left, by its id.
 pub fn State.seats_in(self, insider: Insider) -> List<(Text, Seat)> {
+  claim result.strictly_sorted((a, b) => a.0 < b.0)
+  claim every (id, seat) in result { @seats.row((insider.thread_id, id)) == some(seat) }
+  claim every id: Text {
+    if @seats.row((insider.thread_id, id)) is some(seat) { result.has((id, seat)) }
+  }
+
   @seats.all().under(insider.thread_id).to_list().map(((key, seat)) => (copy key.1, seat))
 }
 
@@ -18,8 +24,23 @@ pub fn State.post(self, insider: Insider, number: Int) -> Post? {
 
 // The thread's posts in order, each with its number. `after` leaves out that many from the start.
 pub fn State.posts_in(self, insider: Insider, after: Int = 0) -> List<(Int, Post)> {
-  rows = @posts.all().under(insider.thread_id).after((insider.thread_id, after))
-  rows.to_list().map(((key, stored)) => (key.1, insider.open(stored)))
+  @post_rows(insider, after).map(((key, stored)) => (key.1, insider.open(stored)))
+}
+
+fn State.post_rows(self, insider: Insider, after: Int) -> List<((Int, Int), Private<Post>)> {
+  spec id = insider.thread_id
+  claim result.strictly_sorted((a, b) => a.0.1 < b.0.1)
+  claim every (key, row) in result {
+    key.0 == id and key.1 > after and identical(@posts.row(key), some(row))
+  }
+
+  claim every number: Int {
+    if number > after and @posts.row((id, number)) is not none {
+      result.map(row => row.0).has((id, number))
+    }
+  }
+
+  @posts.all().under(insider.thread_id).after((insider.thread_id, after)).to_list()
 }
 
 pub fn State.add_post(edit self, insider: Insider, text: PostText, now: Moment) {
@@ -36,6 +57,11 @@ pub fn State.replace_post(edit self, insider: Insider, number: Int, post: Post) 
 
 // The ids of those who have marked a post as helpful.
 pub fn State.helped_by(self, insider: Insider, number: Int) -> List<Text> {
+  claim result.strictly_sorted((a, b) => a < b)
+  claim every id: Text {
+    result.has(id) == (@thanks.row((insider.thread_id, number, id)) is not none)
+  }
+
   @thanks.all().under((insider.thread_id, number)).keys().map(key => copy key.2)
 }
 

@@ -31,13 +31,22 @@ export query conversation(user: User, db: State, thread_id: Int) -> Conversation
 
   insider = try access.insider(db, user, thread_id)
   Conversation {
-    posts: db.posts_in(insider).map(((number, post)) => show(db, insider, number, post)),
+    posts: show_all(db, insider, db.posts_in(insider)),
     participants: participants(db, insider),
     posts_read: db.posts_read(insider),
   }
 }
 
-fn show(db: State, insider: Insider, number: Int, post: Post) -> ShownPost {
+internal fn show_all(db: State, insider: Insider, posts: [(Int, Post)]) -> List<ShownPost> {
+  claim result.size == posts.size
+  claim every i, it in posts {
+    show(db, insider, it.0, it.1) returns _ and identical(result[i], show(db, insider, it.0, it.1))
+  }
+
+  posts.map(((number, post)) => show(db, insider, number, post))
+}
+
+internal fn show(db: State, insider: Insider, number: Int, post: Post) -> ShownPost {
   helped_ids = db.helped_by(insider, number)
   ShownPost {
     number,
@@ -52,7 +61,7 @@ fn show(db: State, insider: Insider, number: Int, post: Post) -> ShownPost {
   }
 }
 
-fn participants(db: State, insider: Insider) -> List<Participant> {
+internal fn participants(db: State, insider: Insider) -> List<Participant> {
   everyone = db.seats_in(insider).map(((id, seat)) => {
     shop = db.shop(id)
     owners = if seat is :left { [] } else { db.owner_names(id) }

@@ -1,8 +1,9 @@
 // What the server saves. Rows are held in memory, and each change is synced to a log on disk before
 // the reply is sent. seating.stet decides who gets into a thread, inside.stet has what's kept
 // there, rules.stet has the rules that every change has to follow, and apart.stet states the chief
-// one of those. numbering.stet has what an ended rivalry relies on.
-part rows, seating, inside, rules, apart, numbering
+// one of those. numbering.stet has what an ended rivalry relies on, and alike.stet what the proof
+// of privacy does.
+part rows, seating, inside, rules, apart, numbering, alike
 
 import server/backend { Staff }
 import server/members

@@ -1,0 +1,70 @@
+// What it means for two forums to differ only in secrets. privacy.stet proves that the queries
+// can't tell such forums apart.
+part of state
+
+// Everything but the private tables is the same.
+pub spec fn State.has_same_open_tables_as(self, other: State) -> Bool {
+  identical(@names, other.names)
+    and identical(@shops, other.shops)
+    and identical(@owners, other.owners)
+    and identical(@rivalries, other.rivalries)
+    and identical(@subjects, other.subjects)
+    and identical(@threads, other.threads)
+}
+
+pub spec fn State.has_same_exclusions_as(self, other: State) -> Bool {
+  identical(@exclusions, other.exclusions)
+}
+
+// A store knows its own seat and whether it has been refused. Only once it has been refused does it
+// know whether a rival has been there.
+pub spec fn State.has_same_standing_as(self, other: State, thread_id: Int, shop_id: Str) -> Bool {
+  @seats.row((thread_id, shop_id)) == other.seats.row((thread_id, shop_id))
+    and @has_exclusion(thread_id, shop_id) == other.has_exclusion(thread_id, shop_id)
+    and if @has_exclusion(thread_id, shop_id) {
+      @has_had_rival(thread_id, shop_id) == other.has_had_rival(thread_id, shop_id)
+    }
+}
+
+// Someone who is inside knows the thread's seats, posts and helpful marks, and their own bookmark.
+pub spec fn State.has_same_thread_as(self, other: State, id: Int, user_id: Str) -> Bool {
+  (every shop_id: Text { @seats.row((id, shop_id)) == other.seats.row((id, shop_id)) })
+    and (every number: Int {
+      identical(@posts.row((id, number)), other.posts.row((id, number)))
+    })
+    and @posts.count_in(:under(id)) == other.posts.count_in(:under(id))
+    and (every number: Int, by: Text {
+      @thanks.row((id, number, by)) == other.thanks.row((id, number, by))
+    })
+    and @bookmarks.row((user_id, id)) == other.bookmarks.row((user_id, id))
+}
+
+// ## Each walk is sorted, so two that have the same rows are the same
+
+pub proof fn same_seats(a: State, b: State, insider: Insider) {
+  require a.has_same_thread_as(b, insider.thread_id, insider.user_id)
+  claim identical(a.seats_in(insider), b.seats_in(insider))
+
+  same_members_sorted(a.seats_in(insider), b.seats_in(insider), (x, y) => x.0 < y.0)
+}
+
+pub proof fn same_posts(a: State, b: State, insider: Insider, after: Int) {
+  require a.has_same_thread_as(b, insider.thread_id, insider.user_id)
+  claim if a.posts_in(insider, after: after) returns x
+      and b.posts_in(insider, after: after) returns y {
+    identical(x, y)
+  }
+
+  same_members_sorted(
+    a.post_rows(insider, after),
+    b.post_rows(insider, after),
+    (x, y) => x.0.1 < y.0.1,
+  )
+}
+
+pub proof fn same_helpers(a: State, b: State, insider: Insider, number: Int) {
+  require a.has_same_thread_as(b, insider.thread_id, insider.user_id)
+  claim identical(a.helped_by(insider, number), b.helped_by(insider, number))
+
+  same_members_sorted(a.helped_by(insider, number), b.helped_by(insider, number), (x, y) => x < y)
+}
