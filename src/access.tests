@@ -44,7 +44,6 @@ fn set_up_store(name: Str) -> Customer {
   office = signed_in("admin")
   shop_id = shop_named(office, "Shop of {name}")
   (owner, signed_out) = (invited(office, name, shop_id), signed_in(name))
-  expect signed_out.post("/_calls/sign_out", "").status() == 204
   leaver = invited(office, "left-{name}", shop_id)
   rival_ids = [shop_id, shop_named(office, "Third")]
   _ = office.send(Server.shops.add(Details { name: "Next to {name}", town: "Lee" }, rival_ids))
@@ -56,6 +55,13 @@ fn set_up_store(name: Str) -> Customer {
   _ = owner.send(
     Server.posts.correct(thread_id, 1, calls.Edit.of("A secret of {name}", "Only for {name}"))
   )
+  _ = start_thread(owner, "Started by somebody")
+  title = office.send(Server.threads.page(1)).subject.title
+  _ = office.send(Server.threads.reword(1, calls.Edit.of(title, "{title}?")))
+  leaver_id = id_of(office, "left-{name}")
+  office.send(Server.people.invite_owner(shop_id, "Unwanted", "unwanted-{name}@example.com"))
+  office.send(Server.people.withdraw(id_of(office, "unwanted-{name}")))
+  expect signed_out.post("/_calls/sign_out", "").status() == 204
   Customer {
     people: [owner],
     staff: [copy office],
@@ -64,9 +70,7 @@ fn set_up_store(name: Str) -> Customer {
       "/_calls/threads/reword",
     ],
     refused: [(signed_out, "/_calls/account/me")],
-    leavers: [
-      (leaver, office.new_call(Server.people.set_disabled(id_of(office, "left-{name}"), true))),
-    ],
+    leavers: [(leaver, office.new_call(Server.people.set_disabled(leaver_id, true)))],
   }
 }
 
@@ -83,6 +87,16 @@ test "only a coordinator can tell what an owner's email address is" {
       () => office.post_call(Server.people.invite_owner(alder, "Ann", "ann@example.com")),
       () => office.post_call(Server.people.invite_owner(alder, "Ann", "amy@example.com")),
     )
+  })
+}
+
+test "an owner can't tell whether two other stores are rivals" {
+  set_time_limit(5m)
+  two_worlds.run(play, worlds => {
+    Group { office, ann, bo, .. } = small_group()
+    (id, recording) = (start_thread(ann), making_rivals(office, "Alder", "Cedar"))
+    _ = worlds.secretly(owner: office, outsiders: [bo], () => office.post_call(recording))
+    look_around(bo, id)
   })
 }
 

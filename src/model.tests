@@ -13,21 +13,37 @@ const shop_names = ["a", "b", "c"]
 type Who = Int where 0 <= it <= 2
 type Which = Int where 1 <= it <= 2
 
-type Step = start(Who) | join(Who, Which) | leave(Who, Which) | record(Who) | end(Who) | erase(Who)
+type Step =
+  | start(Who)
+  | start_parallel(Who, Which)
+  | join(Who, Which)
+  | leave(Who, Which)
+  | record(Who)
+  | end(Who)
+  | erase(Who)
 
 // With three stores, a pair can be named by the store that isn't in it.
 fn pair_without(who: Who) -> (Int, Int) { ((who + 1) % 3, (who + 2) % 3) }
 
 // Each thread has its own list of the pairs that it keeps apart.
-data Room { apart: List<Bool>, ever: List<Bool>, inside: List<Bool>, refused: List<Bool> }
+data Room {
+  subject: Int,
+  apart: List<Bool>,
+  ever: List<Bool>,
+  inside: List<Bool>,
+  refused: List<Bool>,
+}
+
 data Model { competing: List<Bool> = [false, false, false], rooms: List<Room> = [] }
 
+fn Room.has_had_rival(self, who: Who) -> Bool {
+  [0, 1, 2].any(other => other != who and @ever[other] and @apart[3 - who - other])
+}
+
 fn Room.join(edit self, who: Who) -> Bool {
-  for other in 0..3 {
-    if other != who and @ever[other] and @apart[3 - who - other] {
-      @refused[who] = true
-      return false
-    }
+  if @has_had_rival(who) {
+    @refused[who] = true
+    return false
   }
 
   (@ever[who], @inside[who]) = (true, true)
@@ -43,13 +59,30 @@ fn Room.divide(edit self, pair: Who) {
   }
 }
 
-test "the server admits, removes and counts just as a plain model does" (steps: [Step; 14])
-    with scenarios {
+fn Model.add_room(edit self, who: Who, subject: Int) {
+  nobody: List<Bool> = [false, false, false]
+  var room = Room { subject, apart: @competing, ever: nobody, inside: nobody, refused: nobody }
+  _ = room.join(who)
+  @rooms.push(room)
+}
+
+test "the server admits, removes and counts just as a plain model does" (
+  starts_shut_out: Bool,
+  steps: [Step; 14],
+) with scenarios {
   set_time_limit(5m)
   play(() => {
     (office, owners) = (signed_in("admin"), shop_names.map(name => new_owner(name)))
     var model = Model {}
     for who in 0..2 { take_step(edit model, office, owners, :start(who)) }
+
+    // Few stories would get a store shut out by chance, and then try a parallel thread.
+    if starts_shut_out {
+      for step in [Step.record(2), :join(0, 1), :join(1, 2)] {
+        take_step(edit model, office, owners, step)
+      }
+    }
+
     for step in steps {
       take_step(edit model, office, owners, step)
       for i, room in model.rooms {
@@ -67,11 +100,21 @@ test "the server admits, removes and counts just as a plain model does" (steps: 
 fn take_step(edit model: Model, office: TestClient, owners: [TestClient], step: Step) {
   match step {
     :start(who) => {
-      nobody: List<Bool> = [false, false, false]
-      var room = Room { apart: model.competing, ever: nobody, inside: nobody, refused: nobody }
-      _ = room.join(who)
-      model.rooms.push(room)
+      model.add_room(who, model.rooms.size + 1)
       expect start_thread(owners[who]) == model.rooms.size
+    }
+    :start_parallel(who, which) => {
+      id = model.rooms.size + 1 - which
+      beside = copy model.rooms[id - 1]
+      may_start = beside.refused[who]
+        and beside.has_had_rival(who)
+        and not model.rooms.any(room => room.subject == beside.subject and room.inside[who])
+      is_refused = owners[who].send(Server.threads.start_parallel(id, "Hello")) fails _
+      expect is_refused != may_start
+      if may_start {
+        model.add_room(who, beside.subject)
+        expect owners[who].send(Server.threads.page(model.rooms.size)).subject.id == beside.subject
+      }
     }
     :join(who, which) => {
       id = model.rooms.size + 1 - which
