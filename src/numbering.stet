@@ -32,7 +32,10 @@ fn are_numbered_in_order(before: State, after: State) -> Bool {
 
 // A seat in a thread that's yet to be started would be past the line.
 fn seats_are_in_threads(before: State, after: State) -> Bool {
-  after.seats.all_changes(before.seats, (key, _, _) => after.threads.has(key.0))
+  after.seats.all_changes(
+    before.seats,
+    (key, old_seat, _) => old_seat is not none or after.threads.has(key.0),
+  )
 }
 
 fn ends_at_newest_thread(before: State, after: State) -> Bool {

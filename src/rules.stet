@@ -123,7 +123,9 @@ pub State is saved_state.Stored {
       after.numbers_threads_in_order()
     }
 
-    checks.guard_rule("a seat is in a thread that exists", seats_are_in_threads(before, after))
+    kept_places =
+      checks.keeps_rule("a seat is in a thread that exists", seats_are_in_threads(before, after))
+    proved require kept_places
 
     are_apart = rivals_stay_apart(before, after)
     checks.guard_rule("no store is inside a thread that its rival has been in", are_apart)
