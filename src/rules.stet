@@ -45,6 +45,9 @@ pub State is saved_state.Stored {
     proved require kept_line
 
     if not tx.skips_proof {
+      // The invariants would refuse a change that brought rivals together. None gets that far.
+      proved require if before.keeps_rivals_apart() { after.keeps_rivals_apart() }
+
       proved require if before.numbers_threads_in_order() {
         divided_threads_stay_divided(before, after)
       }
@@ -134,7 +137,7 @@ pub State is saved_state.Stored {
     is_safe_start = before.seats.size() > 0 or after.has_only_safe_seats()
     checks.guard_rule("the saved seats keep rivals apart", is_safe_start)
 
-    // So rivals are apart whenever the server starts, and every mutation is proved to keep them so.
+    // So rivals are apart in whatever is saved, including the rows that a release starts with.
     proved require if before.keeps_rivals_apart() and is_safe_start and checks.have_passed() {
       after.keeps_rivals_apart()
     }
