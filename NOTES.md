@@ -4,8 +4,8 @@
 The brief is silent on these. Each has the answer that the app gives today.
 
 1. **What if two stores are recorded as rivals after they've shared a thread?** Both are taken out of it at once, since each one's words are there, and the thread goes on for the others. What they had already read can't be taken back.
-2. **What if two stores stop competing?** They can share threads that are started from then on. Older threads stay divided, since people spoke there on that promise. A rivalry that was a mistake can be erased instead, which opens the older threads too.
-3. **Is it acceptable that being shut out tells you something?** It tells you that one of your rivals has been in the thread, so a store with just one rival knows which. A parallel thread hints at its starter in the same way. To keep that small, nobody is told before they press Join, a refusal never names a store, and the coordinator sees every refusal. The coordinator, who knows all the rivalries, can work out the same things from the refusals.
+2. **What if two stores stop competing?** They can share threads that are started from then on. Older threads stay divided, since people spoke there on that promise. A rivalry that was a mistake can be erased instead, which opens the older threads too. A pair has just one record, so if an ended rivalry is recorded again by mistake, erasing it also opens the threads that the first one divided. Ending it again keeps them closed.
+3. **Is it acceptable that being shut out tells you something?** It tells you that one of your rivals has been in the thread, so a store with just one rival knows which. A parallel thread hints at its starter in the same way. To keep that small, nobody is told before they press Join, a refusal never names a store, and the coordinator sees every refusal. A store that has been refused goes on seeing whether it's blocked from that thread. So if that rivalry is erased, it can tell without asking again when another of its rivals has been there. The coordinator, who knows all the rivalries, can work out the same things from the refusals.
 4. **May the coordinator read threads?** No, since only those admitted can. So nobody moderates posts, though the coordinator can reword a title. The coordinator is still trusted, since they could invite an address of their own as an owner. That name would then be listed in each of the store's threads.
 5. **Does a store that left without writing anything still block its rivals?** Yes. It has read the thread, and it may come back.
 
@@ -20,17 +20,19 @@ The brief is silent on these. Each has the answer that the app gives today.
 - No store is ever in a thread with its rival, even if they press Join together.
 - A store that has left a thread still keeps its rivals out of it.
 - A store is let into any thread that none of its rivals has been in.
-- Only the owners of a store that's inside a thread can read it or write in it.
+- Only the owners of a store that's inside a thread can read it, write in it or mark its posts.
 - From outside, nobody is shown who started a thread, who is in it or how busy it is.
-- Only its own owners can take a store into a thread.
+- Nobody is shown how far someone else has read.
+- Only its own owners can take a store into a thread. Only they, or a new rivalry, can take it out.
+- A thread that a rivalry divided stays divided after the rivalry ends.
 - A store that's shut out of a thread can start a parallel one on the same subject, under the same rules.
 - A post stays in its thread for good, in its author's name, and only its author can correct it.
 
 ### Stores
 - Rivalry goes both ways, and no store is its own rival.
 - Only a coordinator can change the stores, their owners or the rivalries.
-- An account never moves to another store, since it would take along what it has read.
-- Each time that a store is shut out of a thread is counted, once for that thread, and is never erased.
+- An account never moves to another store, since it would take along what it has read. Nor is one account both an owner and a coordinator.
+- Each time that a store is shut out of a thread is counted, once for that thread, and is never erased. Nothing else is counted.
 
 ## Other rules that a user would notice
 - A store joins or leaves as a whole. All of its owners share its threads, but each has their own unread posts.

@@ -15,31 +15,48 @@ Open http://127.0.0.1:8081 and sign in as that coordinator. Add some stores, and
     stet accept     # records the saved types, after they change
 
 ## What's proved
-These hold for every mutation, including any that's added later. They rely on Stet's store and sign-in.
+All of this relies on Stet's store and sign-in, and says nothing of a call that panics. Nothing about the page is proved.
 
-- No store is inside a thread that its recorded rival is in or has left. The record of who has been in a thread is never erased, and nor is an exclusion.
-- Only a store's own owners take it into a thread, and only those inside a thread write in it.
-- Only a coordinator changes the stores, their owners or the rivalries, and no change moves an account from one store to another.
+**For every mutation,** including any that's added later (src/rules.stet):
+- No store is inside a thread that its recorded rival is in or has left.
+- Threads are numbered from 1 with no gaps. A thread that a rivalry divides stays divided when the rivalry ends, and only erasing the rivalry opens it.
+- Only a store's own owners take it into a thread. A coordinator can take it out only of a thread that a rival has been in, and that's counted as an exclusion.
+- Any other exclusion is recorded only for a store's own owner, in a thread that a rival has been in. Each has the time that it happened.
+- Only an owner whose store is inside a thread can start it, write in it or mark its posts. They mark only for themselves, and can't call their own post helpful.
+- A post stays in its thread, with its author and its time. Only its author edits it, and it then says so.
+- Only a coordinator changes the stores, their owners, the rivalries or a title. An account never leaves its store, even to come back under another.
+- No store, thread or exclusion is ever erased, and nor is the record of who has been in a thread.
 
-These are proved of the functions that decide. That each export calls them with the right user and thread is only tested.
+A new release tests the rows that it starts with for the first rule and for the numbering. It can't tell whether earlier changes kept the others.
 
-- A store is let in exactly when none of its rivals has been in the thread, and otherwise the refusal is recorded.
-- A saved post can be opened only for an owner whose store is inside its thread, and never for a coordinator. The rules also open posts, to check their authors.
-- Ending a rivalry leaves the existing threads divided.
+**For the calls that the page makes,** so that refusing everyone wouldn't pass:
+- Join admits an owner's store exactly when none of its rivals has been in the thread, and otherwise records the refusal.
+- Any owner can start a thread, and is then inside it.
+- Reading, replying and leaving work exactly for the owners of a store that's inside. What's then saved or shown is only tested.
+
+**For secrets** (src/privacy.stet):
+- The board, its search, a thread's page and its conversation give someone the same reply, or the same refusal, whatever has happened in the threads that they're not inside: who is there or has left, the posts, their edits and their helpful marks. Nor do they depend on anyone else's bookmarks, or on another store's exclusions. The one exception is that a store which has been refused can see whether it's still blocked.
+- The coordinator's report, and their lists of stores and rivalries, depend on nothing inside a thread but the exclusions.
+- A reply, an edit, a helpful mark or a leaving changes nothing that an outsider's queries depend on. A bookmark changes nothing that anyone else's do.
+
+Those proofs list the calls by hand, so they don't cover one that's added later. They leave out the list of people, what a mutation answers, and timing. For later code there's the compiler, which lets no other module reach a thread's posts, their count, its list of stores or its marks without an `Insider`. It's proved that only an owner whose store is inside gets one. src/access.stet can also ask where a single store stands.
 
 ## What's only checked or tested
-Each change is checked, as it's saved, for these: a post is locked to the thread that it's in, it's never removed, only its author edits it, and only a coordinator rewords a title.
+Each change is checked, as it's saved, for these:
+- A rivalry is between two different stores that exist.
+- Nobody is both an owner and a coordinator.
+- Only a coordinator sets someone else's name, and a name is only removed along with its account.
 
-The rest is tested, and nothing about the page is proved.
-
-- That outsiders can't tell who started a thread, who has joined it or whether anyone has written. The tests play a scene with and without the secret, and compare every reply. They don't compare timing, and they leave out the answer to Join, which does tell a store that some rival has been there.
+The rest is tested.
+- That no route tells an outsider who started a thread or a parallel one, or of a join, a refusal, a reply, an edit, a helpful mark, a leaving or how far someone has read. The same goes for an owner's email address, and for a rivalry between two other stores. The tests play a scene with and without the secret, and compare every reply, including a mutation's. They find new routes by themselves, and don't compare timing. They leave out Join where it would let the outsider in, or tell them that a rival has been there.
+- That visitors and disabled accounts are refused, and that owners can't use the coordinator's queries.
 - Rivals pressing Join together, both in simulation and on the built server, as well as crashes, lost replies and screens that are out of date.
-- Parallel threads, search, unread posts and the coordinator's figures. Generated stories compare admissions and exclusion counts with a plain model.
+- Who may start a parallel thread, what a search finds, unread posts and the coordinator's figures. Generated stories compare admissions, parallel threads and exclusion counts with a plain model.
 
 Whoever runs the server can read its files, which aren't encrypted.
 
 ## Finding your way
-- src/ is the server. Start with seating.stet, which decides who gets in, then rules.stet and access.stet. The code calls a store a "shop", since "store" is Stet's database.
+- src/ is the server. Start with seating.stet, which decides who gets in, then rules.stet, access.stet and inside.stet. The code calls a store a "shop", since "store" is Stet's database.
 - site/ is the page, which starts in site/src/app.stet, and share/ has what both use.
 - The page uses Stet's look, data tables, pagination, dialogs, toasts, avatars, relative times and MultiSelect. It leaves out widgets/tabs, since All and Joined filter one list and aren't panels, and SearchableSelect, since a plain select is enough for one group's stores.
 
