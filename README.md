@@ -22,7 +22,7 @@ All of this relies on Stet's store and sign-in, and says nothing of a call that 
 - Threads are numbered from 1 with no gaps. A thread that a rivalry divides stays divided when the rivalry ends, and only erasing the rivalry opens it.
 - Only a store's own owners take it into a thread. A coordinator can take it out only of a thread that a rival has been in, and that's counted as an exclusion.
 - Any other exclusion is recorded only for a store's own owner, in a thread that a rival has been in. Each has the time that it happened.
-- Only an owner whose store is inside a thread can start it, write in it or mark its posts. They mark only for themselves, and can't call their own post helpful.
+- A thread begins with its starter's store inside. Only an owner whose store is inside writes in it or marks its posts. They mark only for themselves, and can't call their own post helpful.
 - A post stays in its thread, with its author and its time. Only its author edits it, and it then says so.
 - Only a coordinator changes the stores, their owners, the rivalries or a title. An account never leaves its store, even to come back under another.
 - No store, thread or exclusion is ever erased, and nor is the record of who has been in a thread.
@@ -51,6 +51,7 @@ The rest is tested.
 - That no route tells an outsider who started a thread or a parallel one, or of a join, a refusal, a reply, an edit, a helpful mark, a leaving or how far someone has read. The same goes for an owner's email address, and for a rivalry between two other stores. The tests play a scene with and without the secret, and compare every reply, including a mutation's. They find new routes by themselves, and don't compare timing. They leave out Join where it would let the outsider in, or tell them that a rival has been there.
 - That visitors and disabled accounts are refused, and that owners can't use the coordinator's queries.
 - Rivals pressing Join together, both in simulation and on the built server, as well as crashes, lost replies and screens that are out of date.
+- That no generated request panics or breaks a rule. The search never gets as far as withdrawing an invitation or setting a password, which have scenes of their own.
 - Who may start a parallel thread, what a search finds, unread posts and the coordinator's figures. Generated stories compare admissions, parallel threads and exclusion counts with a plain model.
 
 Whoever runs the server can read its files, which aren't encrypted.
