@@ -112,3 +112,17 @@ test "stores that compete again are taken out of the threads that they shared me
     expect words_in(ann, id) is none and words_in(bo, id) is none
   })
 }
+
+test "erasing a rivalry that was recorded again by mistake leaves the first one's threads divided" {
+  play(() => {
+    Group { office, ann, bo, .. } = small_group()
+    older = start_thread(ann)
+    office.send(Server.rivalries.end(Seen.of(office.send(Server.rivalries.list())[0])))
+    (first, newer) = (office.send(Server.rivalries.list()), start_thread(ann))
+
+    office.send(making_rivals(office, "Alder", "Birch"))
+    office.send(Server.rivalries.erase(Seen.of(office.send(Server.rivalries.list())[0])))
+    expect not gets_in(bo, older) and gets_in(bo, newer)
+    expect office.send(Server.rivalries.list()) == first
+  })
+}
