@@ -25,19 +25,22 @@ type Step =
 // With three stores, a pair can be named by the store that isn't in it.
 fn pair_without(who: Who) -> (Int, Int) { ((who + 1) % 3, (who + 2) % 3) }
 
-// Each thread has its own list of the pairs that it keeps apart.
+// Each recording of a rivalry has an id, and each thread lists those that divide it.
+data Recording { id: Int, pair: Who }
+
 data Room {
   subject: Int,
-  apart: List<Bool>,
+  divided_by: List<Recording>,
   ever: List<Bool>,
   inside: List<Bool>,
   refused: List<Bool>,
 }
 
-data Model { competing: List<Bool> = [false, false, false], rooms: List<Room> = [] }
+// `recorded` has all that haven't been erased, and `current` has those that haven't ended either.
+data Model { recorded: List<Recording> = [], current: List<Recording> = [], rooms: List<Room> = [] }
 
 fn Room.has_had_rival(self, who: Who) -> Bool {
-  [0, 1, 2].any(other => other != who and @ever[other] and @apart[3 - who - other])
+  @divided_by.any(it => it.pair != who and @ever[3 - who - it.pair])
 }
 
 fn Room.join(edit self, who: Who) -> Bool {
@@ -50,9 +53,9 @@ fn Room.join(edit self, who: Who) -> Bool {
   true
 }
 
-fn Room.divide(edit self, pair: Who) {
-  (one, other) = pair_without(pair)
-  @apart[pair] = true
+fn Room.divide(edit self, recording: Recording) {
+  (one, other) = pair_without(recording.pair)
+  @divided_by.push(recording)
   if not (@ever[one] and @ever[other]) { return }
   for who in [one, other] {
     if @inside[who] { (@inside[who], @refused[who]) = (false, true) }
@@ -61,7 +64,7 @@ fn Room.divide(edit self, pair: Who) {
 
 fn Model.add_room(edit self, who: Who, subject: Int) {
   nobody: List<Bool> = [false, false, false]
-  var room = Room { subject, apart: @competing, ever: nobody, inside: nobody, refused: nobody }
+  var room = Room { subject, divided_by: @current, ever: nobody, inside: nobody, refused: nobody }
   _ = room.join(who)
   @rooms.push(room)
 }
@@ -71,17 +74,35 @@ test "the server admits, removes and counts just as a plain model does" (
   steps: [Step; 14],
 ) with scenarios {
   set_time_limit(5m)
+
+  // Few stories would get a store shut out by chance, and then try a parallel thread.
+  opening: List<Step> = if starts_shut_out { [:record(2), :join(0, 1), :join(1, 2)] } else { [] }
+  play_story(opening + List.filled_by(steps.size, i => steps[i]))
+}
+
+// Few would come back to one pair often enough, either.
+type Turn = start | record | end | erase
+
+test "a pair's rivalries divide threads as in the model, however often they come and go" (
+  turns: [Turn; 10],
+) with scenarios {
+  set_time_limit(5m)
+  opening: List<Step> = [:record(2), :end(2)]
+  play_story(
+    opening + turns.map(turn => match turn {
+      :start => Step.start(0)
+      :record => :record(2)
+      :end => :end(2)
+      :erase => :erase(2)
+    })
+  )
+}
+
+fn play_story(steps: [Step]) {
   play(() => {
     (office, owners) = (signed_in("admin"), shop_names.map(name => new_owner(name)))
     var model = Model {}
     for who in 0..2 { take_step(edit model, office, owners, :start(who)) }
-
-    // Few stories would get a store shut out by chance, and then try a parallel thread.
-    if starts_shut_out {
-      for step in [Step.record(2), :join(0, 1), :join(1, 2)] {
-        take_step(edit model, office, owners, step)
-      }
-    }
 
     for step in steps {
       take_step(edit model, office, owners, step)
@@ -93,6 +114,13 @@ test "the server admits, removes and counts just as a plain model does" (
     tallies = office.send(Server.exclusions.report(:all_time)).shops.sorted_by(it => it.label[..])
     for who in 0..3 {
       expect tallies[who].shut_out == model.rooms.count(room => room.refused[who])
+    }
+
+    // This shows whom each thread keeps out by the end.
+    for i in 0..model.rooms.size {
+      for who in 0..3 {
+        expect gets_in(owners[who], i + 1) == model.rooms[i].join(who)
+      }
     }
   })
 }
@@ -128,18 +156,26 @@ fn take_step(edit model: Model, office: TestClient, owners: [TestClient], step: 
     }
     :record(pair) => {
       (one, other) = ids_of(office, pair)
-      expect (office.send(Server.rivalries.record(one, other, "")) fails _) == model.competing[pair]
-      model.competing[pair] = true
-      for edit room in model.rooms { room.divide(pair) }
+      is_refused = office.send(Server.rivalries.record(one, other, "")) fails _
+      expect is_refused == model.current.any(it => it.pair == pair)
+      if is_refused { return }
+      recording = Recording { id: (model.recorded.last()?.id else 0) + 1, pair }
+      model.recorded.push(recording)
+      model.current.push(recording)
+      for edit room in model.rooms { room.divide(recording) }
     }
     :end(pair) => {
       office.send(Server.rivalries.end(seen_rivalry(office, pair) else return))
-      model.competing[pair] = false
+      model.current.retain(it => it.pair != pair)
     }
     :erase(pair) => {
-      office.send(Server.rivalries.erase(seen_rivalry(office, pair) else return))
-      model.competing[pair] = false
-      for edit room in model.rooms { room.apart[pair] = false }
+      seen = seen_rivalry(office, pair)
+      expect (seen is not none) == model.recorded.any(it => it.pair == pair)
+      office.send(Server.rivalries.erase(seen else return))
+      mistake = copy (model.recorded.last_where(it => it.pair == pair) else never)
+      model.recorded.retain(it => it != mistake)
+      model.current.retain(it => it != mistake)
+      for edit room in model.rooms { room.divided_by.retain(it => it != mistake) }
     }
   }
 }

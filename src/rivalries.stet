@@ -62,8 +62,32 @@ export mutation erase(_: Staff, edit db: State, seen: Seen<ListedRivalry>) {
 
 // Returns the key of a rivalry, so long as it's still as the coordinator saw it.
 fn unchanged_key(db: State, seen: Seen<ListedRivalry>) -> (Text, Text) {
-  key = state.pair(seen.value.first.id, seen.value.second.id)
+  key = key_of(seen.value)
   saved = db.rivalries.get(key) else fail calls.not_found("That rivalry has been erased.")
   seen.check_unchanged(describe(db, key, saved))
   key
+}
+
+fn key_of(listed: ListedRivalry) -> (Text, Text) { state.pair(listed.first.id, listed.second.id) }
+
+// The harm: putting a mistake right opens threads that a real rivalry had divided. So whatever was
+// recorded before, and even if the mistake was ended first, erasing it leaves the rivalries just as
+// they were. Nothing calls this.
+pub fn erasing_undoes_one_recording(
+  coordinator: Staff,
+  edit db: State,
+  now: Now,
+  mistake: (Text, Text, Note),
+  ending: Seen<ListedRivalry>?,
+  erasing: Seen<ListedRivalry>,
+) {
+  require key_of(erasing.value) == state.pair(mistake.0, mistake.1)
+  require if ending is some(seen) { key_of(seen.value) == key_of(erasing.value) }
+  claim if succeeds {
+    every key: (Text, Text) { identical(db.rivalries.row(key), (old db).rivalries.row(key)) }
+  }
+
+  record(coordinator, edit db, now, mistake.0, mistake.1, mistake.2)
+  if ending is some(seen) { end(coordinator, edit db, seen) }
+  erase(coordinator, edit db, erasing)
 }
