@@ -4,7 +4,7 @@
 The brief is silent on these. Each has the answer that the app gives today.
 
 1. **What if two stores are recorded as rivals after they've shared a thread?** Both are taken out of it at once, since each one's words are there, and the thread goes on for the others. What they had already read can't be taken back.
-2. **What if two stores stop competing?** They can share threads that are started from then on. Older threads stay divided, since people spoke there on that promise. A rivalry that was a mistake can be erased instead, which opens the older threads too. A pair has just one record, so if an ended rivalry is recorded again by mistake, erasing it also opens the threads that the first one divided. Ending it again keeps them closed.
+2. **What if two stores stop competing?** They can share threads that are started from then on. Older threads stay divided, since people spoke there on that promise. A rivalry that was a mistake can be erased instead, which opens the older threads too.
 3. **Is it acceptable that being shut out tells you something?** It tells you that one of your rivals has been in the thread, so a store with just one rival knows which. A parallel thread hints at its starter in the same way. To keep that small, nobody is told before they press Join, a refusal never names a store, and the coordinator sees every refusal. A store that has been refused goes on seeing whether it's blocked from that thread. So if that rivalry is erased, it can tell without asking again when another of its rivals has been there. The coordinator, who knows all the rivalries, can work out the same things from the refusals.
 4. **May the coordinator read threads?** No, since only those admitted can. So nobody moderates posts, though the coordinator can reword a title. The coordinator is still trusted, since they could invite an address of their own as an owner. That name would then be listed in each of the store's threads.
 5. **Does a store that left without writing anything still block its rivals?** Yes. It has read the thread, and it may come back.
@@ -24,7 +24,7 @@ The brief is silent on these. Each has the answer that the app gives today.
 - From outside, nobody is shown who started a thread, who is in it or how busy it is.
 - Nobody is shown how far someone else has read.
 - Only its own owners can take a store into a thread. Only they, or a new rivalry, can take it out.
-- A thread that a rivalry divided stays divided after the rivalry ends.
+- A thread that a rivalry divided stays divided after the rivalry ends. If the pair is recorded again, erasing that record brings back the ended one.
 - A store that's shut out of a thread can start a parallel one on the same subject, under the same rules.
 - A post stays in its thread for good, in its author's name, and only its author can correct it.
 

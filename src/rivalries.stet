@@ -9,8 +9,16 @@ import ./state { Note, State }
 pub data Side { id: Text, label: Text }
 pub Side is fields.Fields
 
-// The two sides are in the order of their names.
-pub data ListedRivalry { first: Side, second: Side, note: Text, since: Moment, has_ended: Bool }
+// The two sides are in the order of their names. `has_earlier` says that they were rivals before.
+pub data ListedRivalry {
+  first: Side,
+  second: Side,
+  note: Text,
+  since: Moment,
+  has_ended: Bool,
+  has_earlier: Bool,
+}
+
 pub ListedRivalry is fields.Fields
 
 export query list(_: Staff, db: State) -> List<ListedRivalry> {
@@ -27,6 +35,7 @@ fn describe(db: State, key: (Text, Text), rivalry: state.Rivalry) -> ListedRival
     note: rivalry.note,
     since: rivalry.since,
     has_ended: rivalry.has_ended(),
+    has_earlier: not rivalry.earlier.is_empty(),
   }
 }
 
@@ -57,7 +66,7 @@ export mutation end(_: Staff, edit db: State, seen: Seen<ListedRivalry>) {
 
 // For a rivalry that was recorded by mistake.
 export mutation erase(_: Staff, edit db: State, seen: Seen<ListedRivalry>) {
-  db.rivalries.remove(unchanged_key(db, seen))
+  db.erase_rivalry(unchanged_key(db, seen))
 }
 
 // Returns the key of a rivalry, so long as it's still as the coordinator saw it.
@@ -84,7 +93,9 @@ pub fn erasing_undoes_one_recording(
   require key_of(erasing.value) == state.pair(mistake.0, mistake.1)
   require if ending is some(seen) { key_of(seen.value) == key_of(erasing.value) }
   claim if succeeds {
-    every key: (Text, Text) { identical(db.rivalries.row(key), (old db).rivalries.row(key)) }
+    every key: (Text, Text) {
+      identical(db.rivalries.row(key), (old db).rivalries.row(key))
+    }
   }
 
   record(coordinator, edit db, now, mistake.0, mistake.1, mistake.2)

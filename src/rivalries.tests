@@ -113,7 +113,8 @@ test "stores that compete again are taken out of the threads that they shared me
   })
 }
 
-test "erasing a rivalry that was recorded again by mistake leaves the first one's threads divided" {
+test "erasing a rivalry that was recorded again by mistake leaves the first one's threads divided"
+    with test_tabs {
   play(() => {
     Group { office, ann, bo, .. } = small_group()
     older = start_thread(ann)
@@ -121,7 +122,14 @@ test "erasing a rivalry that was recorded again by mistake leaves the first one'
     (first, newer) = (office.send(Server.rivalries.list()), start_thread(ann))
 
     office.send(making_rivals(office, "Alder", "Birch"))
-    office.send(Server.rivalries.erase(Seen.of(office.send(Server.rivalries.list())[0])))
+    erasing = Server.rivalries.erase(Seen.of(office.send(Server.rivalries.list())[0]))
+    tab = office.open_tab("/rivalries")
+    tab.click("Erase the rivalry of Alder, Lee and Birch, Lee")
+    expect tab.has_text(css("dialog"), "Threads from their earlier rivalry will stay divided.")
+    tab.click(css("dialog button", text: "Erase"))
+
+    // A second coordinator who erases the same mistake mustn't erase the first rivalry instead.
+    expect office.send(erasing) fails e and e.code == "changed_elsewhere"
     expect not gets_in(bo, older) and gets_in(bo, newer)
     expect office.send(Server.rivalries.list()) == first
   })

@@ -32,10 +32,30 @@ pub OwnerIndexes is store.Indexes<Text, Text> {
 }
 
 // Once a rivalry has ended, it still covers the threads up to `last_thread`, which is the newest
-// that there was by then.
-pub data Rivalry { note: Note, since: Moment, last_thread: Int? = none }
+// that there was by then. `earlier` has the pair's rivalries that ended before this one was
+// recorded, oldest first. This one covers all that they did, so they only matter if it's erased.
+pub data Rivalry {
+  note: Note,
+  since: Moment,
+  last_thread: Int? = none,
+  earlier: List<EndedRivalry> = [],
+}
+
+pub data EndedRivalry { note: Note, since: Moment, last_thread: Int }
 
 pub fn Rivalry.has_ended(self) -> Bool { @last_thread is not none }
+
+// The pair's rivalries that have ended, including this one if it has.
+fn Rivalry.all_ended(self) -> List<EndedRivalry> {
+  last_thread = @last_thread else return @earlier
+  @earlier + [EndedRivalry { note: @note, since: @since, last_thread }]
+}
+
+// The pair's row as it was before this rivalry was recorded.
+fn Rivalry.previous(self) -> Rivalry? {
+  EndedRivalry { note, since, last_thread } = try @earlier.last()
+  Rivalry { note, since, last_thread, earlier: @earlier[..@earlier.size - 1] }
+}
 
 // This finds only the rivalries that haven't ended.
 pub data RivalryIndexes { shop: store.Index<Text> }

@@ -44,6 +44,12 @@ pub State is saved_state.Stored {
     )
     proved require kept_line
 
+    kept_earlier = tx.keeps_rule(
+      "an ended rivalry is kept until it's erased itself",
+      keeps_earlier_rivalries(before, after),
+    )
+    proved require kept_earlier
+
     if not tx.skips_proof {
       // The invariants would refuse a change that brought rivals together. None gets that far.
       proved require if before.keeps_rivals_apart() { after.keeps_rivals_apart() }

@@ -76,6 +76,7 @@ pub fn State.record_rivalry(edit self, one: Str, other: Str, note: Note, now: Mo
   claim if (old self).keeps_rivals_apart() { @keeps_rivals_apart() }
   claim @has_taken_out(old self, one, other, (old self).shared_threads(one, other), now)
   claim @has_only_separated_rivals(old self, now)
+  claim @has_only_recorded_rivalries(old self)
   claim every id: Int, shop_id: Text {
     if (old self).has_had_rival(id, shop_id) { @has_had_rival(id, shop_id) }
   }
@@ -89,7 +90,8 @@ pub fn State.record_rivalry(edit self, one: Str, other: Str, note: Note, now: Mo
     @take_out(thread_id, other, now)
   }
 
-  @rivalries.put(pair(one, other), Rivalry { note, since: now })
+  earlier = @rivalries.get(pair(one, other))?.all_ended() else []
+  @rivalries.put(pair(one, other), Rivalry { note, since: now, earlier })
 }
 
 // Since `was`, those two stores have been taken out of these threads, and each time was counted.
@@ -126,6 +128,16 @@ pub spec fn State.has_only_separated_rivals(self, was: State, now: Moment) -> Bo
   }
 }
 
+// Since `was`, any rivalry that has changed was recorded afresh, and keeps those that had ended.
+pub spec fn State.has_only_recorded_rivalries(self, was: State) -> Bool {
+  every key: (Text, Text) {
+    @rivalries.row(key) == was.rivalries.row(key)
+      or (@rivalries.row(key) is some(now)
+        and not now.has_ended()
+        and now.earlier == (was.rivalries.row(key)?.all_ended() else []))
+  }
+}
+
 pub spec fn State.has_had_rival(self, thread_id: Int, shop_id: Str) -> Bool {
   any other: Text {
     @has_seat(thread_id, other) and @are_rivals_in(thread_id, shop_id, other)
@@ -149,6 +161,23 @@ pub fn State.end_rivalry(edit self, key: (Text, Text)) {
   rivalry = @rivalries.get(key) else return
   if rivalry.has_ended() { return }
   @rivalries.put(key, Rivalry { ..rivalry, last_thread: @threads.size() })
+}
+
+// Only the pair's latest rivalry goes, so the threads that an earlier one divided stay divided.
+pub fn State.erase_rivalry(edit self, key: (Text, Text)) {
+  rivalry = @rivalries.get(key) else return
+  some(previous) = rivalry.previous() else {
+    @rivalries.remove(key)
+    return
+  }
+
+  if previous.last_thread is some(first)
+      and rivalry.last_thread is some(second)
+      and first > second {
+    panic("a later rivalry ends at a later thread")
+  }
+
+  @rivalries.put(key, previous)
 }
 
 // The threads that both stores have been in.

@@ -39,6 +39,7 @@ export mutation add(
   check_is_distinct(db, id, details)
   for rival_id in rival_ids {
     invariant db.has_only_separated_rivals(old db, tx.now)
+    invariant db.has_only_recorded_rivalries(old db)
     invariant if (old db).keeps_rivals_apart() { db.keeps_rivals_apart() }
 
     _ = access.shop(db, coordinator, rival_id)

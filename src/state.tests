@@ -252,9 +252,34 @@ test "an ended rivalry's line doesn't move, though the rivalry can begin again" 
   var before = sample_state()
   before.rivalries.put(("alder", "birch"), Rivalry { ..a_rivalry, last_thread: 2 })
   last: Int? = each(some(1), some(2), some(3), none)
-  edited = Rivalry { ..a_rivalry, note: "Edited", last_thread: last }
+  earlier: List<EndedRivalry> = if last is none { [ended_at(2)] } else { [] }
+  edited = Rivalry { ..a_rivalry, note: "Edited", last_thread: last, earlier }
   broken = broken_rule(before, "coordinator", db => db.rivalries.put(("alder", "birch"), edited))
   expect (broken is none) == (last is none or last == 2)
+}
+
+fn ended_at(last_thread: Int) -> EndedRivalry {
+  EndedRivalry { note: "", since: Moment.epoch(), last_thread }
+}
+
+test "an ended rivalry isn't lost when a later one is recorded or erased" {
+  var before = sample_state()
+  key: (Text, Text) = ("alder", "birch")
+  before.rivalries.put(key, Rivalry { ..a_rivalry, last_thread: 2, earlier: [ended_at(1)] })
+  (row, is_right): (Rivalry?, Bool) = each(
+    (some(Rivalry { ..a_rivalry, earlier: [ended_at(1), ended_at(2)] }), true),
+    (some(Rivalry { ..a_rivalry, earlier: [ended_at(1)] }), false),
+    (some(Rivalry { ..a_rivalry, last_thread: 1 }), true),
+    (some(Rivalry { ..a_rivalry, last_thread: 2 }), false),
+    (none, false),
+  )
+
+  broken = broken_rule(before, "coordinator", db => {
+    if row is some(rivalry) { db.rivalries.put(key, rivalry) } else { db.rivalries.remove(key) }
+  })
+
+  expect broken
+    == if is_right { none } else { some("an ended rivalry is kept until it's erased itself") }
 }
 
 // ## Accounts

@@ -58,7 +58,13 @@ pub view RivalryButtons(rivalry: ListedRivalry) {
   }
 
   fn erase() {
-    detail = "Do this only if it was a mistake. {@both} will be able to join each other's threads, and read all that's been said there."
+    kept = if rivalry.has_earlier {
+      " Threads from their earlier rivalry will stay divided."
+    } else {
+      ""
+    }
+
+    detail = "Do this only if it was a mistake. {@both} will be able to join each other's threads, and read all that's been said there.{kept}"
     if await dialog.confirm(
       "Erase this rivalry?",
       detail: detail,
