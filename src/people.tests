@@ -132,3 +132,17 @@ test "someone whose invitation was withdrawn gets a new account with the next on
     expect ann.send(Server.account.me()).shop_name == if is_owner { some("Birch") } else { none }
   })
 }
+
+test "a Resend that arrives after the invitation was withdrawn doesn't bring it back"
+    with test_tabs {
+  play(() => {
+    office = signed_in("admin")
+    office.send(Server.people.invite_owner(add_shop(office, "Alder"), "Di", "di@example.com"))
+    tab = office.open_tab("/people")
+    tab.set_network(:late_request(5s))
+    tab.click("Resend to di@example.com")
+    office.send(Server.people.withdraw(id_of(office, "di")))
+    scenarios.wait(20s)
+    expect office.send(Server.people.list()).map(it => copy it.name) == ["Coordinator"]
+  })
+}
