@@ -1,3 +1,4 @@
+import calls { ExportCall }
 import test_tabs { css }
 import server/scenarios { TestClient, anonymous, checkpoint }
 import ./account { mailed_code, signed_in }
@@ -11,13 +12,16 @@ with scenarios
 // Returns someone who has accepted an invitation, as a store's owner or else as a coordinator.
 pub fn invited(office: TestClient, name: Str, shop_id: Text?) -> TestClient {
   (since, email) = (checkpoint(), "{name.lower_ascii()}@example.com")
-  office.send(match shop_id {
-    some(id) => Server.people.invite_owner(id, name, email)
-    none => Server.people.invite_coordinator(name, email)
-  })
-
+  office.send(inviting(name, email, shop_id))
   anonymous().send(Server.reset.set_password(mailed_code(name, since), "a-password"))
   signed_in(name.lower_ascii())
+}
+
+fn inviting(name: Str, email: Str, shop_id: Text?) -> ExportCall<()> {
+  match shop_id {
+    some(id) => Server.people.invite_owner(id, name, email)
+    none => Server.people.invite_coordinator(name, email)
+  }
 }
 
 // Returns the owner of a new store, which is named after them.
@@ -144,5 +148,41 @@ test "a Resend that arrives after the invitation was withdrawn doesn't bring it 
     office.send(Server.people.withdraw(id_of(office, "di")))
     scenarios.wait(20s)
     expect office.send(Server.people.list()).map(it => copy it.name) == ["Coordinator"]
+  })
+}
+
+// What someone else does to Di's invitation while a button's request is on its way.
+type Meanwhile = withdraws | invites_elsewhere | corrects_name | accepts
+
+test "an account's buttons never add an account or change whose it is, however late they arrive"
+    with test_tabs {
+  set_time_limit(2m)
+  (button, meanwhile) = (each("Resend to", "Withdraw"), each(Meanwhile.all))
+  is_owner = each(true, false)
+  play(() => {
+    (office, since) = (signed_in("admin"), checkpoint())
+    (alder, birch) = (add_shop(office, "Alder"), add_shop(office, "Birch"))
+    shop_id = if is_owner { some(alder) } else { none }
+    office.send(inviting("Di", "di@example.com", shop_id))
+    (id, code) = (id_of(office, "di"), mailed_code("di", since))
+    tab = office.open_tab("/people")
+    tab.set_network(:late_request(5s))
+    tab.click("{button} di@example.com")
+
+    match meanwhile {
+      :withdraws => office.send(Server.people.withdraw(id))
+      :invites_elsewhere => {
+        office.send(Server.people.withdraw(id))
+        office.send(inviting("Di", "di@example.com", birch))
+      }
+      :corrects_name => office.send(inviting("Diana", "di@example.com", shop_id))
+      :accepts => anonymous().send(Server.reset.set_password(code, "a-password"))
+    }
+
+    before = office.send(Server.people.list())
+    scenarios.wait(20s)
+    is_withdrawn = button == "Withdraw" and meanwhile is :corrects_name
+    expect office.send(Server.people.list())
+      == before.filter(it => not (is_withdrawn and it.id == id))
   })
 }
