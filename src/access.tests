@@ -61,6 +61,8 @@ fn set_up_store(name: Str) -> Customer {
   leaver_id = id_of(office, "left-{name}")
   office.send(Server.people.invite_owner(shop_id, "Unwanted", "unwanted-{name}@example.com"))
   office.send(Server.people.withdraw(id_of(office, "unwanted-{name}")))
+  office.send(Server.people.invite_owner(shop_id, "Slow", "slow-{name}@example.com"))
+  office.send(Server.people.resend(id_of(office, "slow-{name}")))
   expect signed_out.post("/_calls/sign_out", "").status() == 204
   Customer {
     people: [owner],

@@ -99,6 +99,22 @@ Invitation is backend.Change {
   }
 }
 
+// This takes an id and not an address, so it can't bring back an invitation that was withdrawn.
+export mutation resend(_: Staff, id: Text) -> After<Reminder, ()> {
+  account_mail.check_can_send()
+  After(Reminder { id })
+}
+
+data Reminder { id: Text }
+
+Reminder is backend.Change {
+  fn save(self, coordinator: Staff, edit _db: State, edit tx: Tx) {
+    member = tx.members.get(@id) else fail calls.not_found("That invitation has been withdrawn.")
+    if not member.invited { fail calls.invalid("They've already accepted.") }
+    _ = password_reset.invite(edit tx, member.name, members.as_staff(coordinator), database)
+  }
+}
+
 // Removes someone who hasn't accepted, which ends their link and frees their address.
 export mutation withdraw(coordinator: Staff, edit db: State, edit tx: Tx, id: Text) {
   members.withdraw_invitation(edit tx, id, members.as_staff(coordinator), database)

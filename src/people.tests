@@ -146,8 +146,9 @@ test "a Resend that arrives after the invitation was withdrawn doesn't bring it 
     tab.set_network(:late_request(5s))
     tab.click("Resend to di@example.com")
     office.send(Server.people.withdraw(id_of(office, "di")))
-    scenarios.wait(20s)
+    scenarios.wait(6s)
     expect office.send(Server.people.list()).map(it => copy it.name) == ["Coordinator"]
+    expect tab.is_visible("That invitation has been withdrawn.")
   })
 }
 

@@ -51,11 +51,14 @@ pub view StatusBadge(status: Status) {
 
 pub view AccountButtons(person: Person) {
   if person.is_me { return }
-  if person.status is :invited and UserName.of(person.name) is some(name) {
+  if person.status is :invited {
     <button
       class="small ghost"
       aria-label="Resend to {person.email}"
-      on.click={await invite(person.shop_id, name, person.email)}
+      on.click={
+        await Server.people.resend(person.id)
+        say_sent(person.email)
+      }
     >
       "Resend"
     </button>
@@ -89,8 +92,10 @@ fn invite(shop_id: Text?, name: UserName, email: Text) {
     none => await Server.people.invite_coordinator(name, email)
   }
 
-  toasts.show("An invitation is on its way to {email}.", kind: :success)
+  say_sent(email)
 }
+
+fn say_sent(email: Str) { toasts.show("An invitation is on its way to {email}.", kind: :success) }
 
 pub view InviteDialog(shop_id: Text?, on.close) {
   title = if shop_id is none { "Invite a coordinator" } else { "Invite an owner" }
