@@ -45,3 +45,12 @@ test "a store can't be listed twice, but two towns can have stores of one name" 
       and e.message == "Ace in Lee is already listed."
   })
 }
+
+test "a stray space or a phone's curly apostrophe doesn't make a second store" {
+  play(() => {
+    office = signed_in("admin")
+    _ = add_shop(office, "Bo's Hardware")
+    expect add_shop(office, each("Bo's  Hardware", "Bo’s Hardware")) fails e
+      and e.message == "Bo's Hardware in Lee is already listed."
+  })
+}
