@@ -54,3 +54,41 @@ test "a stray space or a phone's curly apostrophe doesn't make a second store" {
       and e.message == "Bo's Hardware in Lee is already listed."
   })
 }
+
+// The ways to type each piece of a name that a reader takes for the same.
+const spellings: List<List<Text>> = [
+  ["", " ", "\u{a0}", "\u{feff}"],
+  ["Zoé", "ZOÉ", "Zoe\u{301}", "Zoe", "Ｚoé"],
+  ["'", "’", "ʼ"],
+  ["s", "s\u{200b}", "s\u{200e}"],
+  [" ", "  ", "\t", "\u{a0}", "\u{3000}", " \u{200b} "],
+  ["Fix", "Fi\u{ad}x", "Fi\u{2060}x"],
+  ["-", "–", "‑"],
+  ["It", "it ", "It\u{202f}"],
+]
+
+fn spelled(choices: [u8]) -> Text {
+  List.filled_by(spellings.size, i => spellings[i][Int(choices[i]) % spellings[i].size]).join("")
+}
+
+fn place(text: Str, is_town: Bool) -> Details {
+  if is_town { Details { name: "Ace", town: text } } else { Details { name: text, town: "Lee" } }
+}
+
+test "names and towns that read the same are one store, and those that don't are two" (
+  first: [u8; 8],
+  second: [u8; 8],
+  is_town: Bool,
+) {
+  play(() => {
+    office = signed_in("admin")
+    (listed, again) = (place(spelled(first), is_town), place(spelled(second), is_town))
+    other = place("{spelled(second)} 2", is_town)
+    _ = office.send(Server.shops.add(listed, []))
+    id = office.send(Server.shops.add(other, []))
+    expect office.send(Server.shops.add(again, [])) fails e
+      and e.message.ends_with("already listed.")
+    expect office.send(Server.shops.update(id, Edit.of(other, again))) fails e
+      and e.message.ends_with("already listed.")
+  })
+}
