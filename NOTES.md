@@ -43,6 +43,7 @@ The brief is silent on these. Each has the answer that the app gives today.
 - A search covers all titles, and the posts of the threads that you're inside.
 - An edited post says so. Anyone inside can mark someone else's post as helpful, and the others see who did.
 - Being taken out of a thread by a new rivalry counts as being shut out. The report's periods go by the first refusal from each thread.
-- A store can't be listed twice under one name and town, and can't be removed. When one leaves the group, disable its owners.
+- A store can't be listed twice under one name and town, whatever their case, accents, spacing, or style of apostrophe or dash.
+- A store can't be removed. When one leaves the group, disable its owners.
 - Someone who owns two stores needs an address for each. If those stores have different rivals, record each one's rivals for both.
 - A title has up to 120 characters, and a post up to 5,000.

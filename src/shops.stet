@@ -1,6 +1,7 @@
 // The coordinator's directory of the group's stores.
 import calls { Edit }
 import fields
+import text_search
 import unicode
 import server/backend { Staff, Tx }
 import ./access
@@ -73,4 +74,11 @@ fn check_is_distinct(db: State, id: Str, details: Details) {
   }
 }
 
-fn is_same(first: Str, second: Str) -> Bool { unicode.name_key(first) == unicode.name_key(second) }
+fn is_same(first: Str, second: Str) -> Bool { as_read(first) == as_read(second) }
+
+// Leaves out what a reader wouldn't tell two stores apart by: case, accents, the shape of a quote
+// or a dash, spaces and invisible characters.
+fn as_read(name: Str) -> Text {
+  visible = unicode.split_where(name, unicode.is_default_ignorable).join("")
+  unicode.words(text_search.fold(unicode.name_key(visible))).join("")
+}
