@@ -81,3 +81,14 @@ test "a search looks inside the threads that you're in, and no others" {
     expect group.cy.send(searching).total == 0 and group.office.send(searching).total == 0
   })
 }
+
+test "a search of over 200 characters is refused" {
+  play(() => {
+    ann = small_group().ann
+    _ = start_thread(ann)
+    length = each(200, 201, 30_000)
+    search = "é ".repeat(length / 2) + "é".repeat(length % 2)
+    reply = ann.post("/_calls/board/list", "\{\"filter\":\{\"search\":\"{search}\"},\"page\":1}")
+    expect reply.status() == if length <= 200 { 200 } else { 400 }
+  })
+}
