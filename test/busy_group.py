@@ -2,7 +2,7 @@
 """Runs the built server with a large group, whose rivals race to join every thread.
 
 The scenes run on a simulated clock. This shows the same race on real cores, and that the board
-stays quick once there are years of threads.
+stays quick once there are years of threads, whatever is searched for.
 """
 import concurrent.futures
 import http.client
@@ -24,10 +24,13 @@ class Client:
         if email:
             self.call("account/sign_in", email=email, password=PASSWORD)
 
-    def call(self, export, **arguments):
+    def send(self, export, **arguments):
         self.connection.request("POST", f"/_calls/{export}", json.dumps(arguments), self.headers)
         reply = self.connection.getresponse()
-        body = reply.read()
+        return reply, reply.read()
+
+    def call(self, export, **arguments):
+        reply, body = self.send(export, **arguments)
         assert reply.status == 200, (export, reply.status, body)
         if cookie := reply.getheader("set-cookie"):
             self.headers["cookie"] = cookie.split(";")[0]
@@ -84,6 +87,30 @@ def play(log_path):
         took = time.monotonic() - began
         print(f"The board took {took * 1000:.0f} ms, searching for {search!r}.")
         assert board["total"] == total and took < 5
+
+    try_costly_searches(host)
+
+
+def try_costly_searches(owner):
+    """No search may cost much more than one that reads every post and finds nothing."""
+    id = owner.call("threads/start", title="Long", topic="staffing", text="Hello")
+    for _ in range(500):
+        owner.call("posts/reply", thread_id=id, text="é" * 5000)
+    rare_words = [chr(0x4E00 + number) for number in range(2000)]
+    owner.call("posts/reply", thread_id=id, text=" ".join(rare_words))
+
+    def time_search(search):
+        began = time.monotonic()
+        reply, _ = owner.send("board/list", filter={"search": search}, page=1)
+        assert reply.status == (200 if len(search) <= 200 else 400), (len(search), reply.status)
+        return time.monotonic() - began
+
+    allowed = 1 + 10 * time_search("mowers")
+    for count in [100, 2000, 100_000]:
+        # Words that are only in the last post, a word that's in every post, and one long word.
+        for search in [" ".join(rare_words[:count]), "e " * count, "z" * 2 * count]:
+            took = time_search(search)
+            assert took < allowed, f"{took:.1f} s for {len(search)} characters: {search[:9]!r}"
 
 
 with tempfile.TemporaryDirectory() as folder:
