@@ -46,4 +46,4 @@ The brief is silent on these. Each has the answer that the app gives today.
 - A store can't be listed twice under one name and town, whatever their case, accents, spacing, or style of apostrophe or dash.
 - A store can't be removed. When one leaves the group, disable its owners.
 - Someone who owns two stores needs an address for each. If those stores have different rivals, record each one's rivals for both.
-- A title has up to 120 characters, and a post up to 5,000.
+- A title has up to 120 characters, a search up to 200, and a post up to 5,000.

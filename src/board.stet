@@ -24,7 +24,10 @@ pub data ListedSubject {
   activity: Activity?,
 }
 
-pub data Filter { search: Text = "", topic: Topic? = none, only_mine: Bool = false }
+// Each word is looked for in every title and post, so a longer one could tie up the server.
+pub type Search = Text where it.char_count() <= 200, "Search for up to 200 characters."
+
+pub data Filter { search: Search = "", topic: Topic? = none, only_mine: Bool = false }
 
 // `total` counts the subjects that match, on all of the pages.
 pub data Board { subjects: List<ListedSubject>, total: Int, page: Int, page_count: Int }
@@ -150,8 +153,8 @@ fn words_not_in(title: Str, search: Str) -> List<Text> {
   search.words().map(word => Text(word)).filter(word => not text_search.contains(title, word))
 }
 
+// Folding is most of the work, so each post is folded once, however many words there are.
 fn has_each(threads: [List<(Int, Post)>], words: [Text]) -> Bool {
-  words.all(
-    word => threads.any(posts => posts.any(((_, post)) => text_search.contains(post.text, word)))
-  )
+  texts = threads.flat_map(posts => posts.map(((_, post)) => text_search.fold(post.text)))
+  words.map(word => text_search.fold(word)).all(word => texts.any(text => text.contains(word)))
 }

@@ -92,3 +92,15 @@ test "a search of over 200 characters is refused" {
     expect reply.status() == if length <= 200 { 200 } else { 400 }
   })
 }
+
+test "the board cuts short a search that's too long, and still opens from a link that has one"
+    with test_tabs {
+  play(() => {
+    (ann, essay) = (small_group().ann, "x".repeat(201))
+    _ = start_thread(ann)
+    tab = ann.open_tab("/?search={essay}")
+    expect tab.texts(css(".subjects .title")) == ["Weekend pay"]
+    tab.paste("Search", essay)
+    expect tab.value("Search") == "x".repeat(200) and tab.is_visible("No threads match.")
+  })
+}

@@ -5,7 +5,7 @@ import extra/data_table/pagination { Pagination }
 import widgets/relative_time { RelativeTime }
 import ../../share/topics { Topic }
 import ../../src/access { Standing }
-import ../../src/board { Filter, ListedSubject }
+import ../../src/board { Filter, ListedSubject, Search }
 import ./labels { StandingBadge, TopicIcon, TopicTile }
 import ./layout { Shell }
 import ./own_rivals { OwnRivals }
@@ -13,7 +13,7 @@ import ./parallel { ThreadLinks }
 import ../../src/account
 
 view BoardScreen(
-  edit search: Text = "",
+  edit search: Search = "",
   edit topic: Topic? = none,
   edit only_mine: Bool = false,
   edit page: Int = 1,
@@ -41,6 +41,7 @@ view BoardScreen(
           placeholder={
             if @me.is_coordinator { "Search titles" } else { "Search titles and your threads" }
           }
+          maxlength="200"
           value={edit @search}
           on.input={@page = 1}
         />
