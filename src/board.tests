@@ -104,3 +104,13 @@ test "the board cuts short a search that's too long, and still opens from a link
     expect tab.value("Search") == "x".repeat(200) and tab.is_visible("No threads match.")
   })
 }
+
+test "any kind of space divides a search into words" {
+  play(() => {
+    ann = small_group().ann
+    _ = start_thread(ann, "Weekend pay")
+    space = each(" ", "\u{a0}", "\u{3000}")
+    search = each("pay{space}", "pay{space}weekend", "weekend{space}what")
+    expect ann.send(Server.board.list(Filter { search }, 1)).total == 1
+  })
+}
