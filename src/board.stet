@@ -2,6 +2,7 @@
 // happens inside a thread, unless the reader's own store is there. privacy.stet proves that, and
 // needs each `map` that reads the database to be a function, which claims what its items are.
 import text_search
+import unicode
 import server/backend { User }
 import ../share/topics { Topic }
 import ./access
@@ -150,7 +151,9 @@ internal fn readable_posts(db: State, user: User, thread_id: Int) -> List<(Int, 
 }
 
 fn words_not_in(title: Str, search: Str) -> List<Text> {
-  search.words().map(word => Text(word)).filter(word => not text_search.contains(title, word))
+  unicode.words(search)
+    .map(word => Text(word))
+    .filter(word => not text_search.contains(title, word))
 }
 
 // Folding is most of the work, so each post is folded once, however many words there are.
