@@ -4,9 +4,9 @@
 The brief is silent on these. Each has the answer that the app gives today.
 
 1. **What if two stores are recorded as rivals after they've shared a thread?** Both are taken out of it at once, since each one's words are there, and the thread goes on for the others. What they had already read can't be taken back.
-2. **What if two stores stop competing?** They can share threads that are started from then on. Older threads stay divided, since people spoke there on that promise. A rivalry that was a mistake can be erased instead, which opens the older threads too.
-3. **Is it acceptable that being shut out tells you something?** It tells you that one of your rivals has been in the thread, so a store with just one rival knows which. A parallel thread hints at its starter in the same way. To keep that small, nobody is told before they press Join, a refusal never names a store, and the coordinator sees every refusal. A store that has been refused goes on seeing whether it's blocked from that thread. So if that rivalry is erased, it can tell without asking again when another of its rivals has been there. The coordinator, who knows all the rivalries, can work out the same things from the refusals.
-4. **May the coordinator read threads?** No, since only those admitted can. So nobody moderates posts, though the coordinator can reword a title. The coordinator is still trusted, since they could invite an address of their own as an owner. That name would then be listed in each of the store's threads.
+2. **What if two stores stop competing?** They can share threads that are started from then on. Older threads stay divided, since people spoke there on that promise. A rivalry that was a mistake can be erased instead, which opens the older threads too. That doesn't put back the stores that it took out of a thread: they're told that they left, have to join again, and stay counted as shut out.
+3. **Is it acceptable that being shut out tells you something?** It tells you that one of your rivals has been in the thread, so a store with just one rival knows which. A parallel thread hints at its starter in the same way. To keep that small, nobody is told before they press Join, a refusal never names a store, and the coordinator sees every refusal. A store that has been refused goes on seeing whether it's blocked from that thread. So if that rivalry is erased, it can tell without asking again when another of its rivals has been there. The coordinator, who knows all the rivalries, can work out the same things from the refusals. When a new rivalry takes two stores out of a thread, the report can also show the coordinator which subject they were in.
+4. **May the coordinator read threads?** No, since only those admitted can. So nobody moderates posts, though the coordinator can reword a title. The coordinator is still trusted, since they could invite an address of their own as an owner, under any name, which is then listed in that store's threads. They could even add a store with no rivals, and join any thread. Once it had left, those inside would see only the store's name.
 5. **Does a store that left without writing anything still block its rivals?** Yes. It has read the thread, and it may come back.
 
 ## Rules that must always hold

@@ -1,5 +1,5 @@
-// The coordinator's report of which stores are shut out most often. It's made from the refusals
-// alone, so it doesn't say who is inside any thread.
+// The coordinator's report of which stores are shut out most often. It's made from the exclusions
+// alone, so it says no more of who has been in a thread than they do.
 import fields
 import unicode
 import server/backend { Now, Staff }
