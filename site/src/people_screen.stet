@@ -95,7 +95,9 @@ fn invite(shop_id: Text?, name: UserName, email: Text) {
   say_sent(email)
 }
 
-fn say_sent(email: Str) { toasts.show("An invitation is on its way to {email}.", kind: :success) }
+fn say_sent(email: Str) {
+  toasts.show("An invitation is on its way to {email}.", kind: :success)
+}
 
 pub view InviteDialog(shop_id: Text?, on.close) {
   title = if shop_id is none { "Invite a coordinator" } else { "Invite an owner" }
