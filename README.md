@@ -54,7 +54,7 @@ The rest is tested.
 - That a store isn't listed twice, and that a late Resend doesn't bring back a withdrawn invitation.
 - That visitors and disabled accounts are refused, and that owners can't use the coordinator's queries.
 - Rivals pressing Join together, both in simulation and on the built server, as well as crashes, lost replies and screens that are out of date.
-- That no generated request panics or breaks a rule. The search never gets as far as withdrawing an invitation or setting a password, which have scenes of their own.
+- That no generated request panics or breaks a rule. The search never gets as far as setting a password, which has scenes of its own.
 - Who may start a parallel thread, what a search finds, unread posts and the coordinator's figures. Generated stories compare admissions, parallel threads and exclusion counts with a plain model.
 
 Whoever runs the server can read its files, which aren't encrypted.
