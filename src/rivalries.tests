@@ -1,4 +1,4 @@
-import test_tabs { css }
+import test_tabs { BrowserTab, css }
 import server/scenarios { TestClient }
 import ./account { signed_in }
 import ./main { play }
@@ -51,6 +51,45 @@ test "a new store's rivals are recorded along with it" with test_tabs {
     tab.click("All stores")
     expect tab.texts(css("tbody .rival-count")) == ["0", "1", "1"]
   })
+}
+
+test "a store isn't added while Rivals holds text that wasn't picked" with test_tabs {
+  play(() => {
+    office = signed_in("admin")
+    for name in ["Alder", "Birch", "Cedar"] { _ = add_shop(office, name) }
+    tab = adding_dale(office)
+    pick_rival(tab, "Alder, Lee")
+    tab.type("Rivals", "Bir")
+    tab.click("Add store")
+    expect office.send(Server.shops.list()).size == 3
+    expect tab.texts(css(".picker .field-error")) == [unpicked_message]
+    expect tab.value("Store name") == "Dale" and tab.value("Town") == "Lee"
+    expect tab.value("Rivals") == "Bir" and tab.is_visible("Remove: Alder, Lee")
+
+    picks_birch = each(true, false)
+    if picks_birch { pick_rival(tab, "Birch, Lee") } else { tab.type("Rivals", "") }
+    expect not tab.is_visible(unpicked_message)
+    tab.click("Add store")
+    expect tab.texts(css("h1")) == ["Dale"]
+    expect tab.texts(css(".rivals li a")).sorted().join(" and ")
+      == if picks_birch { "Alder, Lee and Birch, Lee" } else { "Alder, Lee" }
+  })
+}
+
+const unpicked_message = "Pick this rival from the list, or clear the text."
+
+// Opens "Add a store", and fills in all but the rivals.
+fn adding_dale(office: TestClient) -> BrowserTab {
+  tab = office.open_tab("/stores")
+  tab.click("Add a store")
+  tab.type("Store name", "Dale")
+  tab.type("Town", "Lee")
+  tab
+}
+
+fn pick_rival(tab: BrowserTab, label: Str) {
+  tab.type("Rivals", label)
+  tab.click(css("[role=option]", text: label))
 }
 
 test "a rivalry needs two different stores that exist, and is recorded once" {
