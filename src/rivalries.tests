@@ -76,6 +76,69 @@ test "a store isn't added while Rivals holds text that wasn't picked" with test_
   })
 }
 
+type Entry = type_text(Typed) | paste_text(Typed) | pick | backspace | escape | leave_box | send
+
+table Typed  | text: Str {
+  nothing    | ""
+  spaces     | "  "
+  odd_spaces | "\u{a0}\u{3000}"
+  part       | " bir"
+  whole      | "Alder, Lee"
+  unknown    | "Elm"
+}
+
+test "whatever is done in Rivals, a store is added with all that the box shows, or not at all" (
+  entries: [Entry; 5],
+  sends_by_enter: Bool,
+) with test_tabs {
+  set_time_limit(5m)
+  play(() => {
+    office = signed_in("admin")
+    for name in ["Alder", "Birch"] { _ = add_shop(office, name) }
+    tab = adding_dale(office)
+    for entry in entries {
+      match entry {
+        :type_text(typed) => tab.type("Rivals", typed.text)
+        :paste_text(typed) => tab.paste("Rivals", typed.text)
+        :pick => {
+          tab.press_in("Rivals", "down")
+          if has_open_list(tab) { tab.press("enter") }
+        }
+        :backspace => tab.press_in("Rivals", "backspace")
+        :escape => if has_open_list(tab) { tab.press_in("Rivals", "escape") }
+        :leave_box => tab.focus("Town")
+        :send => if is_added_as_shown(office, tab, sends_by_enter) { return }
+      }
+    }
+
+    _ = is_added_as_shown(office, tab, sends_by_enter)
+  })
+}
+
+fn has_open_list(tab: BrowserTab) -> Bool { tab.count(css("[role=option]")) > 0 }
+
+// Sends the form, and checks the outcome against what was on the screen.
+fn is_added_as_shown(office: TestClient, tab: BrowserTab, by_enter: Bool) -> Bool {
+  (typed, picked) = (tab.value("Rivals"), picked_rivals(tab))
+  if by_enter { tab.press_in("Rivals", "enter") } else { tab.click("Add store") }
+  is_added = office.send(Server.shops.list()).any(shop => shop.name == "Dale")
+  expect is_added == not typed.chars.any(c => c is 'a'..='z' | 'A'..='Z' | ',')
+  if is_added {
+    expect office.send(Server.rivalries.list()).map(it => it.first.label) == picked
+  } else {
+    expect tab.is_visible(unpicked_message)
+    expect tab.value("Rivals") == typed and picked_rivals(tab) == picked
+  }
+
+  is_added
+}
+
+fn picked_rivals(tab: BrowserTab) -> List<Text> {
+  ["Alder, Lee", "Birch, Lee"]
+    .map(label => Text(label))
+    .filter(it => tab.is_visible("Remove: {it}"))
+}
+
 const unpicked_message = "Pick this rival from the list, or clear the text."
 
 // Opens "Add a store", and fills in all but the rivals.
