@@ -58,7 +58,8 @@ test "a store isn't added while Rivals holds text that wasn't picked" with test_
     office = signed_in("admin")
     for name in ["Alder", "Birch", "Cedar"] { _ = add_shop(office, name) }
     tab = adding_dale(office)
-    pick_rival(tab, "Alder, Lee")
+    tab.type("Rivals", "Ald")
+    tab.click(css("[role=option]", text: "Alder, Lee"))
     tab.type("Rivals", "Bir")
     tab.click("Add store")
     expect office.send(Server.shops.list()).size == 3
@@ -67,7 +68,13 @@ test "a store isn't added while Rivals holds text that wasn't picked" with test_
     expect tab.value("Rivals") == "Bir" and tab.is_visible("Remove: Alder, Lee")
 
     picks_birch = each(true, false)
-    if picks_birch { pick_rival(tab, "Birch, Lee") } else { tab.type("Rivals", "") }
+    if picks_birch {
+      tab.click("Rivals")
+      tab.click(css("[role=option]", text: "Birch, Lee"))
+    } else {
+      tab.type("Rivals", "")
+    }
+
     expect not tab.is_visible(unpicked_message)
     tab.click("Add store")
     expect tab.texts(css("h1")) == ["Dale"]
@@ -105,7 +112,7 @@ test "whatever is done in Rivals, a store is added with all that the box shows, 
           if has_open_list(tab) { tab.press("enter") }
         }
         :backspace => tab.press_in("Rivals", "backspace")
-        :escape => if has_open_list(tab) { tab.press_in("Rivals", "escape") }
+        :escape => close_list(tab)
         :leave_box => tab.focus("Town")
         :send => if is_added_as_shown(office, tab, sends_by_enter) { return }
       }
@@ -117,8 +124,13 @@ test "whatever is done in Rivals, a store is added with all that the box shows, 
 
 fn has_open_list(tab: BrowserTab) -> Bool { tab.count(css("[role=option]")) > 0 }
 
+fn close_list(tab: BrowserTab) {
+  if has_open_list(tab) { tab.press_in("Rivals", "escape") }
+}
+
 // Sends the form, and checks the outcome against what was on the screen.
 fn is_added_as_shown(office: TestClient, tab: BrowserTab, by_enter: Bool) -> Bool {
+  if by_enter { close_list(tab) }  // Otherwise Enter would pick from it.
   (typed, picked) = (tab.value("Rivals"), picked_rivals(tab))
   if by_enter { tab.press_in("Rivals", "enter") } else { tab.click("Add store") }
   is_added = office.send(Server.shops.list()).any(shop => shop.name == "Dale")
@@ -148,11 +160,6 @@ fn adding_dale(office: TestClient) -> BrowserTab {
   tab.type("Store name", "Dale")
   tab.type("Town", "Lee")
   tab
-}
-
-fn pick_rival(tab: BrowserTab, label: Str) {
-  tab.type("Rivals", label)
-  tab.click(css("[role=option]", text: label))
 }
 
 test "a rivalry needs two different stores that exist, and is recorded once" {

@@ -1,7 +1,9 @@
 // The coordinator's list of stores.
+import calls
 import icons { Icon }
 import router
 import text_search
+import unicode
 import extra/data_table { DataTable }
 import widgets/combobox { MultiSelect, Option }
 import ../../src/shops { ListedShop }
@@ -49,13 +51,21 @@ view NewShopDialog(others: List<ListedShop>, on.close) {
     // allow(unchecked-edit): this only adds a store, and the saved ones are just offered as rivals.
     <form
       on.submit={
+        // The form sends only the rivals that were picked, so any other text would be lost.
+        if not unicode.trim(@typed).is_empty() {
+          fail calls.invalid(
+            "Pick this rival from the list, or clear the text.",
+            field: "rival_ids",
+          )
+        }
+
         id = await Server.shops.add(form)
         router.push("/stores/{id}")
       }
     >
       <Field label="Store name" name="name" required autocomplete="off" autofocus/>
       <Field label="Town" name="town" required autocomplete="off"/>
-      <div class="picker">
+      <fieldset class="picker" name="rival_ids">
         <label for="rivals">"Rivals"</label>
         <MultiSelect
           id="rivals"
@@ -66,7 +76,7 @@ view NewShopDialog(others: List<ListedShop>, on.close) {
           on.change={@rivals = value}
         />
         <small class="muted">"Name them now, before its owners can join a thread."</small>
-      </div>
+      </fieldset>
       <FormButtons accept="Add store" on.cancel={on.close()}/>
     </form>
   </FormDialog>
