@@ -1,10 +1,14 @@
 import test_tabs { BrowserTab, css }
-import server/scenarios { TestClient }
+import server/scenarios { TestClient, becomes_true, kill }
+import ./access { Standing }
 import ./account { signed_in }
+import ./board { Filter }
 import ./main { play }
 import ./posts { words_in }
 import ./shops { add_shop }
-import ./threads { Group, gets_in, making_rivals, small_group, start_thread }
+import ./threads { Group, friendly_group, gets_in, making_rivals, small_group, start_thread }
+import ./exclusions
+import ./bookmarks
 
 with scenarios
 
@@ -241,5 +245,134 @@ test "erasing a rivalry that was recorded again by mistake leaves the first one'
     expect office.send(erasing) fails e and e.code == "changed_elsewhere"
     expect not gets_in(bo, older) and gets_in(bo, newer)
     expect office.send(Server.rivalries.list()) == first
+  })
+}
+
+// ## Putting stores back
+
+pub fn rivalry_of(office: TestClient, one: Str, other: Str) -> Seen<ListedRivalry> {
+  ids = (shop_named(office, one), shop_named(office, other))
+  listed = office.send(Server.rivalries.list())
+  found = listed.first_where(it => (it.first.id, it.second.id) == ids)
+  Seen.of(found else panic("{one} and {other}"))
+}
+
+fn erase_pair(office: TestClient, one: Str, other: Str) {
+  office.send(Server.rivalries.erase(rivalry_of(office, one, other)))
+}
+
+fn standings(owners: [TestClient], id: Int) -> List<Standing> {
+  owners.map(owner => owner.send(Server.threads.page(id)).thread.standing)
+}
+
+fn counts_nobody(office: TestClient) -> Bool {
+  report = office.send(Server.exclusions.report(:all_time))
+  report.shops.map(it => it.shut_out) == [0, 0, 0] and report.subjects.is_empty()
+}
+
+test "an erasure puts both stores back, even after a restart, and neither is counted"
+    with test_tabs {
+  play(() => {
+    Group { office, ann, bo, cy } = friendly_group()
+    id = start_thread(ann)
+    expect gets_in(bo, id) and gets_in(cy, id)
+    bo.send(Server.bookmarks.mark_read(id, 1))
+    office.send(making_rivals(office, "Alder", "Birch"))
+    expect standings([ann, bo, cy], id) == [:separated, :separated, :inside]
+    expect counts_nobody(office)
+
+    cy.send(Server.posts.reply(id, "Anyone?"))
+    kill()
+    scenarios.start([])
+    (anns, cys) = (ann.open_tab("/threads/{id}"), cy.open_tab("/threads/{id}", browser: "cy"))
+    expect anns.is_visible("This thread is now closed to your store")
+    expect cys.is_visible("1 store inside")
+    expect cys.texts(css(".participants small")) == ["Cy", "No longer here", "No longer here"]
+
+    erase_pair(office, "Alder", "Birch")
+    expect becomes_true(5s, () => anns.texts(css(".post.new .words")) == ["Anyone?"])
+    expect bo.send(Server.board.list(Filter {}, 1)).subjects[0].threads[0].unread == 1
+    expect becomes_true(5s, () => cys.is_visible("3 stores inside"))
+    expect standings([ann, bo], id) == [:inside, :inside] and counts_nobody(office)
+  })
+}
+
+test "an erasure doesn't put back a store that left by its own choice" {
+  play(() => {
+    Group { office, ann, bo, .. } = friendly_group()
+    id = start_thread(ann)
+    expect gets_in(bo, id)
+    ann.send(Server.threads.leave(id))
+    office.send(making_rivals(office, "Alder", "Birch"))
+    erase_pair(office, "Alder", "Birch")
+    expect standings([ann, bo], id) == [:left, :inside]
+    expect gets_in(ann, id)
+  })
+}
+
+test "a store stays out until the last rivalry that divides the thread is erased" {
+  play(() => {
+    Group { office, ann, bo, cy } = friendly_group()
+    id = start_thread(ann)
+    expect gets_in(bo, id) and gets_in(cy, id)
+    for rival in ["Birch", "Cedar"] { office.send(making_rivals(office, "Alder", rival)) }
+    expect standings([ann, bo, cy], id) == [:separated, :separated, :separated]
+    erase_pair(office, "Alder", "Birch")
+    expect standings([ann, bo, cy], id) == [:separated, :inside, :separated]
+    erase_pair(office, "Alder", "Cedar")
+    expect standings([ann, bo, cy], id) == [:inside, :inside, :inside]
+  })
+}
+
+test "ending a rivalry puts nobody back, and nor does erasing a later one" {
+  play(() => {
+    Group { office, ann, bo, .. } = friendly_group()
+    first = start_thread(ann)
+    expect gets_in(bo, first)
+    office.send(making_rivals(office, "Alder", "Birch"))
+    office.send(Server.rivalries.end(rivalry_of(office, "Alder", "Birch")))
+    expect standings([ann, bo], first) == [:separated, :separated]
+
+    second = start_thread(ann)
+    expect gets_in(bo, second)
+    office.send(making_rivals(office, "Alder", "Birch"))
+    erase_pair(office, "Alder", "Birch")
+    expect standings([ann, bo], second) == [:inside, :inside]
+    expect standings([ann, bo], first) == [:separated, :separated]
+  })
+}
+
+test "a refusal stays counted after an erasure, which only puts back a store that had been inside" {
+  play(() => {
+    Group { office, ann, bo, .. } = friendly_group()
+    (id, was_inside) = (start_thread(ann), each(false, true))
+    if was_inside { expect gets_in(bo, id) }
+    office.send(making_rivals(office, "Alder", "Birch"))
+    expect not gets_in(bo, id)
+    erase_pair(office, "Alder", "Birch")
+    expect (words_in(bo, id) is not none) == was_inside
+    expect gets_in(bo, id) and words_in(bo, id) is not none
+    tallies = office.send(Server.exclusions.report(:all_time)).shops
+    expect tallies.map(it => "{it.label}: {it.shut_out}")
+      == ["Birch, Lee: 1", "Alder, Lee: 0", "Cedar, Lee: 0"]
+  })
+}
+
+test "a store that's put back keeps its parallel thread, and may leave the first for good" {
+  play(() => {
+    Group { office, ann, bo, .. } = friendly_group()
+    first = start_thread(ann)
+    expect gets_in(bo, first)
+    office.send(making_rivals(office, "Alder", "Birch"))
+    parallel = bo.send(Server.threads.start_parallel(first, "Hello"))
+    erase_pair(office, "Alder", "Birch")
+    expect standings([ann, bo], first) == [:inside, :inside]
+    expect standings([ann, bo], parallel) == [:outside, :inside]
+
+    bo.send(Server.threads.leave(first))
+    office.send(making_rivals(office, "Alder", "Birch"))
+    erase_pair(office, "Alder", "Birch")
+    expect standings([ann, bo], first) == [:inside, :left]
+    expect standings([ann, bo], parallel) == [:outside, :inside]
   })
 }

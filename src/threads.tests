@@ -16,16 +16,20 @@ with scenarios
 pub data Group { office: TestClient, ann: TestClient, bo: TestClient, cy: TestClient }
 
 pub fn small_group() -> Group {
+  group = friendly_group()
+  group.office.send(making_rivals(group.office, "Alder", "Birch"))
+  group
+}
+
+// The same, with no rivalries.
+pub fn friendly_group() -> Group {
   office = signed_in("admin")
-  group = Group {
+  Group {
     ann: invited(office, "Ann", add_shop(office, "Alder")),
     bo: invited(office, "Bo", add_shop(office, "Birch")),
     cy: invited(office, "Cy", add_shop(office, "Cedar")),
     office,
   }
-
-  group.office.send(making_rivals(group.office, "Alder", "Birch"))
-  group
 }
 
 pub fn making_rivals(office: TestClient, one: Str, other: Str) -> ExportCall<()> {
