@@ -12,6 +12,10 @@ pub spec fn State.has_same_open_tables_as(self, other: State) -> Bool {
     and identical(@threads, other.threads)
 }
 
+pub spec fn State.has_same_seats_as(self, other: State) -> Bool {
+  every id: Int, shop_id: Text { @seats.row((id, shop_id)) == other.seats.row((id, shop_id)) }
+}
+
 pub spec fn State.has_same_exclusions_as(self, other: State) -> Bool {
   identical(@exclusions, other.exclusions)
 }

@@ -1,12 +1,13 @@
 // Plays generated stories on the real server, and compares each answer with a plain model's.
 import calls { Seen }
 import server/scenarios { TestClient }
+import ./access { Standing }
 import ./account { signed_in }
 import ./exclusions
 import ./main { play }
 import ./people { new_owner }
 import ./posts { words_in }
-import ./rivalries { ListedRivalry, shop_named }
+import ./rivalries { ListedRivalry, shop_named, standings }
 import ./threads { gets_in, start_thread }
 
 const shop_names = ["a", "b", "c"]
@@ -33,6 +34,7 @@ data Room {
   divided_by: List<Recording>,
   ever: List<Bool>,
   inside: List<Bool>,
+  taken_out: List<Bool>,
   refused: List<Bool>,
 }
 
@@ -58,13 +60,41 @@ fn Room.divide(edit self, recording: Recording) {
   @divided_by.push(recording)
   if not (@ever[one] and @ever[other]) { return }
   for who in [one, other] {
-    if @inside[who] { (@inside[who], @refused[who]) = (false, true) }
+    if @inside[who] { (@inside[who], @taken_out[who]) = (false, true) }
   }
+}
+
+fn Room.undivide(edit self, mistake: Recording) {
+  @divided_by.retain(it => it != mistake)
+  for who in 0..3 {
+    if @taken_out[who] and not @has_had_rival(who) {
+      (@inside[who], @taken_out[who]) = (true, false)
+    }
+  }
+}
+
+// What a store is told of the thread.
+fn Room.standing(self, who: Who) -> Standing {
+  if @inside[who] { return :inside }
+  if @taken_out[who] { return :separated }
+  if @refused[who] and @has_had_rival(who) {
+    return if @ever[who] { :separated } else { :shut_out }
+  }
+
+  if @ever[who] { :left } else { :outside }
 }
 
 fn Model.add_room(edit self, who: Who, subject: Int) {
   nobody: List<Bool> = [false, false, false]
-  var room = Room { subject, divided_by: @current, ever: nobody, inside: nobody, refused: nobody }
+  var room = Room {
+    subject,
+    divided_by: @current,
+    ever: nobody,
+    inside: nobody,
+    taken_out: nobody,
+    refused: nobody,
+  }
+
   _ = room.join(who)
   @rooms.push(room)
 }
@@ -98,6 +128,22 @@ test "a pair's rivalries divide threads as in the model, however often they come
   )
 }
 
+// Nor would many erase a rivalry between stores that had shared a thread.
+test "stores are taken out and put back as in the model, in whatever order" (
+  pairs: [Who; 3],
+  steps: [Step; 8],
+  erasures: [Who; 4],
+) with scenarios {
+  set_time_limit(5m)
+  var story: List<Step> = [:join(1, 2), :join(2, 2), :join(0, 1), :join(2, 1)]
+  for i, step in steps {
+    if i % 3 == 0 { story.push(:record(pairs[i / 3])) }
+    story.push(step)
+  }
+
+  play_story(story + erasures.map(pair => Step.erase(pair)))
+}
+
 fn play_story(steps: [Step]) {
   play(() => {
     (office, owners) = (signed_in("admin"), shop_names.map(name => new_owner(name)))
@@ -108,6 +154,7 @@ fn play_story(steps: [Step]) {
       take_step(edit model, office, owners, step)
       for i, room in model.rooms {
         expect owners.map(owner => words_in(owner, i + 1) is not none) == room.inside
+        expect standings(owners, i + 1) == List.filled_by(3, who => room.standing(who))
       }
     }
 
@@ -134,7 +181,7 @@ fn take_step(edit model: Model, office: TestClient, owners: [TestClient], step: 
     :start_parallel(who, which) => {
       id = model.rooms.size + 1 - which
       beside = copy model.rooms[id - 1]
-      may_start = beside.refused[who]
+      may_start = (beside.refused[who] or beside.taken_out[who])
         and beside.has_had_rival(who)
         and not model.rooms.any(room => room.subject == beside.subject and room.inside[who])
       is_refused = owners[who].send(Server.threads.start_parallel(id, "Hello")) fails _
@@ -175,7 +222,7 @@ fn take_step(edit model: Model, office: TestClient, owners: [TestClient], step: 
       mistake = copy (model.recorded.last_where(it => it.pair == pair) else never)
       model.recorded.retain(it => it != mistake)
       model.current.retain(it => it != mistake)
-      for edit room in model.rooms { room.divided_by.retain(it => it != mistake) }
+      for edit room in model.rooms { room.undivide(mistake) }
     }
   }
 }

@@ -79,9 +79,9 @@ fn unchanged_key(db: State, seen: Seen<ListedRivalry>) -> (Text, Text) {
 
 fn key_of(listed: ListedRivalry) -> (Text, Text) { state.pair(listed.first.id, listed.second.id) }
 
-// The harm: putting a mistake right opens threads that a real rivalry had divided. So whatever was
-// recorded before, and even if the mistake was ended first, erasing it leaves the rivalries just as
-// they were. Nothing calls this.
+// The harm: putting a mistake right leaves some of its damage, or opens threads that a real rivalry
+// had divided. So whatever was recorded before, and even if the mistake was ended first, erasing it
+// leaves the rivalries, the seats and the exclusions just as they were. Nothing calls this.
 pub fn erasing_undoes_one_recording(
   coordinator: Staff,
   edit db: State,
@@ -90,6 +90,7 @@ pub fn erasing_undoes_one_recording(
   ending: Seen<ListedRivalry>?,
   erasing: Seen<ListedRivalry>,
 ) {
+  proved require db.keeps_rivals_apart()
   require key_of(erasing.value) == state.pair(mistake.0, mistake.1)
   require if ending is some(seen) { key_of(seen.value) == key_of(erasing.value) }
   claim if succeeds {
@@ -97,6 +98,9 @@ pub fn erasing_undoes_one_recording(
       identical(db.rivalries.row(key), (old db).rivalries.row(key))
     }
   }
+
+  claim if succeeds { db.has_same_seats_as(old db) }
+  claim db.has_same_exclusions_as(old db)
 
   record(coordinator, edit db, now, mistake.0, mistake.1, mistake.2)
   if ending is some(seen) { end(coordinator, edit db, seen) }

@@ -261,7 +261,7 @@ fn erase_pair(office: TestClient, one: Str, other: Str) {
   office.send(Server.rivalries.erase(rivalry_of(office, one, other)))
 }
 
-fn standings(owners: [TestClient], id: Int) -> List<Standing> {
+pub fn standings(owners: [TestClient], id: Int) -> List<Standing> {
   owners.map(owner => owner.send(Server.threads.page(id)).thread.standing)
 }
 
