@@ -38,11 +38,12 @@ pub fn standing(db: State, user: User, thread_id: Int) -> Standing {
 }
 
 table standing_for(seat: Seat?, is_barred: Bool) -> Standing {
-  some(:inside) | _     => :inside
-  some(:left)   | true  => :separated
-  some(:left)   | false => :left
-  none          | true  => :shut_out
-  none          | false => :outside
+  some(:inside)    | _     => :inside
+  some(:taken_out) | _     => :separated
+  some(:left)      | true  => :separated
+  some(:left)      | false => :left
+  none             | true  => :shut_out
+  none             | false => :outside
 }
 
 // An owner may know their own store's rivals, and no other store's.

@@ -6,11 +6,12 @@ import ./account { signed_in }
 import ./board { Filter }
 import ./main { play }
 import ./people { id_of, invited, new_owner }
-import ./rivalries { shop_named }
+import ./rivalries { rivalry_of, shop_named }
 import ./shops { Details, add_shop }
-import ./threads { Group, gets_in, making_rivals, small_group, start_thread }
+import ./threads { Group, friendly_group, gets_in, making_rivals, small_group, start_thread }
 import ./posts
 import ./bookmarks
+import ./exclusions
 
 with scenarios
 
@@ -99,6 +100,20 @@ test "an owner can't tell whether two other stores are rivals" {
     (id, recording) = (start_thread(ann), making_rivals(office, "Alder", "Cedar"))
     _ = worlds.secretly(owner: office, outsiders: [bo], () => office.post_call(recording))
     look_around(bo, id)
+  })
+}
+
+test "a coordinator can't tell whether two stores shared a thread by recording or erasing a rivalry" {
+  set_time_limit(5m)
+  two_worlds.run(play, worlds => {
+    Group { office, ann, bo, .. } = friendly_group()
+    id = start_thread(ann)
+    _ = worlds.secretly(owner: bo, outsiders: [office], () => bo.post_call(Server.threads.join(id)))
+    office.send(making_rivals(office, "Alder", "Birch"))
+    _ = office.send(Server.exclusions.report(:all_time))
+    office.send(Server.rivalries.erase(rivalry_of(office, "Alder", "Birch")))
+    _ = office.send(Server.exclusions.report(:all_time))
+    look_around(office, id)
   })
 }
 

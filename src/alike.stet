@@ -30,9 +30,13 @@ pub spec fn State.has_same_standing_as(self, other: State, thread_id: Int, shop_
     }
 }
 
-// Someone who is inside knows the thread's seats, posts and helpful marks, and their own bookmark.
+// Someone who is inside knows the thread's posts and helpful marks, and their own bookmark. They
+// know which stores are there and which have gone, but not whether a rivalry took one out.
 pub spec fn State.has_same_thread_as(self, other: State, id: Int, user_id: Str) -> Bool {
-  (every shop_id: Text { @seats.row((id, shop_id)) == other.seats.row((id, shop_id)) })
+  (every shop_id: Text {
+    @has_seat(id, shop_id) == other.has_seat(id, shop_id)
+      and @is_inside(id, shop_id) == other.is_inside(id, shop_id)
+  })
     and (every number: Int {
       identical(@posts.row((id, number)), other.posts.row((id, number)))
     })

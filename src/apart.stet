@@ -10,7 +10,7 @@ pub spec fn State.keeps_rivals_apart(self) -> Bool {
         and not (rivalry.last_thread is some(last) and thread_id > last)
         and @seats.row((thread_id, one)) is some(ones_seat)
         and @seats.row((thread_id, other)) is some(others_seat) {
-      ones_seat is :left and others_seat is :left
+      ones_seat is not :inside and others_seat is not :inside
     }
   }
 }

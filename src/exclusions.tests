@@ -22,17 +22,20 @@ test "stores are ranked by the threads that they're shut out of, each counted on
 
     tab = office.open_tab("/exclusions")
     expect ranking(tab) == ["Birch, Lee: 2", "Alder, Lee: 1", "Cedar, Lee: 0"]
+    expect tab.is_visible(
+      "A store counts once for each thread that it asked to join and was refused."
+    )
     expect tab.texts(css(".stats dd")) == ["3", "2 of 3", "1"]
     expect tab.texts(css(".contested a")) == ["Pay", "Hours"]
     expect tab.texts(css(".contested small"))
       == ["2 stores shut out · 2 threads", "1 store shut out · 1 thread"]
     expect tab.attribute(css("tbody tr:nth-child(2) .fill"), "style")?.contains("50%") == true
 
-    // Being taken out by a new rivalry counts too.
+    // Being taken out by a new rivalry doesn't count.
     office.send(making_rivals(office, "Alder", "Cedar"))
     tab.reload()
-    expect ranking(tab) == ["Alder, Lee: 2", "Birch, Lee: 2", "Cedar, Lee: 1"]
-    expect tab.texts(css("tbody .rival-count")) == ["2", "1", "1"]
+    expect ranking(tab) == ["Birch, Lee: 2", "Alder, Lee: 1", "Cedar, Lee: 0"]
+    expect tab.texts(css("tbody .rival-count")) == ["1", "2", "1"]
   })
 }
 

@@ -3,15 +3,23 @@
 // uses only the Insider's own thread.
 part of state
 
-// Each store that's there or has left, by its id.
-pub fn State.seats_in(self, insider: Insider) -> List<(Text, Seat)> {
+// Each store that has been there, by its id, and whether it's still inside. To say why one has gone
+// would give away its rivalry.
+pub fn State.seats_in(self, insider: Insider) -> List<(Text, Bool)> {
+  spec thread_id = insider.thread_id
   claim result.strictly_sorted((a, b) => a.0 < b.0)
-  claim every (id, seat) in result { @seats.row((insider.thread_id, id)) == some(seat) }
-  claim every id: Text {
-    if @seats.row((insider.thread_id, id)) is some(seat) { result.has((id, seat)) }
+  claim every (id, is_inside) in result {
+    @has_seat(thread_id, id) and is_inside == @is_inside(thread_id, id)
   }
 
-  @seats.all().under(insider.thread_id).to_list().map(((key, seat)) => (copy key.1, seat))
+  claim every id: Text {
+    if @has_seat(thread_id, id) { result.has((id, @is_inside(thread_id, id))) }
+  }
+
+  @seats.all()
+    .under(insider.thread_id)
+    .to_list()
+    .map(((key, seat)) => (copy key.1, seat is :inside))
 }
 
 // ## Posts, which are numbered from 1

@@ -62,10 +62,10 @@ internal fn show(db: State, insider: Insider, number: Int, post: Post) -> ShownP
 }
 
 internal fn participants(db: State, insider: Insider) -> List<Participant> {
-  everyone = db.seats_in(insider).map(((id, seat)) => {
+  everyone = db.seats_in(insider).map(((id, is_inside)) => {
     shop = db.shop(id)
-    owners = if seat is :left { [] } else { db.owner_names(id) }
-    Participant { shop: shop.name, town: shop.town, owners, has_left: seat is :left }
+    owners = if is_inside { db.owner_names(id) } else { [] }
+    Participant { shop: shop.name, town: shop.town, owners, has_left: not is_inside }
   })
 
   everyone.sorted_by(it => (it.has_left, it.shop[..]))

@@ -36,6 +36,10 @@ test "a rivalry is recorded, shows on both stores, and can be erased" with test_
     expect rivals == ["Alder, Lee", "", "Cedar, Lee"]
 
     tab.click("Erase the rivalry of Alder, Lee and Cedar, Lee")
+    expect tab.has_text(
+      css("dialog"),
+      "They'll be put back in any threads that this took them out of",
+    )
     tab.click(css("dialog button", text: "Erase"))
     expect office.send(Server.rivalries.list()).is_empty()
   })

@@ -78,7 +78,8 @@ pub ThreadIndexes is store.Indexes<Int, Thread> {
   fn add_keys(edit self, _id: Int, thread: Thread) { @subject.add(thread.subject_id) }
 }
 
-pub type Seat = inside | left
+// A store has `left` by its owners' choice, and is `taken_out` by a rivalry.
+pub type Seat = inside | left | taken_out
 
 pub data SeatIndexes { shop: store.Index<Text> }
 

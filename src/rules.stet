@@ -60,13 +60,13 @@ pub State is saved_state.Stored {
     }
 
     kept_seats = tx.keeps_rule(
-      "only its own owners move a store, unless a rivalry takes it out",
+      "only its own owners move a store, unless a rivalry takes it out or an erasure puts it back",
       seats_change_fairly(before, after, tx),
     )
     proved require kept_seats
 
     kept_exclusions = tx.keeps_rule(
-      "an exclusion is only recorded as a store is shut out",
+      "an exclusion is only recorded as a store is refused at Join",
       exclusions_are_real(before, after, tx),
     )
     proved require kept_exclusions
@@ -182,25 +182,24 @@ fn is_insider(state: State, tx: saved_state.Tx, thread_id: Int) -> Bool {
 // A store's first seat is inside, so it can't block its rivals without being listed as there.
 fn seats_change_fairly(before: State, after: State, tx: saved_state.Tx) -> Bool {
   after.seats.all_changes(before.seats, (key, old_seat, seat) => {
-    if speaks_for(before, tx, key.1) { return old_seat is not none or seat == some(:inside) }
-    roles.is_coordinator(tx.role) and is_taken_out(before, after, key.0, key.1)
+    is_own = speaks_for(before, tx, key.1)
+    is_office = roles.is_coordinator(tx.role)
+    match (old_seat, seat) {
+      (some(:inside), some(:left)) => is_own
+      (some(:inside), some(:taken_out)) => is_office and after.is_blocked(key.0, key.1)
+      (some(:taken_out), some(:inside)) =>
+        (is_own or is_office) and not after.is_blocked(key.0, key.1)
+      (_, some(:inside)) => is_own
+      else => false
+    }
   })
 }
 
-// That's what a new rivalry does to a store, and it counts as being shut out.
-fn is_taken_out(before: State, after: State, thread_id: Int, shop_id: Str) -> Bool {
-  before.is_inside(thread_id, shop_id)
-    and not after.is_inside(thread_id, shop_id)
-    and after.is_blocked(thread_id, shop_id)
-    and after.was_refused(thread_id, shop_id)
-}
-
-// Either the store asked to join, or a new rivalry took it out.
+// A coordinator's change never adds one, so the report can't show them what that change did.
 fn exclusions_are_real(before: State, after: State, tx: saved_state.Tx) -> Bool {
   after.exclusions.all_changes(before.exclusions, (key, _, at) => {
     (shop_id, thread_id) = key
-    is_turned_away = speaks_for(before, tx, shop_id) and after.is_blocked(thread_id, shop_id)
-    at == some(tx.now) and (is_turned_away or is_taken_out(before, after, thread_id, shop_id))
+    at == some(tx.now) and speaks_for(before, tx, shop_id) and after.is_blocked(thread_id, shop_id)
   })
 }
 

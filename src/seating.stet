@@ -45,7 +45,7 @@ pub fn State.exclusions_of(self, _coordinator: Staff, shop_id: Str) -> List<(Int
   @exclusions.all().under(shop_id).to_list().map(((key, at)) => (key.1, at))
 }
 
-// This is the only way into a thread. It returns whether the store was let in, and records a
+// This is the only way to get a seat. It returns whether the store was let in, and records a
 // refusal for the coordinator.
 pub fn State.admit(edit self, thread_id: Int, shop_id: Str, now: Moment) -> Bool {
   // The rules would all hold if everyone were refused, so this says exactly who is let in.
@@ -74,8 +74,8 @@ pub fn State.record_rivalry(edit self, one: Str, other: Str, note: Note, now: Mo
   }
 
   claim if (old self).keeps_rivals_apart() { @keeps_rivals_apart() }
-  claim @has_taken_out(old self, one, other, (old self).shared_threads(one, other), now)
-  claim @has_only_separated_rivals(old self, now)
+  claim @has_taken_out(old self, one, other, (old self).shared_threads(one, other))
+  claim @has_only_separated_rivals(old self)
   claim @has_only_recorded_rivalries(old self)
   claim every id: Int, shop_id: Text {
     if (old self).has_had_rival(id, shop_id) { @has_had_rival(id, shop_id) }
@@ -84,46 +84,33 @@ pub fn State.record_rivalry(edit self, one: Str, other: Str, note: Note, now: Mo
   shared = @shared_threads(one, other)
   for done, thread_id in shared {
     invariant identical(@rivalries, old @rivalries)
-    invariant @has_taken_out(old self, one, other, shared[..done], now)
+    invariant @has_taken_out(old self, one, other, shared[..done])
 
-    @take_out(thread_id, one, now)
-    @take_out(thread_id, other, now)
+    @take_out(thread_id, one)
+    @take_out(thread_id, other)
   }
 
   earlier = @rivalries.get(pair(one, other))?.all_ended() else []
   @rivalries.put(pair(one, other), Rivalry { note, since: now, earlier })
 }
 
-// Since `was`, those two stores have been taken out of these threads, and each time was counted.
-// No other seat or exclusion has changed.
-spec fn State.has_taken_out(
-  self,
-  was: State,
-  one: Str,
-  other: Str,
-  ids: [Int],
-  now: Moment,
-) -> Bool {
+// Since `was`, those two stores have been taken out of these threads. No other seat has changed.
+spec fn State.has_taken_out(self, was: State, one: Str, other: Str, ids: [Int]) -> Bool {
   every id: Int, shop_id: Text {
     if ids.has(id) and (shop_id == one or shop_id == other) and was.is_inside(id, shop_id) {
-      @seats.row((id, shop_id)) == some(:left)
-        and @exclusions.row((shop_id, id)) == some(was.exclusions.row((shop_id, id)) else now)
+      @seats.row((id, shop_id)) == some(:taken_out)
     } else {
       @seats.row((id, shop_id)) == was.seats.row((id, shop_id))
-        and @exclusions.row((shop_id, id)) == was.exclusions.row((shop_id, id))
     }
   }
 }
 
-// Since `was`, any store that has moved or has a new exclusion was taken out by a rivalry.
-pub spec fn State.has_only_separated_rivals(self, was: State, now: Moment) -> Bool {
+// Since `was`, any store that has moved was taken out by a rivalry.
+pub spec fn State.has_only_separated_rivals(self, was: State) -> Bool {
   every id: Int, shop_id: Text {
-    is_same = @seats.row((id, shop_id)) == was.seats.row((id, shop_id))
-      and @exclusions.row((shop_id, id)) == was.exclusions.row((shop_id, id))
-    is_same
+    @seats.row((id, shop_id)) == was.seats.row((id, shop_id))
       or (was.seats.row((id, shop_id)) == some(:inside)
-        and @seats.row((id, shop_id)) == some(:left)
-        and @exclusions.row((shop_id, id)) == some(was.exclusions.row((shop_id, id)) else now)
+        and @seats.row((id, shop_id)) == some(:taken_out)
         and @has_had_rival(id, shop_id))
   }
 }
@@ -163,8 +150,20 @@ pub fn State.end_rivalry(edit self, key: (Text, Text)) {
   @rivalries.put(key, Rivalry { ..rivalry, last_thread: @threads.size() })
 }
 
-// Only the pair's latest rivalry goes, so the threads that an earlier one divided stay divided.
+// Each of the two is put back wherever it was taken out, unless another rivalry still blocks it.
 pub fn State.erase_rivalry(edit self, key: (Text, Text)) {
+  @drop_latest_rivalry(key)
+  for seat_key in @freed_seats(key.0) + @freed_seats(key.1) { @seats.put(seat_key, :inside) }
+}
+
+// The seats that a store was taken out of, in threads that none of its rivals has been in.
+fn State.freed_seats(self, shop_id: Str) -> List<(Int, Text)> {
+  seat_keys = @seats.all_with_key(it => it.shop, shop_id).keys()
+  seat_keys.filter(key => @seats.get(key) == some(:taken_out) and not @is_blocked(key.0, key.1))
+}
+
+// Only the pair's latest rivalry goes, so the threads that an earlier one divided stay divided.
+fn State.drop_latest_rivalry(edit self, key: (Text, Text)) {
   rivalry = @rivalries.get(key) else return
   some(previous) = rivalry.previous() else {
     @rivalries.remove(key)
@@ -190,10 +189,8 @@ fn State.shared_threads(self, one: Str, other: Str) -> List<Int> {
   seat_keys.map(key => key.0).filter(id => @has_seat(id, one) and @has_seat(id, other))
 }
 
-fn State.take_out(edit self, thread_id: Int, shop_id: Str, now: Moment) {
-  if not @is_inside(thread_id, shop_id) { return }
-  @seats.put((thread_id, shop_id), :left)
-  @record_exclusion(thread_id, shop_id, now)
+fn State.take_out(edit self, thread_id: Int, shop_id: Str) {
+  if @is_inside(thread_id, shop_id) { @seats.put((thread_id, shop_id), :taken_out) }
 }
 
 // Only the first time counts, so that nobody climbs the coordinator's list by pressing again.

@@ -39,7 +39,7 @@ export mutation add(
   id = tx.new_id()
   check_is_distinct(db, id, details)
   for rival_id in rival_ids {
-    invariant db.has_only_separated_rivals(old db, tx.now)
+    invariant db.has_only_separated_rivals(old db)
     invariant db.has_only_recorded_rivalries(old db)
     invariant if (old db).keeps_rivals_apart() { db.keeps_rivals_apart() }
 

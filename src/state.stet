@@ -36,7 +36,7 @@ pub type State {
   // By thread id and shop id. Only seating.stet changes these.
   seats: store.Table<(Int, Text), Seat, store.InMemory, SeatIndexes> = store.Table(),
 
-  // When a store was first shut out of a thread, by shop id and thread id.
+  // When a store was first refused at a thread's Join, by shop id and thread id.
   exclusions: store.Table<(Text, Int), Moment> = store.Table(),
 
   // By thread id and number. Each is private to its thread.

@@ -76,46 +76,65 @@ test "no store gets into a thread that its rival is in, or has left" {
   expect not is_allowed("bo", db => db.seats.put((thread_id, "birch"), :inside))
 }
 
-test "a new rivalry can't leave either store in a thread that they've shared" {
-  (alder, cedar) = (each(Seat.inside, Seat.left), each(Seat.inside, Seat.left))
+test "a new rivalry has to take both stores out of a thread that they've shared" {
+  (alder, cedar) = (each(Seat.all), each(Seat.all))
   is_kept = is_allowed("coordinator", db => {
     db.rivalries.put(("alder", "cedar"), a_rivalry)
     db.seats.put((3, "alder"), alder)
     db.seats.put((3, "cedar"), cedar)
-    for id in ["alder", "cedar"] {
-      if not db.is_inside(3, id) { db.exclusions.put((id, 3), Moment.epoch()) }
-    }
   })
 
-  expect is_kept == (alder is :left and cedar is :left)
+  expect is_kept == (alder is :taken_out and cedar is :taken_out)
 }
 
 test "only its own owners take a store into a thread" {
   user = each("ann", "coordinator")
-  expect not is_allowed(user, db => db.seats.put((1, "cedar"), each(Seat.inside, Seat.left)))
+  expect not is_allowed(user, db => db.seats.put((1, "cedar"), each(Seat.all)))
 }
 
 test "nobody takes another store out of a thread with no rivalry behind it, even a coordinator" {
   user = each("ann", "cy", "coordinator")
   expect is_allowed(user, db => db.seats.put((3, "cedar"), :left)) == (user == "cy")
+  expect not is_allowed(user, db => db.seats.put((3, "cedar"), :taken_out))
 }
 
 test "a store can't block its rivals by a seat that it never sat in" {
-  expect not is_allowed("cy", db => db.seats.put((1, "cedar"), :left))
+  expect not is_allowed("cy", db => db.seats.put((1, "cedar"), each(Seat.left, Seat.taken_out)))
 }
 
-test "a new rivalry takes a store out of only the threads that it divides, and that's counted" {
+test "a new rivalry takes a store out of only the threads that it divides, and isn't counted" {
   thread_id = each(1, 3)
   is_kept = is_allowed("coordinator", db => {
     db.record_rivalry("alder", "cedar", "", Moment.epoch())
-    db.take_out(thread_id, "alder", Moment.epoch())
+    db.take_out(thread_id, "alder")
   })
 
   expect is_kept == (thread_id == 3)
   expect not is_allowed("coordinator", db => {
     db.record_rivalry("alder", "cedar", "", Moment.epoch())
-    db.exclusions.remove(("cedar", 3))
+    db.exclusions.put(("cedar", 3), Moment.epoch())
   })
+}
+
+test "a coordinator only puts back a store that was taken out, once no rival has been there" {
+  var before = sample_state()
+  before.record_rivalry("alder", "cedar", "", Moment.epoch())
+  (seat, is_erased) = (each(Seat.left, Seat.taken_out), each(true, false))
+  before.seats.put((3, "cedar"), seat)
+  broken = broken_rule(before, "coordinator", db => {
+    if is_erased { db.erase_rivalry(("alder", "cedar")) }
+    db.seats.put((3, "cedar"), :inside)
+  })
+
+  expect (broken is none) == (seat is :taken_out and is_erased)
+}
+
+test "nobody marks a store that has left as taken out, so that an erasure would put it in" {
+  var before = sample_state()
+  before.seats.put((3, "cedar"), :left)
+  before.record_rivalry("alder", "cedar", "", Moment.epoch())
+  user = each("cy", "coordinator")
+  expect broken_rule(before, user, db => db.seats.put((3, "cedar"), :taken_out)) is not none
 }
 
 test "an exclusion needs a rival in the thread, the store's own request and the true time" {

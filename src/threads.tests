@@ -6,7 +6,7 @@ import ./account { signed_in }
 import ./main { play }
 import ./people { invited }
 import ./posts { words_in }
-import ./rivalries { shop_named }
+import ./rivalries { rivalry_of, shop_named, standings }
 import ./shops { add_shop }
 import ./threads
 
@@ -103,6 +103,25 @@ test "a store that joins just as its rivalry is recorded doesn't end up inside" 
     simulate(only: [], () => {
       _ = tasks.map_index(2, i => if i == 0 { office.send(recording) } else { _ = gets_in(cy, id) })
       expect words_in(cy, id) is none
+    })
+  })
+}
+
+test "an erasure that races another rivalry and a Join never leaves a store in with its rival" {
+  play(() => {
+    Group { office, ann, bo, cy } = friendly_group()
+    id = start_thread(ann)
+    expect gets_in(bo, id)
+    office.send(making_rivals(office, "Alder", "Birch"))
+    erasing = Server.rivalries.erase(rivalry_of(office, "Alder", "Birch"))
+    changes = [erasing, making_rivals(office, "Alder", "Cedar")]
+    simulate(only: [], () => {
+      _ = tasks.map_index(3, i => if i < 2 { office.send(changes[i]) } else { _ = gets_in(cy, id) })
+
+      // If Cy got in before the rivalry, it took both out. Otherwise Cy was refused.
+      outcome = standings([ann, bo, cy], id)
+      expect outcome == [:separated, :inside, :separated]
+        or outcome == [:inside, :inside, :shut_out]
     })
   })
 }

@@ -64,7 +64,7 @@ pub view RivalryButtons(rivalry: ListedRivalry) {
       ""
     }
 
-    detail = "Do this only if it was a mistake. {@both} will be able to join each other's threads, and read all that's been said there.{kept}"
+    detail = "Do this only if it was a mistake. {@both} will be able to join each other's threads, and read all that's been said there. They'll be put back in any threads that this took them out of, unless another rivalry divides those.{kept}"
     if await dialog.confirm(
       "Erase this rivalry?",
       detail: detail,
