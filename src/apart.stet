@@ -17,6 +17,19 @@ pub spec fn State.keeps_rivals_apart(self) -> Bool {
 
 pub proof fn a_new_forum_keeps_rivals_apart() { claim State {}.keeps_rivals_apart() }
 
+// The other half: a store that was taken out stays out only while a rival has been in the thread.
+// A seat has to be in a thread that exists, or ending a rivalry could free it.
+pub spec fn State.strands_nobody(self) -> Bool {
+  every thread_id: Int, shop_id: Text {
+    if @seats.row((thread_id, shop_id)) is some(seat) {
+      @threads.row(thread_id) is not none
+        and if seat is :taken_out { @has_had_rival(thread_id, shop_id) }
+    }
+  }
+}
+
+pub proof fn a_new_forum_strands_nobody() { claim State {}.strands_nobody() }
+
 // The promise can be broken by a seat or by a rivalry, so this tests those of both that changed.
 fn rivals_stay_apart(before: State, after: State) -> Bool {
   after.seats.all_changes(before.seats, (key, _, _) => after.is_safe_seat(key.0, key.1))

@@ -90,7 +90,7 @@ pub fn erasing_undoes_one_recording(
   ending: Seen<ListedRivalry>?,
   erasing: Seen<ListedRivalry>,
 ) {
-  proved require db.keeps_rivals_apart()
+  proved require db.keeps_rivals_apart() and db.strands_nobody()
   require key_of(erasing.value) == state.pair(mistake.0, mistake.1)
   require if ending is some(seen) { key_of(seen.value) == key_of(erasing.value) }
   claim if succeeds {

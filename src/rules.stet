@@ -57,6 +57,11 @@ pub State is saved_state.Stored {
       proved require if before.numbers_threads_in_order() {
         divided_threads_stay_divided(before, after)
       }
+
+      // So an erasure puts back every store that it frees.
+      proved require if before.numbers_threads_in_order() and before.strands_nobody() {
+        after.strands_nobody()
+      }
     }
 
     kept_seats = tx.keeps_rule(

@@ -152,12 +152,39 @@ pub fn State.end_rivalry(edit self, key: (Text, Text)) {
 
 // Each of the two is put back wherever it was taken out, unless another rivalry still blocks it.
 pub fn State.erase_rivalry(edit self, key: (Text, Text)) {
+  claim every id: Int, shop_id: Text {
+    was = (old self).seats.row((id, shop_id))
+    is_freed = (shop_id == key.0 or shop_id == key.1)
+      and was == some(:taken_out)
+      and not @has_had_rival(id, shop_id)
+    @seats.row((id, shop_id)) == if is_freed { some(:inside) } else { was }
+  }
+
   @drop_latest_rivalry(key)
-  for seat_key in @freed_seats(key.0) + @freed_seats(key.1) { @seats.put(seat_key, :inside) }
+  freed = @freed_seats(key.0) + @freed_seats(key.1)
+  for done, seat_key in freed {
+    invariant every id: Int, shop_id: Text {
+      @seats.row((id, shop_id))
+        == if freed[..done].has((id, shop_id)) {
+          some(:inside)
+        } else {
+          (old self).seats.row((id, shop_id))
+        }
+    }
+
+    @seats.put(seat_key, :inside)
+  }
 }
 
 // The seats that a store was taken out of, in threads that none of its rivals has been in.
 fn State.freed_seats(self, shop_id: Str) -> List<(Int, Text)> {
+  claim every key: (Int, Text) {
+    result.has(key)
+      == (key.1 == shop_id
+        and @seats.row(key) == some(:taken_out)
+        and not @has_had_rival(key.0, key.1))
+  }
+
   seat_keys = @seats.all_with_key(it => it.shop, shop_id).keys()
   seat_keys.filter(key => @seats.get(key) == some(:taken_out) and not @is_blocked(key.0, key.1))
 }
