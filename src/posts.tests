@@ -3,7 +3,8 @@ import server/scenarios { TestClient, becomes_true }
 import ./main { play }
 import ./people { id_of, invited }
 import ./rivalries { shop_named }
-import ./threads { Group, gets_in, making_rivals, small_group, start_thread }
+import ./shops { Details }
+import ./threads { Group, friendly_group, gets_in, making_rivals, small_group, start_thread }
 
 with scenarios
 
@@ -123,6 +124,26 @@ test "a post that's too long is explained, and what was typed stays" with test_t
     tab.click("Post reply")
     expect tab.is_visible("Write something, in up to 5,000 characters.")
     expect tab.value("Your reply") == essay
+  })
+}
+
+test "a store's name of 80 letters stays within its post, and the time can be seen" with test_tabs {
+  play(() => {
+    Group { office, cy, .. } = friendly_group()
+    (was, renamed) =
+      (Details { name: "Cedar", town: "Lee" }, Details { name: "W".repeat(80), town: "Lee" })
+    _ = office.send(Server.shops.update(shop_named(office, "Cedar"), Edit.of(was, renamed)))
+    tab = cy.open_tab("/threads/{start_thread(cy)}")
+    tab.resize(each(1280, 390), 800)
+    expect tab.texts(css(".byline span")) == [renamed.name]
+
+    post = tab.bounding_box(css(".post"))
+    (name, time) = (tab.bounding_box(css(".byline span")), tab.bounding_box(css(".byline small")))
+    for box in [name, time] {
+      expect post.x <= box.x and box.x + box.width <= post.x + post.width
+    }
+
+    expect not name.overlaps(time) and not tab.overflows_horizontally(css(".post"))
   })
 }
 
