@@ -1,0 +1,67 @@
+// Draws each screen with every text as long as it may be, and with nowhere to break a line.
+import test_tabs { BrowserTab, css }
+import server/scenarios { TestClient, anonymous, checkpoint }
+import ./account { mailed_code, signed_in }
+import ./main { play }
+import ./posts
+import ./shops { Details }
+import ./threads { gets_in }
+
+with scenarios
+
+// W is the widest letter.
+fn longest(start: Str, size: Int) -> Text { start.pad_end(size, fill: 'W') }
+
+fn long_owner(office: TestClient, name: Str) -> (Text, TestClient) {
+  details = Details { name: longest(name, 80), town: longest("", 80) }
+  (shop_id, since) = (office.send(Server.shops.add(details, [])), checkpoint())
+  office.send(Server.people.invite_owner(shop_id, longest(name, 100), "{name}@example.com"))
+  anonymous().send(Server.reset.set_password(mailed_code(name, since), "a-password"))
+  (shop_id, signed_in(name))
+}
+
+// Names each kind of box that has something spilling out of it.
+fn spills(tab: BrowserTab) -> List<Text> {
+  boxes: List<Text> = ["html", ".card", ".list", "hgroup", "dialog"]
+  boxes
+    .filter(box => tab.count(css(box)) > 0 and tab.overflows_horizontally(css(box)))
+    .map(box => "{tab.address()}: {box}")
+}
+
+test "no name, title, note or post spills out of its place, on a desktop or a phone"
+    with test_tabs {
+  set_time_limit(5m)
+  play(() => {
+    office = signed_in("admin")
+    ((alder, ann), (birch, bo)) = (long_owner(office, "ann"), long_owner(office, "bo"))
+    (_, cy) = long_owner(office, "cy")
+    office.send(Server.rivalries.record(alder, birch, longest("", 200)))
+    id = ann.send(Server.threads.start(longest("", 120), :staffing, longest("", 5_000)))
+    expect gets_in(cy, id) and not gets_in(bo, id)
+    cy.send(Server.posts.set_helpful(id, 1, true))
+
+    var found = List<Text>()
+    (owners, offices) = (ann.open_tab("/", browser: "ann"), office.open_tab("/"))
+    width = each(1280, 390)
+    for tab in [owners, offices] { tab.resize(width, 800) }
+
+    for address in ["/", "/threads/{id}", "/threads/new", "/account"] {
+      owners.visit(address)
+      found += spills(owners)
+    }
+
+    for address in ["/threads/{id}", "/exclusions", "/stores/{alder}", "/people", "/rivalries"] {
+      offices.visit(address)
+      found += spills(offices)
+    }
+
+    offices.click(css("tbody button", text: "Erase"))
+    found += spills(offices)
+    offices.visit("/stores")
+    offices.click("Add a store")
+    offices.type("Rivals", "ann")
+    offices.press("enter")
+    found += spills(offices)
+    expect found.join(", ") == ""
+  })
+}
