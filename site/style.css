@@ -24,9 +24,12 @@
 .form-dialog { width: 32rem }
 .picker { display: grid; gap: 0.35rem }
 
+/* A name can be wider than its box, and have no space to break at. */
+.card, hgroup, dialog { overflow-wrap: anywhere }
+
 .with-aside { display: grid; margin-top: 1.5rem; grid-template-columns: minmax(0, 1fr) 18rem; gap: 2rem; align-items: start }
 .with-aside > aside h2 { font-size: 1.05rem }
-.thread-heading { display: flex; margin-bottom: 1.5rem; align-items: start; gap: 1rem; overflow-wrap: anywhere }
+.thread-heading { display: flex; margin-bottom: 1.5rem; align-items: start; gap: 1rem }
 .badge.unread { background: var(--brass); color: #33260a; font-weight: 600 }
 .reading-width { max-width: 46rem }
 .plain-list { display: grid; gap: 0.6rem; padding: 0; list-style: none }

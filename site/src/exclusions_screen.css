@@ -2,4 +2,4 @@
 .bar strong { min-width: 2ch }
 .track { width: clamp(6rem, 14vw, 13rem); height: 0.6rem; border-radius: 0.3rem; background: var(--muted) }
 .fill { display: block; height: 100%; border-radius: inherit; background: #c8672e }
-.contested li { display: grid; gap: 0; overflow-wrap: anywhere }
+.contested li { display: grid; gap: 0 }
