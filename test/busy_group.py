@@ -62,7 +62,7 @@ def play(log_path):
     office = wait_for(lambda: Client("admin@example.com"))
 
     # Owner 0 has no rivals, and all the others compete with one another.
-    _, host = add_owner(office, log_path, 0, [])
+    host_id, host = add_owner(office, log_path, 0, [])
     rival_ids, rivals = [], []
     for number in range(1, OWNERS):
         shop_id, owner = add_owner(office, log_path, number, rival_ids)
@@ -88,7 +88,28 @@ def play(log_path):
         print(f"The board took {took * 1000:.0f} ms, searching for {search!r}.")
         assert board["total"] == total and took < 5
 
+    undo_mistakes(office, host, host_id, rival_ids)
+    assert office.call("exclusions/report", period="all_time") == report
     try_costly_searches(host)
+
+
+def undo_mistakes(office, host, host_id, rival_ids):
+    """The host shares each thread with one of the others, so these take it out of them all."""
+
+    def joined():
+        return host.call("board/list", filter={"only_mine": True}, page=1)["total"]
+
+    for rival_id in rival_ids:
+        office.call("rivalries/record", shop_id=host_id, rival_id=rival_id, note="")
+    assert joined() == 0
+
+    began = time.monotonic()
+    for rivalry in office.call("rivalries/list"):
+        if host_id in (rivalry["first"]["id"], rivalry["second"]["id"]):
+            office.call("rivalries/erase", seen=rivalry)
+    took = time.monotonic() - began
+    print(f"Putting two stores back in each thread took {took * 1000:.0f} ms.")
+    assert joined() == THREADS and took < 5
 
 
 def try_costly_searches(owner):
