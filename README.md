@@ -2,7 +2,7 @@
 
 A forum for the independent hardware stores in a purchasing group. Owners can talk openly, because two local competitors are never admitted to the same thread.
 
-A coordinator lists the stores, records which pairs are rivals and invites the owners. Owners see titles without authors, and join the threads that no rival has been in. A store that's shut out can start a parallel thread, and the coordinator sees which stores that happens to most. NOTES.md has the rules, and the questions that the brief left open.
+A coordinator lists the stores, records which pairs are rivals and invites the owners. Owners see titles without authors, and join the threads that no rival has been in. A store that's shut out can start a parallel thread, and the coordinator sees which stores that happens to most. NOTES.md has the rules and the known limits.
 
 ## Starting it
 
@@ -18,10 +18,10 @@ Open http://127.0.0.1:8081 and sign in as that coordinator. Add some stores, and
 All of this relies on Stet's store and sign-in, and says nothing of a call that panics. Nothing about the page is proved.
 
 **For every mutation,** including any that's added later (src/rules.stet):
-- No store is inside a thread that its recorded rival is in or has left.
+- No store is inside a thread that its recorded rival has been in, whatever is erased.
 - Threads are numbered from 1 with no gaps. A thread that a rivalry divides stays divided when the rivalry ends, and only erasing the rivalry opens it. A change can erase a pair's latest rivalry, but never one that came before it.
-- Only a store's own owners take it into a thread. A coordinator can take it out only of a thread that a rival has been in, and that's counted as an exclusion.
-- Any other exclusion is recorded only for a store's own owner, in a thread that a rival has been in. Each has the time that it happened.
+- A store enters a thread only by its own owners' choice, or by being put back where it was taken out. A coordinator can take it out only of a thread that a rival has been in. It stays out exactly as long as that's so, and is then put back by the same change.
+- An exclusion is recorded only for a store's own owner, in a thread that a rival has been in, so nothing that a coordinator does adds one. Each has the time that it happened.
 - A thread begins with its starter's store inside. Only an owner whose store is inside writes in it or marks its posts. They mark only for themselves, and can't call their own post helpful.
 - A post stays in its thread, with its author and its time. Only its author edits it, and it then says so.
 - Only a coordinator changes the stores, their owners, the rivalries or a title. An account never leaves its store, even to come back under another.
@@ -32,12 +32,12 @@ A new release tests the rows that it starts with for the first rule and for the 
 **For the calls that the page makes,** so that refusing everyone wouldn't pass:
 - Join admits an owner's store exactly when none of its rivals has been in the thread, and otherwise records the refusal.
 - Any owner can start a thread, and is then inside it.
-- Recording a rivalry and then erasing it leaves the rivalries as they were.
+- Recording a rivalry and then erasing it leaves the rivalries, the exclusions and every store's place in every thread as they were.
 - Reading, replying and leaving work exactly for the owners of a store that's inside. What's then saved or shown is only tested.
 
 **For secrets** (src/privacy.stet):
-- The board, its search, a thread's page and its conversation give someone the same reply, or the same refusal, whatever has happened in the threads that they're not inside: who is there or has left, the posts, their edits and their helpful marks. Nor do they depend on anyone else's bookmarks, or on another store's exclusions. The one exception is that a store which has been refused can see whether it's still blocked.
-- The coordinator's report, and their lists of stores and rivalries, depend on nothing inside a thread but the exclusions. Those can still show who has been there (NOTES.md, question 3).
+- The board, its search, a thread's page and its conversation give someone the same reply, or the same refusal, whatever has happened in the threads that they're not inside: who is there or has left, the posts, their edits and their helpful marks. Nor do they depend on anyone else's bookmarks, on another store's exclusions, or on whether another store left or was taken out. The exceptions are that a store which has been refused can see whether it's still blocked, and one that's been taken out is told so.
+- The coordinator's report, and their lists of stores and rivalries, depend on nothing inside a thread but the exclusions. Those can still show who has been there (NOTES.md, known limits).
 - A reply, an edit, a helpful mark or a leaving changes nothing that an outsider's queries depend on. A bookmark changes nothing that anyone else's do.
 
 Those proofs list the calls by hand, so they don't cover one that's added later. They leave out the list of people, what a mutation answers, what's saved when a thread is started or joined, and timing. For later code there's the compiler, which lets no other module reach a thread's posts, their count, its list of stores or its marks without an `Insider`. It's proved that only an owner whose store is inside gets one. src/access.stet can also ask where a single store stands.
@@ -49,13 +49,15 @@ Each change is checked, as it's saved, for these:
 - Only a coordinator sets someone else's name, and a name is only removed along with its account.
 
 The rest is tested.
-- That no route tells an outsider who started a thread or a parallel one, or of a join, a refusal, a reply, an edit, a helpful mark, a leaving or how far someone has read. The same goes for an owner's email address, and for a rivalry between two other stores. The tests play a scene with and without the secret, and compare every reply, including a mutation's. They find new routes by themselves, and don't compare timing. They leave out Join where it would let the outsider in, or tell them that a rival has been there.
+- That no route tells an outsider who started a thread or a parallel one, or of a join, a refusal, a reply, an edit, a helpful mark, a leaving or how far someone has read. The same goes for an owner's email address, for a rivalry between two other stores, and for whether a rivalry that a coordinator records or erases took anyone out. The tests play a scene with and without the secret, and compare every reply, including a mutation's. They find new routes by themselves, and don't compare timing. They leave out Join where it would let the outsider in, or tell them that a rival has been there.
 - That a rivalry or an invitation is saved for the stores that the coordinator chose, and that End doesn't erase a rivalry. The proofs go by what's saved.
+- That "Add a store" saves just the rivals that its box shows, or adds nothing.
+- That the longest names and texts stay within their posts, cards, headings and dialogs, on a desktop and a phone. A table that's too wide scrolls sideways.
 - That a store isn't listed twice, and that a late Resend doesn't bring back a withdrawn invitation.
 - That visitors and disabled accounts are refused, and that owners can't use the coordinator's queries.
 - Rivals pressing Join together, both in simulation and on the built server, as well as crashes, lost replies and screens that are out of date.
 - That no generated request panics or breaks a rule. The search never gets as far as setting a password, which has scenes of its own.
-- Who may start a parallel thread, what a search finds, unread posts and the coordinator's figures. Generated stories compare admissions, parallel threads and exclusion counts with a plain model.
+- Who may start a parallel thread, what a search finds, unread posts and the coordinator's figures. Generated stories compare admissions, who is taken out and put back, what each store is told, parallel threads and exclusion counts with a plain model.
 
 Whoever runs the server can read its files, which aren't encrypted.
 
