@@ -6,7 +6,7 @@ None.
 ## Rules that must always hold
 
 ### Who may see and do what
-- **A visitor** can only sign in or reset a password. Every account begins with a coordinator's invitation.
+- **A visitor** can only sign in, reset a password or use a summary's link to stop them. Every account begins with a coordinator's invitation.
 - **An owner** speaks for one store. They see every thread's title, topic and starting date, and their own store's rivals. They can start a thread or ask to join one. Once their store is inside, they can read it, see who else is there, write in it and leave it.
 - **A coordinator** adds stores, invites and disables people, and records which stores are rivals. They see the titles, and which stores are shut out most often. They have no store, and can't join, read or write in a thread. They're trusted, and need no second person's approval.
 
@@ -29,7 +29,14 @@ None.
 - Rivalry goes both ways, and no store is its own rival.
 - Only a coordinator can change the stores, their owners or the rivalries.
 - An account never moves to another store, since it would take along what it has read. Nor is one account both an owner and a coordinator.
-- A refusal at Join is counted, once for each store and thread, and is never erased. Nothing else is counted, so recording or erasing a rivalry can't show the coordinator which subjects two stores were in.
+- A refusal at Join is counted, once for each store and thread, unless the store is then inside another thread on that subject. A later refusal there counts if it's then inside none. A count is never erased. Nothing else is counted, so recording or erasing a rivalry can't show the coordinator which subjects two stores were in.
+
+### Requests and summaries
+- Until Join is pressed, a request for advice never depends on which other stores are in the parallel thread, or what they've done there.
+- Neither a summary nor its absence tells an owner anything that they couldn't see on the site as it's sent. Titles aside, it never has a post's words, or a person's or store's name.
+- No summary goes to a coordinator, to someone who's disabled or only invited, or to someone who chose Never and didn't ask for it.
+- A crash while sending may repeat a mail, but never loses news.
+- Only an owner sees or changes their own choices for the summary. Its last link sets them to Never, after one press to confirm, and shows and allows nothing else.
 
 ## Other rules that a user would notice
 - A store joins or leaves as a whole. All of its owners share its threads, but each has their own unread posts.
@@ -42,12 +49,32 @@ None.
 - The board is newest first, going by the latest post in the threads that you're inside, and by the starting date for the rest.
 - A search covers all titles, and the posts of the threads that you're inside.
 - An edited post says so. Anyone inside can mark someone else's post as helpful, and the others see who did.
-- The report's periods go by the first refusal from each thread.
+- The report's periods go by the first counted refusal from each thread. A store whose refusal isn't counted still sees that it's shut out.
 - "Add a store" adds nothing while Rivals holds text that wasn't picked. Spaces alone count as no text.
 - A store can't be listed twice under one name and town, whatever their case, accents, spacing, or style of apostrophe or dash.
 - A store can't be removed. When one leaves the group, disable its owners.
 - Someone who owns two stores needs an address for each. If those stores have different rivals, record each one's rivals for both.
 - A title has up to 120 characters, a search up to 200, and a post up to 5,000.
+
+### Advice wanted
+- For 14 days after it starts, a parallel thread is a request to the owners of each store that's inside another thread on that subject, unless that store has been in it or been refused there. Erasing the rivalry doesn't bring a refused request back.
+- "Not this one" ends a request for good, for that owner alone. They can still join.
+- The number beside "Advice wanted" counts all of an owner's requests, whatever the search or topic.
+
+### The summary
+- It has three parts, each newest first, with a title and a link on every line. An empty part is left out, and with no news nothing is sent. It marks nothing as read.
+  - Replies: each thread that the store is inside, where an unread post is news, with its number on its subject and how many are unread in all. They go by the latest unread post.
+  - Advice wanted: each request that's news.
+  - New subjects: each that's news, in a followed topic, unless the store has been in or been refused from one of its threads. Topics narrow only this part.
+- Something is news while it's under 14 days old, and no summary of that owner's has covered it. So what was left out, as in a topic that they didn't follow, can still come later. An edit isn't news.
+- A part shows 20 lines at most, and says how many more there are, which count as covered.
+- An owner chooses Daily, Mondays or Never, and begins with Daily and all topics.
+- Summaries go at 7:00 UTC, or at the time and in the zone that the server is given. Monday is by that zone.
+- If the server or its relay was down then, one summary goes when it's back, by the news and the choices as they then stand. A missed Monday is made up on any day.
+- If the relay refuses a mail for good, its news waits for that owner's next summary.
+- "Send mine now" sends one even under Never, or says that there's no news. While one is waiting to go, another press adds no second mail.
+- The link that stops summaries never expires, and acts for the mail's owner, whoever is signed in.
+- Where the site isn't set up for mail, Account says so, and choices can still be saved.
 
 ### Known limits, which the owner accepts
 - What a store had read before it was taken out can't be taken back.
