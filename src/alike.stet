@@ -24,8 +24,8 @@ pub spec fn State.has_same_exclusions_as(self, other: State) -> Bool {
 // know whether a rival has been there.
 pub spec fn State.has_same_standing_as(self, other: State, thread_id: Int, shop_id: Str) -> Bool {
   @seats.row((thread_id, shop_id)) == other.seats.row((thread_id, shop_id))
-    and @has_exclusion(thread_id, shop_id) == other.has_exclusion(thread_id, shop_id)
-    and if @has_exclusion(thread_id, shop_id) {
+    and @has_refusal(thread_id, shop_id) == other.has_refusal(thread_id, shop_id)
+    and if @has_refusal(thread_id, shop_id) {
       @has_had_rival(thread_id, shop_id) == other.has_had_rival(thread_id, shop_id)
     }
 }

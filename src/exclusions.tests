@@ -17,13 +17,14 @@ test "stores are ranked by the threads that they're shut out of, each counted on
     Group { office, ann, bo, cy } = small_group()
     (pay, hours) = (start_thread(ann, "Pay"), start_thread(ann, "Hours"))
     for id in [pay, pay, pay, hours] { expect not gets_in(bo, id) }
+    ann.send(Server.threads.leave(pay))
     expect not gets_in(ann, bo.send(Server.threads.start_parallel(pay, "Hello")))
     expect gets_in(cy, pay)
 
     tab = office.open_tab("/exclusions")
     expect ranking(tab) == ["Birch, Lee: 2", "Alder, Lee: 1", "Cedar, Lee: 0"]
     expect tab.is_visible(
-      "A store counts once for each thread that it asked to join and was refused."
+      "A store counts once for each thread that it asked to join and was refused, unless it was then inside another thread on that subject."
     )
     expect tab.texts(css(".stats dd")) == ["3", "2 of 3", "1"]
     expect tab.texts(css(".contested a")) == ["Pay", "Hours"]
@@ -59,6 +60,34 @@ test "a period leaves out what came before it, even if the store has asked again
     expect not gets_in(signed_in("bo"), start_thread(signed_in("ann")))
     tab.reload()
     expect tab.texts(css("tbody .latest")) == ["Apr 1, 2027", "Apr 1, 2027", "–"]
+  })
+}
+
+test "a refusal isn't counted while the store is inside another thread on the subject"
+    with test_tabs {
+  play(() => {
+    Group { office, ann, bo, .. } = small_group()
+    first = start_thread(ann)
+    expect not gets_in(bo, first)
+    second = bo.send(Server.threads.start_parallel(first, "Hello"))
+
+    // Birch's count stays, though it's now refused from inside a thread of its own.
+    expect not gets_in(ann, second) and not gets_in(bo, first)
+    door = ann.open_tab("/threads/{second}", browser: "ann")
+    expect door.is_visible("A rival got here first")
+    expect door.has_text(css(".door"), "The coordinator does, unless your store was then inside")
+    door.close()
+    ann.send(Server.threads.leave(first))
+    tab = office.open_tab("/exclusions")
+    expect ranking(tab) == ["Birch, Lee: 1", "Alder, Lee: 0", "Cedar, Lee: 0"]
+
+    // Being inside a thread on some other subject makes no difference.
+    move_clock(48h)
+    _ = start_thread(ann, "Hours")
+    expect not gets_in(ann, second)
+    tab.reload()
+    expect ranking(tab) == ["Alder, Lee: 1", "Birch, Lee: 1", "Cedar, Lee: 0"]
+    expect tab.texts(css("tbody .latest")) == ["Mar 3, 2027", "Mar 1, 2027", "–"]
   })
 }
 

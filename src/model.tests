@@ -36,6 +36,7 @@ data Room {
   inside: List<Bool>,
   taken_out: List<Bool>,
   refused: List<Bool>,
+  counted: List<Bool>,
 }
 
 // `recorded` has all that haven't been erased, and `current` has those that haven't ended either.
@@ -84,6 +85,14 @@ fn Room.standing(self, who: Who) -> Standing {
   if @ever[who] { :left } else { :outside }
 }
 
+fn Model.join(edit self, who: Who, id: Int) -> Bool {
+  if @rooms[id - 1].join(who) { return true }
+  subject = @rooms[id - 1].subject
+  is_offer = @rooms.any(room => room.subject == subject and room.inside[who])
+  if not is_offer { @rooms[id - 1].counted[who] = true }
+  false
+}
+
 fn Model.add_room(edit self, who: Who, subject: Int) {
   nobody: List<Bool> = [false, false, false]
   var room = Room {
@@ -93,6 +102,7 @@ fn Model.add_room(edit self, who: Who, subject: Int) {
     inside: nobody,
     taken_out: nobody,
     refused: nobody,
+    counted: nobody,
   }
 
   _ = room.join(who)
@@ -144,6 +154,13 @@ test "stores are taken out and put back as in the model, in whatever order" (
   play_story(story + erasures.map(pair => Step.erase(pair)))
 }
 
+// Nor would many have a store refused while it's inside another thread on the subject.
+test "offers of help are counted as in the model" (steps: [Step; 8]) with scenarios {
+  set_time_limit(5m)
+  opening: List<Step> = [:record(2), :join(0, 1), :start_parallel(0, 1), :join(1, 1)]
+  play_story(opening + List.filled_by(steps.size, i => steps[i]))
+}
+
 fn play_story(steps: [Step]) {
   play(() => {
     (office, owners) = (signed_in("admin"), shop_names.map(name => new_owner(name)))
@@ -160,7 +177,7 @@ fn play_story(steps: [Step]) {
 
     tallies = office.send(Server.exclusions.report(:all_time)).shops.sorted_by(it => it.label[..])
     for who in 0..3 {
-      expect tallies[who].shut_out == model.rooms.count(room => room.refused[who])
+      expect tallies[who].shut_out == model.rooms.count(room => room.counted[who])
     }
 
     // This shows whom each thread keeps out by the end.
@@ -193,7 +210,7 @@ fn take_step(edit model: Model, office: TestClient, owners: [TestClient], step: 
     }
     :join(who, which) => {
       id = model.rooms.size + 1 - which
-      expect gets_in(owners[who], id) == model.rooms[id - 1].join(who)
+      expect gets_in(owners[who], id) == model.join(who, id)
     }
     :leave(who, which) => {
       id = model.rooms.size + 1 - which

@@ -18,6 +18,7 @@ pub State is saved_state.Stored {
       threads: _,
       seats: _,
       exclusions: _,
+      refused_offers: _,
       posts,
       thanks,
       bookmarks: _,
@@ -75,6 +76,12 @@ pub State is saved_state.Stored {
       exclusions_are_real(before, after, tx),
     )
     proved require kept_exclusions
+
+    kept_offers = tx.keeps_rule(
+      "a refusal goes uncounted just when the store is inside another thread on the subject",
+      only_offers_go_uncounted(before, after, tx),
+    )
+    proved require kept_offers
 
     kept_starters = tx.keeps_rule(
       "a thread is started by a store that's inside it, and has a subject",
@@ -169,6 +176,7 @@ fn nobody_moves(before: State, after: State) -> Bool {
 fn history_stays(before: State, after: State) -> Bool {
   after.seats.all_changes(before.seats, (_, _, seat) => seat is not none)
     and after.exclusions.all_old_rows(before.exclusions, _ => false)
+    and after.refused_offers.all_old_rows(before.refused_offers, _ => false)
     and after.threads.all_old_rows(before.threads, _ => false)
     and after.subjects.all_changes(before.subjects, (_, _, subject) => subject is not none)
     and after.shops.all_changes(before.shops, (_, _, shop) => shop is not none)
@@ -206,6 +214,18 @@ fn exclusions_are_real(before: State, after: State, tx: saved_state.Tx) -> Bool 
     (shop_id, thread_id) = key
     at == some(tx.now) and speaks_for(before, tx, shop_id) and after.is_blocked(thread_id, shop_id)
   })
+}
+
+fn only_offers_go_uncounted(before: State, after: State, tx: saved_state.Tx) -> Bool {
+  after.exclusions.all_changes(before.exclusions, (key, _, _) => {
+    not before.is_inside_another(key.1, key.0)
+  })
+    and after.refused_offers.all_changes(before.refused_offers, (key, _, _) => {
+      (shop_id, thread_id) = key
+      speaks_for(before, tx, shop_id)
+        and after.is_blocked(thread_id, shop_id)
+        and before.is_inside_another(thread_id, shop_id)
+    })
 }
 
 // A subject begins with its first thread, whose id it has.

@@ -30,7 +30,7 @@ fn State.is_inside(self, thread_id: Int, shop_id: Str) -> Bool {
 pub fn State.seat(self, thread_id: Int, shop_id: Str) -> Seat? { @seats.get((thread_id, shop_id)) }
 
 pub fn State.was_refused(self, thread_id: Int, shop_id: Str) -> Bool {
-  @exclusions.has((shop_id, thread_id))
+  @exclusions.has((shop_id, thread_id)) or @refused_offers.has((shop_id, thread_id))
 }
 
 // Whether one of the store's rivals is in the thread, or ever has been.
@@ -40,21 +40,29 @@ pub fn State.is_blocked(self, thread_id: Int, shop_id: Str) -> Bool {
   @seats.all().under(thread_id).keys().any(key => @are_rivals_in(thread_id, shop_id, key.1))
 }
 
-// Each thread that a store has been shut out of, and when that first happened.
+// Whether the store is inside another thread on this one's subject.
+fn State.is_inside_another(self, thread_id: Int, shop_id: Str) -> Bool {
+  claim result == @sits_beside(thread_id, shop_id)
+
+  thread = @threads.get(thread_id) else return false
+  @threads_on(thread.subject_id).any(id => id != thread_id and @is_inside(id, shop_id))
+}
+
+// Each thread where a store's refusal has been counted, and when that first happened.
 pub fn State.exclusions_of(self, _coordinator: Staff, shop_id: Str) -> List<(Int, Moment)> {
   @exclusions.all().under(shop_id).to_list().map(((key, at)) => (key.1, at))
 }
 
 // This is the only way to get a seat. It returns whether the store was let in, and records a
-// refusal for the coordinator.
+// refusal.
 pub fn State.admit(edit self, thread_id: Int, shop_id: Str, now: Moment) -> Bool {
   // The rules would all hold if everyone were refused, so this says exactly who is let in.
   claim result == not (old self).is_blocked(thread_id, shop_id)
-  claim if result { @is_inside(thread_id, shop_id) } else { @exclusions.has((shop_id, thread_id)) }
+  claim if result { @is_inside(thread_id, shop_id) } else { @has_refusal(thread_id, shop_id) }
   claim if (old self).keeps_rivals_apart() { @keeps_rivals_apart() }
 
   if @is_blocked(thread_id, shop_id) {
-    @record_exclusion(thread_id, shop_id, now)
+    @record_refusal(thread_id, shop_id, now)
     return false
   }
 
@@ -133,6 +141,19 @@ pub spec fn State.has_had_rival(self, thread_id: Int, shop_id: Str) -> Bool {
 
 pub spec fn State.has_exclusion(self, thread_id: Int, shop_id: Str) -> Bool {
   @exclusions.row((shop_id, thread_id)) is not none
+}
+
+pub spec fn State.has_refusal(self, thread_id: Int, shop_id: Str) -> Bool {
+  @has_exclusion(thread_id, shop_id) or @refused_offers.row((shop_id, thread_id)) is not none
+}
+
+pub spec fn State.sits_beside(self, thread_id: Int, shop_id: Str) -> Bool {
+  any id: Int {
+    id != thread_id
+      and @threads.row(thread_id) is some(thread)
+      and @threads.row(id)?.subject_id == thread.subject_id
+      and @seats.row((id, shop_id)) == some(:inside)
+  }
 }
 
 // Threads are numbered in order, so those that exist now stay divided, and later ones don't.
@@ -220,8 +241,13 @@ fn State.take_out(edit self, thread_id: Int, shop_id: Str) {
   if @is_inside(thread_id, shop_id) { @seats.put((thread_id, shop_id), :taken_out) }
 }
 
-// Only the first time counts, so that nobody climbs the coordinator's list by pressing again.
-fn State.record_exclusion(edit self, thread_id: Int, shop_id: Str, now: Moment) {
+// Only the first time counts, so that nobody climbs the coordinator's list by pressing again. Nor
+// does a store climb it by offering help from another thread on the subject.
+fn State.record_refusal(edit self, thread_id: Int, shop_id: Str, now: Moment) {
   key = (Text(shop_id), thread_id)
-  if not @exclusions.has(key) { @exclusions.insert(key, now) }
+  if @is_inside_another(thread_id, shop_id) {
+    if not @refused_offers.has(key) { @refused_offers.insert(key, now) }
+  } else if not @exclusions.has(key) {
+    @exclusions.insert(key, now)
+  }
 }

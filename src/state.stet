@@ -36,8 +36,11 @@ pub type State {
   // By thread id and shop id. Only seating.stet changes these.
   seats: store.Table<(Int, Text), Seat, store.InMemory, SeatIndexes> = store.Table(),
 
-  // When a store was first refused at a thread's Join, by shop id and thread id.
+  // When a store's refusal at a thread's Join was first counted, by shop id and thread id.
   exclusions: store.Table<(Text, Int), Moment> = store.Table(),
+
+  // The same for a refusal that isn't counted, as the store was in another thread on the subject.
+  refused_offers: store.Table<(Text, Int), Moment> = store.Table(),
 
   // By thread id and number. Each is private to its thread.
   posts: store.Table<(Int, Int), Private<Post>> = store.Table(),

@@ -144,6 +144,25 @@ test "an exclusion needs a rival in the thread, the store's own request and the 
   expect not is_allowed(user, db => db.exclusions.put(("cedar", each(1, 3, 4)), now))
 }
 
+test "a refusal is counted unless the store is inside another thread on the subject" {
+  var before = sample_state()
+  (seat, user, now) = (each(Seat.all), each("ann", "bo", "coordinator"), Moment.epoch())
+  before.threads.insert(4, a_thread)
+  before.seats.insert((4, "birch"), seat)
+  expect (broken_rule(before, user, db => db.exclusions.put(("birch", 2), now)) is none)
+    == (user == "bo" and seat is not :inside)
+  expect (broken_rule(before, user, db => db.refused_offers.put(("birch", 2), now)) is none)
+    == (user == "bo" and seat is :inside)
+}
+
+test "a refusal that isn't counted needs a rival in the thread too, and is never erased" {
+  expect not is_allowed("cy", db => db.refused_offers.put(("cedar", 1), Moment.epoch()))
+  var before = sample_state()
+  before.refused_offers.insert(("birch", 2), Moment.epoch())
+  user = each("bo", "coordinator")
+  expect broken_rule(before, user, db => db.refused_offers.remove(("birch", 2))) is not none
+}
+
 test "no seat or exclusion is ever erased" {
   user = each("ann", "bo", "coordinator")
   expect not is_allowed(user, db => db.seats.remove((2, "alder")))

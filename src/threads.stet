@@ -86,10 +86,18 @@ export mutation join(user: User, edit db: State, now: Now, id: Int) -> Admission
   claim succeeds == (access.is_owner(old db, user) and (old db).threads.row(id) is not none)
   claim if succeeds and db.owners.row(user.id) is some(own) {
     if (old db).has_had_rival(id, own) {
-      result is :shut_out and db.has_exclusion(id, own)
+      result is :shut_out
+        and db.has_refusal(id, own)
+        and db.has_exclusion(id, own)
+          == ((old db).has_exclusion(id, own) or not (old db).sits_beside(id, own))
     } else {
       result is :admitted and access.may_read(db, user, id)
     }
+  }
+
+  // The harm: offering help pushes a store up the report.
+  claim if db.owners.row(user.id) is some(own) and (old db).sits_beside(id, own) {
+    db.has_same_exclusions_as(old db)
   }
 
   shop_id = access.own_shop(db, user)

@@ -33,7 +33,7 @@ pub view Door(thread: ListedThread) {
         <Icon name={icons.lock}/>
         <h2>"A rival got here first"</h2>
         <p>
-          "A store that competes with you, or did when this began, has been in this thread. The coordinator sees that you asked, but nobody inside does."
+          "A store that competes with you, or did when this began, has been in this thread. Nobody inside sees that you asked. The coordinator does, unless your store was then inside another thread on this subject."
         </p>
       }
       :separated => {

@@ -13,7 +13,7 @@ view ExclusionsScreen(edit period: Period = :all_time) at "/exclusions" in Shell
   <header>
     <hgroup>
       <h1>"Who gets shut out"</h1>
-      <p>"A store counts once for each thread that it asked to join and was refused."</p>
+      <p>"A store counts once for each thread that it asked to join and was refused, unless it was then inside another thread on that subject."</p>
     </hgroup>
     <div class="segmented" role="group" aria-label="Period">
       for choice in Period.all {
@@ -68,7 +68,7 @@ view ContestedSubjects(subjects: List<SubjectTally>) {
   <section class="card stack contested">
     <h2>"Most contested subjects"</h2>
     if subjects.is_empty() {
-      <p class="muted">"Nobody has been shut out in this period."</p>
+      <p class="muted">"No refusal was counted in this period."</p>
     }
     <ul class="plain-list">
       for subject in subjects {
