@@ -20,6 +20,17 @@ pub fn own_shop(db: State, user: User) -> Text {
   shop_of(db, user) else fail calls.forbidden("Only a store's owners can take part in threads.")
 }
 
+// Someone who speaks for a store. It takes one to read what's kept for them (personal.stet).
+pub check Owner { pub readonly user_id: Text, pub readonly shop_id: Text }
+
+pub fn owner(db: State, user: User) -> Owner? {
+  Owner { user_id: user.id, shop_id: try shop_of(db, user) }
+}
+
+pub fn require_owner(db: State, user: User) -> Owner {
+  owner(db, user) else fail calls.forbidden("This is only for a store's owners.")
+}
+
 // Anyone who is signed in may know this much of any thread.
 pub fn thread(db: State, id: Int) -> Thread {
   db.threads.get(id) else fail calls.not_found("There's no such thread.")
@@ -51,6 +62,40 @@ pub fn own_rivals(db: State, user: User) -> List<Shop> {
   shop_id = shop_of(db, user) else return []
   keys = db.rivalries.all_with_key(it => it.shop, shop_id).keys()
   keys.map(((one, other)) => db.shop(if one == shop_id { other } else { one }))
+}
+
+// ## Requests for advice
+
+const request_lifetime = 24h * 14
+
+// The ids of the subject's parallel threads that are asking this owner for advice, oldest first.
+pub fn requests_on(db: State, asked: Owner, now: Moment, subject_id: Int) -> List<Int> {
+  claim result.strictly_sorted((a, b) => a < b)
+  claim every id: Int {
+    result.has(id)
+      == (db.threads.row(id) is some(parallel)
+        and parallel.subject_id == subject_id
+        and id != subject_id
+        and now - parallel.started < 336h
+        and db.sits_beside(id, asked.shop_id)
+        and db.seat(id, asked.shop_id) is none
+        and not db.has_refusal(id, asked.shop_id)
+        and not db.has_declined(asked, id))
+  }
+
+  ids = db.threads_on(subject_id)
+  if not ids.any(id => db.seat(id, asked.shop_id) == some(:inside)) { return [] }
+  ids.filter(id => {
+    id != subject_id
+      and now - db.thread(id).started < request_lifetime
+      and not has_tried(db, asked, id)
+      and not db.has_declined(asked, id)
+  })
+}
+
+// Whether their store has been in the thread, or been refused there.
+pub fn has_tried(db: State, who: Owner, thread_id: Int) -> Bool {
+  db.seat(thread_id, who.shop_id) is not none or db.was_refused(thread_id, who.shop_id)
 }
 
 // ## Inside a thread

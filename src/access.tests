@@ -3,6 +3,7 @@ import server/request_search
 import server/scenarios { TestClient, anonymous }
 import server/two_worlds
 import ./account { signed_in }
+import ./advice { Forum, after_opening, five_owners }
 import ./board { Filter }
 import ./main { play }
 import ./people { id_of, invited, new_owner }
@@ -22,9 +23,11 @@ test "each route keeps stores apart" {
   access_test.run(play_with_rivals, set_up_store, [
     :shared("/_calls/reset/*"),
     :shared_reply("/_calls/board/list"),
+    :shared_reply("/_calls/advice/count"),       // Each one's parallel thread asks the other.
     :shared_reply("/_calls/account/my_rivals"),  // Each of the two is the other's rival.
     :shared("/_calls/threads/page"),
     :shared_input("/_calls/threads/join", "id"),
+    :shared_input("/_calls/advice/decline", "thread_id"),
   ])
 }
 
@@ -260,10 +263,52 @@ test "those inside aren't told who was turned away" {
   })
 }
 
+// Dale is made Cedar's rival, so its joining means that Cy would now be refused.
+test "a request doesn't show who has joined the parallel thread, or what they've done there" {
+  set_time_limit(5m)
+  two_worlds.run(
+    play,
+    worlds => {
+      Forum { office, ann, bo, cy, di, .. } = after_opening(five_owners())
+      office.send(making_rivals(office, "Cedar", "Dale"))
+      _ = worlds.secretly(owner: di, outsiders: [ann, cy], () => {
+        expect gets_in(di, 2)
+        bo.send(Server.threads.leave(2))
+        di.post_call(Server.posts.reply(2, "Margins"))
+      })
+
+      for outsider in [ann, cy] { look_around(outsider, 2) }
+    },
+    except: ["POST /_calls/threads/join"],
+  )
+}
+
+test "nobody else can tell that a request was declined, or that an offer of help was refused" {
+  set_time_limit(5m)
+  is_offer = each(false, true)
+  two_worlds.run(play, worlds => {
+    Forum { office, ann, bo, cy, cal, .. } = after_opening(five_owners())
+    _ = worlds.secretly(
+      owner: if is_offer { ann } else { cal },
+      outsiders: [office, bo, cy],
+      () => {
+        if is_offer {
+          ann.post_call(Server.threads.join(2))
+        } else {
+          cal.post_call(Server.advice.decline(2))
+        }
+      },
+    )
+
+    for outsider in [office, bo, cy] { look_around(outsider, 2) }
+  })
+}
+
 // The test makes up calls of its own too, but may not hit on this thread's number.
 fn look_around(outsider: TestClient, id: Int) {
   _ = outsider.send(Server.threads.page(id))
   _ = outsider.send(Server.posts.conversation(id))
+  _ = outsider.send(Server.board.list(Filter { only_requests: true }, 1))
   for search in ["", "margins"] { _ = outsider.send(Server.board.list(Filter { search }, 1)) }
 
   // A refusal could say whether there's a second post, or whether the first has this text.

@@ -20,6 +20,13 @@ pub spec fn State.has_same_exclusions_as(self, other: State) -> Bool {
   identical(@exclusions, other.exclusions)
 }
 
+// Whatever personal.stet keeps for this person is the same.
+pub spec fn State.has_same_personal_rows_as(self, other: State, user_id: Str) -> Bool {
+  every id: Int {
+    @declined.row((user_id, id)) == other.declined.row((user_id, id))
+  }
+}
+
 // A store knows its own seat and whether it has been refused. Only once it has been refused does it
 // know whether a rival has been there.
 pub spec fn State.has_same_standing_as(self, other: State, thread_id: Int, shop_id: Str) -> Bool {

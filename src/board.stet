@@ -3,7 +3,7 @@
 // needs each `map` that reads the database to be a function, which claims what its items are.
 import text_search
 import unicode
-import server/backend { User }
+import server/backend { Now, User }
 import ../share/topics { Topic }
 import ./access
 import ./access { Insider, Standing }
@@ -16,6 +16,7 @@ pub data ListedThread { key id: Int, number: Int, standing: Standing, unread: In
 // What has been said in those of a subject's threads that the reader is inside.
 pub data Activity { posts: Int, unread: Int, latest: Moment }
 
+// `requests` has the ids of the threads that are asking the reader for advice.
 pub data ListedSubject {
   key id: Int,
   title: Title,
@@ -23,12 +24,18 @@ pub data ListedSubject {
   started: Moment,
   threads: List<ListedThread>,
   activity: Activity?,
+  requests: List<Int>,
 }
 
 // Each word is looked for in every title and post, so a longer one could tie up the server.
 pub type Search = Text where it.char_count() <= 200, "Search for up to 200 characters."
 
-pub data Filter { search: Search = "", topic: Topic? = none, only_mine: Bool = false }
+pub data Filter {
+  search: Search = "",
+  topic: Topic? = none,
+  only_mine: Bool = false,
+  only_requests: Bool = false,
+}
 
 // `total` counts the subjects that match, on all of the pages.
 pub data Board { subjects: List<ListedSubject>, total: Int, page: Int, page_count: Int }
@@ -37,8 +44,8 @@ const page_size = 25
 
 // Gives the newest first, going by the latest post where the reader can see one. A page that's out
 // of range is taken as the nearest one.
-export query list(user: User, db: State, filter: Filter, page: Int) -> Board {
-  paginate(all_matching(db, user, newest_first(db), filter), page)
+export query list(user: User, db: State, now: Now, filter: Filter, page: Int) -> Board {
+  paginate(all_matching(db, user, now, newest_first(db), filter), page)
 }
 
 internal fn newest_first(db: State) -> List<Int> { db.subjects.all().reversed().keys() }
@@ -46,20 +53,27 @@ internal fn newest_first(db: State) -> List<Int> { db.subjects.all().reversed().
 internal fn all_matching(
   db: State,
   user: User,
+  now: Moment,
   ids: [Int],
   filter: Filter,
 ) -> List<ListedSubject?> {
   claim result.size == ids.size
   claim every i in 0..ids.size {
-    matching(db, user, ids[i], filter) returns _
-      and identical(result[i], matching(db, user, ids[i], filter))
+    matching(db, user, now, ids[i], filter) returns _
+      and identical(result[i], matching(db, user, now, ids[i], filter))
   }
 
-  ids.map(id => matching(db, user, id, filter))
+  ids.map(id => matching(db, user, now, id, filter))
 }
 
-internal fn matching(db: State, user: User, id: Int, filter: Filter) -> ListedSubject? {
-  listed = describe(db, user, id)
+internal fn matching(
+  db: State,
+  user: User,
+  now: Moment,
+  id: Int,
+  filter: Filter,
+) -> ListedSubject? {
+  listed = describe(db, user, now, id)
   if fits(listed, filter) and mentions(db, user, listed, filter.search) { listed } else { none }
 }
 
@@ -75,8 +89,10 @@ fn paginate(take matches: List<ListedSubject?>, page: Int) -> Board {
   Board { subjects, total: found.size, page: shown_page, page_count }
 }
 
-pub fn describe(db: State, user: User, id: Int) -> ListedSubject {
-  summarize(id, db.subject(id), db.thread(id).started, glimpses(db, user, db.threads_on(id)))
+pub fn describe(db: State, user: User, now: Moment, id: Int) -> ListedSubject {
+  seen = glimpses(db, user, db.threads_on(id))
+  requests = access.owner(db, user).map(owner => access.requests_on(db, owner, now, id)) else []
+  summarize(id, db.subject(id), db.thread(id).started, seen, requests)
 }
 
 internal fn glimpses(db: State, user: User, ids: [Int]) -> List<Glimpse> {
@@ -96,7 +112,13 @@ internal fn glimpse(db: State, user: User, id: Int) -> Glimpse {
   Glimpse { id, standing: access.standing(db, user, id), activity }
 }
 
-fn summarize(id: Int, subject: Subject, started: Moment, seen: [Glimpse]) -> ListedSubject {
+fn summarize(
+  id: Int,
+  subject: Subject,
+  started: Moment,
+  seen: [Glimpse],
+  requests: [Int],
+) -> ListedSubject {
   var threads = List<ListedThread>()
   for i, it in seen {
     unread = it.activity?.unread else 0
@@ -104,7 +126,8 @@ fn summarize(id: Int, subject: Subject, started: Moment, seen: [Glimpse]) -> Lis
   }
 
   activity = combine(seen.filter_map(it => it.activity))
-  ListedSubject { id, title: subject.title, topic: subject.topic, started, threads, activity }
+  Subject { title, topic } = subject
+  ListedSubject { id, title, topic, started, threads, activity, requests }
 }
 
 fn activity_in(db: State, insider: Insider) -> Activity {
@@ -124,6 +147,7 @@ fn combine(activities: [Activity]) -> Activity? {
 fn fits(subject: ListedSubject, filter: Filter) -> Bool {
   (filter.topic is none or filter.topic == subject.topic)
     and (not filter.only_mine or subject.threads.any(thread => thread.standing is :inside))
+    and (not filter.only_requests or not subject.requests.is_empty())
 }
 
 // Whether each word is in the subject's title, or in a post that the user may read.

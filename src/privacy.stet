@@ -8,8 +8,9 @@ import error
 import server/backend { Now, Staff, User }
 import ../share/periods { Period }
 import ./access
-import ./access { Insider }
+import ./access { Insider, Owner }
 import ./account
+import ./advice
 import ./board
 import ./board { Filter }
 import ./bookmarks
@@ -21,9 +22,9 @@ import ./state { Post, PostText, State }
 import ./threads
 
 // The two may differ in anything else: in the seats, posts and helpful marks of any thread that the
-// user isn't inside, in other people's bookmarks and in other stores' exclusions.
+// user isn't inside, in whatever is kept for other people and in other stores' refusals.
 spec fn look_alike(a: State, b: State, user: User) -> Bool {
-  a.has_same_open_tables_as(b) and every id: Int {
+  a.has_same_open_tables_as(b) and a.has_same_personal_rows_as(b, user.id) and every id: Int {
     (if access.is_owner(a, user) and a.owners.row(user.id) is some(own) {
       a.has_same_standing_as(b, id, own)
     }) and (if access.may_read(a, user, id) { a.has_same_thread_as(b, id, user.id) })
@@ -31,7 +32,13 @@ spec fn look_alike(a: State, b: State, user: User) -> Bool {
 }
 
 // Every query that takes a User. Add a case for each new one.
-pub type Query = board(Filter, Int) | page(Int) | conversation(Int) | me | my_rivals
+pub type Query =
+  | board(Now, Filter, Int)
+  | page(Now, Int)
+  | request_count(Now)
+  | conversation(Int)
+  | me
+  | my_rivals
 
 pub proof fn no_reply_depends_on_a_secret(a: State, b: State, user: User, query: Query) {
   require look_alike(a, b, user)
@@ -40,9 +47,12 @@ pub proof fn no_reply_depends_on_a_secret(a: State, b: State, user: User, query:
   }
 
   match query {
-    :board(filter, page) => same_board(a, b, user, filter, page)
-    :page(id) => if a.threads.row(id) is some(thread) {
-      same_subject(a, b, user, thread.subject_id)
+    :board(now, filter, page) => same_board(a, b, user, now, filter, page)
+    :page(now, id) => if a.threads.row(id) is some(thread) {
+      same_subject(a, b, user, now, thread.subject_id)
+    }
+    :request_count(now) => if access.owner(a, user) is some(owner) {
+      same_requests(a, b, user, owner, now)
     }
     :conversation(id) => same_conversation(a, b, user, id)
     :me | :my_rivals => {}
@@ -101,6 +111,7 @@ pub fn a_write_stays_inside(
 type Reply =
   | board(board.Board)
   | page(threads.ThreadPage)
+  | request_count(Int)
   | conversation(posts.Conversation?)
   | me(account.Me)
   | my_rivals(List<Text>)
@@ -114,8 +125,9 @@ type Reply =
 // `fails nothing` makes sure that refusals are caught, and so compared too.
 fn reply_to(db: State, user: User, query: Query) -> Reply fails nothing {
   match query {
-    :board(filter, page) => Reply.board(board.list(user, db, filter, page))
-    :page(id) => :page(threads.page(user, db, id))
+    :board(now, filter, page) => Reply.board(board.list(user, db, now, filter, page))
+    :page(now, id) => :page(threads.page(user, db, now, id))
+    :request_count(now) => :request_count(advice.count(user, db, now))
     :conversation(id) => :conversation(posts.conversation(user, db, id))
     :me => :me(account.me(user, db))
     :my_rivals => :my_rivals(account.my_rivals(user, db))
@@ -167,12 +179,14 @@ proof fn same_thread(a: State, b: State, user: User, id: Int) {
   }
 }
 
-proof fn same_subject(a: State, b: State, user: User, id: Int) {
+proof fn same_subject(a: State, b: State, user: User, now: Now, id: Int) {
   require look_alike(a, b, user)
-  claim if board.describe(a, user, id) returns in_a and board.describe(b, user, id) returns in_b {
+  claim if board.describe(a, user, now, id) returns in_a
+      and board.describe(b, user, now, id) returns in_b {
     identical(in_a, in_b)
   }
 
+  if access.owner(a, user) is some(owner) { same_requests_on(a, b, user, owner, now, id) }
   spec ids = a.threads_on(id)
   if board.glimpses(a, user, ids) returns x and board.glimpses(b, user, ids) returns y {
     prove every i in 0..ids.size { identical(x[i], y[i]) } by { same_thread(a, b, user, ids[i]) }
@@ -180,15 +194,15 @@ proof fn same_subject(a: State, b: State, user: User, id: Int) {
   }
 }
 
-proof fn same_match(a: State, b: State, user: User, id: Int, filter: Filter) {
+proof fn same_match(a: State, b: State, user: User, now: Now, id: Int, filter: Filter) {
   require look_alike(a, b, user)
-  claim if board.matching(a, user, id, filter) returns in_a
-      and board.matching(b, user, id, filter) returns in_b {
+  claim if board.matching(a, user, now, id, filter) returns in_a
+      and board.matching(b, user, now, id, filter) returns in_b {
     identical(in_a, in_b)
   }
 
-  same_subject(a, b, user, id)
-  if board.describe(a, user, id) returns listed
+  same_subject(a, b, user, now, id)
+  if board.describe(a, user, now, id) returns listed
       and board.all_readable(a, user, listed.threads) returns x
       and board.all_readable(b, user, listed.threads) returns y {
     prove every i in 0..x.size { identical(x[i], y[i]) } by {
@@ -199,18 +213,51 @@ proof fn same_match(a: State, b: State, user: User, id: Int, filter: Filter) {
   }
 }
 
-proof fn same_board(a: State, b: State, user: User, filter: Filter, page: Int) {
+proof fn same_board(a: State, b: State, user: User, now: Now, filter: Filter, page: Int) {
   require look_alike(a, b, user)
-  claim if reply_to(a, user, :board(filter, page)) returns in_a
-      and reply_to(b, user, :board(filter, page)) returns in_b {
+  claim if reply_to(a, user, :board(now, filter, page)) returns in_a
+      and reply_to(b, user, :board(now, filter, page)) returns in_b {
     identical(in_a, in_b)
   }
 
   spec ids = board.newest_first(a)
-  if board.all_matching(a, user, ids, filter) returns x
-      and board.all_matching(b, user, ids, filter) returns y {
+  if board.all_matching(a, user, now, ids, filter) returns x
+      and board.all_matching(b, user, now, ids, filter) returns y {
     prove every i in 0..ids.size { identical(x[i], y[i]) } by {
-      same_match(a, b, user, ids[i], filter)
+      same_match(a, b, user, now, ids[i], filter)
+    }
+
+    prove identical(x, y)
+  }
+}
+
+// ## Requests for advice
+
+proof fn same_requests_on(a: State, b: State, user: User, owner: Owner, now: Moment, id: Int) {
+  require look_alike(a, b, user) and identical(access.owner(a, user), some(owner))
+  claim if access.requests_on(a, owner, now, id) returns in_a
+      and access.requests_on(b, owner, now, id) returns in_b {
+    identical(in_a, in_b)
+  }
+
+  if access.requests_on(a, owner, now, id) returns x
+      and access.requests_on(b, owner, now, id) returns y {
+    same_members_sorted(x, y, (one, other) => one < other)
+  }
+}
+
+proof fn same_requests(a: State, b: State, user: User, owner: Owner, now: Moment) {
+  require look_alike(a, b, user) and identical(access.owner(a, user), some(owner))
+  claim if advice.requests(a, owner, now) returns in_a
+      and advice.requests(b, owner, now) returns in_b {
+    identical(in_a, in_b)
+  }
+
+  spec ids = a.subjects.all().keys()
+  if advice.by_subject(a, owner, now, ids) returns x
+      and advice.by_subject(b, owner, now, ids) returns y {
+    prove every i in 0..ids.size { identical(x[i], y[i]) } by {
+      same_requests_on(a, b, user, owner, now, ids[i])
     }
 
     prove identical(x, y)

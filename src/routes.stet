@@ -3,6 +3,7 @@ import server/backend
 import server/http
 import ./account
 import ./account_mail
+import ./advice
 import ./board
 import ./bookmarks
 import ./exclusions
@@ -21,6 +22,7 @@ pub fn config() -> http.Config { http.Config {} }
 // A file's add_routes serves its queries and mutations.
 pub fn add(edit router: backend.Router) {
   account.add_routes(edit router)
+  advice.add_routes(edit router)
   board.add_routes(edit router)
   bookmarks.add_routes(edit router)
   exclusions.add_routes(edit router)

@@ -22,6 +22,7 @@ pub State is saved_state.Stored {
       posts,
       thanks,
       bookmarks: _,
+      declined: _,
     } = after
 
     kept_directory = tx.keeps_rule(
@@ -100,6 +101,12 @@ pub State is saved_state.Stored {
       only_insiders_mark(before, after, tx),
     )
     proved require kept_marks
+
+    kept_requests = tx.keeps_rule(
+      "nobody declines a request for someone else",
+      after.declined.all_changes(before.declined, (key, _, _) => key.0 == tx.user_id),
+    )
+    proved require kept_requests
 
     kept_titles = tx.keeps_rule(
       "only a coordinator rewords a title",

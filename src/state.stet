@@ -1,9 +1,9 @@
 // What the server saves. Rows are held in memory, and each change is synced to a log on disk before
 // the reply is sent. seating.stet decides who gets into a thread, inside.stet has what's kept
-// there, rules.stet has the rules that every change has to follow, and apart.stet states the chief
-// one of those. numbering.stet has what an ended rivalry relies on, and alike.stet what the proof
-// of privacy does.
-part rows, seating, inside, rules, apart, numbering, alike
+// there, personal.stet what's kept for each owner, rules.stet has the rules that every change has
+// to follow, and apart.stet states the chief one of those. numbering.stet has what an ended rivalry
+// relies on, and alike.stet what the proof of privacy does.
+part rows, seating, inside, personal, rules, apart, numbering, alike
 
 import server/backend { Staff }
 import server/members
@@ -12,7 +12,7 @@ import server/private_rows { Private }
 import server/saved_state
 import server/store
 import ../share/topics { Topic }
-import ./access { Insider }
+import ./access { Insider, Owner }
 import ./roles
 import ./roles { Role }
 
@@ -50,6 +50,9 @@ pub type State {
 
   // The number of the last post that someone has read, by user id and thread id.
   bookmarks: store.Table<(Text, Int), Int> = store.Table(),
+
+  // When someone answered a request for advice with "Not this one", by user id and thread id.
+  declined: store.Table<(Text, Int), Moment> = store.Table(),
 }
 
 pub State is store.Tables

@@ -220,6 +220,11 @@ test "nobody marks a post as read or helpful for someone else" {
   expect is_allowed(user, db => db.thanks.put((3, 1, "cy"), Moment.epoch())) == (user == "cy")
 }
 
+test "nobody declines a request for someone else" {
+  user = each("ann", "cy", "coordinator")
+  expect is_allowed(user, db => db.declined.put(("cy", 2), Moment.epoch())) == (user == "cy")
+}
+
 test "only those inside a thread mark its posts, and only one that's there" {
   (user, now) = (each("bo", "cy", "coordinator"), Moment.epoch())
   expect is_allowed(user, db => db.thanks.put((3, 1, user), now)) == (user == "cy")

@@ -17,9 +17,9 @@ pub data ThreadPage {
   may_start_parallel: Bool,
 }
 
-export query page(user: User, db: State, id: Int) -> ThreadPage {
+export query page(user: User, db: State, now: Now, id: Int) -> ThreadPage {
   Thread { subject_id, started } = access.thread(db, id)
-  subject = board.describe(db, user, subject_id)
+  subject = board.describe(db, user, now, subject_id)
   thread = copy (subject.threads.first_where(it => it.id == id) else panic("it's on that subject"))
   may_start_parallel = parallel_refusal(subject, id) is none
   ThreadPage { subject, thread, started, may_start_parallel }
@@ -50,7 +50,7 @@ export mutation start_parallel(
   text: PostText,
 ) -> Int {
   subject_id = access.thread(db, beside).subject_id
-  if parallel_refusal(board.describe(db, user, subject_id), beside) is some(reason) {
+  if parallel_refusal(board.describe(db, user, now, subject_id), beside) is some(reason) {
     fail calls.forbidden(reason)
   }
 

@@ -13,7 +13,9 @@ view ExclusionsScreen(edit period: Period = :all_time) at "/exclusions" in Shell
   <header>
     <hgroup>
       <h1>"Who gets shut out"</h1>
-      <p>"A store counts once for each thread that it asked to join and was refused, unless it was then inside another thread on that subject."</p>
+      <p>
+        "A store counts once for each thread that it asked to join and was refused, unless it was then inside another thread on that subject."
+      </p>
     </hgroup>
     <div class="segmented" role="group" aria-label="Period">
       for choice in Period.all {

@@ -1,0 +1,121 @@
+import server/scenarios { TestClient, move_clock }
+import ./advice
+import ./board { Filter }
+import ./exclusions
+import ./main { play }
+import ./people { invited }
+import ./rivalries { rivalry_of, shop_named, standings }
+import ./shops { add_shop }
+import ./threads { Group, gets_in, making_rivals, small_group, start_thread }
+import ./bookmarks
+
+with scenarios
+
+// `small_group`, with Cal as Cedar's second owner, and Di, who owns Dale.
+pub data Forum {
+  office: TestClient,
+  ann: TestClient,
+  bo: TestClient,
+  cy: TestClient,
+  cal: TestClient,
+  di: TestClient,
+}
+
+pub fn five_owners() -> Forum {
+  Group { office, ann, bo, cy } = small_group()
+  cal = invited(office, "Cal", shop_named(office, "Cedar"))
+  Forum { ann, bo, cy, cal, di: invited(office, "Di", add_shop(office, "Dale")), office }
+}
+
+pub fn join_and_read(owner: TestClient, id: Int) {
+  expect gets_in(owner, id)
+  owner.send(Server.bookmarks.mark_read(id, Int.max_value()))
+}
+
+// Ann starts "Weekend pay", Cy joins and reads it, and Bo is refused and starts thread 2.
+pub fn after_opening(take forum: Forum) -> Forum {
+  join_and_read(forum.cy, start_thread(forum.ann))
+  expect not gets_in(forum.bo, 1)
+  expect forum.bo.send(Server.threads.start_parallel(1, "Same question here.")) == 2
+  forum
+}
+
+fn counts(people: [TestClient]) -> List<Int> { people.map(it => it.send(Server.advice.count())) }
+
+fn tallies(office: TestClient) -> List<Text> {
+  shops = office.send(Server.exclusions.report(:all_time)).shops
+  shops.filter(it => it.shut_out > 0).map(it => "{it.label}: {it.shut_out}")
+}
+
+test "a request lasts until it's declined, its store joins or 14 days pass (case 1)" {
+  play(() => {
+    Forum { office, ann, bo, cy, cal, di } = after_opening(five_owners())
+    expect counts([ann, cy, cal, bo, di, office]) == [1, 1, 1, 0, 0, 0]
+    expect [ann, cy, cal].all(it => it.send(Server.threads.page(1)).subject.requests == [2])
+    expect [bo, di, office].all(it => it.send(Server.threads.page(1)).subject.requests == [])
+
+    cal.send(Server.advice.decline(2))
+    expect counts([ann, cy, cal]) == [1, 1, 0]
+    expect gets_in(cy, 2) and counts([ann, cy, cal]) == [1, 0, 0]
+    move_clock(24h * 14 - 1m)
+    expect counts([ann]) == [1]
+    move_clock(1m)
+    expect counts([ann]) == [0] and ann.send(Server.threads.page(1)).subject.requests == []
+  })
+}
+
+test "a refused offer ends the request, and isn't counted until it's made from outside (case 2)" {
+  play(() => {
+    Forum { office, ann, .. } = after_opening(five_owners())
+    expect not gets_in(ann, 2)
+    expect counts([ann]) == [0] and standings([ann], 2) == [:shut_out]
+    expect tallies(office) == ["Birch, Lee: 1"]
+    ann.send(Server.threads.leave(1))
+    expect tallies(office) == ["Birch, Lee: 1"]
+    expect not gets_in(ann, 2) and tallies(office) == ["Alder, Lee: 1", "Birch, Lee: 1"]
+  })
+}
+
+test "a store is asked only while it's inside, even if it came after the parallel thread began" {
+  play(() => {
+    Forum { office, di, .. } = after_opening(five_owners())
+    expect gets_in(di, 1) and counts([di]) == [1]
+    office.send(making_rivals(office, "Alder", "Dale"))
+    expect counts([di]) == [0]
+    office.send(Server.rivalries.erase(rivalry_of(office, "Alder", "Dale")))
+    expect counts([di]) == [1]
+    di.send(Server.threads.leave(1))
+    expect counts([di]) == [0]
+  })
+}
+
+test "a request doesn't come back when its store leaves, or when a refusal's rivalry is erased" {
+  play(() => {
+    Forum { office, ann, cy, cal, .. } = after_opening(five_owners())
+    cal.send(Server.advice.decline(2))
+    expect gets_in(cal, 2) and not gets_in(ann, 2)
+    cal.send(Server.threads.leave(2))
+    office.send(Server.rivalries.erase(rivalry_of(office, "Alder", "Birch")))
+    expect counts([ann, cy, cal]) == [0, 0, 0]
+  })
+}
+
+test "parallel threads ask each other's stores, and the board counts requests, not subjects" {
+  play(() => {
+    Forum { office, ann, bo, cy, di, .. } = after_opening(five_owners())
+    office.send(making_rivals(office, "Alder", "Dale"))
+    expect not gets_in(di, 1) and di.send(Server.threads.start_parallel(1, "And here.")) == 3
+    _ = start_thread(cy, "Hours")
+    expect counts([ann, bo, cy, di]) == [2, 1, 2, 1]
+    listed = cy.send(Server.board.list(Filter { only_requests: true }, 1)).subjects
+    expect listed.map(it => it.id) == [1] and listed[0].requests == [2, 3]
+  })
+}
+
+test "only an owner can decline, and only a thread that exists" {
+  play(() => {
+    Forum { office, ann, .. } = after_opening(five_owners())
+    expect office.send(Server.advice.decline(2)) fails e and e.kind is :forbidden
+    expect ann.send(Server.advice.decline(3)) fails e and e.kind is :not_found
+  })
+}

@@ -1,0 +1,11 @@
+// What's kept for each owner, and shown to nobody else. Those tables are private to this module,
+// and it takes an Owner to read them.
+part of state
+
+pub fn State.has_declined(self, owner: Owner, thread_id: Int) -> Bool {
+  @declined.has((owner.user_id, thread_id))
+}
+
+pub fn State.decline(edit self, owner: Owner, thread_id: Int, now: Moment) {
+  @declined.put((owner.user_id, thread_id), now)
+}
