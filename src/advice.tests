@@ -1,3 +1,4 @@
+import test_tabs { css }
 import server/scenarios { TestClient, move_clock }
 import ./advice
 import ./board { Filter }
@@ -117,5 +118,56 @@ test "only an owner can decline, and only a thread that exists" {
     Forum { office, ann, .. } = after_opening(five_owners())
     expect office.send(Server.advice.decline(2)) fails e and e.kind is :forbidden
     expect ann.send(Server.advice.decline(3)) fails e and e.kind is :not_found
+  })
+}
+
+// ## On the page
+
+test "the board counts an owner's requests, and lists their subjects" with test_tabs {
+  play(() => {
+    Forum { office, cy, di, .. } = after_opening(five_owners())
+    _ = (start_thread(cy, "Hours"), start_thread(di, "Paint"))
+    tab = cy.open_tab("/")
+    tab.click("Advice wanted 1")
+    expect tab.texts(css(".subjects .title")) == ["Weekend pay"]
+    expect tab.texts(css(".segmented [aria-pressed=true]")) == ["Advice wanted 1"]
+    tab.click("Joined")
+    expect tab.texts(css(".subjects .title")) == ["Hours", "Weekend pay"]
+    tab.click("All")
+    expect tab.count(css(".subjects .title")) == 3
+
+    dis = di.open_tab("/", browser: "di")
+    dis.click("Advice wanted 0")
+    expect dis.is_visible("No threads match.")
+    expect not office.open_tab("/", browser: "office").screen().contains("Advice wanted")
+  })
+}
+
+test "one owner declines a request in their thread, and the other joins from it" with test_tabs {
+  play(() => {
+    Forum { cy, cal, .. } = after_opening(five_owners())
+    (cys, cals) = (cy.open_tab("/threads/1"), cal.open_tab("/threads/1", browser: "cal"))
+    expect cals.is_visible("Don't repeat what others have said here.")
+    cals.click("Not this one")
+    expect cals.count(css(".request")) == 0
+    expect cys.texts(css(".request h2")) == ["Advice wanted in thread 2"]
+
+    cys.click("Join")
+    expect cys.address() == "/threads/2" and cys.texts(css(".words")) == ["Same question here."]
+    cys.visit("/threads/1")
+    expect cys.count(css(".request")) == 0
+  })
+}
+
+test "an owner who is refused from a request is told so, and sees the thread as shut out"
+    with test_tabs {
+  play(() => {
+    tab = after_opening(five_owners()).ann.open_tab("/threads/2")
+    expect tab.has_text(css(".alert"), "Don't repeat what others have said in yours.")
+    tab.visit("/threads/1")
+    tab.click("Join")
+    expect tab.is_visible("A rival got to thread 2 first. Thanks for offering.")
+    expect tab.count(css(".request")) == 0
+    expect tab.texts(css(".thread-links a")) == ["Thread 2 Shut out"]
   })
 }

@@ -38,6 +38,7 @@ test "no name, title, note or post spills out of its place, on a desktop or a ph
     office.send(Server.rivalries.record(alder, birch, longest("", 200)))
     id = ann.send(Server.threads.start(longest("", 120), :staffing, longest("", 5_000)))
     expect gets_in(cy, id) and not gets_in(bo, id)
+    _ = bo.send(Server.threads.start_parallel(id, "Hello"))
     cy.send(Server.posts.set_helpful(id, 1, true))
 
     var found = List<Text>()

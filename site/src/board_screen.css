@@ -1,5 +1,4 @@
-.board-search { flex-wrap: nowrap }
-.board-search input { flex: 1; min-width: 0 }
+.board-search input { flex: 1 1 14rem; min-width: 0 }
 .topics { display: flex; gap: 0.4rem; overflow-x: auto; padding: 2px }
 .topics button { flex: none; border-radius: 1rem }
 .topics [aria-pressed=true] { background: var(--primary); color: var(--primary-foreground) }

@@ -5,6 +5,7 @@ import extra/data_table/pagination { Pagination }
 import widgets/relative_time { RelativeTime }
 import ../../share/topics { Topic }
 import ../../src/access { Standing }
+import ../../src/advice
 import ../../src/board { Filter, ListedSubject, Search }
 import ./labels { StandingBadge, TopicIcon, TopicTile }
 import ./layout { Shell }
@@ -16,12 +17,20 @@ view BoardScreen(
   edit search: Search = "",
   edit topic: Topic? = none,
   edit only_mine: Bool = false,
+  edit only_requests: Bool = false,
   edit page: Int = 1,
 ) at "/" in Shell {
   live me = await Server.account.me()
   live found =
-    await Server.board.list(Filter { search: @search, topic: @topic, only_mine: @only_mine }, @page)
-  live is_filtered = not @search.is_blank() or @topic is not none or @only_mine
+    await Server.board.list(Filter { search: @search, topic: @topic, only_mine: @only_mine, only_requests: @only_requests }, @page)
+  live request_count = await Server.advice.count()
+  live is_filtered = not @search.is_blank() or @topic is not none or @only_mine or @only_requests
+
+  fn show(mine: Bool = false, requests: Bool = false) {
+    @only_mine = mine
+    @only_requests = requests
+    @page = 1
+  }
 
   <header>
     <hgroup>
@@ -47,23 +56,10 @@ view BoardScreen(
         />
         if not @me.is_coordinator {
           <div class="segmented" role="group" aria-label="Which threads">
-            <button
-              aria-pressed={not @only_mine}
-              on.click={
-                @only_mine = false
-                @page = 1
-              }
-            >
-              "All"
-            </button>
-            <button
-              aria-pressed={@only_mine}
-              on.click={
-                @only_mine = true
-                @page = 1
-              }
-            >
-              "Joined"
+            <button aria-pressed={not @only_mine and not @only_requests} on.click={show()}>"All"</button>
+            <button aria-pressed={@only_mine} on.click={show(mine: true)}>"Joined"</button>
+            <button aria-pressed={@only_requests} on.click={show(requests: true)}>
+              "Advice wanted " <span class="badge" class.unread={@request_count > 0}>"{@request_count}"</span>
             </button>
           </div>
         }

@@ -10,6 +10,7 @@ import ./layout { Field, Shell }
 import ./own_rivals { OwnRivals }
 import ./parallel { ParallelForm, ParallelThreads }
 import ./parts { BackLink, FormButtons, FormDialog }
+import ./request { RequestCard }
 import ../../src/posts
 
 view ThreadScreen(id: Int) at "/threads/{id}" in Shell {
@@ -33,12 +34,19 @@ view ThreadScreen(id: Int) at "/threads/{id}" in Shell {
     if @page.thread.standing is :onlooker { <RewordButton id={id} subject={@subject}/> }
   </div>
   if @inside is some(conversation) {
+    for thread in @others if @subject.requests.has(thread.id) { <RequestCard thread={thread}/> }
     <ConversationView thread_id={id} conversation={conversation}>
       <ParallelThreads others={@others}/>
     </ConversationView>
   } else {
     <div class="with-aside">
       <div class="stack">
+        // A link can lead straight here, past the request and its warning.
+        if @subject.requests.has(id) {
+          <p class="alert warning">
+            "This thread wants advice. Don't repeat what others have said in yours."
+          </p>
+        }
         <Door thread={@page.thread}/>
         if @page.may_start_parallel { <ParallelForm thread_id={id}/> }
       </div>
