@@ -9,6 +9,7 @@ import ./main { play }
 import ./people { id_of, invited, new_owner }
 import ./rivalries { rivalry_of, shop_named }
 import ./shops { Details, add_shop }
+import ./summaries { Choices, set_choices }
 import ./threads { Group, friendly_group, gets_in, making_rivals, small_group, start_thread }
 import ./posts
 import ./bookmarks
@@ -60,6 +61,7 @@ fn set_up_store(name: Str) -> Customer {
     Server.posts.correct(thread_id, 1, calls.Edit.of("A secret of {name}", "Only for {name}"))
   )
   _ = start_thread(owner, "Started by somebody")
+  set_choices(owner, :mondays)
   title = office.send(Server.threads.page(1)).subject.title
   _ = office.send(Server.threads.reword(1, calls.Edit.of(title, "{title}?")))
   leaver_id = id_of(office, "left-{name}")
@@ -93,6 +95,8 @@ test "only a coordinator can tell what an owner's email address is" {
       () => office.post_call(Server.people.invite_owner(alder, "Ann", "ann@example.com")),
       () => office.post_call(Server.people.invite_owner(alder, "Ann", "amy@example.com")),
     )
+
+    set_choices(bo, :mondays)
   })
 }
 
@@ -301,6 +305,20 @@ test "nobody else can tell that a request was declined, or that an offer of help
     )
 
     for outsider in [office, bo, cy] { look_around(outsider, 2) }
+  })
+}
+
+test "nobody else can tell what an owner has chosen for their summary" {
+  set_time_limit(5m)
+  two_worlds.run(play, worlds => {
+    Forum { office, ann, cy, cal, .. } = five_owners()
+    saved = cy.send(Server.summaries.choices()) else never
+    change = calls.Edit.of(saved, Choices { frequency: :off, topics: [:displays] })
+    _ = worlds.secretly(owner: cy, outsiders: [office, ann, cal], () => {
+      cy.post_call(Server.summaries.choose(change))
+    })
+
+    for outsider in [ann, cal] { set_choices(outsider, :mondays) }
   })
 }
 

@@ -22,7 +22,7 @@ pub spec fn State.has_same_exclusions_as(self, other: State) -> Bool {
 
 // Whatever personal.stet keeps for this person is the same.
 pub spec fn State.has_same_personal_rows_as(self, other: State, user_id: Str) -> Bool {
-  every id: Int {
+  identical(@subscriptions.row(user_id), other.subscriptions.row(user_id)) and every id: Int {
     @declined.row((user_id, id)) == other.declined.row((user_id, id))
   }
 }

@@ -19,6 +19,7 @@ import ./posts
 import ./rivalries
 import ./shops
 import ./state { Post, PostText, State }
+import ./summaries
 import ./threads
 
 // The two may differ in anything else: in the seats, posts and helpful marks of any thread that the
@@ -39,6 +40,7 @@ pub type Query =
   | conversation(Int)
   | me
   | my_rivals
+  | choices
 
 pub proof fn no_reply_depends_on_a_secret(a: State, b: State, user: User, query: Query) {
   require look_alike(a, b, user)
@@ -55,7 +57,7 @@ pub proof fn no_reply_depends_on_a_secret(a: State, b: State, user: User, query:
       same_requests(a, b, user, owner, now)
     }
     :conversation(id) => same_conversation(a, b, user, id)
-    :me | :my_rivals => {}
+    :me | :my_rivals | :choices => {}
   }
 }
 
@@ -115,6 +117,7 @@ type Reply =
   | conversation(posts.Conversation?)
   | me(account.Me)
   | my_rivals(List<Text>)
+  | choices(summaries.Choices?)
   | report(exclusions.Report)
   | rivalries(List<rivalries.ListedRivalry>)
   | shops(List<shops.ListedShop>)
@@ -131,6 +134,7 @@ fn reply_to(db: State, user: User, query: Query) -> Reply fails nothing {
     :conversation(id) => :conversation(posts.conversation(user, db, id))
     :me => :me(account.me(user, db))
     :my_rivals => :my_rivals(account.my_rivals(user, db))
+    :choices => :choices(summaries.choices(user, db))
   } catch e {
     match e {
       CallError(refusal) => Reply.refused(refusal)

@@ -13,6 +13,7 @@ import ./reset
 import ./rivalries
 import ./shops
 import ./state { database }
+import ./summaries
 import ./threads
 
 // To keep one user from filling the server, add `calls_per_tenant` (`stet doc OVERLOAD`).
@@ -31,6 +32,7 @@ pub fn add(edit router: backend.Router) {
   reset.add_routes(edit router)
   rivalries.add_routes(edit router)
   shops.add_routes(edit router)
+  summaries.add_routes(edit router)
   threads.add_routes(edit router)
   backend.add_sign_out(edit router, database)
   router.background(() => account_mail.send_links(database))

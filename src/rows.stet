@@ -88,3 +88,6 @@ pub SeatIndexes is store.Indexes<(Int, Text), Seat> {
 }
 
 pub data Post { author_id: Text, text: PostText, at: Moment, is_edited: Bool = false }
+
+// How often an owner gets a summary, and the topics whose new subjects it lists.
+pub data Subscription { frequency: Frequency, topics: List<Topic> }

@@ -23,6 +23,7 @@ pub State is saved_state.Stored {
       thanks,
       bookmarks: _,
       declined: _,
+      subscriptions: _,
     } = after
 
     kept_directory = tx.keeps_rule(
@@ -107,6 +108,12 @@ pub State is saved_state.Stored {
       after.declined.all_changes(before.declined, (key, _, _) => key.0 == tx.user_id),
     )
     proved require kept_requests
+
+    kept_choices = tx.keeps_rule(
+      "only an owner changes their choices for the summary",
+      after.subscriptions.all_changes(before.subscriptions, (id, _, _) => id == tx.user_id),
+    )
+    proved require kept_choices
 
     kept_titles = tx.keeps_rule(
       "only a coordinator rewords a title",

@@ -11,6 +11,7 @@ import server/private_rows
 import server/private_rows { Private }
 import server/saved_state
 import server/store
+import ../share/frequencies { Frequency }
 import ../share/topics { Topic }
 import ./access { Insider, Owner }
 import ./roles
@@ -53,6 +54,9 @@ pub type State {
 
   // When someone answered a request for advice with "Not this one", by user id and thread id.
   declined: store.Table<(Text, Int), Moment> = store.Table(),
+
+  // By user id, for those who have changed theirs.
+  subscriptions: store.Table<Text, Subscription> = store.Table(),
 }
 
 pub State is store.Tables

@@ -365,3 +365,11 @@ test "nobody is both an owner and a coordinator" {
   saved_state.run_rules(before, after, edit tx)
   expect (tx.broken_rule is not none) == is_promoted
 }
+
+// ## Summaries
+
+test "only an owner changes their choices for the summary" {
+  (user, chosen) =
+    (each("ann", "cy", "coordinator", ""), Subscription { frequency: :mondays, topics: [] })
+  expect is_allowed(user, db => db.subscriptions.put("cy", chosen)) == (user == "cy")
+}

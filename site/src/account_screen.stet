@@ -1,9 +1,12 @@
 // A user's own account.
 import ../../src/account
+import ../../src/summaries
 import ./layout { Field, Shell }
+import ./summary_settings { ChoicesForm }
 
 view AccountScreen() at "/account" in Shell {
   live me = await Server.account.me()
+  live choices = await Server.summaries.choices()
   var is_changed = false
 
   <title>"Your account"</title>
@@ -13,6 +16,15 @@ view AccountScreen() at "/account" in Shell {
       if @me.shop_name is some(shop_name) { "{@me.name}, of {shop_name}" } else { {@me.name} }
     </p>
   </hgroup>
+  if @choices is some(choices) {
+    <section class="card stack reading-width">
+      <hgroup>
+        <h2>"Your summary by email"</h2>
+        <p>"It lists replies, requests for advice and new subjects, by their titles alone."</p>
+      </hgroup>
+      <ChoicesForm choices={choices}/>
+    </section>
+  }
   <form
     class="card reading-width"
     on.submit={

@@ -21,8 +21,10 @@ view BoardScreen(
   edit page: Int = 1,
 ) at "/" in Shell {
   live me = await Server.account.me()
-  live found =
-    await Server.board.list(Filter { search: @search, topic: @topic, only_mine: @only_mine, only_requests: @only_requests }, @page)
+  live found = await Server.board.list(
+    Filter { search: @search, topic: @topic, only_mine: @only_mine, only_requests: @only_requests },
+    @page,
+  )
   live request_count = await Server.advice.count()
   live is_filtered = not @search.is_blank() or @topic is not none or @only_mine or @only_requests
 
@@ -56,10 +58,13 @@ view BoardScreen(
         />
         if not @me.is_coordinator {
           <div class="segmented" role="group" aria-label="Which threads">
-            <button aria-pressed={not @only_mine and not @only_requests} on.click={show()}>"All"</button>
+            <button aria-pressed={not @only_mine and not @only_requests} on.click={show()}>
+              "All"
+            </button>
             <button aria-pressed={@only_mine} on.click={show(mine: true)}>"Joined"</button>
             <button aria-pressed={@only_requests} on.click={show(requests: true)}>
-              "Advice wanted " <span class="badge" class.unread={@request_count > 0}>"{@request_count}"</span>
+              "Advice wanted "
+              <span class="badge" class.unread={@request_count > 0}>"{@request_count}"</span>
             </button>
           </div>
         }

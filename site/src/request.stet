@@ -22,7 +22,9 @@ pub view RequestCard(thread: ListedThread) {
     <p><strong>"Don't repeat what others have said here."</strong>" Their rivals may be there."</p>
     <div class="row">
       <button on.click={await join()}>"Join"</button>
-      <button class="ghost" on.click={await Server.advice.decline(thread.id)}>"Not this one"</button>
+      <button class="ghost" on.click={await Server.advice.decline(thread.id)}>
+        "Not this one"
+      </button>
     </div>
   </section>
 }

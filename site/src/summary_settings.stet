@@ -1,0 +1,42 @@
+// The part of an owner's account that's about their summary.
+import editing { Draft }
+import widgets/toasts
+import ../../share/frequencies { Frequency }
+import ../../share/topics { Topic }
+import ../../src/summaries { Choices }
+
+pub view ChoicesForm(choices: Choices) {
+  var draft = Draft.of(choices)
+
+  <form
+    edits={edit @draft}
+    key="choices"
+    on.submit={
+      await Server.summaries.choose(form)
+      toasts.show("Your choices have been saved.", kind: :success)
+    }
+  >
+    <fieldset>
+      <legend>"How often"</legend>
+      <div class="row">
+        for frequency in Frequency.all {
+          <label>
+            <input type="radio" value={frequency.name} checked={edit @draft.frequency}/>
+            {frequency.label}
+          </label>
+        }
+      </div>
+    </fieldset>
+    <fieldset>
+      <legend>"Topics to follow, for new subjects"</legend>
+      <div class="row">
+        for topic in Topic.all {
+          <label>
+            <input type="checkbox" value={topic.name} checked={edit @draft.topics}/>{topic.label}
+          </label>
+        }
+      </div>
+    </fieldset>
+    <footer><button class="primary">"Save choices"</button></footer>
+  </form>
+}
