@@ -12,6 +12,10 @@ limits src/main.stet
   only src/access may use src/state.State.seat, src/state.State.was_refused, src/state.State.is_blocked
   only src/threads may use src/state.State.admit
 
+  // These act for any owner, which only the mail to that owner has to.
+  only src/summary_mail may use src/access.recipient, src/state.State.cover, src/state.State.owe_summary
+  only src/summary_mail may use src/state.State.summary_owed, src/state.State.settle_summary
+
   // Either of these would be a way round the proofs.
   nobody may use saved_state.Tx.skip_proof, private_rows.Private.read_for_index
 

@@ -2,6 +2,7 @@
 // test the user themselves. An export that takes `Staff` is only for coordinators.
 import calls
 import server/backend { Staff, User }
+import server/members { Member }
 import server/private_rows
 import server/private_rows { Private, Reader }
 import ./roles
@@ -25,6 +26,13 @@ pub check Owner { pub readonly user_id: Text, pub readonly shop_id: Text }
 
 pub fn owner(db: State, user: User) -> Owner? {
   Owner { user_id: user.id, shop_id: try shop_of(db, user) }
+}
+
+// An owner who may be sent mail. They needn't be the caller, so package.stet lets only
+// summary_mail.stet ask.
+pub fn recipient(db: State, member: Member) -> Owner? {
+  if member.disabled or member.invited or roles.is_coordinator(member.role) { return none }
+  Owner { user_id: member.id, shop_id: try db.owners.get(member.id) }
 }
 
 pub fn require_owner(db: State, user: User) -> Owner {
@@ -111,8 +119,8 @@ pub spec fn is_owner(db: State, user: User) -> Bool {
   user.role < roles.Role.coordinator.rank() and db.owners.row(user.id) is not none
 }
 
-// An owner whose store is inside a thread. Only `insider` can make one, and it takes one to reach
-// anything that's kept there (inside.stet).
+// An owner whose store is inside a thread. Only `Owner.insider` can make one, and it takes one to
+// reach anything that's kept there (inside.stet).
 pub check Insider {
   pub readonly thread_id: Int,
   pub readonly shop_id: Text,
@@ -137,9 +145,16 @@ pub fn insider(db: State, user: User, thread_id: Int) -> Insider? {
     }
   }
 
-  shop_id = try shop_of(db, user)
-  if db.seat(thread_id, shop_id) != some(:inside) { return none }
-  Insider { thread_id, shop_id, user_id: user.id, reader: private_rows.read_as("{thread_id}") }
+  (try owner(db, user)).insider(db, thread_id)
+}
+
+pub fn Owner.insider(self, db: State, thread_id: Int) -> Insider? {
+  claim (result is not none) == (db.seat(thread_id, @shop_id) == some(:inside))
+  claim if result is some(found) { found.reader.owner == "{thread_id}" }
+
+  if db.seat(thread_id, @shop_id) != some(:inside) { return none }
+  reader = private_rows.read_as("{thread_id}")
+  Insider { thread_id, shop_id: @shop_id, user_id: @user_id, reader }
 }
 
 pub fn require_insider(db: State, user: User, thread_id: Int) -> Insider {

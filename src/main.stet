@@ -17,17 +17,20 @@ import ./people
 import ./privacy  // so that a release proves it
 import ./routes
 import ./state { database }
+import ./summary_setup
 
 // Only an Insider can open a post, apart from the rules, which show nothing to anyone.
-claim never uses private_rows.read_as except [access.insider, state.State.rules]
+claim never uses private_rows.read_as except [access.Owner.insider, state.State.rules]
 
 fn main() {
   system.private_file_modes()  // so that this machine's other users can't read what it saves
   host = settings.host("HOST") else "127.0.0.1"
   port = settings.port("PORT") else 8080
   routes.config().validate(host)  // so that a bad setting stops it before it upgrades the data
+  setup = summary_setup.from_settings()
   var page = built_page.load()
-  with saved_state.Store = database.open(state.store_options) {
+  with saved_state.Store = database.open(state.store_options),
+      settings.Given = settings.give(setup) {
     // After a deploy, a returning visitor then downloads only what has changed in the scripts.
     earlier_pages.remember(edit page, database.upload_folder().path)
     people.add_first_coordinator()

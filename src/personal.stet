@@ -1,5 +1,5 @@
 // What's kept for each owner, and shown to nobody else. Those tables are private to this module,
-// and it takes an Owner to read them.
+// and it takes an Owner or an Insider to read them, except to send the mail.
 part of state
 
 pub fn State.has_declined(self, owner: Owner, thread_id: Int) -> Bool {
@@ -20,4 +20,30 @@ pub fn State.subscription(self, owner: Owner) -> Subscription {
 
 pub fn State.subscribe(edit self, owner: Owner, subscription: Subscription) {
   @subscriptions.put(owner.user_id, subscription)
+}
+
+pub spec fn State.has_chosen_never(self, user_id: Str) -> Bool {
+  @subscriptions.row(user_id) is some(chosen) and chosen.frequency is :off
+}
+
+pub fn State.has_covered(self, owner: Owner, thread_id: Int) -> Bool {
+  @covered.has((owner.user_id, thread_id))
+}
+
+pub fn State.posts_covered(self, insider: Insider) -> Int {
+  @covered.get((insider.user_id, insider.thread_id)) else 0
+}
+
+// These four work for any user, so package.stet lets only summary_mail.stet call them.
+pub fn State.summary_owed(self, user_id: Str) -> Occasion? { @owed.get(user_id) }
+
+pub fn State.owe_summary(edit self, user_id: Str, occasion: Occasion) {
+  if @owed.get(user_id) is some(waiting) and Int(waiting) >= Int(occasion) { return }
+  @owed.put(user_id, occasion)
+}
+
+pub fn State.settle_summary(edit self, user_id: Str) { @owed.remove(user_id) }
+
+pub fn State.cover(edit self, user_id: Str, thread_id: Int, last_post: Int) {
+  @covered.put((user_id, thread_id), last_post)
 }

@@ -14,6 +14,7 @@ import ./rivalries
 import ./shops
 import ./state { database }
 import ./summaries
+import ./summary_setup
 import ./threads
 
 // To keep one user from filling the server, add `calls_per_tenant` (`stet doc OVERLOAD`).
@@ -36,6 +37,7 @@ pub fn add(edit router: backend.Router) {
   threads.add_routes(edit router)
   backend.add_sign_out(edit router, database)
   router.background(() => account_mail.send_links(database))
+  summary_setup.add_jobs(edit router)
 }
 
 // Says who sent each request.

@@ -91,3 +91,6 @@ pub data Post { author_id: Text, text: PostText, at: Moment, is_edited: Bool = f
 
 // How often an owner gets a summary, and the topics whose new subjects it lists.
 pub data Subscription { frequency: Frequency, topics: List<Topic> }
+
+// Why a summary is owed. Whoever wants one on an occasion also wants one on those after it.
+pub type Occasion = other_day | monday | asked

@@ -24,6 +24,8 @@ pub State is saved_state.Stored {
       bookmarks: _,
       declined: _,
       subscriptions: _,
+      owed: _,
+      covered: _,
     } = after
 
     kept_directory = tx.keeps_rule(
@@ -114,6 +116,17 @@ pub State is saved_state.Stored {
       after.subscriptions.all_changes(before.subscriptions, (id, _, _) => id == tx.user_id),
     )
     proved require kept_choices
+
+    kept_asking = tx.keeps_rule(
+      "nobody asks for someone else's summary",
+      after.owed.all_changes(before.owed, (id, _, why) => why != some(:asked) or id == tx.user_id),
+    )
+    proved require kept_asking
+
+    tx.guard_rule(
+      "only the server's own mail covers news",
+      tx.user_id == "" or after.covered.all_changes(before.covered, (_, _, _) => false),
+    )
 
     kept_titles = tx.keeps_rule(
       "only a coordinator rewords a title",

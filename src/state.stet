@@ -57,6 +57,13 @@ pub type State {
 
   // By user id, for those who have changed theirs.
   subscriptions: store.Table<Text, Subscription> = store.Table(),
+
+  // Why someone's summary is waiting to be sent, by user id.
+  owed: store.Table<Text, Occasion> = store.Table(),
+
+  // The threads that someone's summaries have covered, by user id and thread id. Each has the
+  // number of the last post that they covered, or 0 for a request or a new subject.
+  covered: store.Table<(Text, Int), Int> = store.Table(),
 }
 
 pub State is store.Tables

@@ -373,3 +373,9 @@ test "only an owner changes their choices for the summary" {
     (each("ann", "cy", "coordinator", ""), Subscription { frequency: :mondays, topics: [] })
   expect is_allowed(user, db => db.subscriptions.put("cy", chosen)) == (user == "cy")
 }
+
+test "nobody asks for someone else's summary, or marks news as covered" {
+  user = each("ann", "cy", "coordinator", "")
+  expect is_allowed(user, db => db.owed.put("cy", :asked)) == (user == "cy")
+  expect is_allowed(user, db => db.covered.put(("cy", 3), 1)) == (user == "")
+}

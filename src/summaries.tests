@@ -1,9 +1,11 @@
 import test_tabs
-import server/scenarios { TestClient, kill }
+import server/scenarios { TestClient, checkpoint, kill, wait }
 import ./advice { Forum, five_owners }
 import ./main { play }
 import ./people { new_owner }
 import ./summaries
+import ./summary_mail { summaries_to }
+import ./threads { start_thread }
 
 with scenarios
 
@@ -47,8 +49,42 @@ test "a coordinator has no summary to choose" with test_tabs {
   play(() => {
     office = five_owners().office
     expect not office.open_tab("/account").screen().contains("summary")
+    expect office.send(Server.summaries.send_now()) fails refusal and refusal.kind is :forbidden
     some_choices = Choices { frequency: :daily, topics: Topic.all }
     expect office.send(Server.summaries.choose(Edit.of(some_choices, some_choices))) fails e
       and e.kind is :forbidden
+  })
+}
+
+test "Send mine now works even under Never, and then says that there's no news" with test_tabs {
+  play(() => {
+    Forum { ann, di, .. } = five_owners()
+    set_choices(di, :off)
+    (_, tab, since) = (start_thread(ann), di.open_tab("/account"), checkpoint())
+    tab.click("Send mine now")
+    expect tab.is_visible("Your summary is on its way.")
+    wait(1s)
+    tab.click("Send mine now")
+    expect tab.is_visible("There's no news.")
+    expect summaries_to("di", since) == ["New subjects | Weekend pay /1"]
+  })
+}
+
+test "where mail isn't set up, Account says so, and the rest works" with test_tabs {
+  play(() => {
+    Forum { office, ann, di, .. } = five_owners()
+    notice = "This site isn't set up for mail, so no summaries are sent."
+    tab = di.open_tab("/account")
+    expect not tab.is_visible(notice)
+    scenarios.start([each("SMTP=", "MAIL_FROM=", "SITE_URL=")])
+    (_, since) = (start_thread(ann), checkpoint())
+    tab.reload()
+    expect tab.is_visible(notice) and not tab.is_visible("Send mine now")
+    tab.close()
+    expect di.send(Server.summaries.send_now()) fails e and e.kind is :forbidden
+    set_choices(di, :mondays)
+    wait(24h)
+    expect since.outgoing_calls("MAIL").is_empty()
+    expect office.open_tab("/account", browser: "office").is_visible(notice)
   })
 }

@@ -2,11 +2,12 @@
 import ../../src/account
 import ../../src/summaries
 import ./layout { Field, Shell }
-import ./summary_settings { ChoicesForm }
+import ./summary_settings { ChoicesForm, SendNow }
 
 view AccountScreen() at "/account" in Shell {
   live me = await Server.account.me()
   live choices = await Server.summaries.choices()
+  live can_mail = await Server.summaries.can_mail()
   var is_changed = false
 
   <title>"Your account"</title>
@@ -16,6 +17,11 @@ view AccountScreen() at "/account" in Shell {
       if @me.shop_name is some(shop_name) { "{@me.name}, of {shop_name}" } else { {@me.name} }
     </p>
   </hgroup>
+  if not @can_mail {
+    <p class="alert warning reading-width">
+      "This site isn't set up for mail, so no summaries are sent."
+    </p>
+  }
   if @choices is some(choices) {
     <section class="card stack reading-width">
       <hgroup>
@@ -23,6 +29,7 @@ view AccountScreen() at "/account" in Shell {
         <p>"It lists replies, requests for advice and new subjects, by their titles alone."</p>
       </hgroup>
       <ChoicesForm choices={choices}/>
+      if @can_mail { <SendNow/> }
     </section>
   }
   <form

@@ -3,7 +3,7 @@ import editing { Draft }
 import widgets/toasts
 import ../../share/frequencies { Frequency }
 import ../../share/topics { Topic }
-import ../../src/summaries { Choices }
+import ../../src/summaries { Choices, Sending }
 
 pub view ChoicesForm(choices: Choices) {
   var draft = Draft.of(choices)
@@ -39,4 +39,26 @@ pub view ChoicesForm(choices: Choices) {
     </fieldset>
     <footer><button class="primary">"Save choices"</button></footer>
   </form>
+}
+
+pub view SendNow() {
+  var answer: Sending? = none
+
+  <div class="row">
+    <button
+      on.click={
+        @answer = none
+        @answer = await Server.summaries.send_now()
+      }
+    >
+      "Send mine now"
+    </button>
+    <p role="status">
+      match @answer {
+        some(:on_its_way) => "Your summary is on its way."
+        some(:no_news) => "There's no news."
+        none => {}
+      }
+    </p>
+  </div>
 }
