@@ -14,7 +14,7 @@ limits src/main.stet
 
   // These act for any owner, which only the mail to that owner has to.
   only src/summary_mail may use src/access.recipient, src/state.State.cover, src/state.State.owe_summary
-  only src/summary_mail may use src/state.State.summary_owed, src/state.State.settle_summary
+  only src/summary_mail may use src/state.State.summary_owed, src/state.State.settle_summary, src/state.State.stop_code
 
   // Either of these would be a way round the proofs.
   nobody may use saved_state.Tx.skip_proof, private_rows.Private.read_for_index

@@ -1,15 +1,17 @@
 import server/access_test { Customer }
 import server/request_search
-import server/scenarios { TestClient, anonymous }
+import server/scenarios { TestClient, anonymous, checkpoint }
 import server/two_worlds
 import ./account { signed_in }
 import ./advice { Forum, after_opening, five_owners }
 import ./board { Filter }
 import ./main { play }
+import ./news { ask }
 import ./people { id_of, invited, new_owner }
 import ./rivalries { rivalry_of, shop_named }
 import ./shops { Details, add_shop }
 import ./summaries { Choices, set_choices }
+import ./summary_mail { stop_link }
 import ./threads { Group, friendly_group, gets_in, making_rivals, small_group, start_thread }
 import ./posts
 import ./bookmarks
@@ -62,6 +64,9 @@ fn set_up_store(name: Str) -> Customer {
   )
   _ = start_thread(owner, "Started by somebody")
   set_choices(owner, :mondays)
+  since = checkpoint()
+  expect ask(owner, name) != ""
+  owner.send(Server.summaries.stop(stop_link(name, since).cut('#').1 else never))
   title = office.send(Server.threads.page(1)).subject.title
   _ = office.send(Server.threads.reword(1, calls.Edit.of(title, "{title}?")))
   leaver_id = id_of(office, "left-{name}")

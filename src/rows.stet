@@ -94,3 +94,10 @@ pub data Subscription { frequency: Frequency, topics: List<Topic> }
 
 // Why a summary is owed. Whoever wants one on an occasion also wants one on those after it.
 pub type Occasion = other_day | monday | asked
+
+// This goes by a hash, so that the time that a search takes says nothing of the codes.
+pub data StopCodeIndexes { hash: store.Index<[u8; 32]> }
+
+pub StopCodeIndexes is store.Indexes<Text, Text> {
+  fn add_keys(edit self, _user_id: Text, code: Text) { @hash.add_unique(sha256(code)) }
+}

@@ -24,6 +24,7 @@ pub State is saved_state.Stored {
       bookmarks: _,
       declined: _,
       subscriptions: _,
+      stop_codes: _,
       owed: _,
       covered: _,
     } = after
@@ -112,10 +113,16 @@ pub State is saved_state.Stored {
     proved require kept_requests
 
     kept_choices = tx.keeps_rule(
-      "only an owner changes their choices for the summary",
-      after.subscriptions.all_changes(before.subscriptions, (id, _, _) => id == tx.user_id),
+      "only an owner changes their choices for the summary, apart from a link that stops it",
+      choices_change_fairly(before, after, tx),
     )
     proved require kept_choices
+
+    kept_links = tx.keeps_rule(
+      "a link that stops summaries never expires",
+      after.stop_codes.all_old_rows(before.stop_codes, _ => false),
+    )
+    proved require kept_links
 
     kept_asking = tx.keeps_rule(
       "nobody asks for someone else's summary",
@@ -281,6 +288,12 @@ fn only_insiders_mark(before: State, after: State, tx: saved_state.Tx) -> Bool {
     and after.bookmarks.all_changes(before.bookmarks, (key, _, _) => {
       key.0 == tx.user_id and is_insider(after, tx, key.1)
     })
+}
+
+fn choices_change_fairly(before: State, after: State, tx: saved_state.Tx) -> Bool {
+  after.subscriptions.all_changes(before.subscriptions, (id, was, chosen) => {
+    id == tx.user_id or chosen == Subscription { ..(was else first_subscription), frequency: :off }
+  })
 }
 
 // These are about the library's accounts, and are only checked as each change is saved.

@@ -5,6 +5,7 @@
 // relies on, and alike.stet what the proof of privacy does.
 part rows, seating, inside, personal, rules, apart, numbering, alike
 
+import sha256 { sha256 }
 import server/backend { Staff }
 import server/members
 import server/private_rows
@@ -57,6 +58,9 @@ pub type State {
 
   // By user id, for those who have changed theirs.
   subscriptions: store.Table<Text, Subscription> = store.Table(),
+
+  // The code in the link that stops someone's summaries, by user id. It's the same in each mail.
+  stop_codes: store.Table<Text, Text, store.InMemory, StopCodeIndexes> = store.Table(),
 
   // Why someone's summary is waiting to be sent, by user id.
   owed: store.Table<Text, Occasion> = store.Table(),

@@ -374,6 +374,16 @@ test "only an owner changes their choices for the summary" {
   expect is_allowed(user, db => db.subscriptions.put("cy", chosen)) == (user == "cy")
 }
 
+test "a link can set someone to Never, but not change their topics, and its code stays" {
+  (user, keeps_topics) = (each("ann", ""), each(true, false))
+  stopped = Subscription { frequency: :off, topics: Topic.all.filter(_ => keeps_topics) }
+  expect is_allowed(user, db => db.subscriptions.put("cy", stopped)) == keeps_topics
+
+  var before = sample_state()
+  before.stop_codes.insert("cy", "one")
+  expect broken_rule(before, user, db => db.stop_codes.put("cy", "another")) is not none
+}
+
 test "nobody asks for someone else's summary, or marks news as covered" {
   user = each("ann", "cy", "coordinator", "")
   expect is_allowed(user, db => db.owed.put("cy", :asked)) == (user == "cy")

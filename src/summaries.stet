@@ -40,3 +40,10 @@ export mutation send_now(user: User, edit db: State, edit tx: Tx) -> Sending {
   summary_mail.order(edit db, edit tx, user.id, :asked)
   :on_its_way
 }
+
+// For the link at the end of a summary. It goes by the code alone, whoever is signed in.
+export mutation stop(edit db: State, code: Text) by anyone {
+  if not db.stop_summaries(code) {
+    fail calls.invalid("This link isn't valid. Open the one at the end of your summary.")
+  }
+}

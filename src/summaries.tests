@@ -1,11 +1,13 @@
-import test_tabs
-import server/scenarios { TestClient, checkpoint, kill, wait }
+import test_tabs { open_tab }
+import server/scenarios { TestClient, anonymous, checkpoint, kill, wait }
 import ./advice { Forum, five_owners }
 import ./main { play }
+import ./news { ask }
 import ./people { new_owner }
 import ./summaries
-import ./summary_mail { summaries_to }
+import ./summary_mail { stop_link, summaries_to }
 import ./threads { start_thread }
+import ./reset
 
 with scenarios
 
@@ -86,5 +88,51 @@ test "where mail isn't set up, Account says so, and the rest works" with test_ta
     wait(24h)
     expect since.outgoing_calls("MAIL").is_empty()
     expect office.open_tab("/account", browser: "office").is_visible(notice)
+  })
+}
+
+// ## The link that stops them
+
+fn frequencies_of(owners: [TestClient]) -> List<Frequency> {
+  owners.filter_map(it => it.send(Server.summaries.choices())?.frequency)
+}
+
+test "a summary's last link sets its owner to Never, once they confirm (case 7)" with test_tabs {
+  play(() => {
+    Forum { ann, bo, cy, cal, di, .. } = five_owners()
+    (_, since) = (start_thread(ann), checkpoint())
+    _ = ask(di, "di")
+    link = stop_link("di", since)
+
+    tab = open_tab(link[..link.size - 1] + if link.ends_with("0") { "1" } else { "0" })
+    tab.click("Stop my summaries")
+    expect tab.screen().contains("This link isn't valid.")
+    tab.visit(link)
+    expect frequencies_of([di, ann, bo, cy, cal]) == [:daily, :daily, :daily, :daily, :daily]
+    tab.click("Stop my summaries")
+    expect tab.is_visible("Your summaries have been stopped.")
+    expect frequencies_of([di, ann, bo, cy, cal]) == [:off, :daily, :daily, :daily, :daily]
+    tab.visit("/account")
+    expect tab.is_visible("Sign in")
+    tab.close()
+  })
+}
+
+test "an old link still works, for the mail's owner whoever is signed in, and does nothing else" {
+  play(() => {
+    Forum { office, ann, di, .. } = five_owners()
+    set_choices(di, :mondays, followed: [:staffing])
+    since = checkpoint()
+    for _ in 0..2 { expect start_thread(ann) > 0 and ask(di, "di") != "" }
+    code = Text(stop_link("di", since).cut('#').1 else never)
+    for wrong in [Text(""), Text(code[1..]), code + "0", code.upper_ascii()] {
+      expect anonymous().send(Server.summaries.stop(wrong)) fails _
+    }
+
+    expect anonymous().send(Server.reset.set_password(code, "another-password")) fails _
+    expect frequencies_of([di]) == [:mondays]
+    (if each(true, false) { copy ann } else { office }).send(Server.summaries.stop(code))
+    expect di.send(Server.summaries.choices()) == Choices { frequency: :off, topics: [:staffing] }
+    expect frequencies_of([ann]) == [:daily]
   })
 }

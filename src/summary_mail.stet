@@ -1,11 +1,13 @@
 // Sends the summaries that are owed. Each try works out the news afresh, and that counts as covered
 // only once the relay has taken the mail.
+import codec
 import logging
 import smtp
 import server/backend { Tx }
 import server/jobs
 import server/mail
 import server/members { Member }
+import server/rules
 import ../share/frequencies { Frequency }
 import ./access
 import ./mail_settings { Mailer }
@@ -83,7 +85,7 @@ fn send(mailer: Mailer, site_url: Href, user_id: Str) -> Outcome {
     sender: smtp.Mailbox { name: "", address: mailer.sender },
     to: [smtp.Mailbox { name: "", address }],
     subject: summary_text.subject,
-    text: summary_text.write(lines, site_url),
+    text: summary_text.write(lines, site_url, stop_code(user_id)),
   }
 
   // A relay can be slow. If the news has changed by its last moment, this try is dropped.
@@ -99,6 +101,12 @@ fn send(mailer: Mailer, site_url: Href, user_id: Str) -> Outcome {
 
 fn address_of(user_id: Str) -> smtp.Address? {
   smtp.Address.parse_international((try database.members().get(user_id)).name)
+}
+
+// This is saved before the mail goes, so that its link works even after a crash.
+fn stop_code(user_id: Str) -> Text {
+  fresh = codec.hex(Random.bytes(16))
+  database.change(rules.no_caller(), (db, _) => db.stop_code(user_id, fresh))
 }
 
 fn save(edit db: State, edit tx: Tx, user_id: Text, outcome: Outcome) {

@@ -6,10 +6,13 @@ pub const subject = "Your news from No Rivals in the Thread"
 
 const lines_shown = 20
 
-pub fn write(lines: [Line], site_url: Href) -> Text {
+pub fn write(lines: [Line], site_url: Href, stop_code: Str) -> Text {
+  // A browser doesn't send what follows the # to any server, so the code stays out of access logs.
+  stop_link: Href = "{site_url}/stop-summaries#{stop_code}"
   write_part("Replies", lines.filter(it => it.kind is :replies(_)), site_url)
     + write_part("Advice wanted", lines.filter(it => it.kind is :request), site_url)
     + write_part("New subjects", lines.filter(it => it.kind is :subject), site_url)
+    + "To stop these summaries: {stop_link}\n"
 }
 
 fn write_part(heading: Str, lines: [Line], site_url: Href) -> Text {

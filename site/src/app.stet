@@ -13,6 +13,7 @@ import ./rivalries_screen
 import ./shop_screen
 import ./shops_screen
 import ./sign_in { Welcome }
+import ./stop_screen
 import ./thread_screen
 
 // The page's settings, which an ordinary app leaves as they are.
