@@ -46,6 +46,7 @@ test "a summary has its three parts in order, each newest first, and marks nothi
 test "nothing is news once it's 14 days old, though an old post still counts as unread" {
   play(() => {
     Forum { ann, cy, cal, di, .. } = after_opening(five_owners())
+    for owner in [cy, cal] { set_choices(owner, :off) }
     _ = start_thread(di, "Paint")
     reply(ann, 1)
     move_clock(24h * 14 - 1m)

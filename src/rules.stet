@@ -16,6 +16,7 @@ pub State is saved_state.Stored {
       rivalries: _,
       subjects: _,
       threads: _,
+      last_round: _,
       seats: _,
       exclusions: _,
       refused_offers: _,

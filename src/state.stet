@@ -32,6 +32,9 @@ pub type State {
   pub subjects: store.Table<Int, Subject> = store.Table(),  // by the id of its first thread
   pub threads: store.Table<Int, Thread, store.InMemory, ThreadIndexes> = store.Table(),  // by id
 
+  // When summaries were last ordered for everyone, or else when the server first started with them.
+  pub last_round: Moment? = none,
+
   // The rest are secrets, so keep them private. Even a key or a count would tell an outsider
   // something.
 

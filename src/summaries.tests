@@ -6,6 +6,7 @@ import ./news { ask }
 import ./people { new_owner }
 import ./summaries
 import ./summary_mail { stop_link, summaries_to }
+import ./summary_setup { round_on, tuesday_noon }
 import ./threads { start_thread }
 import ./reset
 
@@ -99,9 +100,9 @@ fn frequencies_of(owners: [TestClient]) -> List<Frequency> {
 
 test "a summary's last link sets its owner to Never, once they confirm (case 7)" with test_tabs {
   play(() => {
-    Forum { ann, bo, cy, cal, di, .. } = five_owners()
+    Forum { ann, bo, cy, cal, di, .. } = tuesday_noon()
     (_, since) = (start_thread(ann), checkpoint())
-    _ = ask(di, "di")
+    _ = round_on(:wed)
     link = stop_link("di", since)
 
     tab = open_tab(link[..link.size - 1] + if link.ends_with("0") { "1" } else { "0" })
@@ -115,6 +116,10 @@ test "a summary's last link sets its owner to Never, once they confirm (case 7)"
     tab.visit("/account")
     expect tab.is_visible("Sign in")
     tab.close()
+
+    _ = start_thread(ann, "Hours")
+    expect round_on(:thu) == ["bo", "cal", "cy"].map(name => "{name}: New subjects | Hours /2")
+    expect ask(di, "di") == "New subjects | Hours /2" and ask(di, "di") == ""
   })
 }
 

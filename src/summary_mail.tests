@@ -12,7 +12,15 @@ pub fn summaries_to(name: Str, since: Checkpoint) -> List<Text> {
   })
 }
 
-// The address that the first of those ends with.
+// Every mail to anyone, each after its owner's name.
+pub fn all_summaries(since: Checkpoint) -> List<Text> {
+  names = ["ann", "bo", "cal", "cy", "di"]
+  mailed = names.flat_map(name => summaries_to(name, since).map(text => "{name}: {text}"))
+  expect mailed.size == since.outgoing_calls("MAIL").size
+  mailed
+}
+
+// The address that their first summary ends with.
 pub fn stop_link(name: Str, since: Checkpoint) -> Text {
   body = copy since.outgoing_calls("MAIL {name}@example.com")[0].body
   (body.cut_text("summaries: https://app.example").1 else panic("it has no such link")).trim()

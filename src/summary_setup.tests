@@ -1,0 +1,157 @@
+import server/scenarios { Checkpoint, checkpoint, kill, wait }
+import ./advice { Forum, after_opening, five_owners, join_and_read }
+import ./main { play }
+import ./news { reply }
+import ./people
+import ./rivalries { rivalry_of, shop_named }
+import ./summaries { set_choices }
+import ./summary_mail { all_summaries, stop_link, summaries_to }
+import ./threads { gets_in, making_rivals, start_thread }
+
+with scenarios
+
+pub type Day = mon | tue | wed | thu | fri | sat | sun
+
+// Waits until it's next that time, in UTC.
+pub fn wait_until(weekday: Day, hours: Int, minutes: Int) {
+  since_monday = Duration.from_ms(checkpoint().at) + 24h * 3  // 1970 began on a Thursday.
+  ahead = 24h * Int(weekday) + 1h * hours + 1m * minutes - since_monday
+  wait(Duration.from_ms(ahead.ms().floor_mod((24h * 7).ms())))
+}
+
+// The ticket's cases start like this.
+pub fn tuesday_noon() -> Forum {
+  forum = five_owners()
+  wait_until(:tue, 12, 0)
+  forum
+}
+
+// All that's mailed from now until 7:01 on that day. None of it may come before 7:00.
+pub fn round_on(weekday: Day) -> List<Text> {
+  since = checkpoint()
+  wait_until(weekday, 6, 59)
+  wait(59s)
+  expect all_summaries(since) == []
+  wait(61s)
+  all_summaries(since)
+}
+
+test "each owner is mailed their own news at 7:00, once (case 3)" {
+  play(() => {
+    Forum { office, cy, .. } = after_opening(tuesday_noon())
+    reply(cy, 1, times: 2)
+
+    // Eve never accepts.
+    office.send(Server.people.invite_owner(shop_named(office, "Cedar"), "Eve", "eve@example.com"))
+    wait(1m)
+    expect round_on(:wed) == [
+      "ann: Replies | Weekend pay (thread 1, 2 unread) /1 | Advice wanted | Weekend pay /2",
+      "cal: Replies | Weekend pay (thread 1, 3 unread) /1 | Advice wanted | Weekend pay /2",
+      "cy: Advice wanted | Weekend pay /2",
+      "di: New subjects | Weekend pay /1",
+    ]
+    expect round_on(:thu) == []
+    reply(cy, 1)
+    expect round_on(:fri) == [
+      "ann: Replies | Weekend pay (thread 1, 3 unread) /1",
+      "cal: Replies | Weekend pay (thread 1, 4 unread) /1",
+    ]
+  })
+}
+
+test "Mondays waits for Monday, and the lines past 20 count as covered (case 4)" {
+  play(() => {
+    Forum { ann, di, .. } = tuesday_noon()
+    set_choices(di, :mondays, followed: [:displays])
+    for n in 1..=22 {
+      _ = ann.send(Server.threads.start("No. {n}", :displays, "Hello"))
+    }
+
+    (_, since) = (start_thread(ann), checkpoint())
+    wait_until(:sun, 12, 0)
+    expect summaries_to("di", since) == []
+    newest = List.filled_by(20, i => "No. {22 - i} /{22 - i}").join(" | ")
+    expect round_on(:mon) == ["di: New subjects | {newest} | And 2 more."]
+    expect round_on(:mon) == []
+  })
+}
+
+test "a store that's taken out hears nothing of the thread until it's put back (case 5)" {
+  play(() => {
+    Forum { office, ann, di, .. } = tuesday_noon()
+    join_and_read(di, start_thread(ann))
+    reply(ann, 1)
+    office.send(making_rivals(office, "Alder", "Dale"))
+    expect not round_on(:wed).any(it => it.starts_with("di:"))
+    office.send(Server.rivalries.erase(rivalry_of(office, "Alder", "Dale")))
+    expect round_on(:thu) == ["di: Replies | Weekend pay (thread 1, 1 unread) /1"]
+  })
+}
+
+test "an outsider's summary is the same whoever started a thread, and however busy it is (case 8)" {
+  play(() => {
+    Forum { ann, cy, di, .. } = tuesday_noon()
+    if each(true, false) {
+      expect start_thread(ann) == 1 and gets_in(cy, 1) and gets_in(di, 1)
+      for guest in [cy, di] { reply(guest, 1, times: 25) }
+    } else {
+      _ = start_thread(di)
+    }
+
+    since = checkpoint()
+    _ = round_on(:wed)
+    [sent] = since.outgoing_calls("MAIL bo@example.com") else panic("Bo gets one")
+    expect sent.header("subject") == "Your news from No Rivals in the Thread"
+    expect sent.body.lines() == [
+      "New subjects",
+      "- Weekend pay https://app.example/threads/1",
+      "",
+      "To stop these summaries: https://app.example{stop_link("bo", since)}",
+    ]
+  })
+}
+
+test "a server that was down sends one summary when it's back, and makes up a missed Monday" {
+  play(() => {
+    // Without the wait for Tuesday, the round that's late is the server's first.
+    Forum { ann, di, .. } = if each(true, false) { tuesday_noon() } else { five_owners() }
+    set_choices(di, :mondays)
+    (_, since) = (start_thread(ann), checkpoint())
+    kill()
+    wait_until(:sun, 12, 0)
+    is_monday_missed = each(true, false)
+    wait_until(if is_monday_missed { :wed } else { :mon }, 6, 0)
+    scenarios.start([])
+    wait(1m)
+    one: List<Text> = ["New subjects | Weekend pay /1"]
+    expect summaries_to("cy", since) == one
+    expect summaries_to("di", since).size == if is_monday_missed { 1 } else { 0 }
+    wait(2h)
+    expect summaries_to("cy", since) == one and summaries_to("di", since) == one
+  })
+}
+
+test "the hour, the minute and the zone can be set, and Monday goes by that zone" {
+  play(() => {
+    Forum { ann, di, .. } = tuesday_noon()
+    scenarios.start(["SUMMARY_HOUR=6", "SUMMARY_MINUTE=30", "SUMMARY_ZONE=Asia/Tokyo"])
+    set_choices(di, :mondays)
+    (_, since) = (start_thread(ann), checkpoint())
+    for (name, weekday) in [("cy", Day.tue), ("di", Day.sun)] {
+      wait_until(weekday, 21, 29)
+      expect summaries_to(name, since) == []
+      wait(2m)
+      expect summaries_to(name, since) == ["New subjects | Weekend pay /1"]
+    }
+  })
+}
+
+test "a time or a zone that doesn't exist stops the server from starting" {
+  play(() => {
+    kill()
+    (setting, since) =
+      (each("SUMMARY_HOUR=24", "SUMMARY_MINUTE=60", "SUMMARY_ZONE=Mars/Gale"), checkpoint())
+    scenarios.start([setting])
+    expect since.exit_codes() == [2] and since.was_logged(setting.cut('=').0)
+  })
+}
