@@ -134,18 +134,19 @@ def try_costly_searches(owner):
             assert took < allowed, f"{took:.1f} s for {len(search)} characters: {search[:9]!r}"
 
 
-with tempfile.TemporaryDirectory() as folder:
-    log_path = f"{folder}/log"
-    settings = os.environ | {
-        "DATA": f"{folder}/data",
-        "SMTP": "log",
-        "ADMIN_EMAIL": "admin@example.com",
-        "ADMIN_PASSWORD": PASSWORD,
-    }
-    with open(log_path, "w") as log:
-        server = subprocess.Popen([os.environ["PROGRAM"]], env=settings, stdout=log, stderr=log)
-    try:
-        play(log_path)
-    finally:
-        server.terminate()
-        server.wait()
+if __name__ == "__main__":
+    with tempfile.TemporaryDirectory() as folder:
+        log_path = f"{folder}/log"
+        settings = os.environ | {
+            "DATA": f"{folder}/data",
+            "SMTP": "log",
+            "ADMIN_EMAIL": "admin@example.com",
+            "ADMIN_PASSWORD": PASSWORD,
+        }
+        with open(log_path, "w") as log:
+            server = subprocess.Popen([os.environ["PROGRAM"]], env=settings, stdout=log, stderr=log)
+        try:
+            play(log_path)
+        finally:
+            server.terminate()
+            server.wait()
