@@ -2,6 +2,7 @@ import server/access_test { Customer }
 import server/request_search
 import server/scenarios { TestClient, anonymous, checkpoint }
 import server/two_worlds
+import ../share/topics { Topic }
 import ./account { signed_in }
 import ./advice { Forum, after_opening, five_owners }
 import ./board { Filter }
@@ -100,8 +101,6 @@ test "only a coordinator can tell what an owner's email address is" {
       () => office.post_call(Server.people.invite_owner(alder, "Ann", "ann@example.com")),
       () => office.post_call(Server.people.invite_owner(alder, "Ann", "amy@example.com")),
     )
-
-    set_choices(bo, :mondays)
   })
 }
 
@@ -333,6 +332,9 @@ fn look_around(outsider: TestClient, id: Int) {
   _ = outsider.send(Server.posts.conversation(id))
   _ = outsider.send(Server.board.list(Filter { only_requests: true }, 1))
   for search in ["", "margins"] { _ = outsider.send(Server.board.list(Filter { search }, 1)) }
+
+  first = Choices { frequency: :daily, topics: Topic.all }
+  _ = outsider.post_call(Server.summaries.choose(calls.Edit.of(first, first)))
 
   // A refusal could say whether there's a second post, or whether the first has this text.
   for number in [1, 2] {
