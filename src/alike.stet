@@ -20,11 +20,14 @@ pub spec fn State.has_same_exclusions_as(self, other: State) -> Bool {
   identical(@exclusions, other.exclusions)
 }
 
-// Whatever personal.stet keeps for this person is the same.
+// This person has made the same choices, and is owed and has been sent the same summaries.
 pub spec fn State.has_same_personal_rows_as(self, other: State, user_id: Str) -> Bool {
-  identical(@subscriptions.row(user_id), other.subscriptions.row(user_id)) and every id: Int {
-    @declined.row((user_id, id)) == other.declined.row((user_id, id))
-  }
+  identical(@subscriptions.row(user_id), other.subscriptions.row(user_id))
+    and @owed.row(user_id) == other.owed.row(user_id)
+    and every id: Int {
+      @declined.row((user_id, id)) == other.declined.row((user_id, id))
+        and @covered.row((user_id, id)) == other.covered.row((user_id, id))
+    }
 }
 
 // A store knows its own seat and whether it has been refused. Only once it has been refused does it

@@ -40,6 +40,13 @@ internal fn by_thread(
 }
 
 internal fn line(db: State, owner: Owner, now: Moment, requests: [Int], id: Int) -> Line? {
+  // The title is a line's only text, so no post's words or anyone's name can be in one.
+  claim if result is some(found) {
+    found.thread_id == id
+      and db.threads.row(id) is some(saved)
+      and db.subjects.row(saved.subject_id)?.title == found.title
+  }
+
   if owner.insider(db, id) is some(insider) { return replies(db, insider, now) }
 
   thread = db.thread(id)

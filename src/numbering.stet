@@ -31,6 +31,13 @@ fn are_numbered_in_order(before: State, after: State) -> Bool {
   })
 }
 
+// Tests every thread, for a release that starts on rows which it didn't save.
+fn State.has_only_numbered_threads(self) -> Bool {
+  claim if result { @numbers_threads_in_order() }
+
+  @threads.all().keys().all(id => 1 <= id <= @threads.size())
+}
+
 // A seat in a thread that's yet to be started would be past the line.
 fn seats_are_in_threads(before: State, after: State) -> Bool {
   after.seats.all_changes(

@@ -24,6 +24,11 @@ pub fn State.subscribe(edit self, owner: Owner, subscription: Subscription) {
 
 // Sets the code's owner to Never, or returns false if it's nobody's.
 pub fn State.stop_summaries(edit self, code: Str) -> Bool {
+  claim every id: Text {
+    identical(@subscriptions.row(id), (old self).subscriptions.row(id))
+      or (@stop_codes.row(id) is some(own) and sha256(own) == sha256(code))
+  }
+
   (user_id, _) = @stop_codes.find(it => it.hash, sha256(code)) else return false
   saved = @subscriptions.get(user_id) else first_subscription
   @subscriptions.put(user_id, Subscription { ..saved, frequency: :off })

@@ -6,6 +6,7 @@
 import calls { CallError, Edit }
 import error
 import server/backend { Now, Staff, User }
+import server/members { Member }
 import ../share/periods { Period }
 import ./access
 import ./access { Insider, Owner }
@@ -15,11 +16,13 @@ import ./board
 import ./board { Filter }
 import ./bookmarks
 import ./exclusions
+import ./news
 import ./posts
 import ./rivalries
 import ./shops
 import ./state { Post, PostText, State }
 import ./summaries
+import ./summary_mail
 import ./threads
 
 // The two may differ in anything else: in the seats, posts and helpful marks of any thread that the
@@ -59,6 +62,24 @@ pub proof fn no_reply_depends_on_a_secret(a: State, b: State, user: User, query:
     :conversation(id) => same_conversation(a, b, user, id)
     :me | :my_rivals | :choices => {}
   }
+}
+
+// `member` is the user's own account. With no lines there's no mail, so this covers its absence
+// too.
+pub proof fn no_summary_depends_on_a_secret(
+  a: State,
+  b: State,
+  user: User,
+  member: Member,
+  now: Moment,
+) {
+  require look_alike(a, b, user) and member.id == user.id and member.role == user.role
+  claim if summary_mail.due(a, member, now) returns in_a
+      and summary_mail.due(b, member, now) returns in_b {
+    identical(in_a, in_b)
+  }
+
+  if access.owner(a, user) is some(owner) { same_news(a, b, user, owner, now) }
 }
 
 // Every query that takes Staff, apart from people.list, which reads the data through a port.
@@ -262,6 +283,49 @@ proof fn same_requests(a: State, b: State, user: User, owner: Owner, now: Moment
       and advice.by_subject(b, owner, now, ids) returns y {
     prove every i in 0..ids.size { identical(x[i], y[i]) } by {
       same_requests_on(a, b, user, owner, now, ids[i])
+    }
+
+    prove identical(x, y)
+  }
+}
+
+// ## A summary
+
+proof fn same_line(
+  a: State,
+  b: State,
+  user: User,
+  owner: Owner,
+  now: Moment,
+  asking: [Int],
+  id: Int,
+) {
+  require look_alike(a, b, user) and identical(access.owner(a, user), some(owner))
+  claim if news.line(a, owner, now, asking, id) returns in_a
+      and news.line(b, owner, now, asking, id) returns in_b {
+    identical(in_a, in_b)
+  }
+
+  same_access(a, b, user, id)
+  if owner.insider(a, id) is some(insider) {
+    state.same_posts(a, b, insider, a.posts_read(insider))
+    state.same_posts(a, b, insider, max(a.posts_read(insider), a.posts_covered(insider)))
+  }
+}
+
+proof fn same_news(a: State, b: State, user: User, owner: Owner, now: Moment) {
+  require look_alike(a, b, user) and identical(access.owner(a, user), some(owner))
+  claim if news.lines(a, owner, now) returns in_a and news.lines(b, owner, now) returns in_b {
+    identical(in_a, in_b)
+  }
+
+  same_requests(a, b, user, owner, now)
+  spec ids = a.threads.all().keys()
+  if advice.requests(a, owner, now) returns asking
+      and news.by_thread(a, owner, now, asking, ids) returns x
+      and news.by_thread(b, owner, now, asking, ids) returns y {
+    prove every i in 0..ids.size { identical(x[i], y[i]) } by {
+      same_line(a, b, user, owner, now, asking, ids[i])
     }
 
     prove identical(x, y)

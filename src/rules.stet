@@ -175,7 +175,12 @@ pub State is saved_state.Stored {
       are_numbered_in_order(before, after),
     )
     proved require kept_numbers
-    proved require if before.numbers_threads_in_order() and checks.have_passed() {
+
+    is_numbered_start = before.threads.size() > 0 or after.has_only_numbered_threads()
+    checks.guard_rule("the saved threads are numbered in order", is_numbered_start)
+    proved require if before.numbers_threads_in_order()
+        and is_numbered_start
+        and checks.have_passed() {
       after.numbers_threads_in_order()
     }
 
