@@ -141,3 +141,14 @@ test "an old link still works, for the mail's owner whoever is signed in, and do
     expect frequencies_of([ann]) == [:daily]
   })
 }
+
+test "the link works in a browser whose session has run out" with test_tabs {
+  play(() => {
+    (ann, di) = (new_owner("ann"), new_owner("di"))
+    (_, since) = (start_thread(ann), checkpoint())
+    wait(24h * 31)
+    tab = di.open_tab(stop_link("di", since))
+    tab.click("Stop my summaries")
+    expect tab.is_visible("Your summaries have been stopped.")
+  })
+}
