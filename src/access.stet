@@ -31,6 +31,10 @@ pub fn owner(db: State, user: User) -> Owner? {
 // An owner who may be sent mail. They needn't be the caller, so package.stet lets only
 // summary_mail.stet ask.
 pub fn recipient(db: State, member: Member) -> Owner? {
+  claim if result is some(found) {
+    found.user_id == member.id and db.owners.row(member.id) == found.shop_id
+  }
+
   if member.disabled or member.invited or roles.is_coordinator(member.role) { return none }
   Owner { user_id: member.id, shop_id: try db.owners.get(member.id) }
 }
@@ -150,7 +154,11 @@ pub fn insider(db: State, user: User, thread_id: Int) -> Insider? {
 
 pub fn Owner.insider(self, db: State, thread_id: Int) -> Insider? {
   claim (result is not none) == (db.seat(thread_id, @shop_id) == some(:inside))
-  claim if result is some(found) { found.reader.owner == "{thread_id}" }
+  claim if result is some(found) {
+    found.reader.owner == "{thread_id}"
+      and found.thread_id == thread_id
+      and found.user_id == @user_id
+  }
 
   if db.seat(thread_id, @shop_id) != some(:inside) { return none }
   reader = private_rows.read_as("{thread_id}")
