@@ -1,7 +1,7 @@
 # Notes
 
 ## Open questions
-None.
+- A counted refusal now also tells the coordinator that the store was inside no other thread on that subject. That follows from the rule on offers of help, so it stands. Is it accepted as a known limit?
 
 ## Rules that must always hold
 

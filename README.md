@@ -2,13 +2,13 @@
 
 A forum for the independent hardware stores in a purchasing group. Owners can talk openly, because two local competitors are never admitted to the same thread.
 
-A coordinator lists the stores, records which pairs are rivals and invites the owners. Owners see titles without authors, and join the threads that no rival has been in. A store that's shut out can start a parallel thread, and the coordinator sees which stores that happens to most. NOTES.md has the rules and the known limits.
+A coordinator lists the stores, records which pairs are rivals and invites the owners. Owners see titles without authors, and join the threads that no rival has been in. A store that's shut out can start a parallel thread, and the coordinator sees which stores that happens to most. A new parallel thread asks the subject's other stores for advice, and each owner is mailed a summary of their news. NOTES.md has the rules and the known limits.
 
 ## Starting it
 
     ADMIN_EMAIL=you@example.com ADMIN_PASSWORD=a-long-password stet run --watch
 
-Open http://127.0.0.1:8081 and sign in as that coordinator. Add some stores, and invite an owner from each one's page. `stet run` prints each invitation's link instead of mailing it, and so does a built server with SMTP=log. It needs Node 22.15 or later.
+Open http://127.0.0.1:8081 and sign in as that coordinator. Add some stores, and invite an owner from each one's page. `stet run` prints each invitation and summary instead of mailing it, and so does a built server with SMTP=log. It needs Node 22.15 or later.
 
     stet test       # runs the tests, and --scripts adds those that start the built server
     stet prove      # proves the claims
@@ -21,50 +21,58 @@ All of this relies on Stet's store and sign-in, and says nothing of a call that 
 - No store is inside a thread that its recorded rival has been in, whatever is erased.
 - Threads are numbered from 1 with no gaps. A thread that a rivalry divides stays divided when the rivalry ends, and only erasing the rivalry opens it. A change can erase a pair's latest rivalry, but never one that came before it.
 - A store enters a thread only by its own owners' choice, or by being put back where it was taken out. A coordinator can take it out only of a thread that a rival has been in. It stays out exactly as long as that's so, and is then put back by the same change.
-- An exclusion is recorded only for a store's own owner, in a thread that a rival has been in, so nothing that a coordinator does adds one. Each has the time that it happened.
+- An exclusion is recorded only for a store's own owner, in a thread that a rival has been in, so nothing that a coordinator does adds one. Each has the time that it happened. None is recorded while the store is inside another thread on that subject.
 - A thread begins with its starter's store inside. Only an owner whose store is inside writes in it or marks its posts. They mark only for themselves, and can't call their own post helpful.
 - A post stays in its thread, with its author and its time. Only its author edits it, and it then says so.
 - Only a coordinator changes the stores, their owners, the rivalries or a title. An account never leaves its store, even to come back under another.
-- No store, thread or exclusion is ever erased, and nor is the record of who has been in a thread.
+- No store, thread or refusal is ever erased, and nor is the record of who has been in a thread.
+- Nobody declines a request or asks for a summary for someone else, or changes another's choices except to Never. That it takes their link to do so is only tested.
 
 A new release tests the rows that it starts with for the first rule and for the numbering. It can't tell whether earlier changes kept the others.
 
 **For the calls that the page makes,** so that refusing everyone wouldn't pass:
-- Join admits an owner's store exactly when none of its rivals has been in the thread, and otherwise records the refusal.
+- Join admits an owner's store exactly when none of its rivals has been in the thread, and otherwise records the refusal. That's counted unless the store is inside another thread on the subject.
+- The requests that are found for an owner on a subject are exactly those that NOTES.md describes. Counting and showing them is only tested.
 - Any owner can start a thread, and is then inside it.
 - Recording a rivalry and then erasing it leaves the rivalries, the exclusions and every store's place in every thread as they were.
 - Reading, replying and leaving work exactly for the owners of a store that's inside. What's then saved or shown is only tested.
 
+**For summaries,** as far as the lines that one is written from. Wording those and mailing them is only tested.
+- There are no lines for a coordinator, for someone who's disabled or only invited, or for someone who chose Never and hasn't asked.
+- A thread's line has no text but its subject's title.
+
 **For secrets** (src/privacy.stet):
-- The board, its search, a thread's page and its conversation give someone the same reply, or the same refusal, whatever has happened in the threads that they're not inside: who is there or has left, the posts, their edits and their helpful marks. Nor do they depend on anyone else's bookmarks, on another store's exclusions, or on whether another store left or was taken out. The exceptions are that a store which has been refused can see whether it's still blocked, and one that's been taken out is told so.
+- The board, its search, the requests and their number, a summary's lines, a thread's page and its conversation give someone the same reply, or the same refusal, whatever has happened in the threads that they're not inside: who is there or has left, the posts, their edits and their helpful marks. Nor do they depend on anyone else's bookmarks, choices, summaries or declined requests, on another store's refusals, or on whether another store left or was taken out. The exceptions are that a store which has been refused can see whether it's still blocked, and one that's been taken out is told so.
 - The coordinator's report, and their lists of stores and rivalries, depend on nothing inside a thread but the exclusions. Those can still show who has been there (NOTES.md, known limits).
 - A reply, an edit, a helpful mark or a leaving changes nothing that an outsider's queries depend on. A bookmark changes nothing that anyone else's do.
 
-Those proofs list the calls by hand, so they don't cover one that's added later. They leave out the list of people, what a mutation answers, what's saved when a thread is started or joined, and timing. For later code there's the compiler, which lets no other module reach a thread's posts, their count, its list of stores or its marks without an `Insider`. It's proved that only an owner whose store is inside gets one. src/access.stet can also ask where a single store stands.
+Those proofs list the calls by hand, so they don't cover one that's added later. They leave out the list of people, what a mutation answers, what's saved when a thread is started or joined, and timing. For later code there's the compiler, which lets no other module reach a thread's posts, their count, its list of stores or its marks without an `Insider`. It's proved that only an owner whose store is inside gets one, and only the code that mails summaries can act for an owner who isn't the caller. src/access.stet can also ask where a single store stands.
 
 ## What's only checked or tested
 Each change is checked, as it's saved, for these:
 - A rivalry is between two different stores that exist.
 - Nobody is both an owner and a coordinator.
 - Only a coordinator sets someone else's name, and a name is only removed along with its account.
+- No signed-in caller marks news as covered.
 
 The rest is tested.
-- That no route tells an outsider who started a thread or a parallel one, or of a join, a refusal, a reply, an edit, a helpful mark, a leaving or how far someone has read. The same goes for an owner's email address, for a rivalry between two other stores, and for whether a rivalry that a coordinator records or erases took anyone out. The tests play a scene with and without the secret, and compare every reply, including a mutation's. They find new routes by themselves, and don't compare timing. They leave out Join where it would let the outsider in, or tell them that a rival has been there.
+- That no route tells an outsider who started a thread or a parallel one, or of a join, a refusal, a reply, an edit, a helpful mark, a leaving or how far someone has read. The same goes for an owner's email address, their choices and their declined requests, for a rivalry between two other stores, and for whether a rivalry that a coordinator records or erases took anyone out. The tests play a scene with and without the secret, and compare every reply, including a mutation's. They find new routes by themselves, and don't compare timing. They leave out Join where it would let the outsider in, or tell them that a rival has been there, and the link that stops summaries, whose code they can't guess.
+- What's news, a summary's wording, when it goes, and the link that stops it. Scenes take the relay or the server down for days, crash it while it's sending, and change things while a slow relay is being given a mail. Each mail is checked once more just before its last line is sent, and can't be called back after that.
 - That a rivalry or an invitation is saved for the stores that the coordinator chose, and that End doesn't erase a rivalry. The proofs go by what's saved.
 - That "Add a store" saves just the rivals that its box shows, or adds nothing.
 - That the longest names and texts stay within their posts, cards, headings and dialogs, on a desktop and a phone. A table that's too wide scrolls sideways.
 - That a store isn't listed twice, and that a late Resend doesn't bring back a withdrawn invitation.
 - That visitors and disabled accounts are refused, and that owners can't use the coordinator's queries.
 - Rivals pressing Join together, both in simulation and on the built server, as well as crashes, lost replies and screens that are out of date.
-- That no generated request panics or breaks a rule. The search never gets as far as setting a password, which has scenes of its own.
-- Who may start a parallel thread, what a search finds, unread posts and the coordinator's figures. Generated stories compare admissions, who is taken out and put back, what each store is told, parallel threads and exclusion counts with a plain model.
+- That no generated request panics or breaks a rule. The search never gets as far as setting a password, which has scenes of its own, as the other mailed link does.
+- Who may start a parallel thread, what a search finds, unread posts and the coordinator's figures. Generated stories compare admissions, who is taken out and put back, what each store is told, parallel threads, exclusion counts, requests and summaries with a plain model.
 
 Whoever runs the server can read its files, which aren't encrypted.
 
 ## Finding your way
-- src/ is the server. Start with seating.stet, which decides who gets in, then rules.stet, access.stet and inside.stet. The code calls a store a "shop", since "store" is Stet's database.
+- src/ is the server. Start with seating.stet, which decides who gets in, then rules.stet, access.stet and inside.stet. For summaries, news.stet finds the lines, summary_text.stet words them, summary_mail.stet sends them and summary_setup.stet says when. The code calls a store a "shop", since "store" is Stet's database.
 - site/ is the page, which starts in site/src/app.stet, and share/ has what both use.
-- The page uses Stet's look, data tables, pagination, dialogs, toasts, avatars, relative times and MultiSelect. It leaves out widgets/tabs, since All and Joined filter one list and aren't panels, and SearchableSelect, since a plain select is enough for one group's stores.
+- The page uses Stet's look, data tables, pagination, dialogs, toasts, avatars, relative times and MultiSelect. It leaves out widgets/tabs, since All, Joined and Advice wanted filter one list and aren't panels, and SearchableSelect, since a plain select is enough for one group's stores. The six topics to follow are plain checkboxes.
 
 ## Putting it online
 Stet's pages are experimental, and `stet doc KNOWN.pages` lists their known bugs.
@@ -75,3 +83,4 @@ For a hosting service, run `stet release --verify --target x86_64-linux-gnu` and
 - DATA is the folder that it saves in, which has to be on a disk that lasts. After the first start, set DATA_THERE=1, so that it won't start empty if that disk is missing. Back it up with `out/backup --from FOLDER --to NEW_FOLDER`, and never with cp.
 - ADMIN_EMAIL and ADMIN_PASSWORD add a coordinator. Use an address that's yours, since its mail can reset the password. If no coordinator can sign in, a new address adds another. Coordinators can invite and disable each other.
 - SMTP is the mail relay's HOST:PORT, and SMTP_LOGIN is user:password@HOST if it needs a login. MAIL_FROM is the sender's address, and SITE_URL is where a mail's links lead.
+- SUMMARY_HOUR (0 to 23), SUMMARY_MINUTE (0 to 59) and SUMMARY_ZONE (such as America/Chicago) say when summaries go, which is 7:00 UTC by default. A wrong one stops the server from starting.
