@@ -1,7 +1,8 @@
 # Notes
 
 ## Open questions
-- A counted refusal now also tells the coordinator that the store was inside no other thread on that subject. That follows from the rule on offers of help, so it stands. Is it accepted as a known limit?
+- The ticket lets owners paste a link from another thread, but only those inside a thread may read it, and a rival may be where the link is pasted. So a reader who isn't inside the quoted thread sees just the link. Is that as you want it?
+- Such a link is shown as typed, so it hints that its writer has been in that thread, and that it has that many posts. That's taken as the writer's to give away, like anything else that they type. Is it accepted as a known limit?
 
 ## Rules that must always hold
 
@@ -24,6 +25,11 @@
 - Stores whose rivalry has ended can share the threads that are started from then on. Older threads stay divided, and ending it puts nobody back. If the pair is recorded again, erasing that record brings back the ended one.
 - A store that's shut out or taken out of a thread can start a parallel one on the same subject, under the same rules.
 - A post stays in its thread for good, in its author's name, and only its author can correct it.
+
+### Quotations
+- A quotation shows only words that the quoted post now has, under its real author's name.
+- Quoting never changes the quoted post, or what the writer typed.
+- A quotation is shown only to a reader whose store is now inside the quoted thread, whoever wrote the link. For anyone else the link is just like one that leads to nothing.
 
 ### Stores
 - Rivalry goes both ways, and no store is its own rival.
@@ -56,8 +62,19 @@
 - Someone who owns two stores needs an address for each. If those stores have different rivals, record each one's rivals for both.
 - A title has up to 120 characters, a search up to 200, and a post up to 5,000.
 
+### Quoting
+- A post's time is a link to it, such as /threads/7#post-3, which scrolls there. If there's no such post, the thread opens as usual.
+- "Quote" adds that link at the end of the reply box, on a line of its own, and leaves the cursor on the next line.
+- A line that's only such a link is shown as a quotation. It may have spaces round it, and this site's address in front. That's SITE_URL, a name in HOSTS, or the server's own port on localhost or 127.0.0.1.
+- Only a post's first five such lines can become quotations, and one that leads to nothing still counts among them. Everything else stays as typed.
+- A quotation has the post's author, store and date, and its first 300 characters, with "…" if there are more. Links within it stay as typed, and pressing it opens the post.
+- It says "edited" if the post has ever been edited, even before it was quoted.
+- One from another thread has that subject's title too, even if it's the same subject, and says that only that thread's stores see it.
+- Editing, the length limit and search go by what was typed. Seeing a quotation doesn't mark its original as read.
+
 ### Advice wanted
 - For 14 days after it starts, a parallel thread is a request to the owners of each store that's inside another thread on that subject, unless that store has been in it or been refused there. Erasing the rivalry doesn't bring a refused request back.
+- Where a thread shows several requests, they share one card and one warning, with a row for each.
 - "Not this one" ends a request for good, for that owner alone. They can still join.
 - The number beside "Advice wanted" counts all of an owner's requests, whatever the search or topic.
 
@@ -79,6 +96,7 @@
 ### Known limits, which the owner accepts
 - What a store had read before it was taken out can't be taken back.
 - Being refused tells a store that one of its rivals has been in the thread, so a store with just one rival knows which. A parallel thread hints at its starter in the same way. The coordinator, who knows all the rivalries, can work out the same things from the refusals.
+- A counted refusal tells the coordinator that the store was inside no other thread on that subject.
 - A store that has been refused goes on seeing whether it's blocked from that thread. So if that rivalry is erased, it can tell without asking again when another of its rivals has been there.
 - A coordinator could invite an address of their own as an owner, under any name, which is then listed in that store's threads. They could even add a store with no rivals, and join any thread. Once it had left, those inside would see only the store's name.
 - Earlier releases saved a store that was taken out as having left, and counted it as shut out. Those counts stay, and after an erasure such a store has to join again by hand.
