@@ -1,5 +1,5 @@
-import test_tabs { css }
-import server/scenarios { TestClient, becomes_true }
+import test_tabs { BrowserTab, css }
+import server/scenarios { TestClient, anonymous, becomes_true }
 import ./main { play }
 import ./people { id_of, invited }
 import ./rivalries { shop_named }
@@ -206,5 +206,64 @@ test "those inside see everyone who is invited for a store, until that's withdra
     expect (ann.send(reading) else never).participants[0].owners == ["Ann", "Al"]
     office.send(Server.people.withdraw(id_of(office, "al")))
     expect (ann.send(reading) else never).participants[0].owners == ["Ann"]
+  })
+}
+
+// ## Links to posts
+
+// Ann's thread 1, which has that many posts, and which Cy has joined.
+fn long_thread(posts: Int) -> Group {
+  group = small_group()
+  expect gets_in(group.cy, start_thread(group.ann))
+  for number in 2..=posts { group.ann.send(Server.posts.reply(1, "Number {number}")) }
+  group
+}
+
+// Whether all of a post is on a phone's screen, and clear of the bars at its top and bottom.
+pub fn is_on_screen(tab: BrowserTab, number: Int) -> Bool {
+  post = tab.bounding_box(css("#post-{number}"))
+  (top, bottom) = (tab.bounding_box(css(".shell > header")), tab.bounding_box(css("header nav")))
+  post.y >= max(0.0, top.y + top.height) and post.y + post.height <= bottom.y
+}
+
+test "a link opens its thread at that post, or as usual if there's none (case 7)" with test_tabs {
+  set_time_limit(2m)
+  play(() => {
+    tab = long_thread(60).cy.open_tab("/")
+    tab.resize(390, 800)
+    tab.visit("/threads/1#post-50")
+    expect is_on_screen(tab, 50) and not is_on_screen(tab, 1)
+    tab.visit("/")
+    tab.visit("/threads/1#post-99")
+    expect is_on_screen(tab, 1) and tab.count(css(".post")) == 60
+  })
+}
+
+test "a post's time links to it, and a later reply doesn't scroll back there" with test_tabs {
+  set_time_limit(2m)
+  play(() => {
+    tab = long_thread(20).cy.open_tab("/threads/1")
+    tab.resize(390, 800)
+    expect tab.attribute(css("#post-3 .byline a"), "href") == "/threads/1#post-3"
+    tab.click(css("#post-3 time"))
+    expect tab.address() == "/threads/1#post-3" and is_on_screen(tab, 3)
+    tab.type("Your reply", "Thanks")
+    tab.click("Post reply")
+    expect tab.count(css(".post")) == 21 and not is_on_screen(tab, 3)
+  })
+}
+
+test "a link that's opened before signing in or joining still leads to its post" with test_tabs {
+  set_time_limit(2m)
+  play(() => {
+    (cy, has_left) = (long_thread(20).cy, each(false, true))
+    if has_left { cy.send(Server.threads.leave(1)) }
+    tab = anonymous().open_tab("/threads/1#post-12")
+    tab.resize(390, 800)
+    tab.type("Email", "cy@example.com")
+    tab.type("Password", "a-password")
+    tab.click("Sign in")
+    if has_left { tab.click("Join again") }
+    expect is_on_screen(tab, 12)
   })
 }

@@ -1,6 +1,7 @@
 // The inside of a thread: its posts, a form to reply, and who else is there.
 import icons { Icon }
 import locale
+import router
 import widgets/dialog
 import ../../src/posts { Conversation, Participant }
 import ../../src/threads
@@ -20,6 +21,16 @@ pub view ConversationView(thread_id: Int, conversation: Conversation, children: 
       // If this fails, the posts just stay new, which isn't worth interrupting the reader for.
       await Server.bookmarks.mark_read(thread_id, @post_count) catch _ {}
     }
+  }
+
+  // The browser misses a linked post that only appears after signing in, or after Join.
+  task show_linked_post {
+    is_linked = conversation.posts.any(post => router.fragment() == "post-{post.number}")
+    if not is_linked or router.arrival is :back_forward { return }
+
+    // Signing in reloads the page, which first goes back to where it was scrolled.
+    _ = await Window.next_frame()
+    Window.scroll_to(router.fragment())
   }
 
   <div class="with-aside">

@@ -4,13 +4,15 @@ import editing { Draft }
 import icons { Icon }
 import locale
 import widgets/relative_time { RelativeTime }
+import ../../share/post_links { PostLink }
 import ../../src/posts { ShownPost }
 import ./parts { FormButtons }
 
 pub view PostView(thread_id: Int, post: ShownPost, is_new: Bool) {
   var is_editing = false
+  live link = PostLink { thread_id, number: post.number }
 
-  <article class="card post" class.mine={post.is_mine} class.new={is_new}>
+  <article id="post-{post.number}" class="card post" class.mine={post.is_mine} class.new={is_new}>
     <Avatar name={post.author}/>
     <div class="body">
       <p class="byline">
@@ -18,7 +20,7 @@ pub view PostView(thread_id: Int, post: ShownPost, is_new: Bool) {
         <span class="muted">{post.shop}</span>
         if is_new { <mark class="badge unread">"New"</mark> }
         <small class="muted end">
-          <RelativeTime at={post.at} is_past={true}/>
+          <a href={@link.href()}><RelativeTime at={post.at} is_past={true}/></a>
           if post.is_edited { " · edited" }
         </small>
       </p>
