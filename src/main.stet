@@ -14,6 +14,7 @@ import server/http
 import server/private_rows
 import server/saved_state
 import ./access
+import ./own_site
 import ./people
 import ./privacy  // so that a release proves it
 import ./routes
@@ -31,7 +32,8 @@ fn main() {
   setup = summary_setup.from_settings()
   var page = built_page.load()
   with saved_state.Store = database.open(state.store_options),
-      settings.Given = settings.give(setup) {
+      settings.Given = settings.give(setup),
+      settings.Given = settings.give(own_site.from_settings(port)) {
     // After a deploy, a returning visitor then downloads only what has changed in the scripts.
     earlier_pages.remember(edit page, database.upload_folder().path)
     people.add_first_coordinator()

@@ -1,17 +1,22 @@
 // What's said inside a thread. All of it takes an Insider.
 import calls { Edit }
+import settings { Given }
 import server/backend { Now, User }
 import ./access
 import ./access { Insider }
 import ./account
+import ./own_site { OwnSite }
+import ./quotations
+import ./quotations { Quotation }
 import ./state { Post, PostText, State }
 
-// `helped` has the names of those who marked it as helpful.
+// `text` is just as it was typed. `helped` has the names of those who marked it as helpful.
 pub data ShownPost {
   key number: Int,
   author: Text,
   shop: Text,
   text: PostText,
+  quotations: List<Quotation>,
   at: Moment,
   is_edited: Bool,
   is_mine: Bool,
@@ -31,28 +36,35 @@ export query conversation(user: User, db: State, thread_id: Int) -> Conversation
 
   insider = try access.insider(db, user, thread_id)
   Conversation {
-    posts: show_all(db, insider, db.posts_in(insider)),
+    posts: show_all(db, user, insider, db.posts_in(insider)),
     participants: participants(db, insider),
     posts_read: db.posts_read(insider),
   }
 }
 
-internal fn show_all(db: State, insider: Insider, posts: [(Int, Post)]) -> List<ShownPost> {
+internal fn show_all(
+  db: State,
+  user: User,
+  insider: Insider,
+  posts: [(Int, Post)],
+) -> List<ShownPost> {
   claim result.size == posts.size
   claim every i, it in posts {
-    show(db, insider, it.0, it.1) returns _ and identical(result[i], show(db, insider, it.0, it.1))
+    show(db, user, insider, it.0, it.1) returns _
+      and identical(result[i], show(db, user, insider, it.0, it.1))
   }
 
-  posts.map(((number, post)) => show(db, insider, number, post))
+  posts.map(((number, post)) => show(db, user, insider, number, post))
 }
 
-internal fn show(db: State, insider: Insider, number: Int, post: Post) -> ShownPost {
+internal fn show(db: State, user: User, insider: Insider, number: Int, post: Post) -> ShownPost {
   helped_ids = db.helped_by(insider, number)
   ShownPost {
     number,
     author: account.name_of(db, post.author_id),
-    shop: db.shop(db.owners.get(post.author_id) else panic("only owners write")).name,
+    shop: db.shop_of_author(post).name,
     text: post.text,
+    quotations: quotations.in_post(db, user, Given<OwnSite>.get(), insider.thread_id, post.text),
     at: post.at,
     is_edited: post.is_edited,
     is_mine: post.author_id == insider.user_id,

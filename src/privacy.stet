@@ -334,11 +334,11 @@ proof fn same_news(a: State, b: State, user: User, owner: Owner, now: Moment) {
 
 // ## A conversation
 
-proof fn same_post(a: State, b: State, insider: Insider, number: Int, post: Post) {
+proof fn same_post(a: State, b: State, user: User, insider: Insider, number: Int, post: Post) {
   require a.has_same_open_tables_as(b)
     and a.has_same_thread_as(b, insider.thread_id, insider.user_id)
-  claim if posts.show(a, insider, number, post) returns in_a
-      and posts.show(b, insider, number, post) returns in_b {
+  claim if posts.show(a, user, insider, number, post) returns in_a
+      and posts.show(b, user, insider, number, post) returns in_b {
     identical(in_a, in_b)
   }
 
@@ -362,10 +362,10 @@ proof fn same_conversation(a: State, b: State, user: User, id: Int) {
     }
 
     if a.posts_in(insider) returns all
-        and posts.show_all(a, insider, all) returns x
-        and posts.show_all(b, insider, all) returns y {
+        and posts.show_all(a, user, insider, all) returns x
+        and posts.show_all(b, user, insider, all) returns y {
       prove every i in 0..all.size { identical(x[i], y[i]) } by {
-        same_post(a, b, insider, all[i].0, all[i].1)
+        same_post(a, b, user, insider, all[i].0, all[i].1)
       }
 
       prove identical(x, y)

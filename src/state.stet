@@ -86,6 +86,10 @@ pub fn State.thread(self, id: Int) -> Thread {
   @threads.get(id) else panic("a thread is never removed")
 }
 
+pub fn State.shop_of_author(self, post: Post) -> Shop {
+  @shop(@owners.get(post.author_id) else panic("only owners write"))
+}
+
 // Everyone who has an account for a store, or an invitation. A withdrawn one has no name.
 pub fn State.owner_names(self, shop_id: Str) -> List<Text> {
   ids = @owners.all_with_key(it => it.shop, shop_id).keys()
