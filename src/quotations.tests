@@ -1,7 +1,9 @@
 import calls { Edit }
-import server/scenarios { TestClient }
+import test_tabs { BrowserTab, css }
+import server/scenarios { TestClient, becomes_true, move_clock, wait }
+import ./board { Filter }
 import ./main { play }
-import ./posts { words_in }
+import ./posts { is_on_screen, words_in }
 import ./rivalries { rivalry_of }
 import ./threads { Group, gets_in, making_rivals, small_group, start_thread }
 
@@ -119,4 +121,130 @@ test "a line that only looks like a link isn't one" {
 test "the link to any post is read back" (thread_id: Size, number: Size) {
   link = PostLink { thread_id, number }
   expect links_in(example_site, "{link.href()}") == [(0, link)]
+}
+
+// ## On the page
+
+// What a post shows, in order: its own words, and each quotation's source, words and origin.
+fn shown(tab: BrowserTab, number: Int) -> List<Text> {
+  tab.texts(css("#post-{number} :is(.words, .quotation > *)"))
+}
+
+const by_ann = "Ann · Alder · Mar 1, 2027"
+
+test "a quotation follows an edit, and the post that has it keeps its link (case 2)"
+    with test_tabs {
+  play(() => {
+    Group { ann, cy, .. } = weekend_pay()
+    move_clock(48h)
+    reply(cy, 1, ["Before", first, "After"])
+    tab = cy.open_tab("/threads/1")
+    expect shown(tab, 2) == ["Before", by_ann, answer, "After"]
+
+    _ = ann.send(Server.posts.correct(1, 1, Edit.of(answer, "We pay double.")))
+    edited = ["Before", "{by_ann} · edited", "We pay double.", "After"]
+    expect becomes_true(5s, () => shown(tab, 2) == edited)
+    expect tab.texts(css("#post-2 .byline small")) == ["now"]
+    wait(1s)
+    tab.click("Edit post 2")
+    expect tab.value("Your post") == "Before\n{first}\nAfter"
+    tab.type("Your post", "Never mind")
+    tab.click("Save")
+    expect shown(tab, 2) == ["Never mind"] and shown(tab, 1) == ["We pay double."]
+  })
+}
+
+test "a quotation from another thread has its title, and is neither read nor searched (case 3)"
+    with test_tabs {
+  play(() => {
+    Group { ann, cy, .. } = weekend_pay()
+    expect gets_in(ann, start_thread(cy, "Holiday rota"))
+    reply(ann, 2, ["https://app.example{first}"])
+    (anns, cys) = (ann.open_tab("/threads/2"), cy.open_tab("/threads/2"))
+    origin = "From Weekend pay. Only that thread's stores see this quotation."
+    for tab in [anns, cys] { expect shown(tab, 2) == [by_ann, answer, origin] }
+
+    found = cy.send(Server.board.list(Filter { search: "half" }, 1)).subjects
+    expect found.map(it => "{it.title}: {it.threads[0].unread}") == ["Weekend pay: 1"]
+    cys.click(css(".quotation"))
+    expect cys.address() == first and shown(cys, 1) == [answer]
+  })
+}
+
+test "a quotation has a post's first 300 characters (case 4)" with test_tabs {
+  play(() => {
+    Group { ann, cy, .. } = weekend_pay()
+    for count in [300, 301] { reply(ann, 1, ["🔨".repeat(count)]) }
+
+    reply(cy, 1, ["/threads/1#post-2", "/threads/1#post-3"])
+    hammers = "🔨".repeat(300)
+    expect shown(cy.open_tab("/threads/1"), 4) == [by_ann, hammers, by_ann, "{hammers}…"]
+  })
+}
+
+test "other links stay as typed, and so does a sixth (case 5)" with test_tabs {
+  play(() => {
+    cy = weekend_pay().cy
+    others = ["See {first} first", "/threads/1#post-99", "https://elsewhere.example{first}"]
+    reply(cy, 1, others.map(it => it[..]))
+    reply(cy, 1, [first; 6])
+    tab = cy.open_tab("/threads/1")
+    expect shown(tab, 2) == [others.join(" ")]
+    expect shown(tab, 3).join("|") == "{by_ann}|{answer}|".repeat(5) + first
+  })
+}
+
+test "a link within a quotation stays as typed, even in a post that quotes itself (case 6)"
+    with test_tabs {
+  play(() => {
+    Group { ann, cy, .. } = weekend_pay()
+    reply(cy, 1, [first])
+    reply(ann, 1, ["/threads/1#post-2"])
+    tab = ann.open_tab("/threads/1")
+    expect shown(tab, 3) == ["Cy · Cedar · Mar 1, 2027", first]
+    tab.click("Edit post 1")
+    tab.type("Your post", first)
+    tab.click("Save")
+    expect shown(tab, 1) == ["{by_ann} · edited", first]
+  })
+}
+
+test "a quotation turns back into its link as soon as the reader's store is taken out"
+    with test_tabs {
+  play(() => {
+    Group { office, cy, .. } = weekend_pay()
+    reply(cy, start_thread(cy, "Holiday rota"), [first])
+    tab = cy.open_tab("/threads/2")
+    expect tab.is_visible(answer)
+    office.send(making_rivals(office, "Alder", "Cedar"))
+    expect becomes_true(5s, () => shown(tab, 2) == [first])
+  })
+}
+
+test "pressing a quotation scrolls to its post each time, from any thread" with test_tabs {
+  set_time_limit(2m)
+  play(() => {
+    Group { ann, cy, .. } = weekend_pay()
+    for number in 2..=30 { reply(ann, 1, ["Number {number}"]) }
+
+    _ = start_thread(cy, "Holiday rota")
+    for id in [1, 2] { reply(cy, id, ["/threads/1#post-12"]) }
+
+    tab = cy.open_tab("/threads/2")
+    tab.resize(390, 800)
+    for _ in 0..3 {
+      wait(1s)
+      tab.click(css(".quotation"))
+      expect tab.address() == "/threads/1#post-12" and is_on_screen(tab, 12)
+    }
+  })
+}
+
+test "the length limit goes by the link, and not by what it quotes" {
+  play(() => {
+    Group { ann, cy, .. } = weekend_pay()
+    reply(ann, 1, ["x".repeat(5_000)])
+    reply(cy, 1, ["y".repeat(4_982), "/threads/1#post-2"])
+    expect lines_quoted(cy, 1) == [1]
+  })
 }

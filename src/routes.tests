@@ -22,7 +22,7 @@ fn long_owner(office: TestClient, name: Str) -> (Text, TestClient) {
 
 // Names each kind of box that has something spilling out of it.
 fn spills(tab: BrowserTab) -> List<Text> {
-  boxes: List<Text> = ["html", ".card", ".list", "hgroup", "dialog"]
+  boxes: List<Text> = ["html", ".card", ".quotation", ".list", "hgroup", "dialog"]
   boxes
     .filter(box => tab.count(css(box)) > 0 and tab.overflows_horizontally(css(box)))
     .map(box => "{tab.address()}: {box}")
@@ -39,6 +39,7 @@ test "no name, title, note or post spills out of its place, on a desktop or a ph
     id = ann.send(Server.threads.start(longest("", 120), :staffing, longest("", 5_000)))
     expect gets_in(cy, id) and not gets_in(bo, id)
     _ = bo.send(Server.threads.start_parallel(id, "Hello"))
+    quoting = ann.send(Server.threads.start("Again", :staffing, "/threads/1#post-1"))
     cy.send(Server.posts.set_helpful(id, 1, true))
 
     var found = List<Text>()
@@ -46,7 +47,7 @@ test "no name, title, note or post spills out of its place, on a desktop or a ph
     width = each(1280, 390)
     for tab in [owners, offices] { tab.resize(width, 800) }
 
-    for address in ["/", "/threads/{id}", "/threads/new", "/account"] {
+    for address in ["/", "/threads/{id}", "/threads/{quoting}", "/threads/new", "/account"] {
       owners.visit(address)
       found += spills(owners)
     }

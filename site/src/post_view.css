@@ -5,7 +5,6 @@
 .byline { display: flex; max-width: none; flex-wrap: wrap; align-items: baseline; gap: 0 0.6rem }
 .byline > :not(strong) { font-size: 0.875em }
 .byline a { color: inherit }
-.words { line-height: 1.6; white-space: pre-wrap }
 .post.new { border-color: var(--brass) }
 .actions button { margin-inline-start: -0.6rem; color: var(--muted-foreground) }
 .actions [aria-pressed=true] { color: var(--primary-text) }

@@ -7,6 +7,7 @@ import widgets/relative_time { RelativeTime }
 import ../../share/post_links { PostLink }
 import ../../src/posts { ShownPost }
 import ./parts { FormButtons }
+import ./post_body { PostBody }
 
 pub view PostView(thread_id: Int, post: ShownPost, is_new: Bool) {
   var is_editing = false
@@ -27,7 +28,7 @@ pub view PostView(thread_id: Int, post: ShownPost, is_new: Bool) {
       if @is_editing {
         <PostEditor thread_id={thread_id} post={post} on.close={@is_editing = false}/>
       } else {
-        <p class="words">{post.text}</p>
+        <PostBody text={post.text} quotations={post.quotations}/>
         <div class="row actions">
           if post.is_mine {
             <button
