@@ -248,3 +248,73 @@ test "the length limit goes by the link, and not by what it quotes" {
     expect lines_quoted(cy, 1) == [1]
   })
 }
+
+// ## The Quote button
+
+test "Quote adds a post's link below what's typed, and both then see it quoted (case 1)"
+    with test_tabs {
+  play(() => {
+    Group { ann, cy, .. } = weekend_pay()
+    (anns, cys) = (ann.open_tab("/threads/1"), cy.open_tab("/threads/1"))
+    cys.type("Your reply", "We do too.")
+    cys.click("Quote post 1")
+    expect cys.value("Your reply") == "We do too.\n{first}\n" and cys.is_focused("Your reply")
+    cys.click("Post reply")
+    for tab in [anns, cys] {
+      expect becomes_true(5s, () => shown(tab, 2) == ["We do too.", by_ann, answer])
+    }
+
+    expect words_in(ann, 1) == some([answer, "We do too.\n{first}\n"])
+  })
+}
+
+test "Quote adds no blank line, doesn't bring back a sent reply, and lets typing go on"
+    with test_tabs {
+  play(() => {
+    tab = weekend_pay().cy.open_tab("/threads/1")
+    tab.type("Your reply", "Sent")
+    tab.click("Post reply")
+    wait(1s)
+    for number in [2, 1] { tab.click("Quote post {number}") }
+
+    tab.press("x")
+    expect tab.value("Your reply") == "/threads/1#post-2\n{first}\nx"
+  })
+}
+
+test "a reply with a quote in it is kept through a reload, or a look at another post"
+    with test_tabs {
+  play(() => {
+    cy = weekend_pay().cy
+    reply(cy, start_thread(cy, "Holiday rota"), [first])
+    tab = cy.open_tab("/threads/2")
+    tab.type("Your reply", "We do too.")
+    tab.click("Quote post 1")
+    match each(0..3) {
+      0 => tab.reload()
+      1 => tab.click(css("#post-2 time"))
+      else => {
+        tab.click(css(".quotation"))
+        tab.back()
+      }
+    }
+
+    tab.click("Quote post 2")
+    expect tab.value("Your reply") == "We do too.\n/threads/2#post-1\n/threads/2#post-2\n"
+  })
+}
+
+test "Quote, pressed while a reply is on its way, begins the next one" with test_tabs {
+  play(() => {
+    cy = weekend_pay().cy
+    tab = cy.open_tab("/threads/1")
+    tab.type("Your reply", "We do too.")
+    tab.set_network(:late_request(2s))
+    tab.click("Post reply")
+    for _ in 0..2 { tab.click("Quote post 1") }
+
+    wait(10s)
+    expect words_in(cy, 1) == some([answer, "We do too."])
+    expect tab.value("Your reply") == "{first}\n{first}\n"
+  })
+}

@@ -1,8 +1,11 @@
 // The inside of a thread: its posts, a form to reply, and who else is there.
+import form_state
 import icons { Icon }
 import locale
+import page
 import router
 import widgets/dialog
+import ../../share/post_links { PostLink }
 import ../../src/posts { Conversation, Participant }
 import ../../src/threads
 import ../../src/bookmarks
@@ -12,7 +15,23 @@ import ./post_view { PostView }
 pub view ConversationView(thread_id: Int, conversation: Conversation, children: view()) {
   // This stays as it was on arrival, so that posts don't stop looking new as soon as they're shown.
   var read_on_arrival = conversation.posts_read
+  var reply = ""
   live post_count = conversation.posts.size
+
+  action quote(link: PostLink) {
+    queue if running
+
+    // A reply that's on its way is about to empty the box.
+    sending = "#reply-form[aria-busy=true]"
+    if page.exists(sending) { await Window.wait_for_match(sending) }
+
+    // The link ends its line, so that whatever is typed next leaves it on its own.
+    line_break = if @reply.is_empty() or @reply.ends_with("\n") { "" } else { "\n" }
+    text = "{@reply}{line_break}{link.href()}\n"
+    await form_state.enter("reply-form", "text", text)
+    Window.focus("reply-text")
+    Window.place_caret("reply-text", text)
+  }
 
   task keep_bookmark {
     restart on @post_count
@@ -40,9 +59,10 @@ pub view ConversationView(thread_id: Int, conversation: Conversation, children: 
           thread_id={thread_id}
           post={post}
           is_new={post.number > @read_on_arrival and not post.is_mine}
+          on.quote={quote(value)}
         />
       }
-      <ReplyForm thread_id={thread_id}/>
+      <ReplyForm thread_id={thread_id} typed={edit @reply}/>
     </div>
     <aside class="stack">
       <Participants participants={conversation.participants}/>
@@ -52,16 +72,18 @@ pub view ConversationView(thread_id: Int, conversation: Conversation, children: 
   </div>
 }
 
-view ReplyForm(thread_id: Int) {
+view ReplyForm(thread_id: Int, edit typed: Text) {
   <form
+    id="reply-form"
     class="card"
     key={thread_id}
     on.submit={
       await Server.posts.reply(thread_id, form)
       form.reset()
+      @typed = ""
     }
   >
-    <div><label>"Your reply" <textarea name="text" rows="3" required></textarea></label></div>
+    <div><label>"Your reply" <textarea id="reply-text" name="text" rows="3" required on.input={@typed = value}></textarea></label></div>
     <div class="row send">
       <small class="muted">
         "Stores that join later will see this too, but never your rivals."

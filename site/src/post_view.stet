@@ -1,4 +1,4 @@
-// One post, which its author can correct and others can mark as helpful.
+// One post, which its author can correct and others can mark as helpful. Anyone can quote it.
 import avatar { Avatar }
 import editing { Draft }
 import icons { Icon }
@@ -9,7 +9,7 @@ import ../../src/posts { ShownPost }
 import ./parts { FormButtons }
 import ./post_body { PostBody }
 
-pub view PostView(thread_id: Int, post: ShownPost, is_new: Bool) {
+pub view PostView(thread_id: Int, post: ShownPost, is_new: Bool, on.quote: PostLink) {
   var is_editing = false
   live link = PostLink { thread_id, number: post.number }
 
@@ -41,6 +41,9 @@ pub view PostView(thread_id: Int, post: ShownPost, is_new: Bool) {
           } else {
             <HelpfulButton thread_id={thread_id} post={post}/>
           }
+          <button class="ghost small" aria-label="Quote post {post.number}" on.click={on.quote(@link)}>
+            <Icon name={icons.quote}/>"Quote"
+          </button>
           if not post.helped.is_empty() {
             <small class="muted helped">"Helped {locale.list(post.helped)}"</small>
           }
