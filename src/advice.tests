@@ -171,3 +171,43 @@ test "an owner who is refused from a request is told so, and sees the thread as 
     expect tab.texts(css(".thread-links a")) == ["Thread 2 Shut out"]
   })
 }
+
+// The opening, after which Di, who is Ann's rival too, is refused and starts thread 3.
+fn with_two_requests() -> Forum {
+  forum = after_opening(five_owners())
+  forum.office.send(making_rivals(forum.office, "Alder", "Dale"))
+  expect not gets_in(forum.di, 1)
+  expect forum.di.send(Server.threads.start_parallel(1, "And here.")) == 3
+  forum
+}
+
+fn request_button(number: Int, label: Str) -> Text {
+  css(".request [aria-label='Thread {number}'] button", text: label)
+}
+
+test "several requests share one card and one warning, with a row for each (quoting, case 8)"
+    with test_tabs {
+  play(() => {
+    tab = with_two_requests().cy.open_tab("/threads/1")
+    expect tab.texts(css(".request h2")) == ["Advice wanted"]
+    expect tab.screen().count("Don't repeat what others have said here.") == 1
+    expect tab.texts(css(".request .row > *")).join(", ")
+      == "Thread 2, Join, Not this one, Thread 3, Join, Not this one"
+
+    tab.click(request_button(2, "Not this one"))
+    expect tab.texts(css(".request h2")) == ["Advice wanted in thread 3"]
+    expect tab.texts(css(".request .row > *")) == ["Join", "Not this one"]
+  })
+}
+
+test "each row's Join is for its own thread" with test_tabs {
+  play(() => {
+    (Forum { ann, cy, .. }, number) = (with_two_requests(), each(2, 3))
+    (anns, cys) = (ann.open_tab("/threads/1"), cy.open_tab("/threads/1"))
+    for tab in [anns, cys] { tab.click(request_button(number, "Join")) }
+
+    expect cys.address() == "/threads/{number}"
+    expect anns.is_visible("A rival got to thread {number} first. Thanks for offering.")
+    expect anns.texts(css(".request h2")) == ["Advice wanted in thread {5 - number}"]
+  })
+}

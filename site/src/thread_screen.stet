@@ -34,7 +34,7 @@ view ThreadScreen(id: Int) at "/threads/{id}" in Shell {
     if @page.thread.standing is :onlooker { <RewordButton id={id} subject={@subject}/> }
   </div>
   if @inside is some(conversation) {
-    for thread in @others if @subject.requests.has(thread.id) { <RequestCard thread={thread}/> }
+    <RequestCard asking={@others.filter(thread => @subject.requests.has(thread.id))}/>
     <ConversationView thread_id={id} conversation={conversation}>
       <ParallelThreads others={@others}/>
     </ConversationView>
