@@ -2,6 +2,7 @@
 .quotation {
   display: grid;
   gap: 0.2rem;
+  margin-bottom: 0.6rem;
   padding: 0.5rem 0.8rem;
   border-inline-start: 3px solid var(--primary);
   border-radius: 0 var(--radius) var(--radius) 0;
@@ -11,5 +12,5 @@
 }
 .quotation:hover { background: color-mix(in oklab, var(--foreground) 9%, transparent) }
 blockquote { margin: 0; padding: 0; border: 0; color: inherit }
-.source, .origin { color: var(--muted-foreground); font-size: 0.875em }
+.source, .origin { margin: 0; color: var(--muted-foreground); font-size: 0.875em }
 .source strong, cite { color: var(--foreground) }
