@@ -16,6 +16,13 @@ pub spec fn State.has_same_seats_as(self, other: State) -> Bool {
   every id: Int, shop_id: Text { @seats.row((id, shop_id)) == other.seats.row((id, shop_id)) }
 }
 
+// Every post that there was is still just the same.
+pub spec fn State.keeps_posts_of(self, was: State) -> Bool {
+  every key: (Int, Int) {
+    was.posts.row(key) is none or identical(@posts.row(key), was.posts.row(key))
+  }
+}
+
 pub spec fn State.has_same_exclusions_as(self, other: State) -> Bool {
   identical(@exclusions, other.exclusions)
 }

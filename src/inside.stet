@@ -30,6 +30,10 @@ pub fn State.post(self, insider: Insider, number: Int) -> Post? {
   insider.open(try @posts.get((insider.thread_id, number)))
 }
 
+pub spec fn State.has_post(self, thread_id: Int, number: Int) -> Bool {
+  @posts.row((thread_id, number)) is not none
+}
+
 // The thread's posts in order, each with its number. `after` leaves out that many from the start.
 pub fn State.posts_in(self, insider: Insider, after: Int = 0) -> List<(Int, Post)> {
   @post_rows(insider, after).map(((key, stored)) => (key.1, insider.open(stored)))

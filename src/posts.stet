@@ -34,9 +34,29 @@ pub data Conversation { posts: List<ShownPost>, participants: List<Participant>,
 export query conversation(user: User, db: State, thread_id: Int) -> Conversation? {
   claim succeeds and (result is not none) == access.may_read(db, user, thread_id)
 
+  // A proof can't read a setting, so the others are about `conversation_at`, for any site.
+  claim succeeds
+    and last Given<OwnSite>.get returned site
+    and identical(result, conversation_at(user, db, site, thread_id))
+
+  conversation_at(user, db, Given<OwnSite>.get(), thread_id)
+}
+
+internal fn conversation_at(user: User, db: State, site: OwnSite, thread_id: Int) -> Conversation? {
+  claim succeeds and (result is not none) == access.may_read(db, user, thread_id)
+  claim if succeeds
+      and result is some(found)
+      and access.insider(db, user, thread_id) is some(reader) {
+    every shown in found.posts {
+      db.post(reader, shown.number) is some(saved)
+        and shown.text == saved.text
+        and every it in shown.quotations { quotations.is_faithful(db, user, it) }
+    }
+  }
+
   insider = try access.insider(db, user, thread_id)
   Conversation {
-    posts: show_all(db, user, insider, db.posts_in(insider)),
+    posts: show_all(db, user, site, insider, db.posts_in(insider)),
     participants: participants(db, insider),
     posts_read: db.posts_read(insider),
   }
@@ -45,26 +65,34 @@ export query conversation(user: User, db: State, thread_id: Int) -> Conversation
 internal fn show_all(
   db: State,
   user: User,
+  site: OwnSite,
   insider: Insider,
   posts: [(Int, Post)],
 ) -> List<ShownPost> {
   claim result.size == posts.size
   claim every i, it in posts {
-    show(db, user, insider, it.0, it.1) returns _
-      and identical(result[i], show(db, user, insider, it.0, it.1))
+    show(db, user, site, insider, it.0, it.1) returns _
+      and identical(result[i], show(db, user, site, insider, it.0, it.1))
   }
 
-  posts.map(((number, post)) => show(db, user, insider, number, post))
+  posts.map(((number, post)) => show(db, user, site, insider, number, post))
 }
 
-internal fn show(db: State, user: User, insider: Insider, number: Int, post: Post) -> ShownPost {
+internal fn show(
+  db: State,
+  user: User,
+  site: OwnSite,
+  insider: Insider,
+  number: Int,
+  post: Post,
+) -> ShownPost {
   helped_ids = db.helped_by(insider, number)
   ShownPost {
     number,
     author: account.name_of(db, post.author_id),
     shop: db.shop_of_author(post).name,
     text: post.text,
-    quotations: quotations.in_post(db, user, Given<OwnSite>.get(), insider.thread_id, post.text),
+    quotations: quotations.in_post(db, user, site, insider.thread_id, post.text),
     at: post.at,
     is_edited: post.is_edited,
     is_mine: post.author_id == insider.user_id,
@@ -85,6 +113,15 @@ internal fn participants(db: State, insider: Insider) -> List<Participant> {
 
 export mutation reply(user: User, edit db: State, now: Now, thread_id: Int, text: PostText) {
   claim succeeds == access.may_read(old db, user, thread_id)
+
+  // Whatever it quotes, it's saved as it was typed, and changes no other post.
+  claim db.keeps_posts_of(old db)
+  claim if succeeds
+      and access.insider(db, user, thread_id) is some(writer)
+      and db.post_count(writer) returns last
+      and db.post(writer, last) returns saved {
+    saved?.text == text
+  }
 
   db.add_post(access.require_insider(db, user, thread_id), text, now)
 }

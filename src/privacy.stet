@@ -17,7 +17,9 @@ import ./board { Filter }
 import ./bookmarks
 import ./exclusions
 import ./news
+import ./own_site { OwnSite }
 import ./posts
+import ./quotations
 import ./rivalries
 import ./shops
 import ./state { Post, PostText, State }
@@ -40,7 +42,7 @@ pub type Query =
   | board(Now, Filter, Int)
   | page(Now, Int)
   | request_count(Now)
-  | conversation(Int)
+  | conversation(OwnSite, Int)
   | me
   | my_rivals
   | choices
@@ -59,7 +61,7 @@ pub proof fn no_reply_depends_on_a_secret(a: State, b: State, user: User, query:
     :request_count(now) => if access.owner(a, user) is some(owner) {
       same_requests(a, b, user, owner, now)
     }
-    :conversation(id) => same_conversation(a, b, user, id)
+    :conversation(site, id) => same_conversation(a, b, user, site, id)
     :me | :my_rivals | :choices => {}
   }
 }
@@ -152,7 +154,7 @@ fn reply_to(db: State, user: User, query: Query) -> Reply fails nothing {
     :board(now, filter, page) => Reply.board(board.list(user, db, now, filter, page))
     :page(now, id) => :page(threads.page(user, db, now, id))
     :request_count(now) => :request_count(advice.count(user, db, now))
-    :conversation(id) => :conversation(posts.conversation(user, db, id))
+    :conversation(site, id) => :conversation(posts.conversation_at(user, db, site, id))
     :me => :me(account.me(user, db))
     :my_rivals => :my_rivals(account.my_rivals(user, db))
     :choices => :choices(summaries.choices(user, db))
@@ -334,21 +336,47 @@ proof fn same_news(a: State, b: State, user: User, owner: Owner, now: Moment) {
 
 // ## A conversation
 
-proof fn same_post(a: State, b: State, user: User, insider: Insider, number: Int, post: Post) {
-  require a.has_same_open_tables_as(b)
-    and a.has_same_thread_as(b, insider.thread_id, insider.user_id)
-  claim if posts.show(a, user, insider, number, post) returns in_a
-      and posts.show(b, user, insider, number, post) returns in_b {
+proof fn same_quotations(a: State, b: State, user: User, site: OwnSite, id: Int, text: Str) {
+  require look_alike(a, b, user)
+  claim if quotations.in_post(a, user, site, id, text) returns in_a
+      and quotations.in_post(b, user, site, id, text) returns in_b {
+    identical(in_a, in_b)
+  }
+
+  if quotations.links_in(site, text) returns links
+      and quotations.quote_all(a, user, id, links) returns x
+      and quotations.quote_all(b, user, id, links) returns y {
+    prove every i in 0..links.size { identical(x[i], y[i]) } by {
+      same_access(a, b, user, links[i].1.thread_id)
+    }
+
+    prove identical(x, y)
+  }
+}
+
+proof fn same_post(
+  a: State,
+  b: State,
+  user: User,
+  site: OwnSite,
+  insider: Insider,
+  number: Int,
+  post: Post,
+) {
+  require look_alike(a, b, user) and a.has_same_thread_as(b, insider.thread_id, insider.user_id)
+  claim if posts.show(a, user, site, insider, number, post) returns in_a
+      and posts.show(b, user, site, insider, number, post) returns in_b {
     identical(in_a, in_b)
   }
 
   state.same_helpers(a, b, insider, number)
+  same_quotations(a, b, user, site, insider.thread_id, post.text)
 }
 
-proof fn same_conversation(a: State, b: State, user: User, id: Int) {
+proof fn same_conversation(a: State, b: State, user: User, site: OwnSite, id: Int) {
   require look_alike(a, b, user)
-  claim if reply_to(a, user, :conversation(id)) returns in_a
-      and reply_to(b, user, :conversation(id)) returns in_b {
+  claim if reply_to(a, user, :conversation(site, id)) returns in_a
+      and reply_to(b, user, :conversation(site, id)) returns in_b {
     identical(in_a, in_b)
   }
 
@@ -362,10 +390,10 @@ proof fn same_conversation(a: State, b: State, user: User, id: Int) {
     }
 
     if a.posts_in(insider) returns all
-        and posts.show_all(a, user, insider, all) returns x
-        and posts.show_all(b, user, insider, all) returns y {
+        and posts.show_all(a, user, site, insider, all) returns x
+        and posts.show_all(b, user, site, insider, all) returns y {
       prove every i in 0..all.size { identical(x[i], y[i]) } by {
-        same_post(a, b, user, insider, all[i].0, all[i].1)
+        same_post(a, b, user, site, insider, all[i].0, all[i].1)
       }
 
       prove identical(x, y)

@@ -83,7 +83,18 @@ view ReplyForm(thread_id: Int, edit typed: Text) {
       @typed = ""
     }
   >
-    <div><label>"Your reply" <textarea id="reply-text" name="text" rows="3" required on.input={@typed = value}></textarea></label></div>
+    <div>
+      <label>
+        "Your reply"
+        <textarea
+          id="reply-text"
+          name="text"
+          rows="3"
+          required
+          on.input={@typed = value}
+        ></textarea>
+      </label>
+    </div>
     <div class="row send">
       <small class="muted">
         "Stores that join later will see this too, but never your rivals."

@@ -35,9 +35,13 @@ view QuotationView(quotation: Quotation) {
       " · {quotation.shop} · {locale.moment_date(quotation.at)}"
       if quotation.is_edited { " · edited" }
     </p>
-    <blockquote>{quotation.words} if quotation.has_more { "…" }</blockquote>
+    <blockquote>
+      {quotation.words} if quotation.has_more { "…" }
+    </blockquote>
     if quotation.title is some(title) {
-      <p class="origin">"From " <cite>{title}</cite> ". Only that thread's stores see this quotation."</p>
+      <p class="origin">
+        "From " <cite>{title}</cite> ". Only that thread's stores see this quotation."
+      </p>
     }
   </a>
 }

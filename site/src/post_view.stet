@@ -41,7 +41,11 @@ pub view PostView(thread_id: Int, post: ShownPost, is_new: Bool, on.quote: PostL
           } else {
             <HelpfulButton thread_id={thread_id} post={post}/>
           }
-          <button class="ghost small" aria-label="Quote post {post.number}" on.click={on.quote(@link)}>
+          <button
+            class="ghost small"
+            aria-label="Quote post {post.number}"
+            on.click={on.quote(@link)}
+          >
             <Icon name={icons.quote}/>"Quote"
           </button>
           if not post.helped.is_empty() {

@@ -10,7 +10,9 @@ pub view RequestCard(asking: List<ListedThread>) {
   live is_single = asking.size == 1
 
   if asking.is_empty() { return }
+
   heading = if @is_single { "Advice wanted in thread {asking[0].number}" } else { "Advice wanted" }
+
   <section class="card stack request" aria-label={heading}>
     <h2><Icon name={icons.hand_helping}/>{heading}</h2>
     <p>
