@@ -180,6 +180,27 @@ test "nobody outside a thread can tell of a reply, an edit, a helpful mark or a 
   )
 }
 
+// Cy is in both threads, and Bo, who is Ann's rival, is only in the second. Bo can type links too.
+test "a link to a post doesn't tell an outsider what it says, or whether it's there" {
+  set_time_limit(5m)
+  is_edit = each(false, true)
+  two_worlds.run(play, worlds => {
+    Group { office, ann, bo, cy } = small_group()
+    (quoted, other) = (start_thread(ann), start_thread(cy))
+    expect gets_in(cy, quoted) and gets_in(bo, other)
+    for writer in [cy, bo] {
+      writer.send(Server.posts.reply(other, "/threads/1#post-1\n/threads/1#post-2"))
+    }
+
+    editing = Server.posts.correct(quoted, 1, calls.Edit.of("What do you pay?", "Margins"))
+    _ = worlds.secretly(owner: ann, outsiders: [bo, office], () => {
+      if is_edit { ann.post_call(editing) } else { ann.post_call(Server.posts.reply(quoted, "Margins")) }
+    })
+
+    for outsider in [bo, office] { look_around(outsider, other) }
+  })
+}
+
 test "nobody else can tell how far someone has read, even inside the thread or at their store" {
   set_time_limit(5m)
   two_worlds.run(play, worlds => {
