@@ -91,6 +91,7 @@ def play(log_path):
     undo_mistakes(office, host, host_id, rival_ids)
     assert office.call("exclusions/report", period="all_time") == report
     try_costly_searches(host)
+    quote_long_posts(host, rivals[0])
 
 
 def undo_mistakes(office, host, host_id, rival_ids):
@@ -132,6 +133,24 @@ def try_costly_searches(owner):
         for search in [" ".join(rare_words[:count]), "e " * count, "z" * 2 * count]:
             took = time_search(search)
             assert took < allowed, f"{took:.1f} s for {len(search)} characters: {search[:9]!r}"
+
+
+def quote_long_posts(owner, other):
+    """Each post is as long as it may be, is nearly all lines, and quotes five that are as long."""
+    source = owner.call("threads/start", title="Source", topic="staffing", text="🔨" * 5000)
+    id = owner.call("threads/start", title="Quoting", topic="staffing", text="Hello")
+    links = f"http://127.0.0.1:{PORT}/threads/{source}#post-1\n" * 6
+    for _ in range(1000):
+        owner.call("posts/reply", thread_id=id, text=links.rjust(5000, "\n"))
+    assert other.call("threads/join", id=id) == "admitted"
+
+    for reader, expected in [(owner, ["🔨" * 300] * 5), (other, [])]:
+        began = time.monotonic()
+        posts = reader.call("posts/conversation", thread_id=id)["posts"][1:]
+        took = time.monotonic() - began
+        print(f"{len(posts)} posts with {len(expected)} quotations each took {took * 1000:.0f} ms.")
+        assert len(posts) == 1000 and took < 5
+        assert all([it["words"] for it in post["quotations"]] == expected for post in posts)
 
 
 if __name__ == "__main__":
