@@ -50,6 +50,9 @@ pub fn in_post(db: State, user: User, site: OwnSite, thread_id: Int, text: Str) 
 internal fn links_in(site: OwnSite, text: Str) -> List<(Int, PostLink)> {
   claim result.size <= 5
 
+  // Most posts have no link, and needn't be split.
+  if not text.has('#') { return [] }
+
   var links = List<(Int, PostLink)>()
   for line, typed in text.split('\n').list() {
     invariant links.size < most_links
