@@ -2,7 +2,7 @@
 
 A forum for the independent hardware stores in a purchasing group. Owners can talk openly, because two local competitors are never admitted to the same thread.
 
-A coordinator lists the stores, records which pairs are rivals and invites the owners. Owners see titles without authors, and join the threads that no rival has been in. A store that's shut out can start a parallel thread, and the coordinator sees which stores that happens to most. A new parallel thread asks the subject's other stores for advice, and each owner is mailed a summary of their news. NOTES.md has the rules and the known limits.
+A coordinator lists the stores, records which pairs are rivals and invites the owners. Owners see titles without authors, and join the threads that no rival has been in. A store that's shut out can start a parallel thread, and the coordinator sees which stores that happens to most. A post can quote an earlier one, for the readers who may see that. A new parallel thread asks the subject's other stores for advice, and each owner is mailed a summary of their news. NOTES.md has the rules and the known limits.
 
 ## Starting it
 
@@ -35,14 +35,18 @@ A new release tests the rows that it starts with for the first rule and for the 
 - The requests that are found for an owner on a subject are exactly those that NOTES.md describes. Counting and showing them is only tested.
 - Any owner can start a thread, and is then inside it.
 - Recording a rivalry and then erasing it leaves the rivalries, the exclusions and every store's place in every thread as they were.
-- Reading, replying and leaving work exactly for the owners of a store that's inside. What's then saved or shown is only tested.
+- Reading, replying and leaving work exactly for the owners of a store that's inside. A reply is saved just as it was typed, and changes no other post, whatever it quotes. Each post that a reader is sent has its text as it's saved. The rest of what's saved or shown is only tested, as is the text that an edit or a new thread saves.
+
+**For quotations,** as far as what the server sends. Finding the links in a post, and drawing each quotation in its link's place, is only tested.
+- A link that's found gives a quotation exactly when its post is there and the reader's store is inside that thread. A post has five at most.
+- A quotation has the first 300 characters that its post now has, and says whether there are more. It has that post's own author, store and time, and whether it's been edited. Its title is only tested.
 
 **For summaries,** as far as the lines that one is written from. Wording those and mailing them is only tested.
 - There are no lines for a coordinator, for someone who's disabled or only invited, or for someone who chose Never and hasn't asked.
 - A thread's line has no text but its subject's title.
 
 **For secrets** (src/privacy.stet):
-- The board, its search, the requests and their number, a summary's lines, a thread's page and its conversation give someone the same reply, or the same refusal, whatever has happened in the threads that they're not inside: who is there or has left, the posts, their edits and their helpful marks. Nor do they depend on anyone else's bookmarks, choices, summaries or declined requests, on another store's refusals, or on whether another store left or was taken out. The exceptions are that a store which has been refused can see whether it's still blocked, and one that's been taken out is told so.
+- The board, its search, the requests and their number, a summary's lines, a thread's page and its conversation, with its quotations, give someone the same reply, or the same refusal, whatever has happened in the threads that they're not inside: who is there or has left, the posts, their edits and their helpful marks. Nor do they depend on anyone else's bookmarks, choices, summaries or declined requests, on another store's refusals, or on whether another store left or was taken out. The exceptions are that a store which has been refused can see whether it's still blocked, and one that's been taken out is told so.
 - The coordinator's report, and their lists of stores and rivalries, depend on nothing inside a thread but the exclusions. Those can still show who has been there (NOTES.md, known limits).
 - A reply, an edit, a helpful mark or a leaving changes nothing that an outsider's queries depend on. A bookmark changes nothing that anyone else's do.
 
@@ -58,6 +62,7 @@ Each change is checked, as it's saved, for these:
 The rest is tested.
 - That no route tells an outsider who started a thread or a parallel one, or of a join, a refusal, a reply, an edit, a helpful mark, a leaving or how far someone has read. The same goes for an owner's email address, their choices and their declined requests, for a rivalry between two other stores, and for whether a rivalry that a coordinator records or erases took anyone out. The tests play a scene with and without the secret, and compare every reply, including a mutation's. They find new routes by themselves, and don't compare timing. They leave out Join where it would let the outsider in, or tell them that a rival has been there, and the link that stops summaries, whose code they can't guess.
 - What's news, a summary's wording, when it goes, and the link that stops it. Scenes take the relay or the server down for days, crash it while it's sending, and change things while a slow relay is being given a mail. Each mail is checked once more just before its last line is sent, and can't be called back after that.
+- That a link scrolls to its post, that Quote keeps what's typed, and that a link to a post tells an outsider nothing on any route. Generated stories compare the words and quotations on each reader's page with a plain model.
 - That a rivalry or an invitation is saved for the stores that the coordinator chose, and that End doesn't erase a rivalry. The proofs go by what's saved.
 - That "Add a store" saves just the rivals that its box shows, or adds nothing.
 - That the longest names and texts stay within their posts, cards, headings and dialogs, on a desktop and a phone. A table that's too wide scrolls sideways.
@@ -70,7 +75,7 @@ The rest is tested.
 Whoever runs the server can read its files, which aren't encrypted.
 
 ## Finding your way
-- src/ is the server. Start with seating.stet, which decides who gets in, then rules.stet, access.stet and inside.stet. For summaries, news.stet finds the lines, summary_text.stet words them, summary_mail.stet sends them and summary_setup.stet says when. The code calls a store a "shop", since "store" is Stet's database.
+- src/ is the server. Start with seating.stet, which decides who gets in, then rules.stet, access.stet and inside.stet. quotations.stet turns a post's links into quotations. For summaries, news.stet finds the lines, summary_text.stet words them, summary_mail.stet sends them and summary_setup.stet says when. The code calls a store a "shop", since "store" is Stet's database.
 - site/ is the page, which starts in site/src/app.stet, and share/ has what both use.
 - The page uses Stet's look, data tables, pagination, dialogs, toasts, avatars, relative times and MultiSelect. It leaves out widgets/tabs, since All, Joined and Advice wanted filter one list and aren't panels, and SearchableSelect, since a plain select is enough for one group's stores. The six topics to follow are plain checkboxes.
 
@@ -82,5 +87,5 @@ For a hosting service, run `stet release --verify --target x86_64-linux-gnu` and
 - STET_BEHIND_PROXY=https says that a proxy in front of it handles TLS. With no proxy, as on a local network, set it to `none`. Passwords and cookies then travel unencrypted.
 - DATA is the folder that it saves in, which has to be on a disk that lasts. After the first start, set DATA_THERE=1, so that it won't start empty if that disk is missing. Back it up with `out/backup --from FOLDER --to NEW_FOLDER`, and never with cp.
 - ADMIN_EMAIL and ADMIN_PASSWORD add a coordinator. Use an address that's yours, since its mail can reset the password. If no coordinator can sign in, a new address adds another. Coordinators can invite and disable each other.
-- SMTP is the mail relay's HOST:PORT, and SMTP_LOGIN is user:password@HOST if it needs a login. MAIL_FROM is the sender's address, and SITE_URL is where a mail's links lead.
+- SMTP is the mail relay's HOST:PORT, and SMTP_LOGIN is user:password@HOST if it needs a login. MAIL_FROM is the sender's address, and SITE_URL is where a mail's links lead. A pasted link to a post is quoted if it has that address, or a name in HOSTS, so list an old name there if the site moves.
 - SUMMARY_HOUR (0 to 23), SUMMARY_MINUTE (0 to 59) and SUMMARY_ZONE (such as America/Chicago) say when summaries go, which is 7:00 UTC by default. A wrong one stops the server from starting.
