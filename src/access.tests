@@ -194,7 +194,11 @@ test "a link to a post doesn't tell an outsider what it says, or whether it's th
 
     editing = Server.posts.correct(quoted, 1, calls.Edit.of("What do you pay?", "Margins"))
     _ = worlds.secretly(owner: ann, outsiders: [bo, office], () => {
-      if is_edit { ann.post_call(editing) } else { ann.post_call(Server.posts.reply(quoted, "Margins")) }
+      if is_edit {
+        ann.post_call(editing)
+      } else {
+        ann.post_call(Server.posts.reply(quoted, "Margins"))
+      }
     })
 
     for outsider in [bo, office] { look_around(outsider, other) }
