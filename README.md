@@ -18,9 +18,10 @@ Open http://127.0.0.1:8081 and sign in as that coordinator. Add some stores, and
 All of this relies on Stet's store and sign-in, and says nothing of a call that panics. Nothing about the page is proved.
 
 **For every mutation,** including any that's added later (src/rules.stet):
-- No store is inside a thread that its recorded rival has been in, whatever is erased.
-- Threads are numbered from 1 with no gaps. A thread that a rivalry divides stays divided when the rivalry ends, and only erasing the rivalry opens it. A change can erase a pair's latest rivalry, but never one that came before it.
-- A store enters a thread only by its own owners' choice, or by being put back where it was taken out. A coordinator can take it out only of a thread that a rival has been in. It stays out exactly as long as that's so, and is then put back by the same change.
+- No store is inside a thread that its recorded rival has been in. Once a rivalry has ended, that goes for the threads that were started before it ended.
+- Only erasing a rivalry opens those threads. A change can erase a pair's latest rivalry, but never one that came before it.
+- Threads are numbered from 1 with no gaps.
+- A store enters a thread only by its own owners' choice, or by being put back where it was taken out. A coordinator can take it out only of a thread that a rival has been in. It's put back as soon as an erasure leaves it with no rival that has been there, and no sooner.
 - An exclusion is recorded only for a store's own owner, in a thread that a rival has been in, so nothing that a coordinator does adds one. Each has the time that it happened. None is recorded while the store is inside another thread on that subject.
 - A thread begins with its starter's store inside. Only an owner whose store is inside writes in it or marks its posts. They mark only for themselves, and can't call their own post helpful.
 - A post stays in its thread, with its author and its time. Only its author edits it, and it then says so.
@@ -30,15 +31,17 @@ All of this relies on Stet's store and sign-in, and says nothing of a call that 
 
 A new release tests the rows that it starts with for the first rule and for the numbering. It can't tell whether earlier changes kept the others.
 
-**For the calls that the page makes,** so that refusing everyone wouldn't pass:
+**For the calls that the page makes:**
 - Join admits an owner's store exactly when none of its rivals has been in the thread, and otherwise records the refusal. That's counted unless the store is inside another thread on the subject.
-- The requests that are found for an owner on a subject are exactly those that NOTES.md describes. Counting and showing them is only tested.
+- The requests that are found for an owner on a subject are exactly those that NOTES.md describes. That "Not this one" ends a request is only tested, as is counting and showing them.
 - Any owner can start a thread, and is then inside it.
-- Recording a rivalry and then erasing it leaves the rivalries, the exclusions and every store's place in every thread as they were.
-- Reading, replying and leaving work exactly for the owners of a store that's inside. A reply is saved just as it was typed, and changes no other post, whatever it quotes. Each post that a reader is sent has its text as it's saved. The rest of what's saved or shown is only tested, as is the text that an edit or a new thread saves.
+- Recording a rivalry and erasing it straight away leaves the rivalries, the exclusions and every store's place in every thread as they were. That a coordinator's Record and Erase aren't refused is only tested.
+- Reading, replying and leaving work exactly for the owners of a store that's inside.
+- A reply is saved just as it was typed, and changes no other post, whatever it quotes. The text that an edit or a new thread saves is only tested.
+- Each post that a reader is sent has its text as it's saved. That they're sent every post, with the right name and time, is only tested.
 
-**For quotations,** as far as what the server sends. Finding the links in a post, and drawing each quotation in its link's place, is only tested.
-- A link that's found gives a quotation exactly when its post is there and the reader's store is inside that thread. A post has five at most.
+**For quotations,** as far as what the server sends. That each link gets its quotation, in the link's place, is only tested.
+- A quotation goes only to a reader whose store is inside the quoted thread. At most five are made for a post.
 - A quotation has the first 300 characters that its post now has, and says whether there are more. It has that post's own author, store and time, and whether it's been edited. Its title is only tested.
 
 **For summaries,** as far as the lines that one is written from. Wording those and mailing them is only tested.
@@ -46,11 +49,14 @@ A new release tests the rows that it starts with for the first rule and for the 
 - A thread's line has no text but its subject's title.
 
 **For secrets** (src/privacy.stet):
-- The board, its search, the requests and their number, a summary's lines, a thread's page and its conversation, with its quotations, give someone the same reply, or the same refusal, whatever has happened in the threads that they're not inside: who is there or has left, the posts, their edits and their helpful marks. Nor do they depend on anyone else's bookmarks, choices, summaries or declined requests, on another store's refusals, or on whether another store left or was taken out. The exceptions are that a store which has been refused can see whether it's still blocked, and one that's been taken out is told so.
+- What someone is sent doesn't depend on what has happened in a thread that they're not inside: who is there or has left, the posts, their edits or their helpful marks. That covers the board, its search, the requests, a summary's lines, and a thread's page, posts and quotations. The exceptions are that a store which has been refused can see whether it's still blocked, and one that's been taken out is told so.
+- Nor does it depend on anyone else's bookmarks, choices, summaries or declined requests, on another store's refusals, or on whether another store left or was taken out.
 - The coordinator's report, and their lists of stores and rivalries, depend on nothing inside a thread but the exclusions. Those can still show who has been there (NOTES.md, known limits).
 - A reply, an edit, a helpful mark or a leaving changes nothing that an outsider's queries depend on. A bookmark changes nothing that anyone else's do.
 
-Those proofs list the calls by hand, so they don't cover one that's added later. They leave out the list of people, what a mutation answers, what's saved when a thread is started or joined, and timing. For later code there's the compiler, which lets no other module reach a thread's posts, their count, its list of stores or its marks without an `Insider`. It's proved that only an owner whose store is inside gets one, and only the code that mails summaries can act for an owner who isn't the caller. src/access.stet can also ask where a single store stands.
+People can still guess from what they may see. A pasted link hints that its writer has been in that thread, and two stores that leave a thread at the same moment are probably rivals.
+
+The proofs about secrets list the calls by hand, so they don't cover one that's added later. They leave out the list of people, what a mutation answers, what's saved when a thread is started or joined, and timing. For later code there's the compiler, which lets no other module reach a thread's posts, their count, its list of stores or its marks without an `Insider`. It's proved that only an owner whose store is inside gets one, and only the code that mails summaries can act for an owner who isn't the caller. src/access.stet can also ask where a single store stands.
 
 ## What's only checked or tested
 Each change is checked, as it's saved, for these:
