@@ -32,3 +32,39 @@ On the built server, with Chromium at a desktop's and a phone's size:
 
 ### What's called proved
 In a scratch copy I dropped every quotation, ignored "Not this one" and refused every erasure, and all of the claims were still proved. README.md called each of those three proved, so it now says which parts are only tested.
+
+## 2027-01-09, of 835d160
+
+I looked where the review above didn't, and found two small bugs, both in the page. Neither loses data or lets a recorded rival into a thread. The two bugs above are still open.
+
+### Bugs, worst first
+
+**1. Once a rivalry has ended, the page promises to keep out a store that it then invites in.**
+- Input: Alder and Birch are each other's only rival, and Ann starts thread 1. The coordinator ends the rivalry. Bo opens thread 1, presses Join, and starts the parallel thread that he's offered, with "Alder undercuts me".
+- Right answer: who gets in is as NOTES.md says, since older threads stay divided and new ones are shared. So Bo shouldn't be led to think that the store which shut him out can't follow him.
+- What it did: it said "A rival got here first", and just below, "this time it's your rivals who are kept out". Ann was at once asked for advice in Bo's thread, pressed Join, and read his post. His only hint on that screen was "or did when this began", and the list of his rivals isn't shown there.
+- Before Join, the screen was wrong the other way. It said "You'll get in unless one of your rivals has been here" and "No rivals are recorded for your store". He was then refused, and counted in the report.
+
+**2. The board's next page opens at its end.**
+- Input: with 80 subjects or so, scroll down to the page numbers, and press 2.
+- Right answer: page 2 from its first subject, which is the one after the last that was read.
+- What it did: it stayed at the bottom. A phone (390 by 800) showed only subjects 22 to 25 of the new page, and a desktop 17 to 25. The page numbers are still in view, so it's easy to press on and miss the rest.
+
+Also, the earlier bug 2 isn't only about apostrophes. "A―1" (U+2015) was listed beside "A-1" in one town, and "A--1" beside "A—1".
+
+### Gaps that could hurt a user, for the owner to decide
+- **Pressing a quotation marks its whole thread as read.** Cy had 60 unread posts in thread 1. On a phone he pressed a quotation of post 1, saw posts 1 to 5, and went back. He then had none unread, and "Send mine now" said that there was no news. NOTES.md doesn't say when a post counts as read.
+- **A disabled coordinator's invitations still work.** Max invited a second address of his own as a coordinator, and was then disabled. He accepted the invitation, and disabled the coordinator who had disabled him. The invitation is listed under People, but nothing says who sent it.
+- **A coordinator isn't told that an invitation was refused.** When the relay answered 550, or couldn't take josé@example.com, the invitation still succeeded. Only the server's log said that the mail had been given up.
+
+### What I tried, and found sound
+On the built server, with Chromium where there's a page, unless it says otherwise:
+- Upgrading data from each of four earlier releases, after a kill. Standings, counts, sessions and an unused invitation came through. With its data file cut short, the server refused to start, and didn't forget a rivalry.
+- Accounts: odd addresses and names, a withdrawn or disabled person's link, inviting again to another store, an owner's address as ADMIN_EMAIL, and guessing passwords.
+- One browser shared by two rivals, with a draft left in it, and an owner who's disabled with a thread open. Replaying the coordinator's or an insider's live request as an outsider showed nothing.
+- A draft when moving between parallel threads, typing while a reply is on its way or before the script has come, a double press on "Not this one", and Back with the Leave dialog open.
+- The coordinator's tables, the Rivals box with Tab, Escape and Enter, and the rivalry dialog while stores are being added. Plain HTTP at a LAN name works too.
+- 50 stores, 3,000 threads and 48,000 posts. The board, a search and the report each took under 0.1 s, and a restart about 1 s.
+- A relay that took up to 130 s to confirm a summary got just one copy. In a scene, four weeks in four zones, with the hour that spring skips, gave 28 daily summaries and four on Mondays.
+
+I couldn't try `stet deploy docker`, out/backup or the `--verify` step, since this copy of Stet lacks their tools.
