@@ -187,3 +187,30 @@ test "an account's buttons never add an account or change whose it is, however l
       == before.filter(it => not (is_withdrawn and it.id == id))
   })
 }
+
+// ## A disabled coordinator's invitations
+
+// Returns the code in the link that they're mailed.
+fn mail_invitation(sender: TestClient, name: Str, shop_id: Text?) -> Text {
+  since = checkpoint()
+  sender.send(inviting(name, "{name}@example.com", shop_id))
+  mailed_code(name, since)
+}
+
+fn accepts(code: Str) -> Bool {
+  anonymous().send(Server.reset.set_password(code, "a-password")) catch e {
+    expect e.code == "bad_code"
+    return false
+  }
+
+  true
+}
+
+test "a disabled coordinator can't come back by inviting a second address" {
+  play(() => {
+    olga = signed_in("admin")
+    code = mail_invitation(invited(olga, "Max", none), "max2", none)
+    _ = olga.send(Server.people.set_disabled(id_of(olga, "max"), true))
+    expect not accepts(code)
+  })
+}
