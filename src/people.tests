@@ -199,7 +199,7 @@ fn mail_invitation(sender: TestClient, name: Str, shop_id: Text?) -> Text {
 
 fn accepts(code: Str) -> Bool {
   anonymous().send(Server.reset.set_password(code, "a-password")) catch e {
-    expect e.code == "bad_code"
+    expect e.code == "bad-link"
     return false
   }
 
@@ -213,4 +213,103 @@ test "a disabled coordinator can't come back by inviting a second address" {
     _ = olga.send(Server.people.set_disabled(id_of(olga, "max"), true))
     expect not accepts(code)
   })
+}
+
+// Sender 0 is never disabled. Guest 0 is invited as a coordinator, and the others as owners.
+const senders = ["admin", "max", "nia"]
+type Sender = Int where 0 <= it <= 2
+type Guest = Int where 0 <= it <= 2
+
+type Turn =
+  | invite(Sender, Guest)
+  | resend(Sender, Guest)
+  | withdraw(Guest)
+  | accept(Guest)
+  | disable_or_enable(Sender)
+  | restart
+
+// A guest who is waiting has the invitation's first sender, and its latest code.
+type Stage = unknown | waiting(Int, Text) | accepted
+
+// `clients` has none for a sender who's disabled, and `codes` has all that were ever mailed.
+data Office { shop_id: Text, clients: List<TestClient?>, guests: List<Stage>, codes: List<Text> }
+
+test "a link lets someone in just while its invitation stands, as in a plain model" (
+  opening: [Sender; 3],
+  turns: [Turn; 12],
+) {
+  set_time_limit(5m)
+  play(() => {
+    olga = signed_in("admin")
+    var office = Office {
+      shop_id: add_shop(olga, "Cedar"),
+      clients: [copy olga, invited(olga, "Max", none), invited(olga, "Nia", none)],
+      guests: [:unknown, :unknown, :unknown],
+      codes: [],
+    }
+
+    for guest in 0..3 { office.take_turn(olga, :invite(opening[guest], guest)) }
+
+    for turn in turns {
+      office.take_turn(olga, turn)
+      listed = olga.send(Server.people.list())
+      for guest, stage in office.guests {
+        expect listed.first_where(it => it.name == "guest{guest}")?.status == match stage {
+          :unknown => none
+          :waiting(_, _) => some(Status.invited)
+          :accepted => some(Status.active)
+        }
+      }
+    }
+
+    for code in office.codes {
+      expect accepts(code) == office.guests.any(it => it is :waiting(_, latest) and latest == code)
+    }
+  })
+}
+
+fn Office.take_turn(edit self, olga: TestClient, turn: Turn) {
+  match turn {
+    :invite(sender, guest) => {
+      client = @clients[sender] else return
+      first_sender = match @guests[guest] {
+        :unknown => sender
+        :waiting(first, _) => first
+        :accepted => return
+      }
+
+      code = mail_invitation(client, "guest{guest}", if guest == 0 { none } else { some(@shop_id) })
+      @guests[guest] = :waiting(first_sender, code)
+      @codes.push(code)
+    }
+    :resend(sender, guest) => {
+      (client, since) = (@clients[sender] else return, checkpoint())
+      :waiting(first_sender, _) = @guests[guest] else return
+      client.send(Server.people.resend(id_of(olga, "guest{guest}")))
+      code = mailed_code("guest{guest}", since)
+      @guests[guest] = :waiting(first_sender, code)
+      @codes.push(code)
+    }
+    :withdraw(guest) => if @guests[guest] is :waiting(_, _) {
+      olga.send(Server.people.withdraw(id_of(olga, "guest{guest}")))
+      @guests[guest] = :unknown
+    }
+    :accept(guest) => if @guests[guest] is :waiting(_, code) {
+      expect accepts(code)
+      @guests[guest] = :accepted
+    }
+    :disable_or_enable(0) => {}
+    :disable_or_enable(sender) => {
+      is_disabled = @clients[sender] is not none
+      _ = olga.send(Server.people.set_disabled(id_of(olga, senders[sender]), is_disabled))
+      @clients[sender] = if is_disabled { none } else { some(signed_in(senders[sender])) }
+      for edit stage in @guests {
+        if stage is :waiting(first, _) and first == sender { stage = :unknown }
+      }
+    }
+    :restart => {
+      scenarios.kill()
+      scenarios.start([])
+    }
+  }
 }
