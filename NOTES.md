@@ -10,6 +10,7 @@
 - **A visitor** can only sign in, reset a password or use a summary's link to stop them. Every account begins with a coordinator's invitation.
 - **An owner** speaks for one store. They see every thread's title, topic and starting date, and their own store's rivals. They can start a thread or ask to join one. Once their store is inside, they can read it, see who else is there, write in it and leave it.
 - **A coordinator** adds stores, invites and disables people, and records which stores are rivals. They see the titles, and which stores are shut out most often. They have no store, and can't join, read or write in a thread. They're trusted, and need no second person's approval.
+- Once a coordinator is disabled, no invitation of theirs lets anyone in. Each that hasn't been accepted is withdrawn, and enabling them brings none back. Accepted accounts stay.
 
 ### Threads
 - No store is ever inside a thread that its rival has been in, even if they press Join together, and whatever is erased, in whatever order.
@@ -59,6 +60,8 @@
 - "Add a store" adds nothing while Rivals holds text that wasn't picked. Spaces alone count as no text.
 - A store can't be listed twice under one name and town, whatever their case, accents, spacing, or style of apostrophe or dash.
 - A store can't be removed. When one leaves the group, disable its owners.
+- An invitation belongs to whoever first sent it, whoever resends it or invites that address again while it's waiting. One from before senders were saved belongs to nobody, so it's only withdrawn by hand.
+- Whoever disables a coordinator is shown the addresses whose invitations that withdrew, until they dismiss the notice or reload the page.
 - Someone who owns two stores needs an address for each. If those stores have different rivals, record each one's rivals for both.
 - A title has up to 120 characters, a search up to 200, and a post up to 5,000.
 

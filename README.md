@@ -63,6 +63,7 @@ Each change is checked, as it's saved, for these:
 - A rivalry is between two different stores that exist.
 - Nobody is both an owner and a coordinator.
 - Only a coordinator sets someone else's name, and a name is only removed along with its account.
+- A new invitation is saved with its sender, who never changes, and a coordinator's change leaves no disabled coordinator with one waiting.
 - No signed-in caller marks news as covered.
 
 The rest is tested.
@@ -73,6 +74,7 @@ The rest is tested.
 - That "Add a store" saves just the rivals that its box shows, or adds nothing.
 - That the longest names and texts stay within their posts, cards, headings and dialogs, on a desktop and a phone. A table that's too wide scrolls sideways.
 - That a store isn't listed twice, and that a late Resend doesn't bring back a withdrawn invitation.
+- That a withdrawn invitation's links stop working, and that whoever disables a coordinator is told the addresses. Generated stories try every link that was mailed against a plain model, and scenes race the disabling with an invitation and with its acceptance.
 - That visitors and disabled accounts are refused, and that owners can't use the coordinator's queries.
 - Rivals pressing Join together, both in simulation and on the built server, as well as crashes, lost replies and screens that are out of date.
 - That no generated request panics or breaks a rule. The search never gets as far as setting a password, which has scenes of its own, as the other mailed link does.

@@ -25,7 +25,10 @@
 .picker { display: grid; gap: 0.35rem }
 
 /* A name can be wider than its box, and have no space to break at. */
-.card, hgroup, dialog { overflow-wrap: anywhere }
+.card, hgroup, dialog, .toast { overflow-wrap: anywhere }
+
+/* A toast of withdrawn invitations can be long, and stays until it's dismissed. */
+.toast { align-items: start; max-height: 40dvh; overflow-y: auto }
 
 .with-aside { display: grid; margin-top: 1.5rem; grid-template-columns: minmax(0, 1fr) 18rem; gap: 2rem; align-items: start }
 .with-aside > aside h2 { font-size: 1.05rem }
@@ -39,6 +42,7 @@
 
 @media (width < 56rem) {
   .with-aside { grid-template-columns: minmax(0, 1fr) }
+  .toasts { --toasts-inset: auto 1rem 4.5rem auto }  /* clear of the nav */
 }
 
 /* Each topic has a color, like the signs over a store's aisles. */

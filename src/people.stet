@@ -89,6 +89,7 @@ Invitation is backend.Change {
       )
     }
 
+    if not db.names.has(member.id) { db.inviters.insert(member.id, coordinator.id) }
     db.names.put(member.id, @name)
     if @shop_id is some(shop_id) {
       _ = access.shop(db, coordinator, shop_id)
@@ -119,19 +120,26 @@ Reminder is backend.Change {
 export mutation withdraw(coordinator: Staff, edit db: State, edit tx: Tx, id: Text) {
   members.withdraw_invitation(edit tx, id, members.as_staff(coordinator), database)
   db.names.remove(id)
+  db.inviters.remove(id)
 }
 
-// For someone who has left. They're signed out and can't sign in, and their posts stay.
+// For someone who has left. They're signed out and can't sign in, and their posts stay. Their
+// invitations that haven't been accepted are withdrawn, and this returns those addresses.
 export mutation set_disabled(
   coordinator: Staff,
-  edit _db: State,
+  edit db: State,
   edit tx: Tx,
   id: Text,
   is_disabled: Bool,
-) {
-  if is_disabled {
-    members.disable(edit tx, id, members.as_staff(coordinator), database)
-  } else {
+) -> List<Text> {
+  if not is_disabled {
     members.enable(edit tx, id, members.as_staff(coordinator), database)
+    return []
   }
+
+  members.disable(edit tx, id, members.as_staff(coordinator), database)
+  waiting = tx.members.list().items.filter(it => it.invited and db.inviters.get(it.id) == id)
+  for member in waiting { withdraw(coordinator, edit db, edit tx, member.id) }
+
+  waiting.map(member => copy member.name).sorted()
 }

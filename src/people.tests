@@ -1,4 +1,5 @@
 import calls { ExportCall }
+import tasks
 import test_tabs { css }
 import server/scenarios { TestClient, anonymous, checkpoint }
 import ./account { mailed_code, signed_in }
@@ -92,7 +93,7 @@ test "a coordinator can disable another, even the first, but not themselves" {
   play(() => {
     first = signed_in("admin")
     ann = invited(first, "ann", none)
-    ann.send(Server.people.set_disabled(id_of(ann, "admin"), true))
+    _ = ann.send(Server.people.set_disabled(id_of(ann, "admin"), true))
     expect first.send(Server.people.list()) fails e and e.kind is :signed_out
     expect ann.send(Server.people.set_disabled(id_of(ann, "ann"), true)) fails e
       and e.kind is :forbidden
@@ -118,7 +119,7 @@ test "an owner who has accepted can't be withdrawn, and then invited to a rival"
   play(() => {
     (office, _) = (signed_in("admin"), new_owner("ann"))
     id = id_of(office, "ann")
-    if each(true, false) { office.send(Server.people.set_disabled(id, true)) }
+    if each(true, false) { _ = office.send(Server.people.set_disabled(id, true)) }
     expect office.send(Server.people.withdraw(id)) fails e and e.code == "in_use"
     expect office.send(Server.people.list()).map(it => copy it.name) == ["Coordinator", "ann"]
   })
@@ -215,6 +216,143 @@ test "a disabled coordinator can't come back by inviting a second address" {
   })
 }
 
+fn emails(office: TestClient) -> List<Text> {
+  office.send(Server.people.list()).map(it => it.email.replace("@example.com", "")).sorted()
+}
+
+test "disabling a coordinator withdraws the invitations that they sent, and says which (case 1)"
+    with test_tabs {
+  set_time_limit(2m)
+  play(() => {
+    olga = signed_in("admin")
+    (max, cedar) = (invited(olga, "Max", none), add_shop(olga, "Cedar"))
+    var dead =
+      [mail_invitation(max, "max2", none), mail_invitation(max, "max3", cedar)].map(it => it)
+    _ = invited(max, "Di", cedar)
+    eds = mail_invitation(olga, "ed", cedar)
+    (tab, since) = (olga.open_tab("/people"), checkpoint())
+    tab.click("Resend to max2@example.com")
+    dead.push(mailed_code("max2", since))
+
+    // The addresses are told even if the first reply is lost, and long after.
+    tab.set_network(each(:ok, :lost_reply(1)))
+    tab.click("Disable max@example.com")
+    scenarios.wait(1m)
+    expect tab.is_visible(
+      "The invitations to max2@example.com and max3@example.com were withdrawn."
+    )
+    expect tab.has_text(css("tbody"), "ed@") and not tab.has_text(css("tbody"), "max2@")
+    expect not dead.any(code => accepts(code))
+
+    scenarios.kill()
+    scenarios.start([])
+    expect olga.send(Server.people.set_disabled(id_of(olga, "max"), false)).is_empty()
+    expect emails(olga) == ["admin", "di", "ed", "max"] and not dead.any(code => accepts(code))
+    expect signed_in("di").send(Server.account.me()).shop_name == "Cedar" and accepts(eds)
+
+    fresh = mail_invitation(olga, "max3", cedar)
+    expect not dead.any(code => accepts(code)) and accepts(fresh)
+  })
+}
+
+test "an invitation that's sent just as its sender is disabled lets nobody in (case 2)" {
+  set_time_limit(2m)
+  play(() => {
+    olga = signed_in("admin")
+    (max, since) = (invited(olga, "Max", none), checkpoint())
+    disabling = Server.people.set_disabled(id_of(olga, "max"), true)
+    simulate(only: [], () => {
+      _ = tasks.map_index(2, i => {
+        if i == 0 {
+          max.post_call(inviting("Max", "max2@example.com", none))
+        } else {
+          olga.post_call(disabling)
+        }
+      })
+
+      scenarios.wait(20s)
+      expect emails(olga) == ["admin", "max"]
+      if not since.outgoing_calls("MAIL max2@example.com").is_empty() {
+        expect not accepts(mailed_code("max2", since))
+      }
+    })
+  })
+}
+
+test "someone who accepts just as their inviter is disabled is either in or withdrawn" {
+  set_time_limit(2m)
+  play(() => {
+    olga = signed_in("admin")
+    code = mail_invitation(invited(olga, "Max", none), "di", none)
+    disabling = Server.people.set_disabled(id_of(olga, "max"), true)
+    simulate(only: [], () => {
+      are_in = tasks.map_index(2, i => {
+        if i == 0 { accepts(code) } else { olga.send(disabling).is_empty() }
+      })
+
+      expect are_in[0] == are_in[1] and emails(olga).has("di") == are_in[0]
+    })
+  })
+}
+
+test "an invitation that a disabled coordinator only resent still works (case 2)" {
+  play(() => {
+    olga = signed_in("admin")
+    max = invited(olga, "Max", none)
+    _ = mail_invitation(olga, "ed", add_shop(olga, "Cedar"))
+    since = checkpoint()
+    max.send(Server.people.resend(id_of(max, "ed")))
+    latest = mailed_code("ed", since)
+    expect olga.send(Server.people.set_disabled(id_of(olga, "max"), true)).is_empty()
+    expect accepts(latest)
+  })
+}
+
+type Hiding = disabled | expired | unmailed
+
+test "an invitation is withdrawn even if it was disabled, has expired or is yet to be mailed"
+    with test_tabs {
+  hiding = each(Hiding.all)
+  play(() => {
+    max = invited(signed_in("admin"), "Max", none)
+    if hiding is :unmailed { scenarios.set_peer("smtp", :down) }
+    max.send(inviting("Max", "max2@example.com", none))
+    if hiding is :disabled {
+      _ = max.send(Server.people.set_disabled(id_of(max, "max2"), true))
+    }
+
+    scenarios.wait(5s)
+    if hiding is :expired { scenarios.move_clock(24h * 8) }
+
+    olga = signed_in("admin")
+    tab = olga.open_tab("/people")
+    tab.click("Disable max@example.com")
+    expect tab.is_visible("The invitation to max2@example.com was withdrawn.")
+    expect emails(olga) == ["admin", "max"]
+  })
+}
+
+test "a long list of withdrawn addresses stays on a phone's screen, clear of its nav"
+    with test_tabs {
+  set_time_limit(2m)
+  play(() => {
+    olga = signed_in("admin")
+    max = invited(olga, "Max", none)
+    for i in 0..40 {
+      max.send(inviting("Zed", "{"w".repeat(60)}{i}@example.com", none))
+    }
+
+    tab = olga.open_tab("/people")
+    tab.resize(390, 800)
+    tab.click("Disable max@example.com")
+    scenarios.wait(1s)
+    (toast, nav) = (tab.bounding_box(css(".toast")), tab.bounding_box(css("header nav")))
+    expect toast.y >= 0.0 and toast.y + toast.height <= nav.y
+    expect not tab.overflows_horizontally(css(".toast"))
+    expect tab.texts(css(".toast"))[0].bytes.count(it => it == '@') == 40
+  })
+}
+
 // Sender 0 is never disabled. Guest 0 is invited as a coordinator, and the others as owners.
 const senders = ["admin", "max", "nia"]
 type Sender = Int where 0 <= it <= 2
@@ -301,11 +439,11 @@ fn Office.take_turn(edit self, olga: TestClient, turn: Turn) {
     :disable_or_enable(0) => {}
     :disable_or_enable(sender) => {
       is_disabled = @clients[sender] is not none
-      _ = olga.send(Server.people.set_disabled(id_of(olga, senders[sender]), is_disabled))
+      told = olga.send(Server.people.set_disabled(id_of(olga, senders[sender]), is_disabled))
       @clients[sender] = if is_disabled { none } else { some(signed_in(senders[sender])) }
-      for edit stage in @guests {
-        if stage is :waiting(first, _) and first == sender { stage = :unknown }
-      }
+      theirs = [0, 1, 2].filter(guest => @guests[guest] is :waiting(first, _) and first == sender)
+      expect told == theirs.map(guest => "guest{guest}@example.com")
+      for guest in theirs { @guests[guest] = :unknown }
     }
     :restart => {
       scenarios.kill()

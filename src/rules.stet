@@ -13,6 +13,7 @@ pub State is saved_state.Stored {
       names: _,
       shops: _,
       owners: _,
+      inviters: _,
       rivalries: _,
       subjects: _,
       threads: _,
@@ -143,6 +144,7 @@ pub State is saved_state.Stored {
     proved require kept_titles
 
     guard_accounts(before, after, edit tx)
+    guard_invitations(before, after, edit tx)
 
     // These have to look inside a post, which main.stet doesn't let a helper do.
     is_own_post = posts.all_changes(before.posts, (key, old_row, new_row) => {
@@ -323,6 +325,32 @@ fn guard_accounts(before: State, after: State, edit tx: saved_state.Tx) {
 
   tx.guard_rule("nobody is both an owner and a coordinator", has_one_role)
 }
+
+fn guard_invitations(before: State, after: State, edit tx: saved_state.Tx) {
+  have_senders = after.names.all_changes(before.names, (id, old_name, _) => {
+    old_name is not none or not is_waiting(tx, id) or after.inviters.has(id)
+  })
+
+  keep_senders = after.inviters.all_changes(before.inviters, (id, _, sender_id) => {
+    if sender_id is none {
+      tx.members.get(id) is none
+    } else {
+      sender_id == tx.user_id and not before.names.has(id)
+    }
+  })
+
+  tx.guard_rule("an invitation belongs to whoever first sent it", have_senders and keep_senders)
+
+  // Only a coordinator can invite or disable someone, so no other change needs this walk.
+  leaves_none = not roles.is_coordinator(tx.role)
+    or after.inviters.all().to_list().all(((id, sender_id)) => {
+      not (is_waiting(tx, id) and tx.members.get(sender_id)?.disabled == true)
+    })
+
+  tx.guard_rule("a disabled coordinator has no invitation waiting", leaves_none)
+}
+
+fn is_waiting(tx: saved_state.Tx, id: Str) -> Bool { tx.members.get(id)?.invited == true }
 
 // A rivalry whose key was the wrong way round would never be found.
 fn are_pairs(before: State, after: State) -> Bool {

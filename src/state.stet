@@ -27,6 +27,9 @@ pub type State {
   // that the id can never come back under another store.
   pub owners: store.Table<Text, Text, store.InMemory, OwnerIndexes> = store.Table(),
 
+  // The id of the coordinator who first invited someone, by user id. Earlier releases saved none.
+  pub inviters: store.Table<Text, Text> = store.Table(),
+
   // By the `pair` of the two shop ids.
   pub rivalries: store.Table<(Text, Text), Rivalry, store.InMemory, RivalryIndexes> = store.Table(),
   pub subjects: store.Table<Int, Subject> = store.Table(),  // by the id of its first thread

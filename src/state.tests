@@ -366,6 +366,37 @@ test "nobody is both an owner and a coordinator" {
   expect (tx.broken_rule is not none) == is_promoted
 }
 
+test "an invitation is saved with its sender, who stays the same until it's withdrawn" {
+  var (tx, id) = change_with_account()
+  var before = sample_state()
+  senders: List<Text?> = [none, some("coordinator"), some("another")]
+  (is_new, was, now) = (each(true, false), each(senders), each(senders))
+  if not is_new {
+    before.names.insert(id, "Di")
+    if was is some(sender) { before.inviters.insert(id, sender) }
+  }
+
+  var after = copy before
+  after.names.put(id, "Diana")
+  if now is some(sender) { after.inviters.put(id, sender) } else { after.inviters.remove(id) }
+  saved_state.run_rules(before, after, edit tx)
+  expect (tx.broken_rule is none) == if is_new { now == "coordinator" } else { now == was }
+}
+
+test "a coordinator isn't disabled while an invitation of theirs is waiting" {
+  var (tx, id) = change_with_account()
+  sender = members.add_account(edit tx, "max@example.com", members.no_password(), database)
+  var saved = sample_state()
+  saved.inviters.insert(id, sender.id)
+  is_disabled = each(true, false)
+  if is_disabled {
+    members.disable(edit tx, sender.id, members.allowed_by_app(), database)
+  }
+
+  saved_state.run_rules(saved, saved, edit tx)
+  expect (tx.broken_rule is not none) == is_disabled
+}
+
 // ## Summaries
 
 test "only an owner changes their choices for the summary" {

@@ -50,7 +50,7 @@ test "after the relay has been down, summaries go as things then stand (case 6)"
     set_peer("smtp", :down)
     wait_until(:wed, 8, 0)
     ann.send(Server.threads.leave(1))
-    office.send(Server.people.set_disabled(id_of(office, "bo"), true))
+    _ = office.send(Server.people.set_disabled(id_of(office, "bo"), true))
     wait_until(:wed, 9, 0)
     set_peer("smtp", :ok)
     wait(2m)
@@ -104,7 +104,7 @@ test "what changes while a slow relay is being given a summary still counts" {
     for answer in ["220 Hello", "250 Hello", "250 From"] { _ = write("relay", "{answer}\r\n", 2s) }
     match meanwhile {
       :no_change => {}
-      :disabled => office.send(Server.people.set_disabled(id_of(office, "di"), true))
+      :disabled => _ = office.send(Server.people.set_disabled(id_of(office, "di"), true))
       :chose_never => set_choices(di, :off)
       :taken_out => office.send(making_rivals(office, "ann's", "di's"))
       :reworded => _ = office.send(Server.threads.reword(1, calls.Edit.of("Pay at Alder", "Pay")))

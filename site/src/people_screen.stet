@@ -1,5 +1,6 @@
 // The coordinator's list of accounts, and the parts of it that a store's screen uses too.
 import icons { Icon }
+import locale
 import extra/data_table { DataTable }
 import widgets/toasts
 import ../../src/account { UserName }
@@ -77,7 +78,7 @@ pub view AccountButtons(person: Person) {
       if person.status is :invited {
         await Server.people.withdraw(person.id)
       } else {
-        await Server.people.set_disabled(person.id, person.status is :active)
+        say_withdrawn(await Server.people.set_disabled(person.id, person.status is :active))
       }
     }
   >
@@ -97,6 +98,13 @@ fn invite(shop_id: Text?, name: UserName, email: Text) {
 
 fn say_sent(email: Str) {
   toasts.show("An invitation is on its way to {email}.", kind: :success)
+}
+
+// This stays until it's dismissed, since the addresses are no longer listed anywhere.
+fn say_withdrawn(emails: List<Text>) {
+  if emails.is_empty() { return }
+  (noun, verb) = if emails.size == 1 { ("invitation", "was") } else { ("invitations", "were") }
+  toasts.show("The {noun} to {locale.list(emails)} {verb} withdrawn.", duration: 0s)
 }
 
 pub view InviteDialog(shop_id: Text?, on.close) {
