@@ -9,6 +9,7 @@ import ./shops { add_shop }
 import ./threads { Group, friendly_group, gets_in, making_rivals, small_group, start_thread }
 import ./exclusions
 import ./bookmarks
+import ./advice
 
 with scenarios
 
@@ -378,5 +379,45 @@ test "a store that's put back keeps its parallel thread, and may leave the first
     erase_pair(office, "Alder", "Birch")
     expect standings([ann, bo], first) == [:inside, :left]
     expect standings([ann, bo], parallel) == [:outside, :inside]
+  })
+}
+
+// ## Former rivals
+
+fn end_pair(office: TestClient, one: Str, other: Str) {
+  office.send(Server.rivalries.end(rivalry_of(office, one, other)))
+}
+
+// The rivals that a screen lists: the present ones, and then the former ones.
+pub fn listed_rivals(tab: BrowserTab) -> (List<Text>, List<Text>) {
+  (tab.texts(css(".own-rivals .present li")), tab.texts(css(".own-rivals .former li")))
+}
+
+const join_warning = "A former rival can also shut you out of an older thread."
+const parallel_warning = "A former rival can join it, even one that kept you out here."
+
+test "a store is warned that a former rival can shut it out, and then follow it (case 3)"
+    with test_tabs {
+  play(() => {
+    Group { office, ann, bo, cy } = small_group()
+    id = start_thread(ann)
+    end_pair(office, "Alder", "Birch")
+    tab = bo.open_tab("/threads/{id}")
+    before_join = tab.texts(css(".door"))[0]
+    tab.click("Join")
+    expect tab.is_visible("A rival got here first")
+    expect tab.has_text(css("form"), parallel_warning) and not tab.screen().contains("Alder")
+    expect before_join.contains(join_warning)
+    tab.type("First post", "Same question here.")
+    tab.click("Start parallel thread")
+    expect ann.send(Server.advice.count()) == 1 and gets_in(ann, 2)
+
+    tab.visit("/")
+    expect listed_rivals(tab) == ([], ["Alder, Lee"])
+    expect tab.has_text(css(".former"), "kept out only of threads started before the rivalry ended")
+
+    for address in ["/", "/threads/new", "/threads/1", "/threads/2"] {
+      expect not cy.open_tab(address).screen().lower_ascii().contains("former")
+    }
   })
 }
