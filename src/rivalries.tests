@@ -390,7 +390,7 @@ fn end_pair(office: TestClient, one: Str, other: Str) {
 
 // The rivals that a screen lists: the present ones, and then the former ones.
 pub fn listed_rivals(tab: BrowserTab) -> (List<Text>, List<Text>) {
-  (tab.texts(css(".own-rivals .present li")), tab.texts(css(".own-rivals .former li")))
+  (tab.texts(css(".own-rivals > ul li")), tab.texts(css(".own-rivals .former li")))
 }
 
 const join_warning = "A former rival can also shut you out of an older thread."
