@@ -8,7 +8,7 @@
 
 ### Who may see and do what
 - **A visitor** can only sign in, reset a password or use a summary's link to stop them. Every account begins with a coordinator's invitation.
-- **An owner** speaks for one store. They see every thread's title, topic and starting date, and their own store's rivals. They can start a thread or ask to join one. Once their store is inside, they can read it, see who else is there, write in it and leave it.
+- **An owner** speaks for one store. They see every thread's title, topic and starting date, and their own store's rivals, present and former. They can start a thread or ask to join one. Once their store is inside, they can read it, see who else is there, write in it and leave it.
 - **A coordinator** adds stores, invites and disables people, and records which stores are rivals. They see the titles, and which stores are shut out most often. They have no store, and can't join, read or write in a thread. They're trusted, and need no second person's approval.
 - Once a coordinator is disabled, no invitation of theirs lets anyone in. Each that hasn't been accepted is withdrawn, and enabling them brings none back. Accepted accounts stay.
 
@@ -24,6 +24,7 @@
 - A store that was taken out is put back as soon as an erasure leaves it with no rival that has been in that thread. One that left by its own choice stays out, and so does one that was only refused at Join.
 - Recording a rivalry and erasing it straight away leaves every store's threads, and the report, as they were.
 - Stores whose rivalry has ended can share the threads that are started from then on. Older threads stay divided, and ending it puts nobody back. If the pair is recorded again, erasing that record brings back the ended one.
+- No screen promises to keep out a store that would be let in, going by the rivalries as they then stand. What a store is told of its former rivals never depends on who has been in a thread.
 - A store that's shut out or taken out of a thread can start a parallel one on the same subject, under the same rules.
 - A post stays in its thread for good, in its author's name, and only its author can correct it.
 
@@ -50,6 +51,8 @@
 - Those inside see each store that's there or has left. They also see the names of a present store's owners, including any who are only invited, or are now disabled.
 - A store that joins can read everything that was said before it came.
 - Nobody is told that they're blocked before they press Join, and a refusal never names a store.
+- A former rival is one whose rivalry has ended and isn't recorded again. A store that has one sees it listed apart from its present rivals, as kept out only of threads started before the rivalry ended. The reply box and the question before leaving say that too.
+- Beside each Join, including "Join again" and a request's, such a store is told that a former rival can also shut it out of an older thread. Its form for a parallel thread warns that a former rival can join, even one that kept it out here, and names no store.
 - A store that's taken out of a thread is told that it's closed. If it's put back, its owners press nothing, and what was posted meanwhile is unread for them.
 - A parallel thread has the same title as the first. A store can't start one while it's inside another thread on that subject. If it's put back in the first, it keeps its place in both.
 - Nobody moderates posts, though a coordinator can reword a title.

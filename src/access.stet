@@ -70,10 +70,16 @@ table standing_for(seat: Seat?, is_barred: Bool) -> Standing {
 }
 
 // An owner may know their own store's rivals, and no other store's.
-pub fn own_rivals(db: State, user: User) -> List<Shop> {
-  shop_id = shop_of(db, user) else return []
-  keys = db.rivalries.all_with_key(it => it.shop, shop_id).keys()
-  keys.map(((one, other)) => db.shop(if one == shop_id { other } else { one }))
+// This gives the ids of the present ones, and then of those whose rivalry has ended.
+pub fn own_rivals(db: State, user: User) -> (List<Text>, List<Text>) {
+  shop_id = shop_of(db, user) else return ([], [])
+  present = db.rivalries.all_with_key(it => it.shop, shop_id).keys()
+  former = db.rivalries.all_with_key(it => it.ended, shop_id).keys()
+  (other_sides(present, shop_id), other_sides(former, shop_id))
+}
+
+fn other_sides(pairs: [(Text, Text)], shop_id: Str) -> List<Text> {
+  pairs.map(((one, other)) => if one == shop_id { copy other } else { copy one })
 }
 
 // ## Requests for advice

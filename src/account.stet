@@ -19,8 +19,16 @@ export query me(user: User, db: State) -> Me {
   }
 }
 
-export query my_rivals(user: User, db: State) -> List<Text> {
-  access.own_rivals(db, user).map(shop => shop.label()).sorted()
+// A former rival's rivalry has ended, and isn't recorded again.
+pub data Rivals { present: List<Text>, former: List<Text> }
+
+export query my_rivals(user: User, db: State) -> Rivals {
+  (present, former) = access.own_rivals(db, user)
+  Rivals { present: labels(db, present), former: labels(db, former) }
+}
+
+fn labels(db: State, shop_ids: [Text]) -> List<Text> {
+  shop_ids.map(id => db.shop(id).label()).sorted()
 }
 
 export mutation sign_in(edit session: Session, email: Text, password: Password) by anyone {

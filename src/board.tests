@@ -2,7 +2,7 @@ import test_tabs { css }
 import server/scenarios
 import ./main { play }
 import ./threads { gets_in, small_group, start_thread }
-import ./account
+import ./account { Rivals }
 
 with scenarios
 
@@ -64,8 +64,9 @@ test "an owner sees their own store's rivals, and nobody else's" with test_tabs 
   play(() => {
     group = small_group()
     expect group.ann.open_tab("/").texts(css(".own-rivals li")) == ["Birch, Lee"]
-    expect group.bo.send(Server.account.my_rivals()) == ["Alder, Lee"]
-    expect group.cy.send(Server.account.my_rivals()).is_empty()
+    expect group.bo.send(Server.account.my_rivals())
+      == Rivals { present: ["Alder, Lee"], former: [] }
+    expect group.cy.send(Server.account.my_rivals()) == Rivals { present: [], former: [] }
   })
 }
 

@@ -139,7 +139,7 @@ type Reply =
   | request_count(Int)
   | conversation(posts.Conversation?)
   | me(account.Me)
-  | my_rivals(List<Text>)
+  | my_rivals(account.Rivals)
   | choices(summaries.Choices?)
   | report(exclusions.Report)
   | rivalries(List<rivalries.ListedRivalry>)

@@ -206,7 +206,7 @@ test "ending a rivalry opens new threads only, and erasing it opens the old ones
     tab = office.open_tab("/rivalries")
     tab.click("End the rivalry of Alder, Lee and Birch, Lee")
     tab.click("End rivalry")
-    expect tab.is_visible("Ended") and ann.send(Server.account.my_rivals()).is_empty()
+    expect tab.is_visible("Ended") and ann.send(Server.account.my_rivals()).present.is_empty()
     after = start_thread(ann)
     expect not gets_in(bo, before) and gets_in(bo, after)
 
@@ -419,5 +419,38 @@ test "a store is warned that a former rival can shut it out, and then follow it 
     for address in ["/", "/threads/new", "/threads/1", "/threads/2"] {
       expect not cy.open_tab(address).screen().lower_ascii().contains("former")
     }
+  })
+}
+
+test "the warnings go by the rivalries alone, and follow them on an open screen (case 4)"
+    with test_tabs {
+  play(() => {
+    Group { office, ann, bo, cy } = small_group()
+    expect start_thread(ann) == 1 and start_thread(cy) == 2
+    end_pair(office, "Alder", "Birch")
+    (tab, other) = (bo.open_tab("/threads/1"), bo.open_tab("/threads/2"))
+    expect tab.has_text(css(".door"), join_warning)
+    expect tab.texts(css("main")) == other.texts(css("main"))
+
+    office.send(making_rivals(office, "Alder", "Birch"))
+    expect becomes_true(5s, () => listed_rivals(other) == (["Alder, Lee"], []))
+    scenarios.wait(5s)
+    tab.click("Join")
+    expect tab.is_visible("Start parallel thread")
+    expect not tab.screen().lower_ascii().contains("former")
+
+    erase_pair(office, "Alder", "Birch")
+    expect becomes_true(5s, () => listed_rivals(other) == ([], ["Alder, Lee"]))
+    expect becomes_true(5s, () => tab.has_text(css("form"), parallel_warning))
+  })
+}
+
+test "the coordinator isn't told that a pair whose rivalry has ended never meets" with test_tabs {
+  play(() => {
+    office = small_group().office
+    end_pair(office, "Alder", "Birch")
+    tab = office.open_tab("/rivalries")
+    expect tab.is_visible("Ended")
+    expect tab.has_text(css("hgroup"), "unless it was started after their rivalry ended")
   })
 }

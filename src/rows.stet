@@ -57,14 +57,18 @@ fn Rivalry.previous(self) -> Rivalry? {
   Rivalry { note, since, last_thread, earlier: @earlier[..@earlier.size - 1] }
 }
 
-// This finds only the rivalries that haven't ended.
-pub data RivalryIndexes { shop: store.Index<Text> }
+// `shop` finds a store's rivalries that haven't ended, and `ended` finds the rest.
+pub data RivalryIndexes { shop: store.Index<Text>, ended: store.Index<Text> }
 
 pub RivalryIndexes is store.Indexes<(Text, Text), Rivalry> {
   fn add_keys(edit self, key: (Text, Text), rivalry: Rivalry) {
-    if rivalry.has_ended() { return }
-    @shop.add(key.0)
-    @shop.add(key.1)
+    if rivalry.has_ended() {
+      @ended.add(key.0)
+      @ended.add(key.1)
+    } else {
+      @shop.add(key.0)
+      @shop.add(key.1)
+    }
   }
 }
 

@@ -9,10 +9,16 @@ import ../../share/post_links { PostLink }
 import ../../src/posts { Conversation, Participant }
 import ../../src/threads
 import ../../src/bookmarks
+import ./own_rivals { former_limit }
 import ./post_view { PostView }
 
 // `children` goes beside the posts.
-pub view ConversationView(thread_id: Int, conversation: Conversation, children: view()) {
+pub view ConversationView(
+  thread_id: Int,
+  conversation: Conversation,
+  has_former_rival: Bool,
+  children: view(),
+) {
   // This stays as it was on arrival, so that posts don't stop looking new as soon as they're shown.
   var read_on_arrival = conversation.posts_read
   var reply = ""
@@ -62,17 +68,17 @@ pub view ConversationView(thread_id: Int, conversation: Conversation, children: 
           on.quote={quote(value)}
         />
       }
-      <ReplyForm thread_id={thread_id} typed={edit @reply}/>
+      <ReplyForm thread_id={thread_id} has_former_rival={has_former_rival} typed={edit @reply}/>
     </div>
     <aside class="stack">
       <Participants participants={conversation.participants}/>
       children()
-      <LeaveButton thread_id={thread_id}/>
+      <LeaveButton thread_id={thread_id} has_former_rival={has_former_rival}/>
     </aside>
   </div>
 }
 
-view ReplyForm(thread_id: Int, edit typed: Text) {
+view ReplyForm(thread_id: Int, has_former_rival: Bool, edit typed: Text) {
   <form
     id="reply-form"
     class="card"
@@ -98,6 +104,7 @@ view ReplyForm(thread_id: Int, edit typed: Text) {
     <div class="row send">
       <small class="muted">
         "Stores that join later will see this too, but never your rivals."
+        if has_former_rival { " {former_limit}" }
       </small>
       <button class="primary">"Post reply"</button>
     </div>
@@ -125,9 +132,10 @@ view Participants(participants: List<Participant>) {
   </section>
 }
 
-view LeaveButton(thread_id: Int) {
+view LeaveButton(thread_id: Int, has_former_rival: Bool) {
   fn leave() {
-    detail = "Nobody at your store will be able to read it. Your posts stay, so your rivals are still kept out."
+    var detail = "Nobody at your store will be able to read it. Your posts stay, so your rivals are still kept out."
+    if has_former_rival { detail += " {former_limit}" }
     if await dialog.confirm("Leave this thread?", detail: detail, accept: "Leave") {
       await Server.threads.leave(thread_id)
     }

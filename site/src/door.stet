@@ -2,8 +2,9 @@
 import icons { Icon }
 import ../../src/board { ListedThread }
 import ../../src/threads
+import ./own_rivals { join_warning }
 
-pub view Door(thread: ListedThread) {
+pub view Door(thread: ListedThread, has_former_rival: Bool) {
   <section
     class="card door"
     class.locked={thread.standing is :shut_out | :separated}
@@ -21,12 +22,14 @@ pub view Door(thread: ListedThread) {
         <p>
           "You'll get in unless one of your rivals has been here. The stores inside will see your name, and your rivals will be kept out for good, even if you leave."
         </p>
+        if has_former_rival { <p>{join_warning}</p> }
         <JoinButton id={thread.id} label="Join"/>
       }
       :left => {
         <Icon name={icons.door_open}/>
         <h2>"Your store has left this thread"</h2>
         <p>"What you wrote is still there, so your rivals are still kept out."</p>
+        if has_former_rival { <p>{join_warning}</p> }
         <JoinButton id={thread.id} label="Join again"/>
       }
       :shut_out => {

@@ -24,7 +24,7 @@ pub view ParallelThreads(others: List<ListedThread>) {
   </section>
 }
 
-pub view ParallelForm(thread_id: Int) {
+pub view ParallelForm(thread_id: Int, has_former_rival: Bool) {
   <form
     class="card"
     key={thread_id}
@@ -36,9 +36,17 @@ pub view ParallelForm(thread_id: Int) {
     <hgroup>
       <h2>"Start a parallel thread"</h2>
       <p>
-        "It's listed under the same title, without your name, and this time it's your rivals who are kept out."
+        "It's listed under the same title, without your name, and "
+        if has_former_rival {
+          "only your present rivals are kept out."
+        } else {
+          "this time it's your rivals who are kept out."
+        }
       </p>
     </hgroup>
+    if has_former_rival {
+      <p class="alert warning">"A former rival can join it, even one that kept you out here."</p>
+    }
     <div><label>"First post" <textarea name="text" rows="4" required></textarea></label></div>
     <footer><button class="primary">"Start parallel thread"</button></footer>
   </form>

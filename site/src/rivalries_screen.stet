@@ -25,7 +25,12 @@ view RivalriesScreen() at "/rivalries" in Shell {
 
   <title>"Rivalries"</title>
   <header>
-    <hgroup><h1>"Rivalries"</h1><p>"These pairs are never admitted to the same thread."</p></hgroup>
+    <hgroup>
+      <h1>"Rivalries"</h1>
+      <p>
+        "These pairs are never admitted to the same thread, unless it was started after their rivalry ended."
+      </p>
+    </hgroup>
     <button class="primary" on.click={@is_adding = true}>
       <Icon name={icons.plus}/>"Record a rivalry"
     </button>

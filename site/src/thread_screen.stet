@@ -1,6 +1,7 @@
 // One thread. Those inside get its conversation, and everyone else gets its door.
 import editing { Draft }
 import locale
+import ../../src/account
 import ../../src/board { ListedSubject }
 import ../../src/threads
 import ./conversation { ConversationView }
@@ -16,6 +17,8 @@ import ../../src/posts
 view ThreadScreen(id: Int) at "/threads/{id}" in Shell {
   live page = await Server.threads.page(id)
   live inside = await Server.posts.conversation(id)
+  live rivals = await Server.account.my_rivals()
+  live has_former_rival = not @rivals.former.is_empty()
   live subject = @page.subject
   live others = @subject.threads.filter(thread => thread.id != id)
 
@@ -34,8 +37,15 @@ view ThreadScreen(id: Int) at "/threads/{id}" in Shell {
     if @page.thread.standing is :onlooker { <RewordButton id={id} subject={@subject}/> }
   </div>
   if @inside is some(conversation) {
-    <RequestCard asking={@others.filter(thread => @subject.requests.has(thread.id))}/>
-    <ConversationView thread_id={id} conversation={conversation}>
+    <RequestCard
+      asking={@others.filter(thread => @subject.requests.has(thread.id))}
+      has_former_rival={@has_former_rival}
+    />
+    <ConversationView
+      thread_id={id}
+      conversation={conversation}
+      has_former_rival={@has_former_rival}
+    >
       <ParallelThreads others={@others}/>
     </ConversationView>
   } else {
@@ -47,8 +57,10 @@ view ThreadScreen(id: Int) at "/threads/{id}" in Shell {
             "This thread wants advice. Don't repeat what others have said in yours."
           </p>
         }
-        <Door thread={@page.thread}/>
-        if @page.may_start_parallel { <ParallelForm thread_id={id}/> }
+        <Door thread={@page.thread} has_former_rival={@has_former_rival}/>
+        if @page.may_start_parallel {
+          <ParallelForm thread_id={id} has_former_rival={@has_former_rival}/>
+        }
       </div>
       <aside class="stack">
         <ParallelThreads others={@others}/>
