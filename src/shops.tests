@@ -92,3 +92,27 @@ test "names and towns that read the same are one store, and those that don't are
       and e.message.ends_with("already listed.")
   })
 }
+
+test "a name or a town with the same letters and digits is the same (case 5)" {
+  play(() => {
+    office = signed_in("admin")
+    (cedar, as_cedar) = (add_shop(office, "Cedar"), place("Cedar", false))
+    _ = (add_shop(office, "Bob's Hardware"), add_shop(office, "A-1 Tools"))
+    for bobs in ["Bob´s Hardware", "Bob`s Hardware", "Bobʼs Hardware", "BOBS HARDWARE"] {
+      expect add_shop(office, bobs) fails e
+        and e.message == "Bob's Hardware in Lee is already listed."
+      expect office.send(Server.shops.update(cedar, Edit.of(as_cedar, place(bobs, false)))) fails e
+        and e.message == "Bob's Hardware in Lee is already listed."
+    }
+
+    for tools in ["A―1 Tools", "A--1 Tools", "A1 Tools"] {
+      expect add_shop(office, tools) fails e and e.message == "A-1 Tools in Lee is already listed."
+    }
+
+    _ = (add_shop(office, "Rob's Hardware"), add_shop(office, "A-2 Tools"))
+    _ = office.send(Server.shops.add(Details { name: "Bob's Hardware", town: "Otis" }, []))
+    _ = office.send(Server.shops.add(Details { name: "Main", town: "St. Paul" }, []))
+    expect office.send(Server.shops.add(Details { name: "Main", town: "St Paul" }, [])) fails e
+      and e.message == "Main in St. Paul is already listed."
+  })
+}
