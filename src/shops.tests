@@ -1,4 +1,5 @@
 import test_tabs { css }
+import unicode
 import server/scenarios { TestClient }
 import ./shops
 import ./account { signed_in }
@@ -59,11 +60,11 @@ test "a stray space or a phone's curly apostrophe doesn't make a second store" {
 const spellings: List<List<Text>> = [
   ["", " ", "\u{a0}", "\u{feff}"],
   ["Zoé", "ZOÉ", "Zoe\u{301}", "Zoe", "Ｚoé"],
-  ["'", "’", "ʼ"],
+  ["'", "’", "ʼ", "´", "`", "ʹ", ""],
   ["s", "s\u{200b}", "s\u{200e}"],
   [" ", "  ", "\t", "\u{a0}", "\u{3000}", " \u{200b} "],
   ["Fix", "Fi\u{ad}x", "Fi\u{2060}x"],
-  ["-", "–", "‑"],
+  ["-", "–", "‑", "―", "--", ". ", ""],
   ["It", "it ", "It\u{202f}"],
 ]
 
@@ -115,4 +116,36 @@ test "a name or a town with the same letters and digits is the same (case 5)" {
     expect office.send(Server.shops.add(Details { name: "Main", town: "St Paul" }, [])) fails e
       and e.message == "Main in St. Paul is already listed."
   })
+}
+
+// Every character whose category begins with one of these, such as "P" for punctuation.
+fn characters(categories: [Str]) -> List<Char> {
+  var found = List<Char>()
+  for code in 0..0x110000 {
+    c = Char.of(code) else continue
+    if categories.any(it => unicode.category(c).label.starts_with(it)) { found.push(c) }
+  }
+
+  found
+}
+
+test "no punctuation, symbol, space or invisible character tells two names apart" {
+  set_time_limit(2m)
+  for c in characters(["P", "S", "Z", "Cc", "Cf"]) {
+    expect is_same("Bob{c}s", "Bobs") and is_same("{c}A{c}{c}1{c}", "A-1")
+  }
+}
+
+test "every letter and digit tells two names apart, and its case and accents never do" {
+  set_time_limit(2m)
+  for c in characters(["Lu", "Ll", "Lt", "Lo", "N"]) {
+    expect is_same("Ace {c}", "Ace") == unicode.is_default_ignorable(c)
+    expect is_same("{c}\u{301}", unicode.upper("{c}"))
+  }
+}
+
+// Unicode calls the first of these letters, and doesn't call a vowel sign one.
+test "an apostrophe isn't a letter, whatever it's typed as, and a vowel sign is" {
+  expect is_same("Bob{each("ʹ", "ʻ", "ʽ", "ʾ", "ˈ", "ˊ", "\u{02cb}")}s", "Bob's")
+  expect not is_same("राम", "रमा") and not is_same("ビル", "ビール")
 }
