@@ -35,6 +35,7 @@
 
 ### Stores
 - Rivalry goes both ways, and no store is its own rival.
+- No two stores are added or renamed so that their names and towns have the same letters and digits.
 - Only a coordinator can change the stores, their owners or the rivalries.
 - An account never moves to another store, since it would take along what it has read. Nor is one account both an owner and a coordinator.
 - A refusal at Join is counted, once for each store and thread, unless the store is then inside another thread on that subject. A later refusal there counts if it's then inside none. A count is never erased. Nothing else is counted, so recording or erasing a rivalry can't show the coordinator which subjects two stores were in.
@@ -61,7 +62,7 @@
 - An edited post says so. Anyone inside can mark someone else's post as helpful, and the others see who did.
 - The report's periods go by the first counted refusal from each thread. A store whose refusal isn't counted still sees that it's shut out.
 - "Add a store" adds nothing while Rivals holds text that wasn't picked. Spaces alone count as no text.
-- A store can't be listed twice under one name and town, whatever their case, accents, spacing, or style of apostrophe or dash.
+- Two names, or two towns, are the same if their letters and digits are, whatever their case or accents. So all those with no letter or digit are the same. Stores that an earlier release listed twice stay, and either can be renamed to something that isn't listed.
 - A store can't be removed. When one leaves the group, disable its owners.
 - An invitation belongs to whoever first sent it, whoever resends it or invites that address again while it's waiting. One from before senders were saved belongs to nobody, so it's only withdrawn by hand.
 - Whoever disables a coordinator is shown the addresses whose invitations that withdrew, until they dismiss the notice or reload the page.

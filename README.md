@@ -74,7 +74,8 @@ The rest is tested.
 - That a rivalry or an invitation is saved for the stores that the coordinator chose, and that End doesn't erase a rivalry. The proofs go by what's saved.
 - That "Add a store" saves just the rivals that its box shows, or adds nothing.
 - That the longest names and texts stay within their posts, cards, headings and dialogs, on a desktop and a phone. A table that's too wide scrolls sideways.
-- That a store isn't listed twice, and that a late Resend doesn't bring back a withdrawn invitation.
+- That a store isn't listed twice, which is tried with every Unicode letter, digit, symbol and punctuation mark. Two names, or two towns, are the same if their letters and digits are, whatever their case or accents. Other spellings, such as "and" for "&", aren't caught.
+- That a late Resend doesn't bring back a withdrawn invitation.
 - That a withdrawn invitation's links stop working, and that whoever disables a coordinator is told the addresses. Generated stories try every link that was mailed against a plain model, and scenes race the disabling with an invitation and with its acceptance.
 - That visitors and disabled accounts are refused, and that owners can't use the coordinator's queries.
 - Rivals pressing Join together, both in simulation and on the built server, as well as crashes, lost replies and screens that are out of date.

@@ -59,26 +59,42 @@ export mutation update(
 ) -> Details {
   saved = access.shop(db, coordinator, id)
   edited = change.over(Details { name: saved.name, town: saved.town })
-  check_is_distinct(db, id, edited)
+
+  // Two stores that an earlier release told apart can stay as they are.
+  if edited.name != saved.name or edited.town != saved.town { check_is_distinct(db, id, edited) }
   db.shops.put(id, Shop { name: edited.name, town: edited.town })
   edited
 }
 
 // A store that was listed twice could get past its rivals under the second listing.
 fn check_is_distinct(db: State, id: Str, details: Details) {
+  (name, town) = (as_read(details.name), as_read(details.town))
   for row in db.shops.all() {
     other = row.value()
-    if row.key() != id and is_same(other.name, details.name) and is_same(other.town, details.town) {
+    if row.key() != id and as_read(other.name) == name and as_read(other.town) == town {
       fail calls.invalid("{other.name} in {other.town} is already listed.", field: "name")
     }
   }
 }
 
-fn is_same(first: Str, second: Str) -> Bool { as_read(first) == as_read(second) }
-
-// Leaves out what a reader wouldn't tell two stores apart by: case, accents, the shape of a quote
-// or a dash, spaces and invisible characters.
+// A name's letters and digits, without their case or accents. Symbols go first, or NFKC would spell
+// out one such as ™, and again last, since it brings some in, as for ½.
 fn as_read(name: Str) -> Text {
-  visible = unicode.split_where(name, unicode.is_default_ignorable).join("")
-  unicode.words(text_search.fold(unicode.name_key(visible))).join("")
+  plain = unicode.nfkc(letters_and_digits(name))
+  letters_and_digits(text_search.fold(unicode.name_key(plain)))
+}
+
+fn letters_and_digits(text: Str) -> Text {
+  unicode.split_where(text, c => not is_letter_or_digit(c)).join("")
+}
+
+fn is_letter_or_digit(c: Char) -> Bool {
+  // Unicode calls these letters, but they're typed for apostrophes and accents, or can't be seen.
+  if c is '\u{2b9}'..='\u{2df}' | '\u{2ec}' | '\u{2ee}' or unicode.is_default_ignorable(c) {
+    return false
+  }
+
+  // A mark on a letter may be a vowel, as in Hindi. Folding drops those that are accents.
+  if unicode.mark_category(c) is not none { return unicode.script(c) is not :common }
+  unicode.is_word_char(c) or unicode.category(c) is :other_number
 }

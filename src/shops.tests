@@ -1,4 +1,6 @@
+import tasks
 import test_tabs { css }
+import text_search
 import unicode
 import server/scenarios { TestClient }
 import ./shops
@@ -118,6 +120,8 @@ test "a name or a town with the same letters and digits is the same (case 5)" {
   })
 }
 
+fn is_same(first: Str, second: Str) -> Bool { as_read(first) == as_read(second) }
+
 // Every character whose category begins with one of these, such as "P" for punctuation.
 fn characters(categories: [Str]) -> List<Char> {
   var found = List<Char>()
@@ -139,7 +143,10 @@ test "no punctuation, symbol, space or invisible character tells two names apart
 test "every letter and digit tells two names apart, and its case and accents never do" {
   set_time_limit(2m)
   for c in characters(["Lu", "Ll", "Lt", "Lo", "N"]) {
-    expect is_same("Ace {c}", "Ace") == unicode.is_default_ignorable(c)
+    // Unicode files a few blanks as letters, and the Arabic accents that are shown on their own.
+    is_accent = c is '\u{fc5e}'..='\u{fc63}' | '\u{fcf2}'..='\u{fcf4}' | '\u{fe70}'..='\u{fe7f}'
+      and c != '\u{fe73}'
+    expect is_same("Ace {c}", "Ace") == (is_accent or unicode.is_default_ignorable(c))
     expect is_same("{c}\u{301}", unicode.upper("{c}"))
   }
 }
@@ -148,4 +155,32 @@ test "every letter and digit tells two names apart, and its case and accents nev
 test "an apostrophe isn't a letter, whatever it's typed as, and a vowel sign is" {
   expect is_same("Bob{each("ʹ", "ʻ", "ʽ", "ʾ", "ˈ", "ˊ", "\u{02cb}")}s", "Bob's")
   expect not is_same("राम", "रमा") and not is_same("ビル", "ビール")
+}
+
+test "a digit is one however it's written, and a symbol isn't spelled out" {
+  expect is_same("Ace²", "Ace 2") and is_same("Nº ½", "No. 1/2") and is_same("Ace™", "Ace")
+  expect not is_same("B & B", "B and B")
+}
+
+// How earlier releases compared names.
+fn as_once_read(name: Str) -> Text {
+  visible = unicode.split_where(name, unicode.is_default_ignorable).join("")
+  unicode.words(text_search.fold(unicode.name_key(visible))).join("")
+}
+
+test "what earlier releases took for one name still is" {
+  set_time_limit(2m)
+  for c in characters(["L", "M", "N", "P", "S", "Z", "Cc", "Cf"]) {
+    expect is_same("A{c}b", as_once_read("A{c}b"))
+  }
+}
+
+test "of two coordinators who list one store together, under two spellings, one is refused" {
+  play(() => {
+    (offices, names) = ([signed_in("admin"), signed_in("admin")], ["A-1 Tools", "A1 Tools"])
+    simulate(only: [], () => {
+      refusals = tasks.map_index(2, i => add_shop(offices[i], names[i]) fails _)
+      expect refusals.count(it => it) == 1
+    })
+  })
 }
