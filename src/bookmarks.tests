@@ -1,8 +1,10 @@
 import test_tabs { css }
-import server/scenarios { TestClient, becomes_true }
+import server/scenarios { TestClient, becomes_true, wait }
+import ./advice { join_and_read }
 import ./board { Filter }
 import ./main { play }
-import ./posts
+import ./news { ask, reply }
+import ./posts { is_on_screen }
 import ./threads { Group, gets_in, small_group, start_thread }
 
 with scenarios
@@ -54,5 +56,48 @@ test "replying from a screen that's behind leaves the posts that it missed as ne
     cy.send(Server.posts.reply(id, "Missed"))
     ann.send(Server.posts.reply(id, "Anyone?"))
     expect unread_in_first(ann) == 1
+  })
+}
+
+// ## Opening a thread by a link to a post
+
+fn unread_in(reader: TestClient, id: Int) -> Int {
+  reader.send(Server.threads.page(id)).thread.unread
+}
+
+// Cy has read post 1 of thread 1, and quoted it in thread 2. Ann has then replied in thread 1.
+fn quoted_thread(replies: Int) -> Group {
+  group = small_group()
+  join_and_read(group.cy, start_thread(group.ann))
+  _ = group.cy.send(Server.threads.start("Holiday rota", :staffing, "/threads/1#post-1"))
+  reply(group.ann, 1, times: replies)
+  group
+}
+
+test "a quotation leaves its thread unread until the last post comes on screen (case 6)"
+    with test_tabs {
+  set_time_limit(2m)
+  play(() => {
+    Group { ann, cy, .. } = quoted_thread(60)
+    tab = cy.open_tab("/threads/2")
+    tab.resize(390, 800)
+    tab.click(css(".quotation"))
+    expect is_on_screen(tab, 1)
+    wait(2s)
+    tab.back()
+    wait(2s)
+    expect unread_in(cy, 1) == 60
+    expect ask(cy, "cy") == "Replies | Weekend pay (thread 1, 60 unread) /1"
+
+    tab.click(css(".quotation"))
+    tab.scroll_by(css("#post-1"), 0.0, tab.bounding_box(css("#post-61")).y - 400.0)
+    expect becomes_true(5s, () => unread_in(cy, 1) == 0)
+
+    tab.click("Threads")
+    reply(ann, 1)
+    wait(2s)
+    expect unread_in(cy, 1) == 1
+    tab.click("Weekend pay")
+    expect becomes_true(5s, () => unread_in(cy, 1) == 0) and not is_on_screen(tab, 62)
   })
 }
