@@ -1,5 +1,6 @@
-import test_tabs { css }
-import server/scenarios { TestClient, becomes_true, wait }
+import test_tabs { BrowserTab, css }
+import server/scenarios { TestClient, anonymous, becomes_true, wait }
+import ./account { sign_in_by_form }
 import ./advice { join_and_read }
 import ./board { Filter }
 import ./main { play }
@@ -99,5 +100,69 @@ test "a quotation leaves its thread unread until the last post comes on screen (
     expect unread_in(cy, 1) == 1
     tab.click("Weekend pay")
     expect becomes_true(5s, () => unread_in(cy, 1) == 0) and not is_on_screen(tab, 62)
+  })
+}
+
+// Whether any of a post is between a phone's two bars.
+fn is_showing(tab: BrowserTab, number: Int) -> Bool {
+  post = tab.bounding_box(css("#post-{number}"))
+  (top, bottom) = (tab.bounding_box(css(".shell > header")), tab.bounding_box(css("header nav")))
+  post.y + post.height > top.y + top.height and post.y < bottom.y
+}
+
+// Each way leads to this post of thread 1.
+type Way = quotation | address | signing_in | joining
+type Linked = Int where 1 <= it <= 12
+
+// No scroll is long enough to pass over a post.
+type Pixels = Int where -200 <= it <= 600
+type Move = scroll(Pixels) | new_post | taller_screen | back_slowly_and_forward
+
+fn open_by(way: Way, cy: TestClient, number: Int) -> BrowserTab {
+  link = "/threads/1#post-{number}"
+  cy.send(Server.posts.reply(2, link))
+  if way is :joining { cy.send(Server.threads.leave(1)) }
+  tab = (if way is :signing_in { anonymous() } else { copy cy }).open_tab("/threads/2")
+  tab.resize(390, 800)
+  if way is :quotation { tab.click(css("#post-2 .quotation")) } else { tab.visit(link) }
+  if way is :signing_in { sign_in_by_form(tab, "cy", "a-password") }
+  if way is :joining { tab.click("Join again") }
+  tab
+}
+
+test "whatever follows a link, its thread is read just when its last post has been on screen" (
+  way: Way,
+  number: Linked,
+  moves: [Move; 5],
+) with test_tabs {
+  set_time_limit(10m)
+  play(() => {
+    Group { ann, cy, .. } = quoted_thread(11)
+    tab = open_by(way, cy, number)
+    var last = 12, has_seen_last = false, height = 800
+    for move in [Move.scroll(0)].map(it => it) + moves.map(it => it) {
+      match move {
+        :scroll(pixels) => tab.scroll_by(css(".shell > header"), 0.0, F64(pixels))
+        :new_post => {
+          reply(ann, 1)
+          last += 1
+        }
+        :taller_screen => {
+          height += 200
+          tab.resize(390, height)
+        }
+        :back_slowly_and_forward => if way is :quotation and not has_seen_last {
+          tab.set_network(:late_request(1s))
+          tab.back()
+          wait(5s)
+          tab.set_network(:ok)
+          tab.forward()
+        }
+      }
+
+      wait(2s)
+      if is_showing(tab, last) { has_seen_last = true }
+      expect unread_in(cy, 1) == if has_seen_last { 0 } else { last - 1 }
+    }
   })
 }
