@@ -71,6 +71,7 @@
 
 ### Quoting
 - A post's time is a link to it, such as /threads/7#post-3, which scrolls there. If there's no such post, the thread opens as usual.
+- Opening a thread by a link to one of its posts marks nothing as read until some of its last post is on screen, clear of the bars. That marks them all, and any that come while it stays open. Opening it any other way marks them at once.
 - "Quote" adds that link at the end of the reply box, on a line of its own, and leaves the cursor on the next line.
 - A line that's only such a link is shown as a quotation. It may have spaces round it, and this site's address in front. That's SITE_URL, a name in HOSTS, or the server's own port on localhost or 127.0.0.1.
 - Only a post's first five such lines can become quotations, and one that leads to nothing still counts among them. Everything else stays as typed.

@@ -70,6 +70,7 @@ The rest is tested.
 - That no route tells an outsider who started a thread or a parallel one, or of a join, a refusal, a reply, an edit, a helpful mark, a leaving or how far someone has read. The same goes for an owner's email address, their choices and their declined requests, for a rivalry between two other stores, and for whether a rivalry that a coordinator records or erases took anyone out. The tests play a scene with and without the secret, and compare every reply, including a mutation's. They find new routes by themselves, and don't compare timing. They leave out Join where it would let the outsider in, or tell them that a rival has been there, and the link that stops summaries, whose code they can't guess.
 - What's news, a summary's wording, when it goes, and the link that stops it. Scenes take the relay or the server down for days, crash it while it's sending, and change things while a slow relay is being given a mail. Each mail is checked once more just before its last line is sent, and can't be called back after that.
 - That a link scrolls to its post, that Quote keeps what's typed, and that a link to a post tells an outsider nothing on any route. Generated stories compare the words and quotations on each reader's page with a plain model.
+- That a thread which is opened by such a link stays unread until its last post is on screen. That's compared with what Chromium shows after generated scrolls, replies and resizes.
 - What the screens promise about rivals. Generated stories compare each owner's lists with a plain model, and check that every card or dialog that speaks of keeping rivals out allows for former ones.
 - That a rivalry or an invitation is saved for the stores that the coordinator chose, and that End doesn't erase a rivalry. The proofs go by what's saved.
 - That "Add a store" saves just the rivals that its box shows, or adds nothing.

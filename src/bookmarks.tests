@@ -116,7 +116,7 @@ type Linked = Int where 1 <= it <= 12
 
 // No scroll is long enough to pass over a post.
 type Pixels = Int where -200 <= it <= 600
-type Move = scroll(Pixels) | new_post | taller_screen | back_slowly_and_forward
+type Move = scroll(Pixels) | new_post | taller_screen | back_and_forward
 
 fn open_by(way: Way, cy: TestClient, number: Int) -> BrowserTab {
   link = "/threads/1#post-{number}"
@@ -151,11 +151,9 @@ test "whatever follows a link, its thread is read just when its last post has be
           height += 200
           tab.resize(390, height)
         }
-        :back_slowly_and_forward => if way is :quotation and not has_seen_last {
-          tab.set_network(:late_request(1s))
+        :back_and_forward => if way is :quotation and not has_seen_last {
           tab.back()
-          wait(5s)
-          tab.set_network(:ok)
+          wait(1s)
           tab.forward()
         }
       }
@@ -164,5 +162,59 @@ test "whatever follows a link, its thread is read just when its last post has be
       if is_showing(tab, last) { has_seen_last = true }
       expect unread_in(cy, 1) == if has_seen_last { 0 } else { last - 1 }
     }
+  })
+}
+
+test "a link to no post, or one that's pressed inside the thread, holds nothing back"
+    with test_tabs {
+  set_time_limit(2m)
+  play(() => {
+    Group { ann, cy, .. } = quoted_thread(20)
+    tab = cy.open_tab(each("/threads/1#post-99", "/threads/1"))
+    tab.resize(390, 800)
+    expect becomes_true(5s, () => unread_in(cy, 1) == 0)
+    tab.click(css("#post-2 time"))
+    reply(ann, 1)
+    wait(2s)
+    expect unread_in(cy, 1) == 0 and not is_showing(tab, 22)
+  })
+}
+
+test "a link marks a short thread as read, but not while its tab is hidden" with test_tabs {
+  set_time_limit(2m)
+  play(() => {
+    cy = quoted_thread(1).cy
+    tab = cy.open_tab("/threads/2")
+    tab.resize(each(390, 1280), 800)
+    tab.set_network(:late_request(2s), only: "posts/conversation")
+    tab.click(css(".quotation"))
+    tab.hide()
+    wait(10s)
+    expect tab.count(css(".post")) == 2 and unread_in(cy, 1) == 1
+    tab.show()
+    expect becomes_true(10s, () => unread_in(cy, 1) == 0)
+  })
+}
+
+test "a quotation that's far down its own thread marks nothing, on the way there or back"
+    with test_tabs {
+  set_time_limit(2m)
+  play(() => {
+    cy = quoted_thread(20).cy
+    reply(cy, 2, times: 19)
+    cy.send(Server.posts.reply(2, "/threads/1#post-1"))
+    tab = cy.open_tab("/threads/2")
+    tab.resize(each(390, 1280), 800)
+    tab.click(css("#post-21 .quotation"))
+
+    // After five minutes Back waits for its queries, and this screen stays under the other address.
+    if each(true, false) {
+      wait(6m)
+      tab.set_network(:late_request(3s), only: "posts/conversation")
+    }
+
+    tab.back()
+    wait(10s)
+    expect tab.texts(css("h1")) == ["Holiday rota"] and unread_in(cy, 1) == 20
   })
 }

@@ -9,6 +9,7 @@ import ../../share/post_links { PostLink }
 import ../../src/posts { Conversation, Participant }
 import ../../src/threads
 import ../../src/bookmarks
+import ./layout { is_on_screen }
 import ./own_rivals { former_limit }
 import ./post_view { PostView }
 
@@ -21,6 +22,9 @@ pub view ConversationView(
 ) {
   // This stays as it was on arrival, so that posts don't stop looking new as soon as they're shown.
   var read_on_arrival = conversation.posts_read
+
+  // This goes by the address on arrival too, since that changes while the next screen loads.
+  var awaits_last_post = conversation.posts.any(post => router.fragment() == "post-{post.number}")
   var reply = ""
   live post_count = conversation.posts.size
 
@@ -40,6 +44,7 @@ pub view ConversationView(
   }
 
   task keep_bookmark {
+    run while not @awaits_last_post
     restart on @post_count
 
     if @post_count > conversation.posts_read {
@@ -48,14 +53,21 @@ pub view ConversationView(
     }
   }
 
-  // The browser misses a linked post that only appears after signing in, or after Join.
-  task show_linked_post {
-    is_linked = conversation.posts.any(post => router.fragment() == "post-{post.number}")
-    if not is_linked or router.arrival is :back_forward { return }
+  task follow_link {
+    if not @awaits_last_post { return }
 
-    // Signing in reloads the page, which first goes back to where it was scrolled.
-    _ = await Window.next_frame()
-    Window.scroll_to(router.fragment())
+    // The browser misses a linked post that only appears after signing in, or after Join.
+    if router.arrival is not :back_forward {
+      // Signing in reloads the page, which first goes back to where it was scrolled.
+      _ = await Window.next_frame()
+      Window.scroll_to(router.fragment())
+    }
+
+    // This keeps looking, since a post can come on screen with no scroll, as when one is shortened.
+    while @awaits_last_post {
+      await sleep(100ms)
+      @awaits_last_post = not is_on_screen("#post-{@post_count}")
+    }
   }
 
   <div class="with-aside">

@@ -1,5 +1,6 @@
 // The frames that go around the screens.
 import icons { Icon }
+import page
 import router
 import widgets/dialog
 import widgets/toasts
@@ -71,6 +72,16 @@ pub view Shell(children: view()) in Layout {
 // Gives the `aria-current` of the link to one part of the site.
 fn current(section: Str) -> Literal? {
   if (router.segments().first() else "threads") == section { "page" } else { none }
+}
+
+// Whether any of an element can be seen, clear of the shell's bars. A phone's nav is at the bottom.
+pub fn is_on_screen(selector: Str) -> Bool {
+  box = page.rect(selector) else return false
+  bar = page.rect(".shell > header") else return false
+  nav = page.rect(".shell > header nav") else return false
+  top = bar.y + bar.height
+  bottom = if nav.y > top { nav.y } else { F64(Window.size().1) }
+  Window.is_visible() and box.y + box.height > max(top, 0.0) and box.y < bottom
 }
 
 // An input and its label. If what's typed is refused, Stet puts the reason after the label, inside
