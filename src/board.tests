@@ -1,7 +1,7 @@
-import test_tabs { css }
-import server/scenarios
+import test_tabs { BrowserTab, css }
+import server/scenarios { wait }
 import ./main { play }
-import ./threads { gets_in, small_group, start_thread }
+import ./threads { Group, gets_in, small_group, start_thread }
 import ./account { Rivals }
 
 with scenarios
@@ -113,5 +113,44 @@ test "any kind of space divides a search into words" {
     space = each(" ", "\u{a0}", "\u{3000}")
     search = each("pay{space}", "pay{space}weekend", "weekend{space}what")
     expect ann.send(Server.board.list(Filter { search }, 1)).total == 1
+  })
+}
+
+// ## Changing page
+
+// Whether all of an element is on the screen, and clear of the bars.
+fn is_in_view(tab: BrowserTab, target: Str) -> Bool {
+  (box, bar) = (tab.bounding_box(target), tab.bounding_box(css(".shell > header")))
+  nav = tab.bounding_box(css(".shell > header nav"))
+  bottom = if nav.y > bar.y + bar.height { nav.y } else { 800.0 }
+  box.y >= bar.y + bar.height and box.y + box.height <= bottom
+}
+
+fn subject(number: Int) -> Text { css(".subjects .title", text: "Subject {number}") }
+
+fn scroll_down(tab: BrowserTab) {
+  tab.scroll_by(css(".shell > header"), 0.0, 10_000.0)
+  wait(1s)
+}
+
+test "changing page shows its first subject, and a new subject doesn't scroll (case 7)"
+    with test_tabs {
+  set_time_limit(2m)
+  play(() => {
+    Group { ann, cy, .. } = small_group()
+    for number in 1..=80 { _ = start_thread(ann, "Subject {number}") }
+    tab = cy.open_tab("/")
+    tab.resize(each(390, 1280), 800)
+    scroll_down(tab)
+    tab.click("Next page")
+    expect is_in_view(tab, subject(55))
+    scroll_down(tab)
+    tab.click("Page 1")
+    expect is_in_view(tab, subject(80))
+
+    scroll_down(tab)
+    _ = start_thread(ann, "Subject 81")
+    wait(2s)
+    expect not is_in_view(tab, subject(81)) and is_in_view(tab, subject(57))
   })
 }
