@@ -1,6 +1,9 @@
 import test_tabs { BrowserTab, css }
 import server/scenarios { wait }
 import ./main { play }
+import ./people
+import ./rivalries { shop_named }
+import ./shops { Details }
 import ./threads { Group, gets_in, small_group, start_thread }
 import ./account { Rivals }
 
@@ -152,5 +155,30 @@ test "changing page shows its first subject, and a new subject doesn't scroll (c
     _ = start_thread(ann, "Subject 81")
     wait(2s)
     expect not is_in_view(tab, subject(81)) and is_in_view(tab, subject(57))
+  })
+}
+
+test "every list with pages shows its first row after each change of page" with test_tabs {
+  set_time_limit(5m)
+  (address, width) = (each("/", "/stores", "/people", "/rivalries", "/exclusions"), each(390, 1280))
+  play(() => {
+    Group { office, ann, .. } = small_group()
+    alder = shop_named(office, "Alder")
+    for number in 1..=60 {
+      _ = start_thread(ann, "Subject {number}")
+      id = office.send(Server.shops.add(Details { name: "No. {number}", town: "Lee" }, [alder]))
+      office.send(Server.people.invite_owner(id, "Owner", "owner{number}@example.com"))
+    }
+
+    tab = office.open_tab(address)
+    tab.resize(width, 800)
+    first_row = css(".subjects > li:first-child, tbody > tr:first-child")
+    for button in ["Next page", "Next page", "Previous page", "Previous page"] {
+      shown = tab.texts(first_row)
+      scroll_down(tab)
+      tab.click(button)
+      wait(1s)
+      expect tab.texts(first_row) != shown and is_in_view(tab, first_row)
+    }
   })
 }
