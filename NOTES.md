@@ -58,6 +58,7 @@
 - A parallel thread has the same title as the first. A store can't start one while it's inside another thread on that subject. If it's put back in the first, it keeps its place in both.
 - Nobody moderates posts, though a coordinator can reword a title.
 - The board is newest first, going by the latest post in the threads that you're inside, and by the starting date for the rest.
+- Changing page shows the new page's first row, on the board and in the coordinator's tables. A new post or subject doesn't scroll the board.
 - A search covers all titles, and the posts of the threads that you're inside.
 - An edited post says so. Anyone inside can mark someone else's post as helpful, and the others see who did.
 - The report's periods go by the first counted refusal from each thread. A store whose refusal isn't counted still sees that it's shut out.

@@ -73,6 +73,7 @@ The rest is tested.
 - That a thread which is opened by such a link stays unread until its last post is on screen. That's compared with what Chromium shows after generated scrolls, replies and resizes.
 - What the screens promise about rivals. Generated stories compare each owner's lists with a plain model, and check that every card or dialog that speaks of keeping rivals out allows for former ones.
 - That a rivalry or an invitation is saved for the stores that the coordinator chose, and that End doesn't erase a rivalry. The proofs go by what's saved.
+- That changing page shows the first row of each list that has pages, clear of the bars.
 - That "Add a store" saves just the rivals that its box shows, or adds nothing.
 - That the longest names and texts stay within their posts, cards, headings and dialogs, on a desktop and a phone. A table that's too wide scrolls sideways.
 - That a store isn't listed twice, which is tried with every Unicode letter, digit, symbol and punctuation mark. Two names, or two towns, are the same if their letters and digits are, whatever their case or accents. Other spellings, such as "and" for "&", aren't caught.

@@ -24,6 +24,9 @@
 .form-dialog { width: 32rem }
 .picker { display: grid; gap: 0.35rem }
 
+/* This keeps whatever is scrolled to clear of the bar at the top: a post, or a list's first row. */
+.shell > main [id] { scroll-margin-top: 4.5rem }
+
 /* A name can be wider than its box, and have no space to break at. */
 .card, hgroup, dialog, .toast { overflow-wrap: anywhere }
 

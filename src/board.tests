@@ -1,6 +1,7 @@
 import test_tabs { BrowserTab, css }
 import server/scenarios { wait }
 import ./main { play }
+import ./news { reply }
 import ./people
 import ./rivalries { shop_named }
 import ./shops { Details }
@@ -148,13 +149,21 @@ test "changing page shows its first subject, and a new subject doesn't scroll (c
     tab.click("Next page")
     expect is_in_view(tab, subject(55))
     scroll_down(tab)
+    tab.set_network(:late_request(2s), only: "board/list")
     tab.click("Page 1")
+    wait(3s)
     expect is_in_view(tab, subject(80))
 
     scroll_down(tab)
     _ = start_thread(ann, "Subject 81")
     wait(2s)
     expect not is_in_view(tab, subject(81)) and is_in_view(tab, subject(57))
+
+    // A post brings its subject up from the last page.
+    expect gets_in(cy, 1)
+    reply(ann, 1)
+    wait(2s)
+    expect not is_in_view(tab, subject(1)) and is_in_view(tab, subject(58))
   })
 }
 

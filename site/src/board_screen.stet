@@ -34,6 +34,11 @@ view BoardScreen(
     @page = 1
   }
 
+  fn turn_to(number: Int) {
+    @page = number
+    Window.scroll_to("subjects")
+  }
+
   <header>
     <hgroup>
       <h1>"Threads"</h1>
@@ -81,12 +86,12 @@ view BoardScreen(
           if @is_filtered { "No threads match." } else { "Nobody has started a thread yet." }
         </p>
       } else {
-        <ul class="subjects">
+        <ul id="subjects" class="subjects">
           for subject in @found.subjects { <SubjectRow subject={subject}/> }
         </ul>
       }
       if @found.page_count > 1 {
-        <Pagination page={@found.page} page_count={@found.page_count} on.change={@page = value}/>
+        <Pagination page={@found.page} page_count={@found.page_count} on.change={turn_to(value)}/>
       }
     </div>
     <aside class="stack">

@@ -1,5 +1,4 @@
-/* The margin keeps a post that's linked to clear of the bar at the top. */
-.post { display: flex; align-items: start; gap: 0.9rem; scroll-margin-top: 4.5rem }
+.post { display: flex; align-items: start; gap: 0.9rem }
 .post.mine { background: color-mix(in oklab, var(--primary) 5%, var(--card)) }
 .body { display: grid; flex: 1; gap: 0.4rem; min-width: 0 }
 .byline { display: flex; max-width: none; flex-wrap: wrap; align-items: baseline; gap: 0 0.6rem }
