@@ -34,6 +34,7 @@ A new release tests the rows that it starts with for the first rule and for the 
 **For the calls that the page makes:**
 - Join admits an owner's store exactly when none of its rivals has been in the thread, and otherwise records the refusal. That's counted unless the store is inside another thread on the subject.
 - The requests that are found for an owner on a subject are exactly those that NOTES.md describes. That "Not this one" ends a request is only tested, as is counting and showing them.
+- A store that's found as an owner's present rival counts as their rival in every thread, and any other that does in some thread is found as a former one. The former ones are just those whose latest rivalry has ended. This relies on each rivalry being saved under its proper key, which is checked. Naming them and wording the screens is only tested.
 - Any owner can start a thread, and is then inside it.
 - Recording a rivalry and erasing it straight away leaves the rivalries, the exclusions and every store's place in every thread as they were. That a coordinator's Record and Erase aren't refused is only tested.
 - Reading, replying and leaving work exactly for the owners of a store that's inside.
@@ -51,6 +52,7 @@ A new release tests the rows that it starts with for the first rule and for the 
 **For secrets** (src/privacy.stet):
 - What someone is sent doesn't depend on what has happened in a thread that they're not inside: who is there or has left, the posts, their edits or their helpful marks. That covers the board, its search, the requests, a summary's lines, and a thread's page, posts and quotations. The exceptions are that a store which has been refused can see whether it's still blocked, and one that's been taken out is told so.
 - Nor does it depend on anyone else's bookmarks, choices, summaries or declined requests, on another store's refusals, or on whether another store left or was taken out.
+- An owner's lists of present and former rivals depend on nothing inside any thread, even one that they're in or were refused from.
 - The coordinator's report, and their lists of stores and rivalries, depend on nothing inside a thread but the exclusions. Those can still show who has been there (NOTES.md, known limits).
 - A reply, an edit, a helpful mark or a leaving changes nothing that an outsider's queries depend on. A bookmark changes nothing that anyone else's do.
 
@@ -60,7 +62,7 @@ The proofs about secrets list the calls by hand, so they don't cover one that's 
 
 ## What's only checked or tested
 Each change is checked, as it's saved, for these:
-- A rivalry is between two different stores that exist.
+- A rivalry is between two different stores that exist, and is saved under their proper key.
 - Nobody is both an owner and a coordinator.
 - Only a coordinator sets someone else's name, and a name is only removed along with its account.
 - A new invitation is saved with its sender, who never changes, and a coordinator's change leaves no disabled coordinator with one waiting.

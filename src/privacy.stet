@@ -84,6 +84,15 @@ pub proof fn no_summary_depends_on_a_secret(
   if access.owner(a, user) is some(owner) { same_news(a, b, user, owner, now) }
 }
 
+// All that a screen says of former rivals goes by this query, which doesn't even depend on the
+// threads that the user is inside, or has been refused from.
+pub proof fn rivals_depend_on_no_thread(a: State, b: State, user: User) {
+  require a.has_same_open_tables_as(b)
+  claim if account.my_rivals(user, a) returns in_a and account.my_rivals(user, b) returns in_b {
+    identical(in_a, in_b)
+  }
+}
+
 // Every query that takes Staff, apart from people.list, which reads the data through a port.
 pub type StaffQuery = report(Now, Period) | rivalries | shops | shop(Text)
 

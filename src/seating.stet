@@ -7,6 +7,13 @@ pub fn pair(one: Str, other: Str) -> (Text, Text) {
   if one < other { (one, other) } else { (other, one) }
 }
 
+// `State.invariants` checks this of every row that's saved.
+pub spec fn State.has_only_ordered_pairs(self) -> Bool {
+  every one: Text, other: Text {
+    if @rivalries.row((one, other)) is not none { one < other }
+  }
+}
+
 pub fn State.are_rivals_in(self, thread_id: Int, one: Str, other: Str) -> Bool {
   // Other claims call this, so only this one would notice if it kept friends apart.
   claim if result {
