@@ -92,6 +92,8 @@ def play(log_path):
     assert office.call("exclusions/report", period="all_time") == report
     try_costly_searches(host)
     quote_long_posts(host, rivals[0])
+    list_former_rivals(office, host, host_id)
+    disable_busy_coordinator(office, log_path, host_id)
 
 
 def undo_mistakes(office, host, host_id, rival_ids):
@@ -151,6 +153,41 @@ def quote_long_posts(owner, other):
         print(f"{len(posts)} posts with {len(expected)} quotations each took {took * 1000:.0f} ms.")
         assert len(posts) == 1000 and took < 5
         assert all([it["words"] for it in post["quotations"]] == expected for post in posts)
+
+
+def list_former_rivals(office, host, host_id):
+    """Each name is as long as it may be, and is compared with all that came before it."""
+    for number in range(500):
+        details = {"name": f"{number}´".rjust(80, "É"), "town": "é" * 80}
+        began = time.monotonic()
+        office.call("shops/add", details=details, rival_ids=[host_id])
+    took = time.monotonic() - began
+    print(f"Adding the last of 500 stores took {took * 1000:.0f} ms.")
+    reply, _ = office.send("shops/add", details=details | {"name": "499".rjust(79, "e")}, rival_ids=[])
+    assert reply.status == 400 and took < 5
+
+    for rivalry in office.call("rivalries/list"):
+        if host_id in (rivalry["first"]["id"], rivalry["second"]["id"]):
+            office.call("rivalries/end", seen=rivalry)
+    rivals = host.call("account/my_rivals")
+    assert (len(rivals["present"]), len(rivals["former"])) == (0, 500)
+
+
+def disable_busy_coordinator(office, log_path, shop_id):
+    office.call("people/invite_coordinator", name="Max", email="max@example.com")
+    codes = wait_for(lambda: re.findall(r"/reset#([\w.-]+)", open(log_path).read())[OWNERS:])
+    Client().call("reset/set_password", code=codes[0], password=PASSWORD)
+    busy, before = Client("max@example.com"), office.call("people/list")
+    emails = sorted(f"guest{number}@example.com" for number in range(1000))
+    for email in emails:
+        busy.call("people/invite_owner", shop_id=shop_id, name="Guest", email=email)
+
+    began = time.monotonic()
+    id = next(person["id"] for person in before if person["name"] == "Max")
+    withdrawn = office.call("people/set_disabled", id=id, is_disabled=True)
+    took = time.monotonic() - began
+    print(f"Withdrawing {len(withdrawn)} invitations took {took * 1000:.0f} ms.")
+    assert withdrawn == emails and len(office.call("people/list")) == len(before) and took < 5
 
 
 if __name__ == "__main__":
