@@ -1,8 +1,7 @@
 # Notes
 
 ## Open questions
-- The ticket lets owners paste a link from another thread, but only those inside a thread may read it, and a rival may be where the link is pasted. So a reader who isn't inside the quoted thread sees just the link. Is that as you want it?
-- Such a link is shown as typed, so it hints that its writer has been in that thread, and that it has that many posts. That's taken as the writer's to give away, like anything else that they type. Is it accepted as a known limit?
+- A screen's promise goes by the rivalries as it last heard of them. If one ends while an owner is offline, or just as they press Start, that store can join their new thread and they weren't warned. Should such a start be refused, so that they can think again?
 
 ## Rules that must always hold
 
@@ -108,4 +107,8 @@
 - A counted refusal tells the coordinator that the store was inside no other thread on that subject.
 - A store that has been refused goes on seeing whether it's blocked from that thread. So if that rivalry is erased, it can tell without asking again when another of its rivals has been there.
 - A coordinator could invite an address of their own as an owner, under any name, which is then listed in that store's threads. They could even add a store with no rivals, and join any thread. Once it had left, those inside would see only the store's name.
+- A typed link hints that its writer has been in that thread, and at its length.
+- Those inside a thread may guess that two stores which go at once are rivals.
+- A link with an address that the site wasn't given by name stays as typed.
+- An invitation whose mail is refused just stays "Invited".
 - Earlier releases saved a store that was taken out as having left, and counted it as shut out. Those counts stay, and after an erasure such a store has to join again by hand.
