@@ -1,8 +1,5 @@
 # Notes
 
-## Open questions
-- A screen's promise goes by the rivalries as it last heard of them. If one ends while an owner is offline, or just as they press Start, that store can join their new thread and they weren't warned. Should such a start be refused, so that they can think again?
-
 ## Rules that must always hold
 
 ### Who may see and do what
@@ -103,6 +100,7 @@
 
 ### Known limits, which the owner accepts
 - What a store had read before it was taken out can't be taken back.
+- A screen's promise goes by the rivalries as it last heard of them. If one ends while an owner is offline, or just as they press Start, the start isn't refused, and that store can join their new thread though they weren't warned.
 - Being refused tells a store that one of its rivals has been in the thread, so a store with just one rival knows which. A parallel thread hints at its starter in the same way. The coordinator, who knows all the rivalries, can work out the same things from the refusals.
 - A counted refusal tells the coordinator that the store was inside no other thread on that subject.
 - A store that has been refused goes on seeing whether it's blocked from that thread. So if that rivalry is erased, it can tell without asking again when another of its rivals has been there.
