@@ -3,20 +3,23 @@ import server/request_search
 import server/scenarios { TestClient, anonymous, checkpoint }
 import server/two_worlds
 import ../share/topics { Topic }
-import ./account { signed_in }
-import ./advice { Forum, after_opening, five_owners }
+import ./advice
 import ./board { Filter }
-import ./main { play }
-import ./news { ask }
-import ./people { id_of, invited, new_owner }
-import ./rivalries { rivalry_of, shop_named }
-import ./shops { Details, add_shop }
-import ./summaries { Choices, set_choices }
-import ./summary_mail { stop_link }
-import ./threads { Group, friendly_group, gets_in, making_rivals, small_group, start_thread }
-import ./posts
 import ./bookmarks
 import ./exclusions
+import ./helpers/cast {
+  Forum, Group, add_shop, after_opening, five_owners, friendly_group, id_of, invited, new_owner,
+  shop_named, signed_in, small_group,
+}
+import ./helpers/inbox { ask, stop_link }
+import ./helpers/steps { gets_in, making_rivals, rivalry_of, set_choices, start_thread }
+import ./main { play }
+import ./people
+import ./posts
+import ./rivalries
+import ./shops { Details }
+import ./summaries { Choices }
+import ./threads
 
 with scenarios
 

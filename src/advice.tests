@@ -3,43 +3,13 @@ import server/scenarios { TestClient, move_clock }
 import ./advice
 import ./board { Filter }
 import ./exclusions
+import ./helpers/cast { Forum, after_opening, five_owners }
+import ./helpers/steps { gets_in, making_rivals, rivalry_of, standings, start_thread }
 import ./main { play }
-import ./people { invited }
-import ./rivalries { rivalry_of, shop_named, standings }
-import ./shops { add_shop }
-import ./threads { Group, gets_in, making_rivals, small_group, start_thread }
-import ./bookmarks
+import ./rivalries
+import ./threads
 
 with scenarios
-
-// `small_group`, with Cal as Cedar's second owner, and Di, who owns Dale.
-pub data Forum {
-  office: TestClient,
-  ann: TestClient,
-  bo: TestClient,
-  cy: TestClient,
-  cal: TestClient,
-  di: TestClient,
-}
-
-pub fn five_owners() -> Forum {
-  Group { office, ann, bo, cy } = small_group()
-  cal = invited(office, "Cal", shop_named(office, "Cedar"))
-  Forum { ann, bo, cy, cal, di: invited(office, "Di", add_shop(office, "Dale")), office }
-}
-
-pub fn join_and_read(owner: TestClient, id: Int) {
-  expect gets_in(owner, id)
-  owner.send(Server.bookmarks.mark_read(id, Int.max_value()))
-}
-
-// Ann starts "Weekend pay", Cy joins and reads it, and Bo is refused and starts thread 2.
-pub fn after_opening(take forum: Forum) -> Forum {
-  join_and_read(forum.cy, start_thread(forum.ann))
-  expect not gets_in(forum.bo, 1)
-  expect forum.bo.send(Server.threads.start_parallel(1, "Same question here.")) == 2
-  forum
-}
 
 fn counts(people: [TestClient]) -> List<Int> { people.map(it => it.send(Server.advice.count())) }
 

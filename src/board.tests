@@ -1,12 +1,12 @@
 import test_tabs { BrowserTab, css }
 import server/scenarios { wait }
-import ./main { play }
-import ./news { reply }
-import ./people
-import ./rivalries { shop_named }
-import ./shops { Details }
-import ./threads { Group, gets_in, small_group, start_thread }
 import ./account { Rivals }
+import ./helpers/cast { Group, shop_named, small_group }
+import ./helpers/steps { gets_in, reply, start_thread }
+import ./main { play }
+import ./people
+import ./shops { Details }
+import ./threads
 
 with scenarios
 

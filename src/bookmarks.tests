@@ -1,12 +1,13 @@
 import test_tabs { BrowserTab, css }
 import server/scenarios { TestClient, anonymous, becomes_true, wait }
-import ./account { sign_in_by_form }
-import ./advice { join_and_read }
 import ./board { Filter }
+import ./helpers/cast { Group, small_group }
+import ./helpers/inbox { ask }
+import ./helpers/screen { is_on_screen, sign_in_by_form }
+import ./helpers/steps { gets_in, join_and_read, reply, start_thread }
 import ./main { play }
-import ./news { ask, reply }
-import ./posts { is_on_screen }
-import ./threads { Group, gets_in, small_group, start_thread }
+import ./posts
+import ./threads
 
 with scenarios
 

@@ -1,8 +1,9 @@
 import test_tabs { BrowserTab, css }
 import server/scenarios { move_clock }
-import ./account { signed_in }
+import ./helpers/cast { Group, signed_in, small_group }
+import ./helpers/steps { gets_in, making_rivals, start_thread }
 import ./main { play }
-import ./threads { Group, gets_in, making_rivals, small_group, start_thread }
+import ./threads
 
 with scenarios
 

@@ -3,18 +3,18 @@ import calls { Edit, Seen }
 import test_tabs { BrowserTab, css }
 import server/scenarios { TestClient, move_clock }
 import ./access { Standing }
-import ./account { signed_in }
 import ./advice
 import ./bookmarks
 import ./exclusions
+import ./helpers/cast { new_owner, shop_named, signed_in }
+import ./helpers/inbox { ask }
+import ./helpers/screen { listed_rivals }
+import ./helpers/steps { gets_in, reply, set_choices, standings, start_thread, words_in }
 import ./main { play }
-import ./news { ask, reply }
-import ./people { new_owner }
-import ./posts { words_in }
-import ./rivalries { ListedRivalry, listed_rivals, shop_named, standings }
-import ./summaries { set_choices }
-import ./threads { gets_in, start_thread }
+import ./posts
+import ./rivalries { ListedRivalry }
 import ./state
+import ./threads
 
 const shop_names = ["a", "b", "c"]
 type Who = Int where 0 <= it <= 2

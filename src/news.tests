@@ -1,29 +1,17 @@
 // These ask for each summary by "Send mine now".
 import calls
 import server/scenarios { TestClient, checkpoint, move_clock, wait }
-import ./advice { Forum, after_opening, five_owners, join_and_read }
+import ./helpers/cast { Forum, after_opening, five_owners }
+import ./helpers/inbox { ask }
+import ./helpers/steps {
+  gets_in, join_and_read, making_rivals, reply, rivalry_of, set_choices, start_thread,
+}
 import ./main { play }
 import ./posts
-import ./rivalries { rivalry_of }
-import ./summaries { set_choices }
-import ./summary_mail { summaries_to }
-import ./threads { gets_in, making_rivals, start_thread }
+import ./rivalries
+import ./threads
 
 with scenarios
-
-// Gives "" if they're told that there's no news.
-pub fn ask(owner: TestClient, name: Str) -> Text {
-  since = checkpoint()
-  answer = owner.send(Server.summaries.send_now())
-  wait(2s)
-  mailed = summaries_to(name, since)
-  expect mailed.size == if answer is :on_its_way { 1 } else { 0 }
-  mailed.join("")
-}
-
-pub fn reply(owner: TestClient, id: Int, times: Int = 1) {
-  for _ in 0..times { owner.send(Server.posts.reply(id, "Time and a half.")) }
-}
 
 test "a summary has its three parts in order, each newest first, and marks nothing as read" {
   play(() => {

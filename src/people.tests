@@ -2,39 +2,13 @@ import calls { ExportCall }
 import tasks
 import test_tabs { css }
 import server/scenarios { TestClient, anonymous, checkpoint }
-import ./account { mailed_code, signed_in }
+import ./helpers/cast { add_shop, id_of, invited, inviting, new_owner, signed_in }
+import ./helpers/inbox { mailed_code }
 import ./main { play }
 import ./people
 import ./reset
-import ./shops { add_shop }
 
 with scenarios
-
-// Returns someone who has accepted an invitation, as a store's owner or else as a coordinator.
-pub fn invited(office: TestClient, name: Str, shop_id: Text?) -> TestClient {
-  (since, email) = (checkpoint(), "{name.lower_ascii()}@example.com")
-  office.send(inviting(name, email, shop_id))
-  anonymous().send(Server.reset.set_password(mailed_code(name, since), "a-password"))
-  signed_in(name.lower_ascii())
-}
-
-fn inviting(name: Str, email: Str, shop_id: Text?) -> ExportCall<()> {
-  match shop_id {
-    some(id) => Server.people.invite_owner(id, name, email)
-    none => Server.people.invite_coordinator(name, email)
-  }
-}
-
-// Returns the owner of a new store, which is named after them.
-pub fn new_owner(name: Str) -> TestClient {
-  office = signed_in("admin")
-  invited(office, name, add_shop(office, "{name}'s"))
-}
-
-pub fn id_of(office: TestClient, name: Str) -> Text {
-  everyone = office.send(Server.people.list())
-  copy (everyone.first_where(it => it.email == "{name}@example.com") else panic("not listed")).id
-}
 
 test "the coordinator invites a store's owner, and later disables them" with test_tabs {
   play(() => {

@@ -1,18 +1,14 @@
 import test_tabs { BrowserTab, css }
 import server/scenarios { TestClient, anonymous, becomes_true }
+import ./helpers/cast { Group, friendly_group, id_of, invited, shop_named, small_group }
+import ./helpers/screen { is_on_screen }
+import ./helpers/steps { gets_in, making_rivals, start_thread, words_in }
 import ./main { play }
-import ./people { id_of, invited }
-import ./rivalries { shop_named }
+import ./people
 import ./shops { Details }
-import ./threads { Group, friendly_group, gets_in, making_rivals, small_group, start_thread }
+import ./threads
 
 with scenarios
-
-// Returns the texts that this person can read in a thread, or none if they can't read it.
-pub fn words_in(reader: TestClient, id: Int) -> List<Text>? {
-  conversation = try reader.send(Server.posts.conversation(id))
-  conversation.posts.map(post => Text(post.text))
-}
 
 test "an owner joins, reads and replies, and the others see it without reloading" with test_tabs {
   play(() => {
@@ -217,13 +213,6 @@ fn long_thread(posts: Int) -> Group {
   expect gets_in(group.cy, start_thread(group.ann))
   for number in 2..=posts { group.ann.send(Server.posts.reply(1, "Number {number}")) }
   group
-}
-
-// Whether all of a post is on a phone's screen, and clear of the bars at its top and bottom.
-pub fn is_on_screen(tab: BrowserTab, number: Int) -> Bool {
-  post = tab.bounding_box(css("#post-{number}"))
-  (top, bottom) = (tab.bounding_box(css(".shell > header")), tab.bounding_box(css("header nav")))
-  post.y >= max(0.0, top.y + top.height) and post.y + post.height <= bottom.y
 }
 
 test "a link opens its thread at that post, or as usual if there's none (case 7)" with test_tabs {

@@ -2,10 +2,13 @@ import calls { Edit }
 import test_tabs { BrowserTab, css }
 import server/scenarios { TestClient, becomes_true, move_clock, wait }
 import ./board { Filter }
+import ./helpers/cast { Group, small_group }
+import ./helpers/screen { is_on_screen }
+import ./helpers/steps { gets_in, making_rivals, rivalry_of, start_thread, words_in }
 import ./main { play }
-import ./posts { is_on_screen, words_in }
-import ./rivalries { rivalry_of }
-import ./threads { Group, gets_in, making_rivals, small_group, start_thread }
+import ./posts
+import ./rivalries
+import ./threads
 
 with scenarios
 

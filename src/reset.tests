@@ -1,8 +1,10 @@
 import test_tabs { open_tab }
 import server/scenarios { anonymous, checkpoint }
-import ./account { mailed_code, sign_in_by_form }
+import ./account
+import ./helpers/cast { new_owner }
+import ./helpers/inbox { mailed_code }
+import ./helpers/screen { sign_in_by_form }
 import ./main { play }
-import ./people { new_owner }
 
 test "a mailed link replaces a forgotten password, and works once" with scenarios, test_tabs {
   play(() => {

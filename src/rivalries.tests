@@ -1,21 +1,21 @@
 import test_tabs { BrowserTab, css }
 import server/scenarios { TestClient, becomes_true, kill }
-import ./access { Standing }
-import ./account { signed_in }
-import ./board { Filter }
-import ./main { play }
-import ./posts { words_in }
-import ./shops { add_shop }
-import ./threads { Group, friendly_group, gets_in, making_rivals, small_group, start_thread }
-import ./exclusions
-import ./bookmarks
+import ./account
 import ./advice
+import ./board { Filter }
+import ./bookmarks
+import ./exclusions
+import ./helpers/cast { Group, add_shop, friendly_group, signed_in, small_group }
+import ./helpers/screen { listed_rivals }
+import ./helpers/steps {
+  end_pair, erase_pair, gets_in, making_rivals, rivalry_of, standings, start_thread, words_in,
+}
+import ./main { play }
+import ./posts
+import ./shops
+import ./threads
 
 with scenarios
-
-pub fn shop_named(office: TestClient, name: Str) -> Text {
-  copy (office.send(Server.shops.list()).first_where(it => it.name == name) else panic("{name}")).id
-}
 
 test "a rivalry is recorded, shows on both stores, and can be erased" with test_tabs {
   play(() => {
@@ -255,21 +255,6 @@ test "erasing a rivalry that was recorded again by mistake leaves the first one'
 
 // ## Putting stores back
 
-pub fn rivalry_of(office: TestClient, one: Str, other: Str) -> Seen<ListedRivalry> {
-  ids = (shop_named(office, one), shop_named(office, other))
-  listed = office.send(Server.rivalries.list())
-  found = listed.first_where(it => (it.first.id, it.second.id) == ids)
-  Seen.of(found else panic("{one} and {other}"))
-}
-
-fn erase_pair(office: TestClient, one: Str, other: Str) {
-  office.send(Server.rivalries.erase(rivalry_of(office, one, other)))
-}
-
-pub fn standings(owners: [TestClient], id: Int) -> List<Standing> {
-  owners.map(owner => owner.send(Server.threads.page(id)).thread.standing)
-}
-
 fn counts_nobody(office: TestClient) -> Bool {
   report = office.send(Server.exclusions.report(:all_time))
   report.shops.map(it => it.shut_out) == [0, 0, 0] and report.subjects.is_empty()
@@ -383,15 +368,6 @@ test "a store that's put back keeps its parallel thread, and may leave the first
 }
 
 // ## Former rivals
-
-fn end_pair(office: TestClient, one: Str, other: Str) {
-  office.send(Server.rivalries.end(rivalry_of(office, one, other)))
-}
-
-// The rivals that a screen lists: the present ones, and then the former ones.
-pub fn listed_rivals(tab: BrowserTab) -> (List<Text>, List<Text>) {
-  (tab.texts(css(".own-rivals > ul li")), tab.texts(css(".own-rivals .former li")))
-}
 
 const join_warning = "A former rival can also shut you out of an older thread."
 const parallel_warning = "A former rival can join it, even one that kept you out here."

@@ -1,11 +1,12 @@
 // Draws each screen with every text as long as it may be, and with nowhere to break a line.
 import test_tabs { BrowserTab, css }
 import server/scenarios { TestClient, anonymous, checkpoint }
-import ./account { mailed_code, signed_in }
+import ./helpers/cast { signed_in }
+import ./helpers/inbox { mailed_code }
+import ./helpers/steps { gets_in }
 import ./main { play }
 import ./posts
 import ./shops { Details }
-import ./threads { gets_in }
 
 with scenarios
 

@@ -3,16 +3,11 @@ import test_tabs { css }
 import text_search
 import unicode
 import server/scenarios { TestClient }
-import ./shops
-import ./account { signed_in }
+import ./helpers/cast { add_shop, signed_in }
 import ./main { play }
+import ./shops
 
 with scenarios
-
-// Adds a store in the town of Lee, and returns its id.
-pub fn add_shop(office: TestClient, name: Str) -> Text {
-  office.send(Server.shops.add(Details { name, town: "Lee" }, []))
-}
 
 test "the coordinator adds stores, which are listed by name, and corrects one" with test_tabs {
   play(() => {

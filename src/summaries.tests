@@ -1,21 +1,13 @@
 import test_tabs { open_tab }
 import server/scenarios { TestClient, anonymous, checkpoint, kill, wait }
-import ./advice { Forum, five_owners }
+import ./helpers/cast { Forum, five_owners, new_owner, tuesday_noon }
+import ./helpers/inbox { ask, round_on, stop_link, summaries_to }
+import ./helpers/steps { set_choices, start_thread }
 import ./main { play }
-import ./news { ask }
-import ./people { new_owner }
-import ./summaries
-import ./summary_mail { stop_link, summaries_to }
-import ./summary_setup { round_on, tuesday_noon }
-import ./threads { start_thread }
 import ./reset
+import ./summaries
 
 with scenarios
-
-pub fn set_choices(owner: TestClient, frequency: Frequency, followed: [Topic] = Topic.all) {
-  saved = owner.send(Server.summaries.choices()) else panic("not an owner")
-  _ = owner.send(Server.summaries.choose(Edit.of(saved, Choices { frequency, topics: followed })))
-}
 
 test "each owner begins with Daily and all topics, and changes only their own" with test_tabs {
   play(() => {

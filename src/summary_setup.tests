@@ -1,40 +1,15 @@
 import server/scenarios { Checkpoint, checkpoint, kill, wait }
-import ./advice { Forum, after_opening, five_owners, join_and_read }
+import ./helpers/cast { Forum, after_opening, five_owners, shop_named, tuesday_noon }
+import ./helpers/inbox { Day, round_on, stop_link, summaries_to, wait_until }
+import ./helpers/steps {
+  gets_in, join_and_read, making_rivals, reply, rivalry_of, set_choices, start_thread,
+}
 import ./main { play }
-import ./news { reply }
 import ./people
-import ./rivalries { rivalry_of, shop_named }
-import ./summaries { set_choices }
-import ./summary_mail { all_summaries, stop_link, summaries_to }
-import ./threads { gets_in, making_rivals, start_thread }
+import ./rivalries
+import ./threads
 
 with scenarios
-
-pub type Day = mon | tue | wed | thu | fri | sat | sun
-
-// Waits until it's next that time, in UTC.
-pub fn wait_until(weekday: Day, hours: Int, minutes: Int) {
-  since_monday = Duration.from_ms(checkpoint().at) + 24h * 3  // 1970 began on a Thursday.
-  ahead = 24h * Int(weekday) + 1h * hours + 1m * minutes - since_monday
-  wait(Duration.from_ms(ahead.ms().floor_mod((24h * 7).ms())))
-}
-
-// The ticket's cases start like this.
-pub fn tuesday_noon() -> Forum {
-  forum = five_owners()
-  wait_until(:tue, 12, 0)
-  forum
-}
-
-// All that's mailed from now until 7:01 on that day. None of it may come before 7:00.
-pub fn round_on(weekday: Day) -> List<Text> {
-  since = checkpoint()
-  wait_until(weekday, 6, 59)
-  wait(59s)
-  expect all_summaries(since) == []
-  wait(61s)
-  all_summaries(since)
-}
 
 test "each owner is mailed their own news at 7:00, once (case 3)" {
   play(() => {

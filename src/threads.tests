@@ -2,47 +2,13 @@ import calls { ExportCall }
 import tasks
 import test_tabs { css }
 import server/scenarios { TestClient, kill, power_loss }
-import ./account { signed_in }
+import ./helpers/cast { Group, friendly_group, invited, shop_named, small_group }
+import ./helpers/steps { gets_in, making_rivals, rivalry_of, standings, start_thread, words_in }
 import ./main { play }
-import ./people { invited }
-import ./posts { words_in }
-import ./rivalries { rivalry_of, shop_named, standings }
-import ./shops { add_shop }
+import ./rivalries
 import ./threads
 
 with scenarios
-
-// Ann owns Alder, Bo owns Birch and Cy owns Cedar. Alder and Birch are rivals.
-pub data Group { office: TestClient, ann: TestClient, bo: TestClient, cy: TestClient }
-
-pub fn small_group() -> Group {
-  group = friendly_group()
-  group.office.send(making_rivals(group.office, "Alder", "Birch"))
-  group
-}
-
-// The same, with no rivalries.
-pub fn friendly_group() -> Group {
-  office = signed_in("admin")
-  Group {
-    ann: invited(office, "Ann", add_shop(office, "Alder")),
-    bo: invited(office, "Bo", add_shop(office, "Birch")),
-    cy: invited(office, "Cy", add_shop(office, "Cedar")),
-    office,
-  }
-}
-
-pub fn making_rivals(office: TestClient, one: Str, other: Str) -> ExportCall<()> {
-  Server.rivalries.record(shop_named(office, one), shop_named(office, other), "")
-}
-
-pub fn start_thread(owner: TestClient, title: Str = "Weekend pay") -> Int {
-  owner.send(Server.threads.start(title, :staffing, "What do you pay?"))
-}
-
-pub fn gets_in(owner: TestClient, id: Int) -> Bool {
-  owner.send(Server.threads.join(id)) is :admitted
-}
 
 test "a rival is shut out, whichever of the two came first, and anyone else gets in" {
   play(() => {
