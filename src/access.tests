@@ -8,7 +8,7 @@ import ./board { Filter }
 import ./bookmarks
 import ./exclusions
 import ./helpers/cast {
-  Forum, Group, add_shop, after_opening, five_owners, friendly_group, id_of, invited, new_owner,
+  Group, add_shop, after_opening, friendly_group, id_of, invited, large_group, new_owner,
   shop_named, signed_in, small_group,
 }
 import ./helpers/inbox { ask, stop_link }
@@ -305,7 +305,8 @@ test "a request doesn't show who has joined the parallel thread, or what they've
   two_worlds.run(
     play,
     worlds => {
-      Forum { office, ann, bo, cy, di, .. } = after_opening(five_owners())
+      Group { office, ann, bo, cy } = after_opening(large_group())
+      di = signed_in("di")
       office.send(making_rivals(office, "Cedar", "Dale"))
       _ = worlds.secretly(owner: di, outsiders: [ann, cy], () => {
         expect gets_in(di, 2)
@@ -323,7 +324,8 @@ test "nobody else can tell that a request was declined, or that an offer of help
   set_time_limit(5m)
   is_offer = each(false, true)
   two_worlds.run(play, worlds => {
-    Forum { office, ann, bo, cy, cal, .. } = after_opening(five_owners())
+    Group { office, ann, bo, cy } = after_opening(large_group())
+    cal = signed_in("cal")
     _ = worlds.secretly(
       owner: if is_offer { ann } else { cal },
       outsiders: [office, bo, cy],
@@ -343,7 +345,8 @@ test "nobody else can tell that a request was declined, or that an offer of help
 test "nobody else can tell what an owner has chosen for their summary" {
   set_time_limit(5m)
   two_worlds.run(play, worlds => {
-    Forum { office, ann, cy, cal, .. } = five_owners()
+    Group { office, ann, cy, .. } = large_group()
+    cal = signed_in("cal")
     saved = cy.send(Server.summaries.choices()) else never
     change = calls.Edit.of(saved, Choices { frequency: :off, topics: [:displays] })
     _ = worlds.secretly(owner: cy, outsiders: [office, ann, cal], () => {

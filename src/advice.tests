@@ -3,7 +3,7 @@ import server/scenarios { TestClient, move_clock }
 import ./advice
 import ./board { Filter }
 import ./exclusions
-import ./helpers/cast { Forum, after_opening, five_owners }
+import ./helpers/cast { Group, after_opening, large_group, signed_in }
 import ./helpers/steps { gets_in, making_rivals, rivalry_of, standings, start_thread }
 import ./main { play }
 import ./rivalries
@@ -20,7 +20,8 @@ fn tallies(office: TestClient) -> List<Text> {
 
 test "a request lasts until it's declined, its store joins or 14 days pass (case 1)" {
   play(() => {
-    Forum { office, ann, bo, cy, cal, di } = after_opening(five_owners())
+    Group { office, ann, bo, cy } = after_opening(large_group())
+    (cal, di) = (signed_in("cal"), signed_in("di"))
     expect counts([ann, cy, cal, bo, di, office]) == [1, 1, 1, 0, 0, 0]
     expect [ann, cy, cal].all(it => it.send(Server.threads.page(1)).subject.requests == [2])
     expect [bo, di, office].all(it => it.send(Server.threads.page(1)).subject.requests == [])
@@ -37,7 +38,7 @@ test "a request lasts until it's declined, its store joins or 14 days pass (case
 
 test "a refused offer ends the request, and isn't counted until it's made from outside (case 2)" {
   play(() => {
-    Forum { office, ann, .. } = after_opening(five_owners())
+    Group { office, ann, .. } = after_opening(large_group())
     expect not gets_in(ann, 2)
     expect counts([ann]) == [0] and standings([ann], 2) == [:shut_out]
     expect tallies(office) == ["Birch, Lee: 1"]
@@ -49,7 +50,7 @@ test "a refused offer ends the request, and isn't counted until it's made from o
 
 test "a store is asked only while it's inside, even if it came after the parallel thread began" {
   play(() => {
-    Forum { office, di, .. } = after_opening(five_owners())
+    (office, di) = (after_opening(large_group()).office, signed_in("di"))
     expect gets_in(di, 1) and counts([di]) == [1]
     office.send(making_rivals(office, "Alder", "Dale"))
     expect counts([di]) == [0]
@@ -62,7 +63,8 @@ test "a store is asked only while it's inside, even if it came after the paralle
 
 test "a request doesn't come back when its store leaves, or when a refusal's rivalry is erased" {
   play(() => {
-    Forum { office, ann, cy, cal, .. } = after_opening(five_owners())
+    Group { office, ann, cy, .. } = after_opening(large_group())
+    cal = signed_in("cal")
     cal.send(Server.advice.decline(2))
     expect gets_in(cal, 2) and not gets_in(ann, 2)
     cal.send(Server.threads.leave(2))
@@ -73,7 +75,8 @@ test "a request doesn't come back when its store leaves, or when a refusal's riv
 
 test "parallel threads ask each other's stores, and the board counts requests, not subjects" {
   play(() => {
-    Forum { office, ann, bo, cy, di, .. } = after_opening(five_owners())
+    Group { office, ann, bo, cy } = after_opening(large_group())
+    di = signed_in("di")
     office.send(making_rivals(office, "Alder", "Dale"))
     expect not gets_in(di, 1) and di.send(Server.threads.start_parallel(1, "And here.")) == 3
     _ = start_thread(cy, "Hours")
@@ -85,7 +88,7 @@ test "parallel threads ask each other's stores, and the board counts requests, n
 
 test "only an owner can decline, and only a thread that exists" {
   play(() => {
-    Forum { office, ann, .. } = after_opening(five_owners())
+    Group { office, ann, .. } = after_opening(large_group())
     expect office.send(Server.advice.decline(2)) fails e and e.kind is :forbidden
     expect ann.send(Server.advice.decline(3)) fails e and e.kind is :not_found
   })
@@ -95,7 +98,8 @@ test "only an owner can decline, and only a thread that exists" {
 
 test "the board counts an owner's requests, and lists their subjects" with test_tabs {
   play(() => {
-    Forum { office, cy, di, .. } = after_opening(five_owners())
+    Group { office, cy, .. } = after_opening(large_group())
+    di = signed_in("di")
     _ = (start_thread(cy, "Hours"), start_thread(di, "Paint"))
     tab = cy.open_tab("/")
     tab.click("Advice wanted 1")
@@ -115,7 +119,7 @@ test "the board counts an owner's requests, and lists their subjects" with test_
 
 test "one owner declines a request in their thread, and the other joins from it" with test_tabs {
   play(() => {
-    Forum { cy, cal, .. } = after_opening(five_owners())
+    (cy, cal) = (after_opening(large_group()).cy, signed_in("cal"))
     (cys, cals) = (cy.open_tab("/threads/1"), cal.open_tab("/threads/1", browser: "cal"))
     expect cals.is_visible("Don't repeat what others have said here.")
     cals.click("Not this one")
@@ -132,7 +136,7 @@ test "one owner declines a request in their thread, and the other joins from it"
 test "an owner who is refused from a request is told so, and sees the thread as shut out"
     with test_tabs {
   play(() => {
-    tab = after_opening(five_owners()).ann.open_tab("/threads/2")
+    tab = after_opening(large_group()).ann.open_tab("/threads/2")
     expect tab.has_text(css(".alert"), "Don't repeat what others have said in yours.")
     tab.visit("/threads/1")
     tab.click("Join")
@@ -143,12 +147,12 @@ test "an owner who is refused from a request is told so, and sees the thread as 
 }
 
 // The opening, after which Di, who is Ann's rival too, is refused and starts thread 3.
-fn with_two_requests() -> Forum {
-  forum = after_opening(five_owners())
-  forum.office.send(making_rivals(forum.office, "Alder", "Dale"))
-  expect not gets_in(forum.di, 1)
-  expect forum.di.send(Server.threads.start_parallel(1, "And here.")) == 3
-  forum
+fn with_two_requests() -> Group {
+  group = after_opening(large_group())
+  group.office.send(making_rivals(group.office, "Alder", "Dale"))
+  di = signed_in("di")
+  expect not gets_in(di, 1) and di.send(Server.threads.start_parallel(1, "And here.")) == 3
+  group
 }
 
 fn request_button(number: Int, label: Str) -> Text {
@@ -172,7 +176,7 @@ test "several requests share one card and one warning, with a row for each (quot
 
 test "each row's Join is for its own thread" with test_tabs {
   play(() => {
-    (Forum { ann, cy, .. }, number) = (with_two_requests(), each(2, 3))
+    (Group { ann, cy, .. }, number) = (with_two_requests(), each(2, 3))
     (anns, cys) = (ann.open_tab("/threads/1"), cy.open_tab("/threads/1"))
     for tab in [anns, cys] { tab.click(request_button(number, "Join")) }
 

@@ -1,7 +1,7 @@
 // These ask for each summary by "Send mine now".
 import calls
 import server/scenarios { TestClient, checkpoint, move_clock, wait }
-import ./helpers/cast { Forum, after_opening, five_owners }
+import ./helpers/cast { Group, after_opening, large_group, signed_in }
 import ./helpers/inbox { ask }
 import ./helpers/steps {
   gets_in, join_and_read, making_rivals, reply, rivalry_of, set_choices, start_thread,
@@ -15,7 +15,8 @@ with scenarios
 
 test "a summary has its three parts in order, each newest first, and marks nothing as read" {
   play(() => {
-    Forum { ann, bo, cy, di, .. } = after_opening(five_owners())
+    Group { ann, bo, cy, .. } = after_opening(large_group())
+    di = signed_in("di")
     expect start_thread(ann, "Hours") == 3 and not gets_in(bo, 3)
     expect bo.send(Server.threads.start_parallel(3, "Hello")) == 4 and gets_in(cy, 4)
     expect start_thread(cy, "Keys") == 5 and gets_in(ann, 5) and not gets_in(bo, 5)
@@ -33,7 +34,8 @@ test "a summary has its three parts in order, each newest first, and marks nothi
 
 test "nothing is news once it's 14 days old, though an old post still counts as unread" {
   play(() => {
-    Forum { ann, cy, cal, di, .. } = after_opening(five_owners())
+    Group { ann, cy, .. } = after_opening(large_group())
+    (cal, di) = (signed_in("cal"), signed_in("di"))
     for owner in [cy, cal] { set_choices(owner, :off) }
     _ = start_thread(di, "Paint")
     reply(ann, 1)
@@ -50,7 +52,8 @@ test "nothing is news once it's 14 days old, though an old post still counts as 
 
 test "a read post, an edit, a declined request and a subject that the store has tried aren't news" {
   play(() => {
-    Forum { office, ann, bo, cy, di, .. } = after_opening(five_owners())
+    Group { office, ann, bo, cy } = after_opening(large_group())
+    di = signed_in("di")
     _ = ann.send(Server.posts.correct(1, 1, calls.Edit.of("What do you pay?", "And you?")))
     cy.send(Server.advice.decline(2))
     expect ask(cy, "cy") == ""
@@ -68,7 +71,8 @@ test "a read post, an edit, a declined request and a subject that the store has 
 
 test "what an earlier summary left out can still be news" {
   play(() => {
-    Forum { office, ann, cy, di, .. } = five_owners()
+    Group { office, ann, cy, .. } = large_group()
+    di = signed_in("di")
     join_and_read(di, start_thread(ann))
     reply(ann, 1)
     office.send(making_rivals(office, "Alder", "Dale"))
@@ -85,7 +89,7 @@ test "what an earlier summary left out can still be news" {
 
 test "no title can add lines to a summary, or keep it from being sent" {
   play(() => {
-    Forum { ann, di, .. } = five_owners()
+    (ann, di) = (large_group().ann, signed_in("di"))
     _ = start_thread(ann, "Pay\r\n.\r\nReplies\u{0}\u{1b}\u{85}\u{2028}é 🔨")
     expect ask(di, "di") == "New subjects | Pay . Replies é 🔨 /1"
   })

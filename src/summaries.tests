@@ -1,6 +1,6 @@
 import test_tabs { open_tab }
 import server/scenarios { TestClient, anonymous, checkpoint, kill, wait }
-import ./helpers/cast { Forum, five_owners, new_owner, tuesday_noon }
+import ./helpers/cast { Group, large_group, new_owner, signed_in, tuesday_noon }
 import ./helpers/inbox { ask, round_on, stop_link, summaries_to }
 import ./helpers/steps { set_choices, start_thread }
 import ./main { play }
@@ -11,7 +11,7 @@ with scenarios
 
 test "each owner begins with Daily and all topics, and changes only their own" with test_tabs {
   play(() => {
-    Forum { cy, cal, .. } = five_owners()
+    (cy, cal) = (large_group().cy, signed_in("cal"))
     tab = cy.open_tab("/account")
     expect tab.is_checked("Daily") and Topic.all.all(topic => tab.is_checked(topic.label))
     for label in ["Mondays", "Staffing", "Suppliers", "Marketing", "Save choices"] {
@@ -42,7 +42,7 @@ test "an owner can follow no topic, and one that's sent twice is saved once" {
 
 test "a coordinator has no summary to choose" with test_tabs {
   play(() => {
-    office = five_owners().office
+    office = large_group().office
     expect not office.open_tab("/account").screen().contains("summary")
     expect office.send(Server.summaries.send_now()) fails refusal and refusal.kind is :forbidden
     some_choices = Choices { frequency: :daily, topics: Topic.all }
@@ -53,7 +53,7 @@ test "a coordinator has no summary to choose" with test_tabs {
 
 test "Send mine now works even under Never, and then says that there's no news" with test_tabs {
   play(() => {
-    Forum { ann, di, .. } = five_owners()
+    (ann, di) = (large_group().ann, signed_in("di"))
     set_choices(di, :off)
     (_, tab, since) = (start_thread(ann), di.open_tab("/account"), checkpoint())
     tab.click("Send mine now")
@@ -67,7 +67,8 @@ test "Send mine now works even under Never, and then says that there's no news" 
 
 test "where mail isn't set up, Account says so, and the rest works" with test_tabs {
   play(() => {
-    Forum { office, ann, di, .. } = five_owners()
+    Group { office, ann, .. } = large_group()
+    di = signed_in("di")
     notice = "This site isn't set up for mail, so no summaries are sent."
     tab = di.open_tab("/account")
     expect not tab.is_visible(notice)
@@ -92,7 +93,8 @@ fn frequencies_of(owners: [TestClient]) -> List<Frequency> {
 
 test "a summary's last link sets its owner to Never, once they confirm (case 7)" with test_tabs {
   play(() => {
-    Forum { ann, bo, cy, cal, di, .. } = tuesday_noon()
+    Group { ann, bo, cy, .. } = tuesday_noon()
+    (cal, di) = (signed_in("cal"), signed_in("di"))
     (_, since) = (start_thread(ann), checkpoint())
     _ = round_on(:wed)
     link = stop_link("di", since)
@@ -117,7 +119,8 @@ test "a summary's last link sets its owner to Never, once they confirm (case 7)"
 
 test "an old link still works, for the mail's owner whoever is signed in, and does nothing else" {
   play(() => {
-    Forum { office, ann, di, .. } = five_owners()
+    Group { office, ann, .. } = large_group()
+    di = signed_in("di")
     set_choices(di, :mondays, followed: [:staffing])
     since = checkpoint()
     for _ in 0..2 { expect start_thread(ann) > 0 and ask(di, "di") != "" }

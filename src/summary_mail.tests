@@ -3,7 +3,7 @@ import tasks
 import server/scenarios {
   Checkpoint, anonymous, checkpoint, close, kill, listen_at, set_peer, wait, write, write_bytes,
 }
-import ./helpers/cast { Forum, id_of, new_owner, signed_in, tuesday_noon }
+import ./helpers/cast { Group, id_of, new_owner, signed_in, tuesday_noon }
 import ./helpers/inbox { all_summaries, ask, round_on, stop_link, summaries_to, wait_until }
 import ./helpers/steps { gets_in, join_and_read, making_rivals, reply, set_choices, start_thread }
 import ./main { play }
@@ -15,7 +15,7 @@ with scenarios
 
 test "after the relay has been down, summaries go as things then stand (case 6)" {
   play(() => {
-    Forum { office, ann, cy, .. } = tuesday_noon()
+    Group { office, ann, cy, .. } = tuesday_noon()
     join_and_read(ann, start_thread(cy))
     reply(cy, 1)
     since = checkpoint()
@@ -41,7 +41,8 @@ test "after the relay has been down, summaries go as things then stand (case 6)"
 
 test "a relay that's down for days delays one summary each, by the choices as they then stand" {
   play(() => {
-    Forum { ann, bo, cy, cal, di, .. } = tuesday_noon()
+    Group { ann, bo, cy, .. } = tuesday_noon()
+    (cal, di) = (signed_in("cal"), signed_in("di"))
     set_choices(di, :mondays)
     (_, since) = (start_thread(ann), checkpoint())
     set_peer("smtp", :down)

@@ -1,5 +1,5 @@
 import server/scenarios { Checkpoint, checkpoint, kill, wait }
-import ./helpers/cast { Forum, after_opening, five_owners, shop_named, tuesday_noon }
+import ./helpers/cast { Group, after_opening, large_group, shop_named, signed_in, tuesday_noon }
 import ./helpers/inbox { Day, round_on, stop_link, summaries_to, wait_until }
 import ./helpers/steps {
   gets_in, join_and_read, making_rivals, reply, rivalry_of, set_choices, start_thread,
@@ -13,7 +13,7 @@ with scenarios
 
 test "each owner is mailed their own news at 7:00, once (case 3)" {
   play(() => {
-    Forum { office, cy, .. } = after_opening(tuesday_noon())
+    Group { office, cy, .. } = after_opening(tuesday_noon())
     reply(cy, 1, times: 2)
 
     // Eve never accepts.
@@ -36,7 +36,7 @@ test "each owner is mailed their own news at 7:00, once (case 3)" {
 
 test "Mondays waits for Monday, and the lines past 20 count as covered (case 4)" {
   play(() => {
-    Forum { ann, di, .. } = tuesday_noon()
+    (ann, di) = (tuesday_noon().ann, signed_in("di"))
     set_choices(di, :mondays, followed: [:displays])
     for n in 1..=22 {
       _ = ann.send(Server.threads.start("No. {n}", :displays, "Hello"))
@@ -53,7 +53,8 @@ test "Mondays waits for Monday, and the lines past 20 count as covered (case 4)"
 
 test "a store that's taken out hears nothing of the thread until it's put back (case 5)" {
   play(() => {
-    Forum { office, ann, di, .. } = tuesday_noon()
+    Group { office, ann, .. } = tuesday_noon()
+    di = signed_in("di")
     join_and_read(di, start_thread(ann))
     reply(ann, 1)
     office.send(making_rivals(office, "Alder", "Dale"))
@@ -65,7 +66,8 @@ test "a store that's taken out hears nothing of the thread until it's put back (
 
 test "an outsider's summary is the same whoever started a thread, and however busy it is (case 8)" {
   play(() => {
-    Forum { ann, cy, di, .. } = tuesday_noon()
+    Group { ann, cy, .. } = tuesday_noon()
+    di = signed_in("di")
     if each(true, false) {
       expect start_thread(ann) == 1 and gets_in(cy, 1) and gets_in(di, 1)
       for guest in [cy, di] { reply(guest, 1, times: 25) }
@@ -89,7 +91,8 @@ test "an outsider's summary is the same whoever started a thread, and however bu
 test "a server that was down sends one summary when it's back, and makes up a missed Monday" {
   play(() => {
     // Without the wait for Tuesday, the round that's late is the server's first.
-    Forum { ann, di, .. } = if each(true, false) { tuesday_noon() } else { five_owners() }
+    Group { ann, .. } = if each(true, false) { tuesday_noon() } else { large_group() }
+    di = signed_in("di")
     set_choices(di, :mondays)
     (_, since) = (start_thread(ann), checkpoint())
     kill()
@@ -108,7 +111,7 @@ test "a server that was down sends one summary when it's back, and makes up a mi
 
 test "the hour, the minute and the zone can be set, and Monday goes by that zone" {
   play(() => {
-    Forum { ann, di, .. } = tuesday_noon()
+    (ann, di) = (tuesday_noon().ann, signed_in("di"))
     scenarios.start(["SUMMARY_HOUR=6", "SUMMARY_MINUTE=30", "SUMMARY_ZONE=Asia/Tokyo"])
     set_choices(di, :mondays)
     (_, since) = (start_thread(ann), checkpoint())

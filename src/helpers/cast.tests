@@ -9,9 +9,10 @@ import ../threads
 import ./inbox { mailed_code, wait_until }
 import ./steps { gets_in, join_and_read, making_rivals, start_thread }
 
-// Ann owns Alder, Bo owns Birch and Cy owns Cedar. Alder and Birch are rivals.
+// Ann owns Alder, Bo owns Birch and Cy owns Cedar, all in Lee.
 pub data Group { office: TestClient, ann: TestClient, bo: TestClient, cy: TestClient }
 
+// Alder and Birch are rivals.
 pub fn small_group() -> Group {
   group = friendly_group()
   group.office.send(making_rivals(group.office, "Alder", "Birch"))
@@ -29,35 +30,28 @@ pub fn friendly_group() -> Group {
   }
 }
 
-// `small_group`, with Cal as Cedar's second owner, and Di, who owns Dale.
-pub data Forum {
-  office: TestClient,
-  ann: TestClient,
-  bo: TestClient,
-  cy: TestClient,
-  cal: TestClient,
-  di: TestClient,
-}
-
-pub fn five_owners() -> Forum {
-  Group { office, ann, bo, cy } = small_group()
-  cal = invited(office, "Cal", shop_named(office, "Cedar"))
-  Forum { ann, bo, cy, cal, di: invited(office, "Di", add_shop(office, "Dale")), office }
+// `small_group`, with Cal as Cedar's second owner, and Di, who owns Dale. A scene in which those
+// two act gets them from `signed_in`.
+pub fn large_group() -> Group {
+  group = small_group()
+  _ = invited(group.office, "Cal", shop_named(group.office, "Cedar"))
+  _ = invited(group.office, "Di", add_shop(group.office, "Dale"))
+  group
 }
 
 // Ann starts "Weekend pay", Cy joins and reads it, and Bo is refused and starts thread 2.
-pub fn after_opening(take forum: Forum) -> Forum {
-  join_and_read(forum.cy, start_thread(forum.ann))
-  expect not gets_in(forum.bo, 1)
-  expect forum.bo.send(Server.threads.start_parallel(1, "Same question here.")) == 2
-  forum
+pub fn after_opening(take group: Group) -> Group {
+  join_and_read(group.cy, start_thread(group.ann))
+  expect not gets_in(group.bo, 1)
+  expect group.bo.send(Server.threads.start_parallel(1, "Same question here.")) == 2
+  group
 }
 
-// The same people, once Tuesday's summaries have gone.
-pub fn tuesday_noon() -> Forum {
-  forum = five_owners()
+// `large_group`, once Tuesday's summaries have gone.
+pub fn tuesday_noon() -> Group {
+  group = large_group()
   wait_until(:tue, 12, 0)
-  forum
+  group
 }
 
 // ## One at a time
