@@ -11,8 +11,10 @@ import ./helpers/cast {
   Group, add_shop, after_opening, friendly_group, id_of, invited, large_group, new_owner,
   shop_named, signed_in, small_group,
 }
-import ./helpers/inbox { ask, stop_link }
-import ./helpers/steps { gets_in, making_rivals, rivalry_of, set_choices, start_thread }
+import ./helpers/inbox { ask, mailed_stop_code }
+import ./helpers/steps {
+  erase_pair, gets_in, making_rivals, record_pair, reply, set_choices, start_thread,
+}
 import ./main { play }
 import ./people
 import ./posts
@@ -60,8 +62,8 @@ fn set_up_store(name: Str) -> Customer {
   _ = office.send(Server.shops.add(Details { name: "Next to {name}", town: "Lee" }, rival_ids))
   expect not gets_in(owner, 1)
   thread_id = owner.send(Server.threads.start_parallel(1, "A secret of {name}"))
-  leaver.send(Server.posts.reply(thread_id, "A reply to {name}"))
-  owner.send(Server.posts.reply(thread_id, "Thanks from {name}"))
+  reply(leaver, thread_id, "A reply to {name}")
+  reply(owner, thread_id, "Thanks from {name}")
   owner.send(Server.posts.set_helpful(thread_id, 2, true))
   _ = owner.send(
     Server.posts.correct(thread_id, 1, calls.Edit.of("A secret of {name}", "Only for {name}"))
@@ -70,7 +72,7 @@ fn set_up_store(name: Str) -> Customer {
   set_choices(owner, :mondays)
   since = checkpoint()
   expect ask(owner, name) != ""
-  owner.send(Server.summaries.stop(stop_link(name, since).cut('#').1 else never))
+  owner.send(Server.summaries.stop(mailed_stop_code(name, since)))
   title = office.send(Server.threads.page(1)).subject.title
   _ = office.send(Server.threads.reword(1, calls.Edit.of(title, "{title}?")))
   leaver_id = id_of(office, "left-{name}")
@@ -123,9 +125,9 @@ test "a coordinator can't tell whether two stores shared a thread by recording o
     Group { office, ann, bo, .. } = friendly_group()
     id = start_thread(ann)
     _ = worlds.secretly(owner: bo, outsiders: [office], () => bo.post_call(Server.threads.join(id)))
-    office.send(making_rivals(office, "Alder", "Birch"))
+    record_pair(office, "Alder", "Birch")
     _ = office.send(Server.exclusions.report(:all_time))
-    office.send(Server.rivalries.erase(rivalry_of(office, "Alder", "Birch")))
+    erase_pair(office, "Alder", "Birch")
     _ = office.send(Server.exclusions.report(:all_time))
     look_around(office, id)
   })
@@ -191,9 +193,7 @@ test "a link to a post doesn't tell an outsider what it says, or whether it's th
     Group { office, ann, bo, cy } = small_group()
     (quoted, other) = (start_thread(ann), start_thread(cy))
     expect gets_in(cy, quoted) and gets_in(bo, other)
-    for writer in [cy, bo] {
-      writer.send(Server.posts.reply(other, "/threads/1#post-1\n/threads/1#post-2"))
-    }
+    for writer in [cy, bo] { reply(writer, other, "/threads/1#post-1\n/threads/1#post-2") }
 
     editing = Server.posts.correct(quoted, 1, calls.Edit.of("What do you pay?", "Margins"))
     _ = worlds.secretly(owner: ann, outsiders: [bo, office], () => {
@@ -232,7 +232,7 @@ test "nobody outside a parallel thread can tell who started it" {
     play,
     worlds => {
       (Group { office, ann, bo, cy }, di) = (small_group(), new_owner("di"))
-      office.send(making_rivals(office, "Alder", "di's"))
+      record_pair(office, "Alder", "di's")
       id = start_thread(ann)
       expect gets_in(cy, id) and not gets_in(bo, id) and not gets_in(di, id)
       starting = Server.threads.start_parallel(id, "Margins")
@@ -307,7 +307,7 @@ test "a request doesn't show who has joined the parallel thread, or what they've
     worlds => {
       Group { office, ann, bo, cy } = after_opening(large_group())
       di = signed_in("di")
-      office.send(making_rivals(office, "Cedar", "Dale"))
+      record_pair(office, "Cedar", "Dale")
       _ = worlds.secretly(owner: di, outsiders: [ann, cy], () => {
         expect gets_in(di, 2)
         bo.send(Server.threads.leave(2))

@@ -4,9 +4,8 @@ import ./advice
 import ./board { Filter }
 import ./exclusions
 import ./helpers/cast { Group, after_opening, large_group, signed_in }
-import ./helpers/steps { gets_in, making_rivals, rivalry_of, standings, start_thread }
+import ./helpers/steps { erase_pair, gets_in, record_pair, standings, start_thread }
 import ./main { play }
-import ./rivalries
 import ./threads
 
 with scenarios
@@ -52,9 +51,9 @@ test "a store is asked only while it's inside, even if it came after the paralle
   play(() => {
     (office, di) = (after_opening(large_group()).office, signed_in("di"))
     expect gets_in(di, 1) and counts([di]) == [1]
-    office.send(making_rivals(office, "Alder", "Dale"))
+    record_pair(office, "Alder", "Dale")
     expect counts([di]) == [0]
-    office.send(Server.rivalries.erase(rivalry_of(office, "Alder", "Dale")))
+    erase_pair(office, "Alder", "Dale")
     expect counts([di]) == [1]
     di.send(Server.threads.leave(1))
     expect counts([di]) == [0]
@@ -68,7 +67,7 @@ test "a request doesn't come back when its store leaves, or when a refusal's riv
     cal.send(Server.advice.decline(2))
     expect gets_in(cal, 2) and not gets_in(ann, 2)
     cal.send(Server.threads.leave(2))
-    office.send(Server.rivalries.erase(rivalry_of(office, "Alder", "Birch")))
+    erase_pair(office, "Alder", "Birch")
     expect counts([ann, cy, cal]) == [0, 0, 0]
   })
 }
@@ -77,7 +76,7 @@ test "parallel threads ask each other's stores, and the board counts requests, n
   play(() => {
     Group { office, ann, bo, cy } = after_opening(large_group())
     di = signed_in("di")
-    office.send(making_rivals(office, "Alder", "Dale"))
+    record_pair(office, "Alder", "Dale")
     expect not gets_in(di, 1) and di.send(Server.threads.start_parallel(1, "And here.")) == 3
     _ = start_thread(cy, "Hours")
     expect counts([ann, bo, cy, di]) == [2, 1, 2, 1]
@@ -149,7 +148,7 @@ test "an owner who is refused from a request is told so, and sees the thread as 
 // The opening, after which Di, who is Ann's rival too, is refused and starts thread 3.
 fn with_two_requests() -> Group {
   group = after_opening(large_group())
-  group.office.send(making_rivals(group.office, "Alder", "Dale"))
+  record_pair(group.office, "Alder", "Dale")
   di = signed_in("di")
   expect not gets_in(di, 1) and di.send(Server.threads.start_parallel(1, "And here.")) == 3
   group

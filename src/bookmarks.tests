@@ -4,9 +4,8 @@ import ./board { Filter }
 import ./helpers/cast { Group, small_group }
 import ./helpers/inbox { ask }
 import ./helpers/screen { is_on_screen, sign_in_by_form }
-import ./helpers/steps { gets_in, join_and_read, reply, start_thread }
+import ./helpers/steps { gets_in, join_and_read, reply, start_thread, unread_in }
 import ./main { play }
-import ./posts
 import ./threads
 
 with scenarios
@@ -21,7 +20,7 @@ test "replies bring a thread to the top for those inside, and are new until they
     Group { ann, bo, cy, .. } = small_group()
     (older, _) = (start_thread(ann, "Older"), start_thread(ann, "Newer"))
     expect gets_in(cy, older)
-    for text in ["One", "Two"] { cy.send(Server.posts.reply(older, text)) }
+    for text in ["One", "Two"] { reply(cy, older, text) }
 
     (tab, titles) = (ann.open_tab("/"), css(".subjects .title"))
     expect tab.texts(titles) == ["Older", "Newer"]
@@ -44,7 +43,7 @@ test "a bookmark never goes back, or past the last post, and is only for those i
     id = start_thread(ann)
     expect gets_in(cy, id) and unread_in_first(cy) == 1
     for through in [99, -1] { cy.send(Server.bookmarks.mark_read(id, through)) }
-    ann.send(Server.posts.reply(id, "More"))
+    reply(ann, id, "More")
     expect unread_in_first(cy) == 1 and unread_in_first(bo) is none
     expect bo.send(Server.bookmarks.mark_read(id, 1)) fails e and e.kind is :forbidden
   })
@@ -55,17 +54,13 @@ test "replying from a screen that's behind leaves the posts that it missed as ne
     Group { ann, cy, .. } = small_group()
     id = start_thread(ann)
     expect gets_in(cy, id)
-    cy.send(Server.posts.reply(id, "Missed"))
-    ann.send(Server.posts.reply(id, "Anyone?"))
+    reply(cy, id, "Missed")
+    reply(ann, id, "Anyone?")
     expect unread_in_first(ann) == 1
   })
 }
 
 // ## Opening a thread by a link to a post
-
-fn unread_in(reader: TestClient, id: Int) -> Int {
-  reader.send(Server.threads.page(id)).thread.unread
-}
 
 // Cy has read post 1 of thread 1, and quoted it in thread 2. Ann has then replied in thread 1.
 fn quoted_thread(replies: Int) -> Group {
@@ -121,7 +116,7 @@ type Move = scroll(Pixels) | new_post | taller_screen | back_and_forward
 
 fn open_by(way: Way, cy: TestClient, number: Int) -> BrowserTab {
   link = "/threads/1#post-{number}"
-  cy.send(Server.posts.reply(2, link))
+  reply(cy, 2, link)
   if way is :joining { cy.send(Server.threads.leave(1)) }
   tab = (if way is :signing_in { anonymous() } else { copy cy }).open_tab("/threads/2")
   tab.resize(390, 800)
@@ -203,7 +198,7 @@ test "a quotation that's far down its own thread marks nothing, on the way there
   play(() => {
     cy = quoted_thread(20).cy
     reply(cy, 2, times: 19)
-    cy.send(Server.posts.reply(2, "/threads/1#post-1"))
+    reply(cy, 2, "/threads/1#post-1")
     tab = cy.open_tab("/threads/2")
     tab.resize(each(390, 1280), 800)
     tab.click(css("#post-21 .quotation"))

@@ -1,7 +1,7 @@
 import test_tabs { BrowserTab, css }
 import server/scenarios { move_clock }
 import ./helpers/cast { Group, signed_in, small_group }
-import ./helpers/steps { gets_in, making_rivals, start_thread }
+import ./helpers/steps { gets_in, record_pair, start_thread }
 import ./main { play }
 import ./threads
 
@@ -34,7 +34,7 @@ test "stores are ranked by the threads that they're shut out of, each counted on
     expect tab.attribute(css("tbody tr:nth-child(2) .fill"), "style")?.contains("50%") == true
 
     // Being taken out by a new rivalry doesn't count.
-    office.send(making_rivals(office, "Alder", "Cedar"))
+    record_pair(office, "Alder", "Cedar")
     tab.reload()
     expect ranking(tab) == ["Birch, Lee: 2", "Alder, Lee: 1", "Cedar, Lee: 0"]
     expect tab.texts(css("tbody .rival-count")) == ["1", "2", "1"]

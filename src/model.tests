@@ -578,7 +578,7 @@ fn write(
     :reply(author, id, lines) => {
       text = state.PostText.of(lines.map(it => it.text()).join("\n")) else return
       if not model.rooms[id - 1].inside[author] { return }
-      owners[author].send(Server.posts.reply(id, text))
+      reply(owners[author], id, text)
       threads[id - 1].push(Written { author, lines: lines.map(it => it), text })
     }
     :six_links(author, id, links) => {

@@ -4,11 +4,10 @@ import server/scenarios { TestClient, checkpoint, move_clock, wait }
 import ./helpers/cast { Group, after_opening, large_group, signed_in }
 import ./helpers/inbox { ask }
 import ./helpers/steps {
-  gets_in, join_and_read, making_rivals, reply, rivalry_of, set_choices, start_thread,
+  erase_pair, gets_in, join_and_read, record_pair, reply, set_choices, start_thread, unread_in,
 }
 import ./main { play }
 import ./posts
-import ./rivalries
 import ./threads
 
 with scenarios
@@ -28,7 +27,7 @@ test "a summary has its three parts in order, each newest first, and marks nothi
     expect ask(cy, "cy")
       == "Replies | Weekend pay (thread 1, 2 unread) /1 | Hours (thread 2, 1 unread) /4"
         + " | Advice wanted | Keys /6 | Weekend pay /2 | New subjects | Mowers /8 | Paint /7"
-    expect ask(cy, "cy") == "" and cy.send(Server.threads.page(1)).thread.unread == 2
+    expect ask(cy, "cy") == "" and unread_in(cy, 1) == 2
   })
 }
 
@@ -64,7 +63,7 @@ test "a read post, an edit, a declined request and a subject that the store has 
     expect ask(di, "di") == ""
 
     expect not gets_in(bo, start_thread(ann, "Hours"))
-    office.send(Server.rivalries.erase(rivalry_of(office, "Alder", "Birch")))
+    erase_pair(office, "Alder", "Birch")
     expect ask(bo, "bo") == ""
   })
 }
@@ -75,12 +74,12 @@ test "what an earlier summary left out can still be news" {
     di = signed_in("di")
     join_and_read(di, start_thread(ann))
     reply(ann, 1)
-    office.send(making_rivals(office, "Alder", "Dale"))
+    record_pair(office, "Alder", "Dale")
     set_choices(di, :daily, followed: [:displays])
     _ = (start_thread(cy, "Hours"), cy.send(Server.threads.start("Paint", :displays, "Hello")))
     expect ask(di, "di") == "New subjects | Paint /3"
 
-    office.send(Server.rivalries.erase(rivalry_of(office, "Alder", "Dale")))
+    erase_pair(office, "Alder", "Dale")
     expect ask(di, "di") == "Replies | Weekend pay (thread 1, 1 unread) /1"
     set_choices(di, :daily)
     expect ask(di, "di") == "New subjects | Hours /2"

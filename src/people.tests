@@ -2,7 +2,7 @@ import calls { ExportCall }
 import tasks
 import test_tabs { css }
 import server/scenarios { TestClient, anonymous, checkpoint }
-import ./helpers/cast { add_shop, id_of, invited, inviting, new_owner, signed_in }
+import ./helpers/cast { add_shop, id_of, invited, inviting, mail_invitation, new_owner, signed_in }
 import ./helpers/inbox { mailed_code }
 import ./main { play }
 import ./people
@@ -164,13 +164,6 @@ test "an account's buttons never add an account or change whose it is, however l
 }
 
 // ## A disabled coordinator's invitations
-
-// Returns the code in the link that they're mailed.
-fn mail_invitation(sender: TestClient, name: Str, shop_id: Text?) -> Text {
-  since = checkpoint()
-  sender.send(inviting(name, "{name}@example.com", shop_id))
-  mailed_code(name, since)
-}
 
 fn accepts(code: Str) -> Bool {
   anonymous().send(Server.reset.set_password(code, "a-password")) catch e {

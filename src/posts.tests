@@ -1,8 +1,8 @@
 import test_tabs { BrowserTab, css }
 import server/scenarios { TestClient, anonymous, becomes_true }
 import ./helpers/cast { Group, friendly_group, id_of, invited, shop_named, small_group }
-import ./helpers/screen { is_on_screen }
-import ./helpers/steps { gets_in, making_rivals, start_thread, words_in }
+import ./helpers/screen { is_on_screen, sign_in_by_form }
+import ./helpers/steps { gets_in, record_pair, reply, start_thread, words_in }
 import ./main { play }
 import ./people
 import ./shops { Details }
@@ -90,7 +90,7 @@ test "a new rivalry takes both stores out of a thread that they share, and no ot
     (shared, other) = (start_thread(bo), start_thread(ann))
     expect gets_in(cy, shared) and gets_in(cy, other)
     tab = cy.open_tab("/threads/{shared}")
-    office.send(making_rivals(office, "Cedar", "Birch"))
+    record_pair(office, "Cedar", "Birch")
 
     expect becomes_true(5s, () => tab.is_visible("This thread is now closed to your store"))
     expect words_in(bo, shared) is none and words_in(cy, shared) is none
@@ -148,7 +148,7 @@ test "an author corrects a post, and a colleague marks it as helpful" with test_
     Group { ann, cy, .. } = small_group()
     id = start_thread(ann)
     expect gets_in(cy, id)
-    ann.send(Server.posts.reply(id, "We pay $51."))
+    reply(ann, id, "We pay $51.")
     anns = ann.open_tab("/threads/{id}")
     anns.click("Edit post 2")
     anns.type("Your post", "We pay $15.")
@@ -211,7 +211,7 @@ test "those inside see everyone who is invited for a store, until that's withdra
 fn long_thread(posts: Int) -> Group {
   group = small_group()
   expect gets_in(group.cy, start_thread(group.ann))
-  for number in 2..=posts { group.ann.send(Server.posts.reply(1, "Number {number}")) }
+  for number in 2..=posts { reply(group.ann, 1, "Number {number}") }
   group
 }
 
@@ -249,9 +249,7 @@ test "a link that's opened before signing in or joining still leads to its post"
     if has_left { cy.send(Server.threads.leave(1)) }
     tab = anonymous().open_tab("/threads/1#post-12")
     tab.resize(390, 800)
-    tab.type("Email", "cy@example.com")
-    tab.type("Password", "a-password")
-    tab.click("Sign in")
+    sign_in_by_form(tab, "cy", "a-password")
     if has_left { tab.click("Join again") }
     expect is_on_screen(tab, 12)
   })

@@ -4,10 +4,9 @@ import server/scenarios { TestClient, becomes_true, move_clock, wait }
 import ./board { Filter }
 import ./helpers/cast { Group, small_group }
 import ./helpers/screen { is_on_screen }
-import ./helpers/steps { gets_in, making_rivals, rivalry_of, start_thread, words_in }
+import ./helpers/steps { erase_pair, gets_in, record_pair, reply, start_thread, words_in }
 import ./main { play }
 import ./posts
-import ./rivalries
 import ./threads
 
 with scenarios
@@ -20,10 +19,6 @@ fn weekend_pay() -> Group {
   group = small_group()
   expect gets_in(group.cy, group.ann.send(Server.threads.start("Weekend pay", :staffing, answer)))
   group
-}
-
-fn reply(writer: TestClient, id: Int, lines: [Str]) {
-  writer.send(Server.posts.reply(id, state.PostText.of(lines.join("\n")) else never))
 }
 
 // The quotations that someone is sent for a thread's last post.
@@ -40,16 +35,16 @@ test "a quotation from another thread is only for those who are now inside that 
   play(() => {
     Group { office, ann, bo, cy } = weekend_pay()
     expect gets_in(bo, start_thread(cy, "Holiday rota"))
-    reply(each(cy, bo), 2, [first])
+    reply(each(cy, bo), 2, first)
     expect quoted_last(cy, 2).map(it => "{it.author}: {it.words}") == ["Ann: {answer}"]
     expect lines_quoted(bo, 2) == [] and words_in(bo, 2) == some(["What do you pay?", first])
 
     cy.send(Server.threads.leave(1))
     expect lines_quoted(cy, 2) == []
     expect gets_in(cy, 1) and lines_quoted(cy, 2) == [0]
-    office.send(making_rivals(office, "Alder", "Cedar"))
+    record_pair(office, "Alder", "Cedar")
     expect lines_quoted(cy, 2) == []
-    office.send(Server.rivalries.erase(rivalry_of(office, "Alder", "Cedar")))
+    erase_pair(office, "Alder", "Cedar")
     expect lines_quoted(cy, 2) == [0]
 
     // A post stays in its author's name after they've gone.
@@ -62,7 +57,7 @@ test "a quotation from a parallel thread has their subject's title, and no rival
   play(() => {
     Group { ann, bo, cy, .. } = weekend_pay()
     expect not gets_in(bo, 1) and gets_in(cy, bo.send(Server.threads.start_parallel(1, "And us?")))
-    for id in [1, 2] { reply(cy, id, [first, "/threads/2#post-1"]) }
+    for id in [1, 2] { reply(cy, id, "{first}\n/threads/2#post-1") }
 
     expect quoted_last(cy, 1).map(it => it.title else "none") == ["none", "Weekend pay"]
     expect quoted_last(cy, 2).map(it => it.title else "none") == ["Weekend pay", "none"]
@@ -74,7 +69,8 @@ test "a link that leads to nothing counts among the five, and one to another sit
   play(() => {
     cy = weekend_pay().cy
     nothing = ["/threads/9#post-1", "/threads/1#post-0", "/threads/1#post-3"]
-    reply(cy, 1, ["https://elsewhere.example{first}"] + nothing + [first, first, first])
+    lines: List<Str> = ["https://elsewhere.example{first}"] + nothing + [first, first, first]
+    reply(cy, 1, lines.join("\n"))
     expect lines_quoted(cy, 1) == [4, 5]
   })
 }
@@ -85,7 +81,7 @@ test "this site's address is SITE_URL, a name in HOSTS, or the server's own port
     ours = [
       "https://app.example", "http://nas.lan:8090", "https://b.example", "http://localhost:8090",
     ]
-    reply(cy, 1, ours.map(address => "{address}{first}").map(it => it[..]))
+    reply(cy, 1, ours.map(address => "{address}{first}").join("\n"))
     expect lines_quoted(cy, 1) == [0, 3]
     scenarios.start([
       "SITE_URL=https://App.example/",
@@ -140,7 +136,7 @@ test "a quotation follows an edit, and the post that has it keeps its link (case
   play(() => {
     Group { ann, cy, .. } = weekend_pay()
     move_clock(48h)
-    reply(cy, 1, ["Before", first, "After"])
+    reply(cy, 1, "Before\n{first}\nAfter")
     tab = cy.open_tab("/threads/1")
     expect shown(tab, 2) == ["Before", by_ann, answer, "After"]
 
@@ -162,7 +158,7 @@ test "a quotation from another thread has its title, and is neither read nor sea
   play(() => {
     Group { ann, cy, .. } = weekend_pay()
     expect gets_in(ann, start_thread(cy, "Holiday rota"))
-    reply(ann, 2, ["https://app.example{first}"])
+    reply(ann, 2, "https://app.example{first}")
     (anns, cys) = (ann.open_tab("/threads/2"), cy.open_tab("/threads/2"))
     origin = "From Weekend pay. Only that thread's stores see this quotation."
     for tab in [anns, cys] { expect shown(tab, 2) == [by_ann, answer, origin] }
@@ -177,9 +173,9 @@ test "a quotation from another thread has its title, and is neither read nor sea
 test "a quotation has a post's first 300 characters (case 4)" with test_tabs {
   play(() => {
     Group { ann, cy, .. } = weekend_pay()
-    for count in [300, 301] { reply(ann, 1, ["🔨".repeat(count)]) }
+    for count in [300, 301] { reply(ann, 1, "🔨".repeat(count)) }
 
-    reply(cy, 1, ["/threads/1#post-2", "/threads/1#post-3"])
+    reply(cy, 1, "/threads/1#post-2\n/threads/1#post-3")
     hammers = "🔨".repeat(300)
     expect shown(cy.open_tab("/threads/1"), 4) == [by_ann, hammers, by_ann, "{hammers}…"]
   })
@@ -189,8 +185,8 @@ test "other links stay as typed, and so does a sixth (case 5)" with test_tabs {
   play(() => {
     cy = weekend_pay().cy
     others = ["See {first} first", "/threads/1#post-99", "https://elsewhere.example{first}"]
-    reply(cy, 1, others.map(it => it[..]))
-    reply(cy, 1, [first; 6])
+    reply(cy, 1, others.join("\n"))
+    reply(cy, 1, [first; 6].join("\n"))
     tab = cy.open_tab("/threads/1")
     expect shown(tab, 2) == [others.join(" ")]
     expect shown(tab, 3).join("|") == "{by_ann}|{answer}|".repeat(5) + first
@@ -201,8 +197,8 @@ test "a link within a quotation stays as typed, even in a post that quotes itsel
     with test_tabs {
   play(() => {
     Group { ann, cy, .. } = weekend_pay()
-    reply(cy, 1, [first])
-    reply(ann, 1, ["/threads/1#post-2"])
+    reply(cy, 1, first)
+    reply(ann, 1, "/threads/1#post-2")
     tab = ann.open_tab("/threads/1")
     expect shown(tab, 3) == ["Cy · Cedar · Mar 1, 2027", first]
     tab.click("Edit post 1")
@@ -216,10 +212,10 @@ test "a quotation turns back into its link as soon as the reader's store is take
     with test_tabs {
   play(() => {
     Group { office, cy, .. } = weekend_pay()
-    reply(cy, start_thread(cy, "Holiday rota"), [first])
+    reply(cy, start_thread(cy, "Holiday rota"), first)
     tab = cy.open_tab("/threads/2")
     expect tab.is_visible(answer)
-    office.send(making_rivals(office, "Alder", "Cedar"))
+    record_pair(office, "Alder", "Cedar")
     expect becomes_true(5s, () => shown(tab, 2) == [first])
   })
 }
@@ -228,10 +224,10 @@ test "pressing a quotation scrolls to its post each time, from any thread" with 
   set_time_limit(2m)
   play(() => {
     Group { ann, cy, .. } = weekend_pay()
-    for number in 2..=30 { reply(ann, 1, ["Number {number}"]) }
+    for number in 2..=30 { reply(ann, 1, "Number {number}") }
 
     _ = start_thread(cy, "Holiday rota")
-    for id in [1, 2] { reply(cy, id, ["/threads/1#post-12"]) }
+    for id in [1, 2] { reply(cy, id, "/threads/1#post-12") }
 
     tab = cy.open_tab("/threads/2")
     tab.resize(390, 800)
@@ -246,8 +242,8 @@ test "pressing a quotation scrolls to its post each time, from any thread" with 
 test "the length limit goes by the link, and not by what it quotes" {
   play(() => {
     Group { ann, cy, .. } = weekend_pay()
-    reply(ann, 1, ["x".repeat(5_000)])
-    reply(cy, 1, ["y".repeat(4_982), "/threads/1#post-2"])
+    reply(ann, 1, "x".repeat(5_000))
+    reply(cy, 1, "y".repeat(4_982) + "\n/threads/1#post-2")
     expect lines_quoted(cy, 1) == [1]
   })
 }
@@ -289,7 +285,7 @@ test "a reply with a quote in it is kept through a reload, or a look at another 
     with test_tabs {
   play(() => {
     cy = weekend_pay().cy
-    reply(cy, start_thread(cy, "Holiday rota"), [first])
+    reply(cy, start_thread(cy, "Holiday rota"), first)
     tab = cy.open_tab("/threads/2")
     tab.type("Your reply", "We do too.")
     tab.click("Quote post 1")

@@ -8,10 +8,9 @@ import ./exclusions
 import ./helpers/cast { Group, add_shop, friendly_group, signed_in, small_group }
 import ./helpers/screen { listed_rivals }
 import ./helpers/steps {
-  end_pair, erase_pair, gets_in, making_rivals, rivalry_of, standings, start_thread, words_in,
+  end_pair, erase_pair, gets_in, record_pair, reply, rivalry_of, standings, start_thread, words_in,
 }
 import ./main { play }
-import ./posts
 import ./shops
 import ./threads
 
@@ -190,7 +189,7 @@ test "a rivalry that has been recorded afresh isn't erased from a screen that's 
     office = signed_in("admin")
     (alder, birch) = (add_shop(office, "Alder"), add_shop(office, "Birch"))
     office.send(Server.rivalries.record(alder, birch, "A slip"))
-    erasing = Server.rivalries.erase(Seen.of(office.send(Server.rivalries.list())[0]))
+    erasing = Server.rivalries.erase(rivalry_of(office, "Alder", "Birch"))
     office.send(erasing)
     expect office.send(erasing) fails e and e.message == "That rivalry has been erased."
     office.send(Server.rivalries.record(alder, birch, "They do compete"))
@@ -211,7 +210,7 @@ test "ending a rivalry opens new threads only, and erasing it opens the old ones
     expect not gets_in(bo, before) and gets_in(bo, after)
 
     // Ending it again mustn't move the line past the thread that they now share.
-    seen = Seen.of(office.send(Server.rivalries.list())[0])
+    seen = rivalry_of(office, "Alder", "Birch")
     office.send(Server.rivalries.end(seen))
     expect gets_in(bo, after)
     office.send(Server.rivalries.erase(seen))
@@ -223,10 +222,10 @@ test "ending a rivalry opens new threads only, and erasing it opens the old ones
 test "stores that compete again are taken out of the threads that they shared meanwhile" {
   play(() => {
     Group { office, ann, bo, .. } = small_group()
-    office.send(Server.rivalries.end(Seen.of(office.send(Server.rivalries.list())[0])))
+    end_pair(office, "Alder", "Birch")
     id = start_thread(ann)
     expect gets_in(bo, id)
-    office.send(making_rivals(office, "Birch", "Alder"))
+    record_pair(office, "Birch", "Alder")
     expect words_in(ann, id) is none and words_in(bo, id) is none
   })
 }
@@ -236,11 +235,11 @@ test "erasing a rivalry that was recorded again by mistake leaves the first one'
   play(() => {
     Group { office, ann, bo, .. } = small_group()
     older = start_thread(ann)
-    office.send(Server.rivalries.end(Seen.of(office.send(Server.rivalries.list())[0])))
+    end_pair(office, "Alder", "Birch")
     (first, newer) = (office.send(Server.rivalries.list()), start_thread(ann))
 
-    office.send(making_rivals(office, "Alder", "Birch"))
-    erasing = Server.rivalries.erase(Seen.of(office.send(Server.rivalries.list())[0]))
+    record_pair(office, "Alder", "Birch")
+    erasing = Server.rivalries.erase(rivalry_of(office, "Alder", "Birch"))
     tab = office.open_tab("/rivalries")
     tab.click("Erase the rivalry of Alder, Lee and Birch, Lee")
     expect tab.has_text(css("dialog"), "Threads from their earlier rivalry will stay divided.")
@@ -267,11 +266,11 @@ test "an erasure puts both stores back, even after a restart, and neither is cou
     id = start_thread(ann)
     expect gets_in(bo, id) and gets_in(cy, id)
     bo.send(Server.bookmarks.mark_read(id, 1))
-    office.send(making_rivals(office, "Alder", "Birch"))
+    record_pair(office, "Alder", "Birch")
     expect standings([ann, bo, cy], id) == [:separated, :separated, :inside]
     expect counts_nobody(office)
 
-    cy.send(Server.posts.reply(id, "Anyone?"))
+    reply(cy, id, "Anyone?")
     kill()
     scenarios.start([])
     (anns, cys) = (ann.open_tab("/threads/{id}"), cy.open_tab("/threads/{id}", browser: "cy"))
@@ -293,7 +292,7 @@ test "an erasure doesn't put back a store that left by its own choice" {
     id = start_thread(ann)
     expect gets_in(bo, id)
     ann.send(Server.threads.leave(id))
-    office.send(making_rivals(office, "Alder", "Birch"))
+    record_pair(office, "Alder", "Birch")
     erase_pair(office, "Alder", "Birch")
     expect standings([ann, bo], id) == [:left, :inside]
     expect gets_in(ann, id)
@@ -305,7 +304,7 @@ test "a store stays out until the last rivalry that divides the thread is erased
     Group { office, ann, bo, cy } = friendly_group()
     id = start_thread(ann)
     expect gets_in(bo, id) and gets_in(cy, id)
-    for rival in ["Birch", "Cedar"] { office.send(making_rivals(office, "Alder", rival)) }
+    for rival in ["Birch", "Cedar"] { record_pair(office, "Alder", rival) }
     expect standings([ann, bo, cy], id) == [:separated, :separated, :separated]
     erase_pair(office, "Alder", "Birch")
     expect standings([ann, bo, cy], id) == [:separated, :inside, :separated]
@@ -319,13 +318,13 @@ test "ending a rivalry puts nobody back, and nor does erasing a later one" {
     Group { office, ann, bo, .. } = friendly_group()
     first = start_thread(ann)
     expect gets_in(bo, first)
-    office.send(making_rivals(office, "Alder", "Birch"))
-    office.send(Server.rivalries.end(rivalry_of(office, "Alder", "Birch")))
+    record_pair(office, "Alder", "Birch")
+    end_pair(office, "Alder", "Birch")
     expect standings([ann, bo], first) == [:separated, :separated]
 
     second = start_thread(ann)
     expect gets_in(bo, second)
-    office.send(making_rivals(office, "Alder", "Birch"))
+    record_pair(office, "Alder", "Birch")
     erase_pair(office, "Alder", "Birch")
     expect standings([ann, bo], second) == [:inside, :inside]
     expect standings([ann, bo], first) == [:separated, :separated]
@@ -337,7 +336,7 @@ test "a refusal stays counted after an erasure, which only puts back a store tha
     Group { office, ann, bo, .. } = friendly_group()
     (id, was_inside) = (start_thread(ann), each(false, true))
     if was_inside { expect gets_in(bo, id) }
-    office.send(making_rivals(office, "Alder", "Birch"))
+    record_pair(office, "Alder", "Birch")
     expect not gets_in(bo, id)
     erase_pair(office, "Alder", "Birch")
     expect (words_in(bo, id) is not none) == was_inside
@@ -353,14 +352,14 @@ test "a store that's put back keeps its parallel thread, and may leave the first
     Group { office, ann, bo, .. } = friendly_group()
     first = start_thread(ann)
     expect gets_in(bo, first)
-    office.send(making_rivals(office, "Alder", "Birch"))
+    record_pair(office, "Alder", "Birch")
     parallel = bo.send(Server.threads.start_parallel(first, "Hello"))
     erase_pair(office, "Alder", "Birch")
     expect standings([ann, bo], first) == [:inside, :inside]
     expect standings([ann, bo], parallel) == [:outside, :inside]
 
     bo.send(Server.threads.leave(first))
-    office.send(making_rivals(office, "Alder", "Birch"))
+    record_pair(office, "Alder", "Birch")
     erase_pair(office, "Alder", "Birch")
     expect standings([ann, bo], first) == [:inside, :left]
     expect standings([ann, bo], parallel) == [:outside, :inside]
@@ -408,7 +407,7 @@ test "the warnings go by the rivalries alone, and follow them on an open screen 
     expect tab.has_text(css(".door"), join_warning)
     expect tab.texts(css("main")) == other.texts(css("main"))
 
-    office.send(making_rivals(office, "Alder", "Birch"))
+    record_pair(office, "Alder", "Birch")
     expect becomes_true(5s, () => listed_rivals(other) == (["Alder, Lee"], []))
     scenarios.wait(5s)
     tab.click("Join")

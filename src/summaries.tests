@@ -1,7 +1,7 @@
 import test_tabs { open_tab }
 import server/scenarios { TestClient, anonymous, checkpoint, kill, wait }
 import ./helpers/cast { Group, large_group, new_owner, signed_in, tuesday_noon }
-import ./helpers/inbox { ask, round_on, stop_link, summaries_to }
+import ./helpers/inbox { ask, mailed_stop_code, round_on, stop_link, summaries_to }
 import ./helpers/steps { set_choices, start_thread }
 import ./main { play }
 import ./reset
@@ -124,7 +124,7 @@ test "an old link still works, for the mail's owner whoever is signed in, and do
     set_choices(di, :mondays, followed: [:staffing])
     since = checkpoint()
     for _ in 0..2 { expect start_thread(ann) > 0 and ask(di, "di") != "" }
-    code = Text(stop_link("di", since).cut('#').1 else never)
+    code = mailed_stop_code("di", since)
     for wrong in [Text(""), Text(code[1..]), code + "0", code.upper_ascii()] {
       expect anonymous().send(Server.summaries.stop(wrong)) fails _
     }

@@ -4,8 +4,8 @@ import server/scenarios {
   Checkpoint, anonymous, checkpoint, close, kill, listen_at, set_peer, wait, write, write_bytes,
 }
 import ./helpers/cast { Group, id_of, new_owner, signed_in, tuesday_noon }
-import ./helpers/inbox { all_summaries, ask, round_on, stop_link, summaries_to, wait_until }
-import ./helpers/steps { gets_in, join_and_read, making_rivals, reply, set_choices, start_thread }
+import ./helpers/inbox { all_summaries, ask, mailed_stop_code, round_on, summaries_to, wait_until }
+import ./helpers/steps { gets_in, join_and_read, record_pair, reply, set_choices, start_thread }
 import ./main { play }
 import ./people
 import ./summaries
@@ -80,7 +80,7 @@ test "what changes while a slow relay is being given a summary still counts" {
       :no_change => {}
       :disabled => _ = office.send(Server.people.set_disabled(id_of(office, "di"), true))
       :chose_never => set_choices(di, :off)
-      :taken_out => office.send(making_rivals(office, "ann's", "di's"))
+      :taken_out => record_pair(office, "ann's", "di's")
       :reworded => _ = office.send(Server.threads.reword(1, calls.Edit.of("Pay at Alder", "Pay")))
       :answered => reply(ann, 1)
     }
@@ -141,6 +141,6 @@ test "a crash or a fault while sending loses no news, and the link in any mail t
     mailed = all_summaries(since)
     expect mailed.size >= 1 and mailed.all(it => it == "di: New subjects | Weekend pay /1")
     expect ask(di, "di") == ""
-    anonymous().send(Server.summaries.stop(stop_link("di", since).cut('#').1 else never))
+    anonymous().send(Server.summaries.stop(mailed_stop_code("di", since)))
   })
 }

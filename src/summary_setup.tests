@@ -2,11 +2,10 @@ import server/scenarios { Checkpoint, checkpoint, kill, wait }
 import ./helpers/cast { Group, after_opening, large_group, shop_named, signed_in, tuesday_noon }
 import ./helpers/inbox { Day, round_on, stop_link, summaries_to, wait_until }
 import ./helpers/steps {
-  gets_in, join_and_read, making_rivals, reply, rivalry_of, set_choices, start_thread,
+  erase_pair, gets_in, join_and_read, record_pair, reply, set_choices, start_thread,
 }
 import ./main { play }
 import ./people
-import ./rivalries
 import ./threads
 
 with scenarios
@@ -57,9 +56,9 @@ test "a store that's taken out hears nothing of the thread until it's put back (
     di = signed_in("di")
     join_and_read(di, start_thread(ann))
     reply(ann, 1)
-    office.send(making_rivals(office, "Alder", "Dale"))
+    record_pair(office, "Alder", "Dale")
     expect not round_on(:wed).any(it => it.starts_with("di:"))
-    office.send(Server.rivalries.erase(rivalry_of(office, "Alder", "Dale")))
+    erase_pair(office, "Alder", "Dale")
     expect round_on(:thu) == ["di: Replies | Weekend pay (thread 1, 1 unread) /1"]
   })
 }

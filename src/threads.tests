@@ -3,7 +3,9 @@ import tasks
 import test_tabs { css }
 import server/scenarios { TestClient, kill, power_loss }
 import ./helpers/cast { Group, friendly_group, invited, shop_named, small_group }
-import ./helpers/steps { gets_in, making_rivals, rivalry_of, standings, start_thread, words_in }
+import ./helpers/steps {
+  gets_in, making_rivals, record_pair, rivalry_of, standings, start_thread, words_in,
+}
 import ./main { play }
 import ./rivalries
 import ./threads
@@ -78,7 +80,7 @@ test "an erasure that races another rivalry and a Join never leaves a store in w
     Group { office, ann, bo, cy } = friendly_group()
     id = start_thread(ann)
     expect gets_in(bo, id)
-    office.send(making_rivals(office, "Alder", "Birch"))
+    record_pair(office, "Alder", "Birch")
     erasing = Server.rivalries.erase(rivalry_of(office, "Alder", "Birch"))
     changes = [erasing, making_rivals(office, "Alder", "Cedar")]
     simulate(only: [], () => {

@@ -7,7 +7,7 @@ import ../reset
 import ../shops { Details }
 import ../threads
 import ./inbox { mailed_code, wait_until }
-import ./steps { gets_in, join_and_read, making_rivals, start_thread }
+import ./steps { gets_in, join_and_read, record_pair, start_thread }
 
 // Ann owns Alder, Bo owns Birch and Cy owns Cedar, all in Lee.
 pub data Group { office: TestClient, ann: TestClient, bo: TestClient, cy: TestClient }
@@ -15,7 +15,7 @@ pub data Group { office: TestClient, ann: TestClient, bo: TestClient, cy: TestCl
 // Alder and Birch are rivals.
 pub fn small_group() -> Group {
   group = friendly_group()
-  group.office.send(making_rivals(group.office, "Alder", "Birch"))
+  record_pair(group.office, "Alder", "Birch")
   group
 }
 
@@ -70,10 +70,15 @@ pub fn new_owner(name: Str) -> TestClient {
 
 // Returns someone who has accepted an invitation, as a store's owner or else as a coordinator.
 pub fn invited(office: TestClient, name: Str, shop_id: Text?) -> TestClient {
-  (since, email) = (checkpoint(), "{name.lower_ascii()}@example.com")
-  office.send(inviting(name, email, shop_id))
-  anonymous().send(Server.reset.set_password(mailed_code(name, since), "a-password"))
+  anonymous().send(Server.reset.set_password(mail_invitation(office, name, shop_id), "a-password"))
   signed_in(name.lower_ascii())
+}
+
+// Returns the code in the link that they're mailed.
+pub fn mail_invitation(office: TestClient, name: Str, shop_id: Text?) -> Text {
+  since = checkpoint()
+  office.send(inviting(name, "{name.lower_ascii()}@example.com", shop_id))
+  mailed_code(name, since)
 }
 
 pub fn inviting(name: Str, email: Str, shop_id: Text?) -> ExportCall<()> {

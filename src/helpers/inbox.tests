@@ -49,6 +49,11 @@ pub fn stop_link(name: Str, since: Checkpoint) -> Text {
   (body.cut_text("summaries: https://app.example").1 else panic("it has no such link")).trim()
 }
 
+// The code at the end of that address.
+pub fn mailed_stop_code(name: Str, since: Checkpoint) -> Text {
+  Text(stop_link(name, since).cut('#').1 else never)
+}
+
 // All that's mailed from now until 7:01 on that day. None of it may come before 7:00.
 pub fn round_on(weekday: Day) -> List<Text> {
   since = checkpoint()

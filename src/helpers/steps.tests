@@ -7,6 +7,7 @@ import ../access { Standing }
 import ../bookmarks
 import ../posts
 import ../rivalries { ListedRivalry }
+import ../state { PostText }
 import ../summaries { Choices }
 import ../threads
 import ./cast { shop_named }
@@ -26,8 +27,10 @@ pub fn join_and_read(owner: TestClient, id: Int) {
   owner.send(Server.bookmarks.mark_read(id, Int.max_value()))
 }
 
-pub fn reply(owner: TestClient, id: Int, times: Int = 1) {
-  for _ in 0..times { owner.send(Server.posts.reply(id, "Time and a half.")) }
+pub fn reply(owner: TestClient, id: Int, text: Str = "Time and a half.", times: Int = 1) {
+  for _ in 0..times {
+    owner.send(Server.posts.reply(id, PostText.of(text) else never))
+  }
 }
 
 pub fn set_choices(owner: TestClient, frequency: Frequency, followed: [Topic] = Topic.all) {
@@ -41,14 +44,18 @@ pub fn words_in(reader: TestClient, id: Int) -> List<Text>? {
   conversation.posts.map(post => Text(post.text))
 }
 
+pub fn unread_in(reader: TestClient, id: Int) -> Int {
+  reader.send(Server.threads.page(id)).thread.unread
+}
+
 pub fn standings(owners: [TestClient], id: Int) -> List<Standing> {
   owners.map(owner => owner.send(Server.threads.page(id)).thread.standing)
 }
 
 // ## A coordinator, who names each store
 
-pub fn making_rivals(office: TestClient, one: Str, other: Str) -> ExportCall<()> {
-  Server.rivalries.record(shop_named(office, one), shop_named(office, other), "")
+pub fn record_pair(office: TestClient, one: Str, other: Str) {
+  office.send(making_rivals(office, one, other))
 }
 
 pub fn end_pair(office: TestClient, one: Str, other: Str) {
@@ -59,6 +66,12 @@ pub fn erase_pair(office: TestClient, one: Str, other: Str) {
   office.send(Server.rivalries.erase(rivalry_of(office, one, other)))
 }
 
+// The call that `record_pair` makes, for a scene that sends it later or in a race.
+pub fn making_rivals(office: TestClient, one: Str, other: Str) -> ExportCall<()> {
+  Server.rivalries.record(shop_named(office, one), shop_named(office, other), "")
+}
+
+// The pair's row as the coordinator now sees it. `one` has to be the first by name.
 pub fn rivalry_of(office: TestClient, one: Str, other: Str) -> Seen<ListedRivalry> {
   ids = (shop_named(office, one), shop_named(office, other))
   listed = office.send(Server.rivalries.list())
