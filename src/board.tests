@@ -2,6 +2,7 @@ import test_tabs { BrowserTab, css }
 import server/scenarios { wait }
 import ./account { Rivals }
 import ./helpers/cast { Group, shop_named, small_group }
+import ./helpers/screen { is_all_on_screen }
 import ./helpers/steps { gets_in, reply, start_thread }
 import ./main { play }
 import ./people
@@ -122,14 +123,6 @@ test "any kind of space divides a search into words" {
 
 // ## Changing page
 
-// Whether all of an element is on the screen, and clear of the bars.
-fn is_in_view(tab: BrowserTab, target: Str) -> Bool {
-  (box, bar) = (tab.bounding_box(target), tab.bounding_box(css(".shell > header")))
-  nav = tab.bounding_box(css(".shell > header nav"))
-  bottom = if nav.y > bar.y + bar.height { nav.y } else { 800.0 }
-  box.y >= bar.y + bar.height and box.y + box.height <= bottom
-}
-
 fn subject(number: Int) -> Text { css(".subjects .title", text: "Subject {number}") }
 
 fn scroll_down(tab: BrowserTab) {
@@ -147,23 +140,23 @@ test "changing page shows its first subject, and a new subject doesn't scroll (c
     tab.resize(each(390, 1280), 800)
     scroll_down(tab)
     tab.click("Next page")
-    expect is_in_view(tab, subject(55))
+    expect is_all_on_screen(tab, subject(55))
     scroll_down(tab)
     tab.set_network(:late_request(2s), only: "board/list")
     tab.click("Page 1")
     wait(3s)
-    expect is_in_view(tab, subject(80))
+    expect is_all_on_screen(tab, subject(80))
 
     scroll_down(tab)
     _ = start_thread(ann, "Subject 81")
     wait(2s)
-    expect not is_in_view(tab, subject(81)) and is_in_view(tab, subject(57))
+    expect not is_all_on_screen(tab, subject(81)) and is_all_on_screen(tab, subject(57))
 
     // A post brings its subject up from the last page.
     expect gets_in(cy, 1)
     reply(ann, 1)
     wait(2s)
-    expect not is_in_view(tab, subject(1)) and is_in_view(tab, subject(58))
+    expect not is_all_on_screen(tab, subject(1)) and is_all_on_screen(tab, subject(58))
   })
 }
 
@@ -187,7 +180,7 @@ test "every list with pages shows its first row after each change of page" with 
       scroll_down(tab)
       tab.click(button)
       wait(1s)
-      expect tab.texts(first_row) != shown and is_in_view(tab, first_row)
+      expect tab.texts(first_row) != shown and is_all_on_screen(tab, first_row)
     }
   })
 }

@@ -3,7 +3,7 @@ import server/scenarios { TestClient, anonymous, becomes_true, wait }
 import ./board { Filter }
 import ./helpers/cast { Group, small_group }
 import ./helpers/inbox { ask }
-import ./helpers/screen { is_on_screen, sign_in_by_form }
+import ./helpers/screen { is_all_on_screen, is_any_on_screen, post_at, sign_in_by_form }
 import ./helpers/steps { gets_in, join_and_read, reply, start_thread, unread_in }
 import ./main { play }
 import ./threads
@@ -79,7 +79,7 @@ test "a quotation leaves its thread unread until the last post comes on screen (
     tab = cy.open_tab("/threads/2")
     tab.resize(390, 800)
     tab.click(css(".quotation"))
-    expect is_on_screen(tab, 1)
+    expect is_all_on_screen(tab, post_at(1))
     wait(2s)
     tab.back()
     wait(2s)
@@ -87,7 +87,7 @@ test "a quotation leaves its thread unread until the last post comes on screen (
     expect ask(cy, "cy") == "Replies | Weekend pay (thread 1, 60 unread) /1"
 
     tab.click(css(".quotation"))
-    tab.scroll_by(css("#post-1"), 0.0, tab.bounding_box(css("#post-61")).y - 400.0)
+    tab.scroll_by(post_at(1), 0.0, tab.bounding_box(post_at(61)).y - 400.0)
     expect becomes_true(5s, () => unread_in(cy, 1) == 0)
 
     tab.click("Threads")
@@ -95,15 +95,8 @@ test "a quotation leaves its thread unread until the last post comes on screen (
     wait(2s)
     expect unread_in(cy, 1) == 1
     tab.click("Weekend pay")
-    expect becomes_true(5s, () => unread_in(cy, 1) == 0) and not is_on_screen(tab, 62)
+    expect becomes_true(5s, () => unread_in(cy, 1) == 0) and not is_all_on_screen(tab, post_at(62))
   })
-}
-
-// Whether any of a post is between a phone's two bars.
-fn is_showing(tab: BrowserTab, number: Int) -> Bool {
-  post = tab.bounding_box(css("#post-{number}"))
-  (top, bottom) = (tab.bounding_box(css(".shell > header")), tab.bounding_box(css("header nav")))
-  post.y + post.height > top.y + top.height and post.y < bottom.y
 }
 
 // Each way leads to this post of thread 1.
@@ -155,7 +148,7 @@ test "whatever follows a link, its thread is read just when its last post has be
       }
 
       wait(2s)
-      if is_showing(tab, last) { has_seen_last = true }
+      if is_any_on_screen(tab, post_at(last)) { has_seen_last = true }
       expect unread_in(cy, 1) == if has_seen_last { 0 } else { last - 1 }
     }
   })
@@ -172,7 +165,7 @@ test "a link to no post, or one that's pressed inside the thread, holds nothing 
     tab.click(css("#post-2 time"))
     reply(ann, 1)
     wait(2s)
-    expect unread_in(cy, 1) == 0 and not is_showing(tab, 22)
+    expect unread_in(cy, 1) == 0 and not is_any_on_screen(tab, post_at(22))
   })
 }
 

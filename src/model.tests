@@ -8,7 +8,7 @@ import ./bookmarks
 import ./exclusions
 import ./helpers/cast { new_owner, shop_named, signed_in }
 import ./helpers/inbox { ask }
-import ./helpers/screen { listed_rivals }
+import ./helpers/screen { listed_rivals, shown_in }
 import ./helpers/steps { gets_in, reply, set_choices, standings, start_thread, words_in }
 import ./main { play }
 import ./posts
@@ -550,7 +550,7 @@ test "each reader's page has just the words and quotations that a plain model ha
         if not is_inside[id - 1] { continue }
         tab = owners[who].open_tab("/threads/{id}")
         for i, post in threads[id - 1] {
-          shown = tab.texts(css("#post-{i + 1} :is(.words, .quotation > *)")).join(" ")
+          shown = shown_in(tab, i + 1).join(" ")
           expected = if post.lines.is_empty() {
             post.text
           } else {

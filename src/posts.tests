@@ -1,7 +1,7 @@
 import test_tabs { BrowserTab, css }
 import server/scenarios { TestClient, anonymous, becomes_true }
 import ./helpers/cast { Group, friendly_group, id_of, invited, shop_named, small_group }
-import ./helpers/screen { is_on_screen, sign_in_by_form }
+import ./helpers/screen { is_all_on_screen, post_at, sign_in_by_form }
 import ./helpers/steps { gets_in, record_pair, reply, start_thread, words_in }
 import ./main { play }
 import ./people
@@ -221,10 +221,10 @@ test "a link opens its thread at that post, or as usual if there's none (case 7)
     tab = long_thread(60).cy.open_tab("/")
     tab.resize(390, 800)
     tab.visit("/threads/1#post-50")
-    expect is_on_screen(tab, 50) and not is_on_screen(tab, 1)
+    expect is_all_on_screen(tab, post_at(50)) and not is_all_on_screen(tab, post_at(1))
     tab.visit("/")
     tab.visit("/threads/1#post-99")
-    expect is_on_screen(tab, 1) and tab.count(css(".post")) == 60
+    expect is_all_on_screen(tab, post_at(1)) and tab.count(css(".post")) == 60
   })
 }
 
@@ -235,10 +235,10 @@ test "a post's time links to it, and a later reply doesn't scroll back there" wi
     tab.resize(390, 800)
     expect tab.attribute(css("#post-3 .byline a"), "href") == "/threads/1#post-3"
     tab.click(css("#post-3 time"))
-    expect tab.address() == "/threads/1#post-3" and is_on_screen(tab, 3)
+    expect tab.address() == "/threads/1#post-3" and is_all_on_screen(tab, post_at(3))
     tab.type("Your reply", "Thanks")
     tab.click("Post reply")
-    expect tab.count(css(".post")) == 21 and not is_on_screen(tab, 3)
+    expect tab.count(css(".post")) == 21 and not is_all_on_screen(tab, post_at(3))
   })
 }
 
@@ -251,6 +251,6 @@ test "a link that's opened before signing in or joining still leads to its post"
     tab.resize(390, 800)
     sign_in_by_form(tab, "cy", "a-password")
     if has_left { tab.click("Join again") }
-    expect is_on_screen(tab, 12)
+    expect is_all_on_screen(tab, post_at(12))
   })
 }

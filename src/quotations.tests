@@ -3,7 +3,7 @@ import test_tabs { BrowserTab, css }
 import server/scenarios { TestClient, becomes_true, move_clock, wait }
 import ./board { Filter }
 import ./helpers/cast { Group, small_group }
-import ./helpers/screen { is_on_screen }
+import ./helpers/screen { is_all_on_screen, post_at, shown_in }
 import ./helpers/steps { erase_pair, gets_in, record_pair, reply, start_thread, words_in }
 import ./main { play }
 import ./posts
@@ -124,11 +124,6 @@ test "the link to any post is read back" (thread_id: Size, number: Size) {
 
 // ## On the page
 
-// What a post shows, in order: its own words, and each quotation's source, words and origin.
-fn shown(tab: BrowserTab, number: Int) -> List<Text> {
-  tab.texts(css("#post-{number} :is(.words, .quotation > *)"))
-}
-
 const by_ann = "Ann · Alder · Mar 1, 2027"
 
 test "a quotation follows an edit, and the post that has it keeps its link (case 2)"
@@ -138,18 +133,18 @@ test "a quotation follows an edit, and the post that has it keeps its link (case
     move_clock(48h)
     reply(cy, 1, "Before\n{first}\nAfter")
     tab = cy.open_tab("/threads/1")
-    expect shown(tab, 2) == ["Before", by_ann, answer, "After"]
+    expect shown_in(tab, 2) == ["Before", by_ann, answer, "After"]
 
     _ = ann.send(Server.posts.correct(1, 1, Edit.of(answer, "We pay double.")))
     edited = ["Before", "{by_ann} · edited", "We pay double.", "After"]
-    expect becomes_true(5s, () => shown(tab, 2) == edited)
+    expect becomes_true(5s, () => shown_in(tab, 2) == edited)
     expect tab.texts(css("#post-2 .byline small")) == ["now"]
     wait(1s)
     tab.click("Edit post 2")
     expect tab.value("Your post") == "Before\n{first}\nAfter"
     tab.type("Your post", "Never mind")
     tab.click("Save")
-    expect shown(tab, 2) == ["Never mind"] and shown(tab, 1) == ["We pay double."]
+    expect shown_in(tab, 2) == ["Never mind"] and shown_in(tab, 1) == ["We pay double."]
   })
 }
 
@@ -161,12 +156,12 @@ test "a quotation from another thread has its title, and is neither read nor sea
     reply(ann, 2, "https://app.example{first}")
     (anns, cys) = (ann.open_tab("/threads/2"), cy.open_tab("/threads/2"))
     origin = "From Weekend pay. Only that thread's stores see this quotation."
-    for tab in [anns, cys] { expect shown(tab, 2) == [by_ann, answer, origin] }
+    for tab in [anns, cys] { expect shown_in(tab, 2) == [by_ann, answer, origin] }
 
     found = cy.send(Server.board.list(Filter { search: "half" }, 1)).subjects
     expect found.map(it => "{it.title}: {it.threads[0].unread}") == ["Weekend pay: 1"]
     cys.click(css(".quotation"))
-    expect cys.address() == first and shown(cys, 1) == [answer]
+    expect cys.address() == first and shown_in(cys, 1) == [answer]
   })
 }
 
@@ -177,7 +172,7 @@ test "a quotation has a post's first 300 characters (case 4)" with test_tabs {
 
     reply(cy, 1, "/threads/1#post-2\n/threads/1#post-3")
     hammers = "🔨".repeat(300)
-    expect shown(cy.open_tab("/threads/1"), 4) == [by_ann, hammers, by_ann, "{hammers}…"]
+    expect shown_in(cy.open_tab("/threads/1"), 4) == [by_ann, hammers, by_ann, "{hammers}…"]
   })
 }
 
@@ -188,8 +183,8 @@ test "other links stay as typed, and so does a sixth (case 5)" with test_tabs {
     reply(cy, 1, others.join("\n"))
     reply(cy, 1, [first; 6].join("\n"))
     tab = cy.open_tab("/threads/1")
-    expect shown(tab, 2) == [others.join(" ")]
-    expect shown(tab, 3).join("|") == "{by_ann}|{answer}|".repeat(5) + first
+    expect shown_in(tab, 2) == [others.join(" ")]
+    expect shown_in(tab, 3).join("|") == "{by_ann}|{answer}|".repeat(5) + first
   })
 }
 
@@ -200,11 +195,11 @@ test "a link within a quotation stays as typed, even in a post that quotes itsel
     reply(cy, 1, first)
     reply(ann, 1, "/threads/1#post-2")
     tab = ann.open_tab("/threads/1")
-    expect shown(tab, 3) == ["Cy · Cedar · Mar 1, 2027", first]
+    expect shown_in(tab, 3) == ["Cy · Cedar · Mar 1, 2027", first]
     tab.click("Edit post 1")
     tab.type("Your post", first)
     tab.click("Save")
-    expect shown(tab, 1) == ["{by_ann} · edited", first]
+    expect shown_in(tab, 1) == ["{by_ann} · edited", first]
   })
 }
 
@@ -216,7 +211,7 @@ test "a quotation turns back into its link as soon as the reader's store is take
     tab = cy.open_tab("/threads/2")
     expect tab.is_visible(answer)
     record_pair(office, "Alder", "Cedar")
-    expect becomes_true(5s, () => shown(tab, 2) == [first])
+    expect becomes_true(5s, () => shown_in(tab, 2) == [first])
   })
 }
 
@@ -234,7 +229,7 @@ test "pressing a quotation scrolls to its post each time, from any thread" with 
     for _ in 0..3 {
       wait(1s)
       tab.click(css(".quotation"))
-      expect tab.address() == "/threads/1#post-12" and is_on_screen(tab, 12)
+      expect tab.address() == "/threads/1#post-12" and is_all_on_screen(tab, post_at(12))
     }
   })
 }
@@ -260,7 +255,7 @@ test "Quote adds a post's link below what's typed, and both then see it quoted (
     expect cys.value("Your reply") == "We do too.\n{first}\n" and cys.is_focused("Your reply")
     cys.click("Post reply")
     for tab in [anns, cys] {
-      expect becomes_true(5s, () => shown(tab, 2) == ["We do too.", by_ann, answer])
+      expect becomes_true(5s, () => shown_in(tab, 2) == ["We do too.", by_ann, answer])
     }
 
     expect words_in(ann, 1) == some([answer, "We do too.\n{first}\n"])
