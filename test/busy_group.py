@@ -5,67 +5,28 @@ The scenes run on a simulated clock. This shows the same race on real cores, and
 stays quick once there are years of threads, whatever is searched for.
 """
 import concurrent.futures
-import http.client
-import json
-import os
+import itertools
 import re
-import subprocess
 import tempfile
 import time
 
+from built_server import PORT, accept, add_owner, running, wait_for
+
 OWNERS, THREADS, REPLIES = 8, 1000, 10
-PORT, PASSWORD = int(os.environ["PORT"]), "a-long-password"
 
 
-class Client:
-    def __init__(self, email=None):
-        self.headers = {"content-type": "application/json", "origin": f"http://127.0.0.1:{PORT}"}
-        self.connection = http.client.HTTPConnection("127.0.0.1", PORT, timeout=60)
-        if email:
-            self.call("account/sign_in", email=email, password=PASSWORD)
-
-    def send(self, export, **arguments):
-        self.connection.request("POST", f"/_calls/{export}", json.dumps(arguments), self.headers)
-        reply = self.connection.getresponse()
-        return reply, reply.read()
-
-    def call(self, export, **arguments):
-        reply, body = self.send(export, **arguments)
-        assert reply.status == 200, (export, reply.status, body)
-        if cookie := reply.getheader("set-cookie"):
-            self.headers["cookie"] = cookie.split(";")[0]
-        return json.loads(body)
+def printed_codes(log_path):
+    """Gives the code in each invitation that the server prints, waiting for each in turn."""
+    for number in itertools.count():
+        yield wait_for(lambda: re.findall(r"/reset#([\w.-]+)", open(log_path).read())[number:])[0]
 
 
-def wait_for(find):
-    for _ in range(300):
-        try:
-            if found := find():
-                return found
-        except ConnectionError:
-            pass
-        time.sleep(0.1)
-    raise TimeoutError
-
-
-def add_owner(office, log_path, number, rival_ids):
-    details = {"name": f"Store {number}", "town": "Lee"}
-    shop_id = office.call("shops/add", details=details, rival_ids=rival_ids)
-    email = f"owner{number}@example.com"
-    office.call("people/invite_owner", shop_id=shop_id, name=f"Owner {number}", email=email)
-    codes = wait_for(lambda: re.findall(r"/reset#([\w.-]+)", open(log_path).read())[number:])
-    Client().call("reset/set_password", code=codes[0], password=PASSWORD)
-    return shop_id, Client(email)
-
-
-def play(log_path):
-    office = wait_for(lambda: Client("admin@example.com"))
-
+def play(office, next_code):
     # Owner 0 has no rivals, and all the others compete with one another.
-    host_id, host = add_owner(office, log_path, 0, [])
+    host_id, host = add_owner(office, next_code, 0, [])
     rival_ids, rivals = [], []
     for number in range(1, OWNERS):
-        shop_id, owner = add_owner(office, log_path, number, rival_ids)
+        shop_id, owner = add_owner(office, next_code, number, rival_ids)
         rival_ids.append(shop_id)
         rivals.append(owner)
 
@@ -93,7 +54,7 @@ def play(log_path):
     try_costly_searches(host)
     quote_long_posts(host, rivals[0])
     list_former_rivals(office, host, host_id)
-    disable_busy_coordinator(office, log_path, host_id)
+    disable_busy_coordinator(office, next_code, host_id)
 
 
 def undo_mistakes(office, host, host_id, rival_ids):
@@ -173,11 +134,9 @@ def list_former_rivals(office, host, host_id):
     assert (len(rivals["present"]), len(rivals["former"])) == (0, 500)
 
 
-def disable_busy_coordinator(office, log_path, shop_id):
+def disable_busy_coordinator(office, next_code, shop_id):
     office.call("people/invite_coordinator", name="Max", email="max@example.com")
-    codes = wait_for(lambda: re.findall(r"/reset#([\w.-]+)", open(log_path).read())[OWNERS:])
-    Client().call("reset/set_password", code=codes[0], password=PASSWORD)
-    busy, before = Client("max@example.com"), office.call("people/list")
+    busy, before = accept("max@example.com", next_code()), office.call("people/list")
     emails = sorted(f"guest{number}@example.com" for number in range(1000))
     for email in emails:
         busy.call("people/invite_owner", shop_id=shop_id, name="Guest", email=email)
@@ -191,18 +150,6 @@ def disable_busy_coordinator(office, log_path, shop_id):
 
 
 if __name__ == "__main__":
-    with tempfile.TemporaryDirectory() as folder:
-        log_path = f"{folder}/log"
-        settings = os.environ | {
-            "DATA": f"{folder}/data",
-            "SMTP": "log",
-            "ADMIN_EMAIL": "admin@example.com",
-            "ADMIN_PASSWORD": PASSWORD,
-        }
-        with open(log_path, "w") as log:
-            server = subprocess.Popen([os.environ["PROGRAM"]], env=settings, stdout=log, stderr=log)
-        try:
-            play(log_path)
-        finally:
-            server.terminate()
-            server.wait()
+    with tempfile.NamedTemporaryFile() as log, running(log, SMTP="log") as office:
+        codes = printed_codes(log.name)
+        play(office, lambda: next(codes))

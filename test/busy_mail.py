@@ -7,15 +7,13 @@ when they all ask together and everything is news.
 import concurrent.futures
 import email
 import email.policy
-import os
 import re
 import socketserver
 import subprocess
-import tempfile
 import threading
 import time
 
-from busy_group import PASSWORD, Client, wait_for
+from built_server import Client, add_owner, running, wait_for
 
 OWNERS, SUBJECTS, TITLE = 60, 1000, "🔨" * 120
 inbox = []
@@ -40,23 +38,14 @@ class Relay(socketserver.StreamRequestHandler):
             text += line.removeprefix(b".")
 
 
-def add_owner(office, number, rival_ids):
-    details = {"name": f"Store {number}", "town": "Lee"}
-    shop_id = office.call("shops/add", details=details, rival_ids=rival_ids)
-    address = f"owner{number}@example.com"
-    office.call("people/invite_owner", shop_id=shop_id, name=f"Owner {number}", email=address)
-    code = re.search(r"/reset#(\S+)", wait_for(lambda: inbox).pop().get_content())[1]
-    Client().call("reset/set_password", code=code, password=PASSWORD)
-    owner = Client(address)
-    owner.connection.close()  # It would be idle for long, and the next call opens another.
-    return shop_id, owner
+def next_code():
+    return re.search(r"/reset#(\S+)", wait_for(lambda: inbox).pop().get_content())[1]
 
 
-def fill_forum():
-    office = wait_for(lambda: Client("admin@example.com"))
-    host_id, host = add_owner(office, 0, [])
-    _, rival = add_owner(office, 1, [host_id])
-    guests = [add_owner(office, number, [])[1] for number in range(2, OWNERS)]
+def fill_forum(office):
+    host_id, host = add_owner(office, next_code, 0, [])
+    _, rival = add_owner(office, next_code, 1, [host_id])
+    guests = [add_owner(office, next_code, number, [])[1] for number in range(2, OWNERS)]
 
     for number in range(SUBJECTS):
         id = host.call("threads/start", title=TITLE, topic="staffing", text="Secret")
@@ -103,21 +92,13 @@ if __name__ == "__main__":
     socketserver.ThreadingTCPServer.request_queue_size = 64
     relay = socketserver.ThreadingTCPServer(("127.0.0.1", 0), Relay)
     threading.Thread(target=relay.serve_forever, daemon=True).start()
-    with tempfile.TemporaryDirectory() as folder:
-        settings = os.environ | {
-            "DATA": f"{folder}/data",
-            "SMTP": f"127.0.0.1:{relay.server_address[1]}",
-            "MAIL_FROM": "app@example.com",
-            "SITE_URL": "https://app.example",
-            "ADMIN_EMAIL": "admin@example.com",
-            "ADMIN_PASSWORD": PASSWORD,
-            "SUMMARY_HOUR": str((time.gmtime().tm_hour + 12) % 24),  # so that no round comes
-        }
-        server = subprocess.Popen([os.environ["PROGRAM"]], env=settings, stderr=subprocess.DEVNULL)
-        try:
-            owners = fill_forum()
-            ask_together(owners)
-            check_mail(owners[0])
-        finally:
-            server.terminate()
-            server.wait()
+    with running(
+        subprocess.DEVNULL,
+        SMTP=f"127.0.0.1:{relay.server_address[1]}",
+        MAIL_FROM="app@example.com",
+        SITE_URL="https://app.example",
+        SUMMARY_HOUR=str((time.gmtime().tm_hour + 12) % 24),  # so that no round comes
+    ) as office:
+        owners = fill_forum(office)
+        ask_together(owners)
+        check_mail(owners[0])
