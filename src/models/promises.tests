@@ -9,9 +9,8 @@ import ./admissions { Model, Recording, Step, Who, shop_names, take_step }
 
 // The stores whose pair with this one is among those recordings, as a screen names them.
 fn rivals_by(recordings: [Recording], who: Who) -> List<Text> {
-  others = [0, 1, 2].filter(other => other != who)
-  others
-    .filter(other => recordings.any(it => it.pair == 3 - who - other))
+  [0, 1, 2]
+    .filter(other => recordings.any(it => it.pair.is_between(who, other)))
     .map(other => "{shop_names[other]}'s, Lee")
 }
 
@@ -38,8 +37,10 @@ test "no screen promises to keep out a store that would be let in" (
   set_time_limit(10m)
 
   // This leaves a store that's shut out, one that has left and one that's asked for advice.
-  var story: List<Step> = [:start(0), :record(2), :join(1, 1), :start_parallel(1, 1), :leave(1, 1)]
-  if has_ended { story.push(:end(2)) }
+  var story: List<Step> = [
+    :start(0), :record(:a_and_b), :join(1, 1), :start_parallel(1, 1), :leave(1, 1),
+  ]
+  if has_ended { story.push(:end(:a_and_b)) }
   story.extend(steps)
 
   play(() => {
@@ -53,7 +54,7 @@ test "no screen promises to keep out a store that would be let in" (
       tab = owners[who].open_tab("/threads/new")
       for i, room in model.rooms {
         tab.visit("/threads/{i + 1}")
-        if room.inside[who] { tab.click("Leave thread") }
+        if room.is_inside(who) { tab.click("Leave thread") }
         check_promises(tab, not former.is_empty())
       }
 

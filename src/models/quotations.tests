@@ -8,17 +8,20 @@ import ../helpers/steps { reply }
 import ../main { play }
 import ../posts
 import ../state
-import ./admissions { Model, Step, Which, Who, shop_names, take_step }
+import ./admissions { Model, Step, Who, shop_names, take_step }
 
-// A line of a post. A link is to one of the first two threads, and its post may not be there.
+// Posts and links are in the first two threads. A link's post may not be there.
+type ThreadId = Int where 1 <= it <= 2
 type Number = Int where 1 <= it <= 3
-type Typed = short | long | blank | link(Which, Number, Bool) | in_sentence | elsewhere
+
+// A line of a post. A link's Bool says whether it has the site's address in front.
+type Typed = short | long | blank | link(ThreadId, Number, Bool) | in_sentence | elsewhere
 
 type Writing =
   | step(Step)
-  | reply(Who, Which, [Typed; 8])
-  | six_links(Who, Which, [(Which, Number); 6])
-  | edit_last(Which, [Typed; 2])
+  | reply(Who, ThreadId, [Typed; 8])
+  | six_links(Who, ThreadId, [(ThreadId, Number); 6])
+  | edit_last(ThreadId, [Typed; 2])
 
 data Written { author: Who, lines: List<Typed>, text: Text, is_edited: Bool = false }
 
@@ -72,7 +75,7 @@ test "each reader's page has just the words and quotations that a plain model ha
     var model = Model {}, threads = List<List<Written>>()
 
     // The first two are rivals, and the third is in both of their threads.
-    opening: List<Step> = [:record(2), :start(0), :start(1), :join(2, 1), :join(2, 2)]
+    opening: List<Step> = [:record(:a_and_b), :start(0), :start(1), :join(2, 1), :join(2, 2)]
     for step in opening { take_step(edit model, office, owners, step) }
 
     for author in 0..2 {
@@ -82,7 +85,7 @@ test "each reader's page has just the words and quotations that a plain model ha
     for writing in story { write(edit model, edit threads, office, owners, writing) }
 
     for who in 0..3 {
-      is_inside = model.rooms.map(room => room.inside[who])
+      is_inside = model.rooms.map(room => room.is_inside(who))
       for id in 1..=2 {
         if not is_inside[id - 1] { continue }
         tab = owners[who].open_tab("/threads/{id}")
@@ -114,7 +117,7 @@ fn write(
     :step(step) => take_step(edit model, office, owners, step)
     :reply(author, id, lines) => {
       text = state.PostText.of(lines.map(it => it.text()).join("\n")) else return
-      if not model.rooms[id - 1].inside[author] { return }
+      if not model.rooms[id - 1].is_inside(author) { return }
       reply(owners[author], id, text)
       threads[id - 1].push(Written { author, lines: lines.map(it => it), text })
     }
@@ -128,7 +131,7 @@ fn write(
       number = threads[id - 1].size
       edit post = threads[id - 1][number - 1]
       text = state.PostText.of(lines.map(it => it.text()).join("\n")) else return
-      if not model.rooms[id - 1].inside[post.author] or text == post.text { return }
+      if not model.rooms[id - 1].is_inside(post.author) or text == post.text { return }
       was = state.PostText.of(post.text) else never
       _ = owners[post.author].send(Server.posts.correct(id, number, Edit.of(was, text)))
       post = Written { author: post.author, lines: lines.map(it => it), text, is_edited: true }

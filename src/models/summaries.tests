@@ -35,15 +35,15 @@ fn NewsModel.is_request(self, who: Who, i: Int) -> Bool {
   room = @model.rooms[i]
   room.subject != i + 1
     and @week - @talks[i].opening.at.0 < 2
-    and @model.rooms.any(other => other.subject == room.subject and other.inside[who])
-    and not (room.ever[who] or room.refused[who] or @talks[i].declined_by.has(who))
+    and @model.is_inside_subject(who, room.subject)
+    and not (room.has_tried(who) or @talks[i].declined_by.has(who))
 }
 
 fn NewsModel.summary(edit self, who: Who) -> Text {
   var found = List<(Text, (Int, Int), Text)>()
   for i, room in copy @model.rooms {
     siblings = @model.rooms.filter(other => other.subject == room.subject)
-    is_untried = room.subject == i + 1 and not siblings.any(it => it.ever[who] or it.refused[who])
+    is_untried = room.subject == i + 1 and not siblings.any(it => it.has_tried(who))
     if (@is_request(who, i) or is_untried) and @talks[i].opening.cover(who, @week) {
       heading = if is_untried { "New subjects" } else { "Advice wanted" }
       found.push((heading, @talks[i].opening.at, "Weekend pay /{i + 1}"))
@@ -51,7 +51,7 @@ fn NewsModel.summary(edit self, who: Who) -> Text {
 
     var unread = 0, newest: (Int, Int)? = none
     for edit post in @talks[i].posts {
-      if not room.inside[who] or post.seen_by.has(who) { continue }
+      if not room.is_inside(who) or post.seen_by.has(who) { continue }
       unread += 1
       if post.item.cover(who, @week) { newest = post.item.at }
     }
@@ -75,7 +75,9 @@ fn NewsModel.summary(edit self, who: Who) -> Text {
 test "requests and summaries are just as a plain model has them" (events: [Event; 24])
     with scenarios {
   set_time_limit(10m)
-  opening: List<Step> = [:record(2), :start(1), :join(2, 1), :join(0, 1), :start_parallel(0, 1)]
+  opening: List<Step> = [
+    :record(:a_and_b), :start(1), :join(2, 1), :join(0, 1), :start_parallel(0, 1),
+  ]
   story = opening.map(step => Event.step(step))
     + List.filled_by(events.size, i => events[i])
     + [Event.ask(0), Event.ask(1), Event.ask(2)]
@@ -111,20 +113,20 @@ fn take_event(
       room = forum.model.rooms.get(forum.talks.size) else return
       first = Said {
         item: Item { at },
-        seen_by: [room.inside.find(true) else panic("its starter is inside")],
+        seen_by: [room.places.find_where(it => it.is_inside) else panic("its starter is inside")],
       }
 
       forum.talks.push(Talk { opening: Item { at }, posts: [first] })
     }
     :reply(who, which) => {
       i = forum.talks.size - which
-      if not forum.model.rooms[i].inside[who] { return }
+      if not forum.model.rooms[i].is_inside(who) { return }
       reply(owners[who], i + 1)
       forum.talks[i].posts.push(Said { item: Item { at }, seen_by: [who] })
     }
     :read(who, which) => {
       i = forum.talks.size - which
-      if not forum.model.rooms[i].inside[who] { return }
+      if not forum.model.rooms[i].is_inside(who) { return }
       owners[who].send(Server.bookmarks.mark_read(i + 1, forum.talks[i].posts.size))
       for edit post in forum.talks[i].posts { post.seen_by.push(who) }
     }
