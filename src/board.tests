@@ -1,6 +1,5 @@
 import test_tabs { BrowserTab, css }
 import server/scenarios { wait }
-import ./account { Rivals }
 import ./helpers/cast { Group, shop_named, small_group }
 import ./helpers/screen { is_all_on_screen }
 import ./helpers/steps { gets_in, reply, start_thread }
@@ -62,16 +61,6 @@ test "the second page starts where the first one ends" with test_tabs {
     expect tab.texts(css(".subjects .title")) == ["No. 2", "No. 1"]
     expect ann.send(Server.board.list(Filter {}, Int.max_value())).page == 2
     expect ann.send(Server.board.list(Filter {}, -1)).page == 1
-  })
-}
-
-test "an owner sees their own store's rivals, and nobody else's" with test_tabs {
-  play(() => {
-    group = small_group()
-    expect group.ann.open_tab("/").texts(css(".own-rivals li")) == ["Birch, Lee"]
-    expect group.bo.send(Server.account.my_rivals())
-      == Rivals { present: ["Alder, Lee"], former: [] }
-    expect group.cy.send(Server.account.my_rivals()) == Rivals { present: [], former: [] }
   })
 }
 

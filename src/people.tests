@@ -299,27 +299,6 @@ test "an invitation is withdrawn even if it was disabled, has expired or is yet 
   })
 }
 
-test "a long list of withdrawn addresses stays on a phone's screen, clear of its nav"
-    with test_tabs {
-  set_time_limit(2m)
-  play(() => {
-    olga = signed_in("admin")
-    max = invited(olga, "Max", none)
-    for i in 0..40 {
-      max.send(inviting("Zed", "{"w".repeat(60)}{i}@example.com", none))
-    }
-
-    tab = olga.open_tab("/people")
-    tab.resize(390, 800)
-    tab.click("Disable max@example.com")
-    scenarios.wait(1s)
-    (toast, nav) = (tab.bounding_box(css(".toast")), tab.bounding_box(css("header nav")))
-    expect toast.y >= 0.0 and toast.y + toast.height <= nav.y
-    expect not tab.overflows_horizontally(css(".toast"))
-    expect tab.texts(css(".toast"))[0].bytes.count(it => it == '@') == 40
-  })
-}
-
 // Sender 0 is never disabled. Guest 0 is invited as a coordinator, and the others as owners.
 const senders = ["admin", "max", "nia"]
 type Sender = Int where 0 <= it <= 2

@@ -1,11 +1,10 @@
 import test_tabs { BrowserTab, css }
 import server/scenarios { TestClient, anonymous, becomes_true }
-import ./helpers/cast { Group, friendly_group, id_of, invited, shop_named, small_group }
+import ./helpers/cast { Group, id_of, invited, shop_named, small_group }
 import ./helpers/screen { is_all_on_screen, post_at, sign_in_by_form }
-import ./helpers/steps { gets_in, record_pair, reply, start_thread, words_in }
+import ./helpers/steps { gets_in, reply, start_thread, words_in }
 import ./main { play }
 import ./people
-import ./shops { Details }
 import ./threads
 
 with scenarios
@@ -42,20 +41,6 @@ test "an owner joins, reads and replies, and the others see it without reloading
   })
 }
 
-test "a rival whose Join arrives a moment late is told why they're shut out" with test_tabs {
-  play(() => {
-    Group { ann, bo, cy, .. } = small_group()
-    address = "/threads/{start_thread(cy)}"
-    (anns, bos) = (ann.open_tab(address), bo.open_tab(address, browser: "bo"))
-    bos.set_network(:late_request(2s))
-    bos.click("Join")
-    anns.click("Join")
-    expect anns.is_visible("What do you pay?")
-    expect becomes_true(10s, () => bos.is_visible("A rival got here first"))
-    expect not bos.has_text(css("main"), "Alder") and bos.count(css(".words")) == 0
-  })
-}
-
 test "nobody outside can read, write or leave: a stranger, a rival, a leaver or a coordinator" {
   play(() => {
     Group { office, ann, bo, cy } = small_group()
@@ -83,22 +68,6 @@ test "a store's owners share its seat, and its rival's partner is shut out too" 
   })
 }
 
-test "a new rivalry takes both stores out of a thread that they share, and no other"
-    with test_tabs {
-  play(() => {
-    Group { office, ann, bo, cy } = small_group()
-    (shared, other) = (start_thread(bo), start_thread(ann))
-    expect gets_in(cy, shared) and gets_in(cy, other)
-    tab = cy.open_tab("/threads/{shared}")
-    record_pair(office, "Cedar", "Birch")
-
-    expect becomes_true(5s, () => tab.is_visible("This thread is now closed to your store"))
-    expect words_in(bo, shared) is none and words_in(cy, shared) is none
-    expect not gets_in(bo, shared) and not gets_in(cy, shared)
-    expect words_in(cy, other) is not none
-  })
-}
-
 test "a reply is posted once, whatever the network does" with test_tabs {
   play(() => {
     ann = small_group().ann
@@ -120,26 +89,6 @@ test "a post that's too long is explained, and what was typed stays" with test_t
     tab.click("Post reply")
     expect tab.is_visible("Write something, in up to 5,000 characters.")
     expect tab.value("Your reply") == essay
-  })
-}
-
-test "a store's name of 80 letters stays within its post, and the time can be seen" with test_tabs {
-  play(() => {
-    Group { office, cy, .. } = friendly_group()
-    (was, renamed) =
-      (Details { name: "Cedar", town: "Lee" }, Details { name: "W".repeat(80), town: "Lee" })
-    _ = office.send(Server.shops.update(shop_named(office, "Cedar"), Edit.of(was, renamed)))
-    tab = cy.open_tab("/threads/{start_thread(cy)}")
-    tab.resize(each(1280, 390), 800)
-    expect tab.texts(css(".byline span")) == [renamed.name]
-
-    post = tab.bounding_box(css(".post"))
-    (name, time) = (tab.bounding_box(css(".byline span")), tab.bounding_box(css(".byline small")))
-    for box in [name, time] {
-      expect post.x <= box.x and box.x + box.width <= post.x + post.width
-    }
-
-    expect not name.overlaps(time) and not tab.overflows_horizontally(css(".post"))
   })
 }
 

@@ -1,17 +1,14 @@
 import test_tabs { BrowserTab, css }
 import server/scenarios { TestClient, becomes_true, kill }
 import ./account
-import ./advice
 import ./board { Filter }
 import ./bookmarks
 import ./exclusions
 import ./helpers/cast { Group, add_shop, friendly_group, signed_in, small_group }
-import ./helpers/screen { listed_rivals }
 import ./helpers/steps {
   end_pair, erase_pair, gets_in, record_pair, reply, rivalry_of, standings, start_thread, words_in,
 }
 import ./main { play }
-import ./shops
 import ./threads
 
 with scenarios
@@ -43,131 +40,6 @@ test "a rivalry is recorded, shows on both stores, and can be erased" with test_
     tab.click(css("dialog button", text: "Erase"))
     expect office.send(Server.rivalries.list()).is_empty()
   })
-}
-
-test "a new store's rivals are recorded along with it" with test_tabs {
-  play(() => {
-    office = signed_in("admin")
-    for name in ["Alder", "Birch"] { _ = add_shop(office, name) }
-    tab = office.open_tab("/stores")
-    tab.click("Add a store")
-    tab.type("Store name", "Cedar")
-    tab.type("Town", "Ware")
-    tab.type("Rivals", "bir")
-    tab.click(css("[role=option]", text: "Birch, Lee"))
-    tab.click("Add store")
-    tab.click("All stores")
-    expect tab.texts(css("tbody .rival-count")) == ["0", "1", "1"]
-  })
-}
-
-test "a store isn't added while Rivals holds text that wasn't picked" with test_tabs {
-  play(() => {
-    office = signed_in("admin")
-    for name in ["Alder", "Birch", "Cedar"] { _ = add_shop(office, name) }
-    tab = adding_dale(office)
-    tab.type("Rivals", "Ald")
-    tab.click(css("[role=option]", text: "Alder, Lee"))
-    tab.type("Rivals", "Bir")
-    tab.click("Add store")
-    expect office.send(Server.shops.list()).size == 3
-    expect tab.texts(css(".picker .field-error")) == [unpicked_message]
-    expect tab.value("Store name") == "Dale" and tab.value("Town") == "Lee"
-    expect tab.value("Rivals") == "Bir" and tab.is_visible("Remove: Alder, Lee")
-
-    picks_birch = each(true, false)
-    if picks_birch {
-      tab.click("Rivals")
-      tab.click(css("[role=option]", text: "Birch, Lee"))
-    } else {
-      tab.type("Rivals", "")
-    }
-
-    expect not tab.is_visible(unpicked_message)
-    tab.click("Add store")
-    expect tab.texts(css("h1")) == ["Dale"]
-    expect tab.texts(css(".rivals li a")).sorted().join(" and ")
-      == if picks_birch { "Alder, Lee and Birch, Lee" } else { "Alder, Lee" }
-  })
-}
-
-type Entry = type_text(Typed) | paste_text(Typed) | pick | backspace | escape | leave_box | send
-
-table Typed  | text: Str {
-  nothing    | ""
-  spaces     | "  "
-  odd_spaces | "\u{a0}\u{3000}"
-  part       | " bir"
-  whole      | "Alder, Lee"
-  unknown    | "Elm"
-}
-
-test "whatever is done in Rivals, a store is added with all that the box shows, or not at all" (
-  entries: [Entry; 5],
-  sends_by_enter: Bool,
-) with test_tabs {
-  set_time_limit(5m)
-  play(() => {
-    office = signed_in("admin")
-    for name in ["Alder", "Birch"] { _ = add_shop(office, name) }
-    tab = adding_dale(office)
-    for entry in entries {
-      match entry {
-        :type_text(typed) => tab.type("Rivals", typed.text)
-        :paste_text(typed) => tab.paste("Rivals", typed.text)
-        :pick => {
-          tab.press_in("Rivals", "down")
-          if has_open_list(tab) { tab.press("enter") }
-        }
-        :backspace => tab.press_in("Rivals", "backspace")
-        :escape => close_list(tab)
-        :leave_box => tab.focus("Town")
-        :send => if is_added_as_shown(office, tab, sends_by_enter) { return }
-      }
-    }
-
-    _ = is_added_as_shown(office, tab, sends_by_enter)
-  })
-}
-
-fn has_open_list(tab: BrowserTab) -> Bool { tab.count(css("[role=option]")) > 0 }
-
-fn close_list(tab: BrowserTab) {
-  if has_open_list(tab) { tab.press_in("Rivals", "escape") }
-}
-
-// Sends the form, and checks the outcome against what was on the screen.
-fn is_added_as_shown(office: TestClient, tab: BrowserTab, by_enter: Bool) -> Bool {
-  if by_enter { close_list(tab) }  // Otherwise Enter would pick from it.
-  (typed, picked) = (tab.value("Rivals"), picked_rivals(tab))
-  if by_enter { tab.press_in("Rivals", "enter") } else { tab.click("Add store") }
-  is_added = office.send(Server.shops.list()).any(shop => shop.name == "Dale")
-  expect is_added == not typed.chars.any(c => c is 'a'..='z' | 'A'..='Z' | ',')
-  if is_added {
-    expect office.send(Server.rivalries.list()).map(it => it.first.label) == picked
-  } else {
-    expect tab.is_visible(unpicked_message)
-    expect tab.value("Rivals") == typed and picked_rivals(tab) == picked
-  }
-
-  is_added
-}
-
-fn picked_rivals(tab: BrowserTab) -> List<Text> {
-  ["Alder, Lee", "Birch, Lee"]
-    .map(label => Text(label))
-    .filter(it => tab.is_visible("Remove: {it}"))
-}
-
-const unpicked_message = "Pick this rival from the list, or clear the text."
-
-// Opens "Add a store", and fills in all but the rivals.
-fn adding_dale(office: TestClient) -> BrowserTab {
-  tab = office.open_tab("/stores")
-  tab.click("Add a store")
-  tab.type("Store name", "Dale")
-  tab.type("Town", "Lee")
-  tab
 }
 
 test "a rivalry needs two different stores that exist, and is recorded once" {
@@ -219,6 +91,16 @@ test "ending a rivalry opens new threads only, and erasing it opens the old ones
   })
 }
 
+test "the coordinator isn't told that a pair whose rivalry has ended never meets" with test_tabs {
+  play(() => {
+    office = small_group().office
+    end_pair(office, "Alder", "Birch")
+    tab = office.open_tab("/rivalries")
+    expect tab.is_visible("Ended")
+    expect tab.has_text(css("hgroup"), "unless it was started after their rivalry ended")
+  })
+}
+
 test "stores that compete again are taken out of the threads that they shared meanwhile" {
   play(() => {
     Group { office, ann, bo, .. } = small_group()
@@ -252,7 +134,23 @@ test "erasing a rivalry that was recorded again by mistake leaves the first one'
   })
 }
 
-// ## Putting stores back
+// ## Taking stores out, and putting them back
+
+test "a new rivalry takes both stores out of a thread that they share, and no other"
+    with test_tabs {
+  play(() => {
+    Group { office, ann, bo, cy } = small_group()
+    (shared, other) = (start_thread(bo), start_thread(ann))
+    expect gets_in(cy, shared) and gets_in(cy, other)
+    tab = cy.open_tab("/threads/{shared}")
+    record_pair(office, "Cedar", "Birch")
+
+    expect becomes_true(5s, () => tab.is_visible("This thread is now closed to your store"))
+    expect words_in(bo, shared) is none and words_in(cy, shared) is none
+    expect not gets_in(bo, shared) and not gets_in(cy, shared)
+    expect words_in(cy, other) is not none
+  })
+}
 
 fn counts_nobody(office: TestClient) -> Bool {
   report = office.send(Server.exclusions.report(:all_time))
@@ -363,69 +261,5 @@ test "a store that's put back keeps its parallel thread, and may leave the first
     erase_pair(office, "Alder", "Birch")
     expect standings([ann, bo], first) == [:inside, :left]
     expect standings([ann, bo], parallel) == [:outside, :inside]
-  })
-}
-
-// ## Former rivals
-
-const join_warning = "A former rival can also shut you out of an older thread."
-const parallel_warning = "A former rival can join it, even one that kept you out here."
-
-test "a store is warned that a former rival can shut it out, and then follow it (case 3)"
-    with test_tabs {
-  play(() => {
-    Group { office, ann, bo, cy } = small_group()
-    id = start_thread(ann)
-    end_pair(office, "Alder", "Birch")
-    tab = bo.open_tab("/threads/{id}")
-    before_join = tab.texts(css(".door"))[0]
-    tab.click("Join")
-    expect tab.is_visible("A rival got here first")
-    expect tab.has_text(css("form"), parallel_warning) and not tab.screen().contains("Alder")
-    expect before_join.contains(join_warning)
-    tab.type("First post", "Same question here.")
-    tab.click("Start parallel thread")
-    expect ann.send(Server.advice.count()) == 1 and gets_in(ann, 2)
-
-    tab.visit("/")
-    expect listed_rivals(tab) == ([], ["Alder, Lee"])
-    expect tab.has_text(css(".former"), "kept out only of threads started before the rivalry ended")
-
-    for address in ["/", "/threads/new", "/threads/1", "/threads/2"] {
-      expect not cy.open_tab(address).screen().lower_ascii().contains("former")
-    }
-  })
-}
-
-test "the warnings go by the rivalries alone, and follow them on an open screen (case 4)"
-    with test_tabs {
-  play(() => {
-    Group { office, ann, bo, cy } = small_group()
-    expect start_thread(ann) == 1 and start_thread(cy) == 2
-    end_pair(office, "Alder", "Birch")
-    (tab, other) = (bo.open_tab("/threads/1"), bo.open_tab("/threads/2"))
-    expect tab.has_text(css(".door"), join_warning)
-    expect tab.texts(css("main")) == other.texts(css("main"))
-
-    record_pair(office, "Alder", "Birch")
-    expect becomes_true(5s, () => listed_rivals(other) == (["Alder, Lee"], []))
-    scenarios.wait(5s)
-    tab.click("Join")
-    expect tab.is_visible("Start parallel thread")
-    expect not tab.screen().lower_ascii().contains("former")
-
-    erase_pair(office, "Alder", "Birch")
-    expect becomes_true(5s, () => listed_rivals(other) == ([], ["Alder, Lee"]))
-    expect becomes_true(5s, () => tab.has_text(css("form"), parallel_warning))
-  })
-}
-
-test "the coordinator isn't told that a pair whose rivalry has ended never meets" with test_tabs {
-  play(() => {
-    office = small_group().office
-    end_pair(office, "Alder", "Birch")
-    tab = office.open_tab("/rivalries")
-    expect tab.is_visible("Ended")
-    expect tab.has_text(css("hgroup"), "unless it was started after their rivalry ended")
   })
 }

@@ -1,10 +1,11 @@
 import tasks
-import test_tabs { css }
+import test_tabs { BrowserTab, css }
 import text_search
 import unicode
 import server/scenarios { TestClient }
 import ./helpers/cast { add_shop, signed_in }
 import ./main { play }
+import ./rivalries
 import ./shops
 
 with scenarios
@@ -30,6 +31,135 @@ test "the coordinator adds stores, which are listed by name, and corrects one" w
     expect tab.texts(css("h1")) == ["Alder Hardware"]
   })
 }
+
+// ## The Rivals box in "Add a store"
+
+test "a new store's rivals are recorded along with it" with test_tabs {
+  play(() => {
+    office = signed_in("admin")
+    for name in ["Alder", "Birch"] { _ = add_shop(office, name) }
+    tab = office.open_tab("/stores")
+    tab.click("Add a store")
+    tab.type("Store name", "Cedar")
+    tab.type("Town", "Ware")
+    tab.type("Rivals", "bir")
+    tab.click(css("[role=option]", text: "Birch, Lee"))
+    tab.click("Add store")
+    tab.click("All stores")
+    expect tab.texts(css("tbody .rival-count")) == ["0", "1", "1"]
+  })
+}
+
+test "a store isn't added while Rivals holds text that wasn't picked" with test_tabs {
+  play(() => {
+    office = signed_in("admin")
+    for name in ["Alder", "Birch", "Cedar"] { _ = add_shop(office, name) }
+    tab = adding_dale(office)
+    tab.type("Rivals", "Ald")
+    tab.click(css("[role=option]", text: "Alder, Lee"))
+    tab.type("Rivals", "Bir")
+    tab.click("Add store")
+    expect office.send(Server.shops.list()).size == 3
+    expect tab.texts(css(".picker .field-error")) == [unpicked_message]
+    expect tab.value("Store name") == "Dale" and tab.value("Town") == "Lee"
+    expect tab.value("Rivals") == "Bir" and tab.is_visible("Remove: Alder, Lee")
+
+    picks_birch = each(true, false)
+    if picks_birch {
+      tab.click("Rivals")
+      tab.click(css("[role=option]", text: "Birch, Lee"))
+    } else {
+      tab.type("Rivals", "")
+    }
+
+    expect not tab.is_visible(unpicked_message)
+    tab.click("Add store")
+    expect tab.texts(css("h1")) == ["Dale"]
+    expect tab.texts(css(".rivals li a")).sorted().join(" and ")
+      == if picks_birch { "Alder, Lee and Birch, Lee" } else { "Alder, Lee" }
+  })
+}
+
+type Entry = type_text(Typed) | paste_text(Typed) | pick | backspace | escape | leave_box | send
+
+table Typed  | text: Str {
+  nothing    | ""
+  spaces     | "  "
+  odd_spaces | "\u{a0}\u{3000}"
+  part       | " bir"
+  whole      | "Alder, Lee"
+  unknown    | "Elm"
+}
+
+test "whatever is done in Rivals, a store is added with all that the box shows, or not at all" (
+  entries: [Entry; 5],
+  sends_by_enter: Bool,
+) with test_tabs {
+  set_time_limit(5m)
+  play(() => {
+    office = signed_in("admin")
+    for name in ["Alder", "Birch"] { _ = add_shop(office, name) }
+    tab = adding_dale(office)
+    for entry in entries {
+      match entry {
+        :type_text(typed) => tab.type("Rivals", typed.text)
+        :paste_text(typed) => tab.paste("Rivals", typed.text)
+        :pick => {
+          tab.press_in("Rivals", "down")
+          if has_open_list(tab) { tab.press("enter") }
+        }
+        :backspace => tab.press_in("Rivals", "backspace")
+        :escape => close_list(tab)
+        :leave_box => tab.focus("Town")
+        :send => if is_added_as_shown(office, tab, sends_by_enter) { return }
+      }
+    }
+
+    _ = is_added_as_shown(office, tab, sends_by_enter)
+  })
+}
+
+fn has_open_list(tab: BrowserTab) -> Bool { tab.count(css("[role=option]")) > 0 }
+
+fn close_list(tab: BrowserTab) {
+  if has_open_list(tab) { tab.press_in("Rivals", "escape") }
+}
+
+// Sends the form, and checks the outcome against what was on the screen.
+fn is_added_as_shown(office: TestClient, tab: BrowserTab, by_enter: Bool) -> Bool {
+  if by_enter { close_list(tab) }  // Otherwise Enter would pick from it.
+  (typed, picked) = (tab.value("Rivals"), picked_rivals(tab))
+  if by_enter { tab.press_in("Rivals", "enter") } else { tab.click("Add store") }
+  is_added = office.send(Server.shops.list()).any(shop => shop.name == "Dale")
+  expect is_added == not typed.chars.any(c => c is 'a'..='z' | 'A'..='Z' | ',')
+  if is_added {
+    expect office.send(Server.rivalries.list()).map(it => it.first.label) == picked
+  } else {
+    expect tab.is_visible(unpicked_message)
+    expect tab.value("Rivals") == typed and picked_rivals(tab) == picked
+  }
+
+  is_added
+}
+
+fn picked_rivals(tab: BrowserTab) -> List<Text> {
+  ["Alder, Lee", "Birch, Lee"]
+    .map(label => Text(label))
+    .filter(it => tab.is_visible("Remove: {it}"))
+}
+
+const unpicked_message = "Pick this rival from the list, or clear the text."
+
+// Opens "Add a store", and fills in all but the rivals.
+fn adding_dale(office: TestClient) -> BrowserTab {
+  tab = office.open_tab("/stores")
+  tab.click("Add a store")
+  tab.type("Store name", "Dale")
+  tab.type("Town", "Lee")
+  tab
+}
+
+// ## Listing a store twice
 
 test "a store can't be listed twice, but two towns can have stores of one name" {
   play(() => {

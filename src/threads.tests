@@ -1,7 +1,7 @@
 import calls { ExportCall }
 import tasks
 import test_tabs { css }
-import server/scenarios { TestClient, kill, power_loss }
+import server/scenarios { becomes_true, kill, power_loss }
 import ./helpers/cast { Group, friendly_group, invited, shop_named, small_group }
 import ./helpers/steps {
   gets_in, making_rivals, record_pair, rivalry_of, standings, start_thread, words_in,
@@ -50,6 +50,20 @@ test "of two rivals who press Join together, exactly one gets in" {
       results = tasks.map_index(owners.size, i => gets_in(owners[i], id))
       expect results == [true, false, true, false] or results == [false, true, false, true]
     })
+  })
+}
+
+test "a rival whose Join arrives a moment late is told why they're shut out" with test_tabs {
+  play(() => {
+    Group { ann, bo, cy, .. } = small_group()
+    address = "/threads/{start_thread(cy)}"
+    (anns, bos) = (ann.open_tab(address), bo.open_tab(address, browser: "bo"))
+    bos.set_network(:late_request(2s))
+    bos.click("Join")
+    anns.click("Join")
+    expect anns.is_visible("What do you pay?")
+    expect becomes_true(10s, () => bos.is_visible("A rival got here first"))
+    expect not bos.has_text(css("main"), "Alder") and bos.count(css(".words")) == 0
   })
 }
 

@@ -1,12 +1,17 @@
-// Draws each screen with every text as long as it may be, and with nowhere to break a line.
+// Draws the screens with their texts as long as they may be, and with nowhere to break a line.
+import calls { Edit }
 import test_tabs { BrowserTab, css }
 import server/scenarios { TestClient, anonymous, checkpoint }
-import ./helpers/cast { signed_in }
+import ./helpers/cast { Group, friendly_group, invited, inviting, shop_named, signed_in }
 import ./helpers/inbox { mailed_code }
-import ./helpers/steps { gets_in }
+import ./helpers/steps { gets_in, start_thread }
 import ./main { play }
+import ./people
 import ./posts
+import ./reset
+import ./rivalries
 import ./shops { Details }
+import ./threads
 
 with scenarios
 
@@ -66,5 +71,46 @@ test "no name, title, note or post spills out of its place, on a desktop or a ph
     offices.press("enter")
     found += spills(offices)
     expect found.join(", ") == ""
+  })
+}
+
+test "a store's name of 80 letters stays within its post, and the time can be seen" with test_tabs {
+  play(() => {
+    Group { office, cy, .. } = friendly_group()
+    (was, renamed) =
+      (Details { name: "Cedar", town: "Lee" }, Details { name: "W".repeat(80), town: "Lee" })
+    _ = office.send(Server.shops.update(shop_named(office, "Cedar"), Edit.of(was, renamed)))
+    tab = cy.open_tab("/threads/{start_thread(cy)}")
+    tab.resize(each(1280, 390), 800)
+    expect tab.texts(css(".byline span")) == [renamed.name]
+
+    post = tab.bounding_box(css(".post"))
+    (name, time) = (tab.bounding_box(css(".byline span")), tab.bounding_box(css(".byline small")))
+    for box in [name, time] {
+      expect post.x <= box.x and box.x + box.width <= post.x + post.width
+    }
+
+    expect not name.overlaps(time) and not tab.overflows_horizontally(css(".post"))
+  })
+}
+
+test "a long list of withdrawn addresses stays on a phone's screen, clear of its nav"
+    with test_tabs {
+  set_time_limit(2m)
+  play(() => {
+    olga = signed_in("admin")
+    max = invited(olga, "Max", none)
+    for i in 0..40 {
+      max.send(inviting("Zed", "{"w".repeat(60)}{i}@example.com", none))
+    }
+
+    tab = olga.open_tab("/people")
+    tab.resize(390, 800)
+    tab.click("Disable max@example.com")
+    scenarios.wait(1s)
+    (toast, nav) = (tab.bounding_box(css(".toast")), tab.bounding_box(css("header nav")))
+    expect toast.y >= 0.0 and toast.y + toast.height <= nav.y
+    expect not tab.overflows_horizontally(css(".toast"))
+    expect tab.texts(css(".toast"))[0].bytes.count(it => it == '@') == 40
   })
 }
