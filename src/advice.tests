@@ -17,7 +17,7 @@ fn tallies(office: TestClient) -> List<Text> {
   shops.filter(it => it.shut_out > 0).map(it => "{it.label}: {it.shut_out}")
 }
 
-test "a request lasts until it's declined, its store joins or 14 days pass (case 1)" {
+test "a request lasts until it's declined, its store joins or 14 days pass" {
   play(() => {
     Group { office, ann, bo, cy } = after_opening(large_group())
     (cal, di) = (signed_in("cal"), signed_in("di"))
@@ -35,7 +35,7 @@ test "a request lasts until it's declined, its store joins or 14 days pass (case
   })
 }
 
-test "a refused offer ends the request, and isn't counted until it's made from outside (case 2)" {
+test "a refused offer ends the request, and isn't counted until it's made from outside" {
   play(() => {
     Group { office, ann, .. } = after_opening(large_group())
     expect not gets_in(ann, 2)
@@ -158,8 +158,7 @@ fn request_button(number: Int, label: Str) -> Text {
   css(".request [aria-label='Thread {number}'] button", text: label)
 }
 
-test "several requests share one card and one warning, with a row for each (quoting, case 8)"
-    with test_tabs {
+test "several requests share one card and one warning, with a row for each" with test_tabs {
   play(() => {
     tab = with_two_requests().cy.open_tab("/threads/1")
     expect tab.texts(css(".request h2")) == ["Advice wanted"]

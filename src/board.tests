@@ -119,8 +119,7 @@ fn scroll_down(tab: BrowserTab) {
   wait(1s)
 }
 
-test "changing page shows its first subject, and a new subject doesn't scroll (case 7)"
-    with test_tabs {
+test "changing page shows its first subject, and a new subject doesn't scroll" with test_tabs {
   set_time_limit(2m)
   play(() => {
     Group { ann, cy, .. } = small_group()

@@ -71,8 +71,7 @@ fn quoted_thread(replies: Int) -> Group {
   group
 }
 
-test "a quotation leaves its thread unread until the last post comes on screen (case 6)"
-    with test_tabs {
+test "a quotation leaves its thread unread until the last post comes on screen" with test_tabs {
   set_time_limit(2m)
   play(() => {
     Group { ann, cy, .. } = quoted_thread(60)

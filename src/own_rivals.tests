@@ -25,8 +25,7 @@ test "an owner sees their own store's rivals, and nobody else's" with test_tabs 
 const join_warning = "A former rival can also shut you out of an older thread."
 const parallel_warning = "A former rival can join it, even one that kept you out here."
 
-test "a store is warned that a former rival can shut it out, and then follow it (case 3)"
-    with test_tabs {
+test "a store is warned that a former rival can shut it out, and then follow it" with test_tabs {
   play(() => {
     Group { office, ann, bo, cy } = small_group()
     id = start_thread(ann)
@@ -51,8 +50,7 @@ test "a store is warned that a former rival can shut it out, and then follow it 
   })
 }
 
-test "the warnings go by the rivalries alone, and follow them on an open screen (case 4)"
-    with test_tabs {
+test "the warnings go by the rivalries alone, and follow them on an open screen" with test_tabs {
   play(() => {
     Group { office, ann, bo, cy } = small_group()
     expect start_thread(ann) == 1 and start_thread(cy) == 2

@@ -187,7 +187,7 @@ fn emails(office: TestClient) -> List<Text> {
   office.send(Server.people.list()).map(it => it.email.replace("@example.com", "")).sorted()
 }
 
-test "disabling a coordinator withdraws the invitations that they sent, and says which (case 1)"
+test "disabling a coordinator withdraws the invitations that they sent, and says which"
     with test_tabs {
   set_time_limit(2m)
   play(() => {
@@ -222,7 +222,7 @@ test "disabling a coordinator withdraws the invitations that they sent, and says
   })
 }
 
-test "an invitation that's sent just as its sender is disabled lets nobody in (case 2)" {
+test "an invitation that's sent just as its sender is disabled lets nobody in" {
   set_time_limit(2m)
   play(() => {
     olga = signed_in("admin")
@@ -262,7 +262,7 @@ test "someone who accepts just as their inviter is disabled is either in or with
   })
 }
 
-test "an invitation that a disabled coordinator only resent still works (case 2)" {
+test "an invitation that a disabled coordinator only resent still works" {
   play(() => {
     olga = signed_in("admin")
     max = invited(olga, "Max", none)

@@ -164,7 +164,7 @@ fn long_thread(posts: Int) -> Group {
   group
 }
 
-test "a link opens its thread at that post, or as usual if there's none (case 7)" with test_tabs {
+test "a link opens its thread at that post, or as usual if there's none" with test_tabs {
   set_time_limit(2m)
   play(() => {
     tab = long_thread(60).cy.open_tab("/")

@@ -126,8 +126,7 @@ test "the link to any post is read back" (thread_id: Size, number: Size) {
 
 const by_ann = "Ann · Alder · Mar 1, 2027"
 
-test "a quotation follows an edit, and the post that has it keeps its link (case 2)"
-    with test_tabs {
+test "a quotation follows an edit, and the post that has it keeps its link" with test_tabs {
   play(() => {
     Group { ann, cy, .. } = weekend_pay()
     move_clock(48h)
@@ -148,7 +147,7 @@ test "a quotation follows an edit, and the post that has it keeps its link (case
   })
 }
 
-test "a quotation from another thread has its title, and is neither read nor searched (case 3)"
+test "a quotation from another thread has its title, and is neither read nor searched"
     with test_tabs {
   play(() => {
     Group { ann, cy, .. } = weekend_pay()
@@ -165,7 +164,7 @@ test "a quotation from another thread has its title, and is neither read nor sea
   })
 }
 
-test "a quotation has a post's first 300 characters (case 4)" with test_tabs {
+test "a quotation has a post's first 300 characters" with test_tabs {
   play(() => {
     Group { ann, cy, .. } = weekend_pay()
     for count in [300, 301] { reply(ann, 1, "🔨".repeat(count)) }
@@ -176,7 +175,7 @@ test "a quotation has a post's first 300 characters (case 4)" with test_tabs {
   })
 }
 
-test "other links stay as typed, and so does a sixth (case 5)" with test_tabs {
+test "other links stay as typed, and so does a sixth" with test_tabs {
   play(() => {
     cy = weekend_pay().cy
     others = ["See {first} first", "/threads/1#post-99", "https://elsewhere.example{first}"]
@@ -188,8 +187,7 @@ test "other links stay as typed, and so does a sixth (case 5)" with test_tabs {
   })
 }
 
-test "a link within a quotation stays as typed, even in a post that quotes itself (case 6)"
-    with test_tabs {
+test "a link within a quotation stays as typed, even in a post that quotes itself" with test_tabs {
   play(() => {
     Group { ann, cy, .. } = weekend_pay()
     reply(cy, 1, first)
@@ -245,8 +243,7 @@ test "the length limit goes by the link, and not by what it quotes" {
 
 // ## The Quote button
 
-test "Quote adds a post's link below what's typed, and both then see it quoted (case 1)"
-    with test_tabs {
+test "Quote adds a post's link below what's typed, and both then see it quoted" with test_tabs {
   play(() => {
     Group { ann, cy, .. } = weekend_pay()
     (anns, cys) = (ann.open_tab("/threads/1"), cy.open_tab("/threads/1"))

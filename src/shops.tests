@@ -221,7 +221,7 @@ test "names and towns that read the same are one store, and those that don't are
   })
 }
 
-test "a name or a town with the same letters and digits is the same (case 5)" {
+test "a name or a town with the same letters and digits is the same" {
   play(() => {
     office = signed_in("admin")
     (cedar, as_cedar) = (add_shop(office, "Cedar"), place("Cedar", false))

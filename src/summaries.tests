@@ -91,7 +91,7 @@ fn frequencies_of(owners: [TestClient]) -> List<Frequency> {
   owners.filter_map(it => it.send(Server.summaries.choices())?.frequency)
 }
 
-test "a summary's last link sets its owner to Never, once they confirm (case 7)" with test_tabs {
+test "a summary's last link sets its owner to Never, once they confirm" with test_tabs {
   play(() => {
     Group { ann, bo, cy, .. } = tuesday_noon()
     (cal, di) = (signed_in("cal"), signed_in("di"))

@@ -13,7 +13,7 @@ import ./threads
 
 with scenarios
 
-test "after the relay has been down, summaries go as things then stand (case 6)" {
+test "after the relay has been down, summaries go as things then stand" {
   play(() => {
     Group { office, ann, cy, .. } = tuesday_noon()
     join_and_read(ann, start_thread(cy))

@@ -10,7 +10,7 @@ import ./threads
 
 with scenarios
 
-test "each owner is mailed their own news at 7:00, once (case 3)" {
+test "each owner is mailed their own news at 7:00, once" {
   play(() => {
     Group { office, cy, .. } = after_opening(tuesday_noon())
     reply(cy, 1, times: 2)
@@ -33,7 +33,7 @@ test "each owner is mailed their own news at 7:00, once (case 3)" {
   })
 }
 
-test "Mondays waits for Monday, and the lines past 20 count as covered (case 4)" {
+test "Mondays waits for Monday, and the lines past 20 count as covered" {
   play(() => {
     (ann, di) = (tuesday_noon().ann, signed_in("di"))
     set_choices(di, :mondays, followed: [:displays])
@@ -50,7 +50,7 @@ test "Mondays waits for Monday, and the lines past 20 count as covered (case 4)"
   })
 }
 
-test "a store that's taken out hears nothing of the thread until it's put back (case 5)" {
+test "a store that's taken out hears nothing of the thread until it's put back" {
   play(() => {
     Group { office, ann, .. } = tuesday_noon()
     di = signed_in("di")
@@ -63,7 +63,7 @@ test "a store that's taken out hears nothing of the thread until it's put back (
   })
 }
 
-test "an outsider's summary is the same whoever started a thread, and however busy it is (case 8)" {
+test "an outsider's summary is the same whoever started a thread, and however busy it is" {
   play(() => {
     Group { ann, cy, .. } = tuesday_noon()
     di = signed_in("di")
