@@ -1,6 +1,6 @@
 import test_tabs { BrowserTab, css }
 import server/scenarios { move_clock }
-import ./helpers/cast { Group, signed_in, small_group }
+import ./helpers/cast { Group, add_shop, invited, signed_in, small_group }
 import ./helpers/steps { gets_in, record_pair, start_thread }
 import ./main { play }
 import ./threads
@@ -38,6 +38,24 @@ test "stores are ranked by the threads that they're shut out of, each counted on
     tab.reload()
     expect ranking(tab) == ["Birch, Lee: 2", "Alder, Lee: 1", "Cedar, Lee: 0"]
     expect tab.texts(css("tbody .rival-count")) == ["1", "2", "1"]
+  })
+}
+
+test "five subjects are listed as most contested, by their stores and then newest first"
+    with test_tabs {
+  play(() => {
+    Group { office, ann, bo, .. } = small_group()
+    di = invited(office, "Di", add_shop(office, "Dale"))
+    record_pair(office, "Alder", "Dale")
+    for number in 1..=7 {
+      expect not gets_in(bo, start_thread(ann, "Subject {number}"))
+    }
+
+    expect not gets_in(di, 1)
+
+    tab = office.open_tab("/exclusions")
+    expect ranking(tab) == ["Birch, Lee: 7", "Dale, Lee: 1", "Alder, Lee: 0", "Cedar, Lee: 0"]
+    expect tab.texts(css(".contested a")) == [1, 7, 6, 5, 4].map(number => "Subject {number}")
   })
 }
 

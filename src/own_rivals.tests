@@ -71,3 +71,27 @@ test "the warnings go by the rivalries alone, and follow them on an open screen"
     expect becomes_true(5s, () => tab.has_text(css("form"), parallel_warning))
   })
 }
+
+test "the reply box, the question before leaving and Join again all say how far the promise goes"
+    with test_tabs {
+  play(() => {
+    Group { office, ann, cy, .. } = small_group()
+    id = start_thread(ann)
+    end_pair(office, "Alder", "Birch")
+    promise = "Stores that join later will see this too, but never your rivals."
+    limit = "A former rival is kept out only of threads started before the rivalry ended."
+    tab = ann.open_tab("/threads/{id}")
+    expect tab.texts(css("form small")) == ["{promise} {limit}"]
+    tab.click("Leave thread")
+    expect tab.is_visible(
+      "Nobody at your store will be able to read it. Your posts stay, so your rivals are still kept out. {limit}"
+    )
+    tab.click("Leave")
+    expect tab.texts(css(".door p")) == [
+      "What you wrote is still there, so your rivals are still kept out.",
+      "{join_warning} It's kept out only of threads started before the rivalry ended.",
+    ]
+
+    expect cy.open_tab("/threads/{start_thread(cy)}").texts(css("form small")) == [promise]
+  })
+}

@@ -2,7 +2,10 @@ import calls { ExportCall }
 import tasks
 import test_tabs { css }
 import server/scenarios { TestClient, anonymous, checkpoint }
-import ./helpers/cast { add_shop, id_of, invited, inviting, mail_invitation, new_owner, signed_in }
+import ./helpers/cast {
+  add_shop, id_of, invited, inviting, mail_invitation, new_owner, shop_named, signed_in,
+  small_group,
+}
 import ./helpers/inbox { mailed_code }
 import ./main { play }
 import ./people
@@ -51,6 +54,32 @@ test "an address can't be invited to a second store, or as a coordinator too" {
     office.send(Server.people.invite_owner(birch, "Bo", "bo@example.com"))
     expect office.send(Server.people.list()).map(it => copy it.works_for).sorted()
       == ["Alder, Lee", "Birch, Lee", "Coordinator"]
+  })
+}
+
+test "a second invitation can only correct the name, and one that's accepted isn't resent"
+    with test_tabs {
+  play(() => {
+    office = small_group().office
+    (birch, cedar) = (shop_named(office, "Birch"), shop_named(office, "Cedar"))
+    _ = mail_invitation(office, "Ed", cedar)
+    for elsewhere in [some(birch), none] {
+      expect office.send(inviting("Ed", "ed@example.com", elsewhere)) fails e
+        and e.message
+          == "They've already been invited to something else. Withdraw that invitation first."
+    }
+
+    office.send(inviting("Edward", "ed@example.com", cedar))
+    tab = office.open_tab("/people")
+    [row] = tab.texts(css("tbody tr")).filter(it => it.contains("ed@")) else panic("listed once")
+    expect row.starts_with("Edward") and row.contains("Cedar, Lee") and row.contains("Invited")
+
+    scenarios.wait(1m)
+    since = checkpoint()
+    expect office.send(Server.people.resend(id_of(office, "ann"))) fails e
+      and e.message == "They've already accepted."
+    scenarios.wait(1m)
+    expect since.outgoing_calls("MAIL").is_empty()
   })
 }
 

@@ -1,7 +1,7 @@
 import test_tabs { BrowserTab, css }
 import server/scenarios { TestClient, anonymous, becomes_true }
-import ./helpers/cast { Group, id_of, invited, shop_named, small_group }
-import ./helpers/screen { is_all_on_screen, post_at, sign_in_by_form }
+import ./helpers/cast { Group, add_shop, id_of, invited, shop_named, small_group }
+import ./helpers/screen { is_all_on_screen, post_at, shown_in, sign_in_by_form }
 import ./helpers/steps { gets_in, reply, start_thread, words_in }
 import ./main { play }
 import ./people
@@ -112,6 +112,27 @@ test "an author corrects a post, and a colleague marks it as helpful" with test_
     expect anns.count(css(".helped")) == 1
     cys.click("Post 2 was helpful")
     expect cys.count(css(".helped")) == 0
+  })
+}
+
+test "a post that's saved unchanged isn't edited, and an edit keeps its helpful marks"
+    with test_tabs {
+  play(() => {
+    Group { office, ann, cy, .. } = small_group()
+    (id, di) = (start_thread(ann), invited(office, "Di", add_shop(office, "Dale")))
+    expect gets_in(cy, id) and gets_in(di, id)
+    for reader in [di, cy] { reader.send(Server.posts.set_helpful(id, 1, true)) }
+
+    tab = ann.open_tab("/threads/{id}")
+    tab.click("Edit post 1")
+    tab.click("Save")
+    expect shown_in(tab, 1) == ["What do you pay?"] and tab.texts(css(".byline small")) == ["now"]
+    scenarios.wait(1s)
+    tab.click("Edit post 1")
+    tab.type("Your post", "What do you pay on Sundays?")
+    tab.click("Save")
+    expect tab.texts(css(".byline small")) == ["now · edited"]
+    expect tab.texts(css(".helped")) == ["Helped Cy and Di"]
   })
 }
 

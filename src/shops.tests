@@ -3,8 +3,11 @@ import test_tabs { BrowserTab, css }
 import text_search
 import unicode
 import server/scenarios { TestClient }
-import ./helpers/cast { add_shop, signed_in }
+import ./helpers/cast { Group, add_shop, id_of, shop_named, signed_in, small_group }
+import ./helpers/screen { listed_rivals, shown_in }
+import ./helpers/steps { gets_in, reply, start_thread }
 import ./main { play }
+import ./people
 import ./rivalries
 import ./shops
 
@@ -29,6 +32,25 @@ test "the coordinator adds stores, which are listed by name, and corrects one" w
     tab.type("Store name", "Alder Hardware")
     tab.click("Save")
     expect tab.texts(css("h1")) == ["Alder Hardware"]
+  })
+}
+
+test "a store that's renamed and has its owner disabled keeps its posts, its seat and its rival"
+    with test_tabs {
+  play(() => {
+    Group { office, ann, bo, cy } = small_group()
+    expect gets_in(cy, start_thread(ann))
+    reply(cy, 1, "/threads/1#post-1")
+    change = Edit.of(Details { name: "Alder", town: "Lee" }, Details { name: "Yew", town: "Otis" })
+    _ = office.send(Server.shops.update(shop_named(office, "Alder"), change))
+    _ = office.send(Server.people.set_disabled(id_of(office, "ann"), true))
+
+    tab = cy.open_tab("/threads/1")
+    expect tab.texts(css("#post-1 .byline > :is(strong, span)")) == ["Ann", "Yew"]
+    expect shown_in(tab, 2) == ["Ann · Yew · Mar 1, 2027", "What do you pay?"]
+    expect tab.texts(css(".participants :is(h2, strong, small)"))
+      == ["2 stores inside", "Cedar, Lee", "Cy", "Yew, Otis", "Ann"]
+    expect listed_rivals(bo.open_tab("/")) == (["Yew, Otis"], []) and not gets_in(bo, 1)
   })
 }
 
@@ -242,6 +264,17 @@ test "a name or a town with the same letters and digits is the same" {
     _ = office.send(Server.shops.add(Details { name: "Main", town: "St. Paul" }, []))
     expect office.send(Server.shops.add(Details { name: "Main", town: "St Paul" }, [])) fails e
       and e.message == "Main in St. Paul is already listed."
+  })
+}
+
+test "names with no letter or digit are all the same, within one town" {
+  play(() => {
+    office = signed_in("admin")
+    _ = add_shop(office, "***")
+    expect add_shop(office, "!!!") fails e and e.message == "*** in Lee is already listed."
+    _ = office.send(Server.shops.add(Details { name: "!!!", town: "Otis" }, []))
+    expect office.send(Server.shops.list()).map(it => "{it.name} in {it.town}").sorted()
+      == ["!!! in Otis", "*** in Lee"]
   })
 }
 

@@ -3,6 +3,7 @@ import tasks
 import test_tabs { css }
 import server/scenarios { becomes_true, kill, power_loss }
 import ./helpers/cast { Group, friendly_group, invited, shop_named, small_group }
+import ./helpers/screen { shown_in }
 import ./helpers/steps {
   gets_in, making_rivals, record_pair, rivalry_of, standings, start_thread, words_in,
 }
@@ -144,6 +145,22 @@ test "a store that's shut out starts a parallel thread, which keeps its rival ou
   })
 }
 
+test "a store that leaves its parallel thread is still led there, and may start another"
+    with test_tabs {
+  play(() => {
+    Group { ann, bo, cy, .. } = small_group()
+    expect not gets_in(bo, start_thread(ann))
+    bo.send(Server.threads.leave(bo.send(Server.threads.start_parallel(1, "Hello"))))
+    (bos, cys) = (bo.open_tab("/"), cy.open_tab("/"))
+    expect bos.texts(css(".thread-links a")) == ["Thread 1 Shut out", "Thread 2 You left"]
+    for tab in [bos, cys] { tab.click("Weekend pay") }
+
+    expect bos.address() == "/threads/2" and cys.address() == "/threads/1"
+    bos.visit("/threads/1")
+    expect bos.is_visible("Start parallel thread")
+  })
+}
+
 test "only a store that's shut out can start a parallel thread" {
   play(() => {
     Group { office, ann, bo, cy } = small_group()
@@ -182,5 +199,30 @@ test "the coordinator can reword a title, but can't read the thread" with test_t
     expect anns.texts(css("h1")) == ["Pay"] and not anns.is_visible("Reword title")
     expect ann.send(Server.threads.reword(id, Edit.of("Pay", "Mine"))) fails e
       and e.kind is :forbidden
+  })
+}
+
+test "a title that's reworded from a parallel thread changes in both, in quotations and in searches"
+    with test_tabs {
+  play(() => {
+    Group { office, ann, bo, cy } = small_group()
+    expect not gets_in(bo, start_thread(ann, "Pay at Alder"))
+    expect bo.send(Server.threads.start_parallel(1, "Hello")) == 2 and gets_in(cy, 1)
+    quoting = cy.send(Server.threads.start("Holiday rota", :staffing, "/threads/1#post-1"))
+    offices = office.open_tab("/threads/2")
+    offices.click("Reword title")
+    offices.type("Title", "Pay")
+    offices.click("Save")
+
+    tab = cy.open_tab("/threads/{quoting}")
+    expect shown_in(tab, 1).last() == "From Pay. Only that thread's stores see this quotation."
+    for id in [1, 2] {
+      tab.visit("/threads/{id}")
+      expect tab.texts(css("h1")) == ["Pay"]
+    }
+
+    tab.visit("/")
+    tab.type("Search", "Alder")
+    expect tab.is_visible("No threads match.")
   })
 }
