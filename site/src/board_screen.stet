@@ -9,7 +9,7 @@ import ../../src/advice
 import ../../src/board { Filter, ListedSubject, Search }
 import ./labels { StandingBadge, TopicIcon, TopicTile }
 import ./layout { Shell }
-import ./own_rivals { OwnRivals }
+import ./promises { OwnRivals }
 import ./parallel { ThreadLinks }
 import ../../src/account
 

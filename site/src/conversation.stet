@@ -10,14 +10,13 @@ import ../../src/posts { Conversation, Participant }
 import ../../src/threads
 import ../../src/bookmarks
 import ./layout { is_on_screen }
-import ./own_rivals { former_limit }
 import ./post_view { PostView }
 
 // `children` goes beside the posts.
 pub view ConversationView(
   thread_id: Int,
   conversation: Conversation,
-  has_former_rival: Bool,
+  reply_promise: Str,
   children: view(),
 ) {
   // This stays as it was on arrival, so that posts don't stop looking new as soon as they're shown.
@@ -80,17 +79,16 @@ pub view ConversationView(
           on.quote={quote(value)}
         />
       }
-      <ReplyForm thread_id={thread_id} has_former_rival={has_former_rival} typed={edit @reply}/>
+      <ReplyForm thread_id={thread_id} promise={reply_promise} typed={edit @reply}/>
     </div>
     <aside class="stack">
       <Participants participants={conversation.participants}/>
       children()
-      <LeaveButton thread_id={thread_id} has_former_rival={has_former_rival}/>
     </aside>
   </div>
 }
 
-view ReplyForm(thread_id: Int, has_former_rival: Bool, edit typed: Text) {
+view ReplyForm(thread_id: Int, promise: Str, edit typed: Text) {
   <form
     id="reply-form"
     class="card"
@@ -114,10 +112,7 @@ view ReplyForm(thread_id: Int, has_former_rival: Bool, edit typed: Text) {
       </label>
     </div>
     <div class="row send">
-      <small class="muted">
-        "Stores that join later will see this too, but never your rivals."
-        if has_former_rival { " {former_limit}" }
-      </small>
+      <small class="muted">{promise}</small>
       <button class="primary">"Post reply"</button>
     </div>
   </form>
@@ -144,11 +139,9 @@ view Participants(participants: List<Participant>) {
   </section>
 }
 
-view LeaveButton(thread_id: Int, has_former_rival: Bool) {
+pub view LeaveButton(thread_id: Int, promise: Str) {
   fn leave() {
-    var detail = "Nobody at your store will be able to read it. Your posts stay, so your rivals are still kept out."
-    if has_former_rival { detail += " {former_limit}" }
-    if await dialog.confirm("Leave this thread?", detail: detail, accept: "Leave") {
+    if await dialog.confirm("Leave this thread?", detail: promise, accept: "Leave") {
       await Server.threads.leave(thread_id)
     }
   }

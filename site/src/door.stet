@@ -2,9 +2,9 @@
 import icons { Icon }
 import ../../src/board { ListedThread }
 import ../../src/threads
-import ./own_rivals { join_warning }
+import ./promises { Promises }
 
-pub view Door(thread: ListedThread, has_former_rival: Bool) {
+pub view Door(thread: ListedThread, promises: Promises) {
   <section
     class="card door"
     class.locked={thread.standing is :shut_out | :separated}
@@ -19,17 +19,15 @@ pub view Door(thread: ListedThread, has_former_rival: Bool) {
       :outside | :inside => {
         <Icon name={icons.door_closed}/>
         <h2>"Join to read this thread"</h2>
-        <p>
-          "You'll get in unless one of your rivals has been here. The stores inside will see your name, and your rivals will be kept out for good, even if you leave."
-        </p>
-        if has_former_rival { <p>{join_warning}</p> }
+        <p>{promises.join}</p>
+        if promises.join_warning is some(warning) { <p>{warning}</p> }
         <JoinButton id={thread.id} label="Join"/>
       }
       :left => {
         <Icon name={icons.door_open}/>
         <h2>"Your store has left this thread"</h2>
-        <p>"What you wrote is still there, so your rivals are still kept out."</p>
-        if has_former_rival { <p>{join_warning}</p> }
+        <p>{promises.join_again}</p>
+        if promises.join_warning is some(warning) { <p>{warning}</p> }
         <JoinButton id={thread.id} label="Join again"/>
       }
       :shut_out => {

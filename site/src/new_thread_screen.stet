@@ -3,7 +3,7 @@ import router
 import ../../share/topics { Topic }
 import ../../src/threads
 import ./layout { Shell }
-import ./own_rivals { OwnRivals }
+import ./promises { OwnRivals }
 import ./parts { BackLink, FormButtons }
 
 view NewThreadScreen() at "/threads/new" in Shell {

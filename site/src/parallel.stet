@@ -3,6 +3,7 @@ import router
 import ../../src/board { ListedThread }
 import ../../src/threads
 import ./labels { StandingBadge }
+import ./promises { Promises }
 
 pub view ThreadLinks(listed: List<ListedThread>) {
   <ul class="thread-links">
@@ -24,7 +25,7 @@ pub view ParallelThreads(others: List<ListedThread>) {
   </section>
 }
 
-pub view ParallelForm(thread_id: Int, has_former_rival: Bool) {
+pub view ParallelForm(thread_id: Int, promises: Promises) {
   <form
     class="card"
     key={thread_id}
@@ -35,18 +36,9 @@ pub view ParallelForm(thread_id: Int, has_former_rival: Bool) {
   >
     <hgroup>
       <h2>"Start a parallel thread"</h2>
-      <p>
-        "It's listed under the same title, without your name, and "
-        if has_former_rival {
-          "only your present rivals are kept out."
-        } else {
-          "this time it's your rivals who are kept out."
-        }
-      </p>
+      <p>{promises.parallel}</p>
     </hgroup>
-    if has_former_rival {
-      <p class="alert warning">"A former rival can join it, even one that kept you out here."</p>
-    }
+    if promises.parallel_warning is some(warning) { <p class="alert warning">{warning}</p> }
     <div><label>"First post" <textarea name="text" rows="4" required></textarea></label></div>
     <footer><button class="primary">"Start parallel thread"</button></footer>
   </form>

@@ -5,9 +5,8 @@ import widgets/toasts
 import ../../src/advice
 import ../../src/board { ListedThread }
 import ../../src/threads
-import ./own_rivals { join_warning }
 
-pub view RequestCard(asking: List<ListedThread>, has_former_rival: Bool) {
+pub view RequestCard(asking: List<ListedThread>, promise: Str) {
   live is_single = asking.size == 1
 
   if asking.is_empty() { return }
@@ -22,8 +21,7 @@ pub view RequestCard(asking: List<ListedThread>, has_former_rival: Bool) {
       } else {
         "Stores have started parallel threads on this subject."
       }
-      " If you join, those inside will see your name, and your rivals will be kept out for good."
-      if has_former_rival { " {join_warning}" }
+      " {promise}"
     </p>
     <p><strong>"Don't repeat what others have said here."</strong>" Their rivals may be there."</p>
     for thread in asking { <RequestRow thread={thread} is_named={not @is_single}/> }

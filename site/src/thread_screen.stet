@@ -3,22 +3,22 @@ import editing { Draft }
 import locale
 import ../../src/account
 import ../../src/board { ListedSubject }
+import ../../src/posts
 import ../../src/threads
-import ./conversation { ConversationView }
+import ./conversation { ConversationView, LeaveButton }
 import ./door { Door }
 import ./labels { TopicTile }
 import ./layout { Field, Shell }
-import ./own_rivals { OwnRivals }
 import ./parallel { ParallelForm, ParallelThreads }
 import ./parts { BackLink, FormButtons, FormDialog }
+import ./promises { OwnRivals, promises_for }
 import ./request { RequestCard }
-import ../../src/posts
 
 view ThreadScreen(id: Int) at "/threads/{id}" in Shell {
   live page = await Server.threads.page(id)
   live inside = await Server.posts.conversation(id)
   live rivals = await Server.account.my_rivals()
-  live has_former_rival = not @rivals.former.is_empty()
+  live promised = promises_for(@rivals)
   live subject = @page.subject
   live others = @subject.threads.filter(thread => thread.id != id)
 
@@ -39,14 +39,11 @@ view ThreadScreen(id: Int) at "/threads/{id}" in Shell {
   if @inside is some(conversation) {
     <RequestCard
       asking={@others.filter(thread => @subject.requests.has(thread.id))}
-      has_former_rival={@has_former_rival}
+      promise={@promised.request}
     />
-    <ConversationView
-      thread_id={id}
-      conversation={conversation}
-      has_former_rival={@has_former_rival}
-    >
+    <ConversationView thread_id={id} conversation={conversation} reply_promise={@promised.reply}>
       <ParallelThreads others={@others}/>
+      <LeaveButton thread_id={id} promise={@promised.leave}/>
     </ConversationView>
   } else {
     <div class="with-aside">
@@ -57,9 +54,9 @@ view ThreadScreen(id: Int) at "/threads/{id}" in Shell {
             "This thread wants advice. Don't repeat what others have said in yours."
           </p>
         }
-        <Door thread={@page.thread} has_former_rival={@has_former_rival}/>
+        <Door thread={@page.thread} promises={@promised}/>
         if @page.may_start_parallel {
-          <ParallelForm thread_id={id} has_former_rival={@has_former_rival}/>
+          <ParallelForm thread_id={id} promises={@promised}/>
         }
       </div>
       <aside class="stack">
