@@ -69,9 +69,11 @@ table standing_for(seat: Seat?, is_barred: Bool) -> Standing {
   none             | false => :outside
 }
 
+// A former rival's rivalry has ended, and isn't recorded again.
+pub data RivalIds { present: List<Text> = [], former: List<Text> = [] }
+
 // An owner may know their own store's rivals, and no other store's.
-// This gives the ids of the present ones, and then of those whose rivalry has ended.
-pub fn own_rivals(db: State, user: User) -> (List<Text>, List<Text>) {
+pub fn own_rivals(db: State, user: User) -> RivalIds {
   // The harm: a store that's listed as a present rival would be let into some thread, or one that
   // can shut this store out isn't listed at all.
   claim if db.has_only_ordered_pairs()
@@ -79,9 +81,9 @@ pub fn own_rivals(db: State, user: User) -> (List<Text>, List<Text>) {
       and db.owners.row(user.id) is some(own) {
     every other: Text, id: Int {
       if db.are_rivals_in(id, own, other) {
-        result.0.has(other) or result.1.has(other)
+        result.present.has(other) or result.former.has(other)
       } else {
-        not result.0.has(other)
+        not result.present.has(other)
       }
     }
   }
@@ -90,18 +92,18 @@ pub fn own_rivals(db: State, user: User) -> (List<Text>, List<Text>) {
       and is_owner(db, user)
       and db.owners.row(user.id) is some(own) {
     every other: Text {
-      result.1.has(other) == (db.rivalries.row(state.pair(own, other))?.has_ended() == true)
+      result.former.has(other) == (db.rivalries.row(state.pair(own, other))?.has_ended() == true)
     }
   }
 
-  shop_id = shop_of(db, user) else return ([], [])
-  present = db.rivalries.all_with_key(it => it.shop, shop_id).keys()
+  shop_id = shop_of(db, user) else return RivalIds {}
+  present = db.rivalries.all_with_key(it => it.present, shop_id).keys()
   former = db.rivalries.all_with_key(it => it.ended, shop_id).keys()
   prove every key in former {
     (key.0 == shop_id or key.1 == shop_id) and db.rivalries.row(key)?.has_ended() == true
   }
 
-  (other_sides(present, shop_id), other_sides(former, shop_id))
+  RivalIds { present: other_sides(present, shop_id), former: other_sides(former, shop_id) }
 }
 
 fn other_sides(pairs: [(Text, Text)], shop_id: Str) -> List<Text> {

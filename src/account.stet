@@ -19,11 +19,11 @@ export query me(user: User, db: State) -> Me {
   }
 }
 
-// A former rival's rivalry has ended, and isn't recorded again.
+// Each store is given by its name and town.
 pub data Rivals { present: List<Text>, former: List<Text> }
 
 export query my_rivals(user: User, db: State) -> Rivals {
-  (present, former) = access.own_rivals(db, user)
+  access.RivalIds { present, former } = access.own_rivals(db, user)
   Rivals { present: labels(db, present), former: labels(db, former) }
 }
 

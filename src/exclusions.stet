@@ -45,7 +45,7 @@ fn tally_shop(db: State, id: Str, exclusions: [Exclusion]) -> ShopTally {
   ShopTally {
     id,
     label: db.shop(id).label(),
-    rivals: db.rivalries.count_by(it => it.shop, id),
+    rivals: db.rivalries.count_by(it => it.present, id),
     shut_out: exclusions.size,
     latest: exclusions.map(it => it.at).max(),
   }

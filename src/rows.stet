@@ -57,8 +57,8 @@ fn Rivalry.previous(self) -> Rivalry? {
   Rivalry { note, since, last_thread, earlier: @earlier[..@earlier.size - 1] }
 }
 
-// `shop` finds a store's rivalries that haven't ended, and `ended` finds the rest.
-pub data RivalryIndexes { shop: store.Index<Text>, ended: store.Index<Text> }
+// Each finds a store's rivalries, by its id.
+pub data RivalryIndexes { present: store.Index<Text>, ended: store.Index<Text> }
 
 pub RivalryIndexes is store.Indexes<(Text, Text), Rivalry> {
   fn add_keys(edit self, key: (Text, Text), rivalry: Rivalry) {
@@ -66,8 +66,8 @@ pub RivalryIndexes is store.Indexes<(Text, Text), Rivalry> {
       @ended.add(key.0)
       @ended.add(key.1)
     } else {
-      @shop.add(key.0)
-      @shop.add(key.1)
+      @present.add(key.0)
+      @present.add(key.1)
     }
   }
 }

@@ -17,7 +17,7 @@ export query list(_: Staff, db: State) -> List<ListedShop> {
     id,
     name: shop.name,
     town: shop.town,
-    rival_count: db.rivalries.count_by(it => it.shop, id),
+    rival_count: db.rivalries.count_by(it => it.present, id),
   })
 
   shops.sorted_by(shop => unicode.name_key(shop.name))
