@@ -1,3 +1,2 @@
 .participants li div { display: grid; min-width: 0 }
 .participants strong { font-weight: 600 }
-.send { justify-content: space-between }

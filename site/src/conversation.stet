@@ -1,16 +1,14 @@
 // The inside of a thread: its posts, a form to reply, and who else is there.
-import form_state
 import icons { Icon }
 import locale
-import page
 import router
 import widgets/dialog
-import ../../share/post_links { PostLink }
 import ../../src/posts { Conversation, Participant }
 import ../../src/threads
 import ../../src/bookmarks
 import ./layout { is_on_screen }
 import ./post_view { PostView }
+import ./reply_form { ReplyForm, reply_box }
 
 // `children` goes beside the posts.
 pub view ConversationView(
@@ -24,23 +22,8 @@ pub view ConversationView(
 
   // This goes by the address on arrival too, since that changes while the next screen loads.
   var awaits_last_post = conversation.posts.any(post => router.fragment() == "post-{post.number}")
-  var reply = ""
   live post_count = conversation.posts.size
-
-  action quote(link: PostLink) {
-    queue if running
-
-    // A reply that's on its way is about to empty the box.
-    sending = "#reply-form[aria-busy=true]"
-    if page.exists(sending) { await Window.wait_for_match(sending) }
-
-    // The link ends its line, so that whatever is typed next leaves it on its own.
-    line_break = if @reply.is_empty() or @reply.ends_with("\n") { "" } else { "\n" }
-    text = "{@reply}{line_break}{link.href()}\n"
-    await form_state.enter("reply-form", "text", text)
-    Window.focus("reply-text")
-    Window.place_caret("reply-text", text)
-  }
+  live reply = reply_box()
 
   task keep_bookmark {
     run while not @awaits_last_post
@@ -76,46 +59,16 @@ pub view ConversationView(
           thread_id={thread_id}
           post={post}
           is_new={post.number > @read_on_arrival and not post.is_mine}
-          on.quote={quote(value)}
+          on.quote={@reply.quote(value)}
         />
       }
-      <ReplyForm thread_id={thread_id} promise={reply_promise} typed={edit @reply}/>
+      <ReplyForm thread_id={thread_id} promise={reply_promise} box={@reply}/>
     </div>
     <aside class="stack">
       <Participants participants={conversation.participants}/>
       children()
     </aside>
   </div>
-}
-
-view ReplyForm(thread_id: Int, promise: Str, edit typed: Text) {
-  <form
-    id="reply-form"
-    class="card"
-    key={thread_id}
-    on.submit={
-      await Server.posts.reply(thread_id, form)
-      form.reset()
-      @typed = ""
-    }
-  >
-    <div>
-      <label>
-        "Your reply"
-        <textarea
-          id="reply-text"
-          name="text"
-          rows="3"
-          required
-          on.input={@typed = value}
-        ></textarea>
-      </label>
-    </div>
-    <div class="row send">
-      <small class="muted">{promise}</small>
-      <button class="primary">"Post reply"</button>
-    </div>
-  </form>
 }
 
 view Participants(participants: List<Participant>) {

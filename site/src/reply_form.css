@@ -1,0 +1,1 @@
+.send { justify-content: space-between }
