@@ -4,7 +4,7 @@ import editing { Draft }
 import icons { Icon }
 import locale
 import widgets/relative_time { RelativeTime }
-import ../../share/post_links { PostLink }
+import ../../share/post_links { PostLink, anchor }
 import ../../src/posts { ShownPost }
 import ./parts { FormButtons }
 import ./post_body { PostBody }
@@ -13,7 +13,7 @@ pub view PostView(thread_id: Int, post: ShownPost, is_new: Bool, on.quote: PostL
   var is_editing = false
   live link = PostLink { thread_id, number: post.number }
 
-  <article id="post-{post.number}" class="card post" class.mine={post.is_mine} class.new={is_new}>
+  <article id={anchor(post.number)} class="card post" class.mine={post.is_mine} class.new={is_new}>
     <Avatar name={post.author}/>
     <div class="body">
       <p class="byline">
