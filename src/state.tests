@@ -1,5 +1,5 @@
 // These tests break each rule on purpose. The mutations never do, so nothing else would notice if a
-// rule were weakened or removed.
+// rule were weakened or removed. They're under the same headings as in rules.stet.
 
 const a_rivalry = Rivalry { note: "", since: Moment.epoch() }
 const a_thread = Thread { subject_id: 1, started: Moment.epoch() }
@@ -41,10 +41,7 @@ fn broken_rule(before: State, user_id: Str, make_edit: fn(edit State)) -> Text? 
   tx.broken_rule.map(error => "{error.text()}")
 }
 
-test "only a coordinator can set someone else's name" {
-  expect is_allowed(each("ann", "coordinator"), db => db.names.put("ann", "Ann"))
-  expect not is_allowed("bo", db => db.names.put("ann", "Ann"))
-}
+// ## Stores
 
 test "only a coordinator changes the stores" {
   (id, shop) = (each("alder", "elm"), Shop { name: "New", town: "Town" })
@@ -52,11 +49,97 @@ test "only a coordinator changes the stores" {
   expect not is_allowed("ann", db => db.shops.put(id, shop))
 }
 
+test "not even a coordinator removes a store or a subject" {
+  expect not is_allowed("coordinator", db => db.shops.remove("cedar"))
+  expect not is_allowed("coordinator", db => db.subjects.remove(1))
+}
+
+// ## Accounts
+
 test "only a coordinator gives a store an owner, and never one that another store has" {
   expect is_allowed("coordinator", db => db.owners.put("di", "alder"))
   expect not is_allowed("di", db => db.owners.put("di", "alder"))
   expect not is_allowed(each("ann", "coordinator"), db => db.owners.put("ann", "birch"))
 }
+
+test "an owner isn't removed from their store, which would let them be added to its rival" {
+  owner_id = each("ann", "cy")  // Ann has written a post, and Cy hasn't.
+  expect broken_rule(sample_state(), "coordinator", db => db.owners.remove(owner_id))
+    == "an account never leaves its store"
+}
+
+test "only a coordinator can set someone else's name" {
+  expect is_allowed(each("ann", "coordinator"), db => db.names.put("ann", "Ann"))
+  expect not is_allowed("bo", db => db.names.put("ann", "Ann"))
+}
+
+// Returns a coordinator's change that has just added an account, and that account's id.
+fn change_with_account() -> (saved_state.Tx, Text) {
+  var tx = saved_state.fake_tx("coordinator", Moment.epoch(), Role.coordinator.rank())
+  id = copy members.add_account(edit tx, "di@example.com", members.no_password(), database).id
+  (tx, id)
+}
+
+test "someone who has an account keeps a name" {
+  var (tx, id) = change_with_account()
+  var before = sample_state()
+  for named in [id, "withdrawn"] { before.names.insert(named, "Di") }
+  var after = copy before
+  has_account = each(true, false)
+  after.names.remove(if has_account { id } else { "withdrawn" })
+  saved_state.run_rules(before, after, edit tx)
+  expect (tx.broken_rule is not none) == has_account
+}
+
+test "nobody is both an owner and a coordinator" {
+  var (tx, id) = change_with_account()
+  var before = sample_state()
+  (was_owner, is_promoted) = (each(true, false), each(true, false))
+  if was_owner { before.owners.insert(id, "alder") }
+  var after = copy before
+  after.owners.put(id, "alder")
+  if is_promoted {
+    members.set_role(edit tx, id, Role.coordinator.rank(), members.allowed_by_app(), database)
+  }
+
+  saved_state.run_rules(before, after, edit tx)
+  expect (tx.broken_rule is not none) == is_promoted
+}
+
+// ## Invitations
+
+test "an invitation is saved with its sender, who stays the same until it's withdrawn" {
+  var (tx, id) = change_with_account()
+  var before = sample_state()
+  senders: List<Text?> = [none, some("coordinator"), some("another")]
+  (is_new, was, now) = (each(true, false), each(senders), each(senders))
+  if not is_new {
+    before.names.insert(id, "Di")
+    if was is some(sender) { before.inviters.insert(id, sender) }
+  }
+
+  var after = copy before
+  after.names.put(id, "Diana")
+  if now is some(sender) { after.inviters.put(id, sender) } else { after.inviters.remove(id) }
+  saved_state.run_rules(before, after, edit tx)
+  expect (tx.broken_rule is none) == if is_new { now == "coordinator" } else { now == was }
+}
+
+test "a coordinator isn't disabled while an invitation of theirs is waiting" {
+  var (tx, id) = change_with_account()
+  sender = members.add_account(edit tx, "max@example.com", members.no_password(), database)
+  var saved = sample_state()
+  saved.inviters.insert(id, sender.id)
+  is_disabled = each(true, false)
+  if is_disabled {
+    members.disable(edit tx, sender.id, members.allowed_by_app(), database)
+  }
+
+  saved_state.run_rules(saved, saved, edit tx)
+  expect (tx.broken_rule is not none) == is_disabled
+}
+
+// ## Rivalries
 
 test "only a coordinator records or erases a rivalry" {
   user = each("coordinator", "ann")
@@ -69,6 +152,80 @@ test "a rivalry is between two different stores, under the key that's looked up"
   (one, other) = each(("cedar", "cedar"), ("cedar", "birch"), ("cedar", "nowhere"))
   expect not is_allowed("coordinator", db => db.rivalries.put((one, other), a_rivalry))
 }
+
+test "a rivalry ends at the newest thread, even one that's saved as ended from the start" {
+  (last, key) = (each(0, 2, 3, 4), each(("alder", "birch"), ("birch", "cedar")))
+  ended = Rivalry { ..a_rivalry, last_thread: last }
+  expect is_allowed("coordinator", db => db.rivalries.put(key, ended)) == (last == 3)
+}
+
+test "an ended rivalry's line doesn't move, though the rivalry can begin again" {
+  var before = sample_state()
+  before.rivalries.put(("alder", "birch"), Rivalry { ..a_rivalry, last_thread: 2 })
+  last: Int? = each(some(1), some(2), some(3), none)
+  earlier: List<EndedRivalry> = if last is none { [ended_at(2)] } else { [] }
+  edited = Rivalry { ..a_rivalry, note: "Edited", last_thread: last, earlier }
+  broken = broken_rule(before, "coordinator", db => db.rivalries.put(("alder", "birch"), edited))
+  expect (broken is none) == (last is none or last == 2)
+}
+
+fn ended_at(last_thread: Int) -> EndedRivalry {
+  EndedRivalry { note: "", since: Moment.epoch(), last_thread }
+}
+
+test "an ended rivalry isn't lost when a later one is recorded or erased" {
+  var before = sample_state()
+  key: (Text, Text) = ("alder", "birch")
+  before.rivalries.put(key, Rivalry { ..a_rivalry, last_thread: 2, earlier: [ended_at(1)] })
+  (row, is_right): (Rivalry?, Bool) = each(
+    (some(Rivalry { ..a_rivalry, earlier: [ended_at(1), ended_at(2)] }), true),
+    (some(Rivalry { ..a_rivalry, earlier: [ended_at(1)] }), false),
+    (some(Rivalry { ..a_rivalry, last_thread: 1 }), true),
+    (some(Rivalry { ..a_rivalry, last_thread: 2 }), false),
+    (none, false),
+  )
+
+  broken = broken_rule(before, "coordinator", db => {
+    if row is some(rivalry) { db.rivalries.put(key, rivalry) } else { db.rivalries.remove(key) }
+  })
+
+  expect broken
+    == if is_right { none } else { some("an ended rivalry is kept until it's erased itself") }
+}
+
+// ## Threads and their titles
+
+test "a thread needs a store inside it and a subject, and a subject needs its first thread" {
+  (has_seat, has_subject) = (each(true, false), each(true, false))
+  is_kept = is_allowed("ann", db => {
+    db.threads.insert(4, Thread { ..a_thread, subject_id: 4 })
+    if has_seat { db.seats.insert((4, "alder"), :inside) }
+    if has_subject { db.subjects.insert(4, db.subject(1)) }
+  })
+
+  expect is_kept == (has_seat and has_subject)
+  expect not is_allowed("coordinator", db => db.threads.insert(4, a_thread))
+  expect not is_allowed(each("ann", "coordinator"), db => db.subjects.insert(2, db.subject(1)))
+}
+
+test "only a coordinator rewords a title, and nobody removes a thread" {
+  (user, reworded) = (each("ann", "coordinator"), Subject { title: "Wages", topic: :staffing })
+  expect is_allowed(user, db => db.subjects.put(1, reworded)) == (user == "coordinator")
+  expect not is_allowed(user, db => db.threads.remove(1))
+}
+
+test "a new thread takes the next number" {
+  id = each(-1, 0, 4, 5)
+  broken = broken_rule(sample_state(), "ann", db => {
+    db.threads.insert(id, a_thread)
+    db.seats.insert((id, "alder"), :inside)
+    db.posts.insert((id, 1), post_by("ann", id))
+  })
+
+  expect broken == if id == 4 { none } else { some("threads are numbered from 1, with no gaps") }
+}
+
+// ## Seats
 
 test "no store gets into a thread that its rival is in, or has left" {
   thread_id = each(1, 2)
@@ -137,6 +294,32 @@ test "nobody marks a store that has left as taken out, so that an erasure would 
   expect broken_rule(before, user, db => db.seats.put((3, "cedar"), :taken_out)) is not none
 }
 
+test "no store takes a seat in a thread that's yet to be started" {
+  expect broken_rule(sample_state(), "ann", db => db.seats.insert((4, "alder"), :inside))
+    == "a seat is in a thread that exists"
+}
+
+test "a coordinator can't join, write or mark, even if a row says that they own a store" {
+  var before = sample_state()
+  before.owners.put("coordinator", "cedar")
+  user = each("cy", "coordinator")
+  edits = [
+    broken_rule(before, user, db => db.seats.put((1, "cedar"), :inside)),
+    broken_rule(before, user, db => db.posts.put((3, 2), post_by(user, 3))),
+    broken_rule(before, user, db => db.thanks.put((3, 1, user), Moment.epoch())),
+  ]
+
+  expect edits.all(broken => (broken is none) == (user == "cy"))
+}
+
+test "no seat or exclusion is ever erased" {
+  user = each("ann", "bo", "coordinator")
+  expect not is_allowed(user, db => db.seats.remove((2, "alder")))
+  expect not is_allowed(user, db => db.exclusions.remove(("birch", 1)))
+}
+
+// ## Refusals
+
 test "an exclusion needs a rival in the thread, the store's own request and the true time" {
   (user, now) = (each("ann", "bo", "cy", "coordinator"), Moment.epoch())
   expect is_allowed(user, db => db.exclusions.put(("birch", 2), now)) == (user == "bo")
@@ -163,11 +346,7 @@ test "a refusal that isn't counted needs a rival in the thread too, and is never
   expect broken_rule(before, user, db => db.refused_offers.remove(("birch", 2))) is not none
 }
 
-test "no seat or exclusion is ever erased" {
-  user = each("ann", "bo", "coordinator")
-  expect not is_allowed(user, db => db.seats.remove((2, "alder")))
-  expect not is_allowed(user, db => db.exclusions.remove(("birch", 1)))
-}
+// ## Posts
 
 test "only those inside a thread write in it" {
   expect is_allowed("ann", db => db.posts.put((1, 1), post_by("ann", 1)))
@@ -191,38 +370,17 @@ test "a post has the time that it was written, and says if it was edited" {
     == (at == Moment.epoch() and (post.is_edited or number == 2))
 }
 
+// ## Helpful marks and bookmarks
+
 test "nobody marks their own post as helpful" {
   expect broken_rule(sample_state(), "ann", db => db.thanks.put((3, 1, "ann"), Moment.epoch()))
     == "nobody marks their own post as helpful"
-}
-
-test "a thread needs a store inside it and a subject, and a subject needs its first thread" {
-  (has_seat, has_subject) = (each(true, false), each(true, false))
-  is_kept = is_allowed("ann", db => {
-    db.threads.insert(4, Thread { ..a_thread, subject_id: 4 })
-    if has_seat { db.seats.insert((4, "alder"), :inside) }
-    if has_subject { db.subjects.insert(4, db.subject(1)) }
-  })
-
-  expect is_kept == (has_seat and has_subject)
-  expect not is_allowed("coordinator", db => db.threads.insert(4, a_thread))
-  expect not is_allowed(each("ann", "coordinator"), db => db.subjects.insert(2, db.subject(1)))
-}
-
-test "not even a coordinator removes a store or a subject" {
-  expect not is_allowed("coordinator", db => db.shops.remove("cedar"))
-  expect not is_allowed("coordinator", db => db.subjects.remove(1))
 }
 
 test "nobody marks a post as read or helpful for someone else" {
   user = each("ann", "cy")
   expect is_allowed(user, db => db.bookmarks.put(("ann", 3), 1)) == (user == "ann")
   expect is_allowed(user, db => db.thanks.put((3, 1, "cy"), Moment.epoch())) == (user == "cy")
-}
-
-test "nobody declines a request for someone else" {
-  user = each("ann", "cy", "coordinator")
-  expect is_allowed(user, db => db.declined.put(("cy", 2), Moment.epoch())) == (user == "cy")
 }
 
 test "only those inside a thread mark its posts, and only one that's there" {
@@ -248,153 +406,11 @@ test "a store that has left can't mark a post, or take a mark back" {
   expect broken == "only those inside a thread mark its posts, and only for themselves"
 }
 
-test "a coordinator can't join, write or mark, even if a row says that they own a store" {
-  var before = sample_state()
-  before.owners.put("coordinator", "cedar")
-  user = each("cy", "coordinator")
-  edits = [
-    broken_rule(before, user, db => db.seats.put((1, "cedar"), :inside)),
-    broken_rule(before, user, db => db.posts.put((3, 2), post_by(user, 3))),
-    broken_rule(before, user, db => db.thanks.put((3, 1, user), Moment.epoch())),
-  ]
+// ## Requests for advice
 
-  expect edits.all(broken => (broken is none) == (user == "cy"))
-}
-
-test "only a coordinator rewords a title, and nobody removes a thread" {
-  (user, reworded) = (each("ann", "coordinator"), Subject { title: "Wages", topic: :staffing })
-  expect is_allowed(user, db => db.subjects.put(1, reworded)) == (user == "coordinator")
-  expect not is_allowed(user, db => db.threads.remove(1))
-}
-
-// ## Ended rivalries
-
-test "a new thread takes the next number" {
-  id = each(-1, 0, 4, 5)
-  broken = broken_rule(sample_state(), "ann", db => {
-    db.threads.insert(id, a_thread)
-    db.seats.insert((id, "alder"), :inside)
-    db.posts.insert((id, 1), post_by("ann", id))
-  })
-
-  expect broken == if id == 4 { none } else { some("threads are numbered from 1, with no gaps") }
-}
-
-test "no store takes a seat in a thread that's yet to be started" {
-  expect broken_rule(sample_state(), "ann", db => db.seats.insert((4, "alder"), :inside))
-    == "a seat is in a thread that exists"
-}
-
-test "a rivalry ends at the newest thread, even one that's saved as ended from the start" {
-  (last, key) = (each(0, 2, 3, 4), each(("alder", "birch"), ("birch", "cedar")))
-  ended = Rivalry { ..a_rivalry, last_thread: last }
-  expect is_allowed("coordinator", db => db.rivalries.put(key, ended)) == (last == 3)
-}
-
-test "an ended rivalry's line doesn't move, though the rivalry can begin again" {
-  var before = sample_state()
-  before.rivalries.put(("alder", "birch"), Rivalry { ..a_rivalry, last_thread: 2 })
-  last: Int? = each(some(1), some(2), some(3), none)
-  earlier: List<EndedRivalry> = if last is none { [ended_at(2)] } else { [] }
-  edited = Rivalry { ..a_rivalry, note: "Edited", last_thread: last, earlier }
-  broken = broken_rule(before, "coordinator", db => db.rivalries.put(("alder", "birch"), edited))
-  expect (broken is none) == (last is none or last == 2)
-}
-
-fn ended_at(last_thread: Int) -> EndedRivalry {
-  EndedRivalry { note: "", since: Moment.epoch(), last_thread }
-}
-
-test "an ended rivalry isn't lost when a later one is recorded or erased" {
-  var before = sample_state()
-  key: (Text, Text) = ("alder", "birch")
-  before.rivalries.put(key, Rivalry { ..a_rivalry, last_thread: 2, earlier: [ended_at(1)] })
-  (row, is_right): (Rivalry?, Bool) = each(
-    (some(Rivalry { ..a_rivalry, earlier: [ended_at(1), ended_at(2)] }), true),
-    (some(Rivalry { ..a_rivalry, earlier: [ended_at(1)] }), false),
-    (some(Rivalry { ..a_rivalry, last_thread: 1 }), true),
-    (some(Rivalry { ..a_rivalry, last_thread: 2 }), false),
-    (none, false),
-  )
-
-  broken = broken_rule(before, "coordinator", db => {
-    if row is some(rivalry) { db.rivalries.put(key, rivalry) } else { db.rivalries.remove(key) }
-  })
-
-  expect broken
-    == if is_right { none } else { some("an ended rivalry is kept until it's erased itself") }
-}
-
-// ## Accounts
-
-test "an owner isn't removed from their store, which would let them be added to its rival" {
-  owner_id = each("ann", "cy")  // Ann has written a post, and Cy hasn't.
-  expect broken_rule(sample_state(), "coordinator", db => db.owners.remove(owner_id))
-    == "an account never leaves its store"
-}
-
-// Returns a coordinator's change that has just added an account, and that account's id.
-fn change_with_account() -> (saved_state.Tx, Text) {
-  var tx = saved_state.fake_tx("coordinator", Moment.epoch(), Role.coordinator.rank())
-  id = copy members.add_account(edit tx, "di@example.com", members.no_password(), database).id
-  (tx, id)
-}
-
-test "someone who has an account keeps a name" {
-  var (tx, id) = change_with_account()
-  var before = sample_state()
-  for named in [id, "withdrawn"] { before.names.insert(named, "Di") }
-  var after = copy before
-  has_account = each(true, false)
-  after.names.remove(if has_account { id } else { "withdrawn" })
-  saved_state.run_rules(before, after, edit tx)
-  expect (tx.broken_rule is not none) == has_account
-}
-
-test "nobody is both an owner and a coordinator" {
-  var (tx, id) = change_with_account()
-  var before = sample_state()
-  (was_owner, is_promoted) = (each(true, false), each(true, false))
-  if was_owner { before.owners.insert(id, "alder") }
-  var after = copy before
-  after.owners.put(id, "alder")
-  if is_promoted {
-    members.set_role(edit tx, id, Role.coordinator.rank(), members.allowed_by_app(), database)
-  }
-
-  saved_state.run_rules(before, after, edit tx)
-  expect (tx.broken_rule is not none) == is_promoted
-}
-
-test "an invitation is saved with its sender, who stays the same until it's withdrawn" {
-  var (tx, id) = change_with_account()
-  var before = sample_state()
-  senders: List<Text?> = [none, some("coordinator"), some("another")]
-  (is_new, was, now) = (each(true, false), each(senders), each(senders))
-  if not is_new {
-    before.names.insert(id, "Di")
-    if was is some(sender) { before.inviters.insert(id, sender) }
-  }
-
-  var after = copy before
-  after.names.put(id, "Diana")
-  if now is some(sender) { after.inviters.put(id, sender) } else { after.inviters.remove(id) }
-  saved_state.run_rules(before, after, edit tx)
-  expect (tx.broken_rule is none) == if is_new { now == "coordinator" } else { now == was }
-}
-
-test "a coordinator isn't disabled while an invitation of theirs is waiting" {
-  var (tx, id) = change_with_account()
-  sender = members.add_account(edit tx, "max@example.com", members.no_password(), database)
-  var saved = sample_state()
-  saved.inviters.insert(id, sender.id)
-  is_disabled = each(true, false)
-  if is_disabled {
-    members.disable(edit tx, sender.id, members.allowed_by_app(), database)
-  }
-
-  saved_state.run_rules(saved, saved, edit tx)
-  expect (tx.broken_rule is not none) == is_disabled
+test "nobody declines a request for someone else" {
+  user = each("ann", "cy", "coordinator")
+  expect is_allowed(user, db => db.declined.put(("cy", 2), Moment.epoch())) == (user == "cy")
 }
 
 // ## Summaries
