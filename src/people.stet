@@ -82,14 +82,17 @@ Invitation is backend.Change {
   fn save(self, coordinator: Staff, edit db: State, edit tx: Tx) {
     permission = members.as_staff(coordinator)
     member = password_reset.invite(edit tx, @email, permission, database)
-    if db.names.has(member.id) and db.owners.get(member.id) != @shop_id {
+
+    // An account has a name from its first invitation on, so one that has none yet is new.
+    was_invited = db.names.has(member.id)
+    if was_invited and db.owners.get(member.id) != @shop_id {
       fail calls.invalid(
         "They've already been invited to something else. Withdraw that invitation first.",
         field: "email",
       )
     }
 
-    if not db.names.has(member.id) { db.inviters.insert(member.id, coordinator.id) }
+    if not was_invited { db.inviters.insert(member.id, coordinator.id) }
     db.names.put(member.id, @name)
     if @shop_id is some(shop_id) {
       _ = access.shop(db, coordinator, shop_id)

@@ -140,15 +140,15 @@ fn nobody_moves(before: State, after: State) -> Bool {
 // ## Invitations
 
 fn invitation_rules(before: State, after: State, edit tx: saved_state.Tx) {
-  have_senders = after.names.all_changes(before.names, (id, old_name, _) => {
-    old_name is not none or not is_waiting(tx, id) or after.inviters.has(id)
+  have_senders = after.names.all_changes(before.names, (id, _, _) => {
+    was_invited(before, id) or not is_waiting(tx, id) or after.inviters.has(id)
   })
 
   keep_senders = after.inviters.all_changes(before.inviters, (id, _, sender_id) => {
     if sender_id is none {
       tx.members.get(id) is none
     } else {
-      sender_id == tx.user_id and not before.names.has(id)
+      sender_id == tx.user_id and not was_invited(before, id)
     }
   })
 
@@ -162,6 +162,9 @@ fn invitation_rules(before: State, after: State, edit tx: saved_state.Tx) {
 
   tx.guard_rule("a disabled coordinator has no invitation waiting", leaves_none)
 }
+
+// An account has a name from its first invitation on, so one that has none yet is new.
+fn was_invited(before: State, id: Str) -> Bool { before.names.has(id) }
 
 fn is_waiting(tx: saved_state.Tx, id: Str) -> Bool { tx.members.get(id)?.invited == true }
 
