@@ -1,37 +1,28 @@
 // The mail that carries a link to choose a password.
-import calls
 import logging
+import settings { Given }
 import server/mail
 import server/members
 import server/password_reset
-import ./mail_settings { Mailer }
-
-// Keeps someone from waiting for a mail that can't come.
-pub fn check_can_send() {
-  if not can_send() { fail calls.forbidden("This site can't send email yet.") }
-}
-
-pub fn can_send() -> Bool {
-  _ = read_settings() catch _ { return false }
-  true
-}
-
-fn read_settings() -> (Mailer, Href) { (mail_settings.mailer(), mail_settings.site_url()) }
+import ./mail_settings { MailSetup, Mailer }
 
 // Sends the links to choose a password until the server stops.
 pub fn send_links<D: members.Database>(database: D) {
-  (mailer, site_url) = read_settings() catch e {
-    logging.warn("nobody can be invited or reset a password, since mail can't be sent: {e}")
-    return
+  match Given<MailSetup>.get().outlet {
+    :ready(mailer) => mail_links(mailer, database)
+    :problem(why) =>
+      logging.warn("nobody can be invited or reset a password, since mail can't be sent: {why}")
   }
+}
 
+fn mail_links<D: members.Database>(mailer: Mailer, database: D) {
   with mail.Transport = mailer.relay {
     password_reset.mail_codes(
       mailer.sender.as_str(),
       database,
-      code => link_text(site_url, code, "an hour"),
+      code => link_text(mailer.site_url, code, "an hour"),
       subject: "Reset your password",
-      invitation_text: code => link_text(site_url, code, "a week of being invited"),
+      invitation_text: code => link_text(mailer.site_url, code, "a week of being invited"),
       invitation_subject: "You're invited to No Rivals in the Thread",
     )
   }

@@ -14,6 +14,7 @@ import server/http
 import server/private_rows
 import server/saved_state
 import ./access
+import ./mail_settings
 import ./own_site
 import ./people
 import ./privacy  // so that a release proves it
@@ -30,10 +31,12 @@ fn main() {
   port = settings.port("PORT") else 8080
   routes.config().validate(host)  // so that a bad setting stops it before it upgrades the data
   setup = summary_setup.from_settings()
+  mail = mail_settings.from_settings()
   var page = built_page.load()
   with saved_state.Store = database.open(state.store_options),
       settings.Given = settings.give(setup),
-      settings.Given = settings.give(own_site.from_settings(port)) {
+      settings.Given = settings.give(own_site.from_settings(port, mail.site_url)),
+      settings.Given = settings.give(mail) {
     // After a deploy, a returning visitor then downloads only what has changed in the scripts.
     earlier_pages.remember(edit page, database.upload_folder().path)
     people.add_first_coordinator()

@@ -2,19 +2,14 @@
 // reads them once, and gives them to the rest.
 import net
 import settings
-import ./mail_settings
 
 // Each host is in lower case, with its port if a link would have one.
 pub data OwnSite { hosts: List<Text> }
 
-pub fn from_settings(port: net.Port) -> OwnSite {
+pub fn from_settings(port: net.Port, site_url: Href?) -> OwnSite {
   var hosts: List<Text> = ["localhost:{port}", "127.0.0.1:{port}"]
   for name in settings.list("HOSTS") else [] { hosts += [copy name, "{name}:{port}"] }
-
-  // A site that isn't set up for mail may have no SITE_URL.
-  if (some(mail_settings.site_url()) catch _ { none }) is some(url) {
-    hosts.push(url.host_and_port())
-  }
+  if site_url is some(url) { hosts.push(url.host_and_port()) }
 
   OwnSite { hosts: hosts.map(host => host.lower_ascii()) }
 }

@@ -11,7 +11,7 @@ import server/password_reset
 import ./access
 import ./account
 import ./account { UserName }
-import ./account_mail
+import ./mail_settings
 import ./roles { Role }
 import ./state { database, State }
 
@@ -67,12 +67,12 @@ export mutation invite_owner(
   name: UserName,
   email: Text,
 ) -> After<Invitation, ()> {
-  account_mail.check_can_send()
+  mail_settings.check_can_send()
   After(Invitation { name, email, shop_id })
 }
 
 export mutation invite_coordinator(_: Staff, name: UserName, email: Text) -> After<Invitation, ()> {
-  account_mail.check_can_send()
+  mail_settings.check_can_send()
   After(Invitation { name, email, shop_id: none })
 }
 
@@ -105,7 +105,7 @@ Invitation is backend.Change {
 
 // This takes an id and not an address, so it can't bring back an invitation that was withdrawn.
 export mutation resend(_: Staff, id: Text) -> After<Reminder, ()> {
-  account_mail.check_can_send()
+  mail_settings.check_can_send()
   After(Reminder { id })
 }
 

@@ -1,14 +1,13 @@
 // What an owner can do about their own summary.
 import calls { Edit }
-import settings { Given }
 import server/backend { Tx, User }
 import ../share/frequencies { Frequency }
 import ../share/topics { Topic }
 import ./access
+import ./mail_settings
 import ./news
 import ./state { State, Subscription }
 import ./summary_mail
-import ./summary_setup { Setup }
 
 pub data Choices { frequency: Frequency, topics: List<Topic> }
 
@@ -29,13 +28,13 @@ export mutation choose(user: User, edit db: State, change: Edit<Choices>) -> Cho
   shown(db.subscription(owner))
 }
 
-export query can_mail(_: User) -> Bool { Given<Setup>.get().can_mail }
+export query can_mail(_: User) -> Bool { mail_settings.can_send() }
 
 pub type Sending = on_its_way | no_news
 
 export mutation send_now(user: User, edit db: State, edit tx: Tx) -> Sending {
   owner = access.require_owner(db, user)
-  if not Given<Setup>.get().can_mail { fail calls.forbidden("This site can't send email yet.") }
+  mail_settings.check_can_send()
   if news.lines(db, owner, tx.now).is_empty() { return :no_news }
   summary_mail.order(edit db, edit tx, user.id, :asked)
   :on_its_way

@@ -2,6 +2,7 @@
 // only once the relay has taken the mail.
 import codec
 import logging
+import settings { Given }
 import smtp
 import server/backend { Tx }
 import server/jobs
@@ -10,7 +11,7 @@ import server/members { Member }
 import server/rules
 import ../share/frequencies { Frequency }
 import ./access
-import ./mail_settings { Mailer }
+import ./mail_settings { MailSetup, Mailer }
 import ./news
 import ./news { Line }
 import ./roles { Role }
@@ -34,14 +35,9 @@ pub fn order(edit db: State, edit tx: Tx, user_id: Str, occasion: Occasion) {
 const retries = jobs.Options { waits: jobs.doubling(1s, 1m), give_up: :not_ever }
 
 // Goes on until the server stops.
-pub fn send_all(mailer: Mailer, site_url: Href) {
-  Summaries {}.run(
-    database,
-    :one_peer,
-    job => send(mailer, site_url, job.value),
-    save,
-    options: retries,
-  )
+pub fn send_all() {
+  :ready(mailer) = Given<MailSetup>.get().outlet else panic("this only runs if mail can be sent")
+  Summaries {}.run(database, :one_peer, job => send(mailer, job.value), save, options: retries)
 }
 
 // What to mail to this member now. With no lines, nothing is sent.
@@ -72,7 +68,7 @@ fn due_now(user_id: Str) -> List<Line> {
 // `occasion` is what was owed when the try began.
 data Outcome { occasion: Occasion?, covered: List<Line> = [] }
 
-fn send(mailer: Mailer, site_url: Href, user_id: Str) -> Outcome {
+fn send(mailer: Mailer, user_id: Str) -> Outcome {
   occasion = database.state().summary_owed(user_id)
   lines = due_now(user_id)
   if lines.is_empty() { return Outcome { occasion } }
@@ -85,7 +81,7 @@ fn send(mailer: Mailer, site_url: Href, user_id: Str) -> Outcome {
     sender: smtp.Mailbox { name: "", address: mailer.sender },
     to: [smtp.Mailbox { name: "", address }],
     subject: summary_text.subject,
-    text: summary_text.write(lines, site_url, stop_code(user_id)),
+    text: summary_text.write(lines, mailer.site_url, stop_code(user_id)),
   }
 
   // A relay can be slow. If the news has changed by its last moment, this try is dropped.

@@ -7,17 +7,15 @@ import zone { Zone }
 import server/backend { Tx }
 import server/jobs
 import server/rules
-import ./account_mail
 import ./mail_settings
 import ./state { Occasion, State, database }
 import ./summary_mail
 
-pub data Setup { can_mail: Bool, hour: time.Hour, minute: time.MinuteOrSecond, local: Zone }
+pub data Setup { hour: time.Hour, minute: time.MinuteOrSecond, local: Zone }
 
 pub fn from_settings() -> Setup {
   local = settings.parsed("SUMMARY_ZONE", tzdata.load, "a time zone, such as America/Chicago")
   Setup {
-    can_mail: account_mail.can_send(),
     hour: settings.int("SUMMARY_HOUR", 0, max: 23) else 7,
     minute: settings.int("SUMMARY_MINUTE", 0, max: 59) else 0,
     local: local else Zone.new_utc(),
@@ -25,8 +23,8 @@ pub fn from_settings() -> Setup {
 }
 
 pub fn add_jobs(edit router: backend.Router) {
-  if not Given<Setup>.get().can_mail { return }
-  router.background(() => summary_mail.send_all(mail_settings.mailer(), mail_settings.site_url()))
+  if not mail_settings.can_send() { return }
+  router.background(() => summary_mail.send_all())
   router.background(() => make_rounds(Given<Setup>.get()))
 }
 
