@@ -5,7 +5,7 @@
 // read their threads. People choose their own passwords, by a link that's mailed to them.
 import calls
 import fields
-import server/backend { After, Staff, Tx }
+import server/backend { Staff, Tx }
 import server/members
 import server/password_reset
 import ./access
@@ -59,64 +59,62 @@ export query list(coordinator: Staff) -> List<Person> {
 }
 
 // An invitation mails someone a link. Until they've used it, inviting them again sends a new one.
-// Checking the mail settings needs a port, which a transaction can't use. So these return `After`,
-// and Invitation's `save` is the transaction.
 export mutation invite_owner(
-  _: Staff,
+  coordinator: Staff,
+  edit db: State,
+  edit tx: Tx,
   shop_id: Text,
   name: UserName,
   email: Text,
-) -> After<Invitation, ()> {
-  mail_settings.check_can_send()
-  After(Invitation { name, email, shop_id })
+) {
+  id = invite(coordinator, edit db, edit tx, name, email, shop_id)
+  _ = access.shop(db, coordinator, shop_id)
+  if not db.owners.has(id) { db.owners.insert(id, shop_id) }
 }
 
-export mutation invite_coordinator(_: Staff, name: UserName, email: Text) -> After<Invitation, ()> {
-  mail_settings.check_can_send()
-  After(Invitation { name, email, shop_id: none })
+export mutation invite_coordinator(
+  coordinator: Staff,
+  edit db: State,
+  edit tx: Tx,
+  name: UserName,
+  email: Text,
+) {
+  id = invite(coordinator, edit db, edit tx, name, email, none)
+  members.set_role(edit tx, id, Role.coordinator.rank(), members.as_staff(coordinator), database)
 }
 
-data Invitation { name: UserName, email: Text, shop_id: Text? }
+// Returns their account's id. A coordinator's invitation has no `shop_id`.
+fn invite(
+  coordinator: Staff,
+  edit db: State,
+  edit tx: Tx,
+  name: UserName,
+  email: Str,
+  shop_id: Text?,
+) -> Text {
+  mail_settings.check_can_send()
+  member = password_reset.invite(edit tx, email, members.as_staff(coordinator), database)
 
-Invitation is backend.Change {
-  fn save(self, coordinator: Staff, edit db: State, edit tx: Tx) {
-    permission = members.as_staff(coordinator)
-    member = password_reset.invite(edit tx, @email, permission, database)
-
-    // An account has a name from its first invitation on, so one that has none yet is new.
-    was_invited = db.names.has(member.id)
-    if was_invited and db.owners.get(member.id) != @shop_id {
-      fail calls.invalid(
-        "They've already been invited to something else. Withdraw that invitation first.",
-        field: "email",
-      )
-    }
-
-    if not was_invited { db.inviters.insert(member.id, coordinator.id) }
-    db.names.put(member.id, @name)
-    if @shop_id is some(shop_id) {
-      _ = access.shop(db, coordinator, shop_id)
-      if not db.owners.has(member.id) { db.owners.insert(member.id, shop_id) }
-    } else {
-      members.set_role(edit tx, member.id, Role.coordinator.rank(), permission, database)
-    }
+  // An account has a name from its first invitation on, so one that has none yet is new.
+  was_invited = db.names.has(member.id)
+  if was_invited and db.owners.get(member.id) != shop_id {
+    fail calls.invalid(
+      "They've already been invited to something else. Withdraw that invitation first.",
+      field: "email",
+    )
   }
+
+  if not was_invited { db.inviters.insert(member.id, coordinator.id) }
+  db.names.put(member.id, name)
+  member.id
 }
 
 // This takes an id and not an address, so it can't bring back an invitation that was withdrawn.
-export mutation resend(_: Staff, id: Text) -> After<Reminder, ()> {
+export mutation resend(coordinator: Staff, edit _db: State, edit tx: Tx, id: Text) {
   mail_settings.check_can_send()
-  After(Reminder { id })
-}
-
-data Reminder { id: Text }
-
-Reminder is backend.Change {
-  fn save(self, coordinator: Staff, edit _db: State, edit tx: Tx) {
-    member = tx.members.get(@id) else fail calls.not_found("That invitation has been withdrawn.")
-    if not member.invited { fail calls.invalid("They've already accepted.") }
-    _ = password_reset.invite(edit tx, member.name, members.as_staff(coordinator), database)
-  }
+  member = tx.members.get(id) else fail calls.not_found("That invitation has been withdrawn.")
+  if not member.invited { fail calls.invalid("They've already accepted.") }
+  _ = password_reset.invite(edit tx, member.name, members.as_staff(coordinator), database)
 }
 
 // Removes someone who hasn't accepted, which ends their link and frees their address.
