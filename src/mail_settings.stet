@@ -18,14 +18,14 @@ import server/mail
 pub data Mailer { relay: mail.Relay, sender: smtp.Address, site_url: Href }
 
 // A problem names the setting that's missing or wrong.
-pub type Outlet = ready(Mailer) | problem(Text)
+pub type Outlet = ready(Mailer) | problem(error.Error)
 
 // A site that can't send mail may still have an address.
 pub data MailSetup { outlet: Outlet, site_url: Href? }
 
 pub fn from_settings() -> MailSetup {
   MailSetup {
-    outlet: Outlet.ready(mailer()) catch e { :problem("{e}") },
+    outlet: Outlet.ready(mailer()) catch e { :problem(e) },
     site_url: some(site_url()) catch _ { none },
   }
 }
