@@ -3,7 +3,7 @@
 ## Rules that must always hold
 
 ### Who may see and do what
-- **A visitor** can only sign in, reset a password or use a summary's link to stop them. Every account but the first coordinator's begins with a coordinator's invitation.
+- **A visitor** can only sign in, reset a password or use a summary's link to stop them. Every account begins with a coordinator's invitation, unless ADMIN_EMAIL adds it.
 - **An owner** speaks for one store. They see every thread's title, topic and starting date, and their own store's rivals. They can start a thread or ask to join one. Only once their store is inside can they read it, see who else is there, write in it, mark its posts and leave it.
 - **A coordinator** alone changes the stores, their owners and the rivalries, and invites and disables people, including other coordinators. They see the titles and the report. They have no store, and can't join, read or write in a thread. They're trusted, and need no second person's approval.
 - An account never moves to another store, since it would take along what it has read. Nor is one account both an owner and a coordinator.

@@ -33,7 +33,7 @@ These hold for every change that the server can make, including any that's added
 
 These hold for the calls that the server has today:
 - Join admits a store exactly when none of its rivals has been in the thread, and otherwise records the refusal. Reading, replying and leaving work for just the owners of a store that's inside.
-- The board, its search, a thread's page, the requests for advice and a summary's lines don't depend on what has happened in a thread that the reader isn't inside. The exceptions are that a refused store can see whether it's still blocked, and one that's taken out is told so. The coordinator's report depends on nothing inside a thread but the refusals.
+- The board, its search, a thread's page, the requests for advice and a summary's lines don't depend on which other stores have been in a thread that the reader isn't inside, or on what was said there. The exceptions are that a refused store can see whether it's still blocked, and one that's taken out is told so. The coordinator's report depends on nothing inside a thread but the refusals.
 - A quotation goes only to a reader who is inside the quoted thread, and has that post's own words and author.
 - Erasing a rivalry that has just been recorded leaves every store's place in every thread as it was.
 
@@ -44,7 +44,7 @@ A few rules are checked as each change is saved, and not proved. For instance, n
 
 The rest is tested, by scenes that run the real page and server, and by comparing generated stories with plain models:
 - The tests cover what each screen shows and promises, what a search finds, unread posts, the report's figures and which links become quotations.
-- They cover invitations, who may start a parallel thread, that no store is listed twice, and what a summary says and when it goes.
+- They cover invitations, that a coordinator's changes go through as chosen, who may start a parallel thread, that no store is listed twice, and what a summary says and when it goes.
 - They play scenes with and without a secret, and compare what an outsider is sent, including the answers to changes.
 - They try rivals who press Join together, as well as crashes, lost replies and a mail relay that's down.
 
